@@ -1,0 +1,13 @@
+// The items of a restorer's work list, and the money that they're priced in.
+
+// An amount in the restoration's one currency.
+pub type Amount = Decimal(2)
+pub type Money = Amount where it >= 0
+
+pub type Name = Text where not it.is_blank(), "can't be blank"
+
+// What is done to a part. Scaffolding, surveys and fees are `other`.
+pub type Treatment = repair | replacement | other
+
+// An item keeps its name from the agreed list to the revised one.
+pub data Item { name: Name, kind: Name, treatment: Treatment, cost: Money }
