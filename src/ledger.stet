@@ -1,0 +1,93 @@
+// Who pays what for each item. Money only passes between an item's gap and a backer's share of it,
+// so the books balance whatever the callers do. Backers and items are known by their positions.
+import ./work { Money }
+
+// One backer's money. `limits` and `shares` have an entry for each item.
+pub data Account { limits: List<Money>, shares: List<Money>, total: Money }
+
+pub type Ledger {
+  pub readonly costs: List<Money>,
+  pub readonly gaps: List<Money>,  // The part of each cost that no backer pays.
+  pub readonly accounts: List<Account>,
+}
+  claim @gaps.size == @costs.size
+  claim every account in @accounts { is_sound(account, @costs.size) }
+  claim every item in 0..@costs.size {
+    @accounts.sum(account => account.shares[item]) + @gaps[item] == @costs[item]
+  }
+  claim @accounts.sum(account => account.total) + @gaps.sum() == @costs.sum()
+
+pub spec fn is_sound(account: Account, item_count: Int) -> Bool {
+  account.limits.size == item_count
+    and account.shares.size == item_count
+    and account.total == account.shares.sum()
+    and every item in 0..item_count { account.shares[item] <= account.limits[item] }
+}
+
+// Whether the ledgers are for the same costs and limits.
+pub spec fn has_same_limits(a: Ledger, b: Ledger) -> Bool {
+  a.costs == b.costs and a.accounts.size == b.accounts.size and every backer in 0..a.accounts.size {
+    a.accounts[backer].limits == b.accounts[backer].limits
+  }
+}
+
+// Whether they differ only in how one backer's total has grown, and in where money is placed.
+pub spec fn has_added(after: Ledger, before: Ledger, payer: Int, amount: Money) -> Bool {
+  has_same_limits(after, before) and every backer in 0..after.accounts.size {
+    after.accounts[backer].total
+      == before.accounts[backer].total + if backer == payer { amount } else { 0 }
+  }
+}
+
+pub fn Ledger.new(take costs: List<Money>) -> Ledger {
+  claim result.costs == old costs and result.accounts.is_empty()
+
+  Ledger { costs, gaps: costs, accounts: [] }
+}
+
+// Adds a backer who pays nothing yet, and will pay at most `limits[item]` for each item.
+pub fn Ledger.open_account(edit self, take limits: List<Money>) {
+  require limits.size == @costs.size
+
+  claim @costs == old @costs and @accounts.size == (old @accounts).size + 1
+  claim @accounts[..@accounts.size - 1] == old @accounts
+  claim @accounts[@accounts.size - 1].limits == old limits
+  claim @accounts[@accounts.size - 1].total == 0
+
+  @accounts.push(Account { shares: List.filled(limits.size, Money(0)), limits, total: 0 })
+}
+
+// Returns how much more the backer would pay for the item, if there were a gap to fill.
+pub fn Ledger.headroom(self, backer: Int, item: Int) -> Money {
+  @accounts[backer].limits[item] - @accounts[backer].shares[item]
+}
+
+// Returns how much more the backer can pay for the item as things stand.
+pub fn Ledger.room(self, backer: Int, item: Int) -> Money {
+  min(@headroom(backer, item), @gaps[item])
+}
+
+// Pays as much of `up_to` toward the item as there's room for, and returns that amount.
+pub fn Ledger.pay(edit self, backer: Int, item: Int, up_to: Money) -> Money {
+  claim result == min(up_to, (old self).room(backer, item))
+  claim has_added(self, old self, backer, result)
+
+  amount = min(up_to, @room(backer, item))
+  @gaps[item] -= amount
+  @accounts[backer].shares[item] += amount
+  @accounts[backer].total += amount
+  amount
+}
+
+// Moves as much as it can of `up_to` between two of a backer's items, and returns that amount.
+pub fn Ledger.shift(edit self, backer: Int, from: Int, to: Int, up_to: Money) -> Money {
+  claim result <= up_to
+  claim has_added(self, old self, backer, 0)
+
+  amount = min(up_to, min(@accounts[backer].shares[from], @room(backer, to)))
+  @gaps[to] -= amount
+  @accounts[backer].shares[from] -= amount
+  @accounts[backer].shares[to] += amount
+  @gaps[from] += amount
+  amount
+}
