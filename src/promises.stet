@@ -38,6 +38,26 @@ pub spec fn allows_share(promise: Promise, item: Item, share: Amount) -> Bool {
     })
 }
 
+// Returns the total of the named backers. `totals` may stop short of the last promises.
+pub spec fn given_by(names: Set<Name>, promises: [Promise], totals: [Money]) -> Int {
+  range_list(0, min(promises.size, totals.size))
+    .sum(at => if names.has(promises[at].backer) { totals[at].units } else { 0 })
+}
+
+// Whether the promise allows this contribution, given those of the backers before it.
+pub spec fn allows_total(
+  promise: Promise,
+  total: Amount,
+  promises: [Promise],
+  earlier: [Money],
+) -> Bool {
+  (if promise.cap is some(cap) { total <= cap })
+    and (if promise.terms is :fixed(terms) { total <= terms.sum })
+    and (if promise.terms is :matching(terms) {
+      total.units * 1_000_000 <= given_by(terms.of, promises, earlier) * terms.percent.units
+    })
+}
+
 pub fn Scope.includes(self, item: Item) -> Bool {
   claim result == not is_excluded(self, item)
 
@@ -55,6 +75,28 @@ pub fn Promise.limit_for(self, item: Item) -> Money {
   match @terms {
     :percentage(terms) => percent_of(item.cost, terms.percent, up_to: item.cost)
     :fixed(_) | :matching(_) | :remainder => item.cost
+  }
+}
+
+// Returns what the terms call for in all, up to `most`. `earlier` has the contributions of the
+// promises before this one. A percentage is limited item by item, in `limit_for`.
+pub fn Promise.amount_due(self, most: Money, promises: [Promise], earlier: [Money]) -> Money {
+  require earlier.size <= promises.size
+
+  claim allows_total(self, result, promises, earlier)
+
+  ceiling = min(most, @cap else most)
+  match @terms {
+    :percentage(_) | :remainder => ceiling
+    :fixed(terms) => min(terms.sum, ceiling)
+    :matching(terms) => {
+      var matched: Money = 0
+      for at, total in earlier {
+        if terms.of.has(promises[at].backer) { matched += total }
+      }
+
+      percent_of(matched, terms.percent, up_to: ceiling)
+    }
   }
 }
 

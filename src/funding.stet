@@ -1,0 +1,63 @@
+// Shares out the cost of one work list among the backers, in their agreed order.
+import ./ledger { Ledger, has_added }
+import ./promises { Promise, allows_share, allows_total }
+import ./work { Item, Money }
+
+// Whether the ledger is for this work, and asks nothing of any backer beyond its promise.
+pub spec fn keeps_promises(ledger: Ledger, promises: [Promise], work: [Item]) -> Bool {
+  totals = ledger.accounts.map(account => account.total)
+  ledger.costs == work.map(item => item.cost)
+    and ledger.accounts.size == promises.size
+    and every backer, promise in promises {
+      allows_total(promise, totals[backer], promises, totals[..backer]) and every at, item in work {
+        allows_share(promise, item, ledger.accounts[backer].shares[at])
+      }
+    }
+}
+
+// The ledger has an account for each promise. The work's total cost has to fit in a Money.
+pub fn fund(promises: [Promise], work: [Item]) -> Ledger {
+  claim keeps_promises(result, promises, work)
+
+  var ledger = Ledger.new(work.map(item => item.cost)), totals = List<Money>()
+  for backer, promise in promises {
+    invariant ledger.costs == work.map(item => item.cost)
+    invariant ledger.accounts.size == backer and totals.size == backer
+    invariant every done in 0..backer { ledger.accounts[done].total == totals[done] }
+    invariant every done in 0..backer {
+      allows_total(promises[done], totals[done], promises, totals[..done])
+    }
+
+    invariant every done in 0..backer {
+      every at, item in work {
+        allows_share(promises[done], item, ledger.accounts[done].limits[at])
+      }
+    }
+
+    limits = work.map(item => promise.limit_for(item))
+    due = promise.amount_due(limits.sum(), promises, totals)
+    ledger.open_account(limits)
+    totals.push(spread(edit ledger, backer, due))
+  }
+
+  prove totals == ledger.accounts.map(account => account.total)
+  ledger
+}
+
+// Pays up to `due` into the backer's gaps, in proportion to their room, and returns what it paid.
+fn spread(edit ledger: Ledger, backer: Int, due: Money) -> Money {
+  claim result <= due
+  claim has_added(ledger, old ledger, backer, result)
+
+  rooms = List.filled_by(ledger.costs.size, item => ledger.room(backer, item).units)
+  portions = due.split_by_weights(rooms) else return 0  // No item has room.
+  var paid: Money = 0
+  for item, portion in portions {
+    invariant paid.units <= portions[..item].sum(each => each.units)
+    invariant has_added(ledger, old ledger, backer, paid)
+
+    paid += ledger.pay(backer, item, portion)
+  }
+
+  paid
+}

@@ -1,0 +1,52 @@
+import ./samples {
+  capped, fixed, for_repairs, matching, percentage, remainder, repair, replacement,
+}
+
+fn totals(promises: [Promise], work: [Item]) -> List<Money> {
+  fund(promises, work).accounts.map(account => account.total)
+}
+
+test "each kind of promise pays in its turn" {
+  promises = [
+    percentage("Fund", 40),
+    fixed("Ann", 100),
+    fixed("Bob", 50),
+    matching("Trust", 200, ["Ann"]),
+    remainder("Town"),
+  ]
+
+  expect totals(promises, [repair("Wheels", 1000)]) == [400, 100, 50, 200, 250]
+}
+
+test "when there's more money than work, the later backers are spared" {
+  work = [repair("Wheels", 100)]
+  expect totals([fixed("Ann", 80), percentage("Fund", 50)], work) == [80, 20]
+  expect totals([percentage("Fund", 50), fixed("Ann", 80)], work) == [50, 50]
+}
+
+test "a cap holds whatever the terms, and leaves a gap" {
+  promise = each(percentage("B", 90), fixed("B", 900), matching("B", 100, ["A"]), remainder("B"))
+  ledger = fund([fixed("A", 300), capped(promise, 200)], [repair("Wheels", 1000)])
+  expect ledger.accounts[1].total == 200
+  expect ledger.gaps == [500]
+}
+
+test "a match follows what the donor contributes, and not what was offered" {
+  promises = [for_repairs(fixed("Ann", 500)), matching("Trust", 100, ["Ann"])]
+  expect totals(promises, [repair("Dial", 120), replacement("Wheels", 900)]) == [120, 120]
+}
+
+test "a match that's too large to work out pays for all the work" {
+  promises = [fixed("Ann", 1_000_000_000), matching("Trust", 900_000_000_000_000, ["Ann"])]
+  expect totals(promises, [repair("Tower", 3_000_000_000)]) == [1_000_000_000, 2_000_000_000]
+}
+
+test "a sum is spread in proportion, to the penny" {
+  work = [repair("Dial", 10), repair("Hands", 10), repair("Wheels", 40)]
+  expect fund([fixed("Ann", 1)], work).accounts[0].shares == [0.17, 0.17, 0.66]
+}
+
+test "there may be no backers, or no work" {
+  expect fund([], [repair("Dial", 10)]).gaps == [10]
+  expect totals([fixed("Ann", 5), remainder("Town")], []) == [0, 0]
+}

@@ -1,0 +1,31 @@
+// Short ways for the tests to write items and promises.
+import ./promises { Fixed, Matching, Percent, Percentage, Promise, Scope }
+import ./work { Item, Money, Name }
+
+pub fn repair(name: Name, cost: Money) -> Item {
+  Item { name, kind: "movement", treatment: :repair, cost }
+}
+
+pub fn replacement(name: Name, cost: Money) -> Item {
+  Item { ..repair(name, cost), treatment: :replacement }
+}
+
+pub fn percentage(backer: Name, percent: Percent) -> Promise {
+  Promise { backer, terms: :percentage(Percentage { percent }) }
+}
+
+pub fn fixed(backer: Name, sum: Money) -> Promise {
+  Promise { backer, terms: :fixed(Fixed { sum }) }
+}
+
+pub fn matching(backer: Name, percent: Percent, of: [Name]) -> Promise {
+  Promise { backer, terms: :matching(Matching { of: Set.of(of), percent }) }
+}
+
+pub fn remainder(backer: Name) -> Promise { Promise { backer, terms: :remainder } }
+
+pub fn capped(promise: Promise, cap: Money) -> Promise { Promise { ..promise, cap } }
+
+pub fn for_repairs(promise: Promise) -> Promise {
+  Promise { ..promise, covers: Scope { treatments: [:repair] } }
+}
