@@ -1,6 +1,7 @@
 // Shares out the cost of one work list among the backers, in their agreed order.
 import ./ledger { Ledger, has_added }
 import ./promises { Promise, allows_share, allows_total }
+import ./rerouting
 import ./work { Item, Money }
 
 // Whether the ledger is for this work, and asks nothing of any backer beyond its promise.
@@ -37,7 +38,9 @@ pub fn fund(promises: [Promise], work: [Item]) -> Ledger {
     limits = work.map(item => promise.limit_for(item))
     due = promise.amount_due(limits.sum(), promises, totals)
     ledger.open_account(limits)
-    totals.push(spread(edit ledger, backer, due))
+    direct = spread(edit ledger, backer, due)
+    rerouted = rerouting.pay_by_making_room(edit ledger, backer, due - direct)
+    totals.push(direct + rerouted)
   }
 
   prove totals == ledger.accounts.map(account => account.total)

@@ -1,3 +1,7 @@
+import random
+import ./model
+import ./promises { Scope }
+import ./work { Name }
 import ./samples {
   capped, fixed, for_repairs, matching, percentage, remainder, repair, replacement,
 }
@@ -49,4 +53,42 @@ test "a sum is spread in proportion, to the penny" {
 test "there may be no backers, or no work" {
   expect fund([], [repair("Dial", 10)]).gaps == [10]
   expect totals([fixed("Ann", 5), remainder("Town")], []) == [0, 0]
+}
+
+test "an unrestricted gift moves over for a repair grant" {
+  promises = [fixed("Ann", 100), for_repairs(fixed("Fund", 100))]
+  ledger = fund(promises, [repair("Dial", 100), replacement("Wheels", 100)])
+  expect ledger.accounts.map(account => account.shares) == [[0, 100], [100, 0]]
+}
+
+test "a percentage stays on its items" {
+  promises = [percentage("Town", 50), for_repairs(fixed("Fund", 100))]
+  ledger = fund(promises, [repair("Dial", 100), replacement("Wheels", 100)])
+  expect ledger.accounts.map(account => account.shares) == [[50, 50], [50, 0]]
+}
+
+test "money moves along a chain of backers" {
+  // Each backer covers its own part and the next. The last one covers only the first part.
+  size = 30
+  work = List.filled_by(size + 1, at => Item { ..repair("Part {at}", 8), kind: "kind {at}" })
+  var promises = List.filled_by(size, at => only(fixed("Donor {at}", 8), [at, at + 1]))
+  promises.push(only(fixed("Fund", 8), [0]))
+  expect fund(promises, work).gaps.sum() == 0
+}
+
+fn only(promise: Promise, kinds: [Int]) -> Promise {
+  names: List<Name> = kinds.map(kind => Name("kind {kind}"))
+  Promise { ..promise, covers: Scope { kinds: Set.of(names) } }
+}
+
+test "contributions match the model, in whatever order the work is listed" (seed: u64) {
+  var rng = random.new(seed)
+  for _ in 0..20 {
+    promises = model.random_promises(edit rng)
+    var work = model.random_work(edit rng)
+    expected = model.contributions(promises, work)
+    expect totals(promises, work) == expected
+    rng.shuffle(edit work)
+    expect totals(promises, work) == expected
+  }
 }

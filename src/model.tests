@@ -1,0 +1,104 @@
+// A slow model of the contributions, which calls none of the library's code, and random cases for
+// it. It works in pennies.
+import random
+import ./promises { Percent, Promise, Scope }
+import ./samples
+import ./work { Amount, Item, Money, Name, Treatment }
+
+// Gives each backer in turn the most that's due and that could be placed on the work. It places no
+// money. By the max-flow min-cut theorem, totals can be placed exactly when no group of backers
+// gives more than the work has room for from that group, so it tries every group.
+pub fn contributions(promises: [Promise], work: [Item]) -> List<Money> {
+  var totals = List<Int>()
+  for backer, promise in promises {
+    var total = due(promise, promises, totals)
+    for group in 0..(1 << backer) {
+      others = List.filled_by(backer, at => at).filter(at => ((group >> at) & 1) == 1)
+      room = work.sum(item => {
+        offered = limit(promise, item) + others.sum(other => limit(promises[other], item))
+        min(offered, item.cost.units)
+      })
+
+      total = min(total, room - others.sum(other => totals[other]))
+    }
+
+    totals.push(total)
+  }
+
+  totals.map(total => Money(Amount.units(total)))
+}
+
+fn due(promise: Promise, promises: [Promise], totals: [Int]) -> Int {
+  offered = match promise.terms {
+    :fixed(terms) => terms.sum.units
+    :matching(terms) => {
+      var matched = 0
+      for at, total in totals {
+        if terms.of.has(promises[at].backer) { matched += total }
+      }
+
+      matched * terms.percent.units / 1_000_000
+    }
+    :percentage(_) | :remainder => Int.max_value()
+  }
+
+  if promise.cap is some(cap) { min(offered, cap.units) } else { offered }
+}
+
+fn limit(promise: Promise, item: Item) -> Int {
+  scope = promise.covers
+  is_covered = (scope.kinds?.has(item.kind) else true)
+    and (scope.treatments?.has(item.treatment) else true)
+    and not scope.except_kinds.has(item.kind)
+    and not scope.except_items.has(item.name)
+  if not is_covered { return 0 }
+  :percentage(terms) = promise.terms else return item.cost.units
+  item.cost.units * terms.percent.units / 1_000_000
+}
+
+pub const kinds: List<Name> = ["movement", "dial", "bells", "tower"]
+const parts: List<Name> = ["Wheels", "Hands", "Hammer", "Frame", "Pendulum", "Stairs"]
+const percents: List<Percent> = [0, 12.5, 33.3333, 50, 80, 100]
+
+pub fn random_money(edit rng: random.Rng, below_pennies: Int) -> Money {
+  Money(Amount.units(rng.below(below_pennies)))
+}
+
+fn some_of<T: Copy>(edit rng: random.Rng, choices: [T], in_six: Int) -> List<T> {
+  choices.filter(_ => rng.below(6) < in_six)
+}
+
+pub fn random_work(edit rng: random.Rng) -> List<Item> {
+  some_of(edit rng, parts, 5).map(name => Item {
+    name,
+    kind: kinds[rng.below(kinds.size)],
+    treatment: Treatment.all[rng.below(3)],
+    cost: random_money(edit rng, 200),
+  })
+}
+
+pub fn random_promises(edit rng: random.Rng) -> List<Promise> {
+  var promises = List<Promise>()
+  for at in 0..rng.below(8) {
+    backer = Name("Backer {at}")
+    percent = percents[rng.below(percents.size)]
+    earlier = promises.map(promise => promise.backer)
+    var promise = match rng.below(6) {
+      0 => samples.percentage(backer, percent)
+      1 => samples.matching(backer, percent * 2, some_of(edit rng, earlier, 3))
+      2 => samples.remainder(backer)
+      else => samples.fixed(backer, random_money(edit rng, 150))
+    }
+
+    if rng.below(2) == 0 { promise.cap = random_money(edit rng, 150) }
+    promise.covers = Scope {
+      kinds: if rng.below(2) == 0 { Set.of(some_of(edit rng, kinds, 3)) } else { none },
+      treatments: if rng.below(3) == 0 { some_of(edit rng, Treatment.all, 3) } else { none },
+      except_kinds: Set.of(some_of(edit rng, kinds, 1)),
+    }
+
+    promises.push(promise)
+  }
+
+  promises
+}

@@ -1,0 +1,117 @@
+// Makes room for a backer whose work is already paid for, by moving other backers' money to other
+// work that they cover. Without this, an unrestricted gift could use up the only work that a repair
+// grant may pay for, and leave the owner a needless gap.
+//
+// It's Dinic's maximum flow algorithm, run on the ledger itself, so that every move goes through
+// the ledger's proved steps.
+import ./ledger { Ledger, has_added }
+import ./work { Money }
+
+// One round of the search. The paying backer and the items that it could pay more for have depth 0.
+// The other backers of an item have the next depth, as do the items that they could pay more for.
+type Search {
+  backer_depths: List<Int?>,
+  item_depths: List<Int?>,
+  next_holders: List<Int>,  // For each item, the first backer who may still be moved off it.
+  next_targets: List<Int>,  // For each backer, the first item that its money may still move to.
+}
+
+// Pays as much of `wanted` as any placing of the others' money allows, and returns that amount.
+pub fn pay_by_making_room(edit ledger: Ledger, backer: Int, wanted: Money) -> Money {
+  claim result <= wanted
+  claim has_added(ledger, old ledger, backer, result)
+
+  var paid: Money = 0
+  while paid < wanted {
+    invariant paid <= wanted and has_added(ledger, old ledger, backer, paid)
+
+    var search = find_nearest_gaps(ledger, backer) else break
+    for item in 0..ledger.costs.size {
+      invariant paid <= wanted and has_added(ledger, old ledger, backer, paid)
+
+      amount = min(wanted - paid, ledger.headroom(backer, item))
+      search.make_room(edit ledger, item, amount)
+      paid += ledger.pay(backer, item, amount)
+    }
+  }
+
+  paid
+}
+
+// Works outward from the payer, a depth at a time. Returns none if no gap can be reached.
+fn find_nearest_gaps(ledger: Ledger, payer: Int) -> Search? {
+  if ledger.gaps.all(gap => gap == 0) { return none }
+
+  backer_count = ledger.accounts.size
+  item_count = ledger.costs.size
+  var search = Search {
+    backer_depths: List<Int?>.filled(backer_count, none),
+    item_depths: List<Int?>.filled(item_count, none),
+    next_holders: List.filled(item_count, 0),
+    next_targets: List.filled(backer_count, 0),
+  }
+
+  var backers: List<Int> = [payer], depth = 0
+  search.backer_depths[payer] = depth
+  while not backers.is_empty() {
+    items = search.reach_items(ledger, backers, depth)
+    if items.any(item => ledger.gaps[item] > 0) { return search }
+    depth += 1
+    backers = search.reach_holders(ledger, items, depth)
+  }
+
+  none
+}
+
+// Marks and returns the unseen items that these backers could pay more for.
+fn Search.reach_items(edit self, ledger: Ledger, backers: [Int], depth: Int) -> List<Int> {
+  var reached = List<Int>()
+  for item in 0..ledger.costs.size {
+    if @item_depths[item] is none and backers.any(backer => ledger.headroom(backer, item) > 0) {
+      @item_depths[item] = depth
+      reached.push(item)
+    }
+  }
+
+  reached
+}
+
+// Marks and returns the unseen backers who have a share in these items.
+fn Search.reach_holders(edit self, ledger: Ledger, items: [Int], depth: Int) -> List<Int> {
+  var reached = List<Int>()
+  for backer, account in ledger.accounts {
+    if @backer_depths[backer] is none and items.any(item => account.shares[item] > 0) {
+      @backer_depths[backer] = depth
+      reached.push(backer)
+    }
+  }
+
+  reached
+}
+
+// Moves money off the item until its gap is at least `wanted`, or no more can move in this round.
+fn Search.make_room(edit self, edit ledger: Ledger, item: Int, wanted: Money) {
+  claim has_added(ledger, old ledger, 0, 0)
+
+  while ledger.gaps[item] < wanted and @next_holders[item] < ledger.accounts.size {
+    invariant has_added(ledger, old ledger, 0, 0)
+
+    holder = @next_holders[item]
+    target = @next_targets[holder]
+    share = ledger.accounts[holder].shares[item]
+    if share == 0 or target == ledger.costs.size or not @is_below(holder, item) {
+      @next_holders[item] += 1
+    } else if @item_depths[target] != @backer_depths[holder] {
+      @next_targets[holder] += 1
+    } else {
+      amount = min(min(wanted - ledger.gaps[item], share), ledger.headroom(holder, target))
+      @make_room(edit ledger, target, amount)
+      moved = ledger.shift(holder, item, target, amount)
+      if moved < amount or ledger.headroom(holder, target) == 0 { @next_targets[holder] += 1 }
+    }
+  }
+}
+
+fn Search.is_below(self, backer: Int, item: Int) -> Bool {
+  @item_depths[item] is some(depth) and @backer_depths[backer] == depth + 1
+}
