@@ -1,5 +1,6 @@
 // Short ways for the tests to write items and promises.
 import ./promises { Fixed, Matching, Percent, Percentage, Promise, Scope }
+import ./restoration { Restoration }
 import ./work { Item, Money, Name }
 
 pub fn repair(name: Name, cost: Money) -> Item {
@@ -28,4 +29,8 @@ pub fn capped(promise: Promise, cap: Money) -> Promise { Promise { ..promise, ca
 
 pub fn for_repairs(promise: Promise) -> Promise {
   Promise { ..promise, covers: Scope { treatments: [:repair] } }
+}
+
+pub fn revision(promises: [Promise], agreed_work: [Item], revised_work: [Item]) -> Restoration {
+  Restoration { kinds: Set.of(["movement"]), promises, agreed_work, revised_work }
 }

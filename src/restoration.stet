@@ -1,0 +1,108 @@
+// Everything that's known about a restoration, and the mistakes that stop it from being resettled.
+import ./promises { Promise }
+import ./work { Amount, Item, Money, Name }
+
+// A negative amount is money that has already been returned to the backer.
+pub data Payment { backer: Name, amount: Amount }
+
+pub data Restoration {
+  // Every kind of work that's named below. Without this list, a misspelled exclusion would go
+  // unnoticed, and its backer would pay for the work.
+  kinds: Set<Name>,
+  promises: List<Promise>,  // One for each backer, in the agreed order.
+  agreed_work: List<Item>,
+  revised_work: List<Item>,
+  payments: List<Payment> = [],
+}
+
+pub type Problem =
+  | repeated_backer(Name)
+  | repeated_item(Name)
+  | unknown_backer(Name)
+  | unknown_item(Name)
+  | unknown_kind(Name)
+  | match_out_of_order(backer: Name, matched: Name)
+  | returned_too_much(Name)
+  | too_large
+
+Problem is Shown {
+  fn text(self) -> Text {
+    match self {
+      :repeated_backer(backer) => "\"{backer}\" has more than one promise"
+      :repeated_item(item) => "\"{item}\" is in one work list twice"
+      :unknown_backer(backer) => "\"{backer}\" has made no promise"
+      :unknown_item(item) => "\"{item}\" is in neither work list"
+      :unknown_kind(kind) => "\"{kind}\" isn't in the list of kinds"
+      :match_out_of_order(backer, matched) =>
+        "\"{backer}\" matches \"{matched}\", who has to be a backer earlier in the order"
+      :returned_too_much(backer) => "more was returned to \"{backer}\" than it paid"
+      :too_large => "the amounts are too large to add up"
+    }
+  }
+}
+
+// Fails with the first mistake in the names or the costs.
+pub fn Restoration.check(self) {
+  @check_work(@agreed_work)
+  @check_work(@revised_work)
+
+  var items = Set.of(@agreed_work.map(item => item.name)), backers = Set<Name>()
+  items.extend(@revised_work.map(item => item.name))
+  for promise in @promises {
+    @check_promise(promise, items, earlier: backers)
+    if not backers.add(promise.backer) { fail Problem.repeated_backer(promise.backer) }
+  }
+
+  for payment in @payments {
+    if not backers.has(payment.backer) { fail Problem.unknown_backer(payment.backer) }
+  }
+}
+
+fn Restoration.check_work(self, work: [Item]) {
+  var names = Set<Name>(), total: Amount = 0
+  for item in work {
+    if not names.add(item.name) { fail Problem.repeated_item(item.name) }
+    @check_kind(item.kind)
+    total = total.checked_add(item.cost) else fail Problem.too_large
+  }
+}
+
+fn Restoration.check_promise(self, promise: Promise, items: Set<Name>, earlier: Set<Name>) {
+  scope = promise.covers
+  if scope.kinds is some(kinds) {
+    for kind in kinds { @check_kind(kind) }
+  }
+
+  for kind in scope.except_kinds { @check_kind(kind) }
+  for item in scope.except_items {
+    if not items.has(item) { fail Problem.unknown_item(item) }
+  }
+
+  // A later backer's contribution depends on this one's, so a match of it would be circular.
+  :matching(terms) = promise.terms else return
+  for matched in terms.of {
+    if not earlier.has(matched) { fail Problem.match_out_of_order(promise.backer, matched) }
+  }
+}
+
+fn Restoration.check_kind(self, kind: Name) {
+  if not @kinds.has(kind) { fail Problem.unknown_kind(kind) }
+}
+
+pub spec fn net_paid(payments: [Payment], backer: Name) -> Int {
+  payments.sum(payment => if payment.backer == backer { payment.amount.units } else { 0 })
+}
+
+// Returns what the backer has paid so far, less what was returned.
+pub fn Restoration.paid_by(self, backer: Name) -> Money {
+  claim if succeeds { result.units == net_paid(@payments, backer) }
+
+  var total: Amount = 0
+  for payment in @payments {
+    if payment.backer == backer {
+      total = total.checked_add(payment.amount) else fail Problem.too_large
+    }
+  }
+
+  Money.of(total) else fail Problem.returned_too_much(backer)
+}

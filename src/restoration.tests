@@ -1,0 +1,53 @@
+import ./promises { Scope }
+import ./samples { fixed, matching, remainder, repair, replacement, revision }
+
+fn clock() -> Restoration {
+  promises = [fixed("Ann", 10), matching("Trust", 100, ["Ann"])]
+  revision(promises, [repair("Dial", 50)], [replacement("Wheels", 80)])
+}
+
+fn with_scope(covers: Scope) -> Restoration {
+  Restoration { ..clock(), promises: [Promise { ..remainder("Town"), covers }] }
+}
+
+fn with_payments(backer: Name, amounts: [Amount]) -> Restoration {
+  Restoration { ..clock(), payments: amounts.map(amount => Payment { backer, amount }) }
+}
+
+test "an exclusion may name an item from either list" {
+  with_scope(Scope { except_items: Set.of(["Dial", "Wheels"]) }).check()
+}
+
+test "a misspelled name is refused" {
+  misspelled = Set<Name>.of(["movment"])
+  expect with_scope(Scope { except_kinds: misspelled }).check() fails :unknown_kind("movment")
+  expect with_scope(Scope { kinds: misspelled }).check() fails :unknown_kind("movment")
+  expect with_scope(Scope { except_items: misspelled }).check() fails :unknown_item("movment")
+  expect Restoration { ..clock(), kinds: misspelled }.check() fails :unknown_kind("movement")
+  expect with_payments("Anne", [5]).check() fails :unknown_backer("Anne")
+}
+
+test "a name that's used twice is refused" {
+  twice = [repair("Dial", 1), replacement("Dial", 2)]
+  expect revision([], twice, []).check() fails :repeated_item("Dial")
+  expect revision([], [], twice).check() fails :repeated_item("Dial")
+  expect revision([fixed("Ann", 1), remainder("Ann")], [], []).check() fails :repeated_backer("Ann")
+}
+
+test "a backer can't match itself, a later backer or a stranger" {
+  matched: Name = each("Trust", "Ann", "Nobody")
+  promises = [matching("Trust", 100, [matched]), fixed("Ann", 10)]
+  expect revision(promises, [], []).check() fails Problem.match_out_of_order("Trust", matched)
+}
+
+test "payments are added up, less what was returned" {
+  expect with_payments("Ann", [-2.50, 7, 3]).paid_by("Ann") == 7.50
+  expect with_payments("Ann", [7]).paid_by("Trust") == 0
+  expect with_payments("Ann", [7, -7.01]).paid_by("Ann") fails :returned_too_much("Ann")
+}
+
+test "totals that don't fit are refused" {
+  most = Money(Amount.units(Int.max_value()))
+  expect revision([], [], [repair("Dial", most), repair("Hands", 0.01)]).check() fails :too_large
+  expect with_payments("Ann", [most, 0.01]).paid_by("Ann") fails :too_large
+}
