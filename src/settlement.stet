@@ -1,0 +1,153 @@
+// The library's entry point: `resettle` turns a Restoration into a Settlement.
+import ./funding { fund }
+import ./ledger { Account, Ledger }
+import ./promises { Promise, allows_total, allows_share, is_excluded }
+import ./restoration { Restoration, net_paid }
+import ./work { Item, Money, Name }
+
+pub data Settlement {
+  agreed_cost: Money,
+  revised_cost: Money,
+  gap: Money,               // What's left for the owner.
+  work: List<Item>,         // The revised list.
+  gaps: List<Money>,        // The owner's part of each item in `work`.
+  backers: List<Position>,  // In the agreed order.
+}
+
+// Where one backer stands after the revision.
+pub data Position {
+  backer: Name,
+  agreed: Money,        // Its contribution to the agreed work.
+  contribution: Money,  // Its contribution to the revised work.
+  shares: List<Money>,  // Its part of each item in the revised list.
+  paid: Money,
+  top_up: Money,
+  repayment: Money,
+}
+
+// Recalculates every contribution for the revised work, or fails with a restoration.Problem.
+pub fn resettle(restoration: Restoration) -> Settlement {
+  spec promises = restoration.promises
+  spec work = restoration.revised_work
+
+  claim if succeeds { result.backers.size == promises.size and result.work == work }
+  claim if succeeds { adds_up(result, work) }
+  claim if succeeds { is_within_terms(result, promises, work) }
+  claim if succeeds {
+    every at, position in result.backers {
+      position.backer == promises[at].backer and is_squared(position, restoration)
+    }
+  }
+
+  // Nobody pays beyond its cap, or for work that it excludes.
+  claim if succeeds {
+    every at, position in result.backers {
+      (if promises[at].cap is some(cap) { position.shares.sum() <= cap })
+        and every item in 0..work.size {
+          if is_excluded(promises[at].covers, work[item]) { position.shares[item] == 0 }
+        }
+    }
+  }
+
+  restoration.check()
+  agreed = fund(restoration.promises, restoration.agreed_work)
+  revised = fund(restoration.promises, restoration.revised_work)
+
+  var backers = List<Position>()
+  for at, promise in restoration.promises {
+    invariant backers.size == at
+    invariant every done, position in backers {
+      position.backer == promises[done].backer
+        and is_squared(position, restoration)
+        and reports(position, revised.accounts[done])
+    }
+
+    backers.push(position_of(restoration, promise, agreed.accounts[at], revised.accounts[at]))
+  }
+
+  proof sums_agree(backers, revised)
+  Settlement {
+    agreed_cost: agreed.costs.sum(),
+    revised_cost: revised.costs.sum(),
+    gap: revised.gaps.sum(),
+    work: restoration.revised_work,
+    gaps: revised.gaps,
+    backers,
+  }
+}
+
+fn position_of(
+  restoration: Restoration,
+  promise: Promise,
+  agreed: Account,
+  revised: Account,
+) -> Position {
+  claim if succeeds {
+    result.backer == promise.backer and is_squared(result, restoration)
+  }
+
+  claim if succeeds { reports(result, revised) }
+
+  paid = restoration.paid_by(promise.backer)
+  Position {
+    backer: promise.backer,
+    agreed: agreed.total,
+    contribution: revised.total,
+    shares: revised.shares,
+    paid,
+    top_up: if revised.total > paid { revised.total - paid } else { 0 },
+    repayment: if paid > revised.total { paid - revised.total } else { 0 },
+  }
+}
+
+// Contributions and the owner's gap add up to the revised cost, for each item and in all.
+spec fn adds_up(settlement: Settlement, work: [Item]) -> Bool {
+  backers = settlement.backers
+  settlement.revised_cost == work.sum(item => item.cost)
+    and backers.sum(position => position.contribution) + settlement.gap == settlement.revised_cost
+    and settlement.gaps.size == work.size
+    and settlement.gap == settlement.gaps.sum()
+    and every position in backers {
+      position.shares.size == work.size and position.contribution == position.shares.sum()
+    }
+    and every at, item in work {
+      backers.sum(position => position.shares.get(at) else 0) + settlement.gaps[at] == item.cost
+    }
+}
+
+spec fn is_within_terms(settlement: Settlement, promises: [Promise], work: [Item]) -> Bool {
+  totals = settlement.backers.map(position => position.contribution)
+  totals.size == promises.size and every backer, promise in promises {
+    shares = settlement.backers[backer].shares
+    allows_total(promise, totals[backer], promises, totals[..backer])
+      and shares.size == work.size
+      and every at, item in work { allows_share(promise, item, shares[at]) }
+  }
+}
+
+// After a top-up or a repayment, and never both, the backer has paid exactly its contribution.
+spec fn is_squared(position: Position, restoration: Restoration) -> Bool {
+  position.paid.units == net_paid(restoration.payments, position.backer)
+    and position.paid + position.top_up - position.repayment == position.contribution
+    and (position.top_up == 0 or position.repayment == 0)
+}
+
+spec fn reports(position: Position, account: Account) -> Bool {
+  position.contribution == account.total and position.shares == account.shares
+}
+
+// Positions that report a ledger's accounts have the same totals as it does.
+proof fn sums_agree(backers: [Position], ledger: Ledger) {
+  require backers.size == ledger.accounts.size
+  require every at, position in backers { reports(position, ledger.accounts[at]) }
+
+  claim backers.map(position => position.contribution) == ledger.accounts.map(each => each.total)
+  claim backers.sum(position => position.contribution) == ledger.accounts.sum(each => each.total)
+  claim every item in 0..ledger.costs.size {
+    backers.sum(position => position.shares.get(item) else 0)
+      == ledger.accounts.sum(account => account.shares[item])
+  } by {
+    prove backers.map(position => position.shares.get(item) else 0)
+      == ledger.accounts.map(account => account.shares[item])
+  }
+}
