@@ -3,7 +3,8 @@ import ./funding { fund }
 import ./ledger { Account, Ledger }
 import ./promises { Promise, allows_total, allows_share, is_excluded }
 import ./restoration { Restoration, net_paid }
-import ./work { Item, Money, Name }
+import ./withdrawals { Withdrawal }
+import ./work { Item, Money, Name, by_name }
 
 pub data Settlement {
   agreed_cost: Money,
@@ -23,6 +24,7 @@ pub data Position {
   paid: Money,
   top_up: Money,
   repayment: Money,
+  withdrawn: List<Withdrawal>,
 }
 
 // Recalculates every contribution for the revised work, or fails with a restoration.Problem.
@@ -49,10 +51,22 @@ pub fn resettle(restoration: Restoration) -> Settlement {
     }
   }
 
+  // A repair grant pays nothing for a part that's replaced.
+  claim if succeeds {
+    every at, position in result.backers {
+      every item in 0..work.size {
+        if promises[at].covers.treatments == [:repair] and work[item].treatment == :replacement {
+          position.shares[item] == 0
+        }
+      }
+    }
+  }
+
   restoration.check()
   agreed = fund(restoration.promises, restoration.agreed_work)
   revised = fund(restoration.promises, restoration.revised_work)
 
+  revised_items = by_name(restoration.revised_work)
   var backers = List<Position>()
   for at, promise in restoration.promises {
     invariant backers.size == at
@@ -62,7 +76,8 @@ pub fn resettle(restoration: Restoration) -> Settlement {
         and reports(position, revised.accounts[done])
     }
 
-    backers.push(position_of(restoration, promise, agreed.accounts[at], revised.accounts[at]))
+    before = agreed.accounts[at]
+    backers.push(position_of(restoration, promise, before, revised.accounts[at], revised_items))
   }
 
   proof sums_agree(backers, revised)
@@ -81,6 +96,7 @@ fn position_of(
   promise: Promise,
   agreed: Account,
   revised: Account,
+  revised_items: Map<Name, Item>,
 ) -> Position {
   claim if succeeds {
     result.backer == promise.backer and is_squared(result, restoration)
@@ -97,6 +113,9 @@ fn position_of(
     paid,
     top_up: if revised.total > paid { revised.total - paid } else { 0 },
     repayment: if paid > revised.total { paid - revised.total } else { 0 },
+    withdrawn: withdrawals.find(
+      promise.covers, restoration.agreed_work, agreed.shares, revised_items,
+    ),
   }
 }
 

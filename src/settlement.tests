@@ -1,5 +1,5 @@
 import ./restoration { Payment }
-import ./samples { capped, fixed, percentage, repair, revision }
+import ./samples { capped, fixed, for_repairs, percentage, repair, replacement, revision }
 
 test "an overrun asks for top-ups, and leaves the rest to the owner" {
   promises = [capped(percentage("Fund", 50), 700), fixed("Ann", 200)]
@@ -20,4 +20,24 @@ test "canceled work is repaid in full" {
 
 test "a restoration with a mistake isn't resettled" {
   expect resettle(revision([fixed("Ann", 1), fixed("Ann", 2)], [], [])) fails :repeated_backer(_)
+}
+
+test "replacing a part withdraws the repair grant's share, which is repaid" {
+  agreed = [repair("Dial", 400), repair("Wheels", 1000)]
+  revised = [replacement("Wheels", 1500), repair("Dial", 400)]
+  var clock = revision([for_repairs(percentage("Fund", 50))], agreed, revised)
+  clock.payments = [Payment { backer: "Fund", amount: 700 }]
+
+  fund = resettle(clock).backers[0]
+  expect fund.withdrawn == [Withdrawal { item: "Wheels", amount: 500, reason: :replaced }]
+  expect fund.shares == [0, 200]
+  expect fund.repayment == 500
+}
+
+test "a fixed repair grant goes on to pay for the repairs that remain" {
+  agreed = [repair("Dial", 600), repair("Wheels", 600)]
+  revised = [repair("Dial", 600), replacement("Wheels", 900)]
+  fund = resettle(revision([for_repairs(fixed("Fund", 1000))], agreed, revised)).backers[0]
+  expect fund.withdrawn == [Withdrawal { item: "Wheels", amount: 500, reason: :replaced }]
+  expect fund.shares == [600, 0]
 }

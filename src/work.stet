@@ -11,3 +11,5 @@ pub type Treatment = repair | replacement | other
 
 // An item keeps its name from the agreed list to the revised one.
 pub data Item { name: Name, kind: Name, treatment: Treatment, cost: Money }
+
+pub fn by_name(items: [Item]) -> Map<Name, Item> { Map.of(items, item => (item.name, item)) }

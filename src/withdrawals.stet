@@ -1,0 +1,48 @@
+// The shares of the agreed work that a revision takes away.
+import ./promises { Scope, is_excluded }
+import ./work { Item, Money, Name }
+
+pub type Reason =
+  | replaced      // The part is now to be replaced, which the promise doesn't cover.
+  | reclassified  // The item changed in some other way, and the promise no longer covers it.
+  | dropped       // The item isn't in the revised list.
+
+// `amount` is the backer's share of the item in the agreed budget.
+pub data Withdrawal { item: Name, amount: Money, reason: Reason }
+
+// `shares` has the backer's part of each agreed item, and `revised` has the new items by name.
+pub fn find(
+  scope: Scope,
+  agreed_work: [Item],
+  shares: [Money],
+  revised: Map<Name, Item>,
+) -> List<Withdrawal> {
+  require shares.size == agreed_work.size
+
+  claim every at, item in agreed_work {
+    if shares[at] > 0 and revised.get(item.name) is some(now) and is_excluded(scope, now) {
+      any each in result { each.item == item.name and each.amount == shares[at] }
+    }
+  }
+
+  claim every each in result {
+    if revised.get(each.item) is some(now) { is_excluded(scope, now) }
+  }
+
+  var found = List<Withdrawal>()
+  for at, item in agreed_work {
+    if shares[at] > 0 and reason_to_withdraw(scope, item, revised) is some(reason) {
+      found.push(Withdrawal { item: item.name, amount: shares[at], reason })
+    }
+  }
+
+  found
+}
+
+fn reason_to_withdraw(scope: Scope, before: Item, revised: Map<Name, Item>) -> Reason? {
+  now = revised.get(before.name) else return :dropped
+  if scope.includes(now) { return none }
+  is_replaced =
+    now.treatment == :replacement and scope.includes(Item { ..now, treatment: before.treatment })
+  if is_replaced { :replaced } else { :reclassified }
+}
