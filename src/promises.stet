@@ -21,7 +21,14 @@ pub data Scope {
   except_items: Set<Name> = Set(),
 }
 
-pub data Promise { backer: Name, terms: Terms, cap: Money? = none, covers: Scope = Scope {} }
+pub data Promise {
+  backer: Name,
+  terms: Terms,
+  cap: Money? = none,
+  covers: Scope = Scope {},
+  allows_rise: Money = 0,  // How much more than it agreed the backer will pay without being asked.
+  allows_changed_work: Bool = false,  // Whether it will pay for new or changed work unasked.
+}
 
 pub spec fn is_excluded(scope: Scope, item: Item) -> Bool {
   scope.except_kinds.has(item.kind)

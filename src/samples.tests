@@ -32,5 +32,10 @@ pub fn for_repairs(promise: Promise) -> Promise {
 }
 
 pub fn revision(promises: [Promise], agreed_work: [Item], revised_work: [Item]) -> Restoration {
-  Restoration { kinds: Set.of(["movement"]), promises, agreed_work, revised_work }
+  Restoration {
+    kinds: Set.of(["movement", "dial", "bells", "tower"]),
+    promises,
+    agreed_work,
+    revised_work,
+  }
 }

@@ -1,4 +1,5 @@
 // The library's entry point: `resettle` turns a Restoration into a Settlement.
+import ./consent { Request, is_authorized, was_agreed }
 import ./funding { fund }
 import ./ledger { Account, Ledger }
 import ./promises { Promise, allows_total, allows_share, is_excluded }
@@ -25,7 +26,11 @@ pub data Position {
   top_up: Money,
   repayment: Money,
   withdrawn: List<Withdrawal>,
+  consent: Request?,  // What it still has to be asked. The figures assume that it will say yes.
 }
+
+// How the revised list differs from the agreed one.
+data Revision { items: Map<Name, Item>, changed: Set<Name> }
 
 // Recalculates every contribution for the revised work, or fails with a restoration.Problem.
 pub fn resettle(restoration: Restoration) -> Settlement {
@@ -62,11 +67,21 @@ pub fn resettle(restoration: Restoration) -> Settlement {
     }
   }
 
+  claim if succeeds {
+    every at, position in result.backers {
+      position.consent is not none or is_as_agreed(position, promises[at], restoration)
+    }
+  }
+
   restoration.check()
+  revision = Revision {
+    items: by_name(restoration.revised_work),
+    changed: consent.changed_items(restoration.agreed_work, restoration.revised_work),
+  }
+
   agreed = fund(restoration.promises, restoration.agreed_work)
   revised = fund(restoration.promises, restoration.revised_work)
 
-  revised_items = by_name(restoration.revised_work)
   var backers = List<Position>()
   for at, promise in restoration.promises {
     invariant backers.size == at
@@ -74,10 +89,17 @@ pub fn resettle(restoration: Restoration) -> Settlement {
       position.backer == promises[done].backer
         and is_squared(position, restoration)
         and reports(position, revised.accounts[done])
+        and (position.consent is none) == is_authorized(
+          promises[done],
+          position.agreed,
+          revised.accounts[done],
+          work,
+          revision.changed,
+        )
     }
 
     before = agreed.accounts[at]
-    backers.push(position_of(restoration, promise, before, revised.accounts[at], revised_items))
+    backers.push(position_of(restoration, promise, before, revised.accounts[at], revision))
   }
 
   proof sums_agree(backers, revised)
@@ -96,13 +118,17 @@ fn position_of(
   promise: Promise,
   agreed: Account,
   revised: Account,
-  revised_items: Map<Name, Item>,
+  revision: Revision,
 ) -> Position {
   claim if succeeds {
     result.backer == promise.backer and is_squared(result, restoration)
   }
 
-  claim if succeeds { reports(result, revised) }
+  claim if succeeds { reports(result, revised) and result.agreed == agreed.total }
+  claim if succeeds {
+    (result.consent is none)
+      == is_authorized(promise, agreed.total, revised, restoration.revised_work, revision.changed)
+  }
 
   paid = restoration.paid_by(promise.backer)
   Position {
@@ -114,7 +140,10 @@ fn position_of(
     top_up: if revised.total > paid { revised.total - paid } else { 0 },
     repayment: if paid > revised.total { paid - revised.total } else { 0 },
     withdrawn: withdrawals.find(
-      promise.covers, restoration.agreed_work, agreed.shares, revised_items,
+      promise.covers, restoration.agreed_work, agreed.shares, revision.items,
+    ),
+    consent: consent.request(
+      promise, agreed.total, revised, restoration.revised_work, revision.changed,
     ),
   }
 }
@@ -149,6 +178,17 @@ spec fn is_squared(position: Position, restoration: Restoration) -> Bool {
   position.paid.units == net_paid(restoration.payments, position.backer)
     and position.paid + position.top_up - position.repayment == position.contribution
     and (position.top_up == 0 or position.repayment == 0)
+}
+
+// The backer pays no more than it agreed, and only for the agreed work, unless it allowed that.
+spec fn is_as_agreed(position: Position, promise: Promise, restoration: Restoration) -> Bool {
+  position.contribution <= position.agreed + promise.allows_rise
+    and position.shares.size == restoration.revised_work.size
+    and every at, item in restoration.revised_work {
+      position.shares[at] == 0
+        or promise.allows_changed_work
+        or was_agreed(item, restoration.agreed_work)
+    }
 }
 
 spec fn reports(position: Position, account: Account) -> Bool {

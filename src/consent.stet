@@ -1,0 +1,72 @@
+// The changes that a backer has to be asked about.
+import ./ledger { Account }
+import ./promises { Promise }
+import ./work { Item, Money, Name }
+
+pub data Share { item: Name, amount: Money }
+
+pub data Request {
+  rise: Money,                // How far the contribution is above what was agreed or allowed.
+  changed_work: List<Share>,  // The backer's shares of work that it didn't agree to.
+}
+
+// A new price alone doesn't make it different work.
+pub spec fn was_agreed(item: Item, agreed_work: [Item]) -> Bool {
+  any before in agreed_work {
+    before.name == item.name and before.kind == item.kind and before.treatment == item.treatment
+  }
+}
+
+// Returns the names of the revised items that are new, or have another kind or treatment.
+pub fn changed_items(agreed_work: [Item], revised_work: [Item]) -> Set<Name> {
+  claim every item in revised_work { was_agreed(item, agreed_work) or result.has(item.name) }
+
+  agreed = Set.of(agreed_work.map(item => (item.name, item.kind, item.treatment)))
+  var changed = Set<Name>()
+  for item in revised_work {
+    if not agreed.has((item.name, item.kind, item.treatment)) { changed.add(item.name) }
+  }
+
+  changed
+}
+
+// Whether the account stays within what the backer agreed to or allowed in advance.
+pub spec fn is_authorized(
+  promise: Promise,
+  agreed: Money,
+  account: Account,
+  work: [Item],
+  changed: Set<Name>,
+) -> Bool {
+  account.total <= agreed + promise.allows_rise
+    and account.shares.size == work.size
+    and every at, item in work {
+      promise.allows_changed_work or not changed.has(item.name) or account.shares[at] == 0
+    }
+}
+
+// Returns what to ask of the backer whose account for `work` this is, or none if there's no need.
+pub fn request(
+  promise: Promise,
+  agreed: Money,
+  account: Account,
+  work: [Item],
+  changed: Set<Name>,
+) -> Request? {
+  require account.shares.size == work.size
+
+  claim (result is none) == is_authorized(promise, agreed, account, work, changed)
+
+  growth = account.total - agreed
+  rise: Money = if growth > promise.allows_rise { growth - promise.allows_rise } else { 0 }
+
+  var changed_work = List<Share>()
+  for at, item in work {
+    amount = account.shares[at]
+    if amount > 0 and not promise.allows_changed_work and changed.has(item.name) {
+      changed_work.push(Share { item: item.name, amount })
+    }
+  }
+
+  if rise == 0 and changed_work.is_empty() { none } else { Request { rise, changed_work } }
+}
