@@ -1,7 +1,7 @@
 // The changes that a backer has to be asked about.
 import ./ledger { Account }
-import ./promises { Promise }
-import ./work { Item, Money, Name }
+import ./promises { Promise, is_narrower }
+import ./work { Amount, Item, Money, Name }
 
 pub data Share { item: Name, amount: Money }
 
@@ -69,4 +69,26 @@ pub fn request(
   }
 
   if rise == 0 and changed_work.is_empty() { none } else { Request { rise, changed_work } }
+}
+
+// Returns what is left of a promise if its backer declines: the agreed sum, for the agreed work.
+pub fn held_to_agreed(promise: Promise, agreed: Money, changed: Set<Name>) -> Promise {
+  claim is_narrower(result, promise) and is_held(result, promise, agreed, changed)
+
+  var held = promise
+
+  // A ceiling that's too large for a Money is above every cost, so it needs no cap.
+  if Amount(agreed).checked_add(promise.allows_rise) is some(ceiling) {
+    held.cap = min(ceiling, promise.cap else ceiling)
+  }
+
+  if not promise.allows_changed_work { held.covers.except_items.add_all(changed) }
+  held
+}
+
+pub spec fn is_held(held: Promise, promise: Promise, agreed: Money, changed: Set<Name>) -> Bool {
+  ceiling = agreed.units + promise.allows_rise.units
+  (ceiling > Int.max_value() or (held.cap is some(cap) and cap.units <= ceiling))
+    and (promise.allows_changed_work
+      or every name in changed { held.covers.except_items.has(name) })
 }

@@ -1,8 +1,8 @@
 // Shares out the cost of one work list among the backers, in their agreed order.
 import ./ledger { Ledger, has_added }
-import ./promises { Promise, allows_share, allows_total }
+import ./promises { Promise, allows_share, allows_total, given_by, is_narrower }
 import ./rerouting
-import ./work { Item, Money }
+import ./work { Item, Money, Name }
 
 // Whether the ledger is for this work, and asks nothing of any backer beyond its promise.
 pub spec fn keeps_promises(ledger: Ledger, promises: [Promise], work: [Item]) -> Bool {
@@ -63,4 +63,21 @@ fn spread(edit ledger: Ledger, backer: Int, due: Money) -> Money {
   }
 
   paid
+}
+
+// A ledger that keeps narrowed promises also keeps the original ones.
+pub proof fn keeps_wider_promises(
+  ledger: Ledger,
+  narrow: [Promise],
+  wide: [Promise],
+  work: [Item],
+) {
+  require keeps_promises(ledger, narrow, work), narrow.size == wide.size
+  require every at, promise in wide { is_narrower(narrow[at], promise) }
+
+  claim keeps_promises(ledger, wide, work)
+
+  prove every names: Set<Name>, totals: List<Money> {
+    given_by(names, narrow, totals) == given_by(names, wide, totals)
+  }
 }

@@ -65,6 +65,16 @@ pub spec fn allows_total(
     })
 }
 
+// Whether `narrow` is the same promise, with perhaps a lower cap and more items excluded.
+pub spec fn is_narrower(narrow: Promise, wide: Promise) -> Bool {
+  narrow.backer == wide.backer
+    and identical(narrow.terms, wide.terms)
+    and (if wide.cap is some(cap) { narrow.cap is some(lower) and lower <= cap })
+    and every item: Item {
+      if is_excluded(wide.covers, item) { is_excluded(narrow.covers, item) }
+    }
+}
+
 pub fn Scope.includes(self, item: Item) -> Bool {
   claim result == not is_excluded(self, item)
 

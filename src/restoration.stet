@@ -13,6 +13,7 @@ pub data Restoration {
   agreed_work: List<Item>,
   revised_work: List<Item>,
   payments: List<Payment> = [],
+  declined: Set<Name> = Set(),  // The backers who have refused their consent to the revision.
 }
 
 pub type Problem =
@@ -55,6 +56,10 @@ pub fn Restoration.check(self) {
 
   for payment in @payments {
     if not backers.has(payment.backer) { fail Problem.unknown_backer(payment.backer) }
+  }
+
+  for backer in @declined {
+    if not backers.has(backer) { fail Problem.unknown_backer(backer) }
   }
 }
 

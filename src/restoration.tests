@@ -25,6 +25,7 @@ test "a misspelled name is refused" {
   expect with_scope(Scope { except_items: misspelled }).check() fails :unknown_item("movment")
   expect Restoration { ..clock(), kinds: misspelled }.check() fails :unknown_kind("movement")
   expect with_payments("Anne", [5]).check() fails :unknown_backer("Anne")
+  expect Restoration { ..clock(), declined: Set.of(["Anne"]) }.check() fails :unknown_backer("Anne")
 }
 
 test "a name that's used twice is refused" {

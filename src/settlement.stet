@@ -1,8 +1,8 @@
 // The library's entry point: `resettle` turns a Restoration into a Settlement.
-import ./consent { Request, is_authorized, was_agreed }
-import ./funding { fund }
+import ./consent { Request, is_authorized, is_held, was_agreed }
+import ./funding { fund, keeps_promises, keeps_wider_promises }
 import ./ledger { Account, Ledger }
-import ./promises { Promise, allows_total, allows_share, is_excluded }
+import ./promises { Promise, allows_total, allows_share, is_excluded, is_narrower }
 import ./restoration { Restoration, net_paid }
 import ./withdrawals { Withdrawal }
 import ./work { Item, Money, Name, by_name }
@@ -10,10 +10,11 @@ import ./work { Item, Money, Name, by_name }
 pub data Settlement {
   agreed_cost: Money,
   revised_cost: Money,
-  gap: Money,               // What's left for the owner.
-  work: List<Item>,         // The revised list.
-  gaps: List<Money>,        // The owner's part of each item in `work`.
-  backers: List<Position>,  // In the agreed order.
+  gap: Money,                  // What's left for the owner.
+  gap_without_consent: Money,  // What the gap would be if every backer declined.
+  work: List<Item>,            // The revised list.
+  gaps: List<Money>,           // The owner's part of each item in `work`.
+  backers: List<Position>,     // In the agreed order.
 }
 
 // Where one backer stands after the revision.
@@ -67,9 +68,12 @@ pub fn resettle(restoration: Restoration) -> Settlement {
     }
   }
 
+  // A backer who isn't asked, or who has declined, pays only what it agreed to or allowed.
   claim if succeeds {
     every at, position in result.backers {
-      position.consent is not none or is_as_agreed(position, promises[at], restoration)
+      if position.consent is none or restoration.declined.has(position.backer) {
+        is_as_agreed(position, promises[at], restoration)
+      }
     }
   }
 
@@ -80,7 +84,9 @@ pub fn resettle(restoration: Restoration) -> Settlement {
   }
 
   agreed = fund(restoration.promises, restoration.agreed_work)
-  revised = fund(restoration.promises, restoration.revised_work)
+  revised = fund_revision(restoration, agreed, revision.changed, restoration.declined)
+  everyone = Set.of(restoration.promises.map(promise => promise.backer))
+  without_consent = fund_revision(restoration, agreed, revision.changed, everyone)
 
   var backers = List<Position>()
   for at, promise in restoration.promises {
@@ -89,6 +95,7 @@ pub fn resettle(restoration: Restoration) -> Settlement {
       position.backer == promises[done].backer
         and is_squared(position, restoration)
         and reports(position, revised.accounts[done])
+        and position.agreed == agreed.accounts[done].total
         and (position.consent is none) == is_authorized(
           promises[done],
           position.agreed,
@@ -107,10 +114,54 @@ pub fn resettle(restoration: Restoration) -> Settlement {
     agreed_cost: agreed.costs.sum(),
     revised_cost: revised.costs.sum(),
     gap: revised.gaps.sum(),
+    gap_without_consent: without_consent.gaps.sum(),
     work: restoration.revised_work,
     gaps: revised.gaps,
     backers,
   }
+}
+
+// Funds the revised work, holding the backers who decline to what they had agreed.
+fn fund_revision(
+  restoration: Restoration,
+  agreed: Ledger,
+  changed: Set<Name>,
+  declining: Set<Name>,
+) -> Ledger {
+  require agreed.accounts.size == restoration.promises.size
+
+  spec work = restoration.revised_work
+
+  claim keeps_promises(result, restoration.promises, work)
+  claim every at, promise in restoration.promises {
+    if declining.has(promise.backer) {
+      is_authorized(promise, agreed.accounts[at].total, result.accounts[at], work, changed)
+    }
+  }
+
+  var binding = List<Promise>()
+  for at, promise in restoration.promises {
+    invariant binding.size == at
+    invariant every done, held in binding {
+      original = restoration.promises[done]
+      is_narrower(held, original)
+        and if declining.has(original.backer) {
+          is_held(held, original, agreed.accounts[done].total, changed)
+        }
+    }
+
+    binding.push(
+      if declining.has(promise.backer) {
+        consent.held_to_agreed(promise, agreed.accounts[at].total, changed)
+      } else {
+        promise
+      }
+    )
+  }
+
+  ledger = fund(binding, restoration.revised_work)
+  proof keeps_wider_promises(ledger, binding, restoration.promises, work)
+  ledger
 }
 
 fn position_of(
