@@ -2,6 +2,7 @@
 // it. It works in pennies.
 import random
 import ./promises { Percent, Promise, Scope }
+import ./restoration { Payment, Restoration }
 import ./samples
 import ./work { Amount, Item, Money, Name, Treatment }
 
@@ -26,6 +27,26 @@ pub fn contributions(promises: [Promise], work: [Item]) -> List<Money> {
   }
 
   totals.map(total => Money(Amount.units(total)))
+}
+
+// The contributions to the revised work, when these backers pay only what they agreed or allowed.
+pub fn revised_contributions(restoration: Restoration, declining: [Name]) -> List<Money> {
+  agreed = contributions(restoration.promises, restoration.agreed_work)
+  var promises = copy restoration.promises
+  for at in 0..promises.size {
+    edit promise = promises[at]
+    if not declining.has(promise.backer) { continue }
+    ceiling = agreed[at] + promise.allows_rise
+    if (promise.cap else ceiling) >= ceiling { promise.cap = ceiling }
+    for item in restoration.revised_work {
+      is_same = restoration.agreed_work.any(before => Item { ..before, cost: item.cost } == item)
+      if not is_same and not promise.allows_changed_work {
+        promise.covers.except_items.add(item.name)
+      }
+    }
+  }
+
+  contributions(promises, restoration.revised_work)
 }
 
 fn due(promise: Promise, promises: [Promise], totals: [Int]) -> Int {
@@ -56,11 +77,11 @@ fn limit(promise: Promise, item: Item) -> Int {
   item.cost.units * terms.percent.units / 1_000_000
 }
 
-pub const kinds: List<Name> = ["movement", "dial", "bells", "tower"]
+const kinds: List<Name> = ["movement", "dial", "bells", "tower"]
 const parts: List<Name> = ["Wheels", "Hands", "Hammer", "Frame", "Pendulum", "Stairs"]
 const percents: List<Percent> = [0, 12.5, 33.3333, 50, 80, 100]
 
-pub fn random_money(edit rng: random.Rng, below_pennies: Int) -> Money {
+fn random_money(edit rng: random.Rng, below_pennies: Int) -> Money {
   Money(Amount.units(rng.below(below_pennies)))
 }
 
@@ -101,4 +122,31 @@ pub fn random_promises(edit rng: random.Rng) -> List<Promise> {
   }
 
   promises
+}
+
+pub fn random_restoration(edit rng: random.Rng) -> Restoration {
+  promises = random_promises(edit rng)
+  agreed = random_work(edit rng)
+  var revised = some_of(edit rng, agreed, 4).map(item => Item {
+    ..item,
+    cost: random_money(edit rng, 300),
+    treatment: if rng.below(4) == 0 { :replacement } else { item.treatment },
+  })
+
+  for item in some_of(edit rng, random_work(edit rng), 3) {
+    if revised.all(other => other.name != item.name) { revised.push(item) }
+  }
+
+  var restoration = samples.revision(promises, agreed, revised)
+  for edit promise in restoration.promises {
+    promise.allows_changed_work = rng.below(3) == 0
+    if rng.below(3) == 0 { promise.allows_rise = random_money(edit rng, 40) }
+    if rng.below(4) == 0 { restoration.declined.add(promise.backer) }
+    for _ in 0..rng.below(3) {
+      amount = random_money(edit rng, 60)
+      restoration.payments.push(Payment { backer: promise.backer, amount })
+    }
+  }
+
+  restoration
 }

@@ -1,3 +1,5 @@
+import random
+import ./model
 import ./restoration { Payment }
 import ./samples { capped, fixed, for_repairs, percentage, repair, replacement, revision }
 
@@ -40,4 +42,32 @@ test "a fixed repair grant goes on to pay for the repairs that remain" {
   fund = resettle(revision([for_repairs(fixed("Fund", 1000))], agreed, revised)).backers[0]
   expect fund.withdrawn == [Withdrawal { item: "Wheels", amount: 500, reason: :replaced }]
   expect fund.shares == [600, 0]
+}
+
+test "a settlement matches the model" (seed: u64) {
+  var rng = random.new(seed)
+  for _ in 0..10 {
+    clock = model.random_restoration(edit rng)
+    settlement = resettle(clock)
+    backers = settlement.backers
+    expect backers.map(b => b.agreed) == model.contributions(clock.promises, clock.agreed_work)
+    expect backers.map(b => b.contribution)
+      == model.revised_contributions(clock, clock.declined.keys())
+    expect settlement.revised_cost - settlement.gap_without_consent
+      == model.revised_contributions(clock, backers.map(b => b.backer)).sum()
+    if backers.all(b => b.consent is none) {
+      expect settlement.gap_without_consent == settlement.gap
+    }
+  }
+}
+
+test "when the work is unchanged, nobody is asked and nothing is withdrawn" (seed: u64) {
+  var rng = random.new(seed)
+  var clock = model.random_restoration(edit rng)
+  clock.revised_work = clock.agreed_work
+  rng.shuffle(edit clock.revised_work)
+  for position in resettle(clock).backers {
+    expect position.contribution == position.agreed
+    expect position.consent is none and position.withdrawn.is_empty()
+  }
 }
