@@ -1,4 +1,6 @@
 // The library's entry point: `resettle` turns a Restoration into a Settlement.
+part guarantees
+
 import ./consent { Request, is_authorized, is_held, was_agreed }
 import ./funding { fund, keeps_promises, keeps_wider_promises }
 import ./ledger { Account, Ledger }
@@ -196,68 +198,5 @@ fn position_of(
     consent: consent.request(
       promise, agreed.total, revised, restoration.revised_work, revision.changed,
     ),
-  }
-}
-
-// Contributions and the owner's gap add up to the revised cost, for each item and in all.
-spec fn adds_up(settlement: Settlement, work: [Item]) -> Bool {
-  backers = settlement.backers
-  settlement.revised_cost == work.sum(item => item.cost)
-    and backers.sum(position => position.contribution) + settlement.gap == settlement.revised_cost
-    and settlement.gaps.size == work.size
-    and settlement.gap == settlement.gaps.sum()
-    and every position in backers {
-      position.shares.size == work.size and position.contribution == position.shares.sum()
-    }
-    and every at, item in work {
-      backers.sum(position => position.shares.get(at) else 0) + settlement.gaps[at] == item.cost
-    }
-}
-
-spec fn is_within_terms(settlement: Settlement, promises: [Promise], work: [Item]) -> Bool {
-  totals = settlement.backers.map(position => position.contribution)
-  totals.size == promises.size and every backer, promise in promises {
-    shares = settlement.backers[backer].shares
-    allows_total(promise, totals[backer], promises, totals[..backer])
-      and shares.size == work.size
-      and every at, item in work { allows_share(promise, item, shares[at]) }
-  }
-}
-
-// After a top-up or a repayment, and never both, the backer has paid exactly its contribution.
-spec fn is_squared(position: Position, restoration: Restoration) -> Bool {
-  position.paid.units == net_paid(restoration.payments, position.backer)
-    and position.paid + position.top_up - position.repayment == position.contribution
-    and (position.top_up == 0 or position.repayment == 0)
-}
-
-// The backer pays no more than it agreed, and only for the agreed work, unless it allowed that.
-spec fn is_as_agreed(position: Position, promise: Promise, restoration: Restoration) -> Bool {
-  position.contribution <= position.agreed + promise.allows_rise
-    and position.shares.size == restoration.revised_work.size
-    and every at, item in restoration.revised_work {
-      position.shares[at] == 0
-        or promise.allows_changed_work
-        or was_agreed(item, restoration.agreed_work)
-    }
-}
-
-spec fn reports(position: Position, account: Account) -> Bool {
-  position.contribution == account.total and position.shares == account.shares
-}
-
-// Positions that report a ledger's accounts have the same totals as it does.
-proof fn sums_agree(backers: [Position], ledger: Ledger) {
-  require backers.size == ledger.accounts.size
-  require every at, position in backers { reports(position, ledger.accounts[at]) }
-
-  claim backers.map(position => position.contribution) == ledger.accounts.map(each => each.total)
-  claim backers.sum(position => position.contribution) == ledger.accounts.sum(each => each.total)
-  claim every item in 0..ledger.costs.size {
-    backers.sum(position => position.shares.get(item) else 0)
-      == ledger.accounts.sum(account => account.shares[item])
-  } by {
-    prove backers.map(position => position.shares.get(item) else 0)
-      == ledger.accounts.map(account => account.shares[item])
   }
 }
