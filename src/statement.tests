@@ -1,0 +1,53 @@
+import ./restoration { Payment }
+import ./samples {
+  capped, fixed, for_repairs, percentage, remainder, repair, replacement, revision,
+}
+import ./settlement { resettle }
+
+test "a statement shows every change" {
+  promises = [for_repairs(percentage("Fund", 50)), capped(remainder("Town"), 1500)]
+  agreed = [repair("Dial", 400), repair("Wheels", 1000), repair("Hands", 100)]
+  var clock = revision(promises, agreed, [repair("Dial", 400), replacement("Wheels", 1600)])
+  clock.payments = [Payment { backer: "Fund", amount: 700 }]
+
+  expect write(resettle(clock)) == """
+    Agreed cost             1,500.00
+    Revised cost            2,000.00
+    Owner's gap               300.00
+    Gap if nobody consents  1,600.00
+
+    Backer  Agreed   Revised    Paid    Top-up  Repayment
+    Fund    750.00    200.00  700.00         -     500.00
+    Town    750.00  1,500.00    0.00  1,500.00          -  if it consents
+
+    Withdrawn shares
+      Fund  500.00  for Wheels, now to be replaced
+      Fund   50.00  for Hands, dropped from the work
+      Town   50.00  for Hands, dropped from the work
+
+    Consent needed
+      Town    750.00  more than it agreed or allowed
+      Town  1,333.33  toward Wheels, which is new or changed
+
+    Who pays for what
+      Dial (movement, repair)           400.00
+        Fund                            200.00
+        Town                            166.67
+        Owner's gap                      33.33
+      Wheels (movement, replacement)  1,600.00
+        Town                          1,333.33
+        Owner's gap                     266.67
+
+    """
+}
+
+test "empty sections are left out" {
+  expect write(resettle(revision([], [], [])))
+    == "Agreed cost   0.00\nRevised cost  0.00\nOwner's gap   0.00\n"
+}
+
+test "a name can't forge a line or control the terminal" {
+  name = "x\nforged\u{1b}[2J"
+  text = write(resettle(revision([fixed(name, 5)], [repair(name, 1)], [replacement(name, 9)])))
+  expect not text.contains("\nforged") and not text.contains("\u{1b}")
+}
