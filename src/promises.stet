@@ -1,4 +1,5 @@
 // What a backer has promised, and for which work.
+import json { Json }
 import ./work { Amount, Item, Money, Name, Treatment }
 
 pub type Percent = Decimal(4) where it >= 0
@@ -12,6 +13,8 @@ pub data Fixed { sum: Money }
 pub data Matching { of: Set<Name>, percent: Percent = 100 }
 
 pub type Terms = percentage(Percentage) | fixed(Fixed) | matching(Matching) | remainder
+
+pub Terms is Json { tag = :member("type") }
 
 // The work that a promise covers. An item has to pass every field, and by default all items do.
 pub data Scope {

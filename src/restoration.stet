@@ -1,4 +1,5 @@
 // Everything that's known about a restoration, and the mistakes that stop it from being resettled.
+import json { Json }
 import ./promises { Promise }
 import ./work { Amount, Item, Money, Name }
 
@@ -15,6 +16,8 @@ pub data Restoration {
   payments: List<Payment> = [],
   declined: Set<Name> = Set(),  // The backers who have refused their consent to the revision.
 }
+
+pub Restoration is Json
 
 pub type Problem =
   | repeated_backer(Name)

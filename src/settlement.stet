@@ -1,6 +1,7 @@
 // The library's entry point: `resettle` turns a Restoration into a Settlement.
 part guarantees
 
+import json { Json }
 import ./consent { Request, is_authorized, is_held, was_agreed }
 import ./funding { fund, keeps_promises, keeps_wider_promises }
 import ./ledger { Account, Ledger }
@@ -18,6 +19,8 @@ pub data Settlement {
   gaps: List<Money>,           // The owner's part of each item in `work`.
   backers: List<Position>,     // In the agreed order.
 }
+
+pub Settlement is Json
 
 // Where one backer stands after the revision.
 pub data Position {
