@@ -1,7 +1,8 @@
 import random
 import ./model
 import ./restoration { Payment }
-import ./samples { capped, fixed, for_repairs, percentage, repair, replacement, revision }
+import ./samples { capped, fixed, for_repairs, matching, percentage, repair, replacement, revision }
+import ./work { Amount }
 
 test "an overrun asks for top-ups, and leaves the rest to the owner" {
   promises = [capped(percentage("Fund", 50), 700), fixed("Ann", 200)]
@@ -70,4 +71,26 @@ test "when the work is unchanged, nobody is asked and nothing is withdrawn" (see
     expect position.contribution == position.agreed
     expect position.consent is none and position.withdrawn.is_empty()
   }
+}
+
+test "the largest cost that fits is resettled exactly" {
+  most = Money(Amount.units(Int.max_value()))
+  promises = [
+    fixed("Ann", 1_000_000_000_000_000),
+    matching("Trust", 100, ["Ann"]),
+    for_repairs(percentage("Fund", 100)),
+    fixed("Town", most),
+  ]
+
+  work = [
+    repair("Dial", 40_000_000_000_000_000),
+    replacement("Wheels", most - 40_000_000_000_000_000),
+  ]
+  settlement = resettle(revision(promises, [repair("Dial", most)], work))
+  expect settlement.backers.map(b => b.contribution) == [
+    1_000_000_000_000_000,
+    1_000_000_000_000_000,
+    40_000_000_000_000_000,
+    50_233_720_368_547_758.07,
+  ]
 }

@@ -1,0 +1,55 @@
+#!/usr/bin/env python3
+"""Resettles a public appeal of 1,000 backers and 200 items, and checks the rules on the output."""
+import json
+import os
+import random
+import subprocess
+from decimal import Decimal
+
+rng = random.Random(1)
+kinds = [f"kind {n}" for n in range(20)]
+agreed = [
+    {"name": f"item {n}", "kind": kinds[n % 20], "treatment": "repair", "cost": rng.randint(100, 9999)}
+    for n in range(200)
+]
+revised = [
+    {**item, "treatment": "replacement", "cost": item["cost"] * 2} if rng.random() < 0.3 else item
+    for item in agreed
+]
+
+# The unrestricted gifts come first, so the repair grants have to move them out of the way.
+promises = [{"backer": f"donor {n}", "terms": {"type": "fixed", "sum": 1200}} for n in range(500)]
+promises += [
+    {
+        "backer": f"grant {n}",
+        "terms": {"type": "remainder"},
+        "cap": 1500,
+        "covers": {"kinds": rng.sample(kinds[:15], 2), "treatments": ["repair"]},
+    }
+    for n in range(500)
+]
+
+restoration = {"kinds": kinds, "promises": promises, "agreed_work": agreed, "revised_work": revised}
+output = subprocess.run(
+    [os.environ["PROGRAM"], "--json"],
+    input=json.dumps(restoration).encode(),
+    stdout=subprocess.PIPE,
+    check=True,
+    timeout=60,
+).stdout
+settlement = json.loads(output, parse_float=Decimal)
+backers = settlement["backers"]
+
+for at, item in enumerate(revised):
+    assert sum(backer["shares"][at] for backer in backers) + settlement["gaps"][at] == item["cost"]
+
+for promise, backer in zip(promises[500:], backers[500:]):
+    assert backer["contribution"] == sum(backer["shares"]) <= promise["cap"]
+    for item, share in zip(revised, backer["shares"]):
+        is_covered = item["treatment"] == "repair" and item["kind"] in promise["covers"]["kinds"]
+        assert is_covered or share == 0
+
+# The gifts are all taken, and the grants pay for all the work that they cover.
+grant_work = sum(i["cost"] for i in revised if i["treatment"] == "repair" and i["kind"] in kinds[:15])
+assert all(backer["contribution"] == 1200 for backer in backers[:500])
+assert settlement["gap"] == sum(item["cost"] for item in revised) - 500 * 1200 - grant_work
