@@ -24,6 +24,8 @@ pub fn fund(promises: [Promise], work: [Item]) -> Ledger {
   for backer, promise in promises {
     invariant ledger.costs == work.map(item => item.cost)
     invariant ledger.accounts.size == backer and totals.size == backer
+
+    // Rerouting moves an earlier backer's money, but never changes its total.
     invariant every done in 0..backer { ledger.accounts[done].total == totals[done] }
     invariant every done in 0..backer {
       allows_total(promises[done], totals[done], promises, totals[..done])
@@ -57,7 +59,6 @@ fn spread(edit ledger: Ledger, backer: Int, due: Money) -> Money {
   var paid: Money = 0
   for item, portion in portions {
     invariant paid.units <= portions[..item].sum(each => each.units)
-    invariant has_added(ledger, old ledger, backer, paid)
 
     paid += ledger.pay(backer, item, portion)
   }

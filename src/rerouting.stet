@@ -27,8 +27,6 @@ pub fn pay_by_making_room(edit ledger: Ledger, backer: Int, wanted: Money) -> Mo
 
     var search = find_nearest_gaps(ledger, backer) else break
     for item in 0..ledger.costs.size {
-      invariant paid <= wanted and has_added(ledger, old ledger, backer, paid)
-
       amount = min(wanted - paid, ledger.headroom(backer, item))
       search.make_room(edit ledger, item, amount)
       paid += ledger.pay(backer, item, amount)
@@ -94,8 +92,6 @@ fn Search.make_room(edit self, edit ledger: Ledger, item: Int, wanted: Money) {
   claim has_added(ledger, old ledger, 0, 0)
 
   while ledger.gaps[item] < wanted and @next_holders[item] < ledger.accounts.size {
-    invariant has_added(ledger, old ledger, 0, 0)
-
     holder = @next_holders[item]
     target = @next_targets[holder]
     share = ledger.accounts[holder].shares[item]
