@@ -23,3 +23,20 @@ SPEC.md is a brief, so these were decided here. Each one moves money, and the ow
 6. No backer is charged more than it agreed, or for changed work, without being asked or having
    allowed it.
 7. Backers pay in the agreed order, and each gives all that its terms call for if the work has room.
+
+## Other rules
+- A percentage is rounded down to the penny on each item, and a match on its total. Later backers or
+  the owner pay the difference.
+- A contribution is spread over its items in proportion to the room that each has. The order of a work
+  list can change which item a backer's money is shown against, and so what it's asked about, but not
+  its total.
+- Items are matched between the two lists by their exact names, so a renamed item is one that was
+  dropped and one that's new. Work has changed if its kind or treatment has, and not if only its cost has.
+- A share is listed as withdrawn if its item was dropped, or is no longer covered by the promise.
+- The agreed contributions are worked out from today's promises and the agreed work. So a backer who
+  joins later should go last in the order, where it changes nobody else's agreed contribution.
+- A backer declines a rise and changed work together. To accept one, it allows that in its promise.
+- Only backers' payments are recorded. The gap is the owner's whole part, whatever the owner has paid.
+- These are refused: an unknown field, kind, item or backer; two promises from one backer; an item twice
+  in one list; a match of anyone but an earlier backer; more returned to a backer than it paid; and a
+  total above 92,233,720,368,547,758.07.
