@@ -1,4 +1,8 @@
-import ./samples { repair, replacement }
+import ./consent { Request }
+import ./promises { Promise }
+import ./restoration { Payment, Restoration }
+import ./samples { fixed, for_repairs, matching, percentage, repair, replacement, revision }
+import ./settlement { resettle }
 import ./work { by_name }
 
 fn reasons(scope: Scope, share: Money, revised: [Item]) -> List<Reason> {
@@ -21,4 +25,78 @@ test "a replacement isn't blamed when the item's new kind is what's excluded" {
 test "nothing is withdrawn from a backer who still covers the item, or who had no share" {
   expect reasons(Scope {}, 50, [replacement("Wheels", 100)]) == []
   expect reasons(Scope { treatments: [:repair] }, 0, [replacement("Wheels", 100)]) == []
+}
+
+// The Fund has paid 7,000 toward two repairs, and the wheels now have to be replaced.
+fn worn_wheels(promise: Promise = fixed("Fund", 7000)) -> Restoration {
+  agreed = [repair("Wheels", 6000), repair("Dial", 8000)]
+  revised = [replacement("Wheels", 9500), repair("Dial", 8000)]
+  var clock = revision([for_repairs(promise)], agreed, revised)
+  clock.payments = [Payment { backer: "Fund", amount: 7000 }]
+  clock
+}
+
+fn rise_of(rise: Money) -> Request { Request { rise, changed_work: [] } }
+
+test "a backer who declines is repaid its withdrawn share" {
+  var clock = worn_wheels()
+  clock.declined.add("Fund")
+  result = resettle(clock)
+  fund = result.backers[0]
+  expect fund.withdrawn == [Withdrawal { item: "Wheels", amount: 3000, reason: :replaced }]
+  expect (fund.agreed, fund.contribution, fund.repayment) == (7000, 4000, 3000)
+  expect fund.consent is none
+  expect result.gap == 13_500
+}
+
+test "spending a withdrawn share on other work is a rise, even if changed work is allowed" {
+  var clock = worn_wheels()
+  clock.promises[0].allows_changed_work = each(false, true)
+  clock.revised_work[0].treatment = each(:replacement, :other)
+  result = resettle(clock)
+  expect result.backers[0].contribution == 7000
+  expect result.backers[0].consent == rise_of(3000)
+  expect (result.gap, result.gap_without_consent) == (10_500, 13_500)
+}
+
+test "a rise that was allowed in advance may spend a withdrawn share" {
+  part = resettle(worn_wheels(Promise { ..fixed("Fund", 7000), allows_rise: 1000 }))
+  expect part.backers[0].consent == rise_of(2000)
+  expect part.gap_without_consent == 12_500
+
+  whole = resettle(worn_wheels(Promise { ..fixed("Fund", 7000), allows_rise: 3000 }))
+  expect whole.backers[0].contribution == 7000 and whole.backers[0].consent is none
+  expect (whole.gap, whole.gap_without_consent) == (10_500, 10_500)
+}
+
+test "a percentage grant is asked before a dearer repair takes up its withdrawn share" {
+  var clock = worn_wheels(percentage("Fund", 50))
+  fund = resettle(clock).backers[0]
+  expect (fund.contribution, fund.repayment) == (4000, 3000) and fund.consent is none
+
+  clock.revised_work[1].cost = 12_000
+  result = resettle(clock)
+  expect result.backers[0].contribution == 6000
+  expect result.backers[0].consent == rise_of(2000)
+  expect (result.gap, result.gap_without_consent) == (15_500, 17_500)
+}
+
+test "a match falls with the share that's withdrawn from a backer who declines" {
+  var clock = worn_wheels()
+  clock.promises.push(Promise { ..matching("Trust", 100, ["Fund"]), allows_changed_work: true })
+  clock.declined.add("Fund")
+  result = resettle(clock)
+  expect result.backers.map(b => (b.agreed, b.contribution)) == [(7000, 4000), (7000, 4000)]
+  expect result.backers.all(b => b.consent is none)
+  expect result.gap == 9500
+}
+
+test "a dropped item's share is listed, and may pay for other work unasked" {
+  var clock = worn_wheels()
+  clock.revised_work = [repair("Dial", 8000)]
+  result = resettle(clock)
+  fund = result.backers[0]
+  expect fund.withdrawn == [Withdrawal { item: "Wheels", amount: 3000, reason: :dropped }]
+  expect fund.shares == [7000] and fund.consent is none
+  expect (result.gap, result.gap_without_consent) == (1000, 1000)
 }
