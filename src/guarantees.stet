@@ -44,6 +44,22 @@ spec fn is_as_agreed(position: Position, promise: Promise, restoration: Restorat
     }
 }
 
+// The backer is asked for exactly what it pays above its agreed contribution, less the shares that
+// it lost, plus the rise that it allowed. One who has declined pays nothing above that.
+spec fn asks_for_any_rise(
+  position: Position,
+  promise: Promise,
+  agreed: Account,
+  restoration: Restoration,
+) -> Bool {
+  lost =
+    lost_shares(promise.covers, restoration.agreed_work, agreed.shares, restoration.revised_work)
+  excess = position.contribution.units - (agreed.total.units - lost + promise.allows_rise.units)
+  position.agreed == agreed.total
+    and (position.consent?.rise.units else 0) == max(excess, 0)
+    and (if restoration.declined.has(promise.backer) { excess <= 0 })
+}
+
 spec fn reports(position: Position, account: Account) -> Bool {
   position.contribution == account.total and position.shares == account.shares
 }

@@ -29,14 +29,34 @@ pub fn contributions(promises: [Promise], work: [Item]) -> List<Money> {
   totals.map(total => Money(Amount.units(total)))
 }
 
+// The most that each backer pays unasked. The model places no money, so it's given each backer's
+// shares of the agreed items.
+pub fn ceilings(restoration: Restoration, agreed_shares: [List<Money>]) -> List<Money> {
+  var totals = contributions(restoration.promises, restoration.agreed_work)
+  for backer, promise in restoration.promises {
+    for at, before in restoration.agreed_work {
+      if restoration.revised_work.any(now => now.name == before.name and not covers(promise, now)) {
+        totals[backer] -= agreed_shares[backer][at]
+      }
+    }
+
+    totals[backer] += promise.allows_rise
+  }
+
+  totals
+}
+
 // The contributions to the revised work, when these backers pay only what they agreed or allowed.
-pub fn revised_contributions(restoration: Restoration, declining: [Name]) -> List<Money> {
-  agreed = contributions(restoration.promises, restoration.agreed_work)
+pub fn revised_contributions(
+  restoration: Restoration,
+  unasked: [Money],
+  declining: [Name],
+) -> List<Money> {
   var promises = copy restoration.promises
   for at in 0..promises.size {
     edit promise = promises[at]
     if not declining.has(promise.backer) { continue }
-    ceiling = agreed[at] + promise.allows_rise
+    ceiling = unasked[at]
     if (promise.cap else ceiling) >= ceiling { promise.cap = ceiling }
     for item in restoration.revised_work {
       is_same = restoration.agreed_work.any(before => Item { ..before, cost: item.cost } == item)
@@ -66,13 +86,16 @@ fn due(promise: Promise, promises: [Promise], totals: [Int]) -> Int {
   if promise.cap is some(cap) { min(offered, cap.units) } else { offered }
 }
 
-fn limit(promise: Promise, item: Item) -> Int {
+fn covers(promise: Promise, item: Item) -> Bool {
   scope = promise.covers
-  is_covered = (scope.kinds?.has(item.kind) else true)
+  (scope.kinds?.has(item.kind) else true)
     and (scope.treatments?.has(item.treatment) else true)
     and not scope.except_kinds.has(item.kind)
     and not scope.except_items.has(item.name)
-  if not is_covered { return 0 }
+}
+
+fn limit(promise: Promise, item: Item) -> Int {
+  if not covers(promise, item) { return 0 }
   :percentage(terms) = promise.terms else return item.cost.units
   item.cost.units * terms.percent.units / 1_000_000
 }

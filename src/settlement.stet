@@ -7,7 +7,7 @@ import ./funding { fund, keeps_promises, keeps_wider_promises }
 import ./ledger { Account, Ledger }
 import ./promises { Promise, allows_total, allows_share, is_excluded, is_narrower }
 import ./restoration { Restoration, net_paid }
-import ./withdrawals { Withdrawal }
+import ./withdrawals { Withdrawal, lost_shares }
 import ./work { Item, Money, Name, by_name }
 
 pub data Settlement {
@@ -79,6 +79,15 @@ pub fn resettle(restoration: Restoration) -> Settlement {
       if position.consent is none or restoration.declined.has(position.backer) {
         is_as_agreed(position, promises[at], restoration)
       }
+    }
+  }
+
+  // A share that's withdrawn from an item that's still listed pays for no other work, unless its
+  // backer is asked for that rise or allowed it.
+  claim if succeeds {
+    budget = fund(promises, restoration.agreed_work)
+    every at, position in result.backers {
+      asks_for_any_rise(position, promises[at], budget.accounts[at], restoration)
     }
   }
 

@@ -52,10 +52,13 @@ test "a settlement matches the model" (seed: u64) {
     settlement = resettle(clock)
     backers = settlement.backers
     expect backers.map(b => b.agreed) == model.contributions(clock.promises, clock.agreed_work)
+
+    budget = fund(clock.promises, clock.agreed_work)
+    unasked = model.ceilings(clock, budget.accounts.map(account => account.shares))
     expect backers.map(b => b.contribution)
-      == model.revised_contributions(clock, clock.declined.keys())
+      == model.revised_contributions(clock, unasked, clock.declined.keys())
     expect settlement.revised_cost - settlement.gap_without_consent
-      == model.revised_contributions(clock, backers.map(b => b.backer)).sum()
+      == model.revised_contributions(clock, unasked, backers.map(b => b.backer)).sum()
     if backers.all(b => b.consent is none) {
       expect settlement.gap_without_consent == settlement.gap
     }

@@ -10,6 +10,22 @@ pub type Reason =
 // `amount` is the backer's share of the item in the agreed budget.
 pub data Withdrawal { item: Name, amount: Money, reason: Reason }
 
+// Adds up a backer's shares of the agreed items that are still listed, but no longer covered.
+pub spec fn lost_shares(
+  scope: Scope,
+  agreed_work: [Item],
+  shares: [Money],
+  revised_work: [Item],
+) -> Int {
+  range_list(0, min(agreed_work.size, shares.size)).sum(at => {
+    is_lost = any now in revised_work {
+      now.name == agreed_work[at].name and is_excluded(scope, now)
+    }
+
+    if is_lost { shares[at].units } else { 0 }
+  })
+}
+
 // `shares` has the backer's part of each agreed item, and `revised` has the new items by name.
 pub fn find(
   scope: Scope,
