@@ -1,18 +1,7 @@
 # Notes
 
 ## Open questions
-SPEC.md is a brief, so these were decided here. Each one moves money, and the owner should confirm it.
-
-1. **May a withdrawn share go to other work?** Yes. The grant pays nothing for the replaced part, and
-   is then recalculated. A fixed or capped grant that has other repairs to pay for may fall by less
-   than the share that was withdrawn.
-2. **Is a backer's money tied to particular items?** Only by its terms. The agreed order fixes how much
-   each backer gives, but an earlier backer's money moves to other work that it covers if that lets a
-   later one pay. This shrinks the owner's gap, and can raise what a "whatever is left" backer pays.
-3. **What needs consent?** Any rise above the agreed contribution, even within the cap, and any money
-   put toward new or changed work. A promise can allow either in advance.
-4. **What does matching money match?** The recalculated contributions of the backers that it names,
-   whether or not they've paid yet, and whatever work they pay for.
+None.
 
 ## Rules that must always hold
 1. No backer pays beyond its cap, or more than its terms call for.
@@ -23,8 +12,17 @@ SPEC.md is a brief, so these were decided here. Each one moves money, and the ow
 6. No backer is charged more than it agreed, or for changed work, without being asked or having
    allowed it.
 7. Backers pay in the agreed order, and each gives all that its terms call for if the work has room.
+8. A share that's withdrawn for a replaced or reclassified part never pays for other work, unless its
+   backer is asked or allowed that rise in advance.
 
 ## Other rules
+- A backer's money is tied to items only by its terms. The agreed order fixes how much each backer
+  gives, but an earlier backer's money moves to other work that it covers if that lets a later one pay.
+  This shrinks the owner's gap, and can raise what a "whatever is left" backer pays.
+- Any rise needs consent, even within the cap, and so does any money put toward new or changed work. A
+  promise can allow either in advance.
+- Matching money matches the recalculated contributions of the backers that it names, whether or not
+  they've paid yet, and whatever work they pay for.
 - A percentage is rounded down to the penny on each item, and a match on its total. Later backers or
   the owner pay the difference.
 - A contribution is spread over its items in proportion to the room that each has. The order of a work

@@ -53,11 +53,17 @@ It pays less if earlier backers have left too little of that work. A promise may
 |-|-|
 | `cap` | The most that it will ever pay |
 | `covers` | The work that it's for: only these `kinds` and `treatments`, and not these `except_kinds` or `except_items`. A repair grant has `{"treatments": ["repair"]}`. By default it covers everything |
-| `allows_rise` | How much more than its agreed contribution it will pay without being asked. The default is 0 |
+| `allows_rise` | How large a rise it will pay without being asked. The default is 0 |
 | `allows_changed_work` | Whether it will pay for new or changed work without being asked. The default is false |
 
+If an item is still listed but a promise no longer covers it, because it was replaced or reclassified,
+the backer's share of it is withdrawn and comes off what the backer has agreed to. So the most that it
+pays unasked is its agreed contribution, less those shares, plus its `allows_rise`. Anything above that
+is a rise that needs consent, even with `allows_changed_work`. A share of a dropped item is listed as
+withdrawn too, but isn't taken off.
+
 The figures assume that everyone who is asked will consent, and `gap_without_consent` is the owner's
-gap if nobody does. A backer in `declined` is held to what it agreed or allowed, and the rest falls to
+gap if nobody does. A backer in `declined` is held to what it would pay unasked, and the rest falls to
 the others, or to the owner.
 
 ## The library
@@ -78,16 +84,19 @@ These hold for every settlement that `resettle` returns:
 - Contributions and the owner's gap add up exactly to the revised cost, for each item and in all.
 - After its top-up or its repayment, and never both, each backer has paid exactly its contribution.
 - A backer who isn't asked, or who has declined, pays no more than its agreed contribution, and nothing
-  for new or changed work, beyond what it allowed in advance. That the agreed contribution shown is
-  the right one is only tested.
+  for new or changed work, beyond what it allowed in advance.
+- A backer's shares of items that are still listed, but no longer covered, come off that limit. So they
+  pay for nothing else unless it's asked or allowed the rise. They add up to the withdrawals shown as
+  replaced or reclassified, and the rise to ask for is exactly what it pays above the limit. That the
+  agreed contribution is right, and rightly spread over the agreed items, is only tested.
 
 ## What's only tested
 
 - That each backer gives *all* that its terms and the agreed order call for, so that the gap isn't too
   large, and that the gap without consent is right. Both are compared with a separate, slow model on
   random restorations.
-- The list of withdrawn shares, the amounts in a request for consent, and that nobody is asked when
-  nothing has changed.
+- Each line in the list of withdrawn shares, the changed work that a request for consent lists, and
+  that nobody is asked when nothing has changed.
 - That mistakes are refused, that valid restorations are not, and that the calculation ends without a
   crash. Indexes and arithmetic that the compiler couldn't prove safe are checked at run time.
 - Reading and writing JSON, the statement, and the command, with up to 1,000 backers and 200 items.

@@ -56,8 +56,22 @@ spec fn asks_for_any_rise(
     lost_shares(promise.covers, restoration.agreed_work, agreed.shares, restoration.revised_work)
   excess = position.contribution.units - (agreed.total.units - lost + promise.allows_rise.units)
   position.agreed == agreed.total
+    and deducted(position.withdrawn) == lost
     and (position.consent?.rise.units else 0) == max(excess, 0)
     and (if restoration.declined.has(promise.backer) { excess <= 0 })
+}
+
+spec fn is_left_of(
+  agreement: Agreement,
+  promise: Promise,
+  agreed: Account,
+  restoration: Restoration,
+) -> Bool {
+  lost =
+    lost_shares(promise.covers, restoration.agreed_work, agreed.shares, restoration.revised_work)
+  agreement.total == agreed.total
+    and deducted(agreement.withdrawn) == lost
+    and agreement.standing.units == agreed.total.units - lost
 }
 
 spec fn reports(position: Position, account: Account) -> Bool {

@@ -29,7 +29,7 @@ pub data Promise {
   terms: Terms,
   cap: Money? = none,
   covers: Scope = Scope {},
-  allows_rise: Money = 0,  // How much more than it agreed the backer will pay without being asked.
+  allows_rise: Money = 0,             // How large a rise the backer will pay without being asked.
   allows_changed_work: Bool = false,  // Whether it will pay for new or changed work unasked.
 }
 

@@ -47,6 +47,8 @@ Problem is Shown {
 
 // Fails with the first mistake in the names or the costs.
 pub fn Restoration.check(self) {
+  claim if succeeds { @revised_work.all_distinct(item => item.name) }
+
   @check_work(@agreed_work)
   @check_work(@revised_work)
 
@@ -67,6 +69,8 @@ pub fn Restoration.check(self) {
 }
 
 fn Restoration.check_work(self, work: [Item]) {
+  claim if succeeds { work.all_distinct(item => item.name) }
+
   var names = Set<Name>(), total: Amount = 0
   for item in work {
     if not names.add(item.name) { fail Problem.repeated_item(item.name) }

@@ -2,12 +2,12 @@
 part guarantees
 
 import json { Json }
-import ./consent { Request, is_authorized, is_held, was_agreed }
+import ./consent { Request, is_authorized, is_held, is_request_for, was_agreed }
 import ./funding { fund, keeps_promises, keeps_wider_promises }
 import ./ledger { Account, Ledger }
 import ./promises { Promise, allows_total, allows_share, is_excluded, is_narrower }
 import ./restoration { Restoration, net_paid }
-import ./withdrawals { Withdrawal, lost_shares }
+import ./withdrawals { Withdrawal, deducted, lost_shares }
 import ./work { Item, Money, Name, by_name }
 
 pub data Settlement {
@@ -35,8 +35,12 @@ pub data Position {
   consent: Request?,  // What it still has to be asked. The figures assume that it will say yes.
 }
 
-// How the revised list differs from the agreed one.
-data Revision { items: Map<Name, Item>, changed: Set<Name> }
+// What one backer agreed to, and what the revision leaves of that.
+data Agreement {
+  total: Money,
+  withdrawn: List<Withdrawal>,
+  standing: Money,  // The total, less the shares that come off it. A rise is measured from here.
+}
 
 // Recalculates every contribution for the revised work, or fails with a restoration.Problem.
 pub fn resettle(restoration: Restoration) -> Settlement {
@@ -92,15 +96,12 @@ pub fn resettle(restoration: Restoration) -> Settlement {
   }
 
   restoration.check()
-  revision = Revision {
-    items: by_name(restoration.revised_work),
-    changed: consent.changed_items(restoration.agreed_work, restoration.revised_work),
-  }
-
   agreed = fund(restoration.promises, restoration.agreed_work)
-  revised = fund_revision(restoration, agreed, revision.changed, restoration.declined)
+  agreements = agreements_in(restoration, agreed)
+  changed = consent.changed_items(restoration.agreed_work, restoration.revised_work)
+  revised = fund_revision(restoration, agreements, changed, restoration.declined)
   everyone = Set.of(restoration.promises.map(promise => promise.backer))
-  without_consent = fund_revision(restoration, agreed, revision.changed, everyone)
+  without_consent = fund_revision(restoration, agreements, changed, everyone)
 
   var backers = List<Position>()
   for at, promise in restoration.promises {
@@ -109,18 +110,19 @@ pub fn resettle(restoration: Restoration) -> Settlement {
       position.backer == promises[done].backer
         and is_squared(position, restoration)
         and reports(position, revised.accounts[done])
-        and position.agreed == agreed.accounts[done].total
-        and (position.consent is none) == is_authorized(
+        and position.agreed == agreements[done].total
+        and position.withdrawn == agreements[done].withdrawn
+        and is_request_for(
+          position.consent,
           promises[done],
-          position.agreed,
+          agreements[done].standing,
           revised.accounts[done],
           work,
-          revision.changed,
+          changed,
         )
     }
 
-    before = agreed.accounts[at]
-    backers.push(position_of(restoration, promise, before, revised.accounts[at], revision))
+    backers.push(position_of(restoration, promise, agreements[at], revised.accounts[at], changed))
   }
 
   proof sums_agree(backers, revised)
@@ -135,21 +137,49 @@ pub fn resettle(restoration: Restoration) -> Settlement {
   }
 }
 
-// Funds the revised work, holding the backers who decline to what they had agreed.
+// Returns an agreement for each promise. `agreed` is the ledger of the agreed work.
+fn agreements_in(restoration: Restoration, agreed: Ledger) -> List<Agreement> {
+  require agreed.accounts.size == restoration.promises.size
+  proved require restoration.revised_work.all_distinct(item => item.name)
+
+  claim result.size == restoration.promises.size
+  claim every at, agreement in result {
+    is_left_of(agreement, restoration.promises[at], agreed.accounts[at], restoration)
+  }
+
+  revised_items = by_name(restoration.revised_work)
+  var agreements = List<Agreement>()
+  for at, promise in restoration.promises {
+    invariant agreements.size == at
+    invariant every done, agreement in agreements {
+      is_left_of(agreement, restoration.promises[done], agreed.accounts[done], restoration)
+    }
+
+    account = agreed.accounts[at]
+    withdrawn =
+      withdrawals.find(promise.covers, restoration.agreed_work, account.shares, revised_items)
+    standing = account.total - withdrawals.deduction(withdrawn)
+    agreements.push(Agreement { total: account.total, withdrawn, standing })
+  }
+
+  agreements
+}
+
+// Funds the revised work, holding the backers who decline to what stands of their agreements.
 fn fund_revision(
   restoration: Restoration,
-  agreed: Ledger,
+  agreements: [Agreement],
   changed: Set<Name>,
   declining: Set<Name>,
 ) -> Ledger {
-  require agreed.accounts.size == restoration.promises.size
+  require agreements.size == restoration.promises.size
 
   spec work = restoration.revised_work
 
   claim keeps_promises(result, restoration.promises, work)
   claim every at, promise in restoration.promises {
     if declining.has(promise.backer) {
-      is_authorized(promise, agreed.accounts[at].total, result.accounts[at], work, changed)
+      is_authorized(promise, agreements[at].standing, result.accounts[at], work, changed)
     }
   }
 
@@ -160,13 +190,13 @@ fn fund_revision(
       original = restoration.promises[done]
       is_narrower(held, original)
         and if declining.has(original.backer) {
-          is_held(held, original, agreed.accounts[done].total, changed)
+          is_held(held, original, agreements[done].standing, changed)
         }
     }
 
     binding.push(
       if declining.has(promise.backer) {
-        consent.held_to_agreed(promise, agreed.accounts[at].total, changed)
+        consent.held_to_agreed(promise, agreements[at].standing, changed)
       } else {
         promise
       }
@@ -181,34 +211,38 @@ fn fund_revision(
 fn position_of(
   restoration: Restoration,
   promise: Promise,
-  agreed: Account,
+  agreement: Agreement,
   revised: Account,
-  revision: Revision,
+  changed: Set<Name>,
 ) -> Position {
+  spec work = restoration.revised_work
+
   claim if succeeds {
     result.backer == promise.backer and is_squared(result, restoration)
   }
 
-  claim if succeeds { reports(result, revised) and result.agreed == agreed.total }
   claim if succeeds {
-    (result.consent is none)
-      == is_authorized(promise, agreed.total, revised, restoration.revised_work, revision.changed)
+    reports(result, revised)
+      and result.agreed == agreement.total
+      and result.withdrawn == agreement.withdrawn
+  }
+
+  claim if succeeds {
+    is_request_for(result.consent, promise, agreement.standing, revised, work, changed)
   }
 
   paid = restoration.paid_by(promise.backer)
   Position {
     backer: promise.backer,
-    agreed: agreed.total,
+    agreed: agreement.total,
     contribution: revised.total,
     shares: revised.shares,
     paid,
     top_up: if revised.total > paid { revised.total - paid } else { 0 },
     repayment: if paid > revised.total { paid - revised.total } else { 0 },
-    withdrawn: withdrawals.find(
-      promise.covers, restoration.agreed_work, agreed.shares, revision.items,
-    ),
+    withdrawn: agreement.withdrawn,
     consent: consent.request(
-      promise, agreed.total, revised, restoration.revised_work, revision.changed,
+      promise, agreement.standing, revised, restoration.revised_work, changed,
     ),
   }
 }

@@ -37,12 +37,13 @@ test "replacing a part withdraws the repair grant's share, which is repaid" {
   expect fund.repayment == 500
 }
 
-test "a fixed repair grant goes on to pay for the repairs that remain" {
+test "a fixed repair grant goes on to pay for the repairs that remain, if it consents" {
   agreed = [repair("Dial", 600), repair("Wheels", 600)]
   revised = [repair("Dial", 600), replacement("Wheels", 900)]
   fund = resettle(revision([for_repairs(fixed("Fund", 1000))], agreed, revised)).backers[0]
   expect fund.withdrawn == [Withdrawal { item: "Wheels", amount: 500, reason: :replaced }]
   expect fund.shares == [600, 0]
+  expect fund.consent == Request { rise: 100, changed_work: [] }
 }
 
 test "a settlement matches the model" (seed: u64) {

@@ -1,6 +1,6 @@
 // The shares of the agreed work that a revision takes away.
 import ./promises { Scope, is_excluded }
-import ./work { Item, Money, Name }
+import ./work { Item, Money, Name, is_index_of }
 
 pub type Reason =
   | replaced      // The part is now to be replaced, which the promise doesn't cover.
@@ -17,13 +17,21 @@ pub spec fn lost_shares(
   shares: [Money],
   revised_work: [Item],
 ) -> Int {
-  range_list(0, min(agreed_work.size, shares.size)).sum(at => {
-    is_lost = any now in revised_work {
-      now.name == agreed_work[at].name and is_excluded(scope, now)
-    }
+  claim result >= 0
 
-    if is_lost { shares[at].units } else { 0 }
-  })
+  last = min(agreed_work.size, shares.size) - 1
+  if last < 0 { return 0 }
+  is_lost = any now in revised_work {
+    now.name == agreed_work[last].name and is_excluded(scope, now)
+  }
+
+  lost_shares(scope, agreed_work[..last], shares[..last], revised_work)
+    + if is_lost { shares[last].units } else { 0 }
+}
+
+// Adds up the shares that are shown as replaced or reclassified.
+pub spec fn deducted(withdrawn: [Withdrawal]) -> Int {
+  withdrawn.sum(share => if share.reason == :dropped { 0 } else { share.amount.units })
 }
 
 // `shares` has the backer's part of each agreed item, and `revised` has the new items by name.
@@ -45,14 +53,33 @@ pub fn find(
     if revised.get(each.item) is some(now) { is_excluded(scope, now) }
   }
 
+  claim every revised_work: List<Item> {
+    if is_index_of(revised, revised_work) {
+      deducted(result) == lost_shares(scope, agreed_work, shares, revised_work)
+    }
+  }
+
   var found = List<Withdrawal>()
   for at, item in agreed_work {
+    invariant every revised_work: List<Item> {
+      if is_index_of(revised, revised_work) {
+        deducted(found) == lost_shares(scope, agreed_work[..at], shares[..at], revised_work)
+      }
+    }
+
     if shares[at] > 0 and reason_to_withdraw(scope, item, revised) is some(reason) {
       found.push(Withdrawal { item: item.name, amount: shares[at], reason })
     }
   }
 
   found
+}
+
+// Returns what comes off the backer's agreed contribution. A dropped item's share doesn't.
+pub fn deduction(withdrawn: [Withdrawal]) -> Money {
+  claim result.units == deducted(withdrawn)
+
+  withdrawn.sum(share => if share.reason == :dropped { Money(0) } else { share.amount })
 }
 
 fn reason_to_withdraw(scope: Scope, before: Item, revised: Map<Name, Item>) -> Reason? {

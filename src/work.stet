@@ -12,4 +12,14 @@ pub type Treatment = repair | replacement | other
 // An item keeps its name from the agreed list to the revised one.
 pub data Item { name: Name, kind: Name, treatment: Treatment, cost: Money }
 
-pub fn by_name(items: [Item]) -> Map<Name, Item> { Map.of(items, item => (item.name, item)) }
+// Whether the map has just these items, each under its name.
+pub spec fn is_index_of(index: Map<Name, Item>, items: [Item]) -> Bool {
+  (every item in items { index.get(item.name) == item })
+    and every name, item in index { item.name == name and items.has(item) }
+}
+
+pub fn by_name(items: [Item]) -> Map<Name, Item> {
+  claim if items.all_distinct(item => item.name) { is_index_of(result, items) }
+
+  Map.of(items, item => (item.name, item))
+}
