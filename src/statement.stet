@@ -2,7 +2,7 @@
 // control characters harmless.
 import unicode
 import ./settlement { Position, Settlement }
-import ./withdrawals { Reason }
+import ./withdrawals { Reason, deduction }
 import ./work { Money }
 
 type Row = List<Text>
@@ -76,7 +76,13 @@ fn consent_rows(position: Position) -> List<Row> {
   backer = "  {position.backer}"
   var rows = List<Row>()
   if request.rise > 0 {
-    rows.push([backer, money(request.rise), "more than it agreed or allowed"])
+    var why = "more than it agreed or allowed"
+    taken_off = deduction(position.withdrawn)
+    if taken_off > 0 {
+      why.add(", after taking off {money(taken_off)} in withdrawn shares")
+    }
+
+    rows.push([backer, money(request.rise), why])
   }
 
   for share in request.changed_work {

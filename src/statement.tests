@@ -3,6 +3,7 @@ import ./samples {
   capped, fixed, for_repairs, percentage, remainder, repair, replacement, revision,
 }
 import ./settlement { resettle }
+import ./work { Item }
 
 test "a statement shows every change" {
   promises = [for_repairs(percentage("Fund", 50)), capped(remainder("Town"), 1500)]
@@ -39,6 +40,34 @@ test "a statement shows every change" {
         Owner's gap                     266.67
 
     """
+}
+
+test "the line for a rise says what was taken off, which leaves out a dropped item's share" {
+  agreed = [
+    repair("Dial", 4000),
+    repair("Frame", 1000),
+    repair("Hands", 600),
+    repair("Wheels", 3000),
+  ]
+  revised = [
+    repair("Dial", 9000),
+    Item { ..repair("Frame", 1000), treatment: :other },
+    replacement("Wheels", 3000),
+  ]
+
+  text = write(resettle(revision([for_repairs(percentage("Fund", 50))], agreed, revised)))
+  expect text.contains("""
+    Fund    4,300.00  4,500.00  0.00  4,500.00          -  if it consents
+
+    Withdrawn shares
+      Fund    500.00  for Frame, no longer covered
+      Fund    300.00  for Hands, dropped from the work
+      Fund  1,500.00  for Wheels, now to be replaced
+
+    Consent needed
+      Fund  2,200.00  more than it agreed or allowed, after taking off 2,000.00 in withdrawn shares
+
+    """)
 }
 
 test "empty sections are left out" {
