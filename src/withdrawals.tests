@@ -100,3 +100,37 @@ test "a dropped item's share is listed, and may pay for other work unasked" {
   expect fund.shares == [7000] and fund.consent is none
   expect (result.gap, result.gap_without_consent) == (1000, 1000)
 }
+
+// Returns one of the six orders of three items.
+fn in_order(items: [Item], first: Int, step: Int) -> List<Item> {
+  List.filled_by(3, at => items[(first + at * step) % 3])
+}
+
+test "the odd penny of a withdrawn share doesn't depend on the order of either list" {
+  agreed = [repair("Dial", 100), repair("Hands", 100), repair("Wheels", 100)]
+  revised = [repair("Dial", 100), repair("Hands", 100), replacement("Wheels", 100)]
+  var clock = revision(
+    [for_repairs(fixed("Fund", 100))],
+    in_order(agreed, each(0..3), each(1, 2)),
+    in_order(revised, each(0..3), each(1, 2)),
+  )
+
+  clock.declined.add("Fund")
+  fund = resettle(clock).backers[0]
+  expect fund.withdrawn == [Withdrawal { item: "Wheels", amount: 33.33, reason: :replaced }]
+  expect fund.contribution == 66.67
+}
+
+test "the share that's withdrawn from a grant that moved over doesn't depend on the order" {
+  // Ann pays for all of the dial, so the Fund's 30 for it moves to the hands or the wheels.
+  ann = Promise { ..fixed("Ann", 100), covers: Scope { except_items: Set.of(["Hands", "Wheels"]) } }
+  agreed = [repair("Dial", 100), repair("Hands", 100), repair("Wheels", 100)]
+  var clock = revision(
+    [for_repairs(fixed("Fund", 90)), ann],
+    in_order(agreed, each(0..3), each(1, 2)),
+    [repair("Dial", 100), repair("Hands", 100), replacement("Wheels", 100)],
+  )
+
+  clock.declined.add("Fund")
+  expect resettle(clock).backers.map(b => b.contribution) == [60, 100]
+}
