@@ -77,6 +77,34 @@ test "when the work is unchanged, nobody is asked and nothing is withdrawn" (see
   }
 }
 
+// Sorts every list of items by name, so that two settlements can be compared whole.
+fn sorted_by_item(take settlement: Settlement) -> Settlement {
+  work = settlement.work
+  order = List.filled_by(work.size, at => at).sorted_by(at => work[at].name[..])
+  settlement.gaps = order.map(at => settlement.gaps[at])
+  for edit position in settlement.backers {
+    position.shares = order.map(at => position.shares[at])
+    position.withdrawn.sort_by(share => share.item[..])
+    if edit position.consent is some(request) {
+      request.changed_work.sort_by(share => share.item[..])
+    }
+  }
+
+  settlement.work.sort_by(item => item.name[..])
+  settlement
+}
+
+test "the order of either work list changes no amount" (seed: u64) {
+  var rng = random.new(seed)
+  for _ in 0..10 {
+    var clock = model.random_restoration(edit rng)
+    expected = sorted_by_item(resettle(clock))
+    rng.shuffle(edit clock.agreed_work)
+    rng.shuffle(edit clock.revised_work)
+    expect sorted_by_item(resettle(clock)) == expected
+  }
+}
+
 test "the largest cost that fits is resettled exactly" {
   most = Money(Amount.units(Int.max_value()))
   promises = [
