@@ -97,6 +97,7 @@ These hold for every settlement that `resettle` returns:
   random restorations.
 - Each line in the list of withdrawn shares, the changed work that a request for consent lists, and
   that nobody is asked when nothing has changed.
+- That the order in which either work list gives its items changes no amount.
 - That mistakes are refused, that valid restorations are not, and that the calculation ends without a
   crash. Indexes and arithmetic that the compiler couldn't prove safe are checked at run time.
 - Reading and writing JSON, the statement, and the command, with up to 1,000 backers and 200 items.

@@ -20,6 +20,39 @@ pub spec fn keeps_promises(ledger: Ledger, promises: [Promise], work: [Item]) ->
 pub fn fund(promises: [Promise], work: [Item]) -> Ledger {
   claim keeps_promises(result, promises, work)
 
+  // Odd pennies, and money that has to move, go to whichever item comes first. So the work is
+  // funded in order of name, and the order in which it was listed changes no amount.
+  order = List.filled_by(work.size, at => at).sorted_by(at => work[at].name[..])
+  prove List.filled_by(work.size, at => at) == range_list(0, work.size)
+  ledger = fund_in_order(promises, order.map(at => work[at]))
+  listed = ledger.reordered(inverse(order))
+  prove listed.accounts.map(account => account.total)
+    == ledger.accounts.map(account => account.total)
+  listed
+}
+
+// Returns where each position comes in `order`.
+fn inverse(order: [Int]) -> List<Int> {
+  proved require is_permutation(order, range_list(0, order.size))
+
+  claim is_permutation(result, range_list(0, order.size)) and result.size == order.size
+  claim every at, rank in result { 0 <= rank < order.size and order[rank] == at }
+
+  spec all = range_list(0, order.size)
+  var ranks = List.filled_by(order.size, rank => rank)
+  prove ranks == all
+  ranks.sort_by_int(rank => order[rank])
+  proof permutation_has_same_items(ranks, all)
+  proof permutation_map(ranks, all, rank => order.get(rank) else 0)
+  prove all.map(rank => order.get(rank) else 0) == order
+  proof permutation_transitive(ranks.map(rank => order.get(rank) else 0), order, all)
+  proof permutation_sorted(ranks.map(rank => order.get(rank) else 0), all, (a, b) => a < b)
+  ranks
+}
+
+fn fund_in_order(promises: [Promise], work: [Item]) -> Ledger {
+  claim keeps_promises(result, promises, work)
+
   var ledger = Ledger.new(work.map(item => item.cost)), totals = List<Money>()
   for backer, promise in promises {
     invariant ledger.costs == work.map(item => item.cost)

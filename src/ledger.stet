@@ -91,3 +91,41 @@ pub fn Ledger.shift(edit self, backer: Int, from: Int, to: Int, up_to: Money) ->
   @gaps[from] += amount
   amount
 }
+
+// Returns the same books with the items in another order, where item `at` was item `from[at]`.
+pub fn Ledger.reordered(self, from: [Int]) -> Ledger {
+  proved require is_permutation(from, range_list(0, @costs.size))
+
+  claim result.costs.size == @costs.size and result.accounts.size == @accounts.size
+  claim every at, was in from { result.costs[at] == @costs[was] }
+  claim every backer, account in result.accounts {
+    account.total == @accounts[backer].total
+      and every at, was in from { account.shares[at] == @accounts[backer].shares[was] }
+  }
+
+  proof permutation_has_same_items(from, range_list(0, @costs.size))
+  Ledger {
+    costs: pick(@costs, from),
+    gaps: pick(@gaps, from),
+    accounts: @accounts.map(account => Account {
+      limits: pick(account.limits, from),
+      shares: pick(account.shares, from),
+      total: account.total,
+    }),
+  }
+}
+
+fn pick(amounts: [Money], from: [Int]) -> List<Money> {
+  proved require is_permutation(from, range_list(0, amounts.size))
+
+  claim result.size == amounts.size and result.sum() == amounts.sum()
+  claim every at, was in from { result[at] == amounts[was] }
+
+  spec all = range_list(0, amounts.size)
+  proof permutation_has_same_items(from, all)
+  proof permutation_map(from, all, at => amounts.get(at) else 0)
+  prove all.map(at => amounts.get(at) else 0) == amounts
+  picked = from.map(at => amounts[at])
+  prove picked == from.map(at => amounts.get(at) else 0)
+  picked
+}
