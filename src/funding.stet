@@ -23,7 +23,6 @@ pub fn fund(promises: [Promise], work: [Item]) -> Ledger {
   // Odd pennies, and money that has to move, go to whichever item comes first. So the work is
   // funded in order of name, and the order in which it was listed changes no amount.
   order = List.filled_by(work.size, at => at).sorted_by(at => work[at].name[..])
-  prove List.filled_by(work.size, at => at) == range_list(0, work.size)
   ledger = fund_in_order(promises, order.map(at => work[at]))
   listed = ledger.reordered(inverse(order))
   prove listed.accounts.map(account => account.total)
@@ -40,12 +39,10 @@ fn inverse(order: [Int]) -> List<Int> {
 
   spec all = range_list(0, order.size)
   var ranks = List.filled_by(order.size, rank => rank)
-  prove ranks == all
   ranks.sort_by_int(rank => order[rank])
-  proof permutation_has_same_items(ranks, all)
-  proof permutation_map(ranks, all, rank => order.get(rank) else 0)
+
+  // The items of `order`, taken by rank, are sorted, and 0, 1, 2… is their only sorted order.
   prove all.map(rank => order.get(rank) else 0) == order
-  proof permutation_transitive(ranks.map(rank => order.get(rank) else 0), order, all)
   proof permutation_sorted(ranks.map(rank => order.get(rank) else 0), all, (a, b) => a < b)
   ranks
 }

@@ -121,11 +121,5 @@ fn pick(amounts: [Money], from: [Int]) -> List<Money> {
   claim result.size == amounts.size and result.sum() == amounts.sum()
   claim every at, was in from { result[at] == amounts[was] }
 
-  spec all = range_list(0, amounts.size)
-  proof permutation_has_same_items(from, all)
-  proof permutation_map(from, all, at => amounts.get(at) else 0)
-  prove all.map(at => amounts.get(at) else 0) == amounts
-  picked = from.map(at => amounts[at])
-  prove picked == from.map(at => amounts.get(at) else 0)
-  picked
+  from.map(at => amounts[at])
 }

@@ -151,9 +151,6 @@ fn agreements_in(restoration: Restoration, agreed: Ledger) -> List<Agreement> {
   var agreements = List<Agreement>()
   for at, promise in restoration.promises {
     invariant agreements.size == at
-    invariant every done, agreement in agreements {
-      is_left_of(agreement, restoration.promises[done], agreed.accounts[done], restoration)
-    }
 
     account = agreed.accounts[at]
     withdrawn =
