@@ -1,4 +1,5 @@
 import random
+import ./cases
 import ./model
 import ./promises { Scope }
 import ./work { Name }
@@ -84,8 +85,8 @@ fn only(promise: Promise, kinds: [Int]) -> Promise {
 test "contributions match the model, in whatever order the work is listed" (seed: u64) {
   var rng = random.new(seed)
   for _ in 0..20 {
-    promises = model.random_promises(edit rng)
-    var work = model.random_work(edit rng)
+    promises = cases.random_promises(edit rng)
+    var work = cases.random_work(edit rng)
     expected = model.contributions(promises, work)
     expect totals(promises, work) == expected
     rng.shuffle(edit work)

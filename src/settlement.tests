@@ -1,4 +1,5 @@
 import random
+import ./cases
 import ./model
 import ./restoration { Payment }
 import ./samples { capped, fixed, for_repairs, matching, percentage, repair, replacement, revision }
@@ -49,7 +50,7 @@ test "a fixed repair grant goes on to pay for the repairs that remain, if it con
 test "a settlement matches the model" (seed: u64) {
   var rng = random.new(seed)
   for _ in 0..10 {
-    clock = model.random_restoration(edit rng)
+    clock = cases.random_restoration(edit rng)
     settlement = resettle(clock)
     backers = settlement.backers
     expect backers.map(b => b.agreed) == model.contributions(clock.promises, clock.agreed_work)
@@ -68,7 +69,7 @@ test "a settlement matches the model" (seed: u64) {
 
 test "when the work is unchanged, nobody is asked and nothing is withdrawn" (seed: u64) {
   var rng = random.new(seed)
-  var clock = model.random_restoration(edit rng)
+  var clock = cases.random_restoration(edit rng)
   clock.revised_work = clock.agreed_work
   rng.shuffle(edit clock.revised_work)
   for position in resettle(clock).backers {
@@ -97,7 +98,7 @@ fn sorted_by_item(take settlement: Settlement) -> Settlement {
 test "the order of either work list changes no amount" (seed: u64) {
   var rng = random.new(seed)
   for _ in 0..10 {
-    var clock = model.random_restoration(edit rng)
+    var clock = cases.random_restoration(edit rng)
     expected = sorted_by_item(resettle(clock))
     rng.shuffle(edit clock.agreed_work)
     rng.shuffle(edit clock.revised_work)

@@ -1,0 +1,80 @@
+// Random work lists, promises and restorations, all of them valid.
+import random
+import ./promises { Percent, Promise, Scope }
+import ./restoration { Payment, Restoration }
+import ./samples
+import ./work { Amount, Item, Money, Name, Treatment }
+
+const kinds: List<Name> = ["movement", "dial", "bells", "tower"]
+const parts: List<Name> = ["Wheels", "Hands", "Hammer", "Frame", "Pendulum", "Stairs"]
+const percents: List<Percent> = [0, 12.5, 33.3333, 50, 80, 100]
+
+fn random_money(edit rng: random.Rng, below_pennies: Int) -> Money {
+  Money(Amount.units(rng.below(below_pennies)))
+}
+
+fn some_of<T: Copy>(edit rng: random.Rng, choices: [T], in_six: Int) -> List<T> {
+  choices.filter(_ => rng.below(6) < in_six)
+}
+
+pub fn random_work(edit rng: random.Rng) -> List<Item> {
+  some_of(edit rng, parts, 5).map(name => Item {
+    name,
+    kind: kinds[rng.below(kinds.size)],
+    treatment: Treatment.all[rng.below(3)],
+    cost: random_money(edit rng, 200),
+  })
+}
+
+pub fn random_promises(edit rng: random.Rng) -> List<Promise> {
+  var promises = List<Promise>()
+  for at in 0..rng.below(8) {
+    backer = Name("Backer {at}")
+    percent = percents[rng.below(percents.size)]
+    earlier = promises.map(promise => promise.backer)
+    var promise = match rng.below(6) {
+      0 => samples.percentage(backer, percent)
+      1 => samples.matching(backer, percent * 2, some_of(edit rng, earlier, 3))
+      2 => samples.remainder(backer)
+      else => samples.fixed(backer, random_money(edit rng, 150))
+    }
+
+    if rng.below(2) == 0 { promise.cap = random_money(edit rng, 150) }
+    promise.covers = Scope {
+      kinds: if rng.below(2) == 0 { Set.of(some_of(edit rng, kinds, 3)) } else { none },
+      treatments: if rng.below(3) == 0 { some_of(edit rng, Treatment.all, 3) } else { none },
+      except_kinds: Set.of(some_of(edit rng, kinds, 1)),
+    }
+
+    promises.push(promise)
+  }
+
+  promises
+}
+
+pub fn random_restoration(edit rng: random.Rng) -> Restoration {
+  promises = random_promises(edit rng)
+  agreed = random_work(edit rng)
+  var revised = some_of(edit rng, agreed, 4).map(item => Item {
+    ..item,
+    cost: random_money(edit rng, 300),
+    treatment: if rng.below(4) == 0 { :replacement } else { item.treatment },
+  })
+
+  for item in some_of(edit rng, random_work(edit rng), 3) {
+    if revised.all(other => other.name != item.name) { revised.push(item) }
+  }
+
+  var restoration = samples.revision(promises, agreed, revised)
+  for edit promise in restoration.promises {
+    promise.allows_changed_work = rng.below(3) == 0
+    if rng.below(3) == 0 { promise.allows_rise = random_money(edit rng, 40) }
+    if rng.below(4) == 0 { restoration.declined.add(promise.backer) }
+    for _ in 0..rng.below(3) {
+      amount = random_money(edit rng, 60)
+      restoration.payments.push(Payment { backer: promise.backer, amount })
+    }
+  }
+
+  restoration
+}
