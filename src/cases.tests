@@ -6,7 +6,9 @@ import ./samples
 import ./work { Amount, Item, Money, Name, Treatment }
 
 const kinds: List<Name> = ["movement", "dial", "bells", "tower"]
-const parts: List<Name> = ["Wheels", "Hands", "Hammer", "Frame", "Pendulum", "Stairs"]
+
+// By their bytes, the last two sort after the others, and not where a dictionary has them.
+const parts: List<Name> = ["Wheels", "Hands", "Hammer", "Stairs", "frame", "Échappement"]
 const percents: List<Percent> = [0, 12.5, 33.3333, 50, 80, 100]
 
 fn random_money(edit rng: random.Rng, below_pennies: Int) -> Money {
@@ -17,12 +19,21 @@ fn some_of<T: Copy>(edit rng: random.Rng, choices: [T], in_six: Int) -> List<T> 
   choices.filter(_ => rng.below(6) < in_six)
 }
 
+// Some costs are equal, so that items tie for an odd penny, and some are nothing.
+fn random_cost(edit rng: random.Rng, below_pennies: Int) -> Money {
+  match rng.below(12) {
+    0 => 0
+    1..=3 => 1
+    else => random_money(edit rng, below_pennies)
+  }
+}
+
 pub fn random_work(edit rng: random.Rng) -> List<Item> {
   some_of(edit rng, parts, 5).map(name => Item {
     name,
     kind: kinds[rng.below(kinds.size)],
-    treatment: Treatment.all[rng.below(3)],
-    cost: random_money(edit rng, 200),
+    treatment: if rng.below(2) == 0 { :repair } else { Treatment.all[rng.below(3)] },
+    cost: random_cost(edit rng, 200),
   })
 }
 
@@ -44,37 +55,57 @@ pub fn random_promises(edit rng: random.Rng) -> List<Promise> {
       kinds: if rng.below(2) == 0 { Set.of(some_of(edit rng, kinds, 3)) } else { none },
       treatments: if rng.below(3) == 0 { some_of(edit rng, Treatment.all, 3) } else { none },
       except_kinds: Set.of(some_of(edit rng, kinds, 1)),
+      except_items: Set.of(some_of(edit rng, parts, rng.below(3))),
     }
 
-    promises.push(promise)
+    promises.push(if rng.below(5) == 0 { samples.for_repairs(promise) } else { promise })
   }
 
   promises
 }
 
+fn revised_item(edit rng: random.Rng, take item: Item) -> Item {
+  if rng.below(4) > 0 { item.cost = random_cost(edit rng, 300) }
+  match rng.below(8) {
+    0 | 1 => item.treatment = :replacement
+    2 => item.treatment = Treatment.all[rng.below(3)]
+    else => {}
+  }
+
+  if rng.below(6) == 0 { item.kind = kinds[rng.below(kinds.size)] }
+  item
+}
+
+// Some or all of what the backer paid may have been returned.
+fn random_payments(edit rng: random.Rng, backer: Name) -> List<Payment> {
+  var amounts = List.filled_by(rng.below(3), _ => rng.below(60))
+  match rng.below(6) {
+    0 => amounts.push(-amounts.sum())
+    1 | 2 => amounts.push(-rng.below(amounts.sum() + 1))
+    else => {}
+  }
+
+  amounts.map(pennies => Payment { backer, amount: Amount.units(pennies) })
+}
+
 pub fn random_restoration(edit rng: random.Rng) -> Restoration {
   promises = random_promises(edit rng)
   agreed = random_work(edit rng)
-  var revised = some_of(edit rng, agreed, 4).map(item => Item {
-    ..item,
-    cost: random_money(edit rng, 300),
-    treatment: if rng.below(4) == 0 { :replacement } else { item.treatment },
-  })
-
+  var revised = some_of(edit rng, agreed, 4).map(item => revised_item(edit rng, item))
   for item in some_of(edit rng, random_work(edit rng), 3) {
     if revised.all(other => other.name != item.name) { revised.push(item) }
   }
 
+  listed = (agreed + revised).map(item => item.name)
   var restoration = samples.revision(promises, agreed, revised)
   for edit promise in restoration.promises {
+    promise.covers.except_items.retain(name => listed.has(name))
     promise.allows_changed_work = rng.below(3) == 0
     if rng.below(3) == 0 { promise.allows_rise = random_money(edit rng, 40) }
     if rng.below(4) == 0 { restoration.declined.add(promise.backer) }
-    for _ in 0..rng.below(3) {
-      amount = random_money(edit rng, 60)
-      restoration.payments.push(Payment { backer: promise.backer, amount })
-    }
+    restoration.payments.append(random_payments(edit rng, promise.backer))
   }
 
+  rng.shuffle(edit restoration.payments)
   restoration
 }

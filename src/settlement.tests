@@ -47,6 +47,27 @@ test "a fixed repair grant goes on to pay for the repairs that remain, if it con
   expect fund.consent == Request { rise: 100, changed_work: [] }
 }
 
+test "the random restorations reach each kind of outcome" {
+  var rng = random.new(1)
+  clocks = List.filled_by(200, _ => cases.random_restoration(edit rng))
+  expect clocks.count(clock => clock.payments.any(payment => payment.amount < 0)) >= 20
+  expect clocks.count(clock => clock.promises.any(p => not p.covers.except_items.is_empty())) >= 20
+
+  settlements = clocks.map(clock => resettle(clock))
+  expect settlements.count(s => s.gap_without_consent > s.gap) >= 20
+
+  backers = settlements.flat_map(s => s.backers)
+  expect backers.count(b => b.top_up > 0) >= 20 and backers.count(b => b.repayment > 0) >= 20
+  for reason in withdrawals.Reason.all {
+    expect backers.count(b => b.withdrawn.any(share => share.reason == reason)) >= 10
+  }
+
+  requests = backers.filter_map(b => b.consent)
+  expect requests.count(request => request.rise == 0) >= 10
+  expect requests.count(request => request.changed_work.is_empty()) >= 10
+  expect requests.count(request => request.changed_work.size > 1) >= 10
+}
+
 test "a settlement matches the model" (seed: u64) {
   var rng = random.new(seed)
   for _ in 0..10 {
@@ -71,6 +92,10 @@ test "when the work is unchanged, nobody is asked and nothing is withdrawn" (see
   var rng = random.new(seed)
   var clock = cases.random_restoration(edit rng)
   clock.revised_work = clock.agreed_work
+  for edit promise in clock.promises {
+    promise.covers.except_items.retain(name => clock.agreed_work.any(item => item.name == name))
+  }
+
   rng.shuffle(edit clock.revised_work)
   for position in resettle(clock).backers {
     expect position.contribution == position.agreed
