@@ -24,6 +24,8 @@
 - A backer's money is tied to items only by its terms. The agreed order fixes how much each backer
   gives, but an earlier backer's money moves to other work that it covers if that lets a later one pay.
   This shrinks the owner's gap, and can raise what a "whatever is left" backer pays.
+- Money moves over through as few backers as it can. Among equal ways, the later backer takes the first
+  item by name, and the earliest backer on that item moves first.
 - Any rise needs consent, even within the cap, and so does any money put toward new or changed work. A
   promise can allow either in advance.
 - Matching money matches the recalculated contributions of the backers that it names, whether or not

@@ -64,6 +64,15 @@ pub fn random_promises(edit rng: random.Rng) -> List<Promise> {
   promises
 }
 
+// Promises that each cover a few items and come to about their cost, so that money has to move
+// along chains of backers.
+pub fn crowded_promises(edit rng: random.Rng) -> List<Promise> {
+  List.filled_by(7, at => Promise {
+    ..samples.fixed("Backer {at}", random_money(edit rng, 200)),
+    covers: Scope { except_items: Set.of(some_of(edit rng, parts, 4)) },
+  })
+}
+
 fn revised_item(edit rng: random.Rng, take item: Item) -> Item {
   if rng.below(4) > 0 { item.cost = random_cost(edit rng, 300) }
   match rng.below(8) {

@@ -93,3 +93,30 @@ test "contributions match the model, in whatever order the work is listed" (seed
     expect totals(promises, work) == expected
   }
 }
+
+test "each share matches the model" (seed: u64) {
+  var rng = random.new(seed)
+  for round in 0..20 {
+    promises = if round % 2 == 0 {
+      cases.random_promises(edit rng)
+    } else {
+      cases.crowded_promises(edit rng)
+    }
+
+    var work = cases.random_work(edit rng)
+    rng.shuffle(edit work)
+    expect fund(promises, work).accounts.map(each => each.shares) == model.shares(promises, work)
+  }
+}
+
+test "money that has to move goes to the first item by name that has room" {
+  ann = Promise { ..fixed("Ann", 100), covers: Scope { except_items: Set.of(["Hands", "Wheels"]) } }
+  work = [repair("Wheels", 100), repair("Hands", 100), repair("Dial", 100)]
+  expect fund([fixed("Fund", 90), ann], work).accounts[0].shares == [30, 60, 0]
+}
+
+test "of two backers who could move over, the earlier one does" {
+  promises = [fixed("Ann", 100), fixed("Bob", 100), for_repairs(fixed("Fund", 60))]
+  ledger = fund(promises, [repair("Dial", 100), replacement("Wheels", 300)])
+  expect ledger.accounts.map(account => account.shares) == [[15, 85], [25, 75], [60, 0]]
+}

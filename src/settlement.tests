@@ -76,8 +76,7 @@ test "a settlement matches the model" (seed: u64) {
     backers = settlement.backers
     expect backers.map(b => b.agreed) == model.contributions(clock.promises, clock.agreed_work)
 
-    budget = fund(clock.promises, clock.agreed_work)
-    unasked = model.ceilings(clock, budget.accounts.map(account => account.shares))
+    unasked = model.ceilings(clock)
     expect backers.map(b => b.contribution)
       == model.revised_contributions(clock, unasked, clock.declined.keys())
     expect settlement.revised_cost - settlement.gap_without_consent
