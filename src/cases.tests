@@ -69,7 +69,10 @@ pub fn random_promises(edit rng: random.Rng) -> List<Promise> {
 pub fn crowded_promises(edit rng: random.Rng) -> List<Promise> {
   List.filled_by(7, at => Promise {
     ..samples.fixed("Backer {at}", random_money(edit rng, 200)),
-    covers: Scope { except_items: Set.of(some_of(edit rng, parts, 4)) },
+    covers: Scope {
+      except_kinds: Set.of(some_of(edit rng, kinds, rng.below(3))),
+      except_items: Set.of(some_of(edit rng, parts, 3 + rng.below(2))),
+    },
   })
 }
 
@@ -98,7 +101,10 @@ fn random_payments(edit rng: random.Rng, backer: Name) -> List<Payment> {
 }
 
 pub fn random_restoration(edit rng: random.Rng) -> Restoration {
-  promises = random_promises(edit rng)
+  random_revision(edit rng, random_promises(edit rng))
+}
+
+pub fn random_revision(edit rng: random.Rng, promises: [Promise]) -> Restoration {
   agreed = random_work(edit rng)
   var revised = some_of(edit rng, agreed, 4).map(item => revised_item(edit rng, item))
   for item in some_of(edit rng, random_work(edit rng), 3) {

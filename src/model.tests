@@ -1,7 +1,119 @@
-// A slow model of who pays what, which calls none of the library's code. It works in pennies.
+// A slow model of a settlement, which uses the library's types but calls none of its code.
+import ./consent { Request, Share }
 import ./promises { Promise }
 import ./restoration { Restoration }
+import ./settlement { Position, Settlement }
+import ./withdrawals { Reason, Withdrawal }
 import ./work { Amount, Item, Money, Name }
+
+pub fn resettle(restoration: Restoration) -> Settlement {
+  promises = restoration.promises
+  work = restoration.revised_work
+  agreed = shares(promises, restoration.agreed_work)
+  revised = shares(held(restoration, agreed, restoration.declined.keys()), work)
+  unconsented = contributions(held(restoration, agreed, promises.map(each => each.backer)), work)
+  cost = work.sum(item => item.cost)
+  Settlement {
+    agreed_cost: restoration.agreed_work.sum(item => item.cost),
+    revised_cost: cost,
+    gap: cost - revised.sum(row => row.sum()),
+    gap_without_consent: cost - unconsented.sum(),
+    work,
+    gaps: List.filled_by(work.size, at => Money(work[at].cost - revised.sum(row => row[at]))),
+    backers: List.filled_by(
+      promises.size,
+      at => position(restoration, promises[at], agreed[at], revised[at]),
+    ),
+  }
+}
+
+// `agreed` and `revised` are the backer's shares of the items in those lists.
+fn position(
+  restoration: Restoration,
+  promise: Promise,
+  agreed: [Money],
+  revised: [Money],
+) -> Position {
+  contribution = revised.sum()
+  paid = restoration.payments.filter(each => each.backer == promise.backer).sum(each => each.amount)
+  var request = Request {
+    rise: contribution - min(contribution, ceiling(restoration, promise, agreed)),
+    changed_work: [],
+  }
+
+  for at, item in restoration.revised_work {
+    if revised[at] > 0 and has_to_ask(restoration, promise, item) {
+      request.changed_work.push(Share { item: item.name, amount: revised[at] })
+    }
+  }
+
+  Position {
+    backer: promise.backer,
+    agreed: agreed.sum(),
+    contribution,
+    shares: revised,
+    paid,
+    top_up: max(contribution - paid, 0),
+    repayment: max(paid - contribution, 0),
+    withdrawn: withdrawn(restoration, promise, agreed),
+    consent: if request == Request { rise: 0, changed_work: [] } { none } else { request },
+  }
+}
+
+fn withdrawn(restoration: Restoration, promise: Promise, agreed: [Money]) -> List<Withdrawal> {
+  var lines = List<Withdrawal>()
+  for at, before in restoration.agreed_work {
+    var reason = Reason.dropped
+    if restoration.revised_work.first_where(item => item.name == before.name) is some(now) {
+      if covers(promise, now) { continue }
+      is_kind_covered = covers(promise, Item { ..before, kind: now.kind })
+      reason = if is_kind_covered and now.treatment == :replacement {
+        :replaced
+      } else {
+        :reclassified
+      }
+    }
+
+    if agreed[at] > 0 {
+      lines.push(Withdrawal { item: before.name, amount: agreed[at], reason })
+    }
+  }
+
+  lines
+}
+
+// The most that a backer pays unasked: its shares of the items that it still covers or that were
+// dropped, and the rise that it allowed.
+fn ceiling(restoration: Restoration, promise: Promise, agreed: [Money]) -> Money {
+  var most = promise.allows_rise
+  for at, before in restoration.agreed_work {
+    if restoration.revised_work.all(now => now.name != before.name or covers(promise, now)) {
+      most += agreed[at]
+    }
+  }
+
+  most
+}
+
+fn has_to_ask(restoration: Restoration, promise: Promise, item: Item) -> Bool {
+  not promise.allows_changed_work
+    and restoration.agreed_work.all(before => Item { ..before, cost: item.cost } != item)
+}
+
+// The promises, when these backers pay only what they agreed or allowed.
+fn held(restoration: Restoration, agreed: [List<Money>], declining: [Name]) -> List<Promise> {
+  var promises = copy restoration.promises
+  for at, promise in restoration.promises {
+    if not declining.has(promise.backer) { continue }
+    most = ceiling(restoration, promise, agreed[at])
+    if (promise.cap else most) >= most { promises[at].cap = most }
+    for item in restoration.revised_work {
+      if has_to_ask(restoration, promise, item) { promises[at].covers.except_items.add(item.name) }
+    }
+  }
+
+  promises
+}
 
 // Gives each backer in turn the most that's due and that could be placed on the work. It places no
 // money. By the max-flow min-cut theorem, totals can be placed exactly when no group of backers
@@ -91,46 +203,6 @@ fn Books.move_penny_off(edit self, item: Int, moves: Int) -> Bool {
   }
 
   false
-}
-
-// The most that each backer pays unasked.
-pub fn ceilings(restoration: Restoration) -> List<Money> {
-  agreed_shares = shares(restoration.promises, restoration.agreed_work)
-  var totals = contributions(restoration.promises, restoration.agreed_work)
-  for backer, promise in restoration.promises {
-    for at, before in restoration.agreed_work {
-      if restoration.revised_work.any(now => now.name == before.name and not covers(promise, now)) {
-        totals[backer] -= agreed_shares[backer][at]
-      }
-    }
-
-    totals[backer] += promise.allows_rise
-  }
-
-  totals
-}
-
-// The contributions to the revised work, when these backers pay only what they agreed or allowed.
-pub fn revised_contributions(
-  restoration: Restoration,
-  unasked: [Money],
-  declining: [Name],
-) -> List<Money> {
-  var promises = copy restoration.promises
-  for at in 0..promises.size {
-    edit promise = promises[at]
-    if not declining.has(promise.backer) { continue }
-    ceiling = unasked[at]
-    if (promise.cap else ceiling) >= ceiling { promise.cap = ceiling }
-    for item in restoration.revised_work {
-      is_same = restoration.agreed_work.any(before => Item { ..before, cost: item.cost } == item)
-      if not is_same and not promise.allows_changed_work {
-        promise.covers.except_items.add(item.name)
-      }
-    }
-  }
-
-  contributions(promises, restoration.revised_work)
 }
 
 fn due(promise: Promise, promises: [Promise], totals: [Int]) -> Int {

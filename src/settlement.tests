@@ -73,17 +73,18 @@ test "a settlement matches the model" (seed: u64) {
   for _ in 0..10 {
     clock = cases.random_restoration(edit rng)
     settlement = resettle(clock)
-    backers = settlement.backers
-    expect backers.map(b => b.agreed) == model.contributions(clock.promises, clock.agreed_work)
-
-    unasked = model.ceilings(clock)
-    expect backers.map(b => b.contribution)
-      == model.revised_contributions(clock, unasked, clock.declined.keys())
-    expect settlement.revised_cost - settlement.gap_without_consent
-      == model.revised_contributions(clock, unasked, backers.map(b => b.backer)).sum()
-    if backers.all(b => b.consent is none) {
+    expect settlement == model.resettle(clock)
+    if settlement.backers.all(b => b.consent is none) {
       expect settlement.gap_without_consent == settlement.gap
     }
+  }
+}
+
+test "a settlement matches the model when money has moved in the agreed budget" (seed: u64) {
+  var rng = random.new(seed)
+  for _ in 0..10 {
+    clock = cases.random_revision(edit rng, cases.crowded_promises(edit rng))
+    expect resettle(clock) == model.resettle(clock)
   }
 }
 
