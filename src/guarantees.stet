@@ -61,6 +61,16 @@ spec fn asks_for_any_rise(
     and (if restoration.declined.has(promise.backer) { excess <= 0 })
 }
 
+spec fn lists_withdrawals(
+  withdrawn: [Withdrawal],
+  promise: Promise,
+  agreed: Account,
+  restoration: Restoration,
+) -> Bool {
+  withdrawn
+    == lost_lines(promise.covers, restoration.agreed_work, agreed.shares, restoration.revised_work)
+}
+
 spec fn is_left_of(
   agreement: Agreement,
   promise: Promise,
@@ -70,6 +80,7 @@ spec fn is_left_of(
   lost =
     lost_shares(promise.covers, restoration.agreed_work, agreed.shares, restoration.revised_work)
   agreement.total == agreed.total
+    and lists_withdrawals(agreement.withdrawn, promise, agreed, restoration)
     and deducted(agreement.withdrawn) == lost
     and agreement.standing.units == agreed.total.units - lost
 }

@@ -7,7 +7,7 @@ import ./funding { fund, keeps_promises, keeps_wider_promises }
 import ./ledger { Account, Ledger }
 import ./promises { Promise, allows_total, allows_share, is_excluded, is_narrower }
 import ./restoration { Restoration, net_paid }
-import ./withdrawals { Withdrawal, deducted, lost_shares }
+import ./withdrawals { Withdrawal, deducted, lost_lines, lost_shares }
 import ./work { Item, Money, Name, by_name }
 
 pub data Settlement {
@@ -92,6 +92,14 @@ pub fn resettle(restoration: Restoration) -> Settlement {
     budget = fund(promises, restoration.agreed_work)
     every at, position in result.backers {
       asks_for_any_rise(position, promises[at], budget.accounts[at], restoration)
+    }
+  }
+
+  // The list of withdrawals has each share that was lost, with its reason, and nothing else.
+  claim if succeeds {
+    budget = fund(promises, restoration.agreed_work)
+    every at, position in result.backers {
+      lists_withdrawals(position.withdrawn, promises[at], budget.accounts[at], restoration)
     }
   }
 

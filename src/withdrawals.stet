@@ -29,6 +29,34 @@ pub spec fn lost_shares(
     + if is_lost { shares[last].units } else { 0 }
 }
 
+// The lines that a backer is shown: one for each of its shares of an agreed item that was dropped,
+// or that it no longer covers, in the order of the agreed list.
+pub spec fn lost_lines(
+  scope: Scope,
+  agreed_work: [Item],
+  shares: [Money],
+  revised_work: [Item],
+) -> [Withdrawal] {
+  last = min(agreed_work.size, shares.size) - 1
+  if last < 0 { return [] }
+  earlier = lost_lines(scope, agreed_work[..last], shares[..last], revised_work)
+  reason = why_lost(scope, agreed_work[last], revised_work) else return earlier
+  if shares[last] == 0 { return earlier }
+  earlier + [Withdrawal { item: agreed_work[last].name, amount: shares[last], reason }]
+}
+
+// A replacement is blamed only if the promise would have covered the item without it.
+pub spec fn why_lost(scope: Scope, before: Item, revised_work: [Item]) -> Reason? {
+  now = revised_work.first_where(item => item.name == before.name) else return :dropped
+  if not is_excluded(scope, now) { return none }
+  unreplaced = Item { ..now, treatment: before.treatment }
+  if now.treatment == :replacement and not is_excluded(scope, unreplaced) {
+    :replaced
+  } else {
+    :reclassified
+  }
+}
+
 // Adds up the shares that are shown as replaced or reclassified.
 pub spec fn deducted(withdrawn: [Withdrawal]) -> Int {
   withdrawn.sum(share => if share.reason == :dropped { 0 } else { share.amount.units })
@@ -55,7 +83,8 @@ pub fn find(
 
   claim every revised_work: List<Item> {
     if is_index_of(revised, revised_work) {
-      deducted(result) == lost_shares(scope, agreed_work, shares, revised_work)
+      result == lost_lines(scope, agreed_work, shares, revised_work)
+        and deducted(result) == lost_shares(scope, agreed_work, shares, revised_work)
     }
   }
 
@@ -63,7 +92,8 @@ pub fn find(
   for at, item in agreed_work {
     invariant every revised_work: List<Item> {
       if is_index_of(revised, revised_work) {
-        deducted(found) == lost_shares(scope, agreed_work[..at], shares[..at], revised_work)
+        found == lost_lines(scope, agreed_work[..at], shares[..at], revised_work)
+          and deducted(found) == lost_shares(scope, agreed_work[..at], shares[..at], revised_work)
       }
     }
 
@@ -83,6 +113,10 @@ pub fn deduction(withdrawn: [Withdrawal]) -> Money {
 }
 
 fn reason_to_withdraw(scope: Scope, before: Item, revised: Map<Name, Item>) -> Reason? {
+  claim every revised_work: List<Item> {
+    if is_index_of(revised, revised_work) { result == why_lost(scope, before, revised_work) }
+  }
+
   now = revised.get(before.name) else return :dropped
   if scope.includes(now) { return none }
   is_replaced =
