@@ -91,13 +91,15 @@ These hold for every settlement that `resettle` returns:
   agreed contribution is right, and rightly spread over the agreed items, is only tested.
 - A backer's list of withdrawals has one line for each of its agreed shares whose item was dropped or is
   no longer covered, with that amount and the right reason, and no other lines.
+- A request for consent lists just the backer's shares of new or changed work, unless it allowed that in
+  advance. Nobody is asked about nothing, or asked again after declining.
 
 ## What's only tested
 
 - That each backer gives *all* that its terms and the agreed order call for, so that the gap isn't too
   large, and that the gap without consent is right. Both are compared with a separate, slow model on
   random restorations.
-- The changed work that a request for consent lists, and that nobody is asked when nothing has changed.
+- That nobody is asked when nothing has changed.
 - That the order in which either work list gives its items changes no amount.
 - That mistakes are refused, that valid restorations are not, and that the calculation ends without a
   crash. Indexes and arithmetic that the compiler couldn't prove safe are checked at run time.

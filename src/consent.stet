@@ -18,13 +18,53 @@ pub spec fn was_agreed(item: Item, agreed_work: [Item]) -> Bool {
   }
 }
 
+// Whether, of the revised items, the set names just those that weren't agreed.
+pub spec fn names_changes(changed: Set<Name>, agreed_work: [Item], revised_work: [Item]) -> Bool {
+  every item in revised_work { changed.has(item.name) == not was_agreed(item, agreed_work) }
+}
+
+// A line for each of a backer's shares of new or changed work, in the order of the revised list.
+pub spec fn changed_lines(agreed_work: [Item], revised_work: [Item], shares: [Money]) -> [Share] {
+  last = min(revised_work.size, shares.size) - 1
+  if last < 0 { return [] }
+  earlier = changed_lines(agreed_work, revised_work[..last], shares[..last])
+  if shares[last] == 0 or was_agreed(revised_work[last], agreed_work) { return earlier }
+  earlier + [Share { item: revised_work[last].name, amount: shares[last] }]
+}
+
+// Whether the backer is asked about just the new or changed work that it pays for and hasn't
+// allowed.
+pub spec fn lists_changed_work(
+  asked: Request?,
+  promise: Promise,
+  shares: [Money],
+  agreed_work: [Item],
+  revised_work: [Item],
+) -> Bool {
+  lines = if promise.allows_changed_work {
+    []
+  } else {
+    changed_lines(agreed_work, revised_work, shares)
+  }
+
+  if asked is some(request) { request.changed_work == lines } else { lines.is_empty() }
+}
+
 // Returns the names of the revised items that are new, or have another kind or treatment.
 pub fn changed_items(agreed_work: [Item], revised_work: [Item]) -> Set<Name> {
   claim every item in revised_work { was_agreed(item, agreed_work) or result.has(item.name) }
+  claim if revised_work.all_distinct(item => item.name) {
+    names_changes(result, agreed_work, revised_work)
+  }
 
   agreed = Set.of(agreed_work.map(item => (item.name, item.kind, item.treatment)))
   var changed = Set<Name>()
   for item in revised_work {
+    invariant every name in changed {
+      any each in revised_work { each.name == name and not was_agreed(each, agreed_work) }
+    }
+
+    prove agreed.has((item.name, item.kind, item.treatment)) == was_agreed(item, agreed_work)
     if not agreed.has((item.name, item.kind, item.treatment)) { changed.add(item.name) }
   }
 
@@ -58,6 +98,7 @@ pub spec fn is_request_for(
   (asked is none) == is_authorized(promise, standing, account, work, changed)
     and (asked?.rise.units else 0)
       == max(account.total.units - standing.units - promise.allows_rise.units, 0)
+    and (if asked is some(request) { request.rise > 0 or not request.changed_work.is_empty() })
 }
 
 // Returns what to ask of the backer whose account for `work` this is, or none if there's no need.
@@ -71,12 +112,27 @@ pub fn request(
   require account.shares.size == work.size
 
   claim is_request_for(result, promise, standing, account, work, changed)
+  claim every agreed_work: List<Item> {
+    if names_changes(changed, agreed_work, work) {
+      lists_changed_work(result, promise, account.shares, agreed_work, work)
+    }
+  }
 
   growth = account.total - standing
   rise: Money = if growth > promise.allows_rise { growth - promise.allows_rise } else { 0 }
 
   var changed_work = List<Share>()
   for at, item in work {
+    invariant changed_work.is_empty() == every done in 0..at {
+      promise.allows_changed_work or not changed.has(work[done].name) or account.shares[done] == 0
+    }
+
+    invariant every agreed_work: List<Item> {
+      if names_changes(changed, agreed_work, work) and not promise.allows_changed_work {
+        changed_work == changed_lines(agreed_work, work[..at], account.shares[..at])
+      }
+    }
+
     amount = account.shares[at]
     if amount > 0 and not promise.allows_changed_work and changed.has(item.name) {
       changed_work.push(Share { item: item.name, amount })

@@ -2,7 +2,9 @@
 part guarantees
 
 import json { Json }
-import ./consent { Request, is_authorized, is_held, is_request_for, was_agreed }
+import ./consent {
+  Request, is_authorized, is_held, is_request_for, lists_changed_work, names_changes, was_agreed,
+}
 import ./funding { fund, keeps_promises, keeps_wider_promises }
 import ./ledger { Account, Ledger }
 import ./promises { Promise, allows_total, allows_share, is_excluded, is_narrower }
@@ -103,6 +105,29 @@ pub fn resettle(restoration: Restoration) -> Settlement {
     }
   }
 
+  // A request lists each share of new or changed work that needs consent, and nothing else.
+  claim if succeeds {
+    every at, position in result.backers {
+      lists_changed_work(
+        position.consent,
+        promises[at],
+        position.shares,
+        restoration.agreed_work,
+        work,
+      )
+    }
+  }
+
+  // Nobody is asked about nothing, or asked again after declining.
+  claim if succeeds {
+    every position in result.backers {
+      if position.consent is some(request) {
+        (request.rise > 0 or not request.changed_work.is_empty())
+          and not restoration.declined.has(position.backer)
+      }
+    }
+  }
+
   restoration.check()
   agreed = fund(restoration.promises, restoration.agreed_work)
   agreements = agreements_in(restoration, agreed)
@@ -128,6 +153,16 @@ pub fn resettle(restoration: Restoration) -> Settlement {
           work,
           changed,
         )
+    }
+
+    invariant every done, position in backers {
+      lists_changed_work(
+        position.consent,
+        promises[done],
+        position.shares,
+        restoration.agreed_work,
+        work,
+      )
     }
 
     backers.push(position_of(restoration, promise, agreements[at], revised.accounts[at], changed))
@@ -222,6 +257,8 @@ fn position_of(
 ) -> Position {
   spec work = restoration.revised_work
 
+  proved require names_changes(changed, restoration.agreed_work, work)
+
   claim if succeeds {
     result.backer == promise.backer and is_squared(result, restoration)
   }
@@ -234,6 +271,7 @@ fn position_of(
 
   claim if succeeds {
     is_request_for(result.consent, promise, agreement.standing, revised, work, changed)
+      and lists_changed_work(result.consent, promise, result.shares, restoration.agreed_work, work)
   }
 
   paid = restoration.paid_by(promise.backer)
