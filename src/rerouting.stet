@@ -4,6 +4,7 @@
 //
 // It's Dinic's maximum flow algorithm, run on the ledger itself, so that every move goes through
 // the ledger's proved steps.
+import ./bottlenecks { is_stuck, is_stuck_in }
 import ./ledger { Ledger, has_added }
 import ./work { Money }
 
@@ -18,6 +19,9 @@ type Search {
 
 // Pays as much of `wanted` as any placing of the others' money allows, and returns that amount.
 pub fn pay_by_making_room(edit ledger: Ledger, backer: Int, wanted: Money) -> Money {
+  proved require 0 <= backer < ledger.accounts.size
+
+  claim result == wanted or is_stuck(ledger, backer)
   claim result <= wanted
   claim has_added(ledger, old ledger, backer, result)
 
@@ -38,7 +42,14 @@ pub fn pay_by_making_room(edit ledger: Ledger, backer: Int, wanted: Money) -> Mo
 
 // Works outward from the payer, a depth at a time. Returns none if no gap can be reached.
 fn find_nearest_gaps(ledger: Ledger, payer: Int) -> Search? {
-  if ledger.gaps.all(gap => gap == 0) { return none }
+  proved require 0 <= payer < ledger.accounts.size
+
+  claim if result is none { is_stuck(ledger, payer) }
+
+  if ledger.gaps.all(gap => gap == 0) {
+    proof is_stuck_in(ledger, payer, ledger.accounts.map(_ => true))
+    return none
+  }
 
   backer_count = ledger.accounts.size
   item_count = ledger.costs.size
@@ -52,19 +63,66 @@ fn find_nearest_gaps(ledger: Ledger, payer: Int) -> Search? {
   var backers: List<Int> = [payer], depth = 0
   search.backer_depths[payer] = depth
   while not backers.is_empty() {
+    invariant search.fits(ledger) and search.backer_depths[payer] is not none
+    invariant every backer in backers { 0 <= backer < backer_count }
+
+    // The items that were reached are paid for, by backers that were reached.
+    invariant every item in 0..item_count {
+      if search.item_depths[item] is not none {
+        ledger.gaps[item] == 0 and every backer, account in ledger.accounts {
+          account.shares[item] == 0 or search.backer_depths[backer] is not none
+        }
+      }
+    }
+
+    // A backer that has been followed is at its limit on all the other items.
+    invariant every backer, account in ledger.accounts {
+      if search.backer_depths[backer] is not none and not backers.has(backer) {
+        every item in 0..item_count {
+          account.shares[item] == account.limits[item] or search.item_depths[item] is not none
+        }
+      }
+    }
+
     items = search.reach_items(ledger, backers, depth)
     if items.any(item => ledger.gaps[item] > 0) { return search }
     depth += 1
     backers = search.reach_holders(ledger, items, depth)
   }
 
+  proof is_stuck_in(ledger, payer, search.backer_depths.map(each => each is not none))
   none
+}
+
+spec fn Search.fits(self, ledger: Ledger) -> Bool {
+  @backer_depths.size == ledger.accounts.size and @item_depths.size == ledger.costs.size
+}
+
+// Whether `after` is `before`, with this depth given to the positions in `reached`, which had none.
+spec fn has_marked(after: [Int?], before: [Int?], reached: [Int], depth: Int) -> Bool {
+  after.size == before.size
+    and (every at in reached { 0 <= at < before.size and before[at] is none })
+    and every at in 0..before.size {
+      after[at] == if reached.has(at) { depth } else { before[at] }
+    }
 }
 
 // Marks and returns the unseen items that these backers could pay more for.
 fn Search.reach_items(edit self, ledger: Ledger, backers: [Int], depth: Int) -> List<Int> {
+  proved require @fits(ledger), every backer in backers { 0 <= backer < ledger.accounts.size }
+
+  claim self == Search { ..old self, item_depths: @item_depths }
+  claim has_marked(@item_depths, old @item_depths, result, depth)
+  claim every item in 0..ledger.costs.size {
+    @item_depths[item] is not none or every backer in backers {
+      ledger.accounts[backer].shares[item] == ledger.accounts[backer].limits[item]
+    }
+  }
+
   var reached = List<Int>()
   for item in 0..ledger.costs.size {
+    invariant has_marked(@item_depths, old @item_depths, reached, depth)
+
     if @item_depths[item] is none and backers.any(backer => ledger.headroom(backer, item) > 0) {
       @item_depths[item] = depth
       reached.push(item)
@@ -76,8 +134,18 @@ fn Search.reach_items(edit self, ledger: Ledger, backers: [Int], depth: Int) -> 
 
 // Marks and returns the unseen backers who have a share in these items.
 fn Search.reach_holders(edit self, ledger: Ledger, items: [Int], depth: Int) -> List<Int> {
+  proved require @fits(ledger), every item in items { 0 <= item < ledger.costs.size }
+
+  claim self == Search { ..old self, backer_depths: @backer_depths }
+  claim has_marked(@backer_depths, old @backer_depths, result, depth)
+  claim every backer, account in ledger.accounts {
+    @backer_depths[backer] is not none or every item in items { account.shares[item] == 0 }
+  }
+
   var reached = List<Int>()
   for backer, account in ledger.accounts {
+    invariant has_marked(@backer_depths, old @backer_depths, reached, depth)
+
     if @backer_depths[backer] is none and items.any(item => account.shares[item] > 0) {
       @backer_depths[backer] = depth
       reached.push(backer)
