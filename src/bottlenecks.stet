@@ -3,6 +3,8 @@
 //
 // A group has a flag for each backer, from the first one on.
 import ./ledger { Ledger }
+import ./promises { Promise, largest_share }
+import ./work { Item, Money }
 
 // On each item, the group's backers are all at their limits, or pay for all of it between them.
 pub spec fn is_boxed_in(ledger: Ledger, group: [Bool]) -> Bool {
@@ -25,4 +27,233 @@ pub proof fn is_stuck_in(ledger: Ledger, backer: Int, group: List<Bool>) {
   require group.get(backer) == true, is_boxed_in(ledger, group)
 
   claim is_stuck(ledger, backer)
+}
+
+// A backer who pays the sum of its limits is a group by itself.
+pub proof fn is_stuck_at_limits(ledger: Ledger, backer: Int) {
+  require 0 <= backer < ledger.accounts.size
+  require ledger.accounts[backer].total == ledger.accounts[backer].limits.sum()
+
+  claim is_stuck(ledger, backer)
+
+  spec account = ledger.accounts[backer]
+  prove every item in 0..ledger.costs.size { account.shares[item] == account.limits[item] }
+  is_stuck_in(ledger, backer, range_list(0, ledger.accounts.size).map(at => at == backer))
+}
+
+// What the group's backers give in all.
+spec fn given(group: [Bool], totals: [Money]) -> Int {
+  range_list(0, min(group.size, totals.size))
+    .sum(at => if group[at] { totals[at].units } else { 0 })
+}
+
+// A backer's share of an item, if it's in the group.
+spec fn member_share(group: [Bool], ledger: Ledger, backer: Int, item: Int) -> Int {
+  account = ledger.accounts.get(backer) else return 0
+  if group.get(backer) == true { account.shares.get(item)?.units else 0 } else { 0 }
+}
+
+// What the group pays for one item.
+spec fn placed(group: [Bool], ledger: Ledger, item: Int) -> Int {
+  range_list(0, group.size).sum(backer => member_share(group, ledger, backer, item))
+}
+
+// What its backers' promises would let them pay for it, if it cost enough.
+spec fn offered(group: [Bool], promises: [Promise], item: Item) -> Int {
+  range_list(0, min(group.size, promises.size))
+    .sum(at => if group[at] { largest_share(promises[at], item) } else { 0 })
+}
+
+// The most that the group could pay for it.
+spec fn room(group: [Bool], promises: [Promise], item: Item) -> Int {
+  min(offered(group, promises, item), item.cost.units)
+}
+
+// Whether the last of these totals is that of a backer in a group that fills its room. Unlike
+// `is_stuck`, this doesn't say where the money lies, so it stays true as later backers move it.
+pub spec fn has_no_room(totals: [Money], promises: [Promise], work: [Item]) -> Bool {
+  any group: List<Bool> { fills_room(group, totals, promises, work) }
+}
+
+spec fn fills_room(group: [Bool], totals: [Money], promises: [Promise], work: [Item]) -> Bool {
+  group.size == totals.size
+    and group.last() == true
+    and given(group, totals) == work.sum(item => room(group, promises, item))
+}
+
+// Whether the ledger is for this work, and no share in it is above what its promise allows.
+pub spec fn is_placed_on(ledger: Ledger, promises: [Promise], work: [Item]) -> Bool {
+  ledger.costs == work.map(item => item.cost)
+    and ledger.accounts.size <= promises.size
+    and every backer, account in ledger.accounts {
+      every at, item in work {
+        account.shares[at].units <= largest_share(promises[backer], item)
+      }
+    }
+}
+
+// Whether the ledger's limits are exactly those of the promises.
+pub spec fn has_limits_of(ledger: Ledger, promises: [Promise], work: [Item]) -> Bool {
+  ledger.costs == work.map(item => item.cost)
+    and ledger.accounts.size <= promises.size
+    and every backer, account in ledger.accounts {
+      every at, item in work {
+        account.limits[at].units == largest_share(promises[backer], item)
+      }
+    }
+}
+
+proof fn adds_up_by_item(group: [Bool], ledger: Ledger) {
+  require group.size <= ledger.accounts.size
+
+  claim given(group, ledger.totals())
+    == range_list(0, ledger.costs.size).sum(item => placed(group, ledger, item))
+
+  spec backers = range_list(0, group.size)
+  spec items = range_list(0, ledger.costs.size)
+  prove every backer in backers {
+    items.sum(item => member_share(group, ledger, backer, item))
+      == if group[backer] { ledger.totals()[backer].units } else { 0 }
+  } by {
+    prove if group[backer] {
+      items.map(item => member_share(group, ledger, backer, item))
+        == ledger.accounts[backer].shares.map(share => share.units)
+    }
+  }
+
+  sum_by_rows_or_columns(
+    backers,
+    items,
+    (backer, item) => member_share(group, ledger, backer, item),
+    backer => items.sum(item => member_share(group, ledger, backer, item)),
+    item => placed(group, ledger, item),
+  )
+}
+
+proof fn fits_in_room(group: [Bool], ledger: Ledger, promises: [Promise], work: [Item], at: Int) {
+  require group.size <= ledger.accounts.size,
+    is_placed_on(ledger, promises, work),
+    0 <= at < work.size
+
+  claim placed(group, ledger, at) <= offered(group, promises, work[at])
+  claim placed(group, ledger, at) + ledger.gaps[at].units <= work[at].cost.units
+
+  spec everyone = range_list(0, ledger.accounts.size)
+  prove placed(group, ledger, at) == everyone.sum(backer => member_share(group, ledger, backer, at))
+  prove everyone.sum(backer => ledger.accounts[backer].shares[at].units)
+    == ledger.accounts.sum(account => account.shares[at]).units
+  sum_le(
+    everyone,
+    backer => member_share(group, ledger, backer, at),
+    backer => ledger.accounts[backer].shares[at].units,
+  )
+}
+
+// However the money is placed, a group gives no more than its room.
+proof fn gives_at_most_room(group: [Bool], ledger: Ledger, promises: [Promise], work: [Item]) {
+  require group.size <= ledger.accounts.size, is_placed_on(ledger, promises, work)
+
+  claim given(group, ledger.totals()) <= work.sum(item => room(group, promises, item))
+
+  adds_up_by_item(group, ledger)
+  prove every at, item in work { placed(group, ledger, at) <= room(group, promises, item) } by {
+    fits_in_room(group, ledger, promises, work, at)
+  }
+}
+
+proof fn boxed_in_fills_item(
+  group: [Bool],
+  ledger: Ledger,
+  promises: [Promise],
+  work: [Item],
+  at: Int,
+) {
+  require is_boxed_in(ledger, group), has_limits_of(ledger, promises, work), 0 <= at < work.size
+
+  claim placed(group, ledger, at) == room(group, promises, work[at])
+
+  fits_in_room(group, ledger, promises, work, at)
+}
+
+pub proof fn stuck_has_no_room(ledger: Ledger, promises: [Promise], work: [Item]) {
+  require has_limits_of(ledger, promises, work), is_stuck(ledger, ledger.accounts.size - 1)
+
+  claim has_no_room(ledger.totals(), promises, work)
+
+  prove every group: List<Bool> {
+    if is_boxed_in(ledger, group) and group.last() == true {
+      fills_room(group, ledger.totals(), promises, work)
+    }
+  } by {
+    adds_up_by_item(group, ledger)
+    prove every at, item in work { placed(group, ledger, at) == room(group, promises, item) } by {
+      boxed_in_fills_item(group, ledger, promises, work, at)
+    }
+  }
+}
+
+// If the last of `totals` has no room, it's the most that its backer gives in any ledger in which
+// the earlier backers give the same.
+pub proof fn no_room_is_most(totals: [Money], other: Ledger, promises: [Promise], work: [Item]) {
+  spec last = totals.size - 1
+
+  require has_no_room(totals, promises, work), is_placed_on(other, promises, work)
+  require 0 < totals.size <= other.accounts.size, other.totals()[..last] == totals[..last]
+
+  claim other.totals()[last] <= totals[last]
+
+  prove every group: List<Bool> {
+    if fills_room(group, totals, promises, work) { other.totals()[last] <= totals[last] }
+  } by {
+    gives_at_most_room(group, other, promises, work)
+    prove given(group, other.totals()) - given(group, totals)
+      == other.totals()[last].units - totals[last].units
+  }
+}
+
+pub proof fn room_ignores_order(totals: [Money], promises: [Promise], work: [Item], other: [Item]) {
+  require has_no_room(totals, promises, work), is_permutation(work, other)
+
+  claim has_no_room(totals, promises, other)
+
+  prove every group: List<Bool> {
+    if fills_room(group, totals, promises, work) { fills_room(group, totals, promises, other) }
+  } by {
+    permutation_sum(work, other, item => room(group, promises, item))
+  }
+}
+
+// A backer who has no room is at its limit on every item that still has a gap.
+pub proof fn no_room_leaves_no_gap(backer: Int, ledger: Ledger, promises: [Promise], work: [Item]) {
+  require 0 <= backer < ledger.accounts.size, is_placed_on(ledger, promises, work)
+  require has_no_room(ledger.totals()[..backer + 1], promises, work)
+
+  claim is_at_limits(ledger.accounts[backer].shares, ledger.gaps, promises[backer], work)
+
+  prove every group: List<Bool> {
+    if fills_room(group, ledger.totals()[..backer + 1], promises, work) {
+      is_at_limits(ledger.accounts[backer].shares, ledger.gaps, promises[backer], work)
+    }
+  } by {
+    adds_up_by_item(group, ledger)
+    prove given(group, ledger.totals()) == given(group, ledger.totals()[..backer + 1])
+    prove every at, item in work { placed(group, ledger, at) <= room(group, promises, item) } by {
+      fits_in_room(group, ledger, promises, work, at)
+    }
+
+    prove every at, item in work { placed(group, ledger, at) == room(group, promises, item) }
+    prove every at, item in work {
+      ledger.gaps[at] == 0
+        or ledger.accounts[backer].shares[at].units == largest_share(promises[backer], item)
+    } by {
+      fits_in_room(group, ledger, promises, work, at)
+    }
+  }
+}
+
+// Whether the backer pays all that its promise allows toward each item that has a gap.
+pub spec fn is_at_limits(shares: [Money], gaps: [Money], promise: Promise, work: [Item]) -> Bool {
+  shares.size == work.size and gaps.size == work.size and every at, item in work {
+    gaps[at] == 0 or shares[at].units == largest_share(promise, item)
+  }
 }

@@ -1,6 +1,9 @@
 // Shares out the cost of one work list among the backers, in their agreed order.
+part proofs/funding
+
+import ./bottlenecks { has_limits_of, has_no_room, is_at_limits, is_placed_on, is_stuck }
 import ./ledger { Ledger, has_added }
-import ./promises { Promise, allows_share, allows_total, given_by, is_narrower }
+import ./promises { Promise, allows_share, allows_total, given_by, is_narrower, is_used_up }
 import ./rerouting
 import ./work { Item, Money, Name }
 
@@ -16,9 +19,38 @@ pub spec fn keeps_promises(ledger: Ledger, promises: [Promise], work: [Item]) ->
     }
 }
 
+// Whether some backer gives more in `totals` than in `others`, and those before it give the same.
+pub spec fn is_ahead(totals: [Money], others: [Money]) -> Bool {
+  any backer in 0..min(totals.size, others.size) {
+    totals[..backer] == others[..backer] and totals[backer] > others[backer]
+  }
+}
+
+// Whether each backer in turn gives the most that it could in any ledger that keeps the promises.
+pub spec fn gives_most(totals: [Money], promises: [Promise], work: [Item]) -> Bool {
+  every other: Ledger {
+    if keeps_promises(other, promises, work) { not is_ahead(other.totals(), totals) }
+  }
+}
+
+// Whether the backer's promise is used up, or lets it pay no more toward any item with a gap.
+pub spec fn leaves_no_needless_gap(
+  ledger: Ledger,
+  backer: Int,
+  promises: [Promise],
+  work: [Item],
+) -> Bool {
+  totals = ledger.totals()
+  0 <= backer < min(totals.size, promises.size)
+    and (is_used_up(promises[backer], totals[backer], promises, totals[..backer])
+      or is_at_limits(ledger.accounts[backer].shares, ledger.gaps, promises[backer], work))
+}
+
 // The ledger has an account for each promise. The work's total cost has to fit in a Money.
 pub fn fund(promises: [Promise], work: [Item]) -> Ledger {
   claim keeps_promises(result, promises, work)
+  claim gives_most(result.totals(), promises, work)
+  claim every backer in 0..promises.size { leaves_no_needless_gap(result, backer, promises, work) }
 
   // Odd pennies, and money that has to move, go to whichever item comes first. So the work is
   // funded in order of name, and the order in which it was listed changes no amount.
@@ -27,6 +59,10 @@ pub fn fund(promises: [Promise], work: [Item]) -> Ledger {
   listed = ledger.reordered(inverse(order))
   prove listed.accounts.map(account => account.total)
     == ledger.accounts.map(account => account.total)
+  spec sorted = order.map(at => work[at])
+  prove is_permutation(sorted, work)
+  proof all_due_ignores_order(ledger.totals(), promises, sorted, work)
+  proof all_due_is_most(listed, promises, work)
   listed
 }
 
@@ -49,6 +85,7 @@ fn inverse(order: [Int]) -> List<Int> {
 
 fn fund_in_order(promises: [Promise], work: [Item]) -> Ledger {
   claim keeps_promises(result, promises, work)
+  claim gives_all_due(result.totals(), promises, work)
 
   var ledger = Ledger.new(work.map(item => item.cost)), totals = List<Money>()
   for backer, promise in promises {
@@ -67,12 +104,22 @@ fn fund_in_order(promises: [Promise], work: [Item]) -> Ledger {
       }
     }
 
+    invariant has_limits_of(ledger, promises, work)
+    invariant gives_all_due(totals, promises, work)
+
     limits = work.map(item => promise.limit_for(item))
     due = promise.amount_due(limits.sum(), promises, totals)
     ledger.open_account(limits)
     direct = spread(edit ledger, backer, due)
     rerouted = rerouting.pay_by_making_room(edit ledger, backer, due - direct)
+    spec earlier = totals
     totals.push(direct + rerouted)
+    prove totals == ledger.totals()
+    prove has_limits_of(ledger, promises, work)
+    prove totals[backer] == ledger.accounts[backer].limits.sum()
+      or is_stuck(ledger, backer)
+      or is_used_up(promise, totals[backer], promises, earlier)
+    proof turn_gives_all_due(ledger, earlier, promises, work)
   }
 
   prove totals == ledger.accounts.map(account => account.total)

@@ -24,6 +24,8 @@ pub spec fn is_sound(account: Account, item_count: Int) -> Bool {
     and every item in 0..item_count { account.shares[item] <= account.limits[item] }
 }
 
+pub spec fn Ledger.totals(self) -> [Money] { @accounts.map(account => account.total) }
+
 // Whether the ledgers are for the same costs and limits.
 pub spec fn has_same_limits(a: Ledger, b: Ledger) -> Bool {
   a.costs == b.costs and a.accounts.size == b.accounts.size and every backer in 0..a.accounts.size {

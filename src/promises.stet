@@ -68,6 +68,32 @@ pub spec fn allows_total(
     })
 }
 
+// The largest share of the item that the promise allows, in units.
+pub spec fn largest_share(promise: Promise, item: Item) -> Int {
+  claim 0 <= result <= item.cost.units
+  claim every share: Money {
+    (share.units <= result) == (share <= item.cost and allows_share(promise, item, share))
+  }
+
+  if is_excluded(promise.covers, item) { return 0 }
+  :percentage(terms) = promise.terms else return item.cost.units
+  item.cost.units * terms.percent.units / 1_000_000
+}
+
+// Whether a penny more would be above the promise's cap, its fixed sum or its match.
+pub spec fn is_used_up(
+  promise: Promise,
+  total: Amount,
+  promises: [Promise],
+  earlier: [Money],
+) -> Bool {
+  (promise.cap is some(cap) and total >= cap)
+    or (promise.terms is :fixed(fixed) and total >= fixed.sum)
+    or (promise.terms is :matching(terms)
+      and (total.units + 1) * 1_000_000
+        > given_by(terms.of, promises, earlier) * terms.percent.units)
+}
+
 // Whether `narrow` is the same promise, with perhaps a lower cap and more items excluded.
 pub spec fn is_narrower(narrow: Promise, wide: Promise) -> Bool {
   narrow.backer == wide.backer
@@ -90,6 +116,7 @@ pub fn Scope.includes(self, item: Item) -> Bool {
 pub fn Promise.limit_for(self, item: Item) -> Money {
   claim result <= item.cost
   claim allows_share(self, item, result)
+  claim result.units == largest_share(self, item)
 
   if not @covers.includes(item) { return 0 }
   match @terms {
@@ -104,6 +131,7 @@ pub fn Promise.amount_due(self, most: Money, promises: [Promise], earlier: [Mone
   require earlier.size <= promises.size
 
   claim allows_total(self, result, promises, earlier)
+  claim result == most or is_used_up(self, result, promises, earlier)
 
   ceiling = min(most, @cap else most)
   match @terms {
