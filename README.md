@@ -80,6 +80,10 @@ turns the result into text. examples/library.stet is a whole program that uses i
 These hold for every settlement that `resettle` returns:
 
 - No backer pays beyond its cap, its fixed sum, its percentage of an item or its match.
+- No backer gives too little. In the agreed order, each gives the most that it could under any way of
+  paying for the work that keeps the promises, holds those who declined to their limits, and has the
+  earlier backers give the same. The same goes for the agreed contributions.
+- The owner has no gap on an item while a backer who hasn't declined could pay a penny more toward it.
 - No backer pays for work that it excludes. So a repair grant pays nothing for a replaced part.
 - Contributions and the owner's gap add up exactly to the revised cost, for each item and in all.
 - After its top-up or its repayment, and never both, each backer has paid exactly its contribution.
@@ -88,7 +92,7 @@ These hold for every settlement that `resettle` returns:
 - A backer's shares of items that are still listed, but no longer covered, come off that limit. So they
   pay for nothing else unless it's asked or allowed the rise. They add up to the withdrawals shown as
   replaced or reclassified, and the rise to ask for is exactly what it pays above the limit. That the
-  agreed contribution is right, and rightly spread over the agreed items, is only tested.
+  agreed contribution is rightly spread over the agreed items is only tested.
 - A backer's list of withdrawals has one line for each of its agreed shares whose item was dropped or is
   no longer covered, with that amount and the right reason, and no other lines.
 - A request for consent lists just the backer's shares of new or changed work, unless it allowed that in
@@ -96,9 +100,8 @@ These hold for every settlement that `resettle` returns:
 
 ## What's only tested
 
-- That each backer gives *all* that its terms and the agreed order call for, so that the gap isn't too
-  large, and that the gap without consent is right. Both are compared with a separate, slow model on
-  random restorations.
+- That the gap without consent is right. It's compared with a separate, slow model on random
+  restorations.
 - That nobody is asked when nothing has changed.
 - That the order in which either work list gives its items changes no amount.
 - That mistakes are refused, that valid restorations are not, and that the calculation ends without a

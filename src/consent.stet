@@ -1,7 +1,7 @@
 // The changes that a backer has to be asked about. Throughout, `standing` is its agreed
 // contribution, less its shares of the items that are still listed but no longer covered.
 import ./ledger { Account }
-import ./promises { Promise, is_narrower }
+import ./promises { Promise, is_excluded, is_narrower }
 import ./work { Amount, Item, Money, Name }
 
 pub data Share { item: Name, amount: Money }
@@ -145,6 +145,7 @@ pub fn request(
 // Returns what is left of a promise if its backer declines: the standing sum, for the agreed work.
 pub fn held_to_agreed(promise: Promise, standing: Money, changed: Set<Name>) -> Promise {
   claim is_narrower(result, promise) and is_held(result, promise, standing, changed)
+  claim keeps_the_rest(result, promise, standing, changed)
 
   var held = promise
 
@@ -162,4 +163,20 @@ pub spec fn is_held(held: Promise, promise: Promise, standing: Money, changed: S
   (ceiling > Int.max_value() or (held.cap is some(cap) and cap.units <= ceiling))
     and (promise.allows_changed_work
       or every name in changed { held.covers.except_items.has(name) })
+}
+
+// Whether `held` still offers all of the promise that needs no consent.
+pub spec fn keeps_the_rest(
+  held: Promise,
+  promise: Promise,
+  standing: Money,
+  changed: Set<Name>,
+) -> Bool {
+  (if held.cap is some(cap) { promise.cap == cap or cap == standing + promise.allows_rise })
+    and every item: Item {
+      if is_excluded(held.covers, item) {
+        is_excluded(promise.covers, item)
+          or (changed.has(item.name) and not promise.allows_changed_work)
+      }
+    }
 }

@@ -155,7 +155,14 @@ pub proof fn keeps_wider_promises(
 
   claim keeps_promises(ledger, wide, work)
 
-  prove every names: Set<Name>, totals: List<Money> {
+  matches_the_same(narrow, wide)
+}
+
+// Narrowing the promises doesn't change whose contributions a match adds up.
+pub proof fn matches_the_same(narrow: [Promise], wide: [Promise]) {
+  require narrow.size == wide.size, every at, promise in wide { is_narrower(narrow[at], promise) }
+
+  claim every names: Set<Name>, totals: List<Money> {
     given_by(names, narrow, totals) == given_by(names, wide, totals)
   }
 }

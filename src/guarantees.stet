@@ -71,36 +71,60 @@ spec fn lists_withdrawals(
     == lost_lines(promise.covers, restoration.agreed_work, agreed.shares, restoration.revised_work)
 }
 
-spec fn is_left_of(
-  agreement: Agreement,
+// Whether the ledger is a way to pay for the revised work that keeps every promise, and needs no
+// consent from those who are declining. `backers` says what each agreed to, and what was withdrawn.
+spec fn is_allowed(
+  ledger: Ledger,
+  restoration: Restoration,
+  backers: [Position],
+  declining: Set<Name>,
+) -> Bool {
+  keeps_promises(ledger, restoration.promises, restoration.revised_work)
+    and backers.size == restoration.promises.size
+    and every at, promise in restoration.promises {
+      if declining.has(promise.backer) {
+        needs_no_consent(ledger.accounts[at], promise, backers[at], restoration)
+      }
+    }
+}
+
+spec fn needs_no_consent(
+  account: Account,
   promise: Promise,
-  agreed: Account,
+  position: Position,
   restoration: Restoration,
 ) -> Bool {
-  lost =
-    lost_shares(promise.covers, restoration.agreed_work, agreed.shares, restoration.revised_work)
-  agreement.total == agreed.total
-    and lists_withdrawals(agreement.withdrawn, promise, agreed, restoration)
-    and deducted(agreement.withdrawn) == lost
-    and agreement.standing.units == agreed.total.units - lost
+  standing = position.agreed.units - deducted(position.withdrawn)
+  account.total.units <= standing + promise.allows_rise.units
+    and account.shares.size == restoration.revised_work.size
+    and every at, item in restoration.revised_work {
+      account.shares[at] == 0
+        or promise.allows_changed_work
+        or was_agreed(item, restoration.agreed_work)
+    }
 }
 
-spec fn reports(position: Position, account: Account) -> Bool {
-  position.contribution == account.total and position.shares == account.shares
-}
-
-// Positions that report a ledger's accounts have the same totals as it does.
-proof fn sums_agree(backers: [Position], ledger: Ledger) {
-  require backers.size == ledger.accounts.size
-  require every at, position in backers { reports(position, ledger.accounts[at]) }
-
-  claim backers.map(position => position.contribution) == ledger.accounts.map(each => each.total)
-  claim backers.sum(position => position.contribution) == ledger.accounts.sum(each => each.total)
-  claim every item in 0..ledger.costs.size {
-    backers.sum(position => position.shares.get(item) else 0)
-      == ledger.accounts.sum(account => account.shares[item])
-  } by {
-    prove backers.map(position => position.shares.get(item) else 0)
-      == ledger.accounts.map(account => account.shares[item])
+// Whether each backer in turn gives the most that it could in any ledger that's allowed.
+spec fn gives_most_allowed(
+  totals: [Money],
+  restoration: Restoration,
+  backers: [Position],
+  declining: Set<Name>,
+) -> Bool {
+  every other: Ledger {
+    if is_allowed(other, restoration, backers, declining) { not is_ahead(other.totals(), totals) }
   }
+}
+
+// Whether the backer's promise is used up, or lets it pay no more toward any item with a gap.
+spec fn spares_the_owner(settlement: Settlement, at: Int, promises: [Promise]) -> Bool {
+  totals = settlement.backers.map(position => position.contribution)
+  0 <= at < min(totals.size, promises.size)
+    and (is_used_up(promises[at], totals[at], promises, totals[..at])
+      or is_at_limits(
+        settlement.backers[at].shares,
+        settlement.gaps,
+        promises[at],
+        settlement.work,
+      ))
 }

@@ -1,13 +1,18 @@
 // The library's entry point: `resettle` turns a Restoration into a Settlement.
-part guarantees
+part guarantees, proofs/settlement
 
 import json { Json }
+import ./bottlenecks { is_at_limits }
 import ./consent {
-  Request, is_authorized, is_held, is_request_for, lists_changed_work, names_changes, was_agreed,
+  Request, is_authorized, is_held, is_request_for, keeps_the_rest, lists_changed_work,
+  names_changes, was_agreed,
 }
-import ./funding { fund, keeps_promises, keeps_wider_promises }
+import ./funding {
+  fund, gives_most, is_ahead, keeps_promises, keeps_wider_promises, leaves_no_needless_gap,
+  matches_the_same,
+}
 import ./ledger { Account, Ledger }
-import ./promises { Promise, allows_total, allows_share, is_excluded, is_narrower }
+import ./promises { Promise, allows_total, allows_share, is_excluded, is_narrower, is_used_up }
 import ./restoration { Restoration, net_paid }
 import ./withdrawals { Withdrawal, deducted, lost_lines, lost_shares }
 import ./work { Item, Money, Name, by_name }
@@ -55,6 +60,28 @@ pub fn resettle(restoration: Restoration) -> Settlement {
   claim if succeeds {
     every at, position in result.backers {
       position.backer == promises[at].backer and is_squared(position, restoration)
+    }
+  }
+
+  // The agreed contributions are the most that each backer in turn could give to the agreed work.
+  claim if succeeds {
+    budget = fund(promises, restoration.agreed_work)
+    result.backers.map(position => position.agreed) == budget.totals()
+      and result.agreed_cost == restoration.agreed_work.sum(item => item.cost)
+      and keeps_promises(budget, promises, restoration.agreed_work)
+      and gives_most(budget.totals(), promises, restoration.agreed_work)
+  }
+
+  // So are the revised contributions, short of what needs the consent of a backer who has declined.
+  claim if succeeds {
+    totals = result.backers.map(position => position.contribution)
+    gives_most_allowed(totals, restoration, result.backers, restoration.declined)
+  }
+
+  // The owner isn't left a penny that a backer has promised, unless that backer has declined.
+  claim if succeeds {
+    every at, promise in promises {
+      restoration.declined.has(promise.backer) or spares_the_owner(result, at, promises)
     }
   }
 
@@ -169,6 +196,7 @@ pub fn resettle(restoration: Restoration) -> Settlement {
   }
 
   proof sums_agree(backers, revised)
+  proof shows_agreements(restoration, backers, agreements, changed, restoration.declined)
   Settlement {
     agreed_cost: agreed.costs.sum(),
     revised_cost: revised.costs.sum(),
@@ -216,23 +244,21 @@ fn fund_revision(
 
   spec work = restoration.revised_work
 
-  claim keeps_promises(result, restoration.promises, work)
-  claim every at, promise in restoration.promises {
-    if declining.has(promise.backer) {
-      is_authorized(promise, agreements[at].standing, result.accounts[at], work, changed)
+  claim is_within_agreements(result, restoration, agreements, changed, declining)
+  claim every other: Ledger {
+    if is_within_agreements(other, restoration, agreements, changed, declining) {
+      not is_ahead(other.totals(), result.totals())
     }
+  }
+
+  claim every at, promise in restoration.promises {
+    declining.has(promise.backer) or leaves_no_needless_gap(result, at, restoration.promises, work)
   }
 
   var binding = List<Promise>()
   for at, promise in restoration.promises {
     invariant binding.size == at
-    invariant every done, held in binding {
-      original = restoration.promises[done]
-      is_narrower(held, original)
-        and if declining.has(original.backer) {
-          is_held(held, original, agreements[done].standing, changed)
-        }
-    }
+    invariant binds(binding, restoration.promises, agreements, changed, declining)
 
     binding.push(
       if declining.has(promise.backer) {
@@ -245,6 +271,15 @@ fn fund_revision(
 
   ledger = fund(binding, restoration.revised_work)
   proof keeps_wider_promises(ledger, binding, restoration.promises, work)
+  proof matches_the_same(binding, restoration.promises)
+  prove every other: Ledger {
+    if is_within_agreements(other, restoration, agreements, changed, declining) {
+      keeps_promises(other, binding, work)
+    }
+  } by {
+    keeps_binding_promises(other, binding, restoration, agreements, changed, declining)
+  }
+
   ledger
 }
 
