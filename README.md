@@ -84,6 +84,8 @@ These hold for every settlement that `resettle` returns:
   paying for the work that keeps the promises, holds those who declined to their limits, and has the
   earlier backers give the same. The same goes for the agreed contributions.
 - The owner has no gap on an item while a backer who hasn't declined could pay a penny more toward it.
+- The gap without consent is what that same rule leaves if every backer declines. If nobody is asked,
+  it equals the gap.
 - No backer pays for work that it excludes. So a repair grant pays nothing for a replaced part.
 - Contributions and the owner's gap add up exactly to the revised cost, for each item and in all.
 - After its top-up or its repayment, and never both, each backer has paid exactly its contribution.
@@ -100,8 +102,6 @@ These hold for every settlement that `resettle` returns:
 
 ## What's only tested
 
-- That the gap without consent is right. It's compared with a separate, slow model on random
-  restorations.
 - That nobody is asked when nothing has changed.
 - That the order in which either work list gives its items changes no amount.
 - That mistakes are refused, that valid restorations are not, and that the calculation ends without a

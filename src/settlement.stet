@@ -85,6 +85,21 @@ pub fn resettle(restoration: Restoration) -> Settlement {
     }
   }
 
+  // The gap without consent is what's left when each gives the most that it could if all declined.
+  claim if succeeds {
+    all = Set.of(promises.map(promise => promise.backer))
+    any ledger: Ledger {
+      is_allowed(ledger, restoration, result.backers, all)
+        and gives_most_allowed(ledger.totals(), restoration, result.backers, all)
+        and result.gap_without_consent == ledger.gaps.sum()
+    }
+  }
+
+  // If nobody is asked, the owner has no second gap to fear.
+  claim if succeeds and result.backers.all(position => position.consent is none) {
+    result.gap_without_consent == result.gap
+  }
+
   // Nobody pays beyond its cap, or for work that it excludes.
   claim if succeeds {
     every at, position in result.backers {
@@ -197,6 +212,19 @@ pub fn resettle(restoration: Restoration) -> Settlement {
 
   proof sums_agree(backers, revised)
   proof shows_agreements(restoration, backers, agreements, changed, restoration.declined)
+  proof shows_agreements(restoration, backers, agreements, changed, everyone)
+  prove is_allowed(without_consent, restoration, backers, everyone)
+  prove gives_most_allowed(without_consent.totals(), restoration, backers, everyone)
+  prove if backers.all(position => position.consent is none) {
+    without_consent.totals() == revised.totals()
+  } by {
+    prove is_within_agreements(revised, restoration, agreements, changed, everyone)
+    prove is_within_agreements(
+      without_consent, restoration, agreements, changed, restoration.declined,
+    )
+    funding.neither_ahead_is_same(without_consent.totals(), revised.totals())
+  }
+
   Settlement {
     agreed_cost: agreed.costs.sum(),
     revised_cost: revised.costs.sum(),

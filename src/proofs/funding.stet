@@ -77,3 +77,12 @@ proof fn all_due_is_most(ledger: Ledger, promises: [Promise], work: [Item]) {
     }
   }
 }
+
+// So only one list of contributions has each backer give the most that it can.
+pub proof fn neither_ahead_is_same(a: [Money], b: [Money]) {
+  require a.size == b.size, not is_ahead(a, b), not is_ahead(b, a)
+
+  claim a == b
+
+  prove every size in 0..=a.size { a[..size] == b[..size] }
+}
