@@ -109,12 +109,12 @@ pub spec fn net_paid(payments: [Payment], backer: Name) -> Int {
 pub fn Restoration.paid_by(self, backer: Name) -> Money {
   claim if succeeds { result.units == net_paid(@payments, backer) }
 
-  var total: Amount = 0
+  // The sum may pass the largest Amount on its way, before the returns come off.
+  var total: i128 = 0
   for payment in @payments {
-    if payment.backer == backer {
-      total = total.checked_add(payment.amount) else fail Problem.too_large
-    }
+    if payment.backer == backer { total += payment.amount.units }
   }
 
-  Money.of(total) else fail Problem.returned_too_much(backer)
+  if total < 0 { fail Problem.returned_too_much(backer) }
+  Amount.units(Int.of(total) else fail Problem.too_large)
 }

@@ -52,3 +52,10 @@ test "totals that don't fit are refused" {
   expect revision([], [], [repair("Dial", most), repair("Hands", 0.01)]).check() fails :too_large
   expect with_payments("Ann", [most, 0.01]).paid_by("Ann") fails :too_large
 }
+
+test "the order of a backer's payments doesn't decide whether they're refused" {
+  most = Amount.units(Int.max_value())
+  amounts = each([most, 5, -5], [-5, 5, most])
+  expect with_payments("Ann", amounts).paid_by("Ann") == most
+  expect with_payments("Ann", [-most, -most, most]).paid_by("Ann") fails :returned_too_much("Ann")
+}
