@@ -45,17 +45,67 @@ Problem is Shown {
   }
 }
 
+// Whether a restoration has none of the mistakes that stop it from being resettled.
+pub spec fn Restoration.is_valid(self) -> Bool {
+  @is_well_formed() and every promise in @promises { is_payable(@payments, promise.backer) }
+}
+
+pub spec fn Restoration.is_well_formed(self) -> Bool {
+  @is_valid_work(@agreed_work)
+    and @is_valid_work(@revised_work)
+    and @promises.all_distinct(promise => promise.backer)
+    and (every at, promise in @promises { @is_valid_promise(promise, @promises[..at]) })
+    and (every payment in @payments { has_promised(@promises, payment.backer) })
+    and every backer in @declined { has_promised(@promises, backer) }
+}
+
+spec fn Restoration.is_valid_work(self, work: [Item]) -> Bool {
+  work.all_distinct(item => item.name)
+    and work.sum(item => item.cost.units) <= Int.max_value()
+    and every item in work { @kinds.has(item.kind) }
+}
+
+spec fn Restoration.is_valid_promise(self, promise: Promise, earlier: [Promise]) -> Bool {
+  scope = promise.covers
+  (if scope.kinds is some(kinds) {
+    every kind in kinds { @kinds.has(kind) }
+  })
+    and (every kind in scope.except_kinds { @kinds.has(kind) })
+    and (every name in scope.except_items { @lists(name) })
+    and (if promise.terms is :matching(terms) {
+      every backer in terms.of { has_promised(earlier, backer) }
+    })
+}
+
+spec fn Restoration.lists(self, name: Name) -> Bool {
+  @agreed_work.any(item => item.name == name) or @revised_work.any(item => item.name == name)
+}
+
+spec fn has_promised(promises: [Promise], backer: Name) -> Bool {
+  any promise in promises { promise.backer == backer }
+}
+
+pub spec fn is_payable(payments: [Payment], backer: Name) -> Bool {
+  0 <= net_paid(payments, backer) <= Int.max_value()
+}
+
 // Fails with the first mistake in the names or the costs.
 pub fn Restoration.check(self) {
-  claim if succeeds { @revised_work.all_distinct(item => item.name) }
+  claim succeeds == @is_well_formed()
 
   @check_work(@agreed_work)
   @check_work(@revised_work)
 
   var items = Set.of(@agreed_work.map(item => item.name)), backers = Set<Name>()
   items.extend(@revised_work.map(item => item.name))
-  for promise in @promises {
+  prove every name: Name { items.has(name) == @lists(name) }
+  for at, promise in @promises {
+    invariant every name: Name { backers.has(name) == has_promised(@promises[..at], name) }
+    invariant @promises[..at].all_distinct(each => each.backer)
+    invariant every done in 0..at { @is_valid_promise(@promises[done], @promises[..done]) }
+
     @check_promise(promise, items, earlier: backers)
+    prove @is_valid_promise(promise, @promises[..at])
     if not backers.add(promise.backer) { fail Problem.repeated_backer(promise.backer) }
   }
 
@@ -69,10 +119,14 @@ pub fn Restoration.check(self) {
 }
 
 fn Restoration.check_work(self, work: [Item]) {
-  claim if succeeds { work.all_distinct(item => item.name) }
+  claim succeeds == @is_valid_work(work)
 
   var names = Set<Name>(), total: Amount = 0
-  for item in work {
+  for at, item in work {
+    invariant every name in names { work[..at].any(each => each.name == name) }
+    invariant total.units == work[..at].sum(each => each.cost.units)
+
+    prove work[..at + 1].sum(each => each.cost.units) <= work.sum(each => each.cost.units)
     if not names.add(item.name) { fail Problem.repeated_item(item.name) }
     @check_kind(item.kind)
     total = total.checked_add(item.cost) else fail Problem.too_large
@@ -80,6 +134,14 @@ fn Restoration.check_work(self, work: [Item]) {
 }
 
 fn Restoration.check_promise(self, promise: Promise, items: Set<Name>, earlier: Set<Name>) {
+  proved require every name: Name { items.has(name) == @lists(name) }
+
+  claim every before: List<Promise> {
+    if every name: Name { earlier.has(name) == has_promised(before, name) } {
+      succeeds == @is_valid_promise(promise, before)
+    }
+  }
+
   scope = promise.covers
   if scope.kinds is some(kinds) {
     for kind in kinds { @check_kind(kind) }
@@ -107,6 +169,7 @@ pub spec fn net_paid(payments: [Payment], backer: Name) -> Int {
 
 // Returns what the backer has paid so far, less what was returned.
 pub fn Restoration.paid_by(self, backer: Name) -> Money {
+  claim succeeds == is_payable(@payments, backer)
   claim if succeeds { result.units == net_paid(@payments, backer) }
 
   // The sum may pass the largest Amount on its way, before the returns come off.

@@ -59,3 +59,19 @@ test "the order of a backer's payments doesn't decide whether they're refused" {
   expect with_payments("Ann", amounts).paid_by("Ann") == most
   expect with_payments("Ann", [-most, -most, most]).paid_by("Ann") fails :returned_too_much("Ann")
 }
+
+test "each refusal says what's wrong, and names it" {
+  (problem, message) = each(
+    (Problem.repeated_backer("Ann"), `"Ann" has more than one promise`),
+    (Problem.repeated_item("Dial"), `"Dial" is in one work list twice`),
+    (Problem.unknown_backer("Anne"), `"Anne" has made no promise`),
+    (Problem.unknown_item("Dail"), `"Dail" is in neither work list`),
+    (Problem.returned_too_much("Ann"), `more was returned to "Ann" than it paid`),
+    (
+      Problem.match_out_of_order("Trust", "Ann"),
+      `"Trust" matches "Ann", who has to be a backer earlier in the order`,
+    ),
+  )
+
+  expect "{problem}" == message
+}

@@ -13,7 +13,7 @@ import ./funding {
 }
 import ./ledger { Account, Ledger }
 import ./promises { Promise, allows_total, allows_share, is_excluded, is_narrower, is_used_up }
-import ./restoration { Restoration, net_paid }
+import ./restoration { Restoration, is_payable, net_paid }
 import ./withdrawals { Withdrawal, deducted, lost_lines, lost_shares }
 import ./work { Item, Money, Name, by_name }
 
@@ -53,6 +53,9 @@ data Agreement {
 pub fn resettle(restoration: Restoration) -> Settlement {
   spec promises = restoration.promises
   spec work = restoration.revised_work
+
+  // A restoration is refused just when it has a mistake.
+  claim succeeds == restoration.is_valid()
 
   claim if succeeds { result.backers.size == promises.size and result.work == work }
   claim if succeeds { adds_up(result, work) }
@@ -181,6 +184,7 @@ pub fn resettle(restoration: Restoration) -> Settlement {
   var backers = List<Position>()
   for at, promise in restoration.promises {
     invariant backers.size == at
+    invariant every done in 0..at { is_payable(restoration.payments, promises[done].backer) }
     invariant every done, position in backers {
       position.backer == promises[done].backer
         and is_squared(position, restoration)
@@ -322,6 +326,7 @@ fn position_of(
 
   proved require names_changes(changed, restoration.agreed_work, work)
 
+  claim succeeds == is_payable(restoration.payments, promise.backer)
   claim if succeeds {
     result.backer == promise.backer and is_squared(result, restoration)
   }
