@@ -94,15 +94,21 @@ for every settlement that it returns:
   for new or changed work, beyond what it allowed in advance.
 - A backer's shares of items that are still listed, but no longer covered, come off that limit. So they
   pay for nothing else unless it's asked or allowed the rise. They add up to the withdrawals shown as
-  replaced or reclassified, and the rise to ask for is exactly what it pays above the limit. That the
-  agreed contribution is rightly spread over the agreed items is only tested.
+  replaced or reclassified, and the rise to ask for is exactly what it pays above the limit.
 - A backer's list of withdrawals has one line for each of its agreed shares whose item was dropped or is
   no longer covered, with that amount and the right reason, and no other lines.
 - A request for consent lists just the backer's shares of new or changed work, unless it allowed that in
   advance. Nobody is asked about nothing, or asked again after declining.
 
+Withdrawals are proved against the shares that the library places on the agreed work. Those are proved
+to keep the promises and to add up to the right contributions. The step that spreads one contribution
+is proved to follow the items' room to within a penny. The proof stops there.
+
 ## What's only tested
 
+- Where each backer's money ends up: which item gets an odd penny, and whose money moves where for a
+  later backer. A separate, slow model places the money itself, and every field of a settlement is
+  compared with it on random restorations of up to 7 backers and 6 items.
 - That nobody is asked when nothing has changed.
 - That the order in which either work list gives its items changes no amount.
 - Which mistake a refusal names.

@@ -69,6 +69,15 @@ pub fn Ledger.room(self, backer: Int, item: Int) -> Money {
   min(@headroom(backer, item), @gaps[item])
 }
 
+// The same for claims, where a backer or an item that doesn't exist has none.
+pub spec fn Ledger.room_in_units(self, backer: Int, item: Int) -> Int {
+  claim result >= 0
+
+  if not (0 <= backer < @accounts.size and 0 <= item < @costs.size) { return 0 }
+  account = @accounts[backer]
+  min(account.limits[item].units - account.shares[item].units, @gaps[item].units)
+}
+
 // Pays as much of `up_to` toward the item as there's room for, and returns that amount.
 pub fn Ledger.pay(edit self, backer: Int, item: Int, up_to: Money) -> Money {
   claim result == min(up_to, (old self).room(backer, item))

@@ -23,6 +23,7 @@ pub fn pay_by_making_room(edit ledger: Ledger, backer: Int, wanted: Money) -> Mo
 
   claim result == wanted or is_stuck(ledger, backer)
   claim result <= wanted
+  claim if wanted == 0 { ledger == old ledger }
   claim has_added(ledger, old ledger, backer, result)
 
   var paid: Money = 0
