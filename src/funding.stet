@@ -5,7 +5,7 @@ import ./bottlenecks { has_limits_of, has_no_room, is_at_limits, is_placed_on, i
 import ./ledger { Ledger, has_added }
 import ./promises { Promise, allows_share, allows_total, given_by, is_narrower, is_used_up }
 import ./rerouting
-import ./work { Item, Money, Name }
+import ./work { Item, Money, Name, has_total_that_fits }
 
 // Whether the ledger is for this work, and asks nothing of any backer beyond its promise.
 pub spec fn keeps_promises(ledger: Ledger, promises: [Promise], work: [Item]) -> Bool {
@@ -46,8 +46,11 @@ pub spec fn leaves_no_needless_gap(
       or is_at_limits(ledger.accounts[backer].shares, ledger.gaps, promises[backer], work))
 }
 
-// The ledger has an account for each promise. The work's total cost has to fit in a Money.
+// The ledger has an account for each promise.
 pub fn fund(promises: [Promise], work: [Item]) -> Ledger {
+  proved require has_total_that_fits(work)
+
+  claim never panics except ["deep recursion"]
   claim keeps_promises(result, promises, work)
   claim gives_most(result.totals(), promises, work)
   claim every backer in 0..promises.size { leaves_no_needless_gap(result, backer, promises, work) }
@@ -55,12 +58,13 @@ pub fn fund(promises: [Promise], work: [Item]) -> Ledger {
   // Odd pennies, and money that has to move, go to whichever item comes first. So the work is
   // funded in order of name, and the order in which it was listed changes no amount.
   order = List.filled_by(work.size, at => at).sorted_by(at => work[at].name[..])
+  spec sorted = order.map(at => work[at])
+  prove is_permutation(sorted, work)
+  proof permutation_sum(sorted, work, item => item.cost.units)
   ledger = fund_in_order(promises, order.map(at => work[at]))
   listed = ledger.reordered(inverse(order))
   prove listed.accounts.map(account => account.total)
     == ledger.accounts.map(account => account.total)
-  spec sorted = order.map(at => work[at])
-  prove is_permutation(sorted, work)
   proof all_due_ignores_order(ledger.totals(), promises, sorted, work)
   proof all_due_is_most(listed, promises, work)
   listed
@@ -84,6 +88,9 @@ fn inverse(order: [Int]) -> List<Int> {
 }
 
 fn fund_in_order(promises: [Promise], work: [Item]) -> Ledger {
+  proved require has_total_that_fits(work)
+
+  claim never panics except ["deep recursion"]
   claim keeps_promises(result, promises, work)
   claim gives_all_due(result.totals(), promises, work)
 
@@ -108,6 +115,9 @@ fn fund_in_order(promises: [Promise], work: [Item]) -> Ledger {
     invariant gives_all_due(totals, promises, work)
 
     limits = work.map(item => promise.limit_for(item))
+    prove limits.sum() <= ledger.costs.sum()
+    prove totals == ledger.totals()
+    prove totals.sum() <= ledger.costs.sum()
     due = promise.amount_due(limits.sum(), promises, totals)
     ledger.open_account(limits)
     direct = spread(edit ledger, backer, due)
@@ -133,6 +143,7 @@ fn spread(edit ledger: Ledger, backer: Int, due: Money) -> Money {
   spec before = old ledger
   spec all_room = range_list(0, before.costs.size).sum(item => before.room_in_units(backer, item))
 
+  claim never panics
   claim result.units == min(due.units, all_room)
   claim has_added(ledger, old ledger, backer, result)
 

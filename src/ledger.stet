@@ -10,7 +10,7 @@ pub type Ledger {
   pub readonly gaps: List<Money>,  // The part of each cost that no backer pays.
   pub readonly accounts: List<Account>,
 }
-  claim @gaps.size == @costs.size
+  claim @gaps.size == @costs.size and @costs.sum().units <= Int.max_value()
   claim every account in @accounts { is_sound(account, @costs.size) }
   claim every item in 0..@costs.size {
     @accounts.sum(account => account.shares[item]) + @gaps[item] == @costs[item]
@@ -42,6 +42,8 @@ pub spec fn has_added(after: Ledger, before: Ledger, payer: Int, amount: Money) 
 }
 
 pub fn Ledger.new(take costs: List<Money>) -> Ledger {
+  proved require costs.sum().units <= Int.max_value()
+
   claim result.costs == old costs and result.accounts.is_empty()
 
   Ledger { costs, gaps: costs, accounts: [] }
@@ -80,10 +82,14 @@ pub spec fn Ledger.room_in_units(self, backer: Int, item: Int) -> Int {
 
 // Pays as much of `up_to` toward the item as there's room for, and returns that amount.
 pub fn Ledger.pay(edit self, backer: Int, item: Int, up_to: Money) -> Money {
+  proved require 0 <= backer < @accounts.size, 0 <= item < @costs.size
+
+  claim never panics
   claim result == min(up_to, (old self).room(backer, item))
   claim has_added(self, old self, backer, result)
 
   amount = min(up_to, @room(backer, item))
+  prove @accounts[backer].total <= @accounts.sum(account => account.total) and amount <= @gaps.sum()
   @gaps[item] -= amount
   @accounts[backer].shares[item] += amount
   @accounts[backer].total += amount
@@ -92,6 +98,9 @@ pub fn Ledger.pay(edit self, backer: Int, item: Int, up_to: Money) -> Money {
 
 // Moves as much as it can of `up_to` between two of a backer's items, and returns that amount.
 pub fn Ledger.shift(edit self, backer: Int, from: Int, to: Int, up_to: Money) -> Money {
+  proved require 0 <= backer < @accounts.size, 0 <= from < @costs.size, 0 <= to < @costs.size
+
+  claim never panics
   claim result <= up_to
   claim has_added(self, old self, backer, 0)
 

@@ -129,7 +129,9 @@ pub fn Promise.limit_for(self, item: Item) -> Money {
 // promises before this one. A percentage is limited item by item, in `limit_for`.
 pub fn Promise.amount_due(self, most: Money, promises: [Promise], earlier: [Money]) -> Money {
   require earlier.size <= promises.size
+  proved require earlier.sum().units <= Int.max_value()
 
+  claim never panics
   claim allows_total(self, result, promises, earlier)
   claim result == most or is_used_up(self, result, promises, earlier)
 
@@ -140,6 +142,9 @@ pub fn Promise.amount_due(self, most: Money, promises: [Promise], earlier: [Mone
     :matching(terms) => {
       var matched: Money = 0
       for at, total in earlier {
+        invariant matched <= earlier[..at].sum()
+
+        prove earlier[..at + 1].sum() <= earlier.sum()
         if terms.of.has(promises[at].backer) { matched += total }
       }
 

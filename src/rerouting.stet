@@ -21,6 +21,7 @@ type Search {
 pub fn pay_by_making_room(edit ledger: Ledger, backer: Int, wanted: Money) -> Money {
   proved require 0 <= backer < ledger.accounts.size
 
+  claim never panics except ["deep recursion"]
   claim result == wanted or is_stuck(ledger, backer)
   claim result <= wanted
   claim if wanted == 0 { ledger == old ledger }
@@ -32,6 +33,10 @@ pub fn pay_by_making_room(edit ledger: Ledger, backer: Int, wanted: Money) -> Mo
 
     var search = find_nearest_gaps(ledger, backer) else break
     for item in 0..ledger.costs.size {
+      invariant search.fits(ledger)
+        and paid <= wanted
+        and has_added(ledger, old ledger, backer, paid)
+
       amount = min(wanted - paid, ledger.headroom(backer, item))
       search.make_room(edit ledger, item, amount)
       paid += ledger.pay(backer, item, amount)
@@ -45,7 +50,9 @@ pub fn pay_by_making_room(edit ledger: Ledger, backer: Int, wanted: Money) -> Mo
 fn find_nearest_gaps(ledger: Ledger, payer: Int) -> Search? {
   proved require 0 <= payer < ledger.accounts.size
 
+  claim never panics
   claim if result is none { is_stuck(ledger, payer) }
+  claim if result is some(search) { search.fits(ledger) }
 
   if ledger.gaps.all(gap => gap == 0) {
     proof is_stuck_in(ledger, payer, ledger.accounts.map(_ => true))
@@ -65,6 +72,8 @@ fn find_nearest_gaps(ledger: Ledger, payer: Int) -> Search? {
   search.backer_depths[payer] = depth
   while not backers.is_empty() {
     invariant search.fits(ledger) and search.backer_depths[payer] is not none
+    invariant depth >= 0
+      and (backers.is_empty() or depth + unseen(search.backer_depths) < backer_count)
     invariant every backer in backers { 0 <= backer < backer_count }
 
     // The items that were reached are paid for, by backers that were reached.
@@ -96,8 +105,22 @@ fn find_nearest_gaps(ledger: Ledger, payer: Int) -> Search? {
 }
 
 spec fn Search.fits(self, ledger: Ledger) -> Bool {
-  @backer_depths.size == ledger.accounts.size and @item_depths.size == ledger.costs.size
+  @backer_depths.size == ledger.accounts.size
+    and @item_depths.size == ledger.costs.size
+    and @next_holders.size == ledger.costs.size
+    and @next_targets.size == ledger.accounts.size
+    and (every holder in @next_holders { 0 <= holder <= ledger.accounts.size })
+    and (every target in @next_targets { 0 <= target <= ledger.costs.size })
+    and every depth in @item_depths {
+      if depth is some(steps) { 0 <= steps < ledger.accounts.size }
+    }
 }
+
+spec fn is_deeper(depth: Int?, than: Int?) -> Bool {
+  depth is some(lower) and than is some(upper) and lower > upper
+}
+
+spec fn unseen(depths: [Int?]) -> Int { depths.count(depth => depth is none) }
 
 // Whether `after` is `before`, with this depth given to the positions in `reached`, which had none.
 spec fn has_marked(after: [Int?], before: [Int?], reached: [Int], depth: Int) -> Bool {
@@ -139,6 +162,7 @@ fn Search.reach_holders(edit self, ledger: Ledger, items: [Int], depth: Int) -> 
 
   claim self == Search { ..old self, backer_depths: @backer_depths }
   claim has_marked(@backer_depths, old @backer_depths, result, depth)
+  claim unseen(@backer_depths) == unseen(old @backer_depths) - result.size
   claim every backer, account in ledger.accounts {
     @backer_depths[backer] is not none or every item in items { account.shares[item] == 0 }
   }
@@ -146,6 +170,7 @@ fn Search.reach_holders(edit self, ledger: Ledger, items: [Int], depth: Int) -> 
   var reached = List<Int>()
   for backer, account in ledger.accounts {
     invariant has_marked(@backer_depths, old @backer_depths, reached, depth)
+    invariant unseen(@backer_depths) == unseen(old @backer_depths) - reached.size
 
     if @backer_depths[backer] is none and items.any(item => account.shares[item] > 0) {
       @backer_depths[backer] = depth
@@ -158,9 +183,24 @@ fn Search.reach_holders(edit self, ledger: Ledger, items: [Int], depth: Int) -> 
 
 // Moves money off the item until its gap is at least `wanted`, or no more can move in this round.
 fn Search.make_room(edit self, edit ledger: Ledger, item: Int, wanted: Money) {
-  claim has_added(ledger, old ledger, 0, 0)
+  proved require @fits(ledger), 0 <= item < ledger.costs.size
+
+  claim never panics except ["deep recursion"]
+  claim has_added(ledger, old ledger, 0, 0) and @fits(ledger)
+  claim @item_depths == old @item_depths and @backer_depths == old @backer_depths
+  claim every backer in 0..ledger.accounts.size {
+    is_deeper(@backer_depths[backer], @item_depths[item])
+      or @next_targets[backer] == (old @next_targets)[backer]
+  }
 
   while ledger.gaps[item] < wanted and @next_holders[item] < ledger.accounts.size {
+    invariant has_added(ledger, old ledger, 0, 0) and @fits(ledger)
+    invariant @item_depths == old @item_depths and @backer_depths == old @backer_depths
+    invariant every backer in 0..ledger.accounts.size {
+      is_deeper(@backer_depths[backer], @item_depths[item])
+        or @next_targets[backer] == (old @next_targets)[backer]
+    }
+
     holder = @next_holders[item]
     target = @next_targets[holder]
     share = ledger.accounts[holder].shares[item]

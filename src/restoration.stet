@@ -1,7 +1,7 @@
 // Everything that's known about a restoration, and the mistakes that stop it from being resettled.
 import json { Json }
 import ./promises { Promise }
-import ./work { Amount, Item, Money, Name }
+import ./work { Amount, Item, Money, Name, has_total_that_fits }
 
 // A negative amount is money that has already been returned to the backer.
 pub data Payment { backer: Name, amount: Amount }
@@ -61,7 +61,7 @@ pub spec fn Restoration.is_well_formed(self) -> Bool {
 
 spec fn Restoration.is_valid_work(self, work: [Item]) -> Bool {
   work.all_distinct(item => item.name)
-    and work.sum(item => item.cost.units) <= Int.max_value()
+    and has_total_that_fits(work)
     and every item in work { @kinds.has(item.kind) }
 }
 

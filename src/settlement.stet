@@ -15,7 +15,7 @@ import ./ledger { Account, Ledger }
 import ./promises { Promise, allows_total, allows_share, is_excluded, is_narrower, is_used_up }
 import ./restoration { Restoration, is_payable, net_paid }
 import ./withdrawals { Withdrawal, deducted, lost_lines, lost_shares }
-import ./work { Item, Money, Name, by_name }
+import ./work { Item, Money, Name, by_name, has_total_that_fits }
 
 pub data Settlement {
   agreed_cost: Money,
@@ -56,6 +56,7 @@ pub fn resettle(restoration: Restoration) -> Settlement {
 
   // A restoration is refused just when it has a mistake.
   claim succeeds == restoration.is_valid()
+  claim never panics except ["deep recursion"]
 
   claim if succeeds { result.backers.size == promises.size and result.work == work }
   claim if succeeds { adds_up(result, work) }
@@ -244,7 +245,9 @@ pub fn resettle(restoration: Restoration) -> Settlement {
 fn agreements_in(restoration: Restoration, agreed: Ledger) -> List<Agreement> {
   require agreed.accounts.size == restoration.promises.size
   proved require restoration.revised_work.all_distinct(item => item.name)
+  proved require agreed.costs.size == restoration.agreed_work.size
 
+  claim never panics
   claim result.size == restoration.promises.size
   claim every at, agreement in result {
     is_left_of(agreement, restoration.promises[at], agreed.accounts[at], restoration)
@@ -273,6 +276,7 @@ fn fund_revision(
   declining: Set<Name>,
 ) -> Ledger {
   require agreements.size == restoration.promises.size
+  proved require has_total_that_fits(restoration.revised_work)
 
   spec work = restoration.revised_work
 
@@ -325,7 +329,9 @@ fn position_of(
   spec work = restoration.revised_work
 
   proved require names_changes(changed, restoration.agreed_work, work)
+  proved require revised.shares.size == work.size
 
+  claim never panics
   claim succeeds == is_payable(restoration.payments, promise.backer)
   claim if succeeds {
     result.backer == promise.backer and is_squared(result, restoration)

@@ -17,7 +17,7 @@ pub spec fn lost_shares(
   shares: [Money],
   revised_work: [Item],
 ) -> Int {
-  claim result >= 0
+  claim 0 <= result <= shares.sum().units
 
   last = min(agreed_work.size, shares.size) - 1
   if last < 0 { return 0 }

@@ -12,6 +12,11 @@ pub type Treatment = repair | replacement | other
 // An item keeps its name from the agreed list to the revised one.
 pub data Item { name: Name, kind: Name, treatment: Treatment, cost: Money }
 
+// Whether the costs add up to no more than the largest Money, so that no sum of shares overflows.
+pub spec fn has_total_that_fits(items: [Item]) -> Bool {
+  items.sum(item => item.cost.units) <= Int.max_value()
+}
+
 // Whether the map has just these items, each under its name.
 pub spec fn is_index_of(index: Map<Name, Item>, items: [Item]) -> Bool {
   (every item in items { index.get(item.name) == item })
