@@ -77,8 +77,8 @@ turns the result into text. examples/library.stet is a whole program that uses i
 
 ## What's proved
 
-`resettle` refuses a restoration just when it has one of the mistakes that NOTES.md lists. It never
-crashes, unless it runs out of memory or stack. These hold for every settlement that it returns:
+`resettle` refuses a restoration just when it has one of the mistakes that NOTES.md lists. It always
+ends, and never crashes unless it runs out of memory or stack. These hold for every settlement that it returns:
 
 - No backer pays beyond its cap, its fixed sum, its percentage of an item or its match.
 - No backer gives too little. In the agreed order, each gives the most that it could under any way of
@@ -112,5 +112,4 @@ is proved to follow the items' room to within a penny. The proof stops there.
 - That nobody is asked when nothing has changed.
 - That the order in which either work list gives its items changes no amount.
 - Which mistake a refusal names.
-- That the calculation ends.
 - Reading and writing JSON, the statement, and the command, with up to 1,000 backers and 200 items.

@@ -87,6 +87,7 @@ pub fn Ledger.pay(edit self, backer: Int, item: Int, up_to: Money) -> Money {
   claim never panics
   claim result == min(up_to, (old self).room(backer, item))
   claim has_added(self, old self, backer, result)
+  claim if result == 0 { self == old self }
 
   amount = min(up_to, @room(backer, item))
   prove @accounts[backer].total <= @accounts.sum(account => account.total) and amount <= @gaps.sum()
@@ -101,8 +102,16 @@ pub fn Ledger.shift(edit self, backer: Int, from: Int, to: Int, up_to: Money) ->
   proved require 0 <= backer < @accounts.size, 0 <= from < @costs.size, 0 <= to < @costs.size
 
   claim never panics
-  claim result <= up_to
+  claim result == min(up_to, min((old @accounts)[backer].shares[from], (old self).room(backer, to)))
   claim has_added(self, old self, backer, 0)
+  claim if result == 0 { self == old self }
+  claim every other, account in @accounts { other == backer or account == (old @accounts)[other] }
+  claim every item, gap in @gaps {
+    gap
+      == (old @gaps)[item]
+        + (if item == from { result } else { 0 })
+        - (if item == to { result } else { 0 })
+  }
 
   amount = min(up_to, min(@accounts[backer].shares[from], @room(backer, to)))
   @gaps[to] -= amount

@@ -4,6 +4,8 @@
 //
 // It's Dinic's maximum flow algorithm, run on the ledger itself, so that every move goes through
 // the ledger's proved steps.
+part proofs/rerouting
+
 import ./bottlenecks { is_stuck, is_stuck_in }
 import ./ledger { Ledger, has_added }
 import ./work { Money }
@@ -22,6 +24,7 @@ pub fn pay_by_making_room(edit ledger: Ledger, backer: Int, wanted: Money) -> Mo
   proved require 0 <= backer < ledger.accounts.size
 
   claim never panics except ["deep recursion"]
+  claim terminates
   claim result == wanted or is_stuck(ledger, backer)
   claim result <= wanted
   claim if wanted == 0 { ledger == old ledger }
@@ -30,16 +33,35 @@ pub fn pay_by_making_room(edit ledger: Ledger, backer: Int, wanted: Money) -> Mo
   var paid: Money = 0
   while paid < wanted {
     invariant paid <= wanted and has_added(ledger, old ledger, backer, paid)
+    decreases wanted.units - paid.units
 
     var search = find_nearest_gaps(ledger, backer) else break
+    spec found = search
+    spec start = ledger
+    spec paid_before = paid
     for item in 0..ledger.costs.size {
       invariant search.fits(ledger)
         and paid <= wanted
         and has_added(ledger, old ledger, backer, paid)
 
+      invariant search.item_depths == found.item_depths
+        and search.backer_depths == found.backer_depths
+      invariant paid >= paid_before
+
+      // Until something is paid, nothing has moved, and the payer's items have been dead ends.
+      invariant if paid == paid_before {
+        ledger == start and search.has_missed_nothing(start) and every done in 0..item {
+          if search.could_pay(start, backer, done) { search.is_dead_end(start, done) }
+        }
+      }
+
       amount = min(wanted - paid, ledger.headroom(backer, item))
       search.make_room(edit ledger, item, amount)
       paid += ledger.pay(backer, item, amount)
+    }
+
+    prove paid > paid_before by {
+      if paid == paid_before { dead_ends_spread(search, start, backer, start.accounts.size) }
     }
   }
 
@@ -52,7 +74,12 @@ fn find_nearest_gaps(ledger: Ledger, payer: Int) -> Search? {
 
   claim never panics
   claim if result is none { is_stuck(ledger, payer) }
-  claim if result is some(search) { search.fits(ledger) }
+  claim terminates
+  claim if result is some(search) {
+    search.has_missed_nothing(ledger)
+      and search.hangs_from(ledger, payer)
+      and search.has_reached_gap(ledger)
+  }
 
   if ledger.gaps.all(gap => gap == 0) {
     proof is_stuck_in(ledger, payer, ledger.accounts.map(_ => true))
@@ -74,7 +101,14 @@ fn find_nearest_gaps(ledger: Ledger, payer: Int) -> Search? {
     invariant search.fits(ledger) and search.backer_depths[payer] is not none
     invariant depth >= 0
       and (backers.is_empty() or depth + unseen(search.backer_depths) < backer_count)
-    invariant every backer in backers { 0 <= backer < backer_count }
+    invariant every backer in backers {
+      0 <= backer < backer_count and search.backer_depths[backer] == depth
+    }
+
+    invariant search.next_holders.all(next => next == 0)
+      and search.next_targets.all(next => next == 0)
+    invariant search.hangs_from(ledger, payer)
+    decreases unseen(search.backer_depths) + backers.size.sign()
 
     // The items that were reached are paid for, by backers that were reached.
     invariant every item in 0..item_count {
@@ -104,39 +138,18 @@ fn find_nearest_gaps(ledger: Ledger, payer: Int) -> Search? {
   none
 }
 
-spec fn Search.fits(self, ledger: Ledger) -> Bool {
-  @backer_depths.size == ledger.accounts.size
-    and @item_depths.size == ledger.costs.size
-    and @next_holders.size == ledger.costs.size
-    and @next_targets.size == ledger.accounts.size
-    and (every holder in @next_holders { 0 <= holder <= ledger.accounts.size })
-    and (every target in @next_targets { 0 <= target <= ledger.costs.size })
-    and every depth in @item_depths {
-      if depth is some(steps) { 0 <= steps < ledger.accounts.size }
-    }
-}
-
-spec fn is_deeper(depth: Int?, than: Int?) -> Bool {
-  depth is some(lower) and than is some(upper) and lower > upper
-}
-
-spec fn unseen(depths: [Int?]) -> Int { depths.count(depth => depth is none) }
-
-// Whether `after` is `before`, with this depth given to the positions in `reached`, which had none.
-spec fn has_marked(after: [Int?], before: [Int?], reached: [Int], depth: Int) -> Bool {
-  after.size == before.size
-    and (every at in reached { 0 <= at < before.size and before[at] is none })
-    and every at in 0..before.size {
-      after[at] == if reached.has(at) { depth } else { before[at] }
-    }
-}
-
 // Marks and returns the unseen items that these backers could pay more for.
 fn Search.reach_items(edit self, ledger: Ledger, backers: [Int], depth: Int) -> List<Int> {
   proved require @fits(ledger), every backer in backers { 0 <= backer < ledger.accounts.size }
 
   claim self == Search { ..old self, item_depths: @item_depths }
   claim has_marked(@item_depths, old @item_depths, result, depth)
+  claim every item in result {
+    any backer in backers {
+      ledger.accounts[backer].shares[item] < ledger.accounts[backer].limits[item]
+    }
+  }
+
   claim every item in 0..ledger.costs.size {
     @item_depths[item] is not none or every backer in backers {
       ledger.accounts[backer].shares[item] == ledger.accounts[backer].limits[item]
@@ -163,6 +176,10 @@ fn Search.reach_holders(edit self, ledger: Ledger, items: [Int], depth: Int) -> 
   claim self == Search { ..old self, backer_depths: @backer_depths }
   claim has_marked(@backer_depths, old @backer_depths, result, depth)
   claim unseen(@backer_depths) == unseen(old @backer_depths) - result.size
+  claim every backer in result {
+    any item in items { ledger.accounts[backer].shares[item] > 0 }
+  }
+
   claim every backer, account in ledger.accounts {
     @backer_depths[backer] is not none or every item in items { account.shares[item] == 0 }
   }
@@ -186,20 +203,29 @@ fn Search.make_room(edit self, edit ledger: Ledger, item: Int, wanted: Money) {
   proved require @fits(ledger), 0 <= item < ledger.costs.size
 
   claim never panics except ["deep recursion"]
-  claim has_added(ledger, old ledger, 0, 0) and @fits(ledger)
-  claim @item_depths == old @item_depths and @backer_depths == old @backer_depths
-  claim every backer in 0..ledger.accounts.size {
-    is_deeper(@backer_depths[backer], @item_depths[item])
-      or @next_targets[backer] == (old @next_targets)[backer]
+  claim terminates
+  claim has_worked_below(self, old self, ledger, old ledger, item)
+  claim if wanted <= (old ledger).gaps[item] { ledger == old ledger and self == old self }
+
+  // If it opens no gap, then it has moved nothing, and has shown the item to be a dead end.
+  claim if wanted > 0 and ledger.gaps[item] == 0 and (old self).has_missed_nothing(old ledger) {
+    ledger == old ledger and @has_missed_nothing(ledger) and @is_dead_end(ledger, item)
   }
 
+  decreases ledger.accounts.size - (@item_depths[item] else 0)
+
   while ledger.gaps[item] < wanted and @next_holders[item] < ledger.accounts.size {
-    invariant has_added(ledger, old ledger, 0, 0) and @fits(ledger)
-    invariant @item_depths == old @item_depths and @backer_depths == old @backer_depths
-    invariant every backer in 0..ledger.accounts.size {
-      is_deeper(@backer_depths[backer], @item_depths[item])
-        or @next_targets[backer] == (old @next_targets)[backer]
+    invariant has_worked_below(self, old self, ledger, old ledger, item)
+    invariant if wanted <= (old ledger).gaps[item] { ledger == old ledger and self == old self }
+    invariant if ledger.gaps[item] == 0 and (old self).has_missed_nothing(old ledger) {
+      ledger == old ledger and @has_missed_nothing(ledger)
     }
+
+    decreases (
+      ledger.accounts.size - @next_holders[item],
+      ledger.costs.size - (@next_targets.get(@next_holders[item]) else 0),
+      wanted.units - ledger.gaps[item].units,
+    )
 
     holder = @next_holders[item]
     target = @next_targets[holder]

@@ -57,6 +57,7 @@ pub fn resettle(restoration: Restoration) -> Settlement {
   // A restoration is refused just when it has a mistake.
   claim succeeds == restoration.is_valid()
   claim never panics except ["deep recursion"]
+  claim terminates
 
   claim if succeeds { result.backers.size == promises.size and result.work == work }
   claim if succeeds { adds_up(result, work) }
