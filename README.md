@@ -99,6 +99,7 @@ ends, and never crashes unless it runs out of memory or stack. These hold for ev
   no longer covered, with that amount and the right reason, and no other lines.
 - A request for consent lists just the backer's shares of new or changed work, unless it allowed that in
   advance. Nobody is asked about nothing, or asked again after declining.
+- If the two work lists are the same, no contribution changes, nobody is asked and nothing is withdrawn.
 
 Withdrawals are proved against the shares that the library places on the agreed work. Those are proved
 to keep the promises and to add up to the right contributions. The step that spreads one contribution
@@ -109,7 +110,6 @@ is proved to follow the items' room to within a penny. The proof stops there.
 - Where each backer's money ends up: which item gets an odd penny, and whose money moves where for a
   later backer. A separate, slow model places the money itself, and every field of a settlement is
   compared with it on random restorations of up to 7 backers and 6 items.
-- That nobody is asked when nothing has changed.
 - That the order in which either work list gives its items changes no amount.
 - Which mistake a refusal names.
 - Reading and writing JSON, the statement, and the command, with up to 1,000 backers and 200 items.

@@ -175,6 +175,15 @@ pub fn resettle(restoration: Restoration) -> Settlement {
     }
   }
 
+  // If the work is as it was, so are the contributions, and nobody is asked or loses a share.
+  claim if succeeds and work == restoration.agreed_work {
+    every position in result.backers {
+      position.contribution == position.agreed
+        and position.consent is none
+        and position.withdrawn.is_empty()
+    }
+  }
+
   restoration.check()
   agreed = fund(restoration.promises, restoration.agreed_work)
   agreements = agreements_in(restoration, agreed)
@@ -229,6 +238,24 @@ pub fn resettle(restoration: Restoration) -> Settlement {
       without_consent, restoration, agreements, changed, restoration.declined,
     )
     funding.neither_ahead_is_same(without_consent.totals(), revised.totals())
+  }
+
+  prove if work == restoration.agreed_work {
+    revised.totals() == agreed.totals() and every agreement in agreements {
+      agreement.withdrawn.is_empty() and agreement.standing == agreement.total
+    }
+  } by {
+    prove every at, agreement in agreements { agreement.withdrawn.is_empty() } by {
+      withdrawals.none_if_unchanged(
+        promises[at].covers,
+        work,
+        agreed.accounts[at].shares,
+        work.size,
+      )
+    }
+
+    prove is_within_agreements(agreed, restoration, agreements, changed, restoration.declined)
+    funding.neither_ahead_is_same(revised.totals(), agreed.totals())
   }
 
   Settlement {

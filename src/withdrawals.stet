@@ -123,3 +123,14 @@ fn reason_to_withdraw(scope: Scope, before: Item, revised: Map<Name, Item>) -> R
     now.treatment == :replacement and scope.includes(Item { ..now, treatment: before.treatment })
   if is_replaced { :replaced } else { :reclassified }
 }
+
+// A backer has no share in what it excludes, so it loses none of the first `count` if nothing
+// changes.
+pub proof fn none_if_unchanged(scope: Scope, work: [Item], shares: [Money], count: Int) {
+  require shares.size == work.size, 0 <= count <= work.size, work.all_distinct(item => item.name)
+  require every at, item in work { shares[at] == 0 or not is_excluded(scope, item) }
+
+  claim lost_lines(scope, work[..count], shares[..count], work).is_empty()
+
+  if count > 0 { none_if_unchanged(scope, work, shares, count - 1) }
+}
