@@ -36,6 +36,56 @@ test "--json prints the library's settlement" with scenarios {
   })
 }
 
+// This has the fields that the tower clock doesn't, and its output has a request for consent.
+const declined_bells = `
+  {
+    "kinds": ["bells"],
+    "promises": [
+      {
+        "backer": "Ann",
+        "terms": {"type": "fixed", "sum": 50},
+        "covers": {"except_items": ["Rope"]}
+      },
+      {"backer": "Trust", "terms": {"type": "matching", "of": ["Ann"]}}
+    ],
+    "agreed_work": [{"name": "Bell", "kind": "bells", "treatment": "repair", "cost": 60}],
+    "revised_work": [
+      {"name": "Bell", "kind": "bells", "treatment": "repair", "cost": 30},
+      {"name": "Rope", "kind": "bells", "treatment": "other", "cost": 80},
+      {"name": "Wheel", "kind": "bells", "treatment": "other", "cost": 40}
+    ],
+    "payments": [{"backer": "Ann", "amount": 50}, {"backer": "Ann", "amount": -5}],
+    "declined": ["Ann"]
+  }
+  `
+
+test "a refusal of consent and a returned payment are read from JSON" with scenarios {
+  with_tool(() => {
+    expect run_command("--json", input: declined_bells).stdout.replace(" ", "").replace("\n", "")
+      == [
+        `{"agreed_cost":60.00,"revised_cost":150.00,"gap":90.00,"gap_without_consent":120.00,`,
+        `"work":[{"name":"Bell","kind":"bells","treatment":"repair","cost":30.00},`,
+        `{"name":"Rope","kind":"bells","treatment":"other","cost":80.00},`,
+        `{"name":"Wheel","kind":"bells","treatment":"other","cost":40.00}],`,
+        `"gaps":[0.00,60.00,30.00],`,
+        `"backers":[{"backer":"Ann","agreed":50.00,"contribution":30.00,"shares":[30.00,0.00,0.00],`,
+        `"paid":45.00,"top_up":0.00,"repayment":15.00,"withdrawn":[]},`,
+        `{"backer":"Trust","agreed":10.00,"contribution":30.00,"shares":[0.00,20.00,10.00],`,
+        `"paid":0.00,"top_up":30.00,"repayment":0.00,"withdrawn":[],"consent":{"rise":20.00,`,
+        `"changed_work":[{"item":"Rope","amount":20.00},{"item":"Wheel","amount":10.00}]}}]}`,
+      ].join("")
+  })
+}
+
+test "a cap that's misplaced or given twice is refused, and not ignored" with scenarios {
+  with_tool(() => {
+    expect run_edited(`"sum": 2000`, `"sum": 2000, "cap": 5`)
+      == refusal(1, `"promises[1].terms": line 12: the name at column 47 isn't allowed here`)
+    expect run_edited(`"cap": 8000`, `"cap": 5, "cap": 8000`)
+      == refusal(1, `"promises[0].cap": appears twice`)
+  })
+}
+
 test "a mistake in the restoration exits with 1, and prints no figures" with scenarios {
   with_tool(() => {
     expect run_edited(`"cap"`, `"cpa"`)

@@ -1,3 +1,5 @@
+import random
+import ./cases
 import ./restoration { Payment }
 import ./samples {
   capped, fixed, for_repairs, percentage, remainder, repair, replacement, revision,
@@ -79,4 +81,52 @@ test "a name can't forge a line or control the terminal" {
   name = "x\nforged\u{1b}[2J"
   text = write(resettle(revision([fixed(name, 5)], [repair(name, 1)], [replacement(name, 9)])))
   expect not text.contains("\nforged") and not text.contains("\u{1b}")
+}
+
+// The lines of the section whose first line starts with `title`, less that line and the padding.
+fn lines_under(text: Str, title: Str) -> List<Text> {
+  part = text.split_text("\n\n").first_where(each => each.starts_with(title)) else return []
+  part.lines()[1..].map(line => line.words().list().join(" "))
+}
+
+fn or_dash(amount: Money) -> Text {
+  if amount > 0 { "{amount}" } else { "-" }
+}
+
+// The random amounts are too small to have commas.
+test "a statement has each backer's figures, withdrawals and requests" (seed: u64) {
+  var rng = random.new(seed)
+  for _ in 0..10 {
+    settlement = resettle(cases.random_restoration(edit rng))
+    text = write(settlement)
+    var rows = List<Text>(), withdrawn = List<Text>(), asked = List<Text>()
+    for b in settlement.backers {
+      figures = "{b.agreed} {b.contribution} {b.paid} {or_dash(b.top_up)} {or_dash(b.repayment)}"
+      rows.push("{b.backer} {figures}" + if b.consent is none { "" } else { " if it consents" })
+      for share in b.withdrawn { withdrawn.push("{b.backer} {share.amount} for {share.item}") }
+      request = b.consent else continue
+      if request.rise > 0 {
+        asked.push("{b.backer} {request.rise} more than it agreed or allowed")
+      }
+
+      for share in request.changed_work {
+        asked.push("{b.backer} {share.amount} toward {share.item}")
+      }
+    }
+
+    var summary: List<Text> = [
+      "Revised cost {settlement.revised_cost}",
+      "Owner's gap {settlement.gap}",
+    ]
+    if not asked.is_empty() {
+      summary.push("Gap if nobody consents {settlement.gap_without_consent}")
+    }
+
+    expect lines_under(text, "Agreed cost") == summary
+    expect lines_under(text, "Backer") == rows
+
+    // The tests above have the explanations that follow a comma.
+    expect lines_under(text, "Withdrawn").map(line => copy line.cut(',').0) == withdrawn
+    expect lines_under(text, "Consent").map(line => copy line.cut(',').0) == asked
+  }
 }

@@ -21,3 +21,6 @@ echo '{}' > empty.json
 expect_exit 1 "$PROGRAM" empty.json
 expect_exit 2 "$PROGRAM" missing.json
 expect_exit 2 "$PROGRAM" --no-such-option
+
+# With its standard output closed, the statement is lost.
+expect_exit 3 sh -c '"$0" "$1" >&-' "$PROGRAM" "$examples/tower-clock.json"
