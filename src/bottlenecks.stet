@@ -3,7 +3,7 @@
 //
 // A group has a flag for each backer, from the first one on.
 import ./ledger { Ledger }
-import ./promises { Promise, largest_share }
+import ./promises { Promise, is_at_limits, largest_share }
 import ./work { Item, Money }
 
 // On each item, the group's backers are all at their limits, or pay for all of it between them.
@@ -248,12 +248,5 @@ pub proof fn no_room_leaves_no_gap(backer: Int, ledger: Ledger, promises: [Promi
     } by {
       fits_in_room(group, ledger, promises, work, at)
     }
-  }
-}
-
-// Whether the backer pays all that its promise allows toward each item that has a gap.
-pub spec fn is_at_limits(shares: [Money], gaps: [Money], promise: Promise, work: [Item]) -> Bool {
-  shares.size == work.size and gaps.size == work.size and every at, item in work {
-    gaps[at] == 0 or shares[at].units == largest_share(promise, item)
   }
 }

@@ -1,9 +1,11 @@
 // Shares out the cost of one work list among the backers, in their agreed order.
 part proofs/funding
 
-import ./bottlenecks { has_limits_of, has_no_room, is_at_limits, is_placed_on, is_stuck }
+import ./bottlenecks { has_limits_of, has_no_room, is_placed_on, is_stuck }
 import ./ledger { Ledger, has_added }
-import ./promises { Promise, allows_share, allows_total, given_by, is_narrower, is_used_up }
+import ./promises {
+  Promise, allows_share, allows_total, given_by, is_at_limits, is_narrower, is_used_up,
+}
 import ./rerouting
 import ./work { Item, Money, Name, has_total_that_fits }
 

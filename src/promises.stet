@@ -80,6 +80,13 @@ pub spec fn largest_share(promise: Promise, item: Item) -> Int {
   item.cost.units * terms.percent.units / 1_000_000
 }
 
+// Whether the backer pays all that its promise allows toward each item that has a gap.
+pub spec fn is_at_limits(shares: [Money], gaps: [Money], promise: Promise, work: [Item]) -> Bool {
+  shares.size == work.size and gaps.size == work.size and every at, item in work {
+    gaps[at] == 0 or shares[at].units == largest_share(promise, item)
+  }
+}
+
 // Whether a penny more would be above the promise's cap, its fixed sum or its match.
 pub spec fn is_used_up(
   promise: Promise,

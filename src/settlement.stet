@@ -2,7 +2,6 @@
 part guarantees, proofs/settlement
 
 import json { Json }
-import ./bottlenecks { is_at_limits }
 import ./consent {
   Request, is_authorized, is_held, is_request_for, keeps_the_rest, lists_changed_work,
   names_changes, was_agreed,
@@ -12,7 +11,9 @@ import ./funding {
   matches_the_same,
 }
 import ./ledger { Account, Ledger }
-import ./promises { Promise, allows_total, allows_share, is_excluded, is_narrower, is_used_up }
+import ./promises {
+  Promise, allows_total, allows_share, is_at_limits, is_excluded, is_narrower, is_used_up,
+}
 import ./restoration { Restoration, is_payable, net_paid }
 import ./withdrawals { Withdrawal, deducted, lost_lines, lost_shares }
 import ./work { Item, Money, Name, by_name, has_total_that_fits }
