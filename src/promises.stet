@@ -150,6 +150,9 @@ pub fn Promise.amount_due(self, most: Money, promises: [Promise], earlier: [Mone
       var matched: Money = 0
       for at, total in earlier {
         invariant matched <= earlier[..at].sum()
+        invariant matched.units
+          == range_list(0, at)
+            .sum(done => if terms.of.has(promises[done].backer) { earlier[done].units } else { 0 })
 
         prove earlier[..at + 1].sum() <= earlier.sum()
         if terms.of.has(promises[at].backer) { matched += total }
