@@ -139,7 +139,6 @@ proof fn fits_in_room(group: [Bool], ledger: Ledger, promises: [Promise], work: 
   claim placed(group, ledger, at) + ledger.gaps[at].units <= work[at].cost.units
 
   spec everyone = range_list(0, ledger.accounts.size)
-  prove placed(group, ledger, at) == everyone.sum(backer => member_share(group, ledger, backer, at))
   prove everyone.sum(backer => ledger.accounts[backer].shares[at].units)
     == ledger.accounts.sum(account => account.shares[at]).units
   sum_le(
@@ -208,18 +207,6 @@ pub proof fn no_room_is_most(totals: [Money], other: Ledger, promises: [Promise]
     gives_at_most_room(group, other, promises, work)
     prove given(group, other.totals()) - given(group, totals)
       == other.totals()[last].units - totals[last].units
-  }
-}
-
-pub proof fn room_ignores_order(totals: [Money], promises: [Promise], work: [Item], other: [Item]) {
-  require has_no_room(totals, promises, work), is_permutation(work, other)
-
-  claim has_no_room(totals, promises, other)
-
-  prove every group: List<Bool> {
-    if fills_room(group, totals, promises, work) { fills_room(group, totals, promises, other) }
-  } by {
-    permutation_sum(work, other, item => room(group, promises, item))
   }
 }
 

@@ -64,7 +64,6 @@ pub fn changed_items(agreed_work: [Item], revised_work: [Item]) -> Set<Name> {
       any each in revised_work { each.name == name and not was_agreed(each, agreed_work) }
     }
 
-    prove agreed.has((item.name, item.kind, item.treatment)) == was_agreed(item, agreed_work)
     if not agreed.has((item.name, item.kind, item.treatment)) { changed.add(item.name) }
   }
 

@@ -90,7 +90,6 @@ pub fn Ledger.pay(edit self, backer: Int, item: Int, up_to: Money) -> Money {
   claim if result == 0 { self == old self }
 
   amount = min(up_to, @room(backer, item))
-  prove @accounts[backer].total <= @accounts.sum(account => account.total) and amount <= @gaps.sum()
   @gaps[item] -= amount
   @accounts[backer].shares[item] += amount
   @accounts[backer].total += amount

@@ -154,7 +154,6 @@ pub fn Promise.amount_due(self, most: Money, promises: [Promise], earlier: [Mone
           == range_list(0, at)
             .sum(done => if terms.of.has(promises[done].backer) { earlier[done].units } else { 0 })
 
-        prove earlier[..at + 1].sum() <= earlier.sum()
         if terms.of.has(promises[at].backer) { matched += total }
       }
 

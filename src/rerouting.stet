@@ -36,18 +36,9 @@ pub fn pay_by_making_room(edit ledger: Ledger, backer: Int, wanted: Money) -> Mo
     decreases wanted.units - paid.units
 
     var search = find_nearest_gaps(ledger, backer) else break
-    spec found = search
     spec start = ledger
     spec paid_before = paid
     for item in 0..ledger.costs.size {
-      invariant search.fits(ledger)
-        and paid <= wanted
-        and has_added(ledger, old ledger, backer, paid)
-
-      invariant search.item_depths == found.item_depths
-        and search.backer_depths == found.backer_depths
-      invariant paid >= paid_before
-
       // Until something is paid, nothing has moved, and the payer's items have been dead ends.
       invariant if paid == paid_before {
         ledger == start and search.has_missed_nothing(start) and every done in 0..item {
@@ -158,8 +149,6 @@ fn Search.reach_items(edit self, ledger: Ledger, backers: [Int], depth: Int) -> 
 
   var reached = List<Int>()
   for item in 0..ledger.costs.size {
-    invariant has_marked(@item_depths, old @item_depths, reached, depth)
-
     if @item_depths[item] is none and backers.any(backer => ledger.headroom(backer, item) > 0) {
       @item_depths[item] = depth
       reached.push(item)
@@ -186,9 +175,6 @@ fn Search.reach_holders(edit self, ledger: Ledger, items: [Int], depth: Int) -> 
 
   var reached = List<Int>()
   for backer, account in ledger.accounts {
-    invariant has_marked(@backer_depths, old @backer_depths, reached, depth)
-    invariant unseen(@backer_depths) == unseen(old @backer_depths) - reached.size
-
     if @backer_depths[backer] is none and items.any(item => account.shares[item] > 0) {
       @backer_depths[backer] = depth
       reached.push(backer)
@@ -215,8 +201,6 @@ fn Search.make_room(edit self, edit ledger: Ledger, item: Int, wanted: Money) {
   decreases ledger.accounts.size - (@item_depths[item] else 0)
 
   while ledger.gaps[item] < wanted and @next_holders[item] < ledger.accounts.size {
-    invariant has_worked_below(self, old self, ledger, old ledger, item)
-    invariant if wanted <= (old ledger).gaps[item] { ledger == old ledger and self == old self }
     invariant if ledger.gaps[item] == 0 and (old self).has_missed_nothing(old ledger) {
       ledger == old ledger and @has_missed_nothing(ledger)
     }

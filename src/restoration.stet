@@ -98,14 +98,12 @@ pub fn Restoration.check(self) {
 
   var items = Set.of(@agreed_work.map(item => item.name)), backers = Set<Name>()
   items.extend(@revised_work.map(item => item.name))
-  prove every name: Name { items.has(name) == @lists(name) }
   for at, promise in @promises {
     invariant every name: Name { backers.has(name) == has_promised(@promises[..at], name) }
     invariant @promises[..at].all_distinct(each => each.backer)
     invariant every done in 0..at { @is_valid_promise(@promises[done], @promises[..done]) }
 
     @check_promise(promise, items, earlier: backers)
-    prove @is_valid_promise(promise, @promises[..at])
     if not backers.add(promise.backer) { fail Problem.repeated_backer(promise.backer) }
   }
 
@@ -124,9 +122,7 @@ fn Restoration.check_work(self, work: [Item]) {
   var names = Set<Name>(), total: Amount = 0
   for at, item in work {
     invariant every name in names { work[..at].any(each => each.name == name) }
-    invariant total.units == work[..at].sum(each => each.cost.units)
 
-    prove work[..at + 1].sum(each => each.cost.units) <= work.sum(each => each.cost.units)
     if not names.add(item.name) { fail Problem.repeated_item(item.name) }
     @check_kind(item.kind)
     total = total.checked_add(item.cost) else fail Problem.too_large

@@ -31,14 +31,6 @@ proof fn all_due_ignores_order(totals: [Money], promises: [Promise], work: [Item
   require gives_all_due(totals, promises, work), is_permutation(work, other)
 
   claim gives_all_due(totals, promises, other)
-
-  prove every backer in 0..totals.size {
-    if has_no_room(totals[..backer + 1], promises, work) {
-      has_no_room(totals[..backer + 1], promises, other)
-    }
-  } by {
-    bottlenecks.room_ignores_order(totals[..backer + 1], promises, work, other)
-  }
 }
 
 proof fn is_placed(ledger: Ledger, promises: [Promise], work: [Item]) {
@@ -71,7 +63,6 @@ proof fn all_due_is_most(ledger: Ledger, promises: [Promise], work: [Item]) {
   prove every backer in 0..promises.size {
     leaves_no_needless_gap(ledger, backer, promises, work)
   } by {
-    is_placed(ledger, promises, work)
     if has_no_room(totals[..backer + 1], promises, work) {
       bottlenecks.no_room_leaves_no_gap(backer, ledger, promises, work)
     }
