@@ -45,4 +45,4 @@
 - Only backers' payments are recorded. The gap is the owner's whole part, whatever the owner has paid.
 - These are refused: an unknown field, kind, item or backer; two promises from one backer; an item twice
   in one list; a match of anyone but an earlier backer; more returned to a backer than it paid; and a
-  total above 92,233,720,368,547,758.07.
+  total above 92,233,720,368,547,758.07, for a work list or for a backer's payments less its returns.

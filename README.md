@@ -77,39 +77,59 @@ turns the result into text. examples/library.stet is a whole program that uses i
 
 ## What's proved
 
-`resettle` refuses a restoration just when it has one of the mistakes that NOTES.md lists. It always
-ends, and never crashes unless it runs out of memory or stack. These hold for every settlement that it returns:
+`resettle` always ends, and doesn't crash unless it runs out of memory or stack. It refuses a
+restoration just when that has a mistake in its names, its payments or its totals, as NOTES.md lists
+them. These hold for every settlement that it returns.
+
+Contributions:
 
 - No backer pays beyond its cap, its fixed sum, its percentage of an item or its match.
-- No backer gives too little. In the agreed order, each gives the most that it could under any way of
-  paying for the work that keeps the promises, holds those who declined to their limits, and has the
-  earlier backers give the same. The same goes for the agreed contributions.
-- The owner has no gap on an item while a backer who hasn't declined could pay a penny more toward it.
-- The gap without consent is what that same rule leaves if every backer declines. If nobody is asked,
-  it equals the gap.
 - No backer pays for work that it excludes. So a repair grant pays nothing for a replaced part.
-- Contributions and the owner's gap add up exactly to the revised cost, for each item and in all.
+- No backer gives too little. In the agreed order, each gives the most that it could under any way of
+  paying that keeps the promises, holds those who declined to their limits, and has the earlier backers
+  give the same. The agreed contributions follow that rule too, for the agreed work.
 - After its top-up or its repayment, and never both, each backer has paid exactly its contribution.
+- If the two work lists are identical, no contribution changes, nobody is asked and nothing is withdrawn.
+
+The owner's gap:
+
+- Contributions and the gap add up exactly to the revised cost, for each item and in all.
+- No item has a gap while a backer who hasn't declined could pay a penny more toward it.
+- The gap without consent is what the same rules leave if every backer declines. If nobody is asked, it
+  equals the gap.
+
+Consent and withdrawals:
+
 - A backer who isn't asked, or who has declined, pays no more than its agreed contribution, and nothing
   for new or changed work, beyond what it allowed in advance.
 - A backer's shares of items that are still listed, but no longer covered, come off that limit. So they
-  pay for nothing else unless it's asked or allowed the rise. They add up to the withdrawals shown as
-  replaced or reclassified, and the rise to ask for is exactly what it pays above the limit.
+  pay for nothing else unless it's asked or allowed the rise. The rise to ask for is exactly what it
+  pays above the limit.
+- A request lists just the backer's shares of new or changed work, or none if it allowed such work.
+  Nobody is asked about nothing, or asked again after declining.
 - A backer's list of withdrawals has one line for each of its agreed shares whose item was dropped or is
-  no longer covered, with that amount and the right reason, and no other lines.
-- A request for consent lists just the backer's shares of new or changed work, unless it allowed that in
-  advance. Nobody is asked about nothing, or asked again after declining.
-- If the two work lists are the same, no contribution changes, nobody is asked and nothing is withdrawn.
+  no longer covered, with that amount and its reason, and no other lines.
 
-Withdrawals are proved against the shares that the library places on the agreed work. Those are proved
-to keep the promises and to add up to the right contributions. The step that spreads one contribution
-is proved to follow the items' room to within a penny. The proof stops there.
+Where the proofs stop:
+
+- Withdrawals are proved against the shares that the library itself places on the agreed work. Those are
+  proved to keep the promises and to add up to the right contributions, and the step that spreads one
+  contribution is proved to follow the items' room to within a penny. Where the money ends up is only
+  tested.
+- They end at the `Settlement`, and say nothing of the JSON, the statement or the command.
+- They take Stet's own library as given, and don't limit how long a calculation takes.
 
 ## What's only tested
 
-- Where each backer's money ends up: which item gets an odd penny, and whose money moves where for a
-  later backer. A separate, slow model places the money itself, and every field of a settlement is
-  compared with it on random restorations of up to 7 backers and 6 items.
+- Where each backer's money ends up: how it's spread, which item gets an odd penny, and whose money
+  moves where for a later backer. A separate, slow model places the money itself, and every field of a
+  settlement is compared with it on random restorations of up to 7 backers and 6 items.
 - That the order in which either work list gives its items changes no amount.
 - Which mistake a refusal names.
 - Reading and writing JSON, the statement, and the command, with up to 1,000 backers and 200 items.
+
+## What's checked at run time
+
+A value's own limits are checked as it's read or built: a name isn't blank, a cost, a cap or a sum isn't
+negative, and a percentage of the work isn't over 100. So are the JSON's fields, where an unknown or a
+repeated one is refused. Indexes and arithmetic in the statement and the command keep their guards.
