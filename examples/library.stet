@@ -1,8 +1,5 @@
 // Uses the library directly: a repair grant loses its share when the wheels have to be replaced.
-import /src/promises { Percentage, Promise, Scope }
-import /src/restoration { Payment, Restoration }
-import /src/settlement
-import /src/work { Item }
+import resettlement { Item, Payment, Percentage, Promise, Restoration, Scope }
 
 fn main() {
   grant = Promise {
@@ -20,7 +17,7 @@ fn main() {
     payments: [Payment { backer: "Heritage fund", amount: 1000 }],
   }
 
-  result = settlement.resettle(clock)
+  result = resettlement.resettle(clock)
   for position in result.backers {
     Console.print("{position.backer}: top-up {position.top_up}, repayment {position.repayment}")
   }

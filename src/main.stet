@@ -4,10 +4,8 @@
 import cli
 import io
 import json
+import resettlement { Problem, Restoration }
 import system
-import ./restoration { Problem, Restoration }
-import ./settlement
-import ./statement
 
 // Resettles a restoration's funding after its work has changed.
 data Options {
@@ -19,8 +17,8 @@ Options is cli.Cli { file as "FILE" }
 
 // Decoding is strict, since a misspelled "cap" would otherwise leave its backer with none.
 fn respond(input: [u8], as_json: Bool) -> Text {
-  result = settlement.resettle(json.decode_strict<Restoration>(input))
-  if as_json { json.pretty(json.encode(result)) + "\n" } else { statement.write(result) }
+  result = resettlement.resettle(json.decode_strict<Restoration>(input))
+  if as_json { json.pretty(json.encode(result)) + "\n" } else { resettlement.write_statement(result) }
 }
 
 fn complain(exit_code: u8, message: Str) -> u8 {

@@ -24,8 +24,8 @@ test "the tower clock is resettled from standard input" with scenarios {
 test "--json prints the library's settlement" with scenarios {
   with_tool(() => {
     result = run_command("--json", input: clock.utf8_lossy())
-    expect json.decode_strict<settlement.Settlement>(result.stdout)
-      == settlement.resettle(json.decode<Restoration>(clock))
+    expect json.decode_strict<resettlement.Settlement>(result.stdout)
+      == resettlement.resettle(json.decode<Restoration>(clock))
     fund = json.parse(result.stdout).at("backers").item(0).json()
     expect fund.replace(" ", "").replace("\n", "")
       == [
