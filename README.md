@@ -68,9 +68,14 @@ the others, or to the owner.
 
 ## The library
 
-The library is all of src/ but main.stet, and does no input or output. `settlement.resettle` takes a
-`Restoration`, and returns a `Settlement` or fails with a `restoration.Problem`. `statement.write`
-turns the result into text. examples/library.stet is a whole program that uses it:
+To use it in your own project, add this folder under a scope of your choice, and then write
+`import parish/resettlement`:
+
+    stet add THIS_FOLDER parish/resettlement
+
+resettlement.stet lists all that it offers, and it does no input or output. `resettle` takes a
+`Restoration`, and returns a `Settlement` or fails with a `Problem`. `write_statement` turns the result
+into text. examples/library.stet is a whole program that uses it:
 
     stet build examples/library.stet -o tmp/library
     tmp/library

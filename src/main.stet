@@ -18,7 +18,11 @@ Options is cli.Cli { file as "FILE" }
 // Decoding is strict, since a misspelled "cap" would otherwise leave its backer with none.
 fn respond(input: [u8], as_json: Bool) -> Text {
   result = resettlement.resettle(json.decode_strict<Restoration>(input))
-  if as_json { json.pretty(json.encode(result)) + "\n" } else { resettlement.write_statement(result) }
+  if as_json {
+    json.pretty(json.encode(result)) + "\n"
+  } else {
+    resettlement.write_statement(result)
+  }
 }
 
 fn complain(exit_code: u8, message: Str) -> u8 {

@@ -111,7 +111,7 @@ pub spec fn is_narrower(narrow: Promise, wide: Promise) -> Bool {
     }
 }
 
-pub fn Scope.includes(self, item: Item) -> Bool {
+internal fn Scope.includes(self, item: Item) -> Bool {
   claim result == not is_excluded(self, item)
 
   if @kinds is some(kinds) and not kinds.has(item.kind) { return false }
@@ -120,7 +120,7 @@ pub fn Scope.includes(self, item: Item) -> Bool {
 }
 
 // Returns the most that the backer will put toward this item.
-pub fn Promise.limit_for(self, item: Item) -> Money {
+internal fn Promise.limit_for(self, item: Item) -> Money {
   claim result <= item.cost
   claim allows_share(self, item, result)
   claim result.units == largest_share(self, item)
@@ -134,7 +134,7 @@ pub fn Promise.limit_for(self, item: Item) -> Money {
 
 // Returns what the terms call for in all, up to `most`. `earlier` has the contributions of the
 // promises before this one. A percentage is limited item by item, in `limit_for`.
-pub fn Promise.amount_due(self, most: Money, promises: [Promise], earlier: [Money]) -> Money {
+internal fn Promise.amount_due(self, most: Money, promises: [Promise], earlier: [Money]) -> Money {
   require earlier.size <= promises.size
   proved require earlier.sum().units <= Int.max_value()
 

@@ -90,7 +90,7 @@ pub spec fn is_payable(payments: [Payment], backer: Name) -> Bool {
 }
 
 // Fails with the first mistake in the names or the costs.
-pub fn Restoration.check(self) {
+internal fn Restoration.check(self) {
   claim succeeds == @is_well_formed()
 
   @check_work(@agreed_work)
@@ -164,7 +164,7 @@ pub spec fn net_paid(payments: [Payment], backer: Name) -> Int {
 }
 
 // Returns what the backer has paid so far, less what was returned.
-pub fn Restoration.paid_by(self, backer: Name) -> Money {
+internal fn Restoration.paid_by(self, backer: Name) -> Money {
   claim succeeds == is_payable(@payments, backer)
   claim if succeeds { result.units == net_paid(@payments, backer) }
 

@@ -1,4 +1,4 @@
-// The library's entry point: `resettle` turns a Restoration into a Settlement.
+// `resettle` turns a Restoration into a Settlement.
 part guarantees, proofs/settlement
 
 import json { Json }
