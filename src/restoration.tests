@@ -1,5 +1,5 @@
 import ./promises { Scope }
-import ./samples { fixed, matching, remainder, repair, replacement, revision }
+import ./samples { fixed, for_repairs, matching, remainder, repair, replacement, revision }
 
 fn clock() -> Restoration {
   promises = [fixed("Ann", 10), matching("Trust", 100, ["Ann"])]
@@ -33,6 +33,20 @@ test "a name that's used twice is refused" {
   expect revision([], twice, []).check() fails :repeated_item("Dial")
   expect revision([], [], twice).check() fails :repeated_item("Dial")
   expect revision([fixed("Ann", 1), remainder("Ann")], [], []).check() fails :repeated_backer("Ann")
+}
+
+test "a replaced part isn't taken for a dropped one when its name is retyped" {
+  retyped: Name = each("Wheels ", "wheels")
+  grant = for_repairs(fixed("Fund", 7000))
+  agreed = [repair("Wheels", 6000), repair("Dial", 8000)]
+  expect revision([grant], agreed, [replacement(retyped, 9500), repair("Dial", 8000)])
+    .check() fails _
+}
+
+test "an exclusion isn't escaped by typing an accent another way" {
+  ann = Promise { ..fixed("Ann", 50), covers: Scope { except_items: Set.of(["\u{c9}chappement"]) } }
+  expect revision([ann], [repair("\u{c9}chappement", 60)], [repair("E\u{301}chappement", 60)])
+    .check() fails _
 }
 
 test "a backer can't match itself, a later backer or a stranger" {
