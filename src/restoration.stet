@@ -1,7 +1,7 @@
 // Everything that's known about a restoration, and the mistakes that stop it from being resettled.
 import json { Json }
 import ./promises { Promise }
-import ./work { Amount, Item, Money, Name, has_total_that_fits }
+import ./work { Amount, Item, Money, Name, has_total_that_fits, key_of }
 
 // A negative amount is money that has already been returned to the backer.
 pub data Payment { backer: Name, amount: Amount }
@@ -56,7 +56,19 @@ pub spec fn Restoration.is_well_formed(self) -> Bool {
     and @promises.all_distinct(promise => promise.backer)
     and (every at, promise in @promises { @is_valid_promise(promise, @promises[..at]) })
     and (every payment in @payments { has_promised(@promises, payment.backer) })
-    and every backer in @declined { has_promised(@promises, backer) }
+    and (every backer in @declined { has_promised(@promises, backer) })
+    and is_spelled_one_way(@kinds.keys())
+    and is_spelled_one_way(@promises.map(promise => promise.backer))
+    and is_spelled_one_way((@agreed_work + @revised_work).map(item => item.name))
+}
+
+// Whether no two of the names could be taken for each other.
+spec fn is_spelled_one_way(names: [Name]) -> Bool {
+  every name in names {
+    every other in names {
+      if key_of(name) == key_of(other) { name == other }
+    }
+  }
 }
 
 spec fn Restoration.is_valid_work(self, work: [Item]) -> Bool {

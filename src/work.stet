@@ -1,10 +1,14 @@
 // The items of a restorer's work list, and the money that they're priced in.
+import unicode
 
 // An amount in the restoration's one currency.
 pub type Amount = Decimal(2)
 pub type Money = Amount where it >= 0
 
 pub type Name = Text where not it.is_blank(), "can't be blank"
+
+// Names that have the same key differ only in case, in spacing, or in how an accent was typed.
+pub fn key_of(name: Name) -> Text { unicode.name_key(unicode.words(name).join(" ")) }
 
 // What is done to a part. Scaffolding, surveys and fees are `other`.
 pub type Treatment = repair | replacement | other
