@@ -44,5 +44,7 @@
 - A backer declines a rise and changed work together. To accept one, it allows that in its promise.
 - Only backers' payments are recorded. The gap is the owner's whole part, whatever the owner has paid.
 - These are refused: an unknown field, kind, item or backer; two promises from one backer; an item twice
-  in one list; a match of anyone but an earlier backer; more returned to a backer than it paid; and a
-  total above 92,233,720,368,547,758.07, for a work list or for a backer's payments less its returns.
+  in one list; two kinds, backers or items (in either list) whose names differ only in case, spacing or
+  how an accent was typed; a match of anyone but an earlier backer; more returned to a backer than it
+  paid; and a total above 92,233,720,368,547,758.07, for a work list or for a backer's payments less its
+  returns.

@@ -130,7 +130,7 @@ Where the proofs stop:
   moves where for a later backer. A separate, slow model places the money itself, and every field of a
   settlement is compared with it on random restorations of up to 7 backers and 6 items.
 - That the order in which either work list gives its items changes no amount.
-- Which mistake a refusal names.
+- Which mistake a refusal names, and which differences in spelling make two names read alike.
 - Reading and writing JSON, the statement, and the command, with up to 1,000 backers and 200 items.
 
 ## What's checked at run time

@@ -22,6 +22,7 @@ pub Restoration is Json
 pub type Problem =
   | repeated_backer(Name)
   | repeated_item(Name)
+  | spelled_two_ways(Name, Name)
   | unknown_backer(Name)
   | unknown_item(Name)
   | unknown_kind(Name)
@@ -34,6 +35,8 @@ Problem is Shown {
     match self {
       :repeated_backer(backer) => "\"{backer}\" has more than one promise"
       :repeated_item(item) => "\"{item}\" is in one work list twice"
+      :spelled_two_ways(first, second) =>
+        "\"{first}\" and \"{second}\" differ only in case, spacing or how an accent was typed"
       :unknown_backer(backer) => "\"{backer}\" has made no promise"
       :unknown_item(item) => "\"{item}\" is in neither work list"
       :unknown_kind(kind) => "\"{kind}\" isn't in the list of kinds"
@@ -125,6 +128,25 @@ internal fn Restoration.check(self) {
 
   for backer in @declined {
     if not backers.has(backer) { fail Problem.unknown_backer(backer) }
+  }
+
+  check_spelling(@kinds.keys())
+  check_spelling(@promises.map(promise => promise.backer))
+  check_spelling((@agreed_work + @revised_work).map(item => item.name))
+}
+
+// Names are compared exactly everywhere else. So a retyped one would escape an exclusion, turn a
+// replaced part into a dropped one, or give one backer two caps.
+fn check_spelling(names: [Name]) {
+  claim succeeds == is_spelled_one_way(names)
+
+  var spellings = Map<Text, Name>()
+  for at, name in names {
+    invariant every done in names[..at] { spellings.get(key_of(done)) == done }
+    invariant every key, spelling in spellings { key_of(spelling) == key and names.has(spelling) }
+
+    first = spellings.get_or_insert(key_of(name), name)
+    if first != name { fail Problem.spelled_two_ways(first, name) }
   }
 }
 

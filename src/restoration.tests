@@ -40,13 +40,33 @@ test "a replaced part isn't taken for a dropped one when its name is retyped" {
   grant = for_repairs(fixed("Fund", 7000))
   agreed = [repair("Wheels", 6000), repair("Dial", 8000)]
   expect revision([grant], agreed, [replacement(retyped, 9500), repair("Dial", 8000)])
-    .check() fails _
+    .check() fails :spelled_two_ways("Wheels", _)
 }
 
 test "an exclusion isn't escaped by typing an accent another way" {
   ann = Promise { ..fixed("Ann", 50), covers: Scope { except_items: Set.of(["\u{c9}chappement"]) } }
   expect revision([ann], [repair("\u{c9}chappement", 60)], [repair("E\u{301}chappement", 60)])
-    .check() fails _
+    .check() fails :spelled_two_ways(_, _)
+}
+
+fn with_names(role: Str, first: Name, second: Name) -> Restoration {
+  match role {
+    "backers" => revision([remainder(first), remainder(second)], [], [])
+    "kinds" => Restoration { ..revision([], [], []), kinds: Set.of([first, second]) }
+    "one list" => revision([], [], [repair(first, 1), repair(second, 1)])
+    else => revision([], [repair(first, 1)], [repair(second, 1)])
+  }
+}
+
+test "names are refused if they differ only in case or spacing, and not otherwise" {
+  role = each("backers", "kinds", "one list", "both lists")
+  alike: Name = each("BELL FRAME", " Bell frame\t", "Bell  frame", "Bell\u{a0}frame")
+  expect with_names(role, "Bell frame", alike).check() fails Problem.spelled_two_ways(
+    "Bell frame",
+    alike,
+  )
+
+  with_names(role, "Bell frame", each("Bell frames", "Bellframe", "Béll frame")).check()
 }
 
 test "a backer can't match itself, a later backer or a stranger" {
@@ -78,6 +98,10 @@ test "each refusal says what's wrong, and names it" {
   (problem, message) = each(
     (Problem.repeated_backer("Ann"), `"Ann" has more than one promise`),
     (Problem.repeated_item("Dial"), `"Dial" is in one work list twice`),
+    (
+      Problem.spelled_two_ways("Dial", "dial "),
+      `"Dial" and "dial " differ only in case, spacing or how an accent was typed`,
+    ),
     (Problem.unknown_backer("Anne"), `"Anne" has made no promise`),
     (Problem.unknown_item("Dail"), `"Dail" is in neither work list`),
     (Problem.returned_too_much("Ann"), `more was returned to "Ann" than it paid`),
