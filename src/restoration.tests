@@ -76,22 +76,22 @@ test "a backer can't match itself, a later backer or a stranger" {
 }
 
 test "payments are added up, less what was returned" {
-  expect with_payments("Ann", [-2.50, 7, 3]).paid_by("Ann") == 7.50
-  expect with_payments("Ann", [7]).paid_by("Trust") == 0
-  expect with_payments("Ann", [7, -7.01]).paid_by("Ann") fails :returned_too_much("Ann")
+  expect with_payments("Ann", [-2.50, 7, 3]).paid_so_far() == [7.50, 0]
+  expect with_payments("Trust", [7]).paid_so_far() == [0, 7]
+  expect with_payments("Ann", [7, -7.01]).paid_so_far() fails :returned_too_much("Ann")
 }
 
 test "totals that don't fit are refused" {
   most = Money(Amount.units(Int.max_value()))
   expect revision([], [], [repair("Dial", most), repair("Hands", 0.01)]).check() fails :too_large
-  expect with_payments("Ann", [most, 0.01]).paid_by("Ann") fails :too_large
+  expect with_payments("Ann", [most, 0.01]).paid_so_far() fails :too_large
 }
 
 test "the order of a backer's payments doesn't decide whether they're refused" {
   most = Amount.units(Int.max_value())
   amounts = each([most, 5, -5], [-5, 5, most])
-  expect with_payments("Ann", amounts).paid_by("Ann") == most
-  expect with_payments("Ann", [-most, -most, most]).paid_by("Ann") fails :returned_too_much("Ann")
+  expect with_payments("Ann", amounts).paid_so_far() == [most, 0]
+  expect with_payments("Ann", [-most, -most, most]).paid_so_far() fails :returned_too_much("Ann")
 }
 
 test "each refusal says what's wrong, and names it" {

@@ -14,7 +14,7 @@ import ./ledger { Account, Ledger }
 import ./promises {
   Promise, allows_total, allows_share, is_at_limits, is_excluded, is_narrower, is_used_up,
 }
-import ./restoration { Restoration, is_payable, net_paid }
+import ./restoration { Restoration, net_paid }
 import ./withdrawals { Withdrawal, deducted, lost_lines, lost_shares }
 import ./work { Item, Money, Name, by_name, has_total_that_fits }
 
@@ -186,6 +186,7 @@ pub fn resettle(restoration: Restoration) -> Settlement {
   }
 
   restoration.check()
+  paid = restoration.paid_so_far()
   agreed = fund(restoration.promises, restoration.agreed_work)
   agreements = agreements_in(restoration, agreed)
   changed = consent.changed_items(restoration.agreed_work, restoration.revised_work)
@@ -196,7 +197,6 @@ pub fn resettle(restoration: Restoration) -> Settlement {
   var backers = List<Position>()
   for at, promise in restoration.promises {
     invariant backers.size == at
-    invariant every done in 0..at { is_payable(restoration.payments, promises[done].backer) }
     invariant every done, position in backers {
       position.backer == promises[done].backer
         and is_squared(position, restoration)
@@ -223,7 +223,9 @@ pub fn resettle(restoration: Restoration) -> Settlement {
       )
     }
 
-    backers.push(position_of(restoration, promise, agreements[at], revised.accounts[at], changed))
+    backers.push(
+      position_of(restoration, promise, agreements[at], revised.accounts[at], changed, paid[at])
+    )
   }
 
   proof sums_agree(backers, revised)
@@ -354,30 +356,22 @@ fn position_of(
   agreement: Agreement,
   revised: Account,
   changed: Set<Name>,
+  paid: Money,
 ) -> Position {
   spec work = restoration.revised_work
 
   proved require names_changes(changed, restoration.agreed_work, work)
   proved require revised.shares.size == work.size
+  proved require paid.units == net_paid(restoration.payments, promise.backer)
 
   claim never panics
-  claim succeeds == is_payable(restoration.payments, promise.backer)
-  claim if succeeds {
-    result.backer == promise.backer and is_squared(result, restoration)
-  }
+  claim result.backer == promise.backer and is_squared(result, restoration)
+  claim reports(result, revised)
+    and result.agreed == agreement.total
+    and result.withdrawn == agreement.withdrawn
+  claim is_request_for(result.consent, promise, agreement.standing, revised, work, changed)
+    and lists_changed_work(result.consent, promise, result.shares, restoration.agreed_work, work)
 
-  claim if succeeds {
-    reports(result, revised)
-      and result.agreed == agreement.total
-      and result.withdrawn == agreement.withdrawn
-  }
-
-  claim if succeeds {
-    is_request_for(result.consent, promise, agreement.standing, revised, work, changed)
-      and lists_changed_work(result.consent, promise, result.shares, restoration.agreed_work, work)
-  }
-
-  paid = restoration.paid_by(promise.backer)
   Position {
     backer: promise.backer,
     agreed: agreement.total,
