@@ -4,7 +4,7 @@ part proofs/funding
 import ./bottlenecks { has_limits_of, has_no_room, is_placed_on, is_stuck }
 import ./ledger { Ledger, has_added }
 import ./promises {
-  Promise, allows_share, allows_total, given_by, is_at_limits, is_narrower, is_used_up,
+  Promise, allows_share, allows_total, given_by, is_at_limits, is_narrower, is_used_up, places_of,
 }
 import ./rerouting
 import ./work { Item, Money, Name, has_total_that_fits }
@@ -50,7 +50,7 @@ pub spec fn leaves_no_needless_gap(
 
 // The ledger has an account for each promise.
 pub fn fund(promises: [Promise], work: [Item]) -> Ledger {
-  proved require has_total_that_fits(work)
+  proved require has_total_that_fits(work), promises.all_distinct(promise => promise.backer)
 
   claim never panics except ["deep recursion"]
   claim keeps_promises(result, promises, work)
@@ -90,12 +90,13 @@ fn inverse(order: [Int]) -> List<Int> {
 }
 
 fn fund_in_order(promises: [Promise], work: [Item]) -> Ledger {
-  proved require has_total_that_fits(work)
+  proved require has_total_that_fits(work), promises.all_distinct(promise => promise.backer)
 
   claim never panics except ["deep recursion"]
   claim keeps_promises(result, promises, work)
   claim gives_all_due(result.totals(), promises, work)
 
+  places = places_of(promises)
   var ledger = Ledger.new(work.map(item => item.cost)), totals = List<Money>()
   for backer, promise in promises {
     invariant ledger.costs == work.map(item => item.cost)
@@ -120,7 +121,7 @@ fn fund_in_order(promises: [Promise], work: [Item]) -> Ledger {
     prove limits.sum() <= ledger.costs.sum()
     prove totals == ledger.totals()
     prove totals.sum() <= ledger.costs.sum()
-    due = promise.amount_due(limits.sum(), promises, totals)
+    due = promise.amount_due(limits.sum(), promises, places, totals)
     ledger.open_account(limits)
     direct = spread(edit ledger, backer, due)
     rerouted = rerouting.pay_by_making_room(edit ledger, backer, due - direct)

@@ -132,11 +132,39 @@ internal fn Promise.limit_for(self, item: Item) -> Money {
   }
 }
 
+// Whether `places` has the position of each backer's promise, and nothing else.
+pub spec fn has_places_of(places: Map<Name, Int>, promises: [Promise]) -> Bool {
+  (every at, promise in promises { places.get(promise.backer) == at })
+    and every backer, at in places { 0 <= at < promises.size and promises[at].backer == backer }
+}
+
+pub fn places_of(promises: [Promise]) -> Map<Name, Int> {
+  proved require promises.all_distinct(promise => promise.backer)
+
+  claim has_places_of(result, promises)
+
+  var places = Map<Name, Int>()
+  for at, promise in promises {
+    invariant has_places_of(places, promises[..at])
+
+    places[promise.backer] = at
+  }
+
+  places
+}
+
 // Returns what the terms call for in all, up to `most`. `earlier` has the contributions of the
-// promises before this one. A percentage is limited item by item, in `limit_for`.
-internal fn Promise.amount_due(self, most: Money, promises: [Promise], earlier: [Money]) -> Money {
+// promises before this one, and `places` finds them by name. A percentage is limited item by item,
+// in `limit_for`.
+internal fn Promise.amount_due(
+  self,
+  most: Money,
+  promises: [Promise],
+  places: Map<Name, Int>,
+  earlier: [Money],
+) -> Money {
   require earlier.size <= promises.size
-  proved require earlier.sum().units <= Int.max_value()
+  proved require has_places_of(places, promises), earlier.sum().units <= Int.max_value()
 
   claim never panics
   claim allows_total(self, result, promises, earlier)
@@ -148,13 +176,16 @@ internal fn Promise.amount_due(self, most: Money, promises: [Promise], earlier: 
     :fixed(terms) => min(terms.sum, ceiling)
     :matching(terms) => {
       var matched: Money = 0
-      for at, total in earlier {
-        invariant matched <= earlier[..at].sum()
-        invariant matched.units
-          == range_list(0, at)
-            .sum(done => if terms.of.has(promises[done].backer) { earlier[done].units } else { 0 })
+      for name in terms.of {
+        invariant matched.units == range_list(0, earlier.size).sum(at => {
+          backer = promises[at].backer
+          if terms.of.has(backer) and not _rest.has(backer) { earlier[at].units } else { 0 }
+        })
 
-        if terms.of.has(promises[at].backer) { matched += total }
+        if places.get(name) is some(place) and place < earlier.size {
+          prove matched + earlier[place] <= range_list(0, earlier.size).sum(at => earlier[at])
+          matched += earlier[place]
+        }
       }
 
       percent_of(matched, terms.percent, up_to: ceiling)

@@ -308,6 +308,7 @@ fn fund_revision(
 ) -> Ledger {
   require agreements.size == restoration.promises.size
   proved require has_total_that_fits(restoration.revised_work)
+  proved require restoration.promises.all_distinct(promise => promise.backer)
 
   spec work = restoration.revised_work
 
