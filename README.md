@@ -62,6 +62,10 @@ pays unasked is its agreed contribution, less those shares, plus its `allows_ris
 is a rise that needs consent, even with `allows_changed_work`. A share of a dropped item is listed as
 withdrawn too, but isn't taken off.
 
+So give a replaced part the same `name` in both lists, or it counts as dropped. And give the promises as
+they were agreed, since the agreed contributions and shares are worked out from them. NOTES.md shows what
+goes wrong otherwise.
+
 The figures assume that everyone who is asked will consent, and `gap_without_consent` is the owner's
 gap if nobody does. A backer in `declined` is held to what it would pay unasked, and the rest falls to
 the others, or to the owner.
@@ -121,6 +125,7 @@ Where the proofs stop:
   proved to keep the promises and to add up to the right contributions, and the step that spreads one
   contribution is proved to follow the items' room to within a penny. Where the money ends up is only
   tested.
+- They know a part by its name, and take the promises that they're given to be those that were agreed.
 - They end at the `Settlement`, and say nothing of the JSON, the statement or the command.
 - They take Stet's own library as given, and don't limit how long a calculation takes.
 
@@ -132,6 +137,8 @@ Where the proofs stop:
 - That the order in which either work list gives its items changes no amount.
 - Which mistake a refusal names, and which differences in spelling make two names read alike.
 - Reading and writing JSON, the statement, and the command, with up to 1,000 backers and 200 items.
+- That the time grows in step with the backers and payments, up to 80,000 backers, while each finds room.
+- That another project can add the library and call it.
 
 ## What's checked at run time
 
