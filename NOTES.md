@@ -19,10 +19,10 @@ Wheels (6,000) and the Dial (8,000), and declines. Replacing the Wheels should l
    (1,000) and Wheels (1,000), and a later donor pays for all of the Dial. Replacing the Wheels withdraws
    84.74, but 915.26 if they're called Arbors. Two identical grants can also lose different sums, since the
    earlier one moves first. Money could instead move in proportion, or the agreed shares could be given.
-4. **How large can an appeal be?** Once the work that they cover is paid for, each further backer searches
-   all the earlier ones for room, so twice the backers take four times as long. Such an appeal takes about
-   5 s with 20,000 backers and 30 items, and 15 s with 5,000 and 500. Much larger ones would need the search
-   to keep what it has found.
+4. **How large can an appeal be?** A backer whose work is paid for, while other work isn't, searches all the
+   earlier backers for room. If many do, twice the backers take four times as long: about 5 s with 20,000
+   backers and 30 items, and 15 s with 5,000 and 500. Much larger appeals would need the search to keep what
+   it has found.
 
 ## Rules that must always hold
 1. No backer pays beyond its cap, or more than its terms call for.
