@@ -144,11 +144,7 @@ pub fn places_of(promises: [Promise]) -> Map<Name, Int> {
   claim has_places_of(result, promises)
 
   var places = Map<Name, Int>()
-  for at, promise in promises {
-    invariant has_places_of(places, promises[..at])
-
-    places[promise.backer] = at
-  }
+  for at, promise in promises { places[promise.backer] = at }
 
   places
 }

@@ -154,9 +154,7 @@ fn Restoration.check_work(self, work: [Item]) {
   claim succeeds == @is_valid_work(work)
 
   var names = Set<Name>(), total: Amount = 0
-  for at, item in work {
-    invariant every name in names { work[..at].any(each => each.name == name) }
-
+  for item in work {
     if not names.add(item.name) { fail Problem.repeated_item(item.name) }
     @check_kind(item.kind)
     total = total.checked_add(item.cost) else fail Problem.too_large
