@@ -1,6 +1,6 @@
 // Short ways for the tests to write items and promises.
 import ./promises { Fixed, Matching, Percent, Percentage, Promise, Scope }
-import ./restoration { Restoration }
+import ./restoration { Payment, Restoration }
 import ./work { Item, Money, Name }
 
 pub fn repair(name: Name, cost: Money) -> Item {
@@ -10,6 +10,12 @@ pub fn repair(name: Name, cost: Money) -> Item {
 pub fn replacement(name: Name, cost: Money) -> Item {
   Item { ..repair(name, cost), treatment: :replacement }
 }
+
+pub fn replacing(name: Name, cost: Money, replaces: [Name]) -> Item {
+  Item { ..replacement(name, cost), replaces }
+}
+
+pub fn dial(name: Name, cost: Money) -> Item { Item { ..repair(name, cost), kind: "dial" } }
 
 pub fn percentage(backer: Name, percent: Percent) -> Promise {
   Promise { backer, terms: :percentage(Percentage { percent }) }
@@ -38,4 +44,12 @@ pub fn revision(promises: [Promise], agreed_work: [Item], revised_work: [Item]) 
     agreed_work,
     revised_work,
   }
+}
+
+// The Fund has paid 7,000 toward repairs of the wheels and the dial, and this is the revised work.
+pub fn tower_clock(revised_work: [Item]) -> Restoration {
+  agreed = [repair("Wheels", 6000), dial("Dial", 8000)]
+  var clock = revision([for_repairs(fixed("Fund", 7000))], agreed, revised_work)
+  clock.payments = [Payment { backer: "Fund", amount: 7000 }]
+  clock
 }

@@ -1,4 +1,5 @@
 // The items of a restorer's work list, and the money that they're priced in.
+import json { Json }
 import unicode
 
 // An amount in the restoration's one currency.
@@ -13,8 +14,16 @@ pub fn key_of(name: Name) -> Text { unicode.name_key(unicode.words(name).join(" 
 // What is done to a part. Scaffolding, surveys and fees are `other`.
 pub type Treatment = repair | replacement | other
 
-// An item keeps its name from the agreed list to the revised one.
-pub data Item { name: Name, kind: Name, treatment: Treatment, cost: Money }
+// An item keeps its name from the agreed list to the revised one, unless a new item replaces it.
+pub data Item {
+  name: Name,
+  kind: Name,
+  treatment: Treatment,
+  cost: Money,
+  replaces: List<Name> = [],  // The agreed items that continue as this one.
+}
+
+pub Item is Json { omits_defaults = true }
 
 // Whether the costs add up to no more than the largest Money, so that no sum of shares overflows.
 pub spec fn has_total_that_fits(items: [Item]) -> Bool {

@@ -1,0 +1,65 @@
+// Parts whose replacements are listed under new names.
+import ./consent { Request, Share }
+import ./promises { Promise, Scope }
+import ./restoration { Restoration }
+import ./samples { dial, fixed, replacing, tower_clock }
+import ./settlement { resettle }
+import ./withdrawals { Withdrawal }
+
+fn new_wheels() -> Restoration {
+  tower_clock([replacing("New wheels", 9500, ["Wheels"]), dial("Dial", 8000)])
+}
+
+test "a repair grant that declines is repaid its share of a part that a new item replaces" {
+  var clock = new_wheels()
+  clock.declined.add("Fund")
+  result = resettle(clock)
+  fund = result.backers[0]
+  expect fund.withdrawn == [Withdrawal { item: "Wheels", amount: 3000, reason: :replaced }]
+  expect (fund.contribution, fund.repayment, result.gap) == (4000, 3000, 13_500)
+}
+
+test "one that hasn't declined is asked before that share pays for other work" {
+  result = resettle(new_wheels())
+  expect result.backers[0].contribution == 7000
+  expect result.backers[0].consent == Request { rise: 3000, changed_work: [] }
+  expect (result.gap, result.gap_without_consent) == (10_500, 13_500)
+}
+
+test "a missing part that nothing replaces is dropped" {
+  var clock = new_wheels()
+  clock.revised_work[0].replaces = []
+  fund = resettle(clock).backers[0]
+  expect fund.withdrawn == [Withdrawal { item: "Wheels", amount: 3000, reason: :dropped }]
+  expect fund.contribution == 7000 and fund.consent is none
+}
+
+test "one item may replace several" {
+  result = resettle(tower_clock([replacing("New clock", 20_000, ["Wheels", "Dial"])]))
+  expect result.backers[0].withdrawn == [
+    Withdrawal { item: "Wheels", amount: 3000, reason: :replaced },
+    Withdrawal { item: "Dial", amount: 4000, reason: :replaced },
+  ]
+  expect (result.backers[0].repayment, result.gap) == (7000, 20_000)
+}
+
+test "a backer who covers the replacement loses no share, and is asked about the changed work" {
+  var clock = new_wheels()
+  clock.promises = [fixed("Fund", 7000)]
+  fund = resettle(clock).backers[0]
+  expect fund.withdrawn.is_empty() and fund.contribution == 7000
+  expect fund.consent
+    == Request { rise: 0, changed_work: [Share { item: "New wheels", amount: 3800 }] }
+}
+
+test "excluding a part by name excludes its replacement" {
+  var clock = new_wheels()
+  clock.promises = [
+    Promise { ..fixed("Fund", 12_000), covers: Scope { except_items: Set.of(["Wheels"]) } },
+  ]
+
+  result = resettle(clock)
+  fund = result.backers[0]
+  expect (fund.agreed, fund.contribution, result.gap) == (8000, 8000, 9500)
+  expect fund.shares == [0, 8000] and fund.consent is none
+}
