@@ -71,6 +71,25 @@ spec fn lists_withdrawals(
     == lost_lines(promise.covers, restoration.agreed_work, agreed.shares, restoration.revised_work)
 }
 
+// Whether each of these agreed shares is taken off if its part is now a replacement, by any name.
+spec fn withdraws_replaced_parts(
+  withdrawn: [Withdrawal],
+  shares: [Money],
+  restoration: Restoration,
+) -> Bool {
+  shares.size == restoration.agreed_work.size and every at, before in restoration.agreed_work {
+    is_replaced = any now in restoration.revised_work {
+      now.treatment == :replacement and (now.name == before.name or now.replaces.has(before.name))
+    }
+
+    if is_replaced and shares[at] > 0 {
+      any line in withdrawn {
+        line.item == before.name and line.amount == shares[at] and line.reason != :dropped
+      }
+    }
+  }
+}
+
 // Whether the ledger is a way to pay for the revised work that keeps every promise, and needs no
 // consent from those who are declining. `backers` says what each agreed to, and what was withdrawn.
 spec fn is_allowed(

@@ -1,10 +1,13 @@
 // Parts whose replacements are listed under new names.
+import random
+import ./cases
 import ./consent { Request, Share }
 import ./promises { Promise, Scope }
 import ./restoration { Restoration }
 import ./samples { dial, fixed, replacing, tower_clock }
 import ./settlement { resettle }
 import ./withdrawals { Withdrawal }
+import ./work { Name }
 
 fn new_wheels() -> Restoration {
   tower_clock([replacing("New wheels", 9500, ["Wheels"]), dial("Dial", 8000)])
@@ -62,4 +65,32 @@ test "excluding a part by name excludes its replacement" {
   fund = result.backers[0]
   expect (fund.agreed, fund.contribution, result.gap) == (8000, 8000, 9500)
   expect fund.shares == [0, 8000] and fund.consent is none
+}
+
+// The new name sorts where the old one did, so not even an odd penny moves.
+test "a replacement is settled just as if it had kept its name" (seed: u64) {
+  var rng = random.new(seed)
+  for _ in 0..10 {
+    var clock = cases.random_restoration(edit rng)
+    var expected = resettle(clock), new_names = Map<Name, Name>()
+    for edit item in clock.revised_work {
+      was_listed = clock.agreed_work.any(before => before.name == item.name)
+      if item.treatment != :replacement or not was_listed { continue }
+      new_name = Name("{item.name}, new")
+      new_names[item.name] = new_name
+      item.replaces = [item.name]
+      item.name = new_name
+    }
+
+    expected.work = clock.revised_work
+    for edit position in expected.backers {
+      if edit position.consent is some(request) {
+        for edit share in request.changed_work {
+          share.item = new_names.get(share.item) else continue
+        }
+      }
+    }
+
+    expect resettle(clock) == expected
+  }
 }

@@ -127,6 +127,27 @@ pub fn resettle(restoration: Restoration) -> Settlement {
     }
   }
 
+  // Its share of that part is withdrawn, whether the part keeps its name or is named in `replaces`.
+  claim if succeeds {
+    budget = fund(promises, restoration.agreed_work)
+    every at, position in result.backers {
+      if promises[at].covers.treatments == [:repair] {
+        withdraws_replaced_parts(position.withdrawn, budget.accounts[at].shares, restoration)
+      }
+    }
+  }
+
+  // Nobody pays for the replacement of a part that it excludes by name.
+  claim if succeeds {
+    every at, position in result.backers {
+      every item in 0..work.size {
+        every name in work[item].replaces {
+          if promises[at].covers.except_items.has(name) { position.shares[item] == 0 }
+        }
+      }
+    }
+  }
+
   // A backer who isn't asked, or who has declined, pays only what it agreed to or allowed.
   claim if succeeds {
     every at, position in result.backers {
