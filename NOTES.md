@@ -1,25 +1,21 @@
 # Notes
 
 ## Open questions
-The first two can defeat rules 4, 6 and 8 below. In both, the Fund has promised 7,000 for repairs to the
+The first can defeat rules 4, 6 and 8 below. In it, the Fund has promised 7,000 for repairs to the
 Wheels (6,000) and the Dial (8,000), and declines. Replacing the Wheels should leave it paying 4,000.
 
-1. **How should a replacement that's listed as a new item be tied to the part that it replaces?** Today it
-   can't be. If "Wheels" becomes "New wheels", the share counts as dropped, and the Fund still pays 7,000,
-   unasked. If the repair stays in the list at a lower cost beside the new item, nothing is even listed as
-   withdrawn. So a replaced part has to keep its name. An item could instead say what it `replaces`.
-2. **May promises be added or changed after the work was agreed?** Today the agreed budget is worked out
+1. **May promises be added or changed after the work was agreed?** Today the agreed budget is worked out
    from the promises as they now stand. So a new donor of 6,000 for the Wheels' kind of work moves the Fund
    off them in that budget, even from last place. Nothing is withdrawn, and the Fund pays 7,000. And if a
    donor raises its gift from 1,000 to 3,000, a trust that matches it is shown as having agreed to 3,000,
    and pays that even if it declines. A restoration could instead hold the promises as they were agreed.
-3. **Which share is withdrawn from a backer whose money moved over for a later one?** Today it's the share
+2. **Which share is withdrawn from a backer whose money moved over for a later one?** Today it's the share
    as it lies in the agreed budget after the move, and money moves to the first item by name that has room.
    So a part's name can decide a repayment. Say that a repair grant gives 1,000 toward a Dial (9,800), Hands
    (1,000) and Wheels (1,000), and a later donor pays for all of the Dial. Replacing the Wheels withdraws
    84.74, but 915.26 if they're called Arbors. Two identical grants can also lose different sums, since the
    earlier one moves first. Money could instead move in proportion, or the agreed shares could be given.
-4. **How large can an appeal be?** A backer whose work is paid for, while other work isn't, searches all the
+3. **How large can an appeal be?** A backer whose work is paid for, while other work isn't, searches all the
    earlier backers for room. If many do, twice the backers take four times as long: about 5 s with 20,000
    backers and 30 items, and 15 s with 5,000 and 500. Much larger appeals would need the search to keep what
    it has found.
@@ -28,7 +24,8 @@ Wheels (6,000) and the Dial (8,000), and declines. Replacing the Wheels should l
 1. No backer pays beyond its cap, or more than its terms call for.
 2. No backer pays for work that it excludes.
 3. Contributions and the owner's gap add up exactly to the revised cost, for each item and in all.
-4. When replacing a part makes it ineligible for a repair grant, that grant's share is withdrawn.
+4. When replacing a part makes it ineligible for a repair grant, that grant's share is withdrawn,
+   whether the part keeps its name or is named in `replaces`.
 5. After its top-up or repayment, each backer has paid exactly its contribution.
 6. No backer is charged more than it agreed, or for changed work, without being asked or having
    allowed it.
@@ -52,12 +49,15 @@ Wheels (6,000) and the Dial (8,000), and declines. Replacing the Wheels should l
 - A contribution is spread over its items in proportion to the room that each has. Where items have an
   equal claim to an odd penny, it goes to the first by name, comparing bytes. Results still list the
   items in the order that they were given.
-- Items are matched between the two lists by their exact names, so a renamed item is one that was
-  dropped and one that's new. Work has changed if its kind or treatment has, and not if only its cost has.
-- A share is listed as withdrawn if its item was dropped, or is no longer covered by the promise.
+- Items are matched between the two lists by their exact names, or by `replaces`. Work has changed if its
+  kind or treatment has, and not if only its cost has. So an item with `replaces` is changed work unless
+  every item that it replaces was already a replacement of its kind.
+- A share is listed as withdrawn if its item was dropped, or is no longer covered by the promise. The
+  reason is `replaced` if the item is now a replacement, and the promise would cover it under its old name
+  and treatment.
 - The agreed contributions are worked out from today's promises and the agreed work. So a backer who
   joins later should go last in the order, where it changes nobody else's agreed contribution. But see
-  question 2.
+  question 1.
 - A backer declines a rise and changed work together. To accept one, it allows that in its promise.
 - The gap without consent isn't a worst case. A backer who declines can leave room for a matched donor,
   so that gap can be the smaller one, and if only some decline, the gap can be above both.

@@ -34,7 +34,7 @@ Amounts are in one currency, with up to two decimal places.
 |-|-|
 | `kinds` | Every kind of work that you name, so that a misspelled one is caught |
 | `promises` | One for each backer, in the agreed order |
-| `agreed_work`, `revised_work` | Items, each with a `name`, a `kind`, a `cost` and a `treatment`: `repair`, `replacement` or `other` |
+| `agreed_work`, `revised_work` | Items, each with a `name`, a `kind`, a `cost` and a `treatment`: `repair`, `replacement` or `other`. A revised item may have `replaces`, as below |
 | `payments` | Optional. Each has a `backer` and an `amount`, which is negative for money already returned |
 | `declined` | Optional. The backers who have refused their consent |
 
@@ -56,15 +56,22 @@ It pays less if earlier backers have left too little of that work. A promise may
 | `allows_rise` | How large a rise it will pay without being asked. The default is 0 |
 | `allows_changed_work` | Whether it will pay for new or changed work without being asked. The default is false |
 
-If an item is still listed but a promise no longer covers it, because it was replaced or reclassified,
+If an item continues but a promise no longer covers it, because it was replaced or reclassified,
 the backer's share of it is withdrawn and comes off what the backer has agreed to. So the most that it
 pays unasked is its agreed contribution, less those shares, plus its `allows_rise`. Anything above that
 is a rise that needs consent, even with `allows_changed_work`. A share of a dropped item is listed as
 withdrawn too, but isn't taken off.
 
-So give a replaced part the same `name` in both lists, or it counts as dropped. And give the promises as
-they were agreed, since the agreed contributions and shares are worked out from them. NOTES.md shows what
-goes wrong otherwise.
+An item continues if it keeps its `name`, or if a new item names it in `replaces`:
+
+    {"name": "New wheels", "kind": "movement", "treatment": "replacement", "cost": 9500, "replaces": ["Wheels"]}
+
+The Wheels then continue as New wheels, just as if they had kept their name. A withdrawal gives the old
+name, and a promise that excludes the old item by name excludes its replacement too. Without `replaces`,
+an item that's missing from the revised list is dropped. Where only some of an item is replaced, split the
+agreed item in two, and replace one of them.
+
+Give the promises as they were agreed, since the agreed contributions and shares are worked out from them.
 
 The figures assume that everyone who is asked will consent, and `gap_without_consent` is the owner's
 gap if nobody does. A backer in `declined` is held to what it would pay unasked, and the rest falls to

@@ -88,6 +88,24 @@ fn revised_item(edit rng: random.Rng, take item: Item) -> Item {
   item
 }
 
+// Some of the parts that are missing from the revised list are replaced, alone or together.
+fn replace_missing_parts(edit rng: random.Rng, agreed: [Item], edit revised: List<Item>) {
+  missing = agreed.filter(before => revised.all(now => now.name != before.name))
+  for at, before in some_of(edit rng, missing, 3) {
+    if at > 0 and rng.below(2) == 0 {
+      revised[revised.size - 1].replaces.push(before.name)
+    } else {
+      item = revised_item(edit rng, before)
+      revised.push(Item {
+        ..item,
+        name: "New {before.name}",
+        treatment: :replacement,
+        replaces: [before.name],
+      })
+    }
+  }
+}
+
 // Some or all of what the backer paid may have been returned.
 fn random_payments(edit rng: random.Rng, backer: Name) -> List<Payment> {
   var amounts = List.filled_by(rng.below(3), _ => rng.below(60))
@@ -111,9 +129,14 @@ pub fn random_revision(edit rng: random.Rng, promises: [Promise]) -> Restoration
     if revised.all(other => other.name != item.name) { revised.push(item) }
   }
 
+  replace_missing_parts(edit rng, agreed, edit revised)
   listed = (agreed + revised).map(item => item.name)
   var restoration = samples.revision(promises, agreed, revised)
   for edit promise in restoration.promises {
+    if rng.below(6) == 0 {
+      promise.covers.except_items.add("New {parts[rng.below(parts.size)]}")
+    }
+
     promise.covers.except_items.retain(name => listed.has(name))
     promise.allows_changed_work = rng.below(3) == 0
     if rng.below(3) == 0 { promise.allows_rise = random_money(edit rng, 40) }

@@ -1,5 +1,5 @@
 // The changes that a backer has to be asked about. Throughout, `standing` is its agreed
-// contribution, less its shares of the items that are still listed but no longer covered.
+// contribution, less its shares of the items that continue but are no longer covered.
 import ./ledger { Account }
 import ./promises { Promise, is_excluded, is_narrower }
 import ./work { Amount, Item, Money, Name }
@@ -11,10 +11,15 @@ pub data Request {
   changed_work: List<Share>,  // The backer's shares of work that it didn't agree to.
 }
 
-// A new price alone doesn't make it different work.
+// A new price alone doesn't make it different work, and nor does a name that replaces others.
 pub spec fn was_agreed(item: Item, agreed_work: [Item]) -> Bool {
+  if item.replaces.is_empty() { return was_agreed_as(item.name, item, agreed_work) }
+  every name in item.replaces { was_agreed_as(name, item, agreed_work) }
+}
+
+spec fn was_agreed_as(name: Name, item: Item, agreed_work: [Item]) -> Bool {
   any before in agreed_work {
-    before.name == item.name and before.kind == item.kind and before.treatment == item.treatment
+    before.name == name and before.kind == item.kind and before.treatment == item.treatment
   }
 }
 
@@ -64,7 +69,10 @@ pub fn changed_items(agreed_work: [Item], revised_work: [Item]) -> Set<Name> {
       any each in revised_work { each.name == name and not was_agreed(each, agreed_work) }
     }
 
-    if not agreed.has((item.name, item.kind, item.treatment)) { changed.add(item.name) }
+    old_names: List<Name> = if item.replaces.is_empty() { [item.name] } else { item.replaces }
+    if not old_names.all(name => agreed.has((name, item.kind, item.treatment))) {
+      changed.add(item.name)
+    }
   }
 
   changed
@@ -175,7 +183,8 @@ pub spec fn keeps_the_rest(
     and every item: Item {
       if is_excluded(held.covers, item) {
         is_excluded(promise.covers, item)
-          or (changed.has(item.name) and not promise.allows_changed_work)
+          or (not promise.allows_changed_work
+            and (changed.has(item.name) or any name in item.replaces { changed.has(name) }))
       }
     }
 }

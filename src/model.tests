@@ -64,7 +64,7 @@ fn withdrawn(restoration: Restoration, promise: Promise, agreed: [Money]) -> Lis
   var lines = List<Withdrawal>()
   for at, before in restoration.agreed_work {
     var reason = Reason.dropped
-    if restoration.revised_work.first_where(item => item.name == before.name) is some(now) {
+    if restoration.revised_work.first_where(item => has_become(before, item)) is some(now) {
       if covers(promise, now) { continue }
       is_kind_covered = covers(promise, Item { ..before, kind: now.kind })
       reason = if is_kind_covered and now.treatment == :replacement {
@@ -87,7 +87,7 @@ fn withdrawn(restoration: Restoration, promise: Promise, agreed: [Money]) -> Lis
 fn ceiling(restoration: Restoration, promise: Promise, agreed: [Money]) -> Money {
   var most = promise.allows_rise
   for at, before in restoration.agreed_work {
-    if restoration.revised_work.all(now => now.name != before.name or covers(promise, now)) {
+    if restoration.revised_work.all(now => not has_become(before, now) or covers(promise, now)) {
       most += agreed[at]
     }
   }
@@ -96,8 +96,14 @@ fn ceiling(restoration: Restoration, promise: Promise, agreed: [Money]) -> Money
 }
 
 fn has_to_ask(restoration: Restoration, promise: Promise, item: Item) -> Bool {
+  origins = restoration.agreed_work.filter(before => has_become(before, item))
   not promise.allows_changed_work
-    and restoration.agreed_work.all(before => Item { ..before, cost: item.cost } != item)
+    and (origins.is_empty()
+      or origins.any(before => (before.kind, before.treatment) != (item.kind, item.treatment)))
+}
+
+fn has_become(before: Item, now: Item) -> Bool {
+  now.name == before.name or now.replaces.has(before.name)
 }
 
 // The promises, when these backers pay only what they agreed or allowed.
@@ -227,7 +233,7 @@ fn covers(promise: Promise, item: Item) -> Bool {
   (scope.kinds?.has(item.kind) else true)
     and (scope.treatments?.has(item.treatment) else true)
     and not scope.except_kinds.has(item.kind)
-    and not scope.except_items.has(item.name)
+    and not scope.except_items.any(name => name == item.name or item.replaces.has(name))
 }
 
 fn limit(promise: Promise, item: Item) -> Int {

@@ -21,7 +21,7 @@ pub data Scope {
   kinds: Set<Name>? = none,
   treatments: List<Treatment>? = none,  // A repair grant lists only `repair`.
   except_kinds: Set<Name> = Set(),
-  except_items: Set<Name> = Set(),
+  except_items: Set<Name> = Set(),  // These, and whatever replaces them.
 }
 
 pub data Promise {
@@ -36,6 +36,7 @@ pub data Promise {
 pub spec fn is_excluded(scope: Scope, item: Item) -> Bool {
   scope.except_kinds.has(item.kind)
     or scope.except_items.has(item.name)
+    or (any name in item.replaces { scope.except_items.has(name) })
     or (scope.kinds is some(kinds) and not kinds.has(item.kind))
     or (scope.treatments is some(treatments) and not treatments.has(item.treatment))
 }
@@ -116,6 +117,7 @@ internal fn Scope.includes(self, item: Item) -> Bool {
 
   if @kinds is some(kinds) and not kinds.has(item.kind) { return false }
   if @treatments is some(treatments) and not treatments.has(item.treatment) { return false }
+  if item.replaces.any(name => @except_items.has(name)) { return false }
   not @except_kinds.has(item.kind) and not @except_items.has(item.name)
 }
 

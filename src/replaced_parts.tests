@@ -4,7 +4,7 @@ import ./cases
 import ./consent { Request, Share }
 import ./promises { Promise, Scope }
 import ./restoration { Restoration }
-import ./samples { dial, fixed, replacing, tower_clock }
+import ./samples { dial, fixed, replacement, replacing, tower_clock }
 import ./settlement { resettle }
 import ./withdrawals { Withdrawal }
 import ./work { Name }
@@ -65,6 +65,23 @@ test "excluding a part by name excludes its replacement" {
   fund = result.backers[0]
   expect (fund.agreed, fund.contribution, result.gap) == (8000, 8000, 9500)
   expect fund.shares == [0, 8000] and fund.consent is none
+}
+
+test "a backer who excludes only the new name loses its share of the old part" {
+  var clock = new_wheels()
+  clock.promises[0].covers = Scope { except_items: Set.of(["New wheels"]) }
+  expect resettle(clock).backers[0].withdrawn
+    == [Withdrawal { item: "Wheels", amount: 3000, reason: :replaced }]
+}
+
+test "a new name isn't changed work if all that it replaces had the same kind and treatment" {
+  var clock = tower_clock([replacing("New clock", 14_000, ["Wheels", "Dial"])])
+  clock.promises = [fixed("Fund", 7000)]
+  clock.agreed_work[0].treatment = :replacement
+  expect resettle(clock).backers[0].consent is not none
+
+  clock.agreed_work[1] = replacement("Dial", 8000)
+  expect resettle(clock).backers[0].consent is none
 }
 
 // The new name sorts where the old one did, so not even an odd penny moves.

@@ -16,7 +16,7 @@ import ./promises {
 }
 import ./restoration { Restoration, net_paid }
 import ./withdrawals { Withdrawal, deducted, lost_lines, lost_shares }
-import ./work { Item, Money, Name, by_name, has_total_that_fits }
+import ./work { Item, Money, Name, has_total_that_fits, index_of, is_unambiguous }
 
 pub data Settlement {
   agreed_cost: Money,
@@ -157,7 +157,7 @@ pub fn resettle(restoration: Restoration) -> Settlement {
     }
   }
 
-  // A share that's withdrawn from an item that's still listed pays for no other work, unless its
+  // A share that's withdrawn from an item that continues pays for no other work, unless its
   // backer is asked for that rise or allowed it.
   claim if succeeds {
     budget = fund(promises, restoration.agreed_work)
@@ -296,7 +296,7 @@ pub fn resettle(restoration: Restoration) -> Settlement {
 // Returns an agreement for each promise. `agreed` is the ledger of the agreed work.
 fn agreements_in(restoration: Restoration, agreed: Ledger) -> List<Agreement> {
   require agreed.accounts.size == restoration.promises.size
-  proved require restoration.revised_work.all_distinct(item => item.name)
+  proved require is_unambiguous(restoration.revised_work)
   proved require agreed.costs.size == restoration.agreed_work.size
 
   claim never panics
@@ -305,14 +305,15 @@ fn agreements_in(restoration: Restoration, agreed: Ledger) -> List<Agreement> {
     is_left_of(agreement, restoration.promises[at], agreed.accounts[at], restoration)
   }
 
-  revised_items = by_name(restoration.revised_work)
+  index = index_of(restoration.revised_work)
   var agreements = List<Agreement>()
   for at, promise in restoration.promises {
     invariant agreements.size == at
 
     account = agreed.accounts[at]
-    withdrawn =
-      withdrawals.find(promise.covers, restoration.agreed_work, account.shares, revised_items)
+    withdrawn = withdrawals.find(
+      promise.covers, restoration.agreed_work, account.shares, restoration.revised_work, index,
+    )
     standing = account.total - withdrawals.deduction(withdrawn)
     agreements.push(Agreement { total: account.total, withdrawn, standing })
   }

@@ -52,6 +52,8 @@ test "the random restorations reach each kind of outcome" {
   clocks = List.filled_by(200, _ => cases.random_restoration(edit rng))
   expect clocks.count(clock => clock.payments.any(payment => payment.amount < 0)) >= 20
   expect clocks.count(clock => clock.promises.any(p => not p.covers.except_items.is_empty())) >= 20
+  expect clocks.count(clock => clock.revised_work.any(item => item.replaces.size == 1)) >= 20
+  expect clocks.count(clock => clock.revised_work.any(item => item.replaces.size > 1)) >= 5
 
   settlements = clocks.map(clock => resettle(clock))
   expect settlements.count(s => s.gap_without_consent > s.gap) >= 20

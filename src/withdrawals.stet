@@ -1,16 +1,16 @@
 // The shares of the agreed work that a revision takes away.
 import ./promises { Scope, is_excluded }
-import ./work { Item, Money, Name, is_index_of }
+import ./work { Item, Money, Name, continues, is_index_of, is_unambiguous }
 
 pub type Reason =
   | replaced      // The part is now to be replaced, which the promise doesn't cover.
   | reclassified  // The item changed in some other way, and the promise no longer covers it.
-  | dropped       // The item isn't in the revised list.
+  | dropped       // The item isn't in the revised list, and nothing there replaces it.
 
-// `amount` is the backer's share of the item in the agreed budget.
+// `item` is the agreed item's name, and `amount` is the backer's share of it in the agreed budget.
 pub data Withdrawal { item: Name, amount: Money, reason: Reason }
 
-// Adds up a backer's shares of the agreed items that are still listed, but no longer covered.
+// Adds up a backer's shares of the agreed items that continue, but are no longer covered.
 pub spec fn lost_shares(
   scope: Scope,
   agreed_work: [Item],
@@ -22,7 +22,7 @@ pub spec fn lost_shares(
   last = min(agreed_work.size, shares.size) - 1
   if last < 0 { return 0 }
   is_lost = any now in revised_work {
-    now.name == agreed_work[last].name and is_excluded(scope, now)
+    continues(now, agreed_work[last].name) and is_excluded(scope, now)
   }
 
   lost_shares(scope, agreed_work[..last], shares[..last], revised_work)
@@ -47,9 +47,9 @@ pub spec fn lost_lines(
 
 // A replacement is blamed only if the promise would have covered the item without it.
 pub spec fn why_lost(scope: Scope, before: Item, revised_work: [Item]) -> Reason? {
-  now = revised_work.first_where(item => item.name == before.name) else return :dropped
+  now = revised_work.first_where(item => continues(item, before.name)) else return :dropped
   if not is_excluded(scope, now) { return none }
-  unreplaced = Item { ..now, treatment: before.treatment }
+  unreplaced = Item { ..before, kind: now.kind }
   if now.treatment == :replacement and not is_excluded(scope, unreplaced) {
     :replaced
   } else {
@@ -62,44 +62,51 @@ pub spec fn deducted(withdrawn: [Withdrawal]) -> Int {
   withdrawn.sum(share => if share.reason == :dropped { 0 } else { share.amount.units })
 }
 
-// `shares` has the backer's part of each agreed item, and `revised` has the new items by name.
+// `shares` has the backer's part of each agreed item, and `index` finds the revised items by name.
 pub fn find(
   scope: Scope,
   agreed_work: [Item],
   shares: [Money],
-  revised: Map<Name, Item>,
+  revised_work: [Item],
+  index: Map<Name, Int>,
 ) -> List<Withdrawal> {
   require shares.size == agreed_work.size
+  proved require is_index_of(index, revised_work)
 
   claim every at, item in agreed_work {
-    if shares[at] > 0 and revised.get(item.name) is some(now) and is_excluded(scope, now) {
-      any each in result { each.item == item.name and each.amount == shares[at] }
+    every now in revised_work {
+      if shares[at] > 0 and continues(now, item.name) and is_excluded(scope, now) {
+        any each in result {
+          each.item == item.name and each.amount == shares[at] and each.reason != :dropped
+        }
+      }
     }
   }
 
   claim every each in result {
-    if revised.get(each.item) is some(now) { is_excluded(scope, now) }
-  }
-
-  claim every revised_work: List<Item> {
-    if is_index_of(revised, revised_work) {
-      result == lost_lines(scope, agreed_work, shares, revised_work)
-        and deducted(result) == lost_shares(scope, agreed_work, shares, revised_work)
+    every now in revised_work {
+      if continues(now, each.item) { is_excluded(scope, now) }
     }
   }
 
+  claim result == lost_lines(scope, agreed_work, shares, revised_work)
+  claim deducted(result) == lost_shares(scope, agreed_work, shares, revised_work)
+
+  // An item may replace many, so its exclusions are looked up just once.
+  is_covered = revised_work.map(item => scope.includes(item))
   var found = List<Withdrawal>()
   for at, item in agreed_work {
-    invariant every revised_work: List<Item> {
-      if is_index_of(revised, revised_work) {
-        found == lost_lines(scope, agreed_work[..at], shares[..at], revised_work)
-          and deducted(found) == lost_shares(scope, agreed_work[..at], shares[..at], revised_work)
-      }
+    invariant found == lost_lines(scope, agreed_work[..at], shares[..at], revised_work)
+    invariant deducted(found) == lost_shares(scope, agreed_work[..at], shares[..at], revised_work)
+
+    if shares[at] == 0 { continue }
+    var reason = Reason.dropped
+    if index.get(item.name) is some(now) {
+      if is_covered[now] { continue }
+      reason = why_uncovered(scope, item, revised_work[now])
     }
 
-    if shares[at] > 0 and reason_to_withdraw(scope, item, revised) is some(reason) {
-      found.push(Withdrawal { item: item.name, amount: shares[at], reason })
-    }
+    found.push(Withdrawal { item: item.name, amount: shares[at], reason })
   }
 
   found
@@ -112,22 +119,15 @@ pub fn deduction(withdrawn: [Withdrawal]) -> Money {
   withdrawn.sum(share => if share.reason == :dropped { Money(0) } else { share.amount })
 }
 
-fn reason_to_withdraw(scope: Scope, before: Item, revised: Map<Name, Item>) -> Reason? {
-  claim every revised_work: List<Item> {
-    if is_index_of(revised, revised_work) { result == why_lost(scope, before, revised_work) }
-  }
-
-  now = revised.get(before.name) else return :dropped
-  if scope.includes(now) { return none }
-  is_replaced =
-    now.treatment == :replacement and scope.includes(Item { ..now, treatment: before.treatment })
+fn why_uncovered(scope: Scope, before: Item, now: Item) -> Reason {
+  is_replaced = now.treatment == :replacement and scope.includes(Item { ..before, kind: now.kind })
   if is_replaced { :replaced } else { :reclassified }
 }
 
 // A backer has no share in what it excludes, so it loses none of the first `count` if nothing
 // changes.
 pub proof fn none_if_unchanged(scope: Scope, work: [Item], shares: [Money], count: Int) {
-  require shares.size == work.size, 0 <= count <= work.size, work.all_distinct(item => item.name)
+  require shares.size == work.size, 0 <= count <= work.size, is_unambiguous(work)
   require every at, item in work { shares[at] == 0 or not is_excluded(scope, item) }
 
   claim lost_lines(scope, work[..count], shares[..count], work).is_empty()

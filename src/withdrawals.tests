@@ -3,10 +3,10 @@ import ./promises { Promise }
 import ./restoration { Payment, Restoration }
 import ./samples { fixed, for_repairs, matching, percentage, repair, replacement, revision }
 import ./settlement { resettle }
-import ./work { by_name }
+import ./work { index_of }
 
 fn reasons(scope: Scope, share: Money, revised: [Item]) -> List<Reason> {
-  find(scope, [repair("Wheels", 100)], [share], by_name(revised)).map(each => each.reason)
+  find(scope, [repair("Wheels", 100)], [share], revised, index_of(revised)).map(each => each.reason)
 }
 
 test "a withdrawal says why" {

@@ -30,14 +30,36 @@ pub spec fn has_total_that_fits(items: [Item]) -> Bool {
   items.sum(item => item.cost.units) <= Int.max_value()
 }
 
-// Whether the map has just these items, each under its name.
-pub spec fn is_index_of(index: Map<Name, Item>, items: [Item]) -> Bool {
-  (every item in items { index.get(item.name) == item })
-    and every name, item in index { item.name == name and items.has(item) }
+// Whether this revised item is what became of the agreed item with that name.
+pub spec fn continues(item: Item, name: Name) -> Bool {
+  item.name == name or item.replaces.has(name)
 }
 
-pub fn by_name(items: [Item]) -> Map<Name, Item> {
-  claim if items.all_distinct(item => item.name) { is_index_of(result, items) }
+// Whether no name continues as two of the items.
+pub spec fn is_unambiguous(items: [Item]) -> Bool {
+  every at in 0..items.size, other in 0..items.size, name: Name {
+    if continues(items[at], name) and continues(items[other], name) { at == other }
+  }
+}
 
-  Map.of(items, item => (item.name, item))
+// Whether the map has the position of the item that each name continues as, and nothing else.
+pub spec fn is_index_of(index: Map<Name, Int>, items: [Item]) -> Bool {
+  (every at in 0..items.size, name: Name {
+    if continues(items[at], name) { index.get(name) == at }
+  }) and every name, at in index { 0 <= at < items.size and continues(items[at], name) }
+}
+
+// Finds each revised item by its own name, and by the names of those that it replaces.
+pub fn index_of(items: [Item]) -> Map<Name, Int> {
+  proved require is_unambiguous(items)
+
+  claim is_index_of(result, items)
+
+  var index = Map<Name, Int>()
+  for at, item in items {
+    index[item.name] = at
+    for name in item.replaces { index[name] = at }
+  }
+
+  index
 }
