@@ -71,6 +71,9 @@ name, and a promise that excludes the old item by name excludes its replacement 
 an item that's missing from the revised list is dropped. Where only some of an item is replaced, split the
 agreed item in two, and replace one of them.
 
+Only an item that's new in the revised list, with the treatment `replacement`, may replace anything. Each
+name has to be in the agreed list, absent from the revised list, and replaced only once.
+
 Give the promises as they were agreed, since the agreed contributions and shares are worked out from them.
 
 The figures assume that everyone who is asked will consent, and `gap_without_consent` is the owner's

@@ -77,6 +77,17 @@ test "a refusal of consent and a returned payment are read from JSON" with scena
   })
 }
 
+test "what an item replaces is read from JSON, and written back" with scenarios {
+  with_tool(() => {
+    wheels = `"name": "Wheels", "kind": "movement", "treatment": "replacement", "cost": 9500`
+    renamed = wheels.replace("Wheels", "New wheels") + `, "replaces": ["Wheels"]`
+    expect run_edited(wheels, renamed).stdout.contains("3,000.00  for Wheels, now to be replaced")
+
+    result = run_command("--json", input: clock.utf8_lossy().replace(wheels, renamed))
+    expect json.parse(result.stdout).at("work").item(0).at("replaces").item(0).text() == "Wheels"
+  })
+}
+
 test "a cap that's misplaced or given twice is refused, and not ignored" with scenarios {
   with_tool(() => {
     expect run_edited(`"sum": 2000`, `"sum": 2000, "cap": 5`)

@@ -26,6 +26,10 @@ pub type Problem =
   | unknown_backer(Name)
   | unknown_item(Name)
   | unknown_kind(Name)
+  | cannot_replace(Name)
+  | replaces_unknown(item: Name, replaced: Name)
+  | replaces_listed(item: Name, replaced: Name)
+  | replaced_twice(item: Name, replaced: Name)
   | match_out_of_order(backer: Name, matched: Name)
   | returned_too_much(Name)
   | too_large
@@ -40,6 +44,13 @@ Problem is Shown {
       :unknown_backer(backer) => "\"{backer}\" has made no promise"
       :unknown_item(item) => "\"{item}\" is in neither work list"
       :unknown_kind(kind) => "\"{kind}\" isn't in the list of kinds"
+      :cannot_replace(item) => "\"{item}\" can't replace anything, since it isn't a replacement that's new in the revised list"
+      :replaces_unknown(item, replaced) =>
+        "\"{item}\" replaces \"{replaced}\", which isn't in the agreed list"
+      :replaces_listed(item, replaced) =>
+        "\"{item}\" replaces \"{replaced}\", which is still in the revised list"
+      :replaced_twice(item, replaced) =>
+        "\"{item}\" replaces \"{replaced}\", which is already replaced"
       :match_out_of_order(backer, matched) =>
         "\"{backer}\" matches \"{matched}\", who has to be a backer earlier in the order"
       :returned_too_much(backer) => "more was returned to \"{backer}\" than it paid"
@@ -56,6 +67,7 @@ pub spec fn Restoration.is_valid(self) -> Bool {
 pub spec fn Restoration.is_well_formed(self) -> Bool {
   @is_valid_work(@agreed_work)
     and @is_valid_work(@revised_work)
+    and @has_valid_replacements()
     and @promises.all_distinct(promise => promise.backer)
     and (every at, promise in @promises { @is_valid_promise(promise, @promises[..at]) })
     and (every payment in @payments { has_promised(@promises, payment.backer) })
@@ -80,6 +92,23 @@ spec fn Restoration.is_valid_work(self, work: [Item]) -> Bool {
     and every item in work { @kinds.has(item.kind) }
 }
 
+spec fn Restoration.has_valid_replacements(self) -> Bool {
+  (every item in @agreed_work { item.replaces.is_empty() }) and every at, item in @revised_work {
+    every place, name in item.replaces {
+      item.treatment == :replacement
+        and not has_item(@agreed_work, item.name)
+        and has_item(@agreed_work, name)
+        and not has_item(@revised_work, name)
+        and not is_replaced_in(@revised_work[..at], name)
+        and not item.replaces[..place].has(name)
+    }
+  }
+}
+
+spec fn is_replaced_in(work: [Item], name: Name) -> Bool {
+  any item in work { item.replaces.has(name) }
+}
+
 spec fn Restoration.is_valid_promise(self, promise: Promise, earlier: [Promise]) -> Bool {
   scope = promise.covers
   (if scope.kinds is some(kinds) {
@@ -93,8 +122,10 @@ spec fn Restoration.is_valid_promise(self, promise: Promise, earlier: [Promise])
 }
 
 spec fn Restoration.lists(self, name: Name) -> Bool {
-  @agreed_work.any(item => item.name == name) or @revised_work.any(item => item.name == name)
+  has_item(@agreed_work, name) or has_item(@revised_work, name)
 }
+
+spec fn has_item(work: [Item], name: Name) -> Bool { work.any(item => item.name == name) }
 
 spec fn has_promised(promises: [Promise], backer: Name) -> Bool {
   any promise in promises { promise.backer == backer }
@@ -110,6 +141,7 @@ internal fn Restoration.check(self) {
 
   @check_work(@agreed_work)
   @check_work(@revised_work)
+  @check_replacements()
 
   var items = Set.of(@agreed_work.map(item => item.name)), backers = Set<Name>()
   items.extend(@revised_work.map(item => item.name))
@@ -158,6 +190,29 @@ fn Restoration.check_work(self, work: [Item]) {
     if not names.add(item.name) { fail Problem.repeated_item(item.name) }
     @check_kind(item.kind)
     total = total.checked_add(item.cost) else fail Problem.too_large
+  }
+}
+
+fn Restoration.check_replacements(self) {
+  claim succeeds == @has_valid_replacements()
+
+  for item in @agreed_work {
+    if not item.replaces.is_empty() { fail Problem.cannot_replace(item.name) }
+  }
+
+  agreed = Set.of(@agreed_work.map(item => item.name))
+  revised = Set.of(@revised_work.map(item => item.name))
+  var replaced = Set<Name>()
+  for item in @revised_work {
+    for name in item.replaces {
+      if item.treatment != :replacement or agreed.has(item.name) {
+        fail Problem.cannot_replace(item.name)
+      }
+
+      if not agreed.has(name) { fail Problem.replaces_unknown(item.name, name) }
+      if revised.has(name) { fail Problem.replaces_listed(item.name, name) }
+      if not replaced.add(name) { fail Problem.replaced_twice(item.name, name) }
+    }
   }
 }
 

@@ -1,5 +1,8 @@
 import ./promises { Scope }
-import ./samples { fixed, for_repairs, matching, remainder, repair, replacement, revision }
+import ./samples {
+  dial, fixed, for_repairs, matching, remainder, repair, replacement, replacing, revision,
+  tower_clock,
+}
 
 fn clock() -> Restoration {
   promises = [fixed("Ann", 10), matching("Trust", 100, ["Ann"])]
@@ -69,6 +72,34 @@ test "names are refused if they differ only in case or spacing, and not otherwis
   with_names(role, "Bell frame", each("Bell frames", "Bellframe", "Béll frame")).check()
 }
 
+fn new_wheels(replaces: [Name]) -> Item { replacing("New wheels", 9500, replaces) }
+
+test "only a replacement that's new in the revised list may replace anything" {
+  repaired = Item { ..new_wheels(["Wheels"]), treatment: each(:repair, :other) }
+  expect tower_clock([repaired]).check() fails :cannot_replace("New wheels")
+  expect tower_clock([replacing("Dial", 8000, ["Wheels"])]).check() fails :cannot_replace("Dial")
+  expect revision([], [repair("Wheels", 6000), new_wheels(["Wheels"])], [])
+    .check() fails :cannot_replace("New wheels")
+}
+
+test "what's replaced has to be in the agreed list, and not in the revised one" {
+  expect tower_clock([new_wheels(["Pinions"]), dial("Dial", 8000)]).check() fails :replaces_unknown(
+    "New wheels",
+    "Pinions",
+  )
+  expect tower_clock([new_wheels(["Wheels"]), repair("Wheels", 6000)])
+    .check() fails :replaces_listed("New wheels", "Wheels")
+}
+
+test "an item is replaced only once" {
+  expect tower_clock([new_wheels(["Wheels"]), replacing("Spare wheels", 100, ["Wheels"])])
+    .check() fails :replaced_twice("Spare wheels", "Wheels")
+  expect tower_clock([new_wheels(["Wheels", "Dial", "Wheels"])]).check() fails :replaced_twice(
+    "New wheels",
+    "Wheels",
+  )
+}
+
 test "a backer can't match itself, a later backer or a stranger" {
   matched: Name = each("Trust", "Ann", "Nobody")
   promises = [matching("Trust", 100, [matched]), fixed("Ann", 10)]
@@ -104,6 +135,19 @@ test "each refusal says what's wrong, and names it" {
     ),
     (Problem.unknown_backer("Anne"), `"Anne" has made no promise`),
     (Problem.unknown_item("Dail"), `"Dail" is in neither work list`),
+    (
+      Problem.cannot_replace("Dial"),
+      `"Dial" can't replace anything, since it isn't a replacement that's new in the revised list`,
+    ),
+    (
+      Problem.replaces_unknown("Face", "Dail"),
+      `"Face" replaces "Dail", which isn't in the agreed list`,
+    ),
+    (
+      Problem.replaces_listed("Face", "Dial"),
+      `"Face" replaces "Dial", which is still in the revised list`,
+    ),
+    (Problem.replaced_twice("Face", "Dial"), `"Face" replaces "Dial", which is already replaced`),
     (Problem.returned_too_much("Ann"), `more was returned to "Ann" than it paid`),
     (
       Problem.match_out_of_order("Trust", "Ann"),
