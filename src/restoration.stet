@@ -11,6 +11,8 @@ pub data Restoration {
   // unnoticed, and its backer would pay for the work.
   kinds: Set<Name>,
   promises: List<Promise>,  // One for each backer, in the agreed order.
+  // As they stood when the work was agreed, if they differ.
+  agreed_promises: List<Promise>? = none,
   agreed_work: List<Item>,
   revised_work: List<Item>,
   payments: List<Payment> = [],

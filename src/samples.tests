@@ -37,6 +37,10 @@ pub fn for_repairs(promise: Promise) -> Promise {
   Promise { ..promise, covers: Scope { treatments: [:repair] } }
 }
 
+pub fn for_kind(promise: Promise, kind: Name) -> Promise {
+  Promise { ..promise, covers: Scope { kinds: Set.of([kind]) } }
+}
+
 pub fn revision(promises: [Promise], agreed_work: [Item], revised_work: [Item]) -> Restoration {
   Restoration {
     kinds: Set.of(["movement", "dial", "bells", "tower"]),

@@ -1,0 +1,57 @@
+// Promises that were made or changed after the work was agreed.
+import ./consent { Request }
+import ./restoration { Restoration }
+import ./samples { dial, fixed, for_kind, matching, replacement, revision, tower_clock }
+import ./settlement { resettle }
+import ./withdrawals { Withdrawal }
+
+// After the overrun, Ann promises 6,000 for the wheels.
+fn late_donor() -> Restoration {
+  var clock = tower_clock([replacement("Wheels", 9500), dial("Dial", 8000)])
+  clock.agreed_promises = clock.promises
+  clock.promises.push(for_kind(fixed("Ann", 6000), "movement"))
+  clock
+}
+
+test "a late donor doesn't cancel a grant's withdrawal" {
+  var clock = late_donor()
+  clock.declined.add("Fund")
+  result = resettle(clock)
+  expect result.backers[0].withdrawn
+    == [Withdrawal { item: "Wheels", amount: 3000, reason: :replaced }]
+  expect result.backers.map(b => (b.agreed, b.contribution)) == [(7000, 4000), (0, 6000)]
+  expect result.backers[1].consent is none
+  expect (result.gap, result.gap_without_consent) == (7500, 7500)
+}
+
+test "a late donor isn't asked, and still pays if nobody consents" {
+  result = resettle(late_donor())
+  expect result.backers.map(b => (b.contribution, b.consent))
+    == [(7000, Request { rise: 3000, changed_work: [] }), (6000, none)]
+  expect (result.gap, result.gap_without_consent) == (4500, 7500)
+}
+
+// Ann raises her gift from 1,000 to 3,000, and the Trust that matches her declines.
+fn raised_gift() -> Restoration {
+  trust = matching("Trust", 100, ["Ann"])
+  Restoration {
+    ..revision([fixed("Ann", 3000), trust], [dial("Dial", 8000)], [dial("Dial", 8000)]),
+    agreed_promises: [fixed("Ann", 1000), trust],
+    declined: Set.of(["Trust"]),
+  }
+}
+
+test "a raised gift doesn't raise a match that has declined" {
+  result = resettle(raised_gift())
+  expect result.backers.map(b => (b.agreed, b.contribution)) == [(1000, 3000), (1000, 1000)]
+  expect result.backers.map(b => b.consent) == [Request { rise: 2000, changed_work: [] }, none]
+  expect (result.gap, result.gap_without_consent) == (4000, 6000)
+}
+
+test "a backer who raises its own promise records its consent in today's allows_rise" {
+  var clock = raised_gift()
+  clock.promises[0].allows_rise = 2000
+  result = resettle(clock)
+  expect result.backers.all(b => b.consent is none)
+  expect (result.gap, result.gap_without_consent) == (4000, 4000)
+}
