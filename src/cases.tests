@@ -40,28 +40,30 @@ pub fn random_work(edit rng: random.Rng) -> List<Item> {
 pub fn random_promises(edit rng: random.Rng) -> List<Promise> {
   var promises = List<Promise>()
   for at in 0..rng.below(8) {
-    backer = Name("Backer {at}")
-    percent = percents[rng.below(percents.size)]
-    earlier = promises.map(promise => promise.backer)
-    var promise = match rng.below(6) {
-      0 => samples.percentage(backer, percent)
-      1 => samples.matching(backer, percent * 2, some_of(edit rng, earlier, 3))
-      2 => samples.remainder(backer)
-      else => samples.fixed(backer, random_money(edit rng, 150))
-    }
-
-    if rng.below(2) == 0 { promise.cap = random_money(edit rng, 150) }
-    promise.covers = Scope {
-      kinds: if rng.below(2) == 0 { Set.of(some_of(edit rng, kinds, 3)) } else { none },
-      treatments: if rng.below(3) == 0 { some_of(edit rng, Treatment.all, 3) } else { none },
-      except_kinds: Set.of(some_of(edit rng, kinds, 1)),
-      except_items: Set.of(some_of(edit rng, parts, rng.below(3))),
-    }
-
-    promises.push(if rng.below(5) == 0 { samples.for_repairs(promise) } else { promise })
+    promises.push(random_promise(edit rng, "Backer {at}", promises.map(promise => promise.backer)))
   }
 
   promises
+}
+
+fn random_promise(edit rng: random.Rng, backer: Name, earlier: [Name]) -> Promise {
+  percent = percents[rng.below(percents.size)]
+  var promise = match rng.below(6) {
+    0 => samples.percentage(backer, percent)
+    1 => samples.matching(backer, percent * 2, some_of(edit rng, earlier, 3))
+    2 => samples.remainder(backer)
+    else => samples.fixed(backer, random_money(edit rng, 150))
+  }
+
+  if rng.below(2) == 0 { promise.cap = random_money(edit rng, 150) }
+  promise.covers = Scope {
+    kinds: if rng.below(2) == 0 { Set.of(some_of(edit rng, kinds, 3)) } else { none },
+    treatments: if rng.below(3) == 0 { some_of(edit rng, Treatment.all, 3) } else { none },
+    except_kinds: Set.of(some_of(edit rng, kinds, 1)),
+    except_items: Set.of(some_of(edit rng, parts, rng.below(3))),
+  }
+
+  if rng.below(5) == 0 { samples.for_repairs(promise) } else { promise }
 }
 
 // Promises that each cover a few items and come to about their cost, so that money has to move
@@ -145,5 +147,29 @@ pub fn random_revision(edit rng: random.Rng, promises: [Promise]) -> Restoration
   }
 
   rng.shuffle(edit restoration.payments)
+  restoration
+}
+
+// Since the work was agreed, some backers have joined, and some have changed their promises or
+// their places in the order.
+pub fn with_later_promises(edit rng: random.Rng, take restoration: Restoration) -> Restoration {
+  var first = some_of(edit rng, restoration.promises, 4), agreed = List<Promise>()
+  if rng.below(2) == 0 { rng.shuffle(edit first) }
+  listed = (restoration.agreed_work + restoration.revised_work).map(item => item.name)
+  for today in first {
+    earlier = agreed.map(promise => promise.backer)
+    var promise = if rng.below(3) == 0 {
+      random_promise(edit rng, today.backer, earlier)
+    } else {
+      today
+    }
+
+    if edit promise.terms is :matching(terms) { terms.of.retain(name => earlier.has(name)) }
+    promise.covers.except_items.retain(name => listed.has(name))
+    agreed.push(promise)
+  }
+
+  restoration.declined.retain(name => agreed.any(promise => promise.backer == name))
+  restoration.agreed_promises = agreed
   restoration
 }

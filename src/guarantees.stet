@@ -1,6 +1,11 @@
 // The terms that the claims on `resettle` are written in.
 part of settlement
 
+// Where the backer's promise comes, if it has one there.
+spec fn place_in(promises: [Promise], backer: Name) -> Int? {
+  promises.find_where(promise => promise.backer == backer)
+}
+
 // Contributions and the owner's gap add up to the revised cost, for each item and in all.
 spec fn adds_up(settlement: Settlement, work: [Item]) -> Bool {
   backers = settlement.backers

@@ -1,9 +1,13 @@
 // Promises that were made or changed after the work was agreed.
+import random
+import ./cases
 import ./consent { Request }
+import ./model
 import ./restoration { Restoration }
 import ./samples { dial, fixed, for_kind, matching, replacement, revision, tower_clock }
 import ./settlement { resettle }
 import ./withdrawals { Withdrawal }
+import ./work { Money }
 
 // After the overrun, Ann promises 6,000 for the wheels.
 fn late_donor() -> Restoration {
@@ -54,4 +58,22 @@ test "a backer who raises its own promise records its consent in today's allows_
   result = resettle(clock)
   expect result.backers.all(b => b.consent is none)
   expect (result.gap, result.gap_without_consent) == (4000, 4000)
+}
+
+test "agreed contributions and shares come from the agreed promises alone" (seed: u64) {
+  var rng = random.new(seed)
+  for _ in 0..10 {
+    clock = cases.with_later_promises(edit rng, cases.random_restoration(edit rng))
+    agreed = clock.agreed_promises else panic("no agreed promises were drawn")
+    budget = model.shares(agreed, clock.agreed_work)
+    for position in resettle(clock).backers {
+      place = agreed.find_where(promise => promise.backer == position.backer)
+      shares = if place is some(at) { budget[at] } else { clock.agreed_work.map(_ => Money(0)) }
+      expect position.agreed == shares.sum()
+      for line in position.withdrawn {
+        expect clock.agreed_work.find_where(item => item.name == line.item).map(at => shares[at])
+          == line.amount
+      }
+    }
+  }
 }

@@ -53,6 +53,7 @@ data Agreement {
 // Recalculates every contribution for the revised work, or fails with a restoration.Problem.
 pub fn resettle(restoration: Restoration) -> Settlement {
   spec promises = restoration.promises
+  spec agreed_promises = restoration.agreed_promises else promises
   spec work = restoration.revised_work
 
   // A restoration is refused just when it has a mistake.
@@ -69,19 +70,36 @@ pub fn resettle(restoration: Restoration) -> Settlement {
     }
   }
 
-  // The agreed contributions are the most that each backer in turn could give to the agreed work.
+  // The agreed contributions are the most that each backer in turn could give to the agreed work,
+  // under the agreed promises. Here and below, today's promises have no part in that budget.
   claim if succeeds {
-    budget = fund(promises, restoration.agreed_work)
-    result.backers.map(position => position.agreed) == budget.totals()
-      and result.agreed_cost == restoration.agreed_work.sum(item => item.cost)
-      and keeps_promises(budget, promises, restoration.agreed_work)
-      and gives_most(budget.totals(), promises, restoration.agreed_work)
+    budget = fund(agreed_promises, restoration.agreed_work)
+    result.agreed_cost == restoration.agreed_work.sum(item => item.cost)
+      and keeps_promises(budget, agreed_promises, restoration.agreed_work)
+      and gives_most(budget.totals(), agreed_promises, restoration.agreed_work)
+      and every position in result.backers {
+        if place_in(agreed_promises, position.backer) is some(was) {
+          position.agreed == budget.accounts[was].total
+        }
+      }
   }
 
   // So are the revised contributions, short of what needs the consent of a backer who has declined.
   claim if succeeds {
     totals = result.backers.map(position => position.contribution)
     gives_most_allowed(totals, restoration, result.backers, restoration.declined)
+  }
+
+  // A backer who joined later agreed to nothing, loses nothing, isn't asked and hasn't declined.
+  claim if succeeds {
+    every position in result.backers {
+      if place_in(agreed_promises, position.backer) is none {
+        position.agreed == 0
+          and position.withdrawn.is_empty()
+          and position.consent is none
+          and not restoration.declined.has(position.backer)
+      }
+    }
   }
 
   // The owner isn't left a penny that a backer has promised, unless that backer has declined.
@@ -91,9 +109,10 @@ pub fn resettle(restoration: Restoration) -> Settlement {
     }
   }
 
-  // The gap without consent is what's left when each gives the most that it could if all declined.
+  // The gap without consent is what's left when each gives the most that it could, if all who
+  // agreed to the work declined.
   claim if succeeds {
-    all = Set.of(promises.map(promise => promise.backer))
+    all = Set.of(agreed_promises.map(promise => promise.backer))
     any ledger: Ledger {
       is_allowed(ledger, restoration, result.backers, all)
         and gives_most_allowed(ledger.totals(), restoration, result.backers, all)
@@ -129,10 +148,11 @@ pub fn resettle(restoration: Restoration) -> Settlement {
 
   // Its share of that part is withdrawn, whether the part keeps its name or is named in `replaces`.
   claim if succeeds {
-    budget = fund(promises, restoration.agreed_work)
+    budget = fund(agreed_promises, restoration.agreed_work)
     every at, position in result.backers {
-      if promises[at].covers.treatments == [:repair] {
-        withdraws_replaced_parts(position.withdrawn, budget.accounts[at].shares, restoration)
+      if promises[at].covers.treatments == [:repair]
+          and place_in(agreed_promises, position.backer) is some(was) {
+        withdraws_replaced_parts(position.withdrawn, budget.accounts[was].shares, restoration)
       }
     }
   }
@@ -148,10 +168,12 @@ pub fn resettle(restoration: Restoration) -> Settlement {
     }
   }
 
-  // A backer who isn't asked, or who has declined, pays only what it agreed to or allowed.
+  // A backer who agreed to the work, and isn't asked or has declined, pays only what it agreed to
+  // or allowed.
   claim if succeeds {
     every at, position in result.backers {
-      if position.consent is none or restoration.declined.has(position.backer) {
+      is_unasked = position.consent is none or restoration.declined.has(position.backer)
+      if is_unasked and place_in(agreed_promises, position.backer) is not none {
         is_as_agreed(position, promises[at], restoration)
       }
     }
@@ -160,30 +182,35 @@ pub fn resettle(restoration: Restoration) -> Settlement {
   // A share that's withdrawn from an item that continues pays for no other work, unless its
   // backer is asked for that rise or allowed it.
   claim if succeeds {
-    budget = fund(promises, restoration.agreed_work)
+    budget = fund(agreed_promises, restoration.agreed_work)
     every at, position in result.backers {
-      asks_for_any_rise(position, promises[at], budget.accounts[at], restoration)
+      if place_in(agreed_promises, position.backer) is some(was) {
+        asks_for_any_rise(position, promises[at], budget.accounts[was], restoration)
+      }
     }
   }
 
   // The list of withdrawals has each share that was lost, with its reason, and nothing else.
   claim if succeeds {
-    budget = fund(promises, restoration.agreed_work)
+    budget = fund(agreed_promises, restoration.agreed_work)
     every at, position in result.backers {
-      lists_withdrawals(position.withdrawn, promises[at], budget.accounts[at], restoration)
+      if place_in(agreed_promises, position.backer) is some(was) {
+        lists_withdrawals(position.withdrawn, promises[at], budget.accounts[was], restoration)
+      }
     }
   }
 
   // A request lists each share of new or changed work that needs consent, and nothing else.
   claim if succeeds {
     every at, position in result.backers {
-      lists_changed_work(
-        position.consent,
-        promises[at],
-        position.shares,
-        restoration.agreed_work,
-        work,
-      )
+      place_in(agreed_promises, position.backer) is none
+        or lists_changed_work(
+          position.consent,
+          promises[at],
+          position.shares,
+          restoration.agreed_work,
+          work,
+        )
     }
   }
 
@@ -197,8 +224,9 @@ pub fn resettle(restoration: Restoration) -> Settlement {
     }
   }
 
-  // If the work is as it was, so are the contributions, and nobody is asked or loses a share.
-  claim if succeeds and work == restoration.agreed_work {
+  // If the work and the promises are as they were, so are the contributions, and nobody is asked or
+  // loses a share.
+  claim if succeeds and work == restoration.agreed_work and identical(promises, agreed_promises) {
     every position in result.backers {
       position.contribution == position.agreed
         and position.consent is none
