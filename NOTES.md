@@ -1,21 +1,13 @@
 # Notes
 
 ## Open questions
-The first can defeat rules 4, 6 and 8 below. In it, the Fund has promised 7,000 for repairs to the
-Wheels (6,000) and the Dial (8,000), and declines. Replacing the Wheels should leave it paying 4,000.
-
-1. **May promises be added or changed after the work was agreed?** Today the agreed budget is worked out
-   from the promises as they now stand. So a new donor of 6,000 for the Wheels' kind of work moves the Fund
-   off them in that budget, even from last place. Nothing is withdrawn, and the Fund pays 7,000. And if a
-   donor raises its gift from 1,000 to 3,000, a trust that matches it is shown as having agreed to 3,000,
-   and pays that even if it declines. A restoration could instead hold the promises as they were agreed.
-2. **Which share is withdrawn from a backer whose money moved over for a later one?** Today it's the share
+1. **Which share is withdrawn from a backer whose money moved over for a later one?** Today it's the share
    as it lies in the agreed budget after the move, and money moves to the first item by name that has room.
    So a part's name can decide a repayment. Say that a repair grant gives 1,000 toward a Dial (9,800), Hands
    (1,000) and Wheels (1,000), and a later donor pays for all of the Dial. Replacing the Wheels withdraws
    84.74, but 915.26 if they're called Arbors. Two identical grants can also lose different sums, since the
    earlier one moves first. Money could instead move in proportion, or the agreed shares could be given.
-3. **How large can an appeal be?** A backer whose work is paid for, while other work isn't, searches all the
+2. **How large can an appeal be?** A backer whose work is paid for, while other work isn't, searches all the
    earlier backers for room. If many do, twice the backers take four times as long: about 5 s with 20,000
    backers and 30 items, and 15 s with 5,000 and 500. Much larger appeals would need the search to keep what
    it has found.
@@ -28,11 +20,12 @@ Wheels (6,000) and the Dial (8,000), and declines. Replacing the Wheels should l
    whether the part keeps its name or is named in `replaces`.
 5. After its top-up or repayment, each backer has paid exactly its contribution.
 6. No backer is charged more than it agreed, or for changed work, without being asked or having
-   allowed it.
+   allowed it. One that's only in `promises` has agreed to the revised work by promising.
 7. Backers pay in the agreed order, and each gives all that its terms call for if the work has room.
 8. A share that's withdrawn for a replaced or reclassified part never pays for other work, unless its
    backer is asked or allowed that rise in advance.
 9. The order in which either work list gives its items changes no amount.
+10. With `agreed_promises` given, nothing in `promises` changes an agreed contribution or share.
 
 ## Other rules
 - A backer's money is tied to items only by its terms. The agreed order fixes how much each backer
@@ -55,9 +48,10 @@ Wheels (6,000) and the Dial (8,000), and declines. Replacing the Wheels should l
 - A share is listed as withdrawn if its item was dropped, or is no longer covered by the promise. The
   reason is `replaced` if the item is now a replacement, and the promise would cover it under its old name
   and treatment.
-- The agreed contributions are worked out from today's promises and the agreed work. So a backer who
-  joins later should go last in the order, where it changes nobody else's agreed contribution. But see
-  question 1.
+- A backer's two promises are matched by its name, so the two lists may differ in order. Results follow
+  `promises`. An empty `agreed_promises` makes every backer a newcomer.
+- If today's promise no longer covers an item that hasn't changed, that share is withdrawn as
+  `reclassified`, and taken off like any other.
 - A backer declines a rise and changed work together. To accept one, it allows that in its promise.
 - The gap without consent isn't a worst case. A backer who declines can leave room for a matched donor,
   so that gap can be the smaller one, and if only some decline, the gap can be above both.

@@ -33,7 +33,8 @@ Amounts are in one currency, with up to two decimal places.
 | Field | Holds |
 |-|-|
 | `kinds` | Every kind of work that you name, so that a misspelled one is caught |
-| `promises` | One for each backer, in the agreed order |
+| `promises` | Today's promises, one for each backer, in the agreed order |
+| `agreed_promises` | Optional. The promises, in order, as they stood when the work was agreed. Without it, today's stand for them |
 | `agreed_work`, `revised_work` | Items, each with a `name`, a `kind`, a `cost` and a `treatment`: `repair`, `replacement` or `other`. A revised item may have `replaces`, as below |
 | `payments` | Optional. Each has a `backer` and an `amount`, which is negative for money already returned |
 | `declined` | Optional. The backers who have refused their consent |
@@ -74,7 +75,15 @@ agreed item in two, and replace one of them.
 Only an item that's new in the revised list, with the treatment `replacement`, may replace anything. Each
 name has to be in the agreed list, absent from the revised list, and replaced only once.
 
-Give the promises as they were agreed, since the agreed contributions and shares are worked out from them.
+If any promise was added or changed after the work was agreed, give `agreed_promises`. The agreed
+contributions and shares come from those alone. Everything else comes from `promises`, including what's
+covered now and what's allowed in advance.
+
+- A backer that's only in `promises` promised for the revised work. Its agreed contribution is 0, it's
+  never asked, it can't be in `declined`, and it still pays if nobody consents.
+- Any other backer's rise needs consent, even if it raised its own promise. It records that in `allows_rise`.
+- A backer that has left stays in `promises` with a `cap` of 0, so that its repayment shows. One that's only
+  in `agreed_promises` is refused.
 
 The figures assume that everyone who is asked will consent, and `gap_without_consent` is the owner's
 gap if nobody does. A backer in `declined` is held to what it would pay unasked, and the rest falls to

@@ -3,6 +3,7 @@ import random
 import ./cases
 import ./consent { Request }
 import ./model
+import ./promises { Promise, Scope }
 import ./restoration { Restoration }
 import ./samples { dial, fixed, for_kind, matching, replacement, revision, tower_clock }
 import ./settlement { resettle }
@@ -58,6 +59,56 @@ test "a backer who raises its own promise records its consent in today's allows_
   result = resettle(clock)
   expect result.backers.all(b => b.consent is none)
   expect (result.gap, result.gap_without_consent) == (4000, 4000)
+}
+
+test "a backer who has left stays listed with a cap of 0, and is repaid" {
+  var clock = late_donor()
+  clock.promises[0].cap = 0
+  fund = resettle(clock).backers[0]
+  expect (fund.agreed, fund.contribution, fund.repayment) == (7000, 0, 7000)
+}
+
+test "with an empty list of agreed promises, every backer is a newcomer" {
+  result = resettle(Restoration { ..late_donor(), agreed_promises: [] })
+  expect result.backers.all(b => b.agreed == 0 and b.consent is none)
+  expect (result.gap, result.gap_without_consent) == (4500, 4500)
+}
+
+test "a newcomer can't decline, and a backer can't be left out of today's promises" {
+  clock = late_donor()
+  expect resettle(Restoration { ..clock, declined: Set.of(["Ann"]) }) fails :newcomer_declined(
+    "Ann"
+  )
+  expect resettle(Restoration {
+    ..clock,
+    agreed_promises: clock.promises,
+    promises: clock.promises[..1],
+  }) fails :left_out_backer("Ann")
+}
+
+fn with_agreed(promises: [Promise]) -> Restoration {
+  Restoration { ..raised_gift(), agreed_promises: promises, declined: Set() }
+}
+
+test "the agreed promises are checked as today's are" {
+  ann = fixed("Ann", 1000)
+  expect resettle(with_agreed([ann, ann])) fails :repeated_backer("Ann")
+  expect resettle(with_agreed([for_kind(ann, "dail")])) fails :unknown_kind("dail")
+  expect resettle(with_agreed([
+    Promise { ..ann, covers: Scope { except_items: Set.of(["Dail"]) } },
+  ])) fails :unknown_item("Dail")
+  expect resettle(with_agreed([matching("Trust", 100, ["Ann"]), ann])) fails :match_out_of_order(
+    "Trust",
+    "Ann",
+  )
+}
+
+test "a settlement with later promises matches the model" (seed: u64) {
+  var rng = random.new(seed)
+  for _ in 0..10 {
+    clock = cases.with_later_promises(edit rng, cases.random_restoration(edit rng))
+    expect resettle(clock) == model.resettle(clock)
+  }
 }
 
 test "agreed contributions and shares come from the agreed promises alone" (seed: u64) {

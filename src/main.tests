@@ -88,6 +88,16 @@ test "what an item replaces is read from JSON, and written back" with scenarios 
   })
 }
 
+test "the agreed promises are read from JSON" with scenarios {
+  with_tool(() => {
+    town = `{"backer": "Town", "terms": {"type": "fixed", "sum": 700}}`
+    input =
+      clock.utf8_lossy().replace(`"payments"`, `"agreed_promises": [` + town + `], "payments"`)
+    result = json.decode<resettlement.Settlement>(run_command("--json", input).stdout)
+    expect result.backers.map(position => position.agreed) == [0, 0, 0, 700]
+  })
+}
+
 test "a cap that's misplaced or given twice is refused, and not ignored" with scenarios {
   with_tool(() => {
     expect run_edited(`"sum": 2000`, `"sum": 2000, "cap": 5`)

@@ -9,9 +9,19 @@ import ./work { Amount, Item, Money, Name }
 pub fn resettle(restoration: Restoration) -> Settlement {
   promises = restoration.promises
   work = restoration.revised_work
-  agreed = shares(promises, restoration.agreed_work)
+  agreed_promises = restoration.agreed_promises else promises
+  agreed_backers = agreed_promises.map(each => each.backer)
+  budget = shares(agreed_promises, restoration.agreed_work)
+  agreed = promises.map(promise => {
+    if agreed_backers.find(promise.backer) is some(at) {
+      budget[at]
+    } else {
+      restoration.agreed_work.map(_ => Money(0))
+    }
+  })
+
   revised = shares(held(restoration, agreed, restoration.declined.keys()), work)
-  unconsented = contributions(held(restoration, agreed, promises.map(each => each.backer)), work)
+  unconsented = contributions(held(restoration, agreed, agreed_backers), work)
   cost = work.sum(item => item.cost)
   Settlement {
     agreed_cost: restoration.agreed_work.sum(item => item.cost),
@@ -47,6 +57,8 @@ fn position(
     }
   }
 
+  is_newcomer = restoration.agreed_promises?.all(each => each.backer != promise.backer) else false
+  is_asked = not is_newcomer and request != Request { rise: 0, changed_work: [] }
   Position {
     backer: promise.backer,
     agreed: agreed.sum(),
@@ -56,7 +68,7 @@ fn position(
     top_up: max(contribution - paid, 0),
     repayment: max(paid - contribution, 0),
     withdrawn: withdrawn(restoration, promise, agreed),
-    consent: if request == Request { rise: 0, changed_work: [] } { none } else { request },
+    consent: if is_asked { request } else { none },
   }
 }
 

@@ -10,9 +10,8 @@ pub data Restoration {
   // Every kind of work that's named below. Without this list, a misspelled exclusion would go
   // unnoticed, and its backer would pay for the work.
   kinds: Set<Name>,
-  promises: List<Promise>,  // One for each backer, in the agreed order.
-  // As they stood when the work was agreed, if they differ.
-  agreed_promises: List<Promise>? = none,
+  promises: List<Promise>,                 // Today's, one for each backer, in the agreed order.
+  agreed_promises: List<Promise>? = none,  // As they stood when the work was agreed.
   agreed_work: List<Item>,
   revised_work: List<Item>,
   payments: List<Payment> = [],
@@ -21,11 +20,18 @@ pub data Restoration {
 
 pub Restoration is Json
 
+// Today's promises stand for the agreed ones if those aren't given.
+internal fn Restoration.promises_as_agreed(self) -> [Promise] {
+  if @agreed_promises is some(promises) { promises } else { @promises }
+}
+
 pub type Problem =
   | repeated_backer(Name)
   | repeated_item(Name)
   | spelled_two_ways(Name, Name)
   | unknown_backer(Name)
+  | left_out_backer(Name)
+  | newcomer_declined(Name)
   | unknown_item(Name)
   | unknown_kind(Name)
   | cannot_replace(Name)
@@ -44,6 +50,9 @@ Problem is Shown {
       :spelled_two_ways(first, second) =>
         "\"{first}\" and \"{second}\" differ only in case, spacing or how an accent was typed"
       :unknown_backer(backer) => "\"{backer}\" has made no promise"
+      :left_out_backer(backer) => "\"{backer}\" is only in agreed_promises. If it has left, list it in promises with a cap of 0"
+      :newcomer_declined(backer) =>
+        "\"{backer}\" can't decline, since it promised after the work was agreed"
       :unknown_item(item) => "\"{item}\" is in neither work list"
       :unknown_kind(kind) => "\"{kind}\" isn't in the list of kinds"
       :cannot_replace(item) => "\"{item}\" can't replace anything, since it isn't a replacement that's new in the revised list"
@@ -67,13 +76,15 @@ pub spec fn Restoration.is_valid(self) -> Bool {
 }
 
 pub spec fn Restoration.is_well_formed(self) -> Bool {
+  agreed = @agreed_promises else @promises
   @is_valid_work(@agreed_work)
     and @is_valid_work(@revised_work)
     and @has_valid_replacements()
-    and @promises.all_distinct(promise => promise.backer)
-    and (every at, promise in @promises { @is_valid_promise(promise, @promises[..at]) })
+    and @has_valid_promises(@promises)
+    and @has_valid_promises(agreed)
+    and (every promise in agreed { has_promised(@promises, promise.backer) })
     and (every payment in @payments { has_promised(@promises, payment.backer) })
-    and (every backer in @declined { has_promised(@promises, backer) })
+    and (every backer in @declined { has_promised(agreed, backer) })
     and is_spelled_one_way(@kinds.keys())
     and is_spelled_one_way(@promises.map(promise => promise.backer))
     and is_spelled_one_way((@agreed_work + @revised_work).map(item => item.name))
@@ -111,6 +122,11 @@ spec fn is_replaced_in(work: [Item], name: Name) -> Bool {
   any item in work { item.replaces.has(name) }
 }
 
+spec fn Restoration.has_valid_promises(self, promises: [Promise]) -> Bool {
+  promises.all_distinct(promise => promise.backer)
+    and every at, promise in promises { @is_valid_promise(promise, promises[..at]) }
+}
+
 spec fn Restoration.is_valid_promise(self, promise: Promise, earlier: [Promise]) -> Bool {
   scope = promise.covers
   (if scope.kinds is some(kinds) {
@@ -145,15 +161,10 @@ internal fn Restoration.check(self) {
   @check_work(@revised_work)
   @check_replacements()
 
-  var items = Set.of(@agreed_work.map(item => item.name)), backers = Set<Name>()
-  items.extend(@revised_work.map(item => item.name))
-  for at, promise in @promises {
-    invariant every name: Name { backers.has(name) == has_promised(@promises[..at], name) }
-    invariant @promises[..at].all_distinct(each => each.backer)
-    invariant every done in 0..at { @is_valid_promise(@promises[done], @promises[..done]) }
-
-    @check_promise(promise, items, earlier: backers)
-    if not backers.add(promise.backer) { fail Problem.repeated_backer(promise.backer) }
+  backers = @check_promises(@promises)
+  agreed_backers = @check_promises(@promises_as_agreed())
+  for backer in agreed_backers {
+    if not backers.has(backer) { fail Problem.left_out_backer(backer) }
   }
 
   for payment in @payments {
@@ -162,6 +173,7 @@ internal fn Restoration.check(self) {
 
   for backer in @declined {
     if not backers.has(backer) { fail Problem.unknown_backer(backer) }
+    if not agreed_backers.has(backer) { fail Problem.newcomer_declined(backer) }
   }
 
   check_spelling(@kinds.keys())
@@ -216,6 +228,27 @@ fn Restoration.check_replacements(self) {
       if not replaced.add(name) { fail Problem.replaced_twice(item.name, name) }
     }
   }
+}
+
+// Returns their backers.
+fn Restoration.check_promises(self, promises: [Promise]) -> Set<Name> {
+  claim succeeds == @has_valid_promises(promises)
+  claim if succeeds {
+    every name: Name { result.has(name) == has_promised(promises, name) }
+  }
+
+  var items = Set.of(@agreed_work.map(item => item.name)), backers = Set<Name>()
+  items.extend(@revised_work.map(item => item.name))
+  for at, promise in promises {
+    invariant every name: Name { backers.has(name) == has_promised(promises[..at], name) }
+    invariant promises[..at].all_distinct(each => each.backer)
+    invariant every done in 0..at { @is_valid_promise(promises[done], promises[..done]) }
+
+    @check_promise(promise, items, earlier: backers)
+    if not backers.add(promise.backer) { fail Problem.repeated_backer(promise.backer) }
+  }
+
+  backers
 }
 
 fn Restoration.check_promise(self, promise: Promise, items: Set<Name>, earlier: Set<Name>) {

@@ -134,6 +134,14 @@ test "each refusal says what's wrong, and names it" {
       `"Dial" and "dial " differ only in case, spacing or how an accent was typed`,
     ),
     (Problem.unknown_backer("Anne"), `"Anne" has made no promise`),
+    (
+      Problem.left_out_backer("Ann"),
+      `"Ann" is only in agreed_promises. If it has left, list it in promises with a cap of 0`,
+    ),
+    (
+      Problem.newcomer_declined("Ann"),
+      `"Ann" can't decline, since it promised after the work was agreed`,
+    ),
     (Problem.unknown_item("Dail"), `"Dail" is in neither work list`),
     (
       Problem.cannot_replace("Dial"),

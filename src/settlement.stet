@@ -13,6 +13,7 @@ import ./funding {
 import ./ledger { Account, Ledger }
 import ./promises {
   Promise, allows_total, allows_share, is_at_limits, is_excluded, is_narrower, is_used_up,
+  places_of,
 }
 import ./restoration { Restoration, net_paid }
 import ./withdrawals { Withdrawal, deducted, lost_lines, lost_shares }
@@ -48,6 +49,8 @@ data Agreement {
   total: Money,
   withdrawn: List<Withdrawal>,
   standing: Money,  // The total, less the shares that come off it. A rise is measured from here.
+  // Whether it promised later, for the revised work, and so isn't asked.
+  is_newcomer: Bool = false,
 }
 
 // Recalculates every contribution for the revised work, or fails with a restoration.Problem.
@@ -236,11 +239,11 @@ pub fn resettle(restoration: Restoration) -> Settlement {
 
   restoration.check()
   paid = restoration.paid_so_far()
-  agreed = fund(restoration.promises, restoration.agreed_work)
+  agreed = fund(restoration.promises_as_agreed(), restoration.agreed_work)
   agreements = agreements_in(restoration, agreed)
   changed = consent.changed_items(restoration.agreed_work, restoration.revised_work)
   revised = fund_revision(restoration, agreements, changed, restoration.declined)
-  everyone = Set.of(restoration.promises.map(promise => promise.backer))
+  everyone = Set.of(restoration.promises_as_agreed().map(promise => promise.backer))
   without_consent = fund_revision(restoration, agreements, changed, everyone)
 
   var backers = List<Position>()
@@ -252,24 +255,14 @@ pub fn resettle(restoration: Restoration) -> Settlement {
         and reports(position, revised.accounts[done])
         and position.agreed == agreements[done].total
         and position.withdrawn == agreements[done].withdrawn
-        and is_request_for(
+        and asks_as_needed(
           position.consent,
           promises[done],
-          agreements[done].standing,
+          agreements[done],
           revised.accounts[done],
-          work,
           changed,
+          restoration,
         )
-    }
-
-    invariant every done, position in backers {
-      lists_changed_work(
-        position.consent,
-        promises[done],
-        position.shares,
-        restoration.agreed_work,
-        work,
-      )
     }
 
     backers.push(
@@ -292,7 +285,7 @@ pub fn resettle(restoration: Restoration) -> Settlement {
     funding.neither_ahead_is_same(without_consent.totals(), revised.totals())
   }
 
-  prove if work == restoration.agreed_work {
+  prove if work == restoration.agreed_work and identical(promises, agreed_promises) {
     revised.totals() == agreed.totals() and every agreement in agreements {
       agreement.withdrawn.is_empty() and agreement.standing == agreement.total
     }
@@ -321,24 +314,42 @@ pub fn resettle(restoration: Restoration) -> Settlement {
   }
 }
 
-// Returns an agreement for each promise. `agreed` is the ledger of the agreed work.
+// Returns an agreement for each of today's promises. `agreed` is the ledger of the agreed promises
+// and work.
 fn agreements_in(restoration: Restoration, agreed: Ledger) -> List<Agreement> {
-  require agreed.accounts.size == restoration.promises.size
+  spec agreed_promises = restoration.agreed_promises else restoration.promises
+
+  require agreed.accounts.size == restoration.promises_as_agreed().size
+  proved require agreed_promises.all_distinct(promise => promise.backer)
   proved require is_unambiguous(restoration.revised_work)
   proved require agreed.costs.size == restoration.agreed_work.size
 
   claim never panics
   claim result.size == restoration.promises.size
   claim every at, agreement in result {
-    is_left_of(agreement, restoration.promises[at], agreed.accounts[at], restoration)
+    promise = restoration.promises[at]
+    if place_in(agreed_promises, promise.backer) is some(was) {
+      is_left_of(agreement, promise, agreed.accounts[was], restoration)
+    } else {
+      agreement.is_newcomer
+        and agreement.total == 0
+        and agreement.standing == 0
+        and agreement.withdrawn.is_empty()
+    }
   }
 
   index = index_of(restoration.revised_work)
+  places = places_of(restoration.promises_as_agreed())
   var agreements = List<Agreement>()
   for at, promise in restoration.promises {
     invariant agreements.size == at
 
-    account = agreed.accounts[at]
+    place = places.get(promise.backer) else {
+      agreements.push(Agreement { total: 0, withdrawn: [], standing: 0, is_newcomer: true })
+      continue
+    }
+
+    account = agreed.accounts[place]
     withdrawn = withdrawals.find(
       promise.covers, restoration.agreed_work, account.shares, restoration.revised_work, index,
     )
@@ -420,8 +431,7 @@ fn position_of(
   claim reports(result, revised)
     and result.agreed == agreement.total
     and result.withdrawn == agreement.withdrawn
-  claim is_request_for(result.consent, promise, agreement.standing, revised, work, changed)
-    and lists_changed_work(result.consent, promise, result.shares, restoration.agreed_work, work)
+  claim asks_as_needed(result.consent, promise, agreement, revised, changed, restoration)
 
   Position {
     backer: promise.backer,
@@ -432,8 +442,10 @@ fn position_of(
     top_up: if revised.total > paid { revised.total - paid } else { 0 },
     repayment: if paid > revised.total { paid - revised.total } else { 0 },
     withdrawn: agreement.withdrawn,
-    consent: consent.request(
-      promise, agreement.standing, revised, restoration.revised_work, changed,
-    ),
+    consent: if agreement.is_newcomer {
+      none
+    } else {
+      consent.request(promise, agreement.standing, revised, restoration.revised_work, changed)
+    },
   }
 }

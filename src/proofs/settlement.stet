@@ -9,10 +9,25 @@ spec fn is_left_of(
 ) -> Bool {
   lost =
     lost_shares(promise.covers, restoration.agreed_work, agreed.shares, restoration.revised_work)
-  agreement.total == agreed.total
+  not agreement.is_newcomer
+    and agreement.total == agreed.total
     and lists_withdrawals(agreement.withdrawn, promise, agreed, restoration)
     and deducted(agreement.withdrawn) == lost
     and agreement.standing.units == agreed.total.units - lost
+}
+
+spec fn asks_as_needed(
+  asked: Request?,
+  promise: Promise,
+  agreement: Agreement,
+  account: Account,
+  changed: Set<Name>,
+  restoration: Restoration,
+) -> Bool {
+  if agreement.is_newcomer { return asked is none }
+  work = restoration.revised_work
+  is_request_for(asked, promise, agreement.standing, account, work, changed)
+    and lists_changed_work(asked, promise, account.shares, restoration.agreed_work, work)
 }
 
 spec fn reports(position: Position, account: Account) -> Bool {
