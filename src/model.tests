@@ -9,17 +9,8 @@ import ./work { Amount, Item, Money, Name }
 pub fn resettle(restoration: Restoration) -> Settlement {
   promises = restoration.promises
   work = restoration.revised_work
-  agreed_promises = restoration.agreed_promises else promises
-  agreed_backers = agreed_promises.map(each => each.backer)
-  budget = shares(agreed_promises, restoration.agreed_work)
-  agreed = promises.map(promise => {
-    if agreed_backers.find(promise.backer) is some(at) {
-      budget[at]
-    } else {
-      restoration.agreed_work.map(_ => Money(0))
-    }
-  })
-
+  agreed = agreed_shares(restoration)
+  agreed_backers = (restoration.agreed_promises else promises).map(each => each.backer)
   revised = shares(held(restoration, agreed, restoration.declined.keys()), work)
   unconsented = contributions(held(restoration, agreed, agreed_backers), work)
   cost = work.sum(item => item.cost)
@@ -35,6 +26,16 @@ pub fn resettle(restoration: Restoration) -> Settlement {
       at => position(restoration, promises[at], agreed[at], revised[at]),
     ),
   }
+}
+
+// Each of today's backers' shares of the agreed work.
+fn agreed_shares(restoration: Restoration) -> List<List<Money>> {
+  promises = restoration.agreed_promises else restoration.promises
+  budget = shares(promises, restoration.agreed_work)
+  restoration.promises.map(today => {
+    place = promises.find_where(promise => promise.backer == today.backer)
+    if place is some(at) { budget[at] } else { restoration.agreed_work.map(_ => Money(0)) }
+  })
 }
 
 // `agreed` and `revised` are the backer's shares of the items in those lists.
@@ -156,19 +157,13 @@ pub fn contributions(promises: [Promise], work: [Item]) -> List<Money> {
   totals.map(total => Money(Amount.units(total)))
 }
 
-// Returns each backer's share of each item. A contribution is spread over the room that's left, and
-// what doesn't fit there is placed a penny at a time, by moving as few other pennies as it can.
+// Returns each backer's share of each item. What can't be placed directly is placed a penny at a
+// time, by moving as few other pennies as it can.
 pub fn shares(promises: [Promise], work: [Item]) -> List<List<Money>> {
-  items = work.sorted_by(item => copy item.name.bytes)
-  var books = Books { limits: [], shares: [], gaps: items.map(item => item.cost.units) }
+  items = in_order_of_name(work)
+  var books = Books { gaps: items.map(item => item.cost.units) }
   for backer, total in contributions(promises, work) {
-    limits = items.map(item => limit(promises[backer], item))
-    rooms = List.filled_by(items.size, at => min(limits[at], books.gaps[at]))
-    portions = in_proportion(min(total.units, rooms.sum()), rooms)
-    for at, portion in portions { books.gaps[at] -= portion }
-    books.limits.push(limits)
-    books.shares.push(portions)
-    for _ in portions.sum()..total.units {
+    for _ in 0..books.place_directly(promises[backer], items, total.units) {
       var moves = 0
       while not books.place_penny(backer, moves) {
         moves += 1
@@ -180,6 +175,27 @@ pub fn shares(promises: [Promise], work: [Item]) -> List<List<Money>> {
   places = work.filter_map(item => items.find(item))
   books.shares.map(row => places.map(at => Money(Amount.units(row[at]))))
 }
+
+// Whether money moves through two backers or more, for the agreed work or the revised work.
+pub fn has_chain(restoration: Restoration) -> Bool {
+  needs_chain(restoration.agreed_promises else restoration.promises, restoration.agreed_work)
+    or needs_chain(
+      held(restoration, agreed_shares(restoration), restoration.declined.keys()),
+      restoration.revised_work,
+    )
+}
+
+fn needs_chain(promises: [Promise], work: [Item]) -> Bool {
+  items = in_order_of_name(work)
+  var books = Books { gaps: items.map(item => item.cost.units) }
+  for backer, total in contributions(promises, work) {
+    if books.place_directly(promises[backer], items, total.units) > 0 { return true }
+  }
+
+  false
+}
+
+fn in_order_of_name(work: [Item]) -> List<Item> { work.sorted_by(item => copy item.name.bytes) }
 
 // Each odd penny goes to the portion that's furthest below its exact value, or the first of those.
 fn in_proportion(total: Int, rooms: [Int]) -> List<Int> {
@@ -194,7 +210,42 @@ fn in_proportion(total: Int, rooms: [Int]) -> List<Int> {
 }
 
 // The items are in order of name.
-data Books { limits: List<List<Int>>, shares: List<List<Int>>, gaps: List<Int> }
+data Books { limits: List<List<Int>> = [], shares: List<List<Int>> = [], gaps: List<Int> }
+
+// Adds a backer, and spreads its total over the room that's left. Then each earlier backer in turn
+// moves straight to items with a gap, as far as it can and is needed. Returns what's left to place.
+fn Books.place_directly(edit self, promise: Promise, items: [Item], total: Int) -> Int {
+  payer = @shares.size
+  @limits.push(items.map(item => limit(promise, item)))
+  @shares.push(items.map(_ => 0))
+  @fill(payer, min(total, @rooms(payer).sum()))
+  for holder in 0..payer {
+    takeable = List.filled_by(
+      items.size,
+      at => min(@shares[holder][at], @limits[payer][at] - @shares[payer][at]),
+    )
+
+    amount = min(total - @shares[payer].sum(), min(takeable.sum(), @rooms(holder).sum()))
+    @fill(holder, amount)
+    for at, portion in in_proportion(amount, takeable) {
+      @shares[holder][at] -= portion
+      @shares[payer][at] += portion
+    }
+  }
+
+  total - @shares[payer].sum()
+}
+
+fn Books.rooms(self, backer: Int) -> List<Int> {
+  List.filled_by(@gaps.size, at => min(@limits[backer][at] - @shares[backer][at], @gaps[at]))
+}
+
+fn Books.fill(edit self, backer: Int, amount: Int) {
+  for at, portion in in_proportion(amount, @rooms(backer)) {
+    @shares[backer][at] += portion
+    @gaps[at] -= portion
+  }
+}
 
 // Puts a penny on the first item where that takes at most `moves` moves of other backers' pennies.
 fn Books.place_penny(edit self, backer: Int, moves: Int) -> Bool {

@@ -1,5 +1,8 @@
 // The shares of a backer whose money has moved over for a later one.
+import random
+import ./cases
 import ./funding { fund }
+import ./model
 import ./promises { Promise }
 import ./restoration { Restoration }
 import ./samples { dial, fixed, for_kind, for_repairs, remainder, repair, revision }
@@ -46,4 +49,71 @@ test "it leaves the later backer's items in proportion, whatever they're called"
   expect result.backers[0].withdrawn == [Withdrawal { item: part, amount: 250, reason: :replaced }]
   expect result.backers.map(b => b.contribution) == [3750, 3000]
   expect result.gap == 1250
+}
+
+// Every sum is 100,000 times as large, so that odd pennies can be told from anything more.
+fn enlarged(take clock: Restoration) -> Restoration {
+  for edit item in clock.agreed_work { item.cost *= 100_000 }
+  for edit item in clock.revised_work { item.cost *= 100_000 }
+  for edit promise in clock.promises {
+    if edit promise.terms is :fixed(terms) { terms.sum *= 100_000 }
+    if edit promise.cap is some(cap) { cap *= 100_000 }
+    promise.allows_rise *= 100_000
+  }
+
+  clock
+}
+
+// The new names sort in a random order.
+fn renamed(edit rng: random.Rng, take clock: Restoration) -> Restoration {
+  var names = Set.of((clock.agreed_work + clock.revised_work).map(item => item.name)).keys()
+  rng.shuffle(edit names)
+  for edit item in clock.agreed_work { item.name = numbered(item.name, names) }
+  for edit item in clock.revised_work {
+    item.name = numbered(item.name, names)
+    item.replaces = item.replaces.map(name => numbered(name, names))
+  }
+
+  for edit promise in clock.promises {
+    promise.covers.except_items =
+      Set.of(promise.covers.except_items.map(name => numbered(name, names)))
+  }
+
+  clock
+}
+
+fn numbered(name: Name, names: [Name]) -> Name { "Part {names.find(name) else panic("unlisted")}" }
+
+// The agreed shares, and every amount in the settlement that follows from them.
+fn amounts(clock: Restoration) -> List<Money> {
+  result = resettle(clock)
+  var all = fund(clock.promises, clock.agreed_work).accounts.flat_map(account => account.shares)
+  all += result.gaps + [result.gap, result.gap_without_consent]
+  for b in result.backers {
+    all += b.shares + [b.contribution, b.top_up, b.repayment, b.consent?.rise else 0]
+    all += clock.agreed_work.map(
+      item => b.withdrawn.first_where(line => line.item == item.name)?.amount else 0
+    )
+  }
+
+  all
+}
+
+// Seven backers make at most 49 spreads for each work list, and each is out by less than a penny.
+test "unless money moves through two backers or more, renaming moves only odd pennies" (seed: u64) {
+  var rng = random.new(seed)
+  for round in 0..20 {
+    promises = if round % 2 == 0 {
+      cases.random_promises(edit rng)
+    } else {
+      cases.crowded_promises(edit rng)
+    }
+
+    clock = enlarged(cases.random_revision(edit rng, promises))
+    if model.has_chain(clock) { continue }
+    expected = amounts(clock)
+    for at, amount in amounts(renamed(edit rng, clock)) {
+      expect (amount - expected[at]).abs() < 1.00
+    }
+  }
 }
