@@ -1,16 +1,7 @@
 # Notes
 
 ## Open questions
-1. **Which share is withdrawn from a backer whose money moved over for a later one?** Today it's the share
-   as it lies in the agreed budget after the move, and money moves to the first item by name that has room.
-   So a part's name can decide a repayment. Say that a repair grant gives 1,000 toward a Dial (9,800), Hands
-   (1,000) and Wheels (1,000), and a later donor pays for all of the Dial. Replacing the Wheels withdraws
-   84.74, but 915.26 if they're called Arbors. Two identical grants can also lose different sums, since the
-   earlier one moves first. Money could instead move in proportion, or the agreed shares could be given.
-2. **How large can an appeal be?** A backer whose work is paid for, while other work isn't, searches all the
-   earlier backers for room. If many do, twice the backers take four times as long: about 5 s with 20,000
-   backers and 30 items, and 15 s with 5,000 and 500. Much larger appeals would need the search to keep what
-   it has found.
+None.
 
 ## Rules that must always hold
 1. No backer pays beyond its cap, or more than its terms call for.
@@ -26,13 +17,17 @@
    backer is asked or allowed that rise in advance.
 9. The order in which either work list gives its items changes no amount.
 10. With `agreed_promises` given, nothing in `promises` changes an agreed contribution or share.
+11. Unless money moves through two backers or more, renaming items moves only odd pennies.
 
 ## Other rules
 - A backer's money is tied to items only by its terms. The agreed order fixes how much each backer
   gives, but an earlier backer's money moves to other work that it covers if that lets a later one pay.
   This shrinks the owner's gap, and can raise what a "whatever is left" backer pays.
-- Money moves over through as few backers as it can. Among equal ways, the later backer takes the first
-  item by name, and the earliest backer on that item moves first.
+- Money moves through two backers or more only once no earlier backer can move straight to a gap, and then
+  through as few as it can. Among equal ways, the later backer takes the first item by name, and the
+  earliest backer on that item moves first.
+- A withdrawn share is the share as it lies in the agreed budget after any moves. So two identical grants
+  can lose different sums, since the earlier one moves first.
 - Any rise needs consent, even within the cap, and so does any money put toward new or changed work. A
   promise can allow either in advance.
 - Matching money matches the recalculated contributions of the backers that it names, whether or not

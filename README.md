@@ -85,6 +85,12 @@ covered now and what's allowed in advance.
 - A backer that has left stays in `promises` with a `cap` of 0, so that its repayment shows. One that's only
   in `agreed_promises` is refused.
 
+Where a later backer needs room, earlier backers who can move straight to items with a gap do so in the
+agreed order, each as far as it can and is needed. Each one's money leaves the items in proportion to what
+the later backer could take over from it, and fills the others in proportion to its room. Then the items'
+names decide only odd pennies. But where money has to move through two backers or more, it goes by the
+order of those names, so a name can still decide a share, and what's withdrawn.
+
 The figures assume that everyone who is asked will consent, and `gap_without_consent` is the owner's
 gap if nobody does. A backer in `declined` is held to what it would pay unasked, and the rest falls to
 the others, or to the owner.
@@ -102,6 +108,16 @@ into text. examples/library.stet is a whole program that uses it:
 
     stet build examples/library.stet -o tmp/library
     tmp/library
+
+## How large an appeal can be
+
+While each backer finds room, the time grows in step with the backers: 80,000 take well under a second. A
+backer whose work is paid for, while other work isn't, searches all the earlier backers for room. If many
+do, twice the backers take four times as long. That was measured at about 5 s for 20,000 backers and 30
+items, and 15 s for 5,000 and 500.
+
+Each move is spread over all the items, so it's slower if many later backers each move all the earlier
+ones. With 500 items, 250 grants that each took a whole item from 4,750 donors took about 45 s.
 
 ## What's proved
 

@@ -2,11 +2,12 @@
 part proofs/funding
 
 import ./bottlenecks { has_limits_of, has_no_room, is_placed_on, is_stuck }
-import ./ledger { Ledger, has_added }
+import ./ledger { Ledger }
 import ./promises {
   Promise, allows_share, allows_total, given_by, is_at_limits, is_narrower, is_used_up, places_of,
 }
 import ./rerouting
+import ./spreading { spread }
 import ./work { Item, Money, Name, has_total_that_fits }
 
 // Whether the ledger is for this work, and asks nothing of any backer beyond its promise.
@@ -57,8 +58,9 @@ pub fn fund(promises: [Promise], work: [Item]) -> Ledger {
   claim gives_most(result.totals(), promises, work)
   claim every backer in 0..promises.size { leaves_no_needless_gap(result, backer, promises, work) }
 
-  // Odd pennies, and money that has to move, go to whichever item comes first. So the work is
-  // funded in order of name, and the order in which it was listed changes no amount.
+  // Odd pennies, and money that moves through two backers or more, go to whichever item comes
+  // first. So the work is funded in order of name, and the order in which it was listed changes no
+  // amount.
   order = List.filled_by(work.size, at => at).sorted_by(at => work[at].name[..])
   spec sorted = order.map(at => work[at])
   prove is_permutation(sorted, work)
@@ -137,67 +139,6 @@ fn fund_in_order(promises: [Promise], work: [Item]) -> Ledger {
 
   prove totals == ledger.accounts.map(account => account.total)
   ledger
-}
-
-// Pays up to `due` into the backer's gaps, in proportion to their room, and returns what it paid.
-fn spread(edit ledger: Ledger, backer: Int, due: Money) -> Money {
-  proved require 0 <= backer < ledger.accounts.size
-
-  spec before = old ledger
-  spec all_room = range_list(0, before.costs.size).sum(item => before.room_in_units(backer, item))
-
-  claim never panics
-  claim result.units == min(due.units, all_room)
-  claim has_added(ledger, old ledger, backer, result)
-
-  // Nobody else's money moves.
-  claim every other, account in before.accounts {
-    other == backer or ledger.accounts[other] == account
-  }
-
-  // What it pays for each item is less than a penny from that item's part of the whole.
-  claim every item in 0..before.costs.size {
-    added = ledger.accounts[backer].shares[item].units - before.accounts[backer].shares[item].units
-    all_room == 0
-      or (added * all_room - result.units * before.room_in_units(backer, item)).abs() < all_room
-  }
-
-  rooms = List.filled_by(ledger.costs.size, item => ledger.room(backer, item).units)
-  portions = due.split_by_weights(rooms) else return 0  // No item has room.
-  prove rooms == range_list(0, before.costs.size).map(item => before.room_in_units(backer, item))
-  prove rooms.sum() == all_room
-  prove every at, portion in portions {
-    (portion.units * all_room - due.units * rooms[at]).abs() < all_room
-  }
-
-  prove every at, portion in portions {
-    if due.units <= all_room { portion.units <= rooms[at] } else { portion.units >= rooms[at] }
-  }
-
-  var paid: Money = 0
-  for item, portion in portions {
-    invariant has_added(ledger, before, backer, paid)
-    invariant paid.units
-      == if due.units <= all_room {
-        portions[..item].sum(each => each.units)
-      } else {
-        rooms[..item].sum()
-      }
-
-    invariant every other, account in before.accounts {
-      other == backer or ledger.accounts[other] == account
-    }
-
-    invariant every at in 0..rooms.size {
-      added = if at < item { min(portions[at].units, rooms[at]) } else { 0 }
-      ledger.accounts[backer].shares[at].units == before.accounts[backer].shares[at].units + added
-        and ledger.gaps[at].units == before.gaps[at].units - added
-    }
-
-    paid += ledger.pay(backer, item, portion)
-  }
-
-  paid
 }
 
 // A ledger that keeps narrowed promises also keeps the original ones.

@@ -109,10 +109,10 @@ test "each share matches the model" (seed: u64) {
   }
 }
 
-test "money that has to move goes to the first item by name that has room" {
+test "money that has to move is spread over the items that have room" {
   ann = Promise { ..fixed("Ann", 100), covers: Scope { except_items: Set.of(["Hands", "Wheels"]) } }
   work = [repair("Wheels", 100), repair("Hands", 100), repair("Dial", 100)]
-  expect fund([fixed("Fund", 90), ann], work).accounts[0].shares == [30, 60, 0]
+  expect fund([fixed("Fund", 90), ann], work).accounts[0].shares == [45, 45, 0]
 }
 
 test "of two backers who could move over, the earlier one does" {

@@ -1,5 +1,5 @@
-// Who pays what for each item. Money only passes between an item's gap and a backer's share of it,
-// so the books balance whatever the callers do. Backers and items are known by their positions.
+// Who pays what for each item. Money only passes between an item's gap and the backers' shares of
+// it, so the books balance whatever the callers do. Backers and items are known by their positions.
 import ./work { Money }
 
 // One backer's money. `limits` and `shares` have an entry for each item.
@@ -80,6 +80,25 @@ pub spec fn Ledger.room_in_units(self, backer: Int, item: Int) -> Int {
   min(account.limits[item].units - account.shares[item].units, @gaps[item].units)
 }
 
+// Returns how much of the holder's share of the item the backer could pay in its place.
+pub fn Ledger.takeable(self, backer: Int, holder: Int, item: Int) -> Money {
+  min(@headroom(backer, item), @accounts[holder].shares[item])
+}
+
+// The same for claims.
+pub spec fn Ledger.takeable_in_units(self, backer: Int, holder: Int, item: Int) -> Int {
+  claim result >= 0
+
+  if not (0 <= backer < @accounts.size
+      and 0 <= holder < @accounts.size
+      and 0 <= item < @costs.size) {
+    return 0
+  }
+
+  account = @accounts[backer]
+  min(account.limits[item].units - account.shares[item].units, @accounts[holder].shares[item].units)
+}
+
 // Pays as much of `up_to` toward the item as there's room for, and returns that amount.
 pub fn Ledger.pay(edit self, backer: Int, item: Int, up_to: Money) -> Money {
   proved require 0 <= backer < @accounts.size, 0 <= item < @costs.size
@@ -118,6 +137,19 @@ pub fn Ledger.shift(edit self, backer: Int, from: Int, to: Int, up_to: Money) ->
   @accounts[backer].shares[to] += amount
   @gaps[from] += amount
   amount
+}
+
+// Has the backer pay this much of the holder's share of the item in its place.
+pub fn Ledger.take_over(edit self, backer: Int, holder: Int, item: Int, amount: Money) {
+  proved require 0 <= holder < backer < @accounts.size, 0 <= item < @costs.size
+  proved require amount <= @takeable(backer, holder, item)
+
+  claim never panics
+
+  @accounts[holder].shares[item] -= amount
+  @accounts[holder].total -= amount
+  @accounts[backer].shares[item] += amount
+  @accounts[backer].total += amount
 }
 
 // Returns the same books with the items in another order, where item `at` was item `from[at]`.

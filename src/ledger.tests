@@ -26,3 +26,13 @@ test "money isn't shifted to an item that its backer excludes" {
   _ = ledger.pay(1, 0, 60)
   expect ledger.shift(1, 0, 1, 10) == 0
 }
+
+test "taking over a share moves money between two backers, and leaves the gaps alone" {
+  var ledger = two_backers()
+  _ = ledger.pay(0, 0, 60)
+  _ = ledger.pay(0, 1, 40)
+  expect (ledger.takeable(1, 0, 0), ledger.takeable(1, 0, 1)) == (60, 0)
+  ledger.take_over(1, 0, 0, 25)
+  expect ledger.accounts.map(account => account.shares) == [[35, 40], [25, 0]]
+  expect ledger.gaps == [40, 0]
+}

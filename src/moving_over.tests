@@ -117,3 +117,10 @@ test "unless money moves through two backers or more, renaming moves only odd pe
     }
   }
 }
+
+test "the crowded restorations have money that moves through two backers, but mostly don't" {
+  var rng = random.new(1)
+  clocks =
+    List.filled_by(400, _ => cases.random_revision(edit rng, cases.crowded_promises(edit rng)))
+  expect 20 <= clocks.count(clock => model.has_chain(clock)) <= 200
+}

@@ -2,12 +2,14 @@
 // work that they cover. Without this, an unrestricted gift could use up the only work that a repair
 // grant may pay for, and leave the owner a needless gap.
 //
-// It's Dinic's maximum flow algorithm, run on the ledger itself, so that every move goes through
-// the ledger's proved steps.
+// Money that can move straight to a gap does so first, in proportion. For longer chains, this is
+// Dinic's maximum flow algorithm, run on the ledger itself, so that every move goes through the
+// ledger's proved steps.
 part proofs/rerouting
 
 import ./bottlenecks { is_stuck, is_stuck_in }
 import ./ledger { Ledger, has_added }
+import ./spreading { move_over }
 import ./work { Money }
 
 // One round of the search. The paying backer and the items that it could pay more for have depth 0.
@@ -36,6 +38,10 @@ pub fn pay_by_making_room(edit ledger: Ledger, backer: Int, wanted: Money) -> Mo
     decreases wanted.units - paid.units
 
     var search = find_nearest_gaps(ledger, backer) else break
+    taken_over = move_over(edit ledger, backer, wanted - paid)
+    paid += taken_over
+    if taken_over > 0 { continue }
+
     spec start = ledger
     spec paid_before = paid
     for item in 0..ledger.costs.size {

@@ -122,7 +122,7 @@ test "the odd penny of a withdrawn share doesn't depend on the order of either l
 }
 
 test "the share that's withdrawn from a grant that moved over doesn't depend on the order" {
-  // Ann pays for all of the dial, so the Fund's 30 for it moves to the hands or the wheels.
+  // Ann pays for all of the dial, so the Fund's 30 for it moves to the hands and the wheels.
   ann = Promise { ..fixed("Ann", 100), covers: Scope { except_items: Set.of(["Hands", "Wheels"]) } }
   agreed = [repair("Dial", 100), repair("Hands", 100), repair("Wheels", 100)]
   var clock = revision(
@@ -132,5 +132,5 @@ test "the share that's withdrawn from a grant that moved over doesn't depend on 
   )
 
   clock.declined.add("Fund")
-  expect resettle(clock).backers.map(b => b.contribution) == [60, 100]
+  expect resettle(clock).backers.map(b => b.contribution) == [45, 100]
 }

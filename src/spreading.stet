@@ -1,0 +1,125 @@
+// Places money on the items in proportion, so that their order decides only the odd pennies.
+import ./ledger { Ledger, has_added }
+import ./work { Amount, Money }
+
+// Pays up to `due` into the backer's gaps, in proportion to their room, and returns what it paid.
+pub fn spread(edit ledger: Ledger, backer: Int, due: Money) -> Money {
+  proved require 0 <= backer < ledger.accounts.size
+
+  spec before = old ledger
+  spec all_room = range_list(0, before.costs.size).sum(item => before.room_in_units(backer, item))
+
+  claim never panics
+  claim result.units == min(due.units, all_room)
+  claim has_added(ledger, old ledger, backer, result)
+
+  // Nobody else's money moves.
+  claim every other, account in before.accounts {
+    other == backer or ledger.accounts[other] == account
+  }
+
+  // What it pays for each item is less than a penny from that item's part of the whole.
+  claim every item in 0..before.costs.size {
+    added = ledger.accounts[backer].shares[item].units - before.accounts[backer].shares[item].units
+    all_room == 0
+      or (added * all_room - result.units * before.room_in_units(backer, item)).abs() < all_room
+  }
+
+  rooms = List.filled_by(ledger.costs.size, item => ledger.room(backer, item).units)
+  portions = due.split_by_weights(rooms) else return 0  // No item has room.
+  prove rooms == range_list(0, before.costs.size).map(item => before.room_in_units(backer, item))
+  prove rooms.sum() == all_room
+  prove every at, portion in portions {
+    (portion.units * all_room - due.units * rooms[at]).abs() < all_room
+  }
+
+  prove every at, portion in portions {
+    if due.units <= all_room { portion.units <= rooms[at] } else { portion.units >= rooms[at] }
+  }
+
+  var paid: Money = 0
+  for item, portion in portions {
+    invariant has_added(ledger, before, backer, paid)
+    invariant paid.units
+      == if due.units <= all_room {
+        portions[..item].sum(each => each.units)
+      } else {
+        rooms[..item].sum()
+      }
+
+    invariant every other, account in before.accounts {
+      other == backer or ledger.accounts[other] == account
+    }
+
+    invariant every at in 0..rooms.size {
+      added = if at < item { min(portions[at].units, rooms[at]) } else { 0 }
+      ledger.accounts[backer].shares[at].units == before.accounts[backer].shares[at].units + added
+        and ledger.gaps[at].units == before.gaps[at].units - added
+    }
+
+    paid += ledger.pay(backer, item, portion)
+  }
+
+  paid
+}
+
+// Has the earlier backers in turn move straight to items with a gap, each as far as it can and is
+// needed. The payer takes over the shares that they leave, and this returns how much that was.
+pub fn move_over(edit ledger: Ledger, payer: Int, wanted: Money) -> Money {
+  proved require 0 <= payer < ledger.accounts.size
+
+  claim never panics
+  claim result <= wanted and has_added(ledger, old ledger, payer, result)
+  claim if result == 0 { ledger == old ledger }
+
+  var paid: Money = 0
+  for holder in 0..payer {
+    if paid == wanted { break }
+    paid += move_holder(edit ledger, payer, holder, wanted - paid)
+  }
+
+  paid
+}
+
+fn move_holder(edit ledger: Ledger, payer: Int, holder: Int, wanted: Money) -> Money {
+  proved require 0 <= holder < payer < ledger.accounts.size
+
+  spec before = old ledger
+  spec items = range_list(0, before.costs.size)
+  spec all_takeable = items.sum(item => before.takeable_in_units(payer, holder, item))
+  spec all_room = items.sum(item => before.room_in_units(holder, item))
+
+  claim never panics
+  claim result.units == min(wanted.units, min(all_takeable, all_room))
+  claim has_added(ledger, old ledger, payer, result)
+  claim if result == 0 { ledger == old ledger }
+
+  // Nobody else's money moves.
+  claim every other, account in before.accounts {
+    other == payer or other == holder or ledger.accounts[other] == account
+  }
+
+  // What the payer takes over on each item is less than a penny from that item's part of the whole.
+  claim every item in 0..before.costs.size {
+    taken = ledger.accounts[payer].shares[item].units - before.accounts[payer].shares[item].units
+    takeable = before.takeable_in_units(payer, holder, item)
+    all_takeable == 0 or (taken * all_takeable - result.units * takeable).abs() < all_takeable
+  }
+
+  // So is what the holder fills of each gap.
+  claim every item in 0..before.costs.size {
+    filled = before.gaps[item].units - ledger.gaps[item].units
+    all_room == 0
+      or (filled * all_room - result.units * before.room_in_units(holder, item)).abs() < all_room
+  }
+
+  takeable = List.filled_by(ledger.costs.size, item => ledger.takeable(payer, holder, item).units)
+  most = min(wanted, Money(Amount.units(takeable.sum())))
+  if most == 0 { return 0 }
+  moved = spread(edit ledger, holder, most)
+  if moved == 0 { return 0 }
+  portions = moved.split_by_weights(takeable) else panic("something can be taken over")
+  for item, portion in portions { ledger.take_over(payer, holder, item, portion) }
+
+  moved
+}
