@@ -2,7 +2,7 @@
 // contribution, less its shares of the items that continue but are no longer covered.
 import ./ledger { Account }
 import ./promises { Promise, is_excluded, is_narrower }
-import ./work { Amount, Item, Money, Name }
+import ./work { Amount, Item, Money, Name, is_unambiguous }
 
 pub data Share { item: Name, amount: Money }
 
@@ -26,6 +26,13 @@ spec fn was_agreed_as(name: Name, item: Item, agreed_work: [Item]) -> Bool {
 // Whether, of the revised items, the set names just those that weren't agreed.
 pub spec fn names_changes(changed: Set<Name>, agreed_work: [Item], revised_work: [Item]) -> Bool {
   every item in revised_work { changed.has(item.name) == not was_agreed(item, agreed_work) }
+}
+
+// Whether a promise that excludes the changed items by name excludes no other item with them.
+pub spec fn excludes_no_more(changed: Set<Name>, revised_work: [Item]) -> Bool {
+  every item in revised_work {
+    changed.has(item.name) or every name in item.replaces { not changed.has(name) }
+  }
 }
 
 // A line for each of a backer's shares of new or changed work, in the order of the revised list.
@@ -62,17 +69,31 @@ pub fn changed_items(agreed_work: [Item], revised_work: [Item]) -> Set<Name> {
     names_changes(result, agreed_work, revised_work)
   }
 
+  claim if is_unambiguous(revised_work) { excludes_no_more(result, revised_work) }
+
   agreed = Set.of(agreed_work.map(item => (item.name, item.kind, item.treatment)))
+  prove every item: Item, name: Name {
+    agreed.has((name, item.kind, item.treatment)) == was_agreed_as(name, item, agreed_work)
+  }
+
   var changed = Set<Name>()
-  for item in revised_work {
+  for at, item in revised_work {
+    invariant every done in revised_work[..at] {
+      was_agreed(done, agreed_work) or changed.has(done.name)
+    }
+
     invariant every name in changed {
       any each in revised_work { each.name == name and not was_agreed(each, agreed_work) }
     }
 
-    old_names: List<Name> = if item.replaces.is_empty() { [item.name] } else { item.replaces }
-    if not old_names.all(name => agreed.has((name, item.kind, item.treatment))) {
-      changed.add(item.name)
+    is_as_agreed = if item.replaces.is_empty() {
+      agreed.has((item.name, item.kind, item.treatment))
+    } else {
+      item.replaces.all(name => agreed.has((name, item.kind, item.treatment)))
     }
+
+    prove is_as_agreed == was_agreed(item, agreed_work)
+    if not is_as_agreed { changed.add(item.name) }
   }
 
   changed

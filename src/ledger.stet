@@ -41,6 +41,15 @@ pub spec fn has_added(after: Ledger, before: Ledger, payer: Int, amount: Money) 
   }
 }
 
+// Whether the account pays this many units more for one item, and the same for the others.
+pub spec fn has_paid(after: Account, before: Account, item: Int, units: Int) -> Bool {
+  after.total.units == before.total.units + units
+    and after.shares.size == before.shares.size
+    and every at, share in before.shares {
+      after.shares[at].units == share.units + if at == item { units } else { 0 }
+    }
+}
+
 pub fn Ledger.new(take costs: List<Money>) -> Ledger {
   proved require costs.sum().units <= Int.max_value()
 
@@ -145,6 +154,13 @@ pub fn Ledger.take_over(edit self, backer: Int, holder: Int, item: Int, amount: 
   proved require amount <= @takeable(backer, holder, item)
 
   claim never panics
+  claim has_same_limits(self, old self) and @gaps == old @gaps
+  claim every other, account in old @accounts {
+    other == backer or other == holder or @accounts[other] == account
+  }
+
+  claim has_paid(@accounts[backer], (old @accounts)[backer], item, amount.units)
+  claim has_paid(@accounts[holder], (old @accounts)[holder], item, -amount.units)
 
   @accounts[holder].shares[item] -= amount
   @accounts[holder].total -= amount

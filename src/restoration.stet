@@ -1,7 +1,7 @@
 // Everything that's known about a restoration, and the mistakes that stop it from being resettled.
 import json { Json }
 import ./promises { Promise }
-import ./work { Amount, Item, Money, Name, has_total_that_fits, key_of }
+import ./work { Amount, Item, Money, Name, has_total_that_fits, is_unambiguous, key_of }
 
 // A negative amount is money that has already been returned to the backer.
 pub data Payment { backer: Name, amount: Amount }
@@ -107,15 +107,20 @@ spec fn Restoration.is_valid_work(self, work: [Item]) -> Bool {
 
 spec fn Restoration.has_valid_replacements(self) -> Bool {
   (every item in @agreed_work { item.replaces.is_empty() }) and every at, item in @revised_work {
-    every place, name in item.replaces {
-      item.treatment == :replacement
-        and not has_item(@agreed_work, item.name)
-        and has_item(@agreed_work, name)
-        and not has_item(@revised_work, name)
-        and not is_replaced_in(@revised_work[..at], name)
-        and not item.replaces[..place].has(name)
-    }
+    every place in 0..item.replaces.size { @may_replace(at, place) }
   }
+}
+
+// Whether the revised item at this position may have that entry in its `replaces`.
+spec fn Restoration.may_replace(self, at: Int, place: Int) -> Bool {
+  item = @revised_work.get(at) else return false
+  name = item.replaces.get(place) else return false
+  item.treatment == :replacement
+    and not has_item(@agreed_work, item.name)
+    and has_item(@agreed_work, name)
+    and not has_item(@revised_work, name)
+    and not is_replaced_in(@revised_work[..at], name)
+    and not item.replaces[..place].has(name)
 }
 
 spec fn is_replaced_in(work: [Item], name: Name) -> Bool {
@@ -156,6 +161,7 @@ spec fn is_payable(payments: [Payment], backer: Name) -> Bool {
 // Fails with the first mistake in the names or the costs.
 internal fn Restoration.check(self) {
   claim succeeds == @is_well_formed()
+  claim if succeeds { is_unambiguous(@revised_work) }
 
   @check_work(@agreed_work)
   @check_work(@revised_work)
@@ -167,6 +173,10 @@ internal fn Restoration.check(self) {
     if not backers.has(backer) { fail Problem.left_out_backer(backer) }
   }
 
+  spec agreed = @agreed_promises else @promises
+  prove every promise in agreed { agreed_backers.has(promise.backer) }
+  prove every promise in agreed { has_promised(@promises, promise.backer) }
+
   for payment in @payments {
     if not backers.has(payment.backer) { fail Problem.unknown_backer(payment.backer) }
   }
@@ -176,6 +186,8 @@ internal fn Restoration.check(self) {
     if not agreed_backers.has(backer) { fail Problem.newcomer_declined(backer) }
   }
 
+  prove every payment in @payments { has_promised(@promises, payment.backer) }
+  prove every backer in @declined { has_promised(agreed, backer) }
   check_spelling(@kinds.keys())
   check_spelling(@promises.map(promise => promise.backer))
   check_spelling((@agreed_work + @revised_work).map(item => item.name))
@@ -210,15 +222,40 @@ fn Restoration.check_work(self, work: [Item]) {
 fn Restoration.check_replacements(self) {
   claim succeeds == @has_valid_replacements()
 
-  for item in @agreed_work {
+  for at, item in @agreed_work {
+    invariant every done in @agreed_work[..at] { done.replaces.is_empty() }
+
     if not item.replaces.is_empty() { fail Problem.cannot_replace(item.name) }
   }
 
   agreed = Set.of(@agreed_work.map(item => item.name))
   revised = Set.of(@revised_work.map(item => item.name))
   var replaced = Set<Name>()
-  for item in @revised_work {
-    for name in item.replaces {
+  prove every name: Name { agreed.has(name) == has_item(@agreed_work, name) }
+  prove every name: Name { revised.has(name) == has_item(@revised_work, name) }
+  for at, item in @revised_work {
+    invariant every name: Name {
+      replaced.has(name) == is_replaced_in(@revised_work[..at], name)
+    }
+
+    invariant every done in 0..at {
+      every place in 0..@revised_work[done].replaces.size { @may_replace(done, place) }
+    }
+
+    for place, name in item.replaces {
+      invariant every other: Name {
+        replaced.has(other)
+          == (is_replaced_in(@revised_work[..at], other) or item.replaces[..place].has(other))
+      }
+
+      invariant every done in 0..place { @may_replace(at, done) }
+
+      prove @may_replace(at, place)
+        == (item.treatment == :replacement
+          and not agreed.has(item.name)
+          and agreed.has(name)
+          and not revised.has(name)
+          and not replaced.has(name))
       if item.treatment != :replacement or agreed.has(item.name) {
         fail Problem.cannot_replace(item.name)
       }

@@ -3,8 +3,8 @@ part guarantees, proofs/settlement
 
 import json { Json }
 import ./consent {
-  Request, is_authorized, is_held, is_request_for, keeps_the_rest, lists_changed_work,
-  names_changes, was_agreed,
+  Request, excludes_no_more, is_authorized, is_held, is_request_for, keeps_the_rest,
+  lists_changed_work, names_changes, was_agreed,
 }
 import ./funding {
   fund, gives_most, is_ahead, keeps_promises, keeps_wider_promises, leaves_no_needless_gap,
@@ -270,6 +270,25 @@ pub fn resettle(restoration: Restoration) -> Settlement {
     )
   }
 
+  prove identical(agreed, fund(agreed_promises, restoration.agreed_work))
+  prove every at, position in backers {
+    if place_in(agreed_promises, position.backer) is some(was) {
+      is_left_of(agreements[at], promises[at], agreed.accounts[was], restoration)
+    }
+  }
+
+  prove every at, position in backers {
+    if place_in(agreed_promises, position.backer) is some(was) {
+      lists_withdrawals(position.withdrawn, promises[at], agreed.accounts[was], restoration)
+    }
+  }
+
+  prove every at, position in backers {
+    if place_in(agreed_promises, position.backer) is some(was) {
+      asks_for_any_rise(position, promises[at], agreed.accounts[was], restoration)
+    }
+  }
+
   proof sums_agree(backers, revised)
   proof shows_agreements(restoration, backers, agreements, changed, restoration.declined)
   proof shows_agreements(restoration, backers, agreements, changed, everyone)
@@ -290,6 +309,7 @@ pub fn resettle(restoration: Restoration) -> Settlement {
       agreement.withdrawn.is_empty() and agreement.standing == agreement.total
     }
   } by {
+    prove every at, promise in promises { place_in(agreed_promises, promise.backer) == at }
     prove every at, agreement in agreements { agreement.withdrawn.is_empty() } by {
       withdrawals.none_if_unchanged(
         promises[at].covers,
@@ -301,6 +321,19 @@ pub fn resettle(restoration: Restoration) -> Settlement {
 
     prove is_within_agreements(agreed, restoration, agreements, changed, restoration.declined)
     funding.neither_ahead_is_same(revised.totals(), agreed.totals())
+  }
+
+  prove if work == restoration.agreed_work and identical(promises, agreed_promises) {
+    every position in backers {
+      position.contribution == position.agreed
+        and position.consent is none
+        and position.withdrawn.is_empty()
+    }
+  } by {
+    prove every at, promise in promises { place_in(agreed_promises, promise.backer) == at }
+    prove every at, position in backers { position.agreed == agreed.totals()[at] }
+    prove every at, position in backers { position.contribution == revised.totals()[at] }
+    prove every item in work { not changed.has(item.name) }
   }
 
   Settlement {
@@ -370,6 +403,7 @@ fn fund_revision(
   require agreements.size == restoration.promises.size
   proved require has_total_that_fits(restoration.revised_work)
   proved require restoration.promises.all_distinct(promise => promise.backer)
+  proved require excludes_no_more(changed, restoration.revised_work)
 
   spec work = restoration.revised_work
 

@@ -1,5 +1,5 @@
 // Places money on the items in proportion, so that their order decides only the odd pennies.
-import ./ledger { Ledger, has_added }
+import ./ledger { Ledger, has_added, has_same_limits }
 import ./work { Amount, Money }
 
 // Pays up to `due` into the backer's gaps, in proportion to their room, and returns what it paid.
@@ -12,6 +12,7 @@ pub fn spread(edit ledger: Ledger, backer: Int, due: Money) -> Money {
   claim never panics
   claim result.units == min(due.units, all_room)
   claim has_added(ledger, old ledger, backer, result)
+  claim if result == 0 { ledger == old ledger }
 
   // Nobody else's money moves.
   claim every other, account in before.accounts {
@@ -23,6 +24,12 @@ pub fn spread(edit ledger: Ledger, backer: Int, due: Money) -> Money {
     added = ledger.accounts[backer].shares[item].units - before.accounts[backer].shares[item].units
     all_room == 0
       or (added * all_room - result.units * before.room_in_units(backer, item)).abs() < all_room
+  }
+
+  // It takes nothing off any item, and what it adds comes out of that item's gap.
+  claim every item in 0..before.costs.size {
+    added = ledger.accounts[backer].shares[item].units - before.accounts[backer].shares[item].units
+    added >= 0 and ledger.gaps[item].units == before.gaps[item].units - added
   }
 
   rooms = List.filled_by(ledger.costs.size, item => ledger.room(backer, item).units)
@@ -40,6 +47,7 @@ pub fn spread(edit ledger: Ledger, backer: Int, due: Money) -> Money {
   var paid: Money = 0
   for item, portion in portions {
     invariant has_added(ledger, before, backer, paid)
+    invariant if paid == 0 { ledger == before }
     invariant paid.units
       == if due.units <= all_room {
         portions[..item].sum(each => each.units)
@@ -74,6 +82,9 @@ pub fn move_over(edit ledger: Ledger, payer: Int, wanted: Money) -> Money {
 
   var paid: Money = 0
   for holder in 0..payer {
+    invariant paid <= wanted and has_added(ledger, old ledger, payer, paid)
+    invariant if paid == 0 { ledger == old ledger }
+
     if paid == wanted { break }
     paid += move_holder(edit ledger, payer, holder, wanted - paid)
   }
@@ -114,12 +125,40 @@ fn move_holder(edit ledger: Ledger, payer: Int, holder: Int, wanted: Money) -> M
   }
 
   takeable = List.filled_by(ledger.costs.size, item => ledger.takeable(payer, holder, item).units)
+  prove takeable == items.map(item => before.takeable_in_units(payer, holder, item))
+  prove takeable.sum() == all_takeable
+  prove every item, each in takeable { 0 <= each <= before.costs[item].units }
+  prove takeable.sum() <= before.costs.sum().units
   most = min(wanted, Money(Amount.units(takeable.sum())))
   if most == 0 { return 0 }
   moved = spread(edit ledger, holder, most)
   if moved == 0 { return 0 }
   portions = moved.split_by_weights(takeable) else panic("something can be taken over")
-  for item, portion in portions { ledger.take_over(payer, holder, item, portion) }
+  prove every at, portion in portions {
+    (portion.units * all_takeable - moved.units * takeable[at]).abs() < all_takeable
+  }
+
+  prove every at, portion in portions { 0 <= portion.units <= takeable[at] }
+  spec filled = ledger
+  for item, portion in portions {
+    invariant has_same_limits(ledger, filled) and ledger.gaps == filled.gaps
+    invariant every other, account in filled.accounts {
+      other == payer or other == holder or ledger.accounts[other] == account
+    }
+
+    invariant ledger.accounts[payer].total.units
+      == filled.accounts[payer].total.units + portions[..item].sum(each => each.units)
+    invariant ledger.accounts[holder].total.units
+      == filled.accounts[holder].total.units - portions[..item].sum(each => each.units)
+    invariant every at in 0..portions.size {
+      taken = if at < item { portions[at].units } else { 0 }
+      ledger.accounts[payer].shares[at].units == filled.accounts[payer].shares[at].units + taken
+        and ledger.accounts[holder].shares[at].units
+          == filled.accounts[holder].shares[at].units - taken
+    }
+
+    ledger.take_over(payer, holder, item, portion)
+  }
 
   moved
 }

@@ -57,8 +57,22 @@ pub fn index_of(items: [Item]) -> Map<Name, Int> {
 
   var index = Map<Name, Int>()
   for at, item in items {
+    invariant every name, place in index { 0 <= place < at and continues(items[place], name) }
+    invariant every done in 0..at, name: Name {
+      if continues(items[done], name) { index.has(name) }
+    }
+
     index[item.name] = at
-    for name in item.replaces { index[name] = at }
+    for count, replaced in item.replaces {
+      invariant every name, place in index { 0 <= place <= at and continues(items[place], name) }
+      invariant every done in 0..at, name: Name {
+        if continues(items[done], name) { index.has(name) }
+      }
+
+      invariant index.has(item.name) and every name in item.replaces[..count] { index.has(name) }
+
+      index[replaced] = at
+    }
   }
 
   index

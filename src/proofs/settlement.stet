@@ -12,6 +12,9 @@ spec fn is_left_of(
   not agreement.is_newcomer
     and agreement.total == agreed.total
     and lists_withdrawals(agreement.withdrawn, promise, agreed, restoration)
+    and (if promise.covers.treatments == [:repair] {
+      withdraws_replaced_parts(agreement.withdrawn, agreed.shares, restoration)
+    })
     and deducted(agreement.withdrawn) == lost
     and agreement.standing.units == agreed.total.units - lost
 }
@@ -98,6 +101,7 @@ proof fn keeps_binding_promises(
   require binding.size == restoration.promises.size
   require binds(binding, restoration.promises, agreements, changed, declining)
   require is_within_agreements(ledger, restoration, agreements, changed, declining)
+  require excludes_no_more(changed, restoration.revised_work)
 
   claim keeps_promises(ledger, binding, restoration.revised_work)
 
