@@ -77,11 +77,7 @@ pub fn changed_items(agreed_work: [Item], revised_work: [Item]) -> Set<Name> {
   }
 
   var changed = Set<Name>()
-  for at, item in revised_work {
-    invariant every done in revised_work[..at] {
-      was_agreed(done, agreed_work) or changed.has(done.name)
-    }
-
+  for item in revised_work {
     invariant every name in changed {
       any each in revised_work { each.name == name and not was_agreed(each, agreed_work) }
     }

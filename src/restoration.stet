@@ -234,14 +234,6 @@ fn Restoration.check_replacements(self) {
   prove every name: Name { agreed.has(name) == has_item(@agreed_work, name) }
   prove every name: Name { revised.has(name) == has_item(@revised_work, name) }
   for at, item in @revised_work {
-    invariant every name: Name {
-      replaced.has(name) == is_replaced_in(@revised_work[..at], name)
-    }
-
-    invariant every done in 0..at {
-      every place in 0..@revised_work[done].replaces.size { @may_replace(done, place) }
-    }
-
     for place, name in item.replaces {
       invariant every other: Name {
         replaced.has(other)

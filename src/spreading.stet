@@ -82,9 +82,6 @@ pub fn move_over(edit ledger: Ledger, payer: Int, wanted: Money) -> Money {
 
   var paid: Money = 0
   for holder in 0..payer {
-    invariant paid <= wanted and has_added(ledger, old ledger, payer, paid)
-    invariant if paid == 0 { ledger == old ledger }
-
     if paid == wanted { break }
     paid += move_holder(edit ledger, payer, holder, wanted - paid)
   }

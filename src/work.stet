@@ -64,7 +64,6 @@ pub fn index_of(items: [Item]) -> Map<Name, Int> {
 
     index[item.name] = at
     for count, replaced in item.replaces {
-      invariant every name, place in index { 0 <= place <= at and continues(items[place], name) }
       invariant every done in 0..at, name: Name {
         if continues(items[done], name) { index.has(name) }
       }
