@@ -12,7 +12,8 @@ def donors(count):
 
 def paid_in_parts(count):
     promises = donors(count)
-    return promises, [{"backer": each["backer"], "amount": 5} for each in promises] * 4
+    payments = [{"backer": each["backer"], "amount": 5} for each in promises] * 4
+    return {"promises": promises, "payments": payments}
 
 
 def matched_by_employers(count):
@@ -21,18 +22,21 @@ def matched_by_employers(count):
         {"backer": f"employer {n}", "terms": {"type": "matching", "of": [gift["backer"]]}}
         for n, gift in enumerate(gifts)
     ]
-    return gifts + matches, []
+    return {"promises": gifts + matches}
+
+
+def half_joined_later(count):
+    return {"promises": donors(count), "agreed_promises": donors(count)[::-2]}
 
 
 def cpu_seconds(appeal, count):
-    promises, payments = appeal(count)
     work = [{"name": "Wheels", "kind": "movement", "treatment": "repair", "cost": count * 30}]
     restoration = {
         "kinds": ["movement"],
-        "promises": promises,
         "agreed_work": work,
         "revised_work": work,
-        "payments": payments,
+        "payments": [],
+        **appeal(count),
     }
     text = json.dumps(restoration).encode()
     before = resource.getrusage(resource.RUSAGE_CHILDREN).ru_utime
@@ -41,14 +45,14 @@ def cpu_seconds(appeal, count):
 
     settlement = json.loads(run.stdout)
     assert settlement["gap"] == count * 10
-    assert sum(backer["paid"] for backer in settlement["backers"]) == len(payments) * 5
+    assert sum(backer["paid"] for backer in settlement["backers"]) == len(restoration["payments"]) * 5
     return seconds
 
 
 # One large appeal is timed against twenty small ones, so the machine's speed doesn't matter. A search
 # of a whole list for each backer would take some twenty times as long.
 too_slow = []
-for appeal in [paid_in_parts, matched_by_employers]:
+for appeal in [paid_in_parts, matched_by_employers, half_joined_later]:
     small = sum(cpu_seconds(appeal, 4_000) for _ in range(20))
     large = cpu_seconds(appeal, 80_000)
     print(f"{appeal.__name__}: {large:.2f} s for 80,000 backers, and {small:.2f} s for 20 x 4,000")
