@@ -36,7 +36,8 @@ None.
   the owner pay the difference.
 - A contribution is spread over its items in proportion to the room that each has. Where items have an
   equal claim to an odd penny, it goes to the first by name, comparing bytes. Results still list the
-  items in the order that they were given.
+  items in the order that they were given. A backer's shares can have an odd penny from each spread and
+  each move, and a match follows the odd penny of a share that's taken off.
 - Items are matched between the two lists by their exact names, or by `replaces`. Work has changed if its
   kind or treatment has, and not if only its cost has. So an item with `replaces` is changed work unless
   every item that it replaces was already a replacement of its kind.
@@ -51,8 +52,8 @@ None.
 - The gap without consent isn't a worst case. A backer who declines can leave room for a matched donor,
   so that gap can be the smaller one, and if only some decline, the gap can be above both.
 - Only backers' payments are recorded. The gap is the owner's whole part, whatever the owner has paid.
-- These are refused: an unknown field, kind, item or backer; two promises from one backer; an item twice
-  in one list; two kinds, backers or items (in either list) whose names differ only in case, spacing or
-  how an accent was typed; a match of anyone but an earlier backer; more returned to a backer than it
-  paid; and a total above 92,233,720,368,547,758.07, for a work list or for a backer's payments less its
-  returns.
+- Besides what README.md lists, these are refused: an unknown field, kind, item or backer; two promises
+  from one backer; an item twice in one list; two kinds, backers or items (in either list) whose names
+  differ only in case, spacing or how an accent was typed; a match of anyone but an earlier backer; more
+  returned to a backer than it paid; and a total above 92,233,720,368,547,758.07, for a work list or for
+  a backer's payments less its returns.

@@ -122,45 +122,54 @@ ones. With 500 items, 250 grants that each took a whole item from 4,750 donors t
 ## What's proved
 
 `resettle` always ends, and doesn't crash unless it runs out of memory or stack. It refuses a
-restoration just when that has a mistake in its names, its payments or its totals, as NOTES.md lists
-them. These hold for every settlement that it returns.
+restoration just when that has a mistake in its names, its replacements, its payments or its totals, as
+this page and NOTES.md list them. These hold for every settlement that it returns.
 
 Contributions:
 
 - No backer pays beyond its cap, its fixed sum, its percentage of an item or its match.
-- No backer pays for work that it excludes. So a repair grant pays nothing for a replaced part.
+- No backer pays for work that it excludes, or for the replacement of an item that it excludes by name. A
+  repair grant pays nothing for a replaced part.
 - No backer gives too little. In the agreed order, each gives the most that it could under any way of
   paying that keeps the promises, holds those who declined to their limits, and has the earlier backers
-  give the same. The agreed contributions follow that rule too, for the agreed work.
+  give the same.
+- The agreed contributions follow that rule too. They and the agreed shares come from the agreed promises
+  and the agreed work alone.
 - After its top-up or its repayment, and never both, each backer has paid exactly its contribution.
-- If the two work lists are identical, no contribution changes, nobody is asked and nothing is withdrawn.
+- If the work and the promises are identical to those agreed, no contribution changes, nobody is asked and
+  nothing is withdrawn.
 
 The owner's gap:
 
 - Contributions and the gap add up exactly to the revised cost, for each item and in all.
 - No item has a gap while a backer who hasn't declined could pay a penny more toward it.
-- The gap without consent is what the same rules leave if every backer declines. If nobody is asked, it
-  equals the gap.
+- The gap without consent is what the same rules leave if every backer who agreed to the work declines.
+  If nobody is asked, it equals the gap.
 
 Consent and withdrawals:
 
+- A backer that's only in `promises` has an agreed contribution of 0, loses no share and isn't asked. The
+  rest of this list is about the others.
 - A backer who isn't asked, or who has declined, pays no more than its agreed contribution, and nothing
   for new or changed work, beyond what it allowed in advance.
-- A backer's shares of items that are still listed, but no longer covered, come off that limit. So they
+- A backer's shares of items that continue, but are no longer covered, come off that limit. So they
   pay for nothing else unless it's asked or allowed the rise. The rise to ask for is exactly what it
   pays above the limit.
 - A request lists just the backer's shares of new or changed work, or none if it allowed such work.
   Nobody is asked about nothing, or asked again after declining.
 - A backer's list of withdrawals has one line for each of its agreed shares whose item was dropped or is
   no longer covered, with that amount and its reason, and no other lines.
+- A repair grant's share of a replaced part is withdrawn and taken off, whether the part keeps its name or
+  is named in `replaces`.
 
 Where the proofs stop:
 
 - Withdrawals are proved against the shares that the library itself places on the agreed work. Those are
-  proved to keep the promises and to add up to the right contributions, and the step that spreads one
-  contribution is proved to follow the items' room to within a penny. Where the money ends up is only
-  tested.
-- They know a part by its name, and take the promises that they're given to be those that were agreed.
+  proved to keep the promises and to add up to the right contributions, and the steps that spread one
+  contribution, and that move one backer straight over for another, are proved to follow their proportions
+  to within a penny. Where the money ends up is only tested.
+- They know a part by its name or by `replaces`. Without `agreed_promises`, they take today's promises to be
+  those that were agreed.
 - They end at the `Settlement`, and say nothing of the JSON, the statement or the command.
 - They take Stet's own library as given, and don't limit how long a calculation takes.
 
@@ -169,6 +178,7 @@ Where the proofs stop:
 - Where each backer's money ends up: how it's spread, which item gets an odd penny, and whose money
   moves where for a later backer. A separate, slow model places the money itself, and every field of a
   settlement is compared with it on random restorations of up to 7 backers and 6 items.
+- That renaming items moves only odd pennies, unless money moves through two backers or more.
 - That the order in which either work list gives its items changes no amount.
 - Which mistake a refusal names, and which differences in spelling make two names read alike.
 - Reading and writing JSON, the statement, and the command, with up to 1,000 backers and 200 items.
