@@ -10,14 +10,16 @@ None.
 4. When replacing a part makes it ineligible for a repair grant, that grant's share is withdrawn,
    whether the part keeps its name or is named in `replaces`.
 5. After its top-up or repayment, each backer has paid exactly its contribution.
-6. No backer is charged more than it agreed, or for changed work, without being asked or having
-   allowed it. One that's only in `promises` has agreed to the revised work by promising.
+6. However many revisions there are, no backer pays above its limit, or toward new or changed work that
+   it hasn't accepted, without being asked. A newcomer has accepted the work that's listed as it joins.
 7. Backers pay in the agreed order, and each gives all that its terms call for if the work has room.
 8. A share that's withdrawn for a replaced or reclassified part never pays for other work, unless its
-   backer is asked or allowed that rise in advance.
-9. The order in which either work list gives its items changes no amount.
+   backer is asked, has raised its limit in an answer, or allowed that rise in advance.
+9. The order in which any work list gives its items changes no amount.
 10. With `agreed_promises` given, nothing in `promises` changes an agreed contribution or share.
 11. Unless money moves through two backers or more, renaming items moves only odd pennies.
+12. Nothing in a later revision changes an earlier one's figures.
+13. A backer that has answered or declined isn't asked again in that revision.
 
 ## Other rules
 - A backer's money is tied to items only by its terms. The agreed order fixes how much each backer
@@ -29,7 +31,17 @@ None.
 - A withdrawn share is the share as it lies in the agreed budget after any moves. So two identical grants
   can lose different sums, since the earlier one moves first.
 - Any rise needs consent, even within the cap, and so does any money put toward new or changed work. A
-  promise can allow either in advance.
+  promise can allow either in advance, and an answer can accept either.
+- A backer's limit runs through the whole restoration. In each revision it falls by the shares taken off and
+  follows any change in `allows_rise`, stopping at 0. Only then does it rise to a higher `up_to`, so
+  `allows_rise` isn't added to that sum. But a later change in `allows_rise` moves the raised limit.
+- In an earlier revision, everyone but a newcomer is held to its limit and to agreed or accepted work.
+- Work that a backer hasn't accepted still needs its consent under a new name. Work that changes back to what
+  was first agreed has changed again, and an item that's dropped and later listed again is new.
+- Excluding an item by name excludes all its later replacements, even if the exclusion was added after them,
+  and even if a replacement is dropped and later listed again under the same name.
+- An answer may name an item that needs no consent, which changes nothing. One with no `up_to` and no items,
+  or an empty list of them, is marked as declining. The marks are in the statement, and not in the JSON.
 - Matching money matches the recalculated contributions of the backers that it names, whether or not
   they've paid yet, and whatever work they pay for.
 - A percentage is rounded down to the penny on each item, and a match on its total. Later backers or
@@ -38,22 +50,24 @@ None.
   equal claim to an odd penny, it goes to the first by name, comparing bytes. Results still list the
   items in the order that they were given. A backer's shares can have an odd penny from each spread and
   each move, and a match follows the odd penny of a share that's taken off.
-- Items are matched between the two lists by their exact names, or by `replaces`. Work has changed if its
+- Items are matched between one list and the next by their exact names, or by `replaces`. Work has changed if its
   kind or treatment has, and not if only its cost has. So an item with `replaces` is changed work unless
   every item that it replaces was already a replacement of its kind.
 - A share is listed as withdrawn if its item was dropped, or is no longer covered by the promise. The
   reason is `replaced` if the item is now a replacement, and the promise would cover it under its old name
   and treatment.
-- A backer's two promises are matched by its name, so the two lists may differ in order. Results follow
+- A backer's promises are matched by its name, so the lists may differ in order. Results follow
   `promises`. An empty `agreed_promises` makes every backer a newcomer.
 - If today's promise no longer covers an item that hasn't changed, that share is withdrawn as
   `reclassified`, and taken off like any other.
-- A backer declines a rise and changed work together. To accept one, it allows that in its promise.
+- A backer in `declined` refuses a rise and changed work together. To accept one, it gives an answer.
 - The gap without consent isn't a worst case. A backer who declines can leave room for a matched donor,
   so that gap can be the smaller one, and if only some decline, the gap can be above both.
 - Only backers' payments are recorded. The gap is the owner's whole part, whatever the owner has paid.
 - Besides what README.md lists, these are refused: an unknown field, kind, item or backer; two promises
-  from one backer; an item twice in one list; two kinds, backers or items (in either list) whose names
+  from one backer; an item twice in one list; two kinds, backers or items (in any lists) whose names
   differ only in case, spacing or how an accent was typed; a match of anyone but an earlier backer; more
   returned to a backer than it paid; and a total above 92,233,720,368,547,758.07, for a work list or for
   a backer's payments less its returns.
+- A refusal has no number if the mistake is in the agreed budget or today's revision. An item that's spelled
+  two ways is blamed on the first list that has the second spelling.
