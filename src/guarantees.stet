@@ -6,6 +6,29 @@ spec fn place_in(promises: [Promise], backer: Name) -> Int? {
   promises.find_where(promise => promise.backer == backer)
 }
 
+spec fn is_newcomer(backer: Name, before: Budget) -> Bool {
+  place_in(before.promises, backer) is none
+}
+
+// The most that a backer pays unasked in the revision, in units. A newcomer is never held to this.
+spec fn limit_in(revision: Revision, promise: Promise, before: Budget) -> Int {
+  was = place_in(before.promises, promise.backer) else return 0
+  account = before.ledger.accounts[was]
+  lost = lost_shares(promise.covers, before.work, account.shares, revision.work)
+  account.total.units - lost + promise.allows_rise.units
+}
+
+// Whether the backer pays for this item of the revision only if it's asked.
+spec fn needs_consent(item: Item, promise: Promise, before: Budget) -> Bool {
+  not is_newcomer(promise.backer, before)
+    and not promise.allows_changed_work
+    and not was_agreed(item, before.work)
+}
+
+spec fn unaccepted_in(revision: Revision, promise: Promise, before: Budget) -> [Bool] {
+  revision.work.map(item => needs_consent(item, promise, before))
+}
+
 // Contributions and the owner's gap add up to the revised cost, for each item and in all.
 spec fn adds_up(settlement: Settlement, work: [Item]) -> Bool {
   backers = settlement.backers
@@ -49,41 +72,35 @@ spec fn is_as_agreed(position: Position, promise: Promise, restoration: Restorat
     }
 }
 
-// The backer is asked for exactly what it pays above its agreed contribution, less the shares that
-// it lost, plus the rise that it allowed. One who has declined pays nothing above that.
-spec fn asks_for_any_rise(
-  position: Position,
-  promise: Promise,
-  agreed: Account,
-  restoration: Restoration,
-) -> Bool {
-  lost =
-    lost_shares(promise.covers, restoration.agreed_work, agreed.shares, restoration.revised_work)
-  excess = position.contribution.units - (agreed.total.units - lost + promise.allows_rise.units)
-  position.agreed == agreed.total
-    and deducted(position.withdrawn) == lost
-    and (position.consent?.rise.units else 0) == max(excess, 0)
-    and (if restoration.declined.has(promise.backer) { excess <= 0 })
-}
-
-spec fn lists_withdrawals(
+// Whether `agreed` is the backer's contribution to the budget before, and `withdrawn` has each
+// share that it lost, with its reason, and nothing else. A newcomer agreed to nothing, and loses
+// nothing.
+spec fn starts_from(
+  agreed: Money,
   withdrawn: [Withdrawal],
   promise: Promise,
-  agreed: Account,
-  restoration: Restoration,
+  revision: Revision,
+  before: Budget,
 ) -> Bool {
-  withdrawn
-    == lost_lines(promise.covers, restoration.agreed_work, agreed.shares, restoration.revised_work)
+  was = place_in(before.promises, promise.backer) else return agreed == 0 and withdrawn.is_empty()
+  shares = before.ledger.accounts[was].shares
+  agreed == before.ledger.accounts[was].total
+    and withdrawn == lost_lines(promise.covers, before.work, shares, revision.work)
+    and deducted(withdrawn) == lost_shares(promise.covers, before.work, shares, revision.work)
+    and (if promise.covers.treatments == [:repair] {
+      withdraws_replaced_parts(withdrawn, before.work, shares, revision.work)
+    })
 }
 
 // Whether each of these agreed shares is taken off if its part is now a replacement, by any name.
 spec fn withdraws_replaced_parts(
   withdrawn: [Withdrawal],
+  agreed_work: [Item],
   shares: [Money],
-  restoration: Restoration,
+  revised_work: [Item],
 ) -> Bool {
-  shares.size == restoration.agreed_work.size and every at, before in restoration.agreed_work {
-    is_replaced = any now in restoration.revised_work {
+  shares.size == agreed_work.size and every at, before in agreed_work {
+    is_replaced = any now in revised_work {
       now.treatment == :replacement and (now.name == before.name or now.replaces.has(before.name))
     }
 
@@ -95,49 +112,60 @@ spec fn withdraws_replaced_parts(
   }
 }
 
-// Whether the ledger is a way to pay for the revised work that keeps every promise, and needs no
-// consent from those who are declining. `backers` says what each agreed to, and what was withdrawn.
-spec fn is_allowed(
-  ledger: Ledger,
-  restoration: Restoration,
-  backers: [Position],
-  declining: Set<Name>,
-) -> Bool {
-  keeps_promises(ledger, restoration.promises, restoration.revised_work)
-    and backers.size == restoration.promises.size
-    and every at, promise in restoration.promises {
-      if declining.has(promise.backer) {
-        needs_no_consent(ledger.accounts[at], promise, backers[at], restoration)
+// Whether the ledger is a way to pay for the revision that keeps every promise, and needs no
+// consent from the held backers.
+spec fn is_allowed(ledger: Ledger, revision: Revision, before: Budget, held: Set<Name>) -> Bool {
+  keeps_promises(ledger, revision.promises, revision.work)
+    and every at, promise in revision.promises {
+      account = ledger.accounts[at]
+      if held.has(promise.backer) {
+        needs_no_consent(account.total, account.shares, revision, promise, before)
       }
     }
 }
 
+// The backer pays no more than its limit, and nothing toward work that it hasn't accepted.
 spec fn needs_no_consent(
-  account: Account,
+  total: Money,
+  shares: [Money],
+  revision: Revision,
   promise: Promise,
-  position: Position,
-  restoration: Restoration,
+  before: Budget,
 ) -> Bool {
-  standing = position.agreed.units - deducted(position.withdrawn)
-  account.total.units <= standing + promise.allows_rise.units
-    and account.shares.size == restoration.revised_work.size
-    and every at, item in restoration.revised_work {
-      account.shares[at] == 0
-        or promise.allows_changed_work
-        or was_agreed(item, restoration.agreed_work)
+  total.units <= limit_in(revision, promise, before)
+    and shares.size == revision.work.size
+    and every at, item in revision.work {
+      shares[at] == 0 or not needs_consent(item, promise, before)
     }
 }
 
 // Whether each backer in turn gives the most that it could in any ledger that's allowed.
 spec fn gives_most_allowed(
   totals: [Money],
-  restoration: Restoration,
-  backers: [Position],
-  declining: Set<Name>,
+  revision: Revision,
+  before: Budget,
+  held: Set<Name>,
 ) -> Bool {
   every other: Ledger {
-    if is_allowed(other, restoration, backers, declining) { not is_ahead(other.totals(), totals) }
+    if is_allowed(other, revision, before, held) { not is_ahead(other.totals(), totals) }
   }
+}
+
+// A backer is asked for exactly what it pays above its limit, and about just its shares of the work
+// that it hasn't accepted. It's never asked about nothing.
+spec fn asks_exactly(
+  position: Position,
+  revision: Revision,
+  promise: Promise,
+  before: Budget,
+) -> Bool {
+  excess = position.contribution.units - limit_in(revision, promise, before)
+  unaccepted = unaccepted_in(revision, promise, before)
+  (position.consent?.rise.units else 0) == max(excess, 0)
+    and lists_changed_work(position.consent, revision.work, unaccepted, position.shares)
+    and (if position.consent is some(request) {
+      request.rise > 0 or not request.changed_work.is_empty()
+    })
 }
 
 // Whether the backer's promise is used up, or lets it pay no more toward any item with a gap.

@@ -6,6 +6,16 @@ import ./work { Amount, Item, Money, Name, has_total_that_fits, is_unambiguous, 
 // A negative amount is money that has already been returned to the backer.
 pub data Payment { backer: Name, amount: Amount }
 
+// A work list, and the promises as they stood for it.
+pub data Revision { work: List<Item>, promises: List<Promise> }
+
+// What the calculations rely on in a revision that has passed its checks.
+pub spec fn Revision.is_fundable(self) -> Bool {
+  has_total_that_fits(@work)
+    and is_unambiguous(@work)
+    and @promises.all_distinct(promise => promise.backer)
+}
+
 pub data Restoration {
   // Every kind of work that's named below. Without this list, a misspelled exclusion would go
   // unnoticed, and its backer would pay for the work.
@@ -23,6 +33,10 @@ pub Restoration is Json
 // Today's promises stand for the agreed ones if those aren't given.
 internal fn Restoration.promises_as_agreed(self) -> [Promise] {
   if @agreed_promises is some(promises) { promises } else { @promises }
+}
+
+internal fn Restoration.today(self) -> Revision {
+  Revision { work: @revised_work, promises: @promises }
 }
 
 pub type Problem =

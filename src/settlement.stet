@@ -1,11 +1,8 @@
 // `resettle` turns a Restoration into a Settlement.
-part guarantees, proofs/settlement
+part revisions, guarantees, proofs/settlement
 
 import json { Json }
-import ./consent {
-  Request, excludes_no_more, is_authorized, is_held, is_request_for, keeps_the_rest,
-  lists_changed_work, names_changes, was_agreed,
-}
+import ./consent { Request, is_authorized, is_held, is_request_for, lists_changed_work, was_agreed }
 import ./funding {
   fund, gives_most, is_ahead, keeps_promises, keeps_wider_promises, leaves_no_needless_gap,
   matches_the_same,
@@ -15,9 +12,9 @@ import ./promises {
   Promise, allows_total, allows_share, is_at_limits, is_excluded, is_narrower, is_used_up,
   places_of,
 }
-import ./restoration { Restoration, net_paid }
+import ./restoration { Restoration, Revision, net_paid }
 import ./withdrawals { Withdrawal, deducted, lost_lines, lost_shares }
-import ./work { Item, Money, Name, has_total_that_fits, index_of, is_unambiguous }
+import ./work { Amount, Item, Money, Name, has_total_that_fits, index_of, is_unambiguous }
 
 pub data Settlement {
   agreed_cost: Money,
@@ -44,20 +41,12 @@ pub data Position {
   consent: Request?,  // What it still has to be asked. The figures assume that it will say yes.
 }
 
-// What one backer agreed to, and what the revision leaves of that.
-data Agreement {
-  total: Money,
-  withdrawn: List<Withdrawal>,
-  standing: Money,  // The total, less the shares that come off it. A rise is measured from here.
-  // Whether it promised later, for the revised work, and so isn't asked.
-  is_newcomer: Bool = false,
-}
-
 // Recalculates every contribution for the revised work, or fails with a restoration.Problem.
 pub fn resettle(restoration: Restoration) -> Settlement {
   spec promises = restoration.promises
   spec agreed_promises = restoration.agreed_promises else promises
   spec work = restoration.revised_work
+  spec revision = restoration.today()
 
   // A restoration is refused just when it has a mistake.
   claim succeeds == restoration.is_valid()
@@ -89,18 +78,17 @@ pub fn resettle(restoration: Restoration) -> Settlement {
 
   // So are the revised contributions, short of what needs the consent of a backer who has declined.
   claim if succeeds {
+    before = Budget.agreed(agreed_promises, restoration.agreed_work)
     totals = result.backers.map(position => position.contribution)
-    gives_most_allowed(totals, restoration, result.backers, restoration.declined)
+    gives_most_allowed(totals, revision, before, restoration.declined)
   }
 
-  // A backer who joined later agreed to nothing, loses nothing, isn't asked and hasn't declined.
+  // A backer who joined later isn't asked, and hasn't declined.
   claim if succeeds {
+    before = Budget.agreed(agreed_promises, restoration.agreed_work)
     every position in result.backers {
-      if place_in(agreed_promises, position.backer) is none {
-        position.agreed == 0
-          and position.withdrawn.is_empty()
-          and position.consent is none
-          and not restoration.declined.has(position.backer)
+      if is_newcomer(position.backer, before) {
+        position.consent is none and not restoration.declined.has(position.backer)
       }
     }
   }
@@ -115,10 +103,10 @@ pub fn resettle(restoration: Restoration) -> Settlement {
   // The gap without consent is what's left when each gives the most that it could, if all who
   // agreed to the work declined.
   claim if succeeds {
-    all = Set.of(agreed_promises.map(promise => promise.backer))
+    before = Budget.agreed(agreed_promises, restoration.agreed_work)
     any ledger: Ledger {
-      is_allowed(ledger, restoration, result.backers, all)
-        and gives_most_allowed(ledger.totals(), restoration, result.backers, all)
+      is_allowed(ledger, revision, before, before.backers())
+        and gives_most_allowed(ledger.totals(), revision, before, before.backers())
         and result.gap_without_consent == ledger.gaps.sum()
     }
   }
@@ -149,14 +137,12 @@ pub fn resettle(restoration: Restoration) -> Settlement {
     }
   }
 
-  // Its share of that part is withdrawn, whether the part keeps its name or is named in `replaces`.
+  // The list of withdrawals has each share that was lost. So a repair grant's share of that part is
+  // withdrawn, whether the part keeps its name or is named in `replaces`.
   claim if succeeds {
-    budget = fund(agreed_promises, restoration.agreed_work)
+    before = Budget.agreed(agreed_promises, restoration.agreed_work)
     every at, position in result.backers {
-      if promises[at].covers.treatments == [:repair]
-          and place_in(agreed_promises, position.backer) is some(was) {
-        withdraws_replaced_parts(position.withdrawn, budget.accounts[was].shares, restoration)
-      }
+      starts_from(position.agreed, position.withdrawn, revision.promises[at], revision, before)
     }
   }
 
@@ -182,48 +168,36 @@ pub fn resettle(restoration: Restoration) -> Settlement {
     }
   }
 
-  // A share that's withdrawn from an item that continues pays for no other work, unless its
-  // backer is asked for that rise or allowed it.
+  // Nobody else pays above its limit, or toward work that it hasn't accepted, without being asked.
+  // So a share that's withdrawn from an item that continues pays for no other work unasked.
   claim if succeeds {
-    budget = fund(agreed_promises, restoration.agreed_work)
+    before = Budget.agreed(agreed_promises, restoration.agreed_work)
     every at, position in result.backers {
-      if place_in(agreed_promises, position.backer) is some(was) {
-        asks_for_any_rise(position, promises[at], budget.accounts[was], restoration)
-      }
-    }
-  }
-
-  // The list of withdrawals has each share that was lost, with its reason, and nothing else.
-  claim if succeeds {
-    budget = fund(agreed_promises, restoration.agreed_work)
-    every at, position in result.backers {
-      if place_in(agreed_promises, position.backer) is some(was) {
-        lists_withdrawals(position.withdrawn, promises[at], budget.accounts[was], restoration)
-      }
-    }
-  }
-
-  // A request lists each share of new or changed work that needs consent, and nothing else.
-  claim if succeeds {
-    every at, position in result.backers {
-      place_in(agreed_promises, position.backer) is none
-        or lists_changed_work(
-          position.consent,
-          promises[at],
+      if position.consent is none and not is_newcomer(position.backer, before) {
+        needs_no_consent(
+          position.contribution,
           position.shares,
-          restoration.agreed_work,
-          work,
+          revision,
+          revision.promises[at],
+          before,
         )
+      }
     }
   }
 
-  // Nobody is asked about nothing, or asked again after declining.
+  // A request has the exact rise, and each share that needs consent, and nothing else.
+  claim if succeeds {
+    before = Budget.agreed(agreed_promises, restoration.agreed_work)
+    every at, position in result.backers {
+      is_newcomer(position.backer, before)
+        or asks_exactly(position, revision, revision.promises[at], before)
+    }
+  }
+
+  // Nobody is asked again after declining.
   claim if succeeds {
     every position in result.backers {
-      if position.consent is some(request) {
-        (request.rise > 0 or not request.changed_work.is_empty())
-          and not restoration.declined.has(position.backer)
-      }
+      if restoration.declined.has(position.backer) { position.consent is none }
     }
   }
 
@@ -239,15 +213,15 @@ pub fn resettle(restoration: Restoration) -> Settlement {
 
   restoration.check()
   paid = restoration.paid_so_far()
-  agreed = fund(restoration.promises_as_agreed(), restoration.agreed_work)
-  agreements = agreements_in(restoration, agreed)
-  changed = consent.changed_items(restoration.agreed_work, restoration.revised_work)
-  revised = fund_revision(restoration, agreements, changed, restoration.declined)
-  everyone = Set.of(restoration.promises_as_agreed().map(promise => promise.backer))
-  without_consent = fund_revision(restoration, agreements, changed, everyone)
+  before = Budget.agreed(restoration.promises_as_agreed(), restoration.agreed_work)
+  today = restoration.today()
+  agreements = agreements_in(today, before)
+  revised = fund_revision(today, agreements, restoration.declined)
+  everyone = before.backers()
+  without_consent = fund_revision(today, agreements, everyone)
 
   var backers = List<Position>()
-  for at, promise in restoration.promises {
+  for at, promise in today.promises {
     invariant backers.size == at
     invariant every done, position in backers {
       position.backer == promises[done].backer
@@ -257,50 +231,27 @@ pub fn resettle(restoration: Restoration) -> Settlement {
         and position.withdrawn == agreements[done].withdrawn
         and asks_as_needed(
           position.consent,
-          promises[done],
+          today.promises[done],
           agreements[done],
           revised.accounts[done],
-          changed,
-          restoration,
+          work,
         )
     }
 
-    backers.push(
-      position_of(restoration, promise, agreements[at], revised.accounts[at], changed, paid[at])
-    )
+    backers.push(position_of(restoration, promise, agreements[at], revised.accounts[at], paid[at]))
   }
 
-  prove identical(agreed, fund(agreed_promises, restoration.agreed_work))
-  prove every at, position in backers {
-    if place_in(agreed_promises, position.backer) is some(was) {
-      is_left_of(agreements[at], promises[at], agreed.accounts[was], restoration)
-    }
-  }
-
-  prove every at, position in backers {
-    if place_in(agreed_promises, position.backer) is some(was) {
-      lists_withdrawals(position.withdrawn, promises[at], agreed.accounts[was], restoration)
-    }
-  }
-
-  prove every at, position in backers {
-    if place_in(agreed_promises, position.backer) is some(was) {
-      asks_for_any_rise(position, promises[at], agreed.accounts[was], restoration)
-    }
-  }
-
+  spec agreed = before.ledger
   proof sums_agree(backers, revised)
-  proof shows_agreements(restoration, backers, agreements, changed, restoration.declined)
-  proof shows_agreements(restoration, backers, agreements, changed, everyone)
-  prove is_allowed(without_consent, restoration, backers, everyone)
-  prove gives_most_allowed(without_consent.totals(), restoration, backers, everyone)
+  proof shows_agreements(today, before, agreements, restoration.declined)
+  proof shows_agreements(today, before, agreements, everyone)
+  prove is_allowed(without_consent, today, before, everyone)
+  prove gives_most_allowed(without_consent.totals(), today, before, everyone)
   prove if backers.all(position => position.consent is none) {
     without_consent.totals() == revised.totals()
   } by {
-    prove is_within_agreements(revised, restoration, agreements, changed, everyone)
-    prove is_within_agreements(
-      without_consent, restoration, agreements, changed, restoration.declined,
-    )
+    prove is_within_agreements(revised, today, agreements, everyone)
+    prove is_within_agreements(without_consent, today, agreements, restoration.declined)
     funding.neither_ahead_is_same(without_consent.totals(), revised.totals())
   }
 
@@ -319,7 +270,7 @@ pub fn resettle(restoration: Restoration) -> Settlement {
       )
     }
 
-    prove is_within_agreements(agreed, restoration, agreements, changed, restoration.declined)
+    prove is_within_agreements(agreed, today, agreements, restoration.declined)
     funding.neither_ahead_is_same(revised.totals(), agreed.totals())
   }
 
@@ -333,11 +284,10 @@ pub fn resettle(restoration: Restoration) -> Settlement {
     prove every at, promise in promises { place_in(agreed_promises, promise.backer) == at }
     prove every at, position in backers { position.agreed == agreed.totals()[at] }
     prove every at, position in backers { position.contribution == revised.totals()[at] }
-    prove every item in work { not changed.has(item.name) }
   }
 
   Settlement {
-    agreed_cost: agreed.costs.sum(),
+    agreed_cost: before.ledger.costs.sum(),
     revised_cost: revised.costs.sum(),
     gap: revised.gaps.sum(),
     gap_without_consent: without_consent.gaps.sum(),
@@ -347,117 +297,17 @@ pub fn resettle(restoration: Restoration) -> Settlement {
   }
 }
 
-// Returns an agreement for each of today's promises. `agreed` is the ledger of the agreed promises
-// and work.
-fn agreements_in(restoration: Restoration, agreed: Ledger) -> List<Agreement> {
-  spec agreed_promises = restoration.agreed_promises else restoration.promises
-
-  require agreed.accounts.size == restoration.promises_as_agreed().size
-  proved require agreed_promises.all_distinct(promise => promise.backer)
-  proved require is_unambiguous(restoration.revised_work)
-  proved require agreed.costs.size == restoration.agreed_work.size
-
-  claim never panics
-  claim result.size == restoration.promises.size
-  claim every at, agreement in result {
-    promise = restoration.promises[at]
-    if place_in(agreed_promises, promise.backer) is some(was) {
-      is_left_of(agreement, promise, agreed.accounts[was], restoration)
-    } else {
-      agreement.is_newcomer
-        and agreement.total == 0
-        and agreement.standing == 0
-        and agreement.withdrawn.is_empty()
-    }
-  }
-
-  index = index_of(restoration.revised_work)
-  places = places_of(restoration.promises_as_agreed())
-  var agreements = List<Agreement>()
-  for at, promise in restoration.promises {
-    invariant agreements.size == at
-
-    place = places.get(promise.backer) else {
-      agreements.push(Agreement { total: 0, withdrawn: [], standing: 0, is_newcomer: true })
-      continue
-    }
-
-    account = agreed.accounts[place]
-    withdrawn = withdrawals.find(
-      promise.covers, restoration.agreed_work, account.shares, restoration.revised_work, index,
-    )
-    standing = account.total - withdrawals.deduction(withdrawn)
-    agreements.push(Agreement { total: account.total, withdrawn, standing })
-  }
-
-  agreements
-}
-
-// Funds the revised work, holding the backers who decline to what stands of their agreements.
-fn fund_revision(
-  restoration: Restoration,
-  agreements: [Agreement],
-  changed: Set<Name>,
-  declining: Set<Name>,
-) -> Ledger {
-  require agreements.size == restoration.promises.size
-  proved require has_total_that_fits(restoration.revised_work)
-  proved require restoration.promises.all_distinct(promise => promise.backer)
-  proved require excludes_no_more(changed, restoration.revised_work)
-
-  spec work = restoration.revised_work
-
-  claim is_within_agreements(result, restoration, agreements, changed, declining)
-  claim every other: Ledger {
-    if is_within_agreements(other, restoration, agreements, changed, declining) {
-      not is_ahead(other.totals(), result.totals())
-    }
-  }
-
-  claim every at, promise in restoration.promises {
-    declining.has(promise.backer) or leaves_no_needless_gap(result, at, restoration.promises, work)
-  }
-
-  var binding = List<Promise>()
-  for at, promise in restoration.promises {
-    invariant binding.size == at
-    invariant binds(binding, restoration.promises, agreements, changed, declining)
-
-    binding.push(
-      if declining.has(promise.backer) {
-        consent.held_to_agreed(promise, agreements[at].standing, changed)
-      } else {
-        promise
-      }
-    )
-  }
-
-  ledger = fund(binding, restoration.revised_work)
-  proof keeps_wider_promises(ledger, binding, restoration.promises, work)
-  proof matches_the_same(binding, restoration.promises)
-  prove every other: Ledger {
-    if is_within_agreements(other, restoration, agreements, changed, declining) {
-      keeps_promises(other, binding, work)
-    }
-  } by {
-    keeps_binding_promises(other, binding, restoration, agreements, changed, declining)
-  }
-
-  ledger
-}
-
 fn position_of(
   restoration: Restoration,
   promise: Promise,
   agreement: Agreement,
   revised: Account,
-  changed: Set<Name>,
   paid: Money,
 ) -> Position {
   spec work = restoration.revised_work
 
-  proved require names_changes(changed, restoration.agreed_work, work)
-  proved require revised.shares.size == work.size
+  proved require revised.shares.size == work.size, agreement.unaccepted.size == work.size
+  proved require agreement.standing + promise.allows_rise >= 0
   proved require paid.units == net_paid(restoration.payments, promise.backer)
 
   claim never panics
@@ -465,7 +315,7 @@ fn position_of(
   claim reports(result, revised)
     and result.agreed == agreement.total
     and result.withdrawn == agreement.withdrawn
-  claim asks_as_needed(result.consent, promise, agreement, revised, changed, restoration)
+  claim asks_as_needed(result.consent, promise, agreement, revised, work)
 
   Position {
     backer: promise.backer,
@@ -479,7 +329,9 @@ fn position_of(
     consent: if agreement.is_newcomer {
       none
     } else {
-      consent.request(promise, agreement.standing, revised, restoration.revised_work, changed)
+      consent.request(
+        promise, agreement.standing, agreement.unaccepted, revised, restoration.revised_work,
+      )
     },
   }
 }

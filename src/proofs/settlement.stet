@@ -1,22 +1,33 @@
 // The steps from the claims on `resettle`'s helpers to its own.
 part of settlement
 
+// Whether there's an agreement for each promise, with a limit of 0 or more and a flag for each
+// item.
+spec fn are_sound(agreements: [Agreement], revision: Revision) -> Bool {
+  agreements.size == revision.promises.size and every at, agreement in agreements {
+    agreement.standing + revision.promises[at].allows_rise >= 0
+      and agreement.unaccepted.size == revision.work.size
+  }
+}
+
+spec fn are_left_of(agreements: [Agreement], revision: Revision, before: Budget) -> Bool {
+  are_sound(agreements, revision) and every at, agreement in agreements {
+    is_left_of(agreement, revision.promises[at], revision, before)
+  }
+}
+
 spec fn is_left_of(
   agreement: Agreement,
   promise: Promise,
-  agreed: Account,
-  restoration: Restoration,
+  revision: Revision,
+  before: Budget,
 ) -> Bool {
-  lost =
-    lost_shares(promise.covers, restoration.agreed_work, agreed.shares, restoration.revised_work)
-  not agreement.is_newcomer
-    and agreement.total == agreed.total
-    and lists_withdrawals(agreement.withdrawn, promise, agreed, restoration)
-    and (if promise.covers.treatments == [:repair] {
-      withdraws_replaced_parts(agreement.withdrawn, agreed.shares, restoration)
-    })
-    and deducted(agreement.withdrawn) == lost
-    and agreement.standing.units == agreed.total.units - lost
+  agreement.is_newcomer == is_newcomer(promise.backer, before)
+    and starts_from(agreement.total, agreement.withdrawn, promise, revision, before)
+    and agreement.unaccepted == unaccepted_in(revision, promise, before)
+    and (agreement.is_newcomer
+      or agreement.standing.units + promise.allows_rise.units
+        == limit_in(revision, promise, before))
 }
 
 spec fn asks_as_needed(
@@ -24,13 +35,11 @@ spec fn asks_as_needed(
   promise: Promise,
   agreement: Agreement,
   account: Account,
-  changed: Set<Name>,
-  restoration: Restoration,
+  work: [Item],
 ) -> Bool {
   if agreement.is_newcomer { return asked is none }
-  work = restoration.revised_work
-  is_request_for(asked, promise, agreement.standing, account, work, changed)
-    and lists_changed_work(asked, promise, account.shares, restoration.agreed_work, work)
+  is_request_for(asked, promise, agreement.standing, agreement.unaccepted, account)
+    and lists_changed_work(asked, work, agreement.unaccepted, account.shares)
 }
 
 spec fn reports(position: Position, account: Account) -> Bool {
@@ -53,39 +62,47 @@ proof fn sums_agree(backers: [Position], ledger: Ledger) {
   }
 }
 
-// Whether the ledger keeps every promise, and holds those who are declining to their agreements.
+// Whether the ledger keeps every promise, and keeps the held backers to their agreements.
 spec fn is_within_agreements(
   ledger: Ledger,
-  restoration: Restoration,
+  revision: Revision,
   agreements: [Agreement],
-  changed: Set<Name>,
-  declining: Set<Name>,
+  held: Set<Name>,
 ) -> Bool {
-  work = restoration.revised_work
-  keeps_promises(ledger, restoration.promises, work)
-    and agreements.size == restoration.promises.size
-    and every at, promise in restoration.promises {
-      if declining.has(promise.backer) {
-        is_authorized(promise, agreements[at].standing, ledger.accounts[at], work, changed)
+  keeps_promises(ledger, revision.promises, revision.work)
+    and agreements.size == revision.promises.size
+    and every at, promise in revision.promises {
+      if held.has(promise.backer) {
+        is_authorized(
+          promise,
+          agreements[at].standing,
+          agreements[at].unaccepted,
+          ledger.accounts[at],
+        )
       }
     }
 }
 
-// Whether `binding` has what is left of each promise when these backers decline.
+// Whether `binding` has what is left of each promise when these backers are held.
 spec fn binds(
   binding: [Promise],
-  promises: [Promise],
+  revision: Revision,
   agreements: [Agreement],
-  changed: Set<Name>,
-  declining: Set<Name>,
+  held: Set<Name>,
 ) -> Bool {
-  binding.size <= promises.size and agreements.size == promises.size and every at, held in binding {
-    is_narrower(held, promises[at])
-      and if declining.has(promises[at].backer) {
-        is_held(held, promises[at], agreements[at].standing, changed)
-          and keeps_the_rest(held, promises[at], agreements[at].standing, changed)
+  promises = revision.promises
+  binding.size <= promises.size and agreements.size == promises.size and every at, left in binding {
+    is_narrower(left, promises[at])
+      and if held.has(promises[at].backer) {
+        is_held(
+          left,
+          promises[at],
+          agreements[at].standing,
+          agreements[at].unaccepted,
+          revision.work,
+        )
       } else {
-        identical(held, promises[at])
+        identical(left, promises[at])
       }
   }
 }
@@ -93,37 +110,31 @@ spec fn binds(
 proof fn keeps_binding_promises(
   ledger: Ledger,
   binding: [Promise],
-  restoration: Restoration,
+  revision: Revision,
   agreements: [Agreement],
-  changed: Set<Name>,
-  declining: Set<Name>,
+  held: Set<Name>,
 ) {
-  require binding.size == restoration.promises.size
-  require binds(binding, restoration.promises, agreements, changed, declining)
-  require is_within_agreements(ledger, restoration, agreements, changed, declining)
-  require excludes_no_more(changed, restoration.revised_work)
+  require binding.size == revision.promises.size
+  require binds(binding, revision, agreements, held)
+  require is_within_agreements(ledger, revision, agreements, held)
 
-  claim keeps_promises(ledger, binding, restoration.revised_work)
+  claim keeps_promises(ledger, binding, revision.work)
 
-  matches_the_same(binding, restoration.promises)
+  matches_the_same(binding, revision.promises)
 }
 
-// The limits that a settlement shows are those that its backers were held to.
+// The agreements hold each backer to just what the rules say.
 proof fn shows_agreements(
-  restoration: Restoration,
-  backers: [Position],
+  revision: Revision,
+  before: Budget,
   agreements: [Agreement],
-  changed: Set<Name>,
-  declining: Set<Name>,
+  held: Set<Name>,
 ) {
-  require backers.size == agreements.size
-  require names_changes(changed, restoration.agreed_work, restoration.revised_work)
-  require every at, position in backers {
-    agreements[at].standing.units == position.agreed.units - deducted(position.withdrawn)
-  }
+  require are_left_of(agreements, revision, before)
+  require every backer in held { not is_newcomer(backer, before) }
 
   claim every ledger: Ledger {
-    is_allowed(ledger, restoration, backers, declining)
-      == is_within_agreements(ledger, restoration, agreements, changed, declining)
+    is_allowed(ledger, revision, before, held)
+      == is_within_agreements(ledger, revision, agreements, held)
   }
 }
