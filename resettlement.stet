@@ -25,6 +25,7 @@ pub type Fixed = promises.Fixed
 pub type Matching = promises.Matching
 pub type Scope = promises.Scope
 pub type Payment = facts.Payment
+pub type Answer = consent.Answer
 
 // What it gets back.
 pub type Settlement = settlement.Settlement

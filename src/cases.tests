@@ -1,5 +1,6 @@
 // Random work lists, promises and restorations, all of them valid.
 import random
+import ./consent { Answer }
 import ./promises { Percent, Promise, Scope }
 import ./restoration { Payment, Restoration }
 import ./samples
@@ -171,5 +172,24 @@ pub fn with_later_promises(edit rng: random.Rng, take restoration: Restoration) 
 
   restoration.declined.retain(name => agreed.any(promise => promise.backer == name))
   restoration.agreed_promises = agreed
+  restoration
+}
+
+fn random_answers(edit rng: random.Rng, backers: [Name], work: [Item]) -> List<Answer> {
+  var answers = some_of(edit rng, backers, 3).map(backer => Answer {
+    backer,
+    up_to: if rng.below(3) == 0 { none } else { random_money(edit rng, 200) },
+    items: Set.of(some_of(edit rng, work.map(item => item.name), 2 * rng.below(4))),
+  })
+
+  rng.shuffle(edit answers)
+  answers
+}
+
+// Some of the backers who could be asked have answered.
+pub fn with_answers(edit rng: random.Rng, take restoration: Restoration) -> Restoration {
+  backers = (restoration.agreed_promises else restoration.promises).map(promise => promise.backer)
+  silent = backers.filter(backer => not restoration.declined.has(backer))
+  restoration.answers = random_answers(edit rng, silent, restoration.revised_work)
   restoration
 }

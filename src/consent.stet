@@ -4,11 +4,30 @@ import ./ledger { Account }
 import ./promises { Promise, is_excluded, is_narrower }
 import ./work { Amount, Item, Money, Name, is_unambiguous }
 
+// What a backer accepts of a revision. It isn't asked for more in that revision.
+pub data Answer {
+  backer: Name,
+  up_to: Money? = none,      // The most that it will pay in all. This never lowers its limit.
+  items: Set<Name> = Set(),  // The new or changed items that it accepts.
+}
+
 pub data Share { item: Name, amount: Money }
 
 pub data Request {
   rise: Money,                // How far the contribution is above the backer's limit.
   changed_work: List<Share>,  // The backer's shares of work that it hasn't accepted.
+}
+
+pub spec fn answer_from(answers: [Answer], backer: Name) -> Answer? {
+  answers.first_where(answer => answer.backer == backer)
+}
+
+pub fn by_backer(answers: [Answer]) -> Map<Name, Answer> {
+  proved require answers.all_distinct(answer => answer.backer)
+
+  claim every backer: Name { identical(result.get(backer), answer_from(answers, backer)) }
+
+  Map.of(answers, answer => (answer.backer, answer))
 }
 
 // A new price alone doesn't make it different work, and nor does a name that replaces others.

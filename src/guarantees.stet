@@ -10,23 +10,34 @@ spec fn is_newcomer(backer: Name, before: Budget) -> Bool {
   place_in(before.promises, backer) is none
 }
 
+// Whether the backer has declined today's revision or answered it.
+spec fn has_replied(backer: Name, restoration: Restoration) -> Bool {
+  restoration.declined.has(backer) or any answer in restoration.answers { answer.backer == backer }
+}
+
 // The most that a backer pays unasked in the revision, in units. A newcomer is never held to this.
 spec fn limit_in(revision: Revision, promise: Promise, before: Budget) -> Int {
   was = place_in(before.promises, promise.backer) else return 0
   account = before.ledger.accounts[was]
   lost = lost_shares(promise.covers, before.work, account.shares, revision.work)
-  account.total.units - lost + promise.allows_rise.units
+  limit = account.total.units - lost + promise.allows_rise.units
+  if answer_from(revision.answers, promise.backer)?.up_to is some(up_to) {
+    max(limit, up_to.units)
+  } else {
+    limit
+  }
 }
 
 // Whether the backer pays for this item of the revision only if it's asked.
-spec fn needs_consent(item: Item, promise: Promise, before: Budget) -> Bool {
+spec fn needs_consent(item: Item, revision: Revision, promise: Promise, before: Budget) -> Bool {
   not is_newcomer(promise.backer, before)
     and not promise.allows_changed_work
+    and not (answer_from(revision.answers, promise.backer)?.items.has(item.name) else false)
     and not was_agreed(item, before.work)
 }
 
 spec fn unaccepted_in(revision: Revision, promise: Promise, before: Budget) -> [Bool] {
-  revision.work.map(item => needs_consent(item, promise, before))
+  revision.work.map(item => needs_consent(item, revision, promise, before))
 }
 
 // Contributions and the owner's gap add up to the revised cost, for each item and in all.
@@ -135,7 +146,7 @@ spec fn needs_no_consent(
   total.units <= limit_in(revision, promise, before)
     and shares.size == revision.work.size
     and every at, item in revision.work {
-      shares[at] == 0 or not needs_consent(item, promise, before)
+      shares[at] == 0 or not needs_consent(item, revision, promise, before)
     }
 }
 

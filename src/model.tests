@@ -11,7 +11,7 @@ pub fn resettle(restoration: Restoration) -> Settlement {
   work = restoration.revised_work
   agreed = agreed_shares(restoration)
   agreed_backers = (restoration.agreed_promises else promises).map(each => each.backer)
-  revised = shares(held(restoration, agreed, restoration.declined.keys()), work)
+  revised = shares(held(restoration, agreed, replied(restoration)), work)
   unconsented = contributions(held(restoration, agreed, agreed_backers), work)
   cost = work.sum(item => item.cost)
   Settlement {
@@ -26,6 +26,10 @@ pub fn resettle(restoration: Restoration) -> Settlement {
       at => position(restoration, promises[at], agreed[at], revised[at]),
     ),
   }
+}
+
+fn replied(restoration: Restoration) -> List<Name> {
+  restoration.declined.keys() + restoration.answers.map(answer => answer.backer)
 }
 
 // Each of today's backers' shares of the agreed work.
@@ -96,7 +100,7 @@ fn withdrawn(restoration: Restoration, promise: Promise, agreed: [Money]) -> Lis
 }
 
 // The most that a backer pays unasked: its shares of the items that it still covers or that were
-// dropped, and the rise that it allowed.
+// dropped, and the rise that it allowed, or any higher sum that it answered with.
 fn ceiling(restoration: Restoration, promise: Promise, agreed: [Money]) -> Money {
   var most = promise.allows_rise
   for at, before in restoration.agreed_work {
@@ -105,12 +109,19 @@ fn ceiling(restoration: Restoration, promise: Promise, agreed: [Money]) -> Money
     }
   }
 
+  for answer in restoration.answers {
+    if answer.backer == promise.backer { most = max(most, answer.up_to else 0) }
+  }
+
   most
 }
 
 fn has_to_ask(restoration: Restoration, promise: Promise, item: Item) -> Bool {
   origins = restoration.agreed_work.filter(before => has_become(before, item))
   not promise.allows_changed_work
+    and not restoration.answers.any(
+      each => each.backer == promise.backer and each.items.has(item.name)
+    )
     and (origins.is_empty()
       or origins.any(before => (before.kind, before.treatment) != (item.kind, item.treatment)))
 }
@@ -180,7 +191,7 @@ pub fn shares(promises: [Promise], work: [Item]) -> List<List<Money>> {
 pub fn has_chain(restoration: Restoration) -> Bool {
   needs_chain(restoration.agreed_promises else restoration.promises, restoration.agreed_work)
     or needs_chain(
-      held(restoration, agreed_shares(restoration), restoration.declined.keys()),
+      held(restoration, agreed_shares(restoration), replied(restoration)),
       restoration.revised_work,
     )
 }

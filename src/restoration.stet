@@ -1,19 +1,21 @@
 // Everything that's known about a restoration, and the mistakes that stop it from being resettled.
 import json { Json }
+import ./consent { Answer }
 import ./promises { Promise }
 import ./work { Amount, Item, Money, Name, has_total_that_fits, is_unambiguous, key_of }
 
 // A negative amount is money that has already been returned to the backer.
 pub data Payment { backer: Name, amount: Amount }
 
-// A work list, and the promises as they stood for it.
-pub data Revision { work: List<Item>, promises: List<Promise> }
+// A work list, the promises as they stood for it, and the backers' answers to it.
+pub data Revision { work: List<Item>, promises: List<Promise>, answers: List<Answer> = [] }
 
 // What the calculations rely on in a revision that has passed its checks.
 pub spec fn Revision.is_fundable(self) -> Bool {
   has_total_that_fits(@work)
     and is_unambiguous(@work)
     and @promises.all_distinct(promise => promise.backer)
+    and @answers.all_distinct(answer => answer.backer)
 }
 
 pub data Restoration {
@@ -26,6 +28,7 @@ pub data Restoration {
   revised_work: List<Item>,
   payments: List<Payment> = [],
   declined: Set<Name> = Set(),  // The backers who have refused their consent to the revision.
+  answers: List<Answer> = [],
 }
 
 pub Restoration is Json
@@ -36,7 +39,17 @@ internal fn Restoration.promises_as_agreed(self) -> [Promise] {
 }
 
 internal fn Restoration.today(self) -> Revision {
-  Revision { work: @revised_work, promises: @promises }
+  Revision { work: @revised_work, promises: @promises, answers: @answers }
+}
+
+// Returns the backers who aren't asked again today.
+internal fn Restoration.replied(self) -> Set<Name> {
+  claim every backer: Name {
+    result.has(backer)
+      == (@declined.has(backer) or any answer in @answers { answer.backer == backer })
+  }
+
+  @declined.union(Set.of(@answers.map(answer => answer.backer)))
 }
 
 pub type Problem =
@@ -46,6 +59,10 @@ pub type Problem =
   | unknown_backer(Name)
   | left_out_backer(Name)
   | newcomer_declined(Name)
+  | repeated_answer(Name)
+  | newcomer_answered(Name)
+  | answered_and_declined(Name)
+  | accepts_unlisted(backer: Name, item: Name)
   | unknown_item(Name)
   | unknown_kind(Name)
   | cannot_replace(Name)
@@ -67,6 +84,11 @@ Problem is Shown {
       :left_out_backer(backer) => "\"{backer}\" is only in agreed_promises. If it has left, list it in promises with a cap of 0"
       :newcomer_declined(backer) =>
         "\"{backer}\" can't decline, since it promised after the work was agreed"
+      :repeated_answer(backer) => "\"{backer}\" has more than one answer"
+      :newcomer_answered(backer) => "\"{backer}\" can't answer, since it joined in this revision"
+      :answered_and_declined(backer) => "\"{backer}\" has both answered and declined"
+      :accepts_unlisted(backer, item) =>
+        "\"{backer}\" accepts \"{item}\", which isn't in this revision's work"
       :unknown_item(item) => "\"{item}\" is in neither work list"
       :unknown_kind(kind) => "\"{kind}\" isn't in the list of kinds"
       :cannot_replace(item) => "\"{item}\" can't replace anything, since it isn't a replacement that's new in the revised list"
@@ -99,6 +121,8 @@ pub spec fn Restoration.is_well_formed(self) -> Bool {
     and (every promise in agreed { has_promised(@promises, promise.backer) })
     and (every payment in @payments { has_promised(@promises, payment.backer) })
     and (every backer in @declined { has_promised(agreed, backer) })
+    and are_valid_answers(@answers, @revised_work, agreed)
+    and (every answer in @answers { not @declined.has(answer.backer) })
     and is_spelled_one_way(@kinds.keys())
     and is_spelled_one_way(@promises.map(promise => promise.backer))
     and is_spelled_one_way((@agreed_work + @revised_work).map(item => item.name))
@@ -158,6 +182,13 @@ spec fn Restoration.is_valid_promise(self, promise: Promise, earlier: [Promise])
     })
 }
 
+// `agreed` has the promises of the budget before.
+spec fn are_valid_answers(answers: [Answer], work: [Item], agreed: [Promise]) -> Bool {
+  answers.all_distinct(answer => answer.backer) and every answer in answers {
+    has_promised(agreed, answer.backer) and every name in answer.items { has_item(work, name) }
+  }
+}
+
 spec fn Restoration.lists(self, name: Name) -> Bool {
   has_item(@agreed_work, name) or has_item(@revised_work, name)
 }
@@ -198,6 +229,11 @@ internal fn Restoration.check(self) {
   for backer in @declined {
     if not backers.has(backer) { fail Problem.unknown_backer(backer) }
     if not agreed_backers.has(backer) { fail Problem.newcomer_declined(backer) }
+  }
+
+  check_answers(@answers, @revised_work, backers, agreed_backers)
+  for answer in @answers {
+    if @declined.has(answer.backer) { fail Problem.answered_and_declined(answer.backer) }
   }
 
   prove every payment in @payments { has_promised(@promises, payment.backer) }
@@ -317,6 +353,19 @@ fn Restoration.check_promise(self, promise: Promise, items: Set<Name>, earlier: 
   :matching(terms) = promise.terms else return
   for matched in terms.of {
     if not earlier.has(matched) { fail Problem.match_out_of_order(promise.backer, matched) }
+  }
+}
+
+fn check_answers(answers: [Answer], work: [Item], backers: Set<Name>, agreed_backers: Set<Name>) {
+  items = Set.of(work.map(item => item.name))
+  var answered = Set<Name>()
+  for answer in answers {
+    if not backers.has(answer.backer) { fail Problem.unknown_backer(answer.backer) }
+    if not agreed_backers.has(answer.backer) { fail Problem.newcomer_answered(answer.backer) }
+    if not answered.add(answer.backer) { fail Problem.repeated_answer(answer.backer) }
+    for item in answer.items {
+      if not items.has(item) { fail Problem.accepts_unlisted(answer.backer, item) }
+    }
   }
 }
 

@@ -142,6 +142,13 @@ test "each refusal says what's wrong, and names it" {
       Problem.newcomer_declined("Ann"),
       `"Ann" can't decline, since it promised after the work was agreed`,
     ),
+    (Problem.repeated_answer("Ann"), `"Ann" has more than one answer`),
+    (Problem.newcomer_answered("Ann"), `"Ann" can't answer, since it joined in this revision`),
+    (Problem.answered_and_declined("Ann"), `"Ann" has both answered and declined`),
+    (
+      Problem.accepts_unlisted("Ann", "Dail"),
+      `"Ann" accepts "Dail", which isn't in this revision's work`,
+    ),
     (Problem.unknown_item("Dail"), `"Dail" is in neither work list`),
     (
       Problem.cannot_replace("Dial"),

@@ -39,6 +39,7 @@ fn agreements_in(revision: Revision, before: Budget) -> List<Agreement> {
   index = index_of(revision.work)
   places = places_of(before.promises)
   changed = consent.changed_items(before.work, revision.work)
+  answers = consent.by_backer(revision.answers)
   var agreements = List<Agreement>()
   for at, promise in revision.promises {
     invariant agreements.size == at
@@ -50,8 +51,15 @@ fn agreements_in(revision: Revision, before: Budget) -> List<Agreement> {
 
     account = before.ledger.accounts[was]
     withdrawn = withdrawals.find(promise.covers, before.work, account.shares, revision.work, index)
-    standing = account.total - withdrawals.deduction(withdrawn)
-    unaccepted = changed.map(is_changed => is_changed and not promise.allows_changed_work)
+    var standing = account.total - withdrawals.deduction(withdrawn)
+    var unaccepted = changed.map(is_changed => is_changed and not promise.allows_changed_work)
+    if answers.get(promise.backer) is some(answer) {
+      if answer.up_to is some(up_to) { standing = max(standing, up_to - promise.allows_rise) }
+      for now, item in revision.work {
+        if answer.items.has(item.name) { unaccepted[now] = false }
+      }
+    }
+
     agreements.push(Agreement { total: account.total, withdrawn, standing, unaccepted })
   }
 

@@ -1,4 +1,5 @@
 // Short ways for the tests to write items and promises.
+import ./consent { Answer }
 import ./promises { Fixed, Matching, Percent, Percentage, Promise, Scope }
 import ./restoration { Payment, Restoration }
 import ./work { Item, Money, Name }
@@ -57,3 +58,18 @@ pub fn tower_clock(revised_work: [Item]) -> Restoration {
   clock.payments = [Payment { backer: "Fund", amount: 7000 }]
   clock
 }
+
+// The Fund and the Town each agreed to 7,000, and the wheels now have to be replaced.
+pub fn shared_clock() -> Restoration {
+  revision(
+    [for_repairs(fixed("Fund", 7000)), Promise { ..remainder("Town"), allows_rise: 500 }],
+    [repair("Wheels", 6000), dial("Dial", 8000)],
+    [replacement("Wheels", 9500), dial("Dial", 8000)],
+  )
+}
+
+pub fn yes(backer: Name, up_to: Money?, items: [Name] = []) -> Answer {
+  Answer { backer, up_to, items: Set.of(items) }
+}
+
+pub fn towns_yes() -> Answer { yes("Town", 12_000, ["Wheels"]) }

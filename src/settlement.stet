@@ -2,7 +2,9 @@
 part revisions, guarantees, proofs/settlement
 
 import json { Json }
-import ./consent { Request, is_authorized, is_held, is_request_for, lists_changed_work, was_agreed }
+import ./consent {
+  Request, answer_from, is_authorized, is_held, is_request_for, lists_changed_work, was_agreed,
+}
 import ./funding {
   fund, gives_most, is_ahead, keeps_promises, keeps_wider_promises, leaves_no_needless_gap,
   matches_the_same,
@@ -20,7 +22,7 @@ pub data Settlement {
   agreed_cost: Money,
   revised_cost: Money,
   gap: Money,                  // What's left for the owner.
-  gap_without_consent: Money,  // What the gap would be if every backer declined.
+  gap_without_consent: Money,  // The gap if every backer who hasn't answered declined.
   work: List<Item>,            // The revised list.
   gaps: List<Money>,           // The owner's part of each item in `work`.
   backers: List<Position>,     // In the agreed order.
@@ -76,32 +78,32 @@ pub fn resettle(restoration: Restoration) -> Settlement {
       }
   }
 
-  // So are the revised contributions, short of what needs the consent of a backer who has declined.
+  // So are the revised contributions, short of what needs the consent of a backer who has replied.
   claim if succeeds {
     before = Budget.agreed(agreed_promises, restoration.agreed_work)
     totals = result.backers.map(position => position.contribution)
-    gives_most_allowed(totals, revision, before, restoration.declined)
+    gives_most_allowed(totals, revision, before, restoration.replied())
   }
 
-  // A backer who joined later isn't asked, and hasn't declined.
+  // A backer who joined later isn't asked, and hasn't replied.
   claim if succeeds {
     before = Budget.agreed(agreed_promises, restoration.agreed_work)
     every position in result.backers {
       if is_newcomer(position.backer, before) {
-        position.consent is none and not restoration.declined.has(position.backer)
+        position.consent is none and not has_replied(position.backer, restoration)
       }
     }
   }
 
-  // The owner isn't left a penny that a backer has promised, unless that backer has declined.
+  // The owner isn't left a penny that a backer has promised, unless that backer has replied.
   claim if succeeds {
     every at, promise in promises {
-      restoration.declined.has(promise.backer) or spares_the_owner(result, at, promises)
+      has_replied(promise.backer, restoration) or spares_the_owner(result, at, promises)
     }
   }
 
   // The gap without consent is what's left when each gives the most that it could, if all who
-  // agreed to the work declined.
+  // agreed to the work and haven't answered declined.
   claim if succeeds {
     before = Budget.agreed(agreed_promises, restoration.agreed_work)
     any ledger: Ledger {
@@ -157,12 +159,13 @@ pub fn resettle(restoration: Restoration) -> Settlement {
     }
   }
 
-  // A backer who agreed to the work, and isn't asked or has declined, pays only what it agreed to
-  // or allowed.
+  // A backer who agreed to the work, hasn't answered, and isn't asked or has declined, pays only
+  // what it agreed to or allowed.
   claim if succeeds {
     every at, position in result.backers {
       is_unasked = position.consent is none or restoration.declined.has(position.backer)
-      if is_unasked and place_in(agreed_promises, position.backer) is not none {
+      is_silent = answer_from(restoration.answers, position.backer) is none
+      if is_unasked and is_silent and place_in(agreed_promises, position.backer) is not none {
         is_as_agreed(position, promises[at], restoration)
       }
     }
@@ -194,10 +197,10 @@ pub fn resettle(restoration: Restoration) -> Settlement {
     }
   }
 
-  // Nobody is asked again after declining.
+  // Nobody is asked again after answering or declining.
   claim if succeeds {
     every position in result.backers {
-      if restoration.declined.has(position.backer) { position.consent is none }
+      if has_replied(position.backer, restoration) { position.consent is none }
     }
   }
 
@@ -216,7 +219,8 @@ pub fn resettle(restoration: Restoration) -> Settlement {
   before = Budget.agreed(restoration.promises_as_agreed(), restoration.agreed_work)
   today = restoration.today()
   agreements = agreements_in(today, before)
-  revised = fund_revision(today, agreements, restoration.declined)
+  replied = restoration.replied()
+  revised = fund_revision(today, agreements, replied)
   everyone = before.backers()
   without_consent = fund_revision(today, agreements, everyone)
 
@@ -243,7 +247,7 @@ pub fn resettle(restoration: Restoration) -> Settlement {
 
   spec agreed = before.ledger
   proof sums_agree(backers, revised)
-  proof shows_agreements(today, before, agreements, restoration.declined)
+  proof shows_agreements(today, before, agreements, replied)
   proof shows_agreements(today, before, agreements, everyone)
   prove is_allowed(without_consent, today, before, everyone)
   prove gives_most_allowed(without_consent.totals(), today, before, everyone)
@@ -251,7 +255,7 @@ pub fn resettle(restoration: Restoration) -> Settlement {
     without_consent.totals() == revised.totals()
   } by {
     prove is_within_agreements(revised, today, agreements, everyone)
-    prove is_within_agreements(without_consent, today, agreements, restoration.declined)
+    prove is_within_agreements(without_consent, today, agreements, replied)
     funding.neither_ahead_is_same(without_consent.totals(), revised.totals())
   }
 
@@ -270,7 +274,7 @@ pub fn resettle(restoration: Restoration) -> Settlement {
       )
     }
 
-    prove is_within_agreements(agreed, today, agreements, restoration.declined)
+    prove is_within_agreements(agreed, today, agreements, replied)
     funding.neither_ahead_is_same(revised.totals(), agreed.totals())
   }
 
