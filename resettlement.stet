@@ -33,6 +33,7 @@ pub type Position = settlement.Position
 pub type Withdrawal = withdrawals.Withdrawal
 pub type Reason = withdrawals.Reason
 pub type Request = consent.Request
+pub type Reply = consent.Reply
 pub type Share = consent.Share
 pub type Problem = facts.Problem
 

@@ -11,6 +11,13 @@ pub data Answer {
   items: Set<Name> = Set(),  // The new or changed items that it accepts.
 }
 
+pub type Reply = answered | declined
+
+// An answer that accepts nothing is the same as declining.
+pub fn Answer.reply(self) -> Reply {
+  if @up_to is none and @items.is_empty() { :declined } else { :answered }
+}
+
 pub data Share { item: Name, amount: Money }
 
 pub data Request {

@@ -98,6 +98,19 @@ test "the agreed promises are read from JSON" with scenarios {
   })
 }
 
+test "answers are read from JSON" with scenarios {
+  with_tool(() => {
+    answers = [
+      `{"backer": "Town", "up_to": 9000, "items": ["Wheels"]}`,
+      `{"backer": "Mrs Okafor"}`,
+    ].join(", ")
+
+    text = run_edited(`"payments"`, `"answers": [` + answers + `], "payments"`).stdout
+    expect text.contains("4,500.00  9,000.00  2,500.00  6,500.00          -  has answered")
+    expect text.contains("2,000.00  2,000.00  2,000.00         -          -  has declined")
+  })
+}
+
 test "a cap that's misplaced or given twice is refused, and not ignored" with scenarios {
   with_tool(() => {
     expect run_edited(`"sum": 2000`, `"sum": 2000, "cap": 5`)

@@ -1,5 +1,5 @@
 // A slow model of a settlement, which uses the library's types but calls none of its code.
-import ./consent { Request, Share }
+import ./consent { Answer, Reply, Request, Share }
 import ./promises { Promise }
 import ./restoration { Restoration }
 import ./settlement { Position, Settlement }
@@ -74,7 +74,16 @@ fn position(
     repayment: max(paid - contribution, 0),
     withdrawn: withdrawn(restoration, promise, agreed),
     consent: if is_asked { request } else { none },
+    reply: reply(restoration, promise.backer),
   }
+}
+
+fn reply(restoration: Restoration, backer: Name) -> Reply? {
+  if restoration.declined.has(backer) or restoration.answers.has(Answer { backer }) {
+    return :declined
+  }
+
+  if restoration.answers.any(answer => answer.backer == backer) { :answered } else { none }
 }
 
 fn withdrawn(restoration: Restoration, promise: Promise, agreed: [Money]) -> List<Withdrawal> {

@@ -12,6 +12,7 @@ data Agreement {
   withdrawn: List<Withdrawal>,
   standing: Amount,        // Its limit, less its `allows_rise`.
   unaccepted: List<Bool>,  // For each item, whether it pays only if it's asked.
+  reply: Reply? = none,    // What its answer comes to, if it gave one.
   // Whether it promised for this work, and so isn't asked.
   is_newcomer: Bool = false,
 }
@@ -53,14 +54,16 @@ fn agreements_in(revision: Revision, before: Budget) -> List<Agreement> {
     withdrawn = withdrawals.find(promise.covers, before.work, account.shares, revision.work, index)
     var standing = account.total - withdrawals.deduction(withdrawn)
     var unaccepted = changed.map(is_changed => is_changed and not promise.allows_changed_work)
+    var reply: Reply? = none
     if answers.get(promise.backer) is some(answer) {
+      reply = answer.reply()
       if answer.up_to is some(up_to) { standing = max(standing, up_to - promise.allows_rise) }
       for now, item in revision.work {
         if answer.items.has(item.name) { unaccepted[now] = false }
       }
     }
 
-    agreements.push(Agreement { total: account.total, withdrawn, standing, unaccepted })
+    agreements.push(Agreement { total: account.total, withdrawn, standing, unaccepted, reply })
   }
 
   agreements

@@ -3,7 +3,8 @@ part revisions, guarantees, proofs/settlement
 
 import json { Json }
 import ./consent {
-  Request, answer_from, is_authorized, is_held, is_request_for, lists_changed_work, was_agreed,
+  Reply, Request, answer_from, is_authorized, is_held, is_request_for, lists_changed_work,
+  was_agreed,
 }
 import ./funding {
   fund, gives_most, is_ahead, keeps_promises, keeps_wider_promises, leaves_no_needless_gap,
@@ -41,7 +42,11 @@ pub data Position {
   repayment: Money,
   withdrawn: List<Withdrawal>,
   consent: Request?,  // What it still has to be asked. The figures assume that it will say yes.
+  reply: Reply? = none,
 }
+
+// The reply is for the statement. Whoever reads the JSON already has it in the restoration.
+pub Position is Json { skip reply }
 
 // Recalculates every contribution for the revised work, or fails with a restoration.Problem.
 pub fn resettle(restoration: Restoration) -> Settlement {
@@ -337,5 +342,6 @@ fn position_of(
         promise, agreement.standing, agreement.unaccepted, revised, restoration.revised_work,
       )
     },
+    reply: if restoration.declined.has(promise.backer) { :declined } else { agreement.reply },
   }
 }

@@ -49,6 +49,7 @@ fn contributions(settlement: Settlement) -> Text {
     ]
 
     if position.consent is not none { row.push("if it consents") }
+    if position.reply is some(reply) { row.push("has {reply.name}") }
     rows.push(row)
   }
 

@@ -2,7 +2,8 @@ import random
 import ./cases
 import ./restoration { Payment }
 import ./samples {
-  capped, fixed, for_repairs, percentage, remainder, repair, replacement, revision,
+  capped, fixed, for_repairs, percentage, remainder, repair, replacement, revision, shared_clock,
+  towns_yes,
 }
 import ./settlement { resettle }
 import ./work { Item }
@@ -72,6 +73,18 @@ test "the line for a rise says what was taken off, which leaves out a dropped it
     """)
 }
 
+test "a statement marks who has answered, and who has declined" {
+  var clock = shared_clock()
+  clock.answers = [towns_yes()]
+  clock.declined.add("Fund")
+  expect write(resettle(clock)).contains("""
+    Backer    Agreed    Revised  Paid     Top-up  Repayment
+    Fund    7,000.00   4,000.00  0.00   4,000.00          -  has declined
+    Town    7,000.00  12,000.00  0.00  12,000.00          -  has answered
+
+    """)
+}
+
 test "empty sections are left out" {
   expect write(resettle(revision([], [], [])))
     == "Agreed cost   0.00\nRevised cost  0.00\nOwner's gap   0.00\n"
@@ -97,12 +110,18 @@ fn or_dash(amount: Money) -> Text {
 test "a statement has each backer's figures, withdrawals and requests" (seed: u64) {
   var rng = random.new(seed)
   for _ in 0..10 {
-    settlement = resettle(cases.random_restoration(edit rng))
+    settlement = resettle(cases.with_answers(edit rng, cases.random_restoration(edit rng)))
     text = write(settlement)
     var rows = List<Text>(), withdrawn = List<Text>(), asked = List<Text>()
     for b in settlement.backers {
       figures = "{b.agreed} {b.contribution} {b.paid} {or_dash(b.top_up)} {or_dash(b.repayment)}"
-      rows.push("{b.backer} {figures}" + if b.consent is none { "" } else { " if it consents" })
+      mark = match b.reply {
+        some(:answered) => " has answered"
+        some(:declined) => " has declined"
+        none => if b.consent is none { "" } else { " if it consents" }
+      }
+
+      rows.push("{b.backer} {figures}{mark}")
       for share in b.withdrawn { withdrawn.push("{b.backer} {share.amount} for {share.item}") }
       request = b.consent else continue
       if request.rise > 0 {
