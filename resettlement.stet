@@ -16,6 +16,7 @@ pub type Percent = promises.Percent
 
 // What a caller gives.
 pub type Restoration = facts.Restoration
+pub type Revision = facts.Revision
 pub type Item = work.Item
 pub type Treatment = work.Treatment
 pub type Promise = promises.Promise

@@ -25,6 +25,13 @@ fn respond(input: [u8], as_json: Bool) -> Text {
   }
 }
 
+// A path in the JSON counts from 0, but revisions are numbered from 1.
+fn explain(error: json.Error) -> Text {
+  rest = error.path.strip_prefix("earlier_revisions[") else return "{error}"
+  index = rest.cut(']').0.to_int() else return "{error}"
+  "in revision {index + 1}, {error}"
+}
+
 fn complain(exit_code: u8, message: Str) -> u8 {
   io.report(exit_code, "resettle: {system.unquoted_line(message)}")
 }
@@ -34,7 +41,7 @@ fn main() -> u8 {
   input = io.reader_or_stdin(options.file?.path()).read_all() catch e { return complain(2, "{e}") }
   output = respond(input, options.json) catch e {
     return match e {
-      json.Error(error) => complain(1, "{error}")
+      json.Error(error) => complain(1, explain(error))
       Problem(problem) => complain(1, "{problem}")
     }
   }

@@ -111,6 +111,19 @@ test "answers are read from JSON" with scenarios {
   })
 }
 
+test "a refusal names an earlier revision by its number, from 1" with scenarios {
+  with_tool(() => {
+    (item, message) = each(
+      (`"kind": "dail", "cost": 1`, `"dail" isn't in the list of kinds`),
+      (`"kind": "dial", "cost": -1`, `"earlier_revisions[0].work[0].cost": must be at least 0`),
+    )
+
+    revision = `{"promises": [], "work": [{"name": "Dial", "treatment": "repair", ` + item + "}]}"
+    expect run_edited(`"payments"`, `"earlier_revisions": [` + revision + `], "payments"`)
+      == refusal(1, "in revision 1, {message}")
+  })
+}
+
 test "a cap that's misplaced or given twice is refused, and not ignored" with scenarios {
   with_tool(() => {
     expect run_edited(`"sum": 2000`, `"sum": 2000, "cap": 5`)

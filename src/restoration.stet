@@ -29,13 +29,32 @@ pub data Restoration {
   payments: List<Payment> = [],
   declined: Set<Name> = Set(),  // The backers who have refused their consent to the revision.
   answers: List<Answer> = [],
+  earlier_revisions: List<Revision> = [],  // Between the agreed work and today's, oldest first.
 }
 
 pub Restoration is Json
 
-// Today's promises stand for the agreed ones if those aren't given.
-internal fn Restoration.promises_as_agreed(self) -> [Promise] {
-  if @agreed_promises is some(promises) { promises } else { @promises }
+// Revisions are numbered from 1, and today's is the last. Number 0 is the agreed budget.
+internal fn Restoration.last_number(self) -> Int { @earlier_revisions.size + 1 }
+
+internal fn Restoration.work_in(self, number: Int) -> [Item] {
+  if number <= 0 { return @agreed_work }
+  if @earlier_revisions.get(number - 1) is some(revision) { revision.work } else { @revised_work }
+}
+
+// The first revision's promises stand for the agreed ones if those aren't given.
+internal fn Restoration.promises_in(self, number: Int) -> [Promise] {
+  if number <= 0 and @agreed_promises is some(promises) { return promises }
+  if @earlier_revisions.get(max(number, 1) - 1) is some(revision) {
+    revision.promises
+  } else {
+    @promises
+  }
+}
+
+internal fn Restoration.answers_in(self, number: Int) -> [Answer] {
+  if number <= 0 { return [] }
+  if @earlier_revisions.get(number - 1) is some(revision) { revision.answers } else { @answers }
 }
 
 internal fn Restoration.today(self) -> Revision {
@@ -72,6 +91,7 @@ pub type Problem =
   | match_out_of_order(backer: Name, matched: Name)
   | returned_too_much(Name)
   | too_large
+  | in_revision(number: Int, problem: Problem)  // The mistake is in that earlier revision.
 
 Problem is Shown {
   fn text(self) -> Text {
@@ -81,7 +101,7 @@ Problem is Shown {
       :spelled_two_ways(first, second) =>
         "\"{first}\" and \"{second}\" differ only in case, spacing or how an accent was typed"
       :unknown_backer(backer) => "\"{backer}\" has made no promise"
-      :left_out_backer(backer) => "\"{backer}\" is only in agreed_promises. If it has left, list it in promises with a cap of 0"
+      :left_out_backer(backer) => "\"{backer}\" is missing from promises, but promised before. If it has left, list it with a cap of 0"
       :newcomer_declined(backer) =>
         "\"{backer}\" can't decline, since it promised after the work was agreed"
       :repeated_answer(backer) => "\"{backer}\" has more than one answer"
@@ -89,11 +109,11 @@ Problem is Shown {
       :answered_and_declined(backer) => "\"{backer}\" has both answered and declined"
       :accepts_unlisted(backer, item) =>
         "\"{backer}\" accepts \"{item}\", which isn't in this revision's work"
-      :unknown_item(item) => "\"{item}\" is in neither work list"
+      :unknown_item(item) => "\"{item}\" is in no work list"
       :unknown_kind(kind) => "\"{kind}\" isn't in the list of kinds"
       :cannot_replace(item) => "\"{item}\" can't replace anything, since it isn't a replacement that's new in the revised list"
       :replaces_unknown(item, replaced) =>
-        "\"{item}\" replaces \"{replaced}\", which isn't in the agreed list"
+        "\"{item}\" replaces \"{replaced}\", which isn't in the list before"
       :replaces_listed(item, replaced) =>
         "\"{item}\" replaces \"{replaced}\", which is still in the revised list"
       :replaced_twice(item, replaced) =>
@@ -102,6 +122,7 @@ Problem is Shown {
         "\"{backer}\" matches \"{matched}\", who has to be a backer earlier in the order"
       :returned_too_much(backer) => "more was returned to \"{backer}\" than it paid"
       :too_large => "the amounts are too large to add up"
+      :in_revision(number, problem) => "in revision {number}, {problem}"
     }
   }
 }
@@ -112,20 +133,28 @@ pub spec fn Restoration.is_valid(self) -> Bool {
 }
 
 pub spec fn Restoration.is_well_formed(self) -> Bool {
-  agreed = @agreed_promises else @promises
   @is_valid_work(@agreed_work)
-    and @is_valid_work(@revised_work)
-    and @has_valid_replacements()
-    and @has_valid_promises(@promises)
-    and @has_valid_promises(agreed)
-    and (every promise in agreed { has_promised(@promises, promise.backer) })
+    and (every item in @agreed_work { item.replaces.is_empty() })
+    and (if @agreed_promises is some(promises) { @has_valid_promises(promises) })
+    and (every number in 1..=@last_number() { @is_valid_revision(number) })
     and (every payment in @payments { has_promised(@promises, payment.backer) })
-    and (every backer in @declined { has_promised(agreed, backer) })
-    and are_valid_answers(@answers, @revised_work, agreed)
+    and (every backer in @declined { has_promised(@promises_in(@earlier_revisions.size), backer) })
     and (every answer in @answers { not @declined.has(answer.backer) })
     and is_spelled_one_way(@kinds.keys())
-    and is_spelled_one_way(@promises.map(promise => promise.backer))
-    and is_spelled_one_way((@agreed_work + @revised_work).map(item => item.name))
+    and is_spelled_one_way(@listed_names())
+}
+
+spec fn Restoration.is_valid_revision(self, number: Int) -> Bool {
+  if number < 1 { return false }
+  work = @work_in(number)
+  promises = @promises_in(number)
+  agreed = @promises_in(number - 1)
+  @is_valid_work(work)
+    and has_valid_replacements(@work_in(number - 1), work)
+    and @has_valid_promises(promises)
+    and (every promise in agreed { has_promised(promises, promise.backer) })
+    and are_valid_answers(@answers_in(number), work, agreed)
+    and is_spelled_one_way(promises.map(promise => promise.backer))
 }
 
 // Whether no two of the names could be taken for each other.
@@ -143,21 +172,21 @@ spec fn Restoration.is_valid_work(self, work: [Item]) -> Bool {
     and every item in work { @kinds.has(item.kind) }
 }
 
-spec fn Restoration.has_valid_replacements(self) -> Bool {
-  (every item in @agreed_work { item.replaces.is_empty() }) and every at, item in @revised_work {
-    every place in 0..item.replaces.size { @may_replace(at, place) }
+spec fn has_valid_replacements(agreed_work: [Item], revised_work: [Item]) -> Bool {
+  every at, item in revised_work {
+    every place in 0..item.replaces.size { may_replace(agreed_work, revised_work, at, place) }
   }
 }
 
 // Whether the revised item at this position may have that entry in its `replaces`.
-spec fn Restoration.may_replace(self, at: Int, place: Int) -> Bool {
-  item = @revised_work.get(at) else return false
+spec fn may_replace(agreed_work: [Item], revised_work: [Item], at: Int, place: Int) -> Bool {
+  item = revised_work.get(at) else return false
   name = item.replaces.get(place) else return false
   item.treatment == :replacement
-    and not has_item(@agreed_work, item.name)
-    and has_item(@agreed_work, name)
-    and not has_item(@revised_work, name)
-    and not is_replaced_in(@revised_work[..at], name)
+    and not has_item(agreed_work, item.name)
+    and has_item(agreed_work, name)
+    and not has_item(revised_work, name)
+    and not is_replaced_in(revised_work[..at], name)
     and not item.replaces[..place].has(name)
 }
 
@@ -189,13 +218,18 @@ spec fn are_valid_answers(answers: [Answer], work: [Item], agreed: [Promise]) ->
   }
 }
 
-spec fn Restoration.lists(self, name: Name) -> Bool {
-  has_item(@agreed_work, name) or has_item(@revised_work, name)
+spec fn Restoration.lists(self, name: Name) -> Bool { @listed_names().has(name) }
+
+// The names in all the work lists, oldest first.
+spec fn Restoration.listed_names(self) -> [Name] {
+  (@agreed_work + @earlier_revisions.flat_map(revision => revision.work) + @revised_work).map(
+    item => item.name
+  )
 }
 
 spec fn has_item(work: [Item], name: Name) -> Bool { work.any(item => item.name == name) }
 
-spec fn has_promised(promises: [Promise], backer: Name) -> Bool {
+pub spec fn has_promised(promises: [Promise], backer: Name) -> Bool {
   any promise in promises { promise.backer == backer }
 }
 
@@ -206,41 +240,82 @@ spec fn is_payable(payments: [Payment], backer: Name) -> Bool {
 // Fails with the first mistake in the names or the costs.
 internal fn Restoration.check(self) {
   claim succeeds == @is_well_formed()
-  claim if succeeds { is_unambiguous(@revised_work) }
 
   @check_work(@agreed_work)
-  @check_work(@revised_work)
-  @check_replacements()
+  for at, item in @agreed_work {
+    invariant every done in @agreed_work[..at] { done.replaces.is_empty() }
 
-  backers = @check_promises(@promises)
-  agreed_backers = @check_promises(@promises_as_agreed())
-  for backer in agreed_backers {
-    if not backers.has(backer) { fail Problem.left_out_backer(backer) }
+    if not item.replaces.is_empty() { fail Problem.cannot_replace(item.name) }
   }
 
-  spec agreed = @agreed_promises else @promises
-  prove every promise in agreed { agreed_backers.has(promise.backer) }
-  prove every promise in agreed { has_promised(@promises, promise.backer) }
+  names = (
+    @agreed_work + @earlier_revisions.flat_map(revision => revision.work) + @revised_work
+  ).map(item => item.name)
+  items = Set.of(names)
+  if @agreed_promises is some(promises) { _ = @check_promises(promises, items) }
+  for number in 1..@last_number() + 1 {
+    @check_revision(number, items) catch problem { fail @located(problem, number) }
+  }
 
+  backers = backers_of(@promises)
   for payment in @payments {
     if not backers.has(payment.backer) { fail Problem.unknown_backer(payment.backer) }
   }
 
+  agreed_backers = backers_of(@promises_in(@earlier_revisions.size))
   for backer in @declined {
     if not backers.has(backer) { fail Problem.unknown_backer(backer) }
     if not agreed_backers.has(backer) { fail Problem.newcomer_declined(backer) }
   }
 
-  check_answers(@answers, @revised_work, backers, agreed_backers)
   for answer in @answers {
     if @declined.has(answer.backer) { fail Problem.answered_and_declined(answer.backer) }
   }
 
-  prove every payment in @payments { has_promised(@promises, payment.backer) }
-  prove every backer in @declined { has_promised(agreed, backer) }
   check_spelling(@kinds.keys())
-  check_spelling(@promises.map(promise => promise.backer))
-  check_spelling((@agreed_work + @revised_work).map(item => item.name))
+  check_spelling(names) catch problem { fail @located(problem, @number_of_misspelling(problem)) }
+}
+
+// `items` has the names in all the work lists.
+fn Restoration.check_revision(self, number: Int, items: Set<Name>) {
+  proved require number >= 1, every name: Name { items.has(name) == @lists(name) }
+
+  claim succeeds == @is_valid_revision(number)
+
+  work = @work_in(number)
+  @check_work(work)
+  check_replacements(@work_in(number - 1), work)
+
+  promises = @promises_in(number)
+  backers = @check_promises(promises, items)
+  agreed_backers = backers_of(@promises_in(number - 1))
+  for backer in agreed_backers {
+    if not backers.has(backer) { fail Problem.left_out_backer(backer) }
+  }
+
+  check_answers(@answers_in(number), work, backers, agreed_backers)
+  check_spelling(promises.map(promise => promise.backer))
+}
+
+// Only an earlier revision is named by its number.
+fn Restoration.located(self, take problem: Problem, number: Int) -> Problem {
+  if 1 <= number < @last_number() { :in_revision(number, problem) } else { problem }
+}
+
+// Returns the number of the first list that has an item's second spelling.
+fn Restoration.number_of_misspelling(self, problem: Problem) -> Int {
+  :spelled_two_ways(_, second) = problem else return @last_number()
+  for number in 0..@last_number() {
+    if @work_in(number).any(item => item.name == second) { return number }
+  }
+
+  @last_number()
+}
+
+pub fn backers_of(promises: [Promise]) -> Set<Name> {
+  claim every name: Name { result.has(name) == has_promised(promises, name) }
+
+  Set.of(promises.map(promise => promise.backer))
 }
 
 // Names are compared exactly everywhere else. So a retyped one would escape an exclusion, turn a
@@ -269,30 +344,24 @@ fn Restoration.check_work(self, work: [Item]) {
   }
 }
 
-fn Restoration.check_replacements(self) {
-  claim succeeds == @has_valid_replacements()
+fn check_replacements(agreed_work: [Item], revised_work: [Item]) {
+  claim succeeds == has_valid_replacements(agreed_work, revised_work)
 
-  for at, item in @agreed_work {
-    invariant every done in @agreed_work[..at] { done.replaces.is_empty() }
-
-    if not item.replaces.is_empty() { fail Problem.cannot_replace(item.name) }
-  }
-
-  agreed = Set.of(@agreed_work.map(item => item.name))
-  revised = Set.of(@revised_work.map(item => item.name))
+  agreed = Set.of(agreed_work.map(item => item.name))
+  revised = Set.of(revised_work.map(item => item.name))
   var replaced = Set<Name>()
-  prove every name: Name { agreed.has(name) == has_item(@agreed_work, name) }
-  prove every name: Name { revised.has(name) == has_item(@revised_work, name) }
-  for at, item in @revised_work {
+  prove every name: Name { agreed.has(name) == has_item(agreed_work, name) }
+  prove every name: Name { revised.has(name) == has_item(revised_work, name) }
+  for at, item in revised_work {
     for place, name in item.replaces {
       invariant every other: Name {
         replaced.has(other)
-          == (is_replaced_in(@revised_work[..at], other) or item.replaces[..place].has(other))
+          == (is_replaced_in(revised_work[..at], other) or item.replaces[..place].has(other))
       }
 
-      invariant every done in 0..place { @may_replace(at, done) }
+      invariant every done in 0..place { may_replace(agreed_work, revised_work, at, done) }
 
-      prove @may_replace(at, place)
+      prove may_replace(agreed_work, revised_work, at, place)
         == (item.treatment == :replacement
           and not agreed.has(item.name)
           and agreed.has(name)
@@ -310,14 +379,15 @@ fn Restoration.check_replacements(self) {
 }
 
 // Returns their backers.
-fn Restoration.check_promises(self, promises: [Promise]) -> Set<Name> {
+fn Restoration.check_promises(self, promises: [Promise], items: Set<Name>) -> Set<Name> {
+  proved require every name: Name { items.has(name) == @lists(name) }
+
   claim succeeds == @has_valid_promises(promises)
   claim if succeeds {
     every name: Name { result.has(name) == has_promised(promises, name) }
   }
 
-  var items = Set.of(@agreed_work.map(item => item.name)), backers = Set<Name>()
-  items.extend(@revised_work.map(item => item.name))
+  var backers = Set<Name>()
   for at, promise in promises {
     invariant every name: Name { backers.has(name) == has_promised(promises[..at], name) }
     invariant promises[..at].all_distinct(each => each.backer)

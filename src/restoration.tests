@@ -1,7 +1,7 @@
 import ./promises { Scope }
 import ./samples {
   dial, fixed, for_repairs, matching, remainder, repair, replacement, replacing, revision,
-  tower_clock,
+  late_wheels, tower_clock, yes,
 }
 
 fn clock() -> Restoration {
@@ -106,6 +106,86 @@ test "a backer can't match itself, a later backer or a stranger" {
   expect revision(promises, [], []).check() fails Problem.match_out_of_order("Trust", matched)
 }
 
+// There are two earlier revisions, and the second has today's lists.
+fn twice_revised() -> Restoration {
+  var clock = late_wheels()
+  clock.earlier_revisions.push(Revision { work: clock.revised_work, promises: clock.promises })
+  clock
+}
+
+test "an earlier revision's mistake is refused, with its number" {
+  var clock = twice_revised()
+  edit second = clock.earlier_revisions[1]
+  expected = each(
+    Problem.repeated_item("Dial"),
+    :unknown_kind("dail"),
+    :too_large,
+    :cannot_replace("New wheels"),
+    :replaces_unknown("Gears", "Wheels"),
+    :spelled_two_ways("Wheels", "wheels"),
+    :repeated_backer("Ann"),
+    :left_out_backer("Ann"),
+    :unknown_item("Pinions"),
+    :match_out_of_order("Bob", "Bob"),
+    :repeated_answer("Ann"),
+    :unknown_backer("Bob"),
+    :accepts_unlisted("Ann", "Wheels"),
+  )
+
+  match expected {
+    :repeated_item(name) => second.work.push(dial(name, 1))
+    :unknown_kind(kind) => second.work[1].kind = kind
+    :too_large => second.work[1].cost = Amount.units(Int.max_value())
+    :cannot_replace(_) => second.work[0].replaces = ["Wheels"]
+    :replaces_unknown(item, replaced) => second.work.push(replacing(item, 1, [replaced]))
+    :spelled_two_ways(_, name) => second.work.push(repair(name, 1))
+    :repeated_backer(backer) => second.promises.push(remainder(backer))
+    :left_out_backer(_) => second.promises.truncate(1)
+    :unknown_item(name) => _ = second.promises[1].covers.except_items.add(name)
+    :match_out_of_order(backer, matched) => second.promises.push(matching(backer, 100, [matched]))
+    :repeated_answer(backer) => second.answers = [yes(backer, 1), yes(backer, 2)]
+    :unknown_backer(backer) => second.answers = [yes(backer, 1)]
+    :accepts_unlisted(backer, item) => second.answers = [yes(backer, 1, [item])]
+    else => panic("this mistake isn't made")
+  }
+
+  expect clock.check() fails Problem.in_revision(2, expected)
+}
+
+test "a backer may answer or decline in any revision after the one that it joined" {
+  var clock = late_wheels()
+  Restoration { ..clock, answers: [yes("Ann", 7000)] }.check()
+  Restoration { ..clock, declined: Set.of(["Ann"]) }.check()
+
+  clock.earlier_revisions[0].answers = [yes("Ann", 7000)]
+  expect clock.check() fails :in_revision(1, :newcomer_answered("Ann"))
+}
+
+test "today's lists are checked against the last earlier revision" {
+  var clock = late_wheels()
+  expect Restoration { ..clock, promises: clock.promises[..1] }.check() fails :left_out_backer(
+    "Ann"
+  )
+
+  clock.revised_work[0].replaces = ["Wheels"]
+  expect clock.check() fails :cannot_replace("New wheels")
+}
+
+test "a mistake in the promises that stand for the agreed ones is blamed on their own revision" {
+  var clock = late_wheels()
+  clock.agreed_promises = none
+  clock.earlier_revisions[0].promises.push(remainder("Ann"))
+  expect clock.check() fails :in_revision(1, :repeated_backer("Ann"))
+}
+
+test "an exclusion may name an item of any list" {
+  var clock = twice_revised()
+  clock.earlier_revisions[1].work.push(repair("Hands", 100))
+  clock.earlier_revisions[0].promises[0].covers.except_items.add("Hands")
+  clock.promises[0].covers.except_items.add("Hands")
+  clock.check()
+}
+
 test "payments are added up, less what was returned" {
   expect with_payments("Ann", [-2.50, 7, 3]).paid_so_far() == [7.50, 0]
   expect with_payments("Trust", [7]).paid_so_far() == [0, 7]
@@ -136,7 +216,7 @@ test "each refusal says what's wrong, and names it" {
     (Problem.unknown_backer("Anne"), `"Anne" has made no promise`),
     (
       Problem.left_out_backer("Ann"),
-      `"Ann" is only in agreed_promises. If it has left, list it in promises with a cap of 0`,
+      `"Ann" is missing from promises, but promised before. If it has left, list it with a cap of 0`,
     ),
     (
       Problem.newcomer_declined("Ann"),
@@ -149,14 +229,15 @@ test "each refusal says what's wrong, and names it" {
       Problem.accepts_unlisted("Ann", "Dail"),
       `"Ann" accepts "Dail", which isn't in this revision's work`,
     ),
-    (Problem.unknown_item("Dail"), `"Dail" is in neither work list`),
+    (Problem.unknown_item("Dail"), `"Dail" is in no work list`),
+    (Problem.in_revision(2, :unknown_item("Dail")), `in revision 2, "Dail" is in no work list`),
     (
       Problem.cannot_replace("Dial"),
       `"Dial" can't replace anything, since it isn't a replacement that's new in the revised list`,
     ),
     (
       Problem.replaces_unknown("Face", "Dail"),
-      `"Face" replaces "Dail", which isn't in the agreed list`,
+      `"Face" replaces "Dail", which isn't in the list before`,
     ),
     (
       Problem.replaces_listed("Face", "Dial"),

@@ -28,8 +28,6 @@ fn Budget.agreed(promises: [Promise], work: [Item]) -> Budget {
   Budget { promises, work, ledger: fund(promises, work) }
 }
 
-fn Budget.backers(self) -> Set<Name> { Set.of(@promises.map(promise => promise.backer)) }
-
 // Returns an agreement for each of the revision's promises.
 fn agreements_in(revision: Revision, before: Budget) -> List<Agreement> {
   proved require revision.is_fundable()

@@ -1,7 +1,7 @@
 // Short ways for the tests to write items and promises.
 import ./consent { Answer }
 import ./promises { Fixed, Matching, Percent, Percentage, Promise, Scope }
-import ./restoration { Payment, Restoration }
+import ./restoration { Payment, Restoration, Revision }
 import ./work { Item, Money, Name }
 
 pub fn repair(name: Name, cost: Money) -> Item {
@@ -73,3 +73,25 @@ pub fn yes(backer: Name, up_to: Money?, items: [Name] = []) -> Answer {
 }
 
 pub fn towns_yes() -> Answer { yes("Town", 12_000, ["Wheels"]) }
+
+// The Trust excludes the wheels. They were replaced in an earlier revision, which Ann joined.
+pub fn late_wheels() -> Restoration {
+  trust = Promise {
+    ..fixed("Trust", 12_000),
+    covers: Scope { except_items: Set.of(["Wheels"]) },
+    allows_changed_work: true,
+  }
+
+  earlier = Revision {
+    work: [replacing("New wheels", 9500, ["Wheels"]), dial("Dial", 8000)],
+    promises: [trust, for_kind(fixed("Ann", 6000), "movement")],
+  }
+
+  Restoration {
+    ..shared_clock(),
+    agreed_promises: [trust],
+    earlier_revisions: [earlier],
+    promises: [trust, for_kind(fixed("Ann", 7000), "movement")],
+    revised_work: [replacement("New wheels", 9500), dial("Dial", 8000)],
+  }
+}

@@ -15,7 +15,7 @@ import ./promises {
   Promise, allows_total, allows_share, is_at_limits, is_excluded, is_narrower, is_used_up,
   places_of,
 }
-import ./restoration { Restoration, Revision, net_paid }
+import ./restoration { Restoration, Revision, backers_of, net_paid }
 import ./withdrawals { Withdrawal, deducted, lost_lines, lost_shares }
 import ./work { Amount, Item, Money, Name, has_total_that_fits, index_of, is_unambiguous }
 
@@ -112,8 +112,8 @@ pub fn resettle(restoration: Restoration) -> Settlement {
   claim if succeeds {
     before = Budget.agreed(agreed_promises, restoration.agreed_work)
     any ledger: Ledger {
-      is_allowed(ledger, revision, before, before.backers())
-        and gives_most_allowed(ledger.totals(), revision, before, before.backers())
+      is_allowed(ledger, revision, before, backers_of(before.promises))
+        and gives_most_allowed(ledger.totals(), revision, before, backers_of(before.promises))
         and result.gap_without_consent == ledger.gaps.sum()
     }
   }
@@ -221,12 +221,12 @@ pub fn resettle(restoration: Restoration) -> Settlement {
 
   restoration.check()
   paid = restoration.paid_so_far()
-  before = Budget.agreed(restoration.promises_as_agreed(), restoration.agreed_work)
+  before = Budget.agreed(restoration.promises_in(0), restoration.agreed_work)
   today = restoration.today()
   agreements = agreements_in(today, before)
   replied = restoration.replied()
   revised = fund_revision(today, agreements, replied)
-  everyone = before.backers()
+  everyone = backers_of(before.promises)
   without_consent = fund_revision(today, agreements, everyone)
 
   var backers = List<Position>()

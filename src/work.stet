@@ -14,13 +14,13 @@ pub fn key_of(name: Name) -> Text { unicode.name_key(unicode.words(name).join(" 
 // What is done to a part. Scaffolding, surveys and fees are `other`.
 pub type Treatment = repair | replacement | other
 
-// An item keeps its name from the agreed list to the revised one, unless a new item replaces it.
+// An item keeps its name from one list to the next, unless a new item replaces it.
 pub data Item {
   name: Name,
   kind: Name,
   treatment: Treatment,
   cost: Money,
-  replaces: List<Name> = [],  // The agreed items that continue as this one.
+  replaces: List<Name> = [],  // The items of the list before that continue as this one.
 }
 
 pub Item is Json { omits_defaults = true }
