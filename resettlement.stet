@@ -31,6 +31,8 @@ pub type Answer = consent.Answer
 // What it gets back.
 pub type Settlement = settlement.Settlement
 pub type Position = settlement.Position
+pub type Outcome = settlement.Outcome
+pub type Contribution = settlement.Contribution
 pub type Withdrawal = withdrawals.Withdrawal
 pub type Reason = withdrawals.Reason
 pub type Request = consent.Request

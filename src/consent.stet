@@ -2,7 +2,7 @@
 // `allows_rise`, and `unaccepted` says of each item whether the backer pays for it only if asked.
 import ./ledger { Account }
 import ./promises { Promise, is_excluded, is_narrower }
-import ./work { Amount, Item, Money, Name, is_unambiguous }
+import ./work { Amount, Item, Money, Name, continues, is_unambiguous }
 
 // What a backer accepts of a revision. It isn't asked for more in that revision.
 pub data Answer {
@@ -92,6 +92,13 @@ pub fn changed_items(agreed_work: [Item], revised_work: [Item]) -> List<Bool> {
   }
 
   changed
+}
+
+// Whether the item is what became of agreed work that the backer hadn't accepted.
+pub spec fn was_unaccepted(item: Item, agreed_work: [Item], unaccepted: [Bool]) -> Bool {
+  any was in 0..min(agreed_work.size, unaccepted.size) {
+    unaccepted[was] and continues(item, agreed_work[was].name)
+  }
 }
 
 // Whether the account stays within the backer's limit, and the work that it has accepted.

@@ -15,12 +15,18 @@ spec fn has_replied(backer: Name, restoration: Restoration) -> Bool {
   restoration.declined.has(backer) or any answer in restoration.answers { answer.backer == backer }
 }
 
+// The limit that the backer at this position takes from the budget into the next revision.
+spec fn limit_at(budget: Budget, at: Int) -> Int {
+  if not (0 <= at < budget.promises.size) { return 0 }
+  budget.agreements[at].standing.units + budget.promises[at].allows_rise.units
+}
+
 // The most that a backer pays unasked in the revision, in units. A newcomer is never held to this.
 spec fn limit_in(revision: Revision, promise: Promise, before: Budget) -> Int {
   was = place_in(before.promises, promise.backer) else return 0
-  account = before.ledger.accounts[was]
-  lost = lost_shares(promise.covers, before.work, account.shares, revision.work)
-  limit = account.total.units - lost + promise.allows_rise.units
+  lost = lost_shares(promise.covers, before.work, before.ledger.accounts[was].shares, revision.work)
+  change = promise.allows_rise.units - before.promises[was].allows_rise.units
+  limit = max(limit_at(before, was) - lost + change, 0)
   if answer_from(revision.answers, promise.backer)?.up_to is some(up_to) {
     max(limit, up_to.units)
   } else {
@@ -30,10 +36,11 @@ spec fn limit_in(revision: Revision, promise: Promise, before: Budget) -> Int {
 
 // Whether the backer pays for this item of the revision only if it's asked.
 spec fn needs_consent(item: Item, revision: Revision, promise: Promise, before: Budget) -> Bool {
-  not is_newcomer(promise.backer, before)
-    and not promise.allows_changed_work
+  was = place_in(before.promises, promise.backer) else return false
+  not promise.allows_changed_work
     and not (answer_from(revision.answers, promise.backer)?.items.has(item.name) else false)
-    and not was_agreed(item, before.work)
+    and (not was_agreed(item, before.work)
+      or was_unaccepted(item, before.work, before.agreements[was].unaccepted))
 }
 
 spec fn unaccepted_in(revision: Revision, promise: Promise, before: Budget) -> [Bool] {

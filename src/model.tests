@@ -1,30 +1,56 @@
 // A slow model of a settlement, which uses the library's types but calls none of its code.
 import ./consent { Answer, Reply, Request, Share }
 import ./promises { Promise }
-import ./restoration { Restoration }
-import ./settlement { Position, Settlement }
+import ./restoration { Restoration, Revision }
+import ./settlement { Contribution, Outcome, Position, Settlement }
 import ./withdrawals { Reason, Withdrawal }
 import ./work { Amount, Item, Money, Name }
 
+// The agreed budget and then each revision, ending with today's. They're known by their numbers.
+data Story { lists: List<Revision>, shares: List<List<List<Money>>> = [] }
+
+// Works out the shares of all but today's.
+fn story_of(restoration: Restoration) -> Story {
+  today = Revision {
+    work: restoration.revised_work,
+    promises: restoration.promises,
+    answers: restoration.answers,
+  }
+
+  revisions = restoration.earlier_revisions + [today]
+  agreed = Revision {
+    work: restoration.agreed_work,
+    promises: restoration.agreed_promises else revisions[0].promises,
+  }
+
+  var story = Story { lists: [agreed] + revisions }
+  for number in 0..revisions.size {
+    promises = story.held(number, story.lists[number].promises.map(promise => promise.backer))
+    story.shares.push(shares(promises, story.lists[number].work))
+  }
+
+  story
+}
+
 pub fn resettle(restoration: Restoration) -> Settlement {
-  promises = restoration.promises
+  story = story_of(restoration)
+  today = story.shares.size
   work = restoration.revised_work
-  agreed = agreed_shares(restoration)
-  agreed_backers = (restoration.agreed_promises else promises).map(each => each.backer)
-  revised = shares(held(restoration, agreed, replied(restoration)), work)
-  unconsented = contributions(held(restoration, agreed, agreed_backers), work)
+  revised = shares(story.held(today, replied(restoration)), work)
+  everyone = restoration.promises.map(promise => promise.backer)
   cost = work.sum(item => item.cost)
   Settlement {
-    agreed_cost: restoration.agreed_work.sum(item => item.cost),
+    agreed_cost: story.lists[today - 1].work.sum(item => item.cost),
     revised_cost: cost,
     gap: cost - revised.sum(row => row.sum()),
-    gap_without_consent: cost - unconsented.sum(),
+    gap_without_consent: cost - contributions(story.held(today, everyone), work).sum(),
     work,
     gaps: List.filled_by(work.size, at => Money(work[at].cost - revised.sum(row => row[at]))),
     backers: List.filled_by(
-      promises.size,
-      at => position(restoration, promises[at], agreed[at], revised[at]),
+      everyone.size,
+      at => position(restoration, story, everyone[at], revised[at]),
     ),
+    history: List.filled_by(today - 1, at => story.outcome(at + 1)),
   }
 }
 
@@ -32,49 +58,61 @@ fn replied(restoration: Restoration) -> List<Name> {
   restoration.declined.keys() + restoration.answers.map(answer => answer.backer)
 }
 
-// Each of today's backers' shares of the agreed work.
-fn agreed_shares(restoration: Restoration) -> List<List<Money>> {
-  promises = restoration.agreed_promises else restoration.promises
-  budget = shares(promises, restoration.agreed_work)
-  restoration.promises.map(today => {
-    place = promises.find_where(promise => promise.backer == today.backer)
-    if place is some(at) { budget[at] } else { restoration.agreed_work.map(_ => Money(0)) }
+fn Story.outcome(self, number: Int) -> Outcome {
+  cost = @lists[number].work.sum(item => item.cost)
+  backers = @lists[number].promises.map(promise => Contribution {
+    backer: promise.backer,
+    contribution: @shares_of(number, promise.backer).sum(),
+    withdrawn: @withdrawn(number, promise.backer),
   })
+
+  Outcome { cost, gap: cost - backers.sum(each => each.contribution), backers }
 }
 
-// `agreed` and `revised` are the backer's shares of the items in those lists.
-fn position(
-  restoration: Restoration,
-  promise: Promise,
-  agreed: [Money],
-  revised: [Money],
-) -> Position {
+fn Story.promise_of(self, number: Int, backer: Name) -> Promise {
+  @lists[number].promises.first_where(each => each.backer == backer) else panic("no promise")
+}
+
+fn Story.answer_of(self, number: Int, backer: Name) -> Answer {
+  @lists[number].answers.first_where(each => each.backer == backer) else Answer { backer }
+}
+
+fn Story.shares_of(self, number: Int, backer: Name) -> List<Money> {
+  place = @lists[number].promises.find_where(each => each.backer == backer)
+  if place is some(at) { @shares[number][at] } else { @lists[number].work.map(_ => Money(0)) }
+}
+
+fn Story.joins(self, number: Int, backer: Name) -> Bool {
+  number == 0 or @lists[number - 1].promises.all(each => each.backer != backer)
+}
+
+// `revised` has the backer's share of each of today's items.
+fn position(restoration: Restoration, story: Story, backer: Name, revised: [Money]) -> Position {
+  today = story.shares.size
   contribution = revised.sum()
-  paid = restoration.payments.filter(each => each.backer == promise.backer).sum(each => each.amount)
-  var request = Request {
-    rise: contribution - min(contribution, ceiling(restoration, promise, agreed)),
-    changed_work: [],
+  paid = restoration.payments.filter(each => each.backer == backer).sum(each => each.amount)
+  var request = Request { rise: 0, changed_work: [] }
+  if not story.joins(today, backer) {
+    request.rise = contribution - min(contribution, story.ceiling(today, backer))
   }
 
   for at, item in restoration.revised_work {
-    if revised[at] > 0 and has_to_ask(restoration, promise, item) {
+    if revised[at] > 0 and story.has_to_ask(today, backer, item) {
       request.changed_work.push(Share { item: item.name, amount: revised[at] })
     }
   }
 
-  is_newcomer = restoration.agreed_promises?.all(each => each.backer != promise.backer) else false
-  is_asked = not is_newcomer and request != Request { rise: 0, changed_work: [] }
   Position {
-    backer: promise.backer,
-    agreed: agreed.sum(),
+    backer,
+    agreed: story.shares_of(today - 1, backer).sum(),
     contribution,
     shares: revised,
     paid,
     top_up: max(contribution - paid, 0),
     repayment: max(paid - contribution, 0),
-    withdrawn: withdrawn(restoration, promise, agreed),
-    consent: if is_asked { request } else { none },
-    reply: reply(restoration, promise.backer),
+    withdrawn: story.withdrawn(today, backer),
+    consent: if request != Request { rise: 0, changed_work: [] } { request } else { none },
+    reply: reply(restoration, backer),
   }
 }
 
@@ -86,11 +124,13 @@ fn reply(restoration: Restoration, backer: Name) -> Reply? {
   if restoration.answers.any(answer => answer.backer == backer) { :answered } else { none }
 }
 
-fn withdrawn(restoration: Restoration, promise: Promise, agreed: [Money]) -> List<Withdrawal> {
+fn Story.withdrawn(self, number: Int, backer: Name) -> List<Withdrawal> {
+  promise = @promise_of(number, backer)
+  agreed = @shares_of(number - 1, backer)
   var lines = List<Withdrawal>()
-  for at, before in restoration.agreed_work {
+  for at, before in @lists[number - 1].work {
     var reason = Reason.dropped
-    if restoration.revised_work.first_where(item => has_become(before, item)) is some(now) {
+    if @lists[number].work.first_where(item => has_become(before, item)) is some(now) {
       if covers(promise, now) { continue }
       is_kind_covered = covers(promise, Item { ..before, kind: now.kind })
       reason = if is_kind_covered and now.treatment == :replacement {
@@ -108,46 +148,43 @@ fn withdrawn(restoration: Restoration, promise: Promise, agreed: [Money]) -> Lis
   lines
 }
 
-// The most that a backer pays unasked: its shares of the items that it still covers or that were
-// dropped, and the rise that it allowed, or any higher sum that it answered with.
-fn ceiling(restoration: Restoration, promise: Promise, agreed: [Money]) -> Money {
-  var most = promise.allows_rise
-  for at, before in restoration.agreed_work {
-    if restoration.revised_work.all(now => not has_become(before, now) or covers(promise, now)) {
-      most += agreed[at]
-    }
+// The most that a backer pays unasked.
+fn Story.ceiling(self, number: Int, backer: Name) -> Money {
+  allowed = @promise_of(number, backer).allows_rise
+  if @joins(number, backer) { return @shares_of(number, backer).sum() + allowed }
+
+  var most: Amount = @ceiling(number - 1, backer)
+  for line in @withdrawn(number, backer) {
+    if line.reason != :dropped { most -= line.amount }
   }
 
-  for answer in restoration.answers {
-    if answer.backer == promise.backer { most = max(most, answer.up_to else 0) }
-  }
-
+  most = max(most + allowed - @promise_of(number - 1, backer).allows_rise, 0)
+  if @answer_of(number, backer).up_to is some(up_to) and up_to > most { most = up_to }
   most
 }
 
-fn has_to_ask(restoration: Restoration, promise: Promise, item: Item) -> Bool {
-  origins = restoration.agreed_work.filter(before => has_become(before, item))
-  not promise.allows_changed_work
-    and not restoration.answers.any(
-      each => each.backer == promise.backer and each.items.has(item.name)
-    )
-    and (origins.is_empty()
-      or origins.any(before => (before.kind, before.treatment) != (item.kind, item.treatment)))
+fn Story.has_to_ask(self, number: Int, backer: Name, item: Item) -> Bool {
+  if @joins(number, backer) or @promise_of(number, backer).allows_changed_work { return false }
+  if @answer_of(number, backer).items.has(item.name) { return false }
+  origins = @lists[number - 1].work.filter(before => has_become(before, item))
+  origins.is_empty()
+    or origins.any(before => (before.kind, before.treatment) != (item.kind, item.treatment))
+    or origins.any(before => @has_to_ask(number - 1, backer, before))
 }
 
 fn has_become(before: Item, now: Item) -> Bool {
   now.name == before.name or now.replaces.has(before.name)
 }
 
-// The promises, when these backers pay only what they agreed or allowed.
-fn held(restoration: Restoration, agreed: [List<Money>], declining: [Name]) -> List<Promise> {
-  var promises = copy restoration.promises
-  for at, promise in restoration.promises {
-    if not declining.has(promise.backer) { continue }
-    most = ceiling(restoration, promise, agreed[at])
-    if (promise.cap else most) >= most { promises[at].cap = most }
-    for item in restoration.revised_work {
-      if has_to_ask(restoration, promise, item) { promises[at].covers.except_items.add(item.name) }
+// The promises, when these backers pay only what they would unasked, unless they're newcomers.
+fn Story.held(self, number: Int, backers: [Name]) -> List<Promise> {
+  var promises = @lists[number].promises.map(promise => @promise_of(number, promise.backer))
+  for edit promise in promises {
+    if not backers.has(promise.backer) or @joins(number, promise.backer) { continue }
+    most = @ceiling(number, promise.backer)
+    if (promise.cap else most) >= most { promise.cap = most }
+    for item in @lists[number].work {
+      if @has_to_ask(number, promise.backer, item) { promise.covers.except_items.add(item.name) }
     }
   }
 
@@ -198,11 +235,9 @@ pub fn shares(promises: [Promise], work: [Item]) -> List<List<Money>> {
 
 // Whether money moves through two backers or more, for the agreed work or the revised work.
 pub fn has_chain(restoration: Restoration) -> Bool {
-  needs_chain(restoration.agreed_promises else restoration.promises, restoration.agreed_work)
-    or needs_chain(
-      held(restoration, agreed_shares(restoration), replied(restoration)),
-      restoration.revised_work,
-    )
+  story = story_of(restoration)
+  needs_chain(story.lists[0].promises, restoration.agreed_work)
+    or needs_chain(story.held(story.shares.size, replied(restoration)), restoration.revised_work)
 }
 
 fn needs_chain(promises: [Promise], work: [Item]) -> Bool {

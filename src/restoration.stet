@@ -57,9 +57,11 @@ internal fn Restoration.answers_in(self, number: Int) -> [Answer] {
   if @earlier_revisions.get(number - 1) is some(revision) { revision.answers } else { @answers }
 }
 
-internal fn Restoration.today(self) -> Revision {
-  Revision { work: @revised_work, promises: @promises, answers: @answers }
+internal fn Restoration.revision(self, number: Int) -> Revision {
+  Revision { work: @work_in(number), promises: @promises_in(number), answers: @answers_in(number) }
 }
+
+internal fn Restoration.today(self) -> Revision { @revision(@last_number()) }
 
 // Returns the backers who aren't asked again today.
 internal fn Restoration.replied(self) -> Set<Name> {

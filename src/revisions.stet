@@ -1,16 +1,26 @@
-// Funds a revision, starting from the budget before it.
+// Funds each revision, starting from the budget before it.
 part of settlement
 
-// A work list and how it's paid for. There's an account for each promise.
-type Budget { promises: List<Promise>, work: List<Item>, ledger: Ledger }
+// The agreed work or an earlier revision, and how it's paid for. There's an account and an
+// agreement for each promise.
+type Budget {
+  promises: List<Promise>,
+  work: List<Item>,
+  ledger: Ledger,
+  agreements: List<Agreement>,
+}
   claim @promises.all_distinct(promise => promise.backer)
   claim @ledger.accounts.size == @promises.size and @ledger.costs.size == @work.size
+  claim @agreements.size == @promises.size and every at, agreement in @agreements {
+    is_authorized(@promises[at], agreement.standing, agreement.unaccepted, @ledger.accounts[at])
+  }
 
 // What one backer agreed to, and what a revision leaves of that.
 data Agreement {
   total: Money,  // Its contribution to the budget before.
   withdrawn: List<Withdrawal>,
-  standing: Amount,        // Its limit, less its `allows_rise`.
+  // Its limit, less its `allows_rise`, so that the limit follows any change in that.
+  standing: Amount,
   unaccepted: List<Bool>,  // For each item, whether it pays only if it's asked.
   reply: Reply? = none,    // What its answer comes to, if it gave one.
   // Whether it promised for this work, and so isn't asked.
@@ -22,10 +32,55 @@ fn Agreement.of_newcomer(work: [Item]) -> Agreement {
   Agreement { total: 0, withdrawn: [], standing: 0, unaccepted, is_newcomer: true }
 }
 
+// The budget that today's revision starts from, and the earlier revisions that led to it.
+data Past { budget: Budget, history: List<Outcome> }
+
+fn replay(restoration: Restoration) -> Past {
+  proved require restoration.is_well_formed()
+
+  var budget = Budget.agreed(restoration.promises_in(0), restoration.agreed_work)
+  var history = List<Outcome>()
+  for number in 1..restoration.last_number() {
+    budget = budget.revised(restoration.revision(number))
+    history.push(budget.outcome())
+  }
+
+  Past { budget, history }
+}
+
 fn Budget.agreed(promises: [Promise], work: [Item]) -> Budget {
   proved require has_total_that_fits(work), promises.all_distinct(promise => promise.backer)
 
-  Budget { promises, work, ledger: fund(promises, work) }
+  ledger = fund(promises, work)
+  agreements = ledger.accounts.map(account => Agreement {
+    ..Agreement.of_newcomer(work),
+    standing: account.total,
+  })
+
+  Budget { promises, work, ledger, agreements }
+}
+
+// Settles an earlier revision. Silence isn't consent, so everyone but a newcomer is held.
+fn Budget.revised(self, revision: Revision) -> Budget {
+  proved require revision.is_fundable()
+
+  var agreements = agreements_in(revision, self)
+  ledger = fund_revision(revision, agreements, backers_of(@promises))
+  for at, account in ledger.accounts {
+    if agreements[at].is_newcomer { agreements[at].standing = account.total }
+  }
+
+  Budget { promises: revision.promises, work: revision.work, ledger, agreements }
+}
+
+fn Budget.outcome(self) -> Outcome {
+  backers = List.filled_by(@promises.size, at => Contribution {
+    backer: @promises[at].backer,
+    contribution: @ledger.accounts[at].total,
+    withdrawn: @agreements[at].withdrawn,
+  })
+
+  Outcome { cost: @ledger.costs.sum(), gap: @ledger.gaps.sum(), backers }
 }
 
 // Returns an agreement for each of the revision's promises.
@@ -43,28 +98,47 @@ fn agreements_in(revision: Revision, before: Budget) -> List<Agreement> {
   for at, promise in revision.promises {
     invariant agreements.size == at
 
-    was = places.get(promise.backer) else {
-      agreements.push(Agreement.of_newcomer(revision.work))
-      continue
-    }
-
-    account = before.ledger.accounts[was]
-    withdrawn = withdrawals.find(promise.covers, before.work, account.shares, revision.work, index)
-    var standing = account.total - withdrawals.deduction(withdrawn)
-    var unaccepted = changed.map(is_changed => is_changed and not promise.allows_changed_work)
-    var reply: Reply? = none
-    if answers.get(promise.backer) is some(answer) {
-      reply = answer.reply()
-      if answer.up_to is some(up_to) { standing = max(standing, up_to - promise.allows_rise) }
-      for now, item in revision.work {
-        if answer.items.has(item.name) { unaccepted[now] = false }
+    agreements.push(
+      if places.get(promise.backer) is some(was) {
+        before.agreement_in(revision, promise, was, answers.get(promise.backer), changed, index)
+      } else {
+        Agreement.of_newcomer(revision.work)
       }
-    }
-
-    agreements.push(Agreement { total: account.total, withdrawn, standing, unaccepted, reply })
+    )
   }
 
   agreements
+}
+
+// Carries the agreement at `was` into the revision. `changed` and `index` are for its work.
+fn Budget.agreement_in(
+  self,
+  revision: Revision,
+  promise: Promise,
+  was: Int,
+  answer: read Answer?,
+  changed: [Bool],
+  index: Map<Name, Int>,
+) -> Agreement {
+  account = @ledger.accounts[was]
+  earlier = @agreements[was]
+  withdrawn = withdrawals.find(promise.covers, @work, account.shares, revision.work, index)
+
+  // The limit is at least `up_to`, and never below 0.
+  least: Money = answer?.up_to else 0
+  standing = max(earlier.standing - withdrawals.deduction(withdrawn), least - promise.allows_rise)
+
+  var unaccepted = copy changed
+  for at, item in @work {
+    if earlier.unaccepted[at] and index.get(item.name) is some(now) { unaccepted[now] = true }
+  }
+
+  for now, item in revision.work {
+    is_named = answer?.items.has(item.name) else false
+    if is_named or promise.allows_changed_work { unaccepted[now] = false }
+  }
+
+  Agreement { total: account.total, withdrawn, standing, unaccepted, reply: answer?.reply() }
 }
 
 // Funds the revision, with the `held` backers paying only what they would unasked.

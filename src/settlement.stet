@@ -3,8 +3,8 @@ part revisions, guarantees, proofs/settlement
 
 import json { Json }
 import ./consent {
-  Reply, Request, answer_from, is_authorized, is_held, is_request_for, lists_changed_work,
-  was_agreed,
+  Answer, Reply, Request, was_unaccepted, answer_from, is_authorized, is_held, is_request_for,
+  lists_changed_work, was_agreed,
 }
 import ./funding {
   fund, gives_most, is_ahead, keeps_promises, keeps_wider_promises, leaves_no_needless_gap,
@@ -20,21 +20,27 @@ import ./withdrawals { Withdrawal, deducted, lost_lines, lost_shares }
 import ./work { Amount, Item, Money, Name, has_total_that_fits, index_of, is_unambiguous }
 
 pub data Settlement {
-  agreed_cost: Money,
+  agreed_cost: Money,  // Of the last earlier revision, or else of the agreed work.
   revised_cost: Money,
-  gap: Money,                  // What's left for the owner.
-  gap_without_consent: Money,  // The gap if every backer who hasn't answered declined.
-  work: List<Item>,            // The revised list.
-  gaps: List<Money>,           // The owner's part of each item in `work`.
-  backers: List<Position>,     // In the agreed order.
+  gap: Money,                   // What's left for the owner.
+  gap_without_consent: Money,   // The gap if every backer who hasn't answered declined.
+  work: List<Item>,             // The revised list.
+  gaps: List<Money>,            // The owner's part of each item in `work`.
+  backers: List<Position>,      // In the agreed order.
+  history: List<Outcome> = [],  // The earlier revisions, oldest first.
 }
 
-pub Settlement is Json
+pub Settlement is Json { omits_defaults = true }
+
+// How an earlier revision was settled.
+pub data Outcome { cost: Money, gap: Money, backers: List<Contribution> }
+
+pub data Contribution { backer: Name, contribution: Money, withdrawn: List<Withdrawal> }
 
 // Where one backer stands after the revision.
 pub data Position {
   backer: Name,
-  agreed: Money,        // Its contribution to the agreed work.
+  agreed: Money,        // Its contribution to the last earlier revision, or else the agreed work.
   contribution: Money,  // Its contribution to the revised work.
   shares: List<Money>,  // Its part of each item in the revised list.
   paid: Money,
@@ -54,6 +60,9 @@ pub fn resettle(restoration: Restoration) -> Settlement {
   spec agreed_promises = restoration.agreed_promises else promises
   spec work = restoration.revised_work
   spec revision = restoration.today()
+  spec is_first = restoration.earlier_revisions.is_empty()
+  spec is_unchanged =
+    is_first and work == restoration.agreed_work and identical(promises, agreed_promises)
 
   // A restoration is refused just when it has a mistake.
   claim succeeds == restoration.is_valid()
@@ -69,9 +78,9 @@ pub fn resettle(restoration: Restoration) -> Settlement {
     }
   }
 
-  // The agreed contributions are the most that each backer in turn could give to the agreed work,
-  // under the agreed promises. Here and below, today's promises have no part in that budget.
-  claim if succeeds {
+  // In a first revision, the agreed contributions are the most that each backer in turn could give
+  // to the agreed work, under the agreed promises. Today's promises have no part in that budget.
+  claim if succeeds and is_first {
     budget = fund(agreed_promises, restoration.agreed_work)
     result.agreed_cost == restoration.agreed_work.sum(item => item.cost)
       and keeps_promises(budget, agreed_promises, restoration.agreed_work)
@@ -85,14 +94,14 @@ pub fn resettle(restoration: Restoration) -> Settlement {
 
   // So are the revised contributions, short of what needs the consent of a backer who has replied.
   claim if succeeds {
-    before = Budget.agreed(agreed_promises, restoration.agreed_work)
+    before = replay(restoration).budget
     totals = result.backers.map(position => position.contribution)
     gives_most_allowed(totals, revision, before, restoration.replied())
   }
 
   // A backer who joined later isn't asked, and hasn't replied.
   claim if succeeds {
-    before = Budget.agreed(agreed_promises, restoration.agreed_work)
+    before = replay(restoration).budget
     every position in result.backers {
       if is_newcomer(position.backer, before) {
         position.consent is none and not has_replied(position.backer, restoration)
@@ -110,7 +119,7 @@ pub fn resettle(restoration: Restoration) -> Settlement {
   // The gap without consent is what's left when each gives the most that it could, if all who
   // agreed to the work and haven't answered declined.
   claim if succeeds {
-    before = Budget.agreed(agreed_promises, restoration.agreed_work)
+    before = replay(restoration).budget
     any ledger: Ledger {
       is_allowed(ledger, revision, before, backers_of(before.promises))
         and gives_most_allowed(ledger.totals(), revision, before, backers_of(before.promises))
@@ -147,7 +156,7 @@ pub fn resettle(restoration: Restoration) -> Settlement {
   // The list of withdrawals has each share that was lost. So a repair grant's share of that part is
   // withdrawn, whether the part keeps its name or is named in `replaces`.
   claim if succeeds {
-    before = Budget.agreed(agreed_promises, restoration.agreed_work)
+    before = replay(restoration).budget
     every at, position in result.backers {
       starts_from(position.agreed, position.withdrawn, revision.promises[at], revision, before)
     }
@@ -164,9 +173,9 @@ pub fn resettle(restoration: Restoration) -> Settlement {
     }
   }
 
-  // A backer who agreed to the work, hasn't answered, and isn't asked or has declined, pays only
-  // what it agreed to or allowed.
-  claim if succeeds {
+  // In a first revision, a backer who agreed to the work, hasn't answered, and isn't asked or has
+  // declined, pays only what it agreed to or allowed.
+  claim if succeeds and is_first {
     every at, position in result.backers {
       is_unasked = position.consent is none or restoration.declined.has(position.backer)
       is_silent = answer_from(restoration.answers, position.backer) is none
@@ -179,7 +188,7 @@ pub fn resettle(restoration: Restoration) -> Settlement {
   // Nobody else pays above its limit, or toward work that it hasn't accepted, without being asked.
   // So a share that's withdrawn from an item that continues pays for no other work unasked.
   claim if succeeds {
-    before = Budget.agreed(agreed_promises, restoration.agreed_work)
+    before = replay(restoration).budget
     every at, position in result.backers {
       if position.consent is none and not is_newcomer(position.backer, before) {
         needs_no_consent(
@@ -195,7 +204,7 @@ pub fn resettle(restoration: Restoration) -> Settlement {
 
   // A request has the exact rise, and each share that needs consent, and nothing else.
   claim if succeeds {
-    before = Budget.agreed(agreed_promises, restoration.agreed_work)
+    before = replay(restoration).budget
     every at, position in result.backers {
       is_newcomer(position.backer, before)
         or asks_exactly(position, revision, revision.promises[at], before)
@@ -211,7 +220,7 @@ pub fn resettle(restoration: Restoration) -> Settlement {
 
   // If the work and the promises are as they were, so are the contributions, and nobody is asked or
   // loses a share.
-  claim if succeeds and work == restoration.agreed_work and identical(promises, agreed_promises) {
+  claim if succeeds and is_unchanged {
     every position in result.backers {
       position.contribution == position.agreed
         and position.consent is none
@@ -221,7 +230,8 @@ pub fn resettle(restoration: Restoration) -> Settlement {
 
   restoration.check()
   paid = restoration.paid_so_far()
-  before = Budget.agreed(restoration.promises_in(0), restoration.agreed_work)
+  past = replay(restoration)
+  before = past.budget
   today = restoration.today()
   agreements = agreements_in(today, before)
   replied = restoration.replied()
@@ -264,7 +274,7 @@ pub fn resettle(restoration: Restoration) -> Settlement {
     funding.neither_ahead_is_same(without_consent.totals(), revised.totals())
   }
 
-  prove if work == restoration.agreed_work and identical(promises, agreed_promises) {
+  prove if is_unchanged {
     revised.totals() == agreed.totals() and every agreement in agreements {
       agreement.withdrawn.is_empty() and agreement.standing == agreement.total
     }
@@ -283,7 +293,7 @@ pub fn resettle(restoration: Restoration) -> Settlement {
     funding.neither_ahead_is_same(revised.totals(), agreed.totals())
   }
 
-  prove if work == restoration.agreed_work and identical(promises, agreed_promises) {
+  prove if is_unchanged {
     every position in backers {
       position.contribution == position.agreed
         and position.consent is none
@@ -303,6 +313,7 @@ pub fn resettle(restoration: Restoration) -> Settlement {
     work: restoration.revised_work,
     gaps: revised.gaps,
     backers,
+    history: past.history,
   }
 }
 

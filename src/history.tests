@@ -1,0 +1,152 @@
+// Restorations whose work has changed more than once.
+import ./consent { Answer, Request, Share }
+import ./model
+import ./restoration { Payment, Restoration, Revision }
+import ./samples {
+  dial, remainder, repair, replacement, replacing, revision, shared_clock, towns_yes, yes,
+}
+import ./settlement { Contribution, Outcome, Settlement, resettle }
+import ./withdrawals { Withdrawal }
+import ./work { Amount, Item, Money }
+
+// Today's revision becomes an earlier one, with these answers, and the work changes again.
+fn Restoration.then(take self, answers: [Answer], work: [Item]) -> Restoration {
+  @earlier_revisions.push(Revision { work: @revised_work, promises: @promises, answers })
+  @revised_work = work
+  self
+}
+
+fn settled(clock: Restoration) -> Settlement {
+  result = resettle(clock)
+  expect result == model.resettle(clock)
+  result
+}
+
+fn rise_of(rise: Money) -> Request { Request { rise, changed_work: [] } }
+
+const new_wheels = replacement("Wheels", 9500)
+
+fn dearer_dial() -> Restoration {
+  var clock = shared_clock().then([towns_yes()], [new_wheels, dial("Dial", 9000)])
+  clock.payments = [
+    Payment { backer: "Fund", amount: 7000 },
+    Payment { backer: "Fund", amount: -3000 },
+    Payment { backer: "Town", amount: 12_000 },
+  ]
+
+  clock
+}
+
+test "the history has each earlier revision's figures" {
+  wheels = Withdrawal { item: "Wheels", amount: 3000, reason: :replaced }
+  backers = [
+    Contribution { backer: "Fund", contribution: 4000, withdrawn: [wheels] },
+    Contribution { backer: "Town", contribution: 12_000, withdrawn: [] },
+  ]
+
+  expect settled(dearer_dial()).history == [Outcome { cost: 17_500, gap: 1500, backers }]
+}
+
+test "a revision starts from the one before, and a share isn't withdrawn twice" {
+  result = settled(dearer_dial())
+  expect (result.agreed_cost, result.gap, result.gap_without_consent) == (17_500, 0, 2500)
+  expect result.backers.all(b => b.withdrawn.is_empty())
+  expect result.backers.map(b => (b.agreed, b.contribution, b.top_up, b.repayment, b.consent))
+    == [(4000, 7000, 3000, 0, rise_of(3000)), (12_000, 11_500, 0, 500, none)]
+}
+
+test "a backer may be asked for more after answering, but not about work that it accepted" {
+  result = settled(Restoration { ..dearer_dial(), declined: Set.of(["Fund"]) })
+  expect result.backers.map(b => (b.contribution, b.consent))
+    == [(4000, none), (14_500, rise_of(2500))]
+}
+
+test "silence isn't consent, and the work still needs it later" {
+  var clock = shared_clock().then([], [new_wheels, dial("Dial", 8000)])
+  clock.declined.add("Fund")
+  result = settled(clock)
+  expect result.history[0].backers.map(b => b.contribution) == [4000, 4000]
+  expect result.history[0].gap == 9500
+  expect result.backers[1].contribution == 13_500
+  expect result.backers[1].consent
+    == Request { rise: 6000, changed_work: [Share { item: "Wheels", amount: 9500 }] }
+  expect (result.gap, result.gap_without_consent) == (0, 9500)
+}
+
+test "a later replacement withdraws the share as it lay in the revision before" {
+  work = [new_wheels, Item { ..dial("Dial", 8000), treatment: :replacement }]
+  result = settled(shared_clock().then([towns_yes(), yes("Fund", 7000)], work))
+  expect result.history[0].backers.map(b => b.contribution) == [7000, 10_500]
+  expect result.backers[0].withdrawn
+    == [Withdrawal { item: "Dial", amount: 7000, reason: :replaced }]
+  expect result.backers.map(b => b.contribution) == [0, 17_500]
+  expect result.backers[1].consent
+    == Request { rise: 5500, changed_work: [Share { item: "Dial", amount: 8000 }] }
+  expect (result.gap, result.gap_without_consent) == (0, 8000)
+}
+
+// The Town alone pays for the dial, which was agreed at 8,000.
+fn towns_dial(first: Money, answers: [Answer], today: Money) -> Restoration {
+  town = shared_clock().promises[1]
+  revision([town], [dial("Dial", 8000)], [dial("Dial", first)]).then(answers, [dial("Dial", today)])
+}
+
+test "allows_rise counts once, and a change in it moves the limit by the difference" {
+  var clock = towns_dial(8400, [], 8800)
+  town = settled(clock).backers[0]
+  expect (town.agreed, town.consent) == (8400, rise_of(300))
+
+  clock.promises[0].allows_rise = 800
+  expect settled(clock).backers[0].consent is none
+}
+
+test "a smaller bill doesn't lower the limit" {
+  town = settled(towns_dial(6000, [], 8500)).backers[0]
+  expect town.contribution == 8500 and town.consent is none
+}
+
+test "a limit never goes below 0" {
+  var clock = shared_clock()
+  clock.promises[0].allows_rise = 3000
+  clock = clock.then([], [new_wheels, Item { ..dial("Dial", 8000), treatment: :other }])
+  clock.promises[0].allows_rise = 0
+  clock = clock.then([], [repair("Hands", 5000)])
+
+  // All 7,000 was taken off, and then the 3,000 that it allowed. It now allows 100.
+  clock.promises[0].allows_rise = 100
+  expect settled(clock).backers[0].consent?.rise == 4900
+}
+
+test "the largest allows_rise can be taken back exactly" {
+  var clock = towns_dial(9000, [], 9000)
+  clock.earlier_revisions[0].promises[0].allows_rise = Amount.units(Int.max_value())
+  town = resettle(clock).backers[0]
+  expect (town.agreed, town.consent) == (9000, rise_of(500))
+}
+
+// The Town pays for one repair, which becomes a replacement at the same cost.
+fn towns_wheels() -> Restoration {
+  revision([remainder("Town")], [repair("Wheels", 100)], [replacement("Wheels", 100)])
+}
+
+fn is_asked(clock: Restoration) -> Bool { settled(clock).backers[0].consent is not none }
+
+test "a new name neither accepts work nor takes its acceptance back" {
+  renamed = [replacing("New wheels", 100, ["Wheels"])]
+  expect is_asked(towns_wheels().then([], renamed))
+  expect not is_asked(towns_wheels().then([yes("Town", none, ["Wheels"])], renamed))
+}
+
+test "allowing changed work accepts what's listed at the time" {
+  var clock = towns_wheels().then([], [replacement("Wheels", 100)])
+  clock.earlier_revisions[0].promises[0].allows_changed_work = true
+  expect not is_asked(clock)
+}
+
+test "accepted work needs consent if it changes again, changes back, or is dropped and comes back" {
+  accepted = [yes("Town", none, ["Wheels"])]
+  expect is_asked(towns_wheels()
+    .then(accepted, [Item { ..replacement("Wheels", 100), kind: "bells" }]))
+  expect is_asked(towns_wheels().then(accepted, [repair("Wheels", 100)]))
+  expect is_asked(towns_wheels().then(accepted, []).then([], [replacement("Wheels", 100)]))
+}
