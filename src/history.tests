@@ -3,7 +3,8 @@ import ./consent { Answer, Request, Share }
 import ./model
 import ./restoration { Payment, Restoration, Revision }
 import ./samples {
-  dial, remainder, repair, replacement, replacing, revision, shared_clock, towns_yes, yes,
+  dial, late_wheels, remainder, repair, replacement, replacing, revision, shared_clock, towns_yes,
+  yes,
 }
 import ./settlement { Contribution, Outcome, Settlement, resettle }
 import ./withdrawals { Withdrawal }
@@ -149,4 +150,40 @@ test "accepted work needs consent if it changes again, changes back, or is dropp
     .then(accepted, [Item { ..replacement("Wheels", 100), kind: "bells" }]))
   expect is_asked(towns_wheels().then(accepted, [repair("Wheels", 100)]))
   expect is_asked(towns_wheels().then(accepted, []).then([], [replacement("Wheels", 100)]))
+}
+
+test "an exclusion follows its item's replacement, and one who joined then has accepted it" {
+  result = settled(late_wheels())
+  expect result.backers[0].shares == [0, 8000]
+  expect result.backers.map(b => (b.agreed, b.contribution, b.consent))
+    == [(8000, 8000, none), (6000, 7000, rise_of(1000))]
+  expect (result.gap, result.gap_without_consent) == (2500, 3500)
+}
+
+test "it follows a replacement's replacement, and one that's dropped and listed again" {
+  twice = late_wheels().then([], [replacing("Steel wheels", 9500, ["New wheels"])])
+  expect settled(twice).backers[0].contribution == 0
+  expect settled(twice.then([], [replacement("Steel wheels", 9500)])).backers[0].contribution == 0
+
+  again = late_wheels().then([], []).then([], [replacement("New wheels", 9500)])
+  expect settled(again).backers[0].contribution == 0
+}
+
+test "an exclusion that's added later withdraws the share of the replacement" {
+  var clock = late_wheels()
+  clock.promises[1].covers.except_items.add("Wheels")
+  ann = settled(clock).backers[1]
+  expect ann.withdrawn == [Withdrawal { item: "New wheels", amount: 6000, reason: :reclassified }]
+  expect ann.contribution == 0
+}
+
+test "new work under a replaced part's old name doesn't hold back the replacement" {
+  var clock = towns_wheels()
+  clock.revised_work = [replacing("New wheels", 100, ["Wheels"])]
+  clock = clock.then(
+    [yes("Town", none, ["New wheels"])],
+    [replacement("New wheels", 100), repair("Wheels", 50)],
+  )
+  clock.declined.add("Town")
+  expect settled(clock).backers[0].shares == [100, 0]
 }

@@ -69,8 +69,27 @@ fn Story.outcome(self, number: Int) -> Outcome {
   Outcome { cost, gap: cost - backers.sum(each => each.contribution), backers }
 }
 
+// Its exclusions name the replacements in all the lists before this one.
 fn Story.promise_of(self, number: Int, backer: Name) -> Promise {
-  @lists[number].promises.first_where(each => each.backer == backer) else panic("no promise")
+  var promise =
+    @lists[number].promises.first_where(each => each.backer == backer) else panic("no promise")
+  for name in promise.covers.except_items.keys() {
+    promise.covers.except_items.extend(@heirs(name, 1, number))
+  }
+
+  promise
+}
+
+// What replaces the item in the lists from `first` up to `end`, and what replaces those in turn.
+fn Story.heirs(self, name: Name, first: Int, end: Int) -> List<Name> {
+  var found = List<Name>()
+  for number in first..end {
+    for item in @lists[number].work {
+      if item.replaces.has(name) { found += [item.name] + @heirs(item.name, number + 1, end) }
+    }
+  }
+
+  found
 }
 
 fn Story.answer_of(self, number: Int, backer: Name) -> Answer {

@@ -121,6 +121,12 @@ internal fn Scope.includes(self, item: Item) -> Bool {
   not @except_kinds.has(item.kind) and not @except_items.has(item.name)
 }
 
+// Also excludes by name the items of this list that replace one that's excluded by name.
+internal fn Scope.follow_replacements(edit self, work: [Item]) {
+  heirs = work.filter(item => item.replaces.any(name => @except_items.has(name)))
+  @except_items.extend(heirs.map(item => item.name))
+}
+
 // Returns the most that the backer will put toward this item.
 internal fn Promise.limit_for(self, item: Item) -> Money {
   claim result <= item.cost

@@ -57,8 +57,20 @@ internal fn Restoration.answers_in(self, number: Int) -> [Answer] {
   if @earlier_revisions.get(number - 1) is some(revision) { revision.answers } else { @answers }
 }
 
+// An item names only what it replaces in the list just before. So each promise here also excludes
+// by name the earlier replacements of what it excludes.
 internal fn Restoration.revision(self, number: Int) -> Revision {
-  Revision { work: @work_in(number), promises: @promises_in(number), answers: @answers_in(number) }
+  require 1 <= number <= @last_number()
+
+  var promises = copy @promises_in(number)
+  for edit promise in promises {
+    if promise.covers.except_items.is_empty() { continue }
+    for earlier in @earlier_revisions[..number - 1] {
+      promise.covers.follow_replacements(earlier.work)
+    }
+  }
+
+  Revision { work: @work_in(number), promises, answers: @answers_in(number) }
 }
 
 internal fn Restoration.today(self) -> Revision { @revision(@last_number()) }
