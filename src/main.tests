@@ -111,6 +111,36 @@ test "answers are read from JSON" with scenarios {
   })
 }
 
+const revised_twice = `
+  {
+    "kinds": ["bells"],
+    "agreed_work": [{"name": "Bell", "kind": "bells", "treatment": "repair", "cost": 60}],
+    "earlier_revisions": [
+      {
+        "work": [{"name": "Rope", "kind": "bells", "treatment": "other", "cost": 80}],
+        "promises": [{"backer": "Ann", "terms": {"type": "remainder"}}],
+        "answers": [{"backer": "Ann", "up_to": 70, "items": ["Rope"]}]
+      },
+      {"work": [], "promises": [{"backer": "Ann", "terms": {"type": "remainder"}}]}
+    ],
+    "promises": [{"backer": "Ann", "terms": {"type": "remainder"}}],
+    "revised_work": []
+  }
+  `
+
+test "earlier revisions are read from JSON, and their history is written" with scenarios {
+  with_tool(() => {
+    history = json.parse(run_command("--json", input: revised_twice).stdout).at("history").json()
+    expect history.replace(" ", "").replace("\n", "")
+      == [
+        `[{"cost":80.00,"gap":10.00,"backers":[{"backer":"Ann","contribution":70.00,`,
+        `"withdrawn":[{"item":"Bell","amount":60.00,"reason":"dropped"}]}]},`,
+        `{"cost":0.00,"gap":0.00,"backers":[{"backer":"Ann","contribution":0.00,`,
+        `"withdrawn":[{"item":"Rope","amount":70.00,"reason":"dropped"}]}]}]`,
+      ].join("")
+  })
+}
+
 test "a refusal names an earlier revision by its number, from 1" with scenarios {
   with_tool(() => {
     (item, message) = each(

@@ -1,21 +1,25 @@
 // Writes a Settlement for people to read. Every name goes through `format_table`, which makes its
 // control characters harmless.
 import unicode
-import ./settlement { Position, Settlement }
-import ./withdrawals { Reason, deduction }
+import ./settlement { Outcome, Position, Settlement }
+import ./withdrawals { Reason, Withdrawal, deduction }
 import ./work { Money }
 
 type Row = List<Text>
 
 pub fn write(settlement: Settlement) -> Text {
   backers = settlement.backers
-  sections = [
+  var sections: List<Text> = [
     summary(settlement),
     contributions(settlement),
     section("Withdrawn shares", backers.flat_map(withdrawal_rows), [:left, :right]),
     section("Consent needed", backers.flat_map(consent_rows), [:left, :right]),
     section("Who pays for what", work_rows(settlement), [:left, :right]),
   ]
+
+  for at, outcome in settlement.history {
+    sections.push(section("Earlier revision {at + 1}", outcome_rows(outcome), [:left, :right]))
+  }
 
   sections.filter(text => not text.is_empty()).join("\n")
 }
@@ -62,14 +66,12 @@ table explain(reason: Reason) -> Str {
   :dropped      => "dropped from the work"
 }
 
-fn withdrawal_rows(position: Position) -> List<Row> {
-  var rows = List<Row>()
-  for share in position.withdrawn {
-    why = "for {share.item}, {explain(share.reason)}"
-    rows.push(["  {position.backer}", money(share.amount), why])
-  }
+fn withdrawal_row(label: Str, share: Withdrawal) -> Row {
+  [label, money(share.amount), "for {share.item}, {explain(share.reason)}"]
+}
 
-  rows
+fn withdrawal_rows(position: Position) -> List<Row> {
+  position.withdrawn.map(share => withdrawal_row("  {position.backer}", share))
 }
 
 fn consent_rows(position: Position) -> List<Row> {
@@ -106,6 +108,17 @@ fn work_rows(settlement: Settlement) -> List<Row> {
     if gap > 0 { rows.push(["    Owner's gap", money(gap)]) }
   }
 
+  rows
+}
+
+fn outcome_rows(outcome: Outcome) -> List<Row> {
+  var rows: List<Row> = [["  Cost", money(outcome.cost)]]
+  for line in outcome.backers {
+    rows.push(["    {line.backer}", money(line.contribution)])
+    for share in line.withdrawn { rows.push(withdrawal_row("      Withdrawn", share)) }
+  }
+
+  rows.push(["    Owner's gap", money(outcome.gap)])
   rows
 }
 

@@ -1,6 +1,6 @@
 import random
 import ./cases
-import ./restoration { Payment }
+import ./restoration { Payment, Revision }
 import ./samples {
   capped, fixed, for_repairs, percentage, remainder, repair, replacement, revision, shared_clock,
   towns_yes,
@@ -85,6 +85,30 @@ test "a statement marks who has answered, and who has declined" {
     """)
 }
 
+test "a statement ends with each earlier revision" {
+  var clock = shared_clock()
+  first = Revision { work: clock.revised_work, promises: clock.promises, answers: [towns_yes()] }
+  clock.earlier_revisions = [first, Revision { ..first, work: first.work[..1], answers: [] }]
+  expect write(resettle(clock)).ends_with("""
+
+    Earlier revision 1
+      Cost           17,500.00
+        Fund          4,000.00
+          Withdrawn   3,000.00  for Wheels, now to be replaced
+        Town         12,000.00
+        Owner's gap   1,500.00
+
+    Earlier revision 2
+      Cost           9,500.00
+        Fund             0.00
+          Withdrawn  4,000.00  for Dial, dropped from the work
+        Town         9,500.00
+          Withdrawn  3,555.56  for Dial, dropped from the work
+        Owner's gap      0.00
+
+    """)
+}
+
 test "empty sections are left out" {
   expect write(resettle(revision([], [], [])))
     == "Agreed cost   0.00\nRevised cost  0.00\nOwner's gap   0.00\n"
@@ -92,7 +116,10 @@ test "empty sections are left out" {
 
 test "a name can't forge a line or control the terminal" {
   name = "x\nforged\u{1b}[2J"
-  text = write(resettle(revision([fixed(name, 5)], [repair(name, 1)], [replacement(name, 9)])))
+  var clock = revision([fixed(name, 5)], [repair(name, 1)], [replacement(name, 9)])
+  dropped = Revision { work: [], promises: clock.promises }
+  if each(false, true) { clock.earlier_revisions.push(dropped) }
+  text = write(resettle(clock))
   expect not text.contains("\nforged") and not text.contains("\u{1b}")
 }
 
