@@ -2,7 +2,7 @@
 import random
 import ./consent { Answer }
 import ./promises { Percent, Promise, Scope }
-import ./restoration { Payment, Restoration }
+import ./restoration { Payment, Restoration, Revision }
 import ./samples
 import ./work { Amount, Item, Money, Name, Treatment }
 
@@ -192,4 +192,75 @@ pub fn with_answers(edit rng: random.Rng, take restoration: Restoration) -> Rest
   silent = backers.filter(backer => not restoration.declined.has(backer))
   restoration.answers = random_answers(edit rng, silent, restoration.revised_work)
   restoration
+}
+
+// Much of the work stays as it was, so that consent is carried. A name may come back after its item
+// was dropped or replaced.
+fn next_work(edit rng: random.Rng, before: [Item]) -> List<Item> {
+  var work = some_of(edit rng, before, 4).map(item => Item { ..item, replaces: [] })
+  for edit item in work {
+    if rng.below(2) == 0 { item = revised_item(edit rng, item) }
+  }
+
+  replace_missing_parts(edit rng, before, edit work)
+  work.retain(item => item.replaces.is_empty() or before.all(other => other.name != item.name))
+  for item in some_of(edit rng, random_work(edit rng), 2) {
+    name = if rng.below(3) == 0 { Name("New {item.name}") } else { item.name }
+    if work.all(other => other.name != name and not other.replaces.has(name)) {
+      work.push(Item { ..item, name })
+    }
+  }
+
+  work
+}
+
+// Today's revision becomes an earlier one, and the work and some of the promises change again.
+pub fn revised_again(edit rng: random.Rng, take clock: Restoration) -> Restoration {
+  clock.earlier_revisions.push(Revision {
+    work: clock.revised_work,
+    promises: clock.promises,
+    answers: clock.answers,
+  })
+
+  clock.revised_work = next_work(edit rng, clock.revised_work)
+  work =
+    clock.agreed_work + clock.earlier_revisions.flat_map(each => each.work) + clock.revised_work
+  listed = work.map(item => item.name)
+  backers = clock.promises.map(promise => promise.backer)
+  clock.declined = Set.of(some_of(edit rng, backers, 1))
+  clock.answers = random_answers(
+    edit rng,
+    backers.filter(name => not clock.declined.has(name)),
+    clock.revised_work,
+  )
+
+  if backers.size < 7 and rng.below(2) == 0 {
+    clock.promises.push(random_promise(edit rng, "Backer {backers.size}", backers))
+  }
+
+  for at, edit promise in clock.promises {
+    if rng.below(8) == 0 {
+      promise = random_promise(edit rng, promise.backer, backers[..at])
+    }
+
+    if rng.below(4) == 0 { promise.allows_rise = random_money(edit rng, 80) }
+    if rng.below(4) == 0 { promise.allows_changed_work = rng.below(3) == 0 }
+    if rng.below(6) == 0 {
+      promise.covers.except_items.extend(some_of(edit rng, listed, 1))
+    }
+
+    promise.covers.except_items.retain(name => listed.has(name))
+  }
+
+  clock
+}
+
+// It has from one to four earlier revisions.
+pub fn random_history(edit rng: random.Rng) -> Restoration {
+  var clock = random_restoration(edit rng)
+  if rng.below(2) == 0 { clock = with_later_promises(edit rng, clock) }
+  clock = with_answers(edit rng, clock)
+  for _ in 0..=rng.below(4) { clock = revised_again(edit rng, clock) }
+
+  clock
 }

@@ -1,4 +1,6 @@
 // Restorations whose work has changed more than once.
+import random
+import ./cases
 import ./consent { Answer, Request, Share }
 import ./model
 import ./restoration { Payment, Restoration, Revision }
@@ -186,4 +188,75 @@ test "new work under a replaced part's old name doesn't hold back the replacemen
   )
   clock.declined.add("Town")
   expect settled(clock).backers[0].shares == [100, 0]
+}
+
+test "a settlement with earlier revisions matches the model" (seed: u64) {
+  var rng = random.new(seed)
+  for _ in 0..10 { _ = settled(cases.random_history(edit rng)) }
+}
+
+test "the random histories reach each kind of outcome" {
+  var rng = random.new(1)
+  clocks = List.filled_by(300, _ => cases.random_history(edit rng))
+  var carried = 0, spared = 0, inherited = 0
+  for clock in clocks {
+    last = clock.earlier_revisions[clock.earlier_revisions.size - 1]
+    unchanged = clock.revised_work.filter(item => last.work.has(item)).map(item => item.name)
+    for at, b in resettle(clock).backers {
+      promise = clock.promises[at]
+      if b.consent?.changed_work.any(share => unchanged.has(share.item)) else false { carried += 1 }
+      if b.consent is none
+          and b.reply is none
+          and b.contribution > b.agreed + promise.allows_rise > 0 {
+        spared += 1
+      }
+
+      if clock.today().promises[at] != promise { inherited += 1 }
+    }
+  }
+
+  expect carried >= 20 and spared >= 10 and inherited >= 20
+}
+
+test "nothing in a later revision changes an earlier one's figures" (seed: u64) {
+  var rng = random.new(seed)
+  for _ in 0..10 {
+    clock = cases.random_history(edit rng)
+    later = cases.revised_again(edit rng, cases.revised_again(edit rng, clock))
+    expect resettle(later).history[..clock.earlier_revisions.size] == resettle(clock).history
+  }
+}
+
+test "an earlier revision is settled as today's is if all who haven't answered decline" (
+  seed: u64,
+) {
+  var rng = random.new(seed)
+  for _ in 0..10 {
+    var clock = cases.random_history(edit rng)
+    last = clock.earlier_revisions[clock.earlier_revisions.size - 1]
+    clock.declined = Set.of(last.promises.map(promise => promise.backer))
+    clock.declined.retain(backer => clock.answers.all(answer => answer.backer != backer))
+    today = resettle(clock)
+    backers = today.backers.map(b => Contribution {
+      backer: b.backer,
+      contribution: b.contribution,
+      withdrawn: b.withdrawn,
+    })
+
+    expect resettle(cases.revised_again(edit rng, clock)).history.last()
+      == Outcome { cost: today.revised_cost, gap: today.gap, backers }
+  }
+}
+
+test "the order of an earlier revision's work changes no amount" (seed: u64) {
+  var rng = random.new(seed)
+  for _ in 0..10 {
+    var clock = cases.random_history(edit rng)
+    expected = resettle(clock)
+    for edit earlier in clock.earlier_revisions { rng.shuffle(edit earlier.work) }
+    result = resettle(clock)
+    expect result.history.map(each => each.gap) == expected.history.map(each => each.gap)
+    expect result.backers.map(b => (b.agreed, b.shares, b.consent))
+      == expected.backers.map(b => (b.agreed, b.shares, b.consent))
+  }
 }

@@ -254,9 +254,13 @@ pub fn shares(promises: [Promise], work: [Item]) -> List<List<Money>> {
 
 // Whether money moves through two backers or more, for the agreed work or the revised work.
 pub fn has_chain(restoration: Restoration) -> Bool {
+  // This comes first, since the model places a chain's money a penny at a time.
+  if needs_chain(restoration.agreed_promises else restoration.promises, restoration.agreed_work) {
+    return true
+  }
+
   story = story_of(restoration)
-  needs_chain(story.lists[0].promises, restoration.agreed_work)
-    or needs_chain(story.held(story.shares.size, replied(restoration)), restoration.revised_work)
+  needs_chain(story.held(story.shares.size, replied(restoration)), restoration.revised_work)
 }
 
 fn needs_chain(promises: [Promise], work: [Item]) -> Bool {

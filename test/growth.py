@@ -10,6 +10,10 @@ def donors(count):
     return [{"backer": f"donor {n}", "terms": {"type": "fixed", "sum": 20}} for n in range(count)]
 
 
+def wheels(count):
+    return [{"name": "Wheels", "kind": "movement", "treatment": "repair", "cost": count * 30}]
+
+
 def paid_in_parts(count):
     promises = donors(count)
     payments = [{"backer": each["backer"], "amount": 5} for each in promises] * 4
@@ -29,8 +33,14 @@ def half_joined_later(count):
     return {"promises": donors(count), "agreed_promises": donors(count)[::-2]}
 
 
+def answered_twice(count):
+    answers = [{"backer": each["backer"], "up_to": 25, "items": ["Wheels"]} for each in donors(count)]
+    earlier = {"work": wheels(count), "promises": donors(count), "answers": answers[::-1]}
+    return {"promises": donors(count), "answers": answers, "earlier_revisions": [earlier]}
+
+
 def cpu_seconds(appeal, count):
-    work = [{"name": "Wheels", "kind": "movement", "treatment": "repair", "cost": count * 30}]
+    work = wheels(count)
     restoration = {
         "kinds": ["movement"],
         "agreed_work": work,
@@ -52,7 +62,7 @@ def cpu_seconds(appeal, count):
 # One large appeal is timed against twenty small ones, so the machine's speed doesn't matter. A search
 # of a whole list for each backer would take some twenty times as long.
 too_slow = []
-for appeal in [paid_in_parts, matched_by_employers, half_joined_later]:
+for appeal in [paid_in_parts, matched_by_employers, half_joined_later, answered_twice]:
     small = sum(cpu_seconds(appeal, 4_000) for _ in range(20))
     large = cpu_seconds(appeal, 80_000)
     print(f"{appeal.__name__}: {large:.2f} s for 80,000 backers, and {small:.2f} s for 20 x 4,000")
