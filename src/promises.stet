@@ -121,10 +121,34 @@ internal fn Scope.includes(self, item: Item) -> Bool {
   not @except_kinds.has(item.kind) and not @except_items.has(item.name)
 }
 
-// Also excludes by name the items of this list that replace one that's excluded by name.
-internal fn Scope.follow_replacements(edit self, work: [Item]) {
-  heirs = work.filter(item => item.replaces.any(name => @except_items.has(name)))
-  @except_items.extend(heirs.map(item => item.name))
+// Whether the name is one of `names`, or replaces one of them, directly or through other
+// replacements. Those are in the order that they were made.
+pub spec fn descends_from(name: Name, names: Set<Name>, replacements: [Item]) -> Bool {
+  last = replacements.last() else return names.has(name)
+  earlier = replacements[..replacements.size - 1]
+  descends_from(name, names, earlier)
+    or (last.name == name
+      and any replaced in last.replaces { descends_from(replaced, names, earlier) })
+}
+
+// Whether `after` is the same promise, except that it also names the replacements of what it
+// excludes.
+pub spec fn follows_replacements(after: Promise, promise: Promise, replacements: [Item]) -> Bool {
+  names = after.covers.except_items
+  identical(after, Promise { ..promise, covers: Scope { ..promise.covers, except_items: names } })
+    and every name: Name {
+      names.has(name) == descends_from(name, promise.covers.except_items, replacements)
+    }
+}
+
+internal fn Promise.exclude_replacements(edit self, replacements: [Item]) {
+  claim follows_replacements(self, old self, replacements)
+
+  edit names = @covers.except_items
+  if names.is_empty() { return }
+  for item in replacements {
+    if item.replaces.any(name => names.has(name)) { names.add(item.name) }
+  }
 }
 
 // Returns the most that the backer will put toward this item.

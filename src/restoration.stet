@@ -63,14 +63,21 @@ internal fn Restoration.revision(self, number: Int) -> Revision {
   require 1 <= number <= @last_number()
 
   var promises = copy @promises_in(number)
-  for edit promise in promises {
-    if promise.covers.except_items.is_empty() { continue }
-    for earlier in @earlier_revisions[..number - 1] {
-      promise.covers.follow_replacements(earlier.work)
-    }
+  if promises.any(promise => not promise.covers.except_items.is_empty()) {
+    replacements = @replacements_before(number)
+    for edit promise in promises { promise.exclude_replacements(replacements) }
   }
 
   Revision { work: @work_in(number), promises, answers: @answers_in(number) }
+}
+
+// Returns the items that replace others in the revisions before this one, oldest first.
+internal fn Restoration.replacements_before(self, number: Int) -> List<Item> {
+  require 1 <= number <= @last_number()
+
+  @earlier_revisions[..number - 1].flat_map(
+    earlier => earlier.work.filter(item => not item.replaces.is_empty())
+  )
 }
 
 internal fn Restoration.today(self) -> Revision { @revision(@last_number()) }
