@@ -124,6 +124,9 @@ internal fn Scope.includes(self, item: Item) -> Bool {
 // Whether the name is one of `names`, or replaces one of them, directly or through other
 // replacements. Those are in the order that they were made.
 pub spec fn descends_from(name: Name, names: Set<Name>, replacements: [Item]) -> Bool {
+  claim if names.has(name) { result }
+  claim if names.is_empty() { not result }
+
   last = replacements.last() else return names.has(name)
   earlier = replacements[..replacements.size - 1]
   descends_from(name, names, earlier)
@@ -141,14 +144,21 @@ pub spec fn follows_replacements(after: Promise, promise: Promise, replacements:
     }
 }
 
-internal fn Promise.exclude_replacements(edit self, replacements: [Item]) {
-  claim follows_replacements(self, old self, replacements)
+internal fn Promise.excluding_replacements(self, replacements: [Item]) -> Promise {
+  claim follows_replacements(result, self, replacements)
+  claim if replacements.is_empty() { identical(result, self) }
 
-  edit names = @covers.except_items
-  if names.is_empty() { return }
-  for item in replacements {
+  var names = copy @covers.except_items
+  if names.is_empty() { return self }
+  for at, item in replacements {
+    invariant every name: Name {
+      names.has(name) == descends_from(name, @covers.except_items, replacements[..at])
+    }
+
     if item.replaces.any(name => names.has(name)) { names.add(item.name) }
   }
+
+  Promise { ..self, covers: Scope { ..@covers, except_items: names } }
 }
 
 // Returns the most that the backer will put toward this item.

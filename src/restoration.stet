@@ -1,7 +1,7 @@
 // Everything that's known about a restoration, and the mistakes that stop it from being resettled.
 import json { Json }
 import ./consent { Answer }
-import ./promises { Promise }
+import ./promises { Promise, follows_replacements }
 import ./work { Amount, Item, Money, Name, has_total_that_fits, is_unambiguous, key_of }
 
 // A negative amount is money that has already been returned to the backer.
@@ -57,30 +57,35 @@ internal fn Restoration.answers_in(self, number: Int) -> [Answer] {
   if @earlier_revisions.get(number - 1) is some(revision) { revision.answers } else { @answers }
 }
 
-// An item names only what it replaces in the list just before. So each promise here also excludes
-// by name the earlier replacements of what it excludes.
+// Returns the revision as it's funded, with its exclusions brought up to date.
 internal fn Restoration.revision(self, number: Int) -> Revision {
   require 1 <= number <= @last_number()
 
-  var promises = copy @promises_in(number)
-  if promises.any(promise => not promise.covers.except_items.is_empty()) {
-    replacements = @replacements_before(number)
-    for edit promise in promises { promise.exclude_replacements(replacements) }
-  }
-
+  promises = promises_after(@earlier_revisions[..number - 1], @promises_in(number))
   Revision { work: @work_in(number), promises, answers: @answers_in(number) }
 }
 
-// Returns the items that replace others in the revisions before this one, oldest first.
-internal fn Restoration.replacements_before(self, number: Int) -> List<Item> {
-  require 1 <= number <= @last_number()
+internal fn Restoration.today(self) -> Revision { @revision(@last_number()) }
 
-  @earlier_revisions[..number - 1].flat_map(
-    earlier => earlier.work.filter(item => not item.replaces.is_empty())
-  )
+// The items that replace others in these revisions, oldest first.
+pub spec fn replacements_in(revisions: [Revision]) -> [Item] {
+  revisions.flat_map(revision => revision.work.filter(item => not item.replaces.is_empty()))
 }
 
-internal fn Restoration.today(self) -> Revision { @revision(@last_number()) }
+// An item names only what it replaces in the list just before. So this has each promise also
+// exclude by name the earlier replacements of what it excludes.
+pub fn promises_after(earlier: [Revision], promises: [Promise]) -> List<Promise> {
+  claim result.size == promises.size and every at, promise in promises {
+    follows_replacements(result[at], promise, replacements_in(earlier))
+  }
+
+  claim if earlier.is_empty() { identical(result, promises) }
+
+  if promises.all(promise => promise.covers.except_items.is_empty()) { return promises }
+  replacements =
+    earlier.flat_map(revision => revision.work.filter(item => not item.replaces.is_empty()))
+  promises.map(promise => promise.excluding_replacements(replacements))
+}
 
 // Returns the backers who aren't asked again today.
 internal fn Restoration.replied(self) -> Set<Name> {
@@ -258,6 +263,18 @@ spec fn is_payable(payments: [Payment], backer: Name) -> Bool {
   0 <= net_paid(payments, backer) <= Int.max_value()
 }
 
+// Each list of a restoration that has no mistakes can be funded.
+pub proof fn lists_are_fundable(restoration: Restoration, number: Int) {
+  require restoration.is_well_formed(), 0 <= number <= restoration.last_number()
+
+  claim has_total_that_fits(restoration.work_in(number))
+    and is_unambiguous(restoration.work_in(number))
+  claim restoration.promises_in(number).all_distinct(promise => promise.backer)
+  claim restoration.answers_in(number).all_distinct(answer => answer.backer)
+
+  prove restoration.is_valid_revision(max(number, 1))
+}
+
 // Fails with the first mistake in the names or the costs.
 internal fn Restoration.check(self) {
   claim succeeds == @is_well_formed()
@@ -275,20 +292,13 @@ internal fn Restoration.check(self) {
   items = Set.of(names)
   if @agreed_promises is some(promises) { _ = @check_promises(promises, items) }
   for number in 1..@last_number() + 1 {
+    invariant every done in 1..number { @is_valid_revision(done) }
+
     @check_revision(number, items) catch problem { fail @located(problem, number) }
   }
 
-  backers = backers_of(@promises)
-  for payment in @payments {
-    if not backers.has(payment.backer) { fail Problem.unknown_backer(payment.backer) }
-  }
-
-  agreed_backers = backers_of(@promises_in(@earlier_revisions.size))
-  for backer in @declined {
-    if not backers.has(backer) { fail Problem.unknown_backer(backer) }
-    if not agreed_backers.has(backer) { fail Problem.newcomer_declined(backer) }
-  }
-
+  @check_payers()
+  @check_declined()
   for answer in @answers {
     if @declined.has(answer.backer) { fail Problem.answered_and_declined(answer.backer) }
   }
@@ -316,6 +326,33 @@ fn Restoration.check_revision(self, number: Int, items: Set<Name>) {
 
   check_answers(@answers_in(number), work, backers, agreed_backers)
   check_spelling(promises.map(promise => promise.backer))
+}
+
+fn Restoration.check_payers(self) {
+  claim succeeds == every payment in @payments { has_promised(@promises, payment.backer) }
+
+  if @payments.is_empty() { return }
+  backers = backers_of(@promises)
+  for payment in @payments {
+    if not backers.has(payment.backer) { fail Problem.unknown_backer(payment.backer) }
+  }
+}
+
+fn Restoration.check_declined(self) {
+  claim succeeds
+    == every backer in @declined { has_promised(@promises_in(@earlier_revisions.size), backer) }
+
+  if @declined.is_empty() { return }
+  agreed_backers = backers_of(@promises_in(@earlier_revisions.size))
+  for backer in @declined {
+    if agreed_backers.has(backer) { continue }
+    is_newcomer = @promises.any(promise => promise.backer == backer)
+    fail if is_newcomer {
+      Problem.newcomer_declined(backer)
+    } else {
+      Problem.unknown_backer(backer)
+    }
+  }
 }
 
 // Only an earlier revision is named by its number.
@@ -448,6 +485,13 @@ fn Restoration.check_promise(self, promise: Promise, items: Set<Name>, earlier: 
 }
 
 fn check_answers(answers: [Answer], work: [Item], backers: Set<Name>, agreed_backers: Set<Name>) {
+  claim succeeds
+    == (answers.all_distinct(answer => answer.backer) and every answer in answers {
+      backers.has(answer.backer)
+        and agreed_backers.has(answer.backer)
+        and every name in answer.items { has_item(work, name) }
+    })
+
   items = Set.of(work.map(item => item.name))
   var answered = Set<Name>()
   for answer in answers {
