@@ -182,8 +182,24 @@ pub fn held_to_agreed(
 
   var held = promise
   if limit_of(promise, standing) is some(limit) { held.cap = min(limit, promise.cap else limit) }
+  edit names = held.covers.except_items
   for at, item in work {
-    if unaccepted[at] { held.covers.except_items.add(item.name) }
+    invariant every name: Name {
+      names.has(name)
+        == (promise.covers.except_items.has(name)
+          or any done in 0..at { unaccepted[done] and work[done].name == name })
+    }
+
+    if unaccepted[at] { names.add(item.name) }
+  }
+
+  prove every at, item in work {
+    every name: Name {
+      if continues(item, name) {
+        held.covers.except_items.has(name)
+          == (promise.covers.except_items.has(name) or (unaccepted[at] and name == item.name))
+      }
+    }
   }
 
   held

@@ -47,6 +47,52 @@ spec fn unaccepted_in(revision: Revision, promise: Promise, before: Budget) -> [
   revision.work.map(item => needs_consent(item, revision, promise, before))
 }
 
+// Whether the budget has the most that each backer in turn could give to this work. Its limit
+// starts as that plus its `allows_rise`, and it has accepted all of the work.
+spec fn is_agreed_budget(budget: Budget, promises: [Promise], work: [Item]) -> Bool {
+  identical(budget.promises, promises)
+    and budget.work == work
+    and keeps_promises(budget.ledger, promises, work)
+    and gives_most(budget.ledger.totals(), promises, work)
+    and every at, promise in budget.promises {
+      limit_at(budget, at) == budget.ledger.accounts[at].total.units + promise.allows_rise.units
+        and every flag in budget.agreements[at].unaccepted { not flag }
+    }
+}
+
+// Whether the budget is what the rules make of the revision when these backers are held, and
+// carries on each backer's limit and the work that it hasn't accepted.
+spec fn follows(budget: Budget, revision: Revision, before: Budget, held: Set<Name>) -> Bool {
+  identical(budget.promises, revision.promises)
+    and budget.work == revision.work
+    and is_allowed(budget.ledger, revision, before, held)
+    and gives_most_allowed(budget.ledger.totals(), revision, before, held)
+    and every at, promise in budget.promises {
+      agreement = budget.agreements[at]
+      limit = if is_newcomer(promise.backer, before) {
+        budget.ledger.accounts[at].total.units + promise.allows_rise.units
+      } else {
+        limit_in(revision, promise, before)
+      }
+
+      starts_from(agreement.total, agreement.withdrawn, promise, revision, before)
+        and limit_at(budget, at) == limit
+        and agreement.unaccepted == unaccepted_in(revision, promise, before)
+    }
+}
+
+// Whether these are the budget's figures, and they add up.
+spec fn shows(outcome: Outcome, budget: Budget) -> Bool {
+  outcome.cost == budget.ledger.costs.sum()
+    and outcome.backers.sum(line => line.contribution) + outcome.gap == outcome.cost
+    and outcome.backers.size == budget.promises.size
+    and every at, line in outcome.backers {
+      line.backer == budget.promises[at].backer
+        and line.contribution == budget.ledger.accounts[at].total
+        and line.withdrawn == budget.agreements[at].withdrawn
+    }
+}
+
 // Contributions and the owner's gap add up to the revised cost, for each item and in all.
 spec fn adds_up(settlement: Settlement, work: [Item]) -> Bool {
   backers = settlement.backers

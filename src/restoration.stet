@@ -61,7 +61,20 @@ internal fn Restoration.answers_in(self, number: Int) -> [Answer] {
 internal fn Restoration.revision(self, number: Int) -> Revision {
   require 1 <= number <= @last_number()
 
+  claim result.work == @work_in(number) and identical(result.answers, @answers_in(number))
+  claim identical(
+    result.promises,
+    promises_after(@earlier_revisions[..number - 1], @promises_in(number)),
+  )
+  claim if @is_well_formed() { result.is_fundable() }
+
   promises = promises_after(@earlier_revisions[..number - 1], @promises_in(number))
+  prove if @is_well_formed() {
+    Revision { work: @work_in(number), promises, answers: @answers_in(number) }.is_fundable()
+  } by {
+    lists_are_fundable(self, number)
+  }
+
   Revision { work: @work_in(number), promises, answers: @answers_in(number) }
 }
 
@@ -170,7 +183,7 @@ pub spec fn Restoration.is_well_formed(self) -> Bool {
     and is_spelled_one_way(@listed_names())
 }
 
-spec fn Restoration.is_valid_revision(self, number: Int) -> Bool {
+pub spec fn Restoration.is_valid_revision(self, number: Int) -> Bool {
   if number < 1 { return false }
   work = @work_in(number)
   promises = @promises_in(number)

@@ -10,7 +10,7 @@ type Budget {
   agreements: List<Agreement>,
 }
   claim @promises.all_distinct(promise => promise.backer)
-  claim @ledger.accounts.size == @promises.size and @ledger.costs.size == @work.size
+  claim @ledger.accounts.size == @promises.size and @ledger.costs == @work.map(item => item.cost)
   claim @agreements.size == @promises.size and every at, agreement in @agreements {
     is_authorized(@promises[at], agreement.standing, agreement.unaccepted, @ledger.accounts[at])
   }
@@ -33,23 +33,88 @@ fn Agreement.of_newcomer(work: [Item]) -> Agreement {
 }
 
 // The budget that today's revision starts from, and the earlier revisions that led to it.
-data Past { budget: Budget, history: List<Outcome> }
+data Past {
+  budget: Budget,
+  history: List<Outcome>,
+  budgets: ProofOnly<List<Budget>>,  // Every budget by its number, from the agreed one.
+}
 
 fn replay(restoration: Restoration) -> Past {
   proved require restoration.is_well_formed()
 
-  var budget = Budget.agreed(restoration.promises_in(0), restoration.agreed_work)
-  var history = List<Outcome>()
-  for number in 1..restoration.last_number() {
-    budget = budget.revised(restoration.revision(number))
-    history.push(budget.outcome())
+  claim result.budgets.size == restoration.last_number()
+    and result.history.size == restoration.earlier_revisions.size
+    and identical(result.budgets[result.history.size], result.budget)
+  claim identical(
+    result.budgets[0],
+    Budget.agreed(restoration.promises_in(0), restoration.agreed_work),
+  )
+  claim every number in 1..restoration.last_number() {
+    identical(
+      result.budgets[number],
+      result.budgets[number - 1].revised(restoration.revision(number)),
+    ) and identical(result.history[number - 1], result.budgets[number].outcome())
   }
 
-  Past { budget, history }
+  claim is_agreed_budget(result.budgets[0], restoration.promises_in(0), restoration.agreed_work)
+  claim identical(
+    result.budgets[0].ledger,
+    fund(restoration.promises_in(0), restoration.agreed_work),
+  )
+  claim every number in 1..restoration.last_number() {
+    before = result.budgets[number - 1]
+    follows(
+      result.budgets[number],
+      restoration.revision(number),
+      before,
+      backers_of(before.promises),
+    ) and shows(result.history[number - 1], result.budgets[number])
+  }
+
+  claim every backer: Name {
+    has_promised(result.budget.promises, backer)
+      == has_promised(restoration.promises_in(result.history.size), backer)
+  }
+
+  proof lists_are_fundable(restoration, 0)
+  var budget = Budget.agreed(restoration.promises_in(0), restoration.agreed_work)
+  var history = List<Outcome>()
+  spec var budgets: List<Budget> = [budget]
+  for number in 1..restoration.last_number() {
+    invariant budgets.size == number and history.size == number - 1
+    invariant identical(budgets[number - 1], budget)
+    invariant identical(
+      budgets[0],
+      Budget.agreed(restoration.promises_in(0), restoration.agreed_work),
+    )
+    invariant every backer: Name {
+      has_promised(budget.promises, backer)
+        == has_promised(restoration.promises_in(number - 1), backer)
+    }
+
+    invariant every done in 1..number {
+      before = budgets[done - 1]
+      follows(budgets[done], restoration.revision(done), before, backers_of(before.promises))
+        and shows(history[done - 1], budgets[done])
+    }
+
+    invariant every done in 1..number {
+      identical(budgets[done], budgets[done - 1].revised(restoration.revision(done)))
+        and identical(history[done - 1], budgets[done].outcome())
+    }
+
+    budget = budget.revised(restoration.revision(number))
+    history.push(budget.outcome())
+    spec budgets = budgets + [budget]
+  }
+
+  Past { budget, history, budgets: proof_only(budgets) }
 }
 
 fn Budget.agreed(promises: [Promise], work: [Item]) -> Budget {
   proved require has_total_that_fits(work), promises.all_distinct(promise => promise.backer)
+
+  claim is_agreed_budget(result, promises, work) and identical(result.ledger, fund(promises, work))
 
   ledger = fund(promises, work)
   agreements = ledger.accounts.map(account => Agreement {
@@ -64,9 +129,22 @@ fn Budget.agreed(promises: [Promise], work: [Item]) -> Budget {
 fn Budget.revised(self, revision: Revision) -> Budget {
   proved require revision.is_fundable()
 
+  claim follows(result, revision, self, backers_of(@promises))
+
   var agreements = agreements_in(revision, self)
-  ledger = fund_revision(revision, agreements, backers_of(@promises))
+  everyone = backers_of(@promises)
+  ledger = fund_revision(revision, agreements, everyone)
+  proof shows_agreements(revision, self, agreements, everyone)
+  spec carried = agreements
   for at, account in ledger.accounts {
+    invariant agreements.size == carried.size and every done, agreement in agreements {
+      if done < at and carried[done].is_newcomer {
+        identical(agreement, Agreement { ..carried[done], standing: ledger.accounts[done].total })
+      } else {
+        identical(agreement, carried[done])
+      }
+    }
+
     if agreements[at].is_newcomer { agreements[at].standing = account.total }
   }
 
@@ -74,6 +152,8 @@ fn Budget.revised(self, revision: Revision) -> Budget {
 }
 
 fn Budget.outcome(self) -> Outcome {
+  claim shows(result, self)
+
   backers = List.filled_by(@promises.size, at => Contribution {
     backer: @promises[at].backer,
     contribution: @ledger.accounts[at].total,
@@ -97,6 +177,9 @@ fn agreements_in(revision: Revision, before: Budget) -> List<Agreement> {
   var agreements = List<Agreement>()
   for at, promise in revision.promises {
     invariant agreements.size == at
+    invariant every done, agreement in agreements {
+      is_left_of(agreement, revision.promises[done], revision, before)
+    }
 
     agreements.push(
       if places.get(promise.backer) is some(was) {
@@ -120,6 +203,14 @@ fn Budget.agreement_in(
   changed: [Bool],
   index: Map<Name, Int>,
 ) -> Agreement {
+  proved require place_in(@promises, promise.backer) == was
+  proved require identical(answer, answer_from(revision.answers, promise.backer))
+  proved require is_index_of(index, revision.work), changed.size == revision.work.size
+  proved require every at, item in revision.work { changed[at] == not was_agreed(item, @work) }
+
+  claim never panics
+  claim is_left_of(result, promise, revision, self)
+
   account = @ledger.accounts[was]
   earlier = @agreements[was]
   withdrawn = withdrawals.find(promise.covers, @work, account.shares, revision.work, index)
@@ -130,10 +221,24 @@ fn Budget.agreement_in(
 
   var unaccepted = copy changed
   for at, item in @work {
+    invariant unaccepted.size == changed.size and every now, revised in revision.work {
+      unaccepted[now] == (changed[now] or was_unaccepted(revised, @work[..at], earlier.unaccepted))
+    }
+
     if earlier.unaccepted[at] and index.get(item.name) is some(now) { unaccepted[now] = true }
   }
 
+  spec carried = unaccepted
   for now, item in revision.work {
+    invariant unaccepted.size == carried.size and every at, flag in unaccepted {
+      flag
+        == if at < now {
+          needs_consent(revision.work[at], revision, promise, self)
+        } else {
+          carried[at]
+        }
+    }
+
     is_named = answer?.items.has(item.name) else false
     if is_named or promise.allows_changed_work { unaccepted[now] = false }
   }

@@ -12,12 +12,16 @@ import ./funding {
 }
 import ./ledger { Account, Ledger }
 import ./promises {
-  Promise, allows_total, allows_share, is_at_limits, is_excluded, is_narrower, is_used_up,
-  places_of,
+  Promise, descends_from, follows_replacements, allows_total, allows_share, is_at_limits,
+  is_excluded, is_narrower, is_used_up, places_of,
 }
-import ./restoration { Restoration, Revision, backers_of, net_paid }
+import ./restoration {
+  Restoration, Revision, backers_of, has_promised, lists_are_fundable, net_paid, replacements_in,
+}
 import ./withdrawals { Withdrawal, deducted, lost_lines, lost_shares }
-import ./work { Amount, Item, Money, Name, has_total_that_fits, index_of, is_unambiguous }
+import ./work {
+  Amount, Item, Money, Name, continues, has_total_that_fits, index_of, is_index_of, is_unambiguous,
+}
 
 pub data Settlement {
   agreed_cost: Money,  // Of the last earlier revision, or else of the agreed work.
@@ -92,7 +96,30 @@ pub fn resettle(restoration: Restoration) -> Settlement {
       }
   }
 
-  // So are the revised contributions, short of what needs the consent of a backer who has replied.
+  // The budgets start with the agreed one. Each earlier revision follows from the one before, with
+  // everyone but its newcomers held to their limits and to accepted work, and the history shows it.
+  claim if succeeds {
+    budgets = replay(restoration).budgets
+    budgets.size == restoration.last_number()
+      and result.history.size == budgets.size - 1
+      and is_agreed_budget(budgets[0], restoration.promises_in(0), restoration.agreed_work)
+      and every number in 1..budgets.size {
+        before = budgets[number - 1]
+        follows(budgets[number], restoration.revision(number), before, backers_of(before.promises))
+          and shows(result.history[number - 1], budgets[number])
+      }
+  }
+
+  // Today's revision starts from the last of them.
+  claim if succeeds {
+    past = replay(restoration)
+    identical(past.budget, past.budgets[past.budgets.size - 1])
+      and result.agreed_cost == past.budget.work.sum(item => item.cost)
+      and result.history == past.history
+  }
+
+  // Each backer in turn gives the most that it could, short of what needs the consent of one who
+  // has replied.
   claim if succeeds {
     before = replay(restoration).budget
     totals = result.backers.map(position => position.contribution)
@@ -112,7 +139,7 @@ pub fn resettle(restoration: Restoration) -> Settlement {
   // The owner isn't left a penny that a backer has promised, unless that backer has replied.
   claim if succeeds {
     every at, promise in promises {
-      has_replied(promise.backer, restoration) or spares_the_owner(result, at, promises)
+      has_replied(promise.backer, restoration) or spares_the_owner(result, at, revision.promises)
     }
   }
 
@@ -168,6 +195,19 @@ pub fn resettle(restoration: Restoration) -> Settlement {
       every item in 0..work.size {
         every name in work[item].replaces {
           if promises[at].covers.except_items.has(name) { position.shares[item] == 0 }
+        }
+      }
+    }
+  }
+
+  // Nor for one that was replaced in earlier revisions, however many times.
+  claim if succeeds {
+    replacements = replacements_in(restoration.earlier_revisions)
+    every at, position in result.backers {
+      every item in 0..work.size, name: Name {
+        if continues(work[item], name)
+            and descends_from(name, promises[at].covers.except_items, replacements) {
+          position.shares[item] == 0
         }
       }
     }
@@ -231,10 +271,86 @@ pub fn resettle(restoration: Restoration) -> Settlement {
   restoration.check()
   paid = restoration.paid_so_far()
   past = replay(restoration)
-  before = past.budget
   today = restoration.today()
-  agreements = agreements_in(today, before)
   replied = restoration.replied()
+  prove identical(past, replay(restoration)) and identical(today, revision)
+  prove identical(replied, restoration.replied())
+  prove identical(
+    restoration.earlier_revisions[..restoration.last_number() - 1],
+    restoration.earlier_revisions,
+  )
+  prove is_today(today, restoration)
+  proof replies_are_not_new(restoration, past.budget, replied)
+  settlement = settle(restoration, today, past.budget, replied, paid, past.history)
+
+  proof keeps_exclusions(settlement, today, restoration)
+  prove if is_first {
+    identical(today.promises, promises)
+      and is_agreed_budget(past.budget, agreed_promises, restoration.agreed_work)
+  }
+
+  prove if is_first {
+    identical(past.budget.ledger, fund(agreed_promises, restoration.agreed_work))
+  }
+
+  proof first_is_as_agreed(settlement, restoration, today, past.budget, replied)
+  settlement
+}
+
+// Settles today's revision. Those who have replied are held, and the others are asked.
+fn settle(
+  restoration: Restoration,
+  today: Revision,
+  before: Budget,
+  replied: Set<Name>,
+  paid: [Money],
+  history: [Outcome],
+) -> Settlement {
+  spec promises = today.promises
+  spec work = today.work
+  spec is_unchanged =
+    is_agreed_budget(before, promises, work) and work.all(item => item.replaces.is_empty())
+
+  proved require today.is_fundable(), work == restoration.revised_work
+  proved require every backer in replied { not is_newcomer(backer, before) }
+  proved require paid.size == promises.size and every at, promise in promises {
+    paid[at].units == net_paid(restoration.payments, promise.backer)
+  }
+
+  claim result.work == work and result.history == history
+  claim result.agreed_cost == before.work.sum(item => item.cost)
+  claim adds_up(result, work) and is_within_terms(result, promises, work)
+  claim are_settled(result.backers, today, before, replied)
+  claim every position in result.backers { is_squared(position, restoration) }
+  claim gives_most_allowed(
+    result.backers.map(position => position.contribution),
+    today,
+    before,
+    replied,
+  )
+  claim every at, promise in promises {
+    replied.has(promise.backer) or spares_the_owner(result, at, promises)
+  }
+
+  claim any ledger: Ledger {
+    is_allowed(ledger, today, before, backers_of(before.promises))
+      and gives_most_allowed(ledger.totals(), today, before, backers_of(before.promises))
+      and result.gap_without_consent == ledger.gaps.sum()
+  }
+
+  claim if result.backers.all(position => position.consent is none) {
+    result.gap_without_consent == result.gap
+  }
+
+  claim if is_unchanged {
+    every position in result.backers {
+      position.contribution == position.agreed
+        and position.consent is none
+        and position.withdrawn.is_empty()
+    }
+  }
+
+  agreements = agreements_in(today, before)
   revised = fund_revision(today, agreements, replied)
   everyone = backers_of(before.promises)
   without_consent = fund_revision(today, agreements, everyone)
@@ -260,7 +376,6 @@ pub fn resettle(restoration: Restoration) -> Settlement {
     backers.push(position_of(restoration, promise, agreements[at], revised.accounts[at], paid[at]))
   }
 
-  spec agreed = before.ledger
   proof sums_agree(backers, revised)
   proof shows_agreements(today, before, agreements, replied)
   proof shows_agreements(today, before, agreements, everyone)
@@ -274,23 +389,20 @@ pub fn resettle(restoration: Restoration) -> Settlement {
     funding.neither_ahead_is_same(without_consent.totals(), revised.totals())
   }
 
-  prove if is_unchanged {
-    revised.totals() == agreed.totals() and every agreement in agreements {
-      agreement.withdrawn.is_empty() and agreement.standing == agreement.total
-    }
-  } by {
-    prove every at, promise in promises { place_in(agreed_promises, promise.backer) == at }
-    prove every at, agreement in agreements { agreement.withdrawn.is_empty() } by {
-      withdrawals.none_if_unchanged(
-        promises[at].covers,
-        work,
-        agreed.accounts[at].shares,
-        work.size,
+  prove are_settled(backers, today, before, replied) by {
+    prove every at, position in backers {
+      is_settled(position, today, promises[at], before, replied)
+    } by {
+      shows_position(
+        position,
+        agreements[at],
+        revised.accounts[at],
+        today,
+        promises[at],
+        before,
+        replied,
       )
     }
-
-    prove is_within_agreements(agreed, today, agreements, replied)
-    funding.neither_ahead_is_same(revised.totals(), agreed.totals())
   }
 
   prove if is_unchanged {
@@ -300,8 +412,10 @@ pub fn resettle(restoration: Restoration) -> Settlement {
         and position.withdrawn.is_empty()
     }
   } by {
-    prove every at, promise in promises { place_in(agreed_promises, promise.backer) == at }
-    prove every at, position in backers { position.agreed == agreed.totals()[at] }
+    unchanged_keeps_agreements(today, before, agreements)
+    prove is_within_agreements(before.ledger, today, agreements, replied)
+    funding.neither_ahead_is_same(revised.totals(), before.ledger.totals())
+    prove every at, position in backers { position.agreed == before.ledger.totals()[at] }
     prove every at, position in backers { position.contribution == revised.totals()[at] }
   }
 
@@ -310,10 +424,10 @@ pub fn resettle(restoration: Restoration) -> Settlement {
     revised_cost: revised.costs.sum(),
     gap: revised.gaps.sum(),
     gap_without_consent: without_consent.gaps.sum(),
-    work: restoration.revised_work,
+    work: today.work,
     gaps: revised.gaps,
     backers,
-    history: past.history,
+    history,
   }
 }
 

@@ -22,7 +22,8 @@ spec fn is_left_of(
   revision: Revision,
   before: Budget,
 ) -> Bool {
-  agreement.is_newcomer == is_newcomer(promise.backer, before)
+  agreement.standing + promise.allows_rise >= 0
+    and agreement.is_newcomer == is_newcomer(promise.backer, before)
     and starts_from(agreement.total, agreement.withdrawn, promise, revision, before)
     and agreement.unaccepted == unaccepted_in(revision, promise, before)
     and (agreement.is_newcomer
@@ -136,5 +137,155 @@ proof fn shows_agreements(
   claim every ledger: Ledger {
     is_allowed(ledger, revision, before, held)
       == is_within_agreements(ledger, revision, agreements, held)
+  }
+}
+
+// What the claims on `resettle` say of one backer's agreed sum, withdrawals and request.
+spec fn is_settled(
+  position: Position,
+  revision: Revision,
+  promise: Promise,
+  before: Budget,
+  replied: Set<Name>,
+) -> Bool {
+  position.backer == promise.backer
+    and starts_from(position.agreed, position.withdrawn, promise, revision, before)
+    and (if replied.has(promise.backer) { position.consent is none })
+    and if is_newcomer(promise.backer, before) {
+      position.consent is none
+    } else {
+      asks_exactly(position, revision, promise, before)
+        and (position.consent is not none
+          or needs_no_consent(position.contribution, position.shares, revision, promise, before))
+    }
+}
+
+spec fn are_settled(
+  backers: [Position],
+  revision: Revision,
+  before: Budget,
+  replied: Set<Name>,
+) -> Bool {
+  backers.size == revision.promises.size and every at, position in backers {
+    is_settled(position, revision, revision.promises[at], before, replied)
+  }
+}
+
+proof fn shows_position(
+  position: Position,
+  agreement: Agreement,
+  account: Account,
+  revision: Revision,
+  promise: Promise,
+  before: Budget,
+  replied: Set<Name>,
+) {
+  require is_left_of(agreement, promise, revision, before), reports(position, account)
+  require position.backer == promise.backer,
+    position.agreed == agreement.total,
+    position.withdrawn == agreement.withdrawn
+  require asks_as_needed(position.consent, promise, agreement, account, revision.work)
+  require if replied.has(promise.backer) {
+    is_authorized(promise, agreement.standing, agreement.unaccepted, account)
+  }
+
+  claim is_settled(position, revision, promise, before, replied)
+}
+
+// If the work and the promises are those agreed, each backer keeps all that it agreed to.
+proof fn unchanged_keeps_agreements(revision: Revision, before: Budget, agreements: [Agreement]) {
+  spec work = revision.work
+
+  require is_agreed_budget(before, revision.promises, work), is_unambiguous(work)
+  require work.all(item => item.replaces.is_empty()), are_left_of(agreements, revision, before)
+
+  claim every at, agreement in agreements {
+    agreement.total == before.ledger.accounts[at].total
+      and agreement.withdrawn.is_empty()
+      and agreement.standing >= agreement.total
+      and every flag in agreement.unaccepted { not flag }
+  }
+
+  prove every at, promise in revision.promises { place_in(before.promises, promise.backer) == at }
+  prove every item in work { was_agreed(item, work) }
+  prove every at, agreement in agreements { agreement.withdrawn.is_empty() } by {
+    withdrawals.none_if_unchanged(
+      revision.promises[at].covers,
+      work,
+      before.ledger.accounts[at].shares,
+      work.size,
+    )
+  }
+}
+
+proof fn replies_are_not_new(restoration: Restoration, before: Budget, replied: Set<Name>) {
+  require restoration.is_well_formed()
+  require every backer: Name { replied.has(backer) == has_replied(backer, restoration) }
+  require every backer: Name {
+    has_promised(before.promises, backer)
+      == has_promised(restoration.promises_in(restoration.earlier_revisions.size), backer)
+  }
+
+  claim every backer in replied { not is_newcomer(backer, before) }
+
+  prove restoration.is_valid_revision(restoration.last_number())
+}
+
+// Whether `today` is the restoration's last revision, with its exclusions brought up to date.
+spec fn is_today(today: Revision, restoration: Restoration) -> Bool {
+  replacements = replacements_in(restoration.earlier_revisions)
+  today.work == restoration.revised_work
+    and identical(today.answers, restoration.answers)
+    and today.promises.size == restoration.promises.size
+    and every at, promise in restoration.promises {
+      follows_replacements(today.promises[at], promise, replacements)
+    }
+}
+
+// A settlement that keeps the promises as they were funded keeps them as they were given.
+proof fn keeps_exclusions(settlement: Settlement, today: Revision, restoration: Restoration) {
+  spec promises = restoration.promises
+  spec work = today.work
+
+  require is_today(today, restoration), is_within_terms(settlement, today.promises, work)
+
+  claim is_within_terms(settlement, promises, work)
+  claim every at, position in settlement.backers {
+    every item in 0..work.size, name: Name {
+      if continues(work[item], name)
+          and descends_from(
+            name,
+            promises[at].covers.except_items,
+            replacements_in(restoration.earlier_revisions),
+          ) {
+        position.shares[item] == 0
+      }
+    }
+  }
+
+  prove every at, promise in promises { is_narrower(today.promises[at], promise) }
+  matches_the_same(today.promises, promises)
+}
+
+proof fn first_is_as_agreed(
+  settlement: Settlement,
+  restoration: Restoration,
+  today: Revision,
+  before: Budget,
+  replied: Set<Name>,
+) {
+  spec agreed_promises = restoration.agreed_promises else restoration.promises
+
+  require is_today(today, restoration), are_settled(settlement.backers, today, before, replied)
+
+  claim if is_agreed_budget(before, agreed_promises, restoration.agreed_work) {
+    every at, position in settlement.backers {
+      is_silent = answer_from(restoration.answers, position.backer) is none
+      if position.consent is none
+          and is_silent
+          and place_in(agreed_promises, position.backer) is not none {
+        is_as_agreed(position, restoration.promises[at], restoration)
+      }
+    }
   }
 }
