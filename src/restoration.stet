@@ -68,6 +68,13 @@ internal fn Restoration.revision(self, number: Int) -> Revision {
   )
   claim if @is_well_formed() { result.is_fundable() }
 
+  // The claims on `resettle` know an earlier revision by this call, so it has to be the one given.
+  claim if @earlier_revisions.get(number - 1) is some(given) {
+    result.work == given.work
+      and identical(result.answers, given.answers)
+      and identical(@promises_in(number), given.promises)
+  }
+
   promises = promises_after(@earlier_revisions[..number - 1], @promises_in(number))
   prove if @is_well_formed() {
     Revision { work: @work_in(number), promises, answers: @answers_in(number) }.is_fundable()
@@ -218,7 +225,7 @@ spec fn has_valid_replacements(agreed_work: [Item], revised_work: [Item]) -> Boo
 }
 
 // Whether the revised item at this position may have that entry in its `replaces`.
-spec fn may_replace(agreed_work: [Item], revised_work: [Item], at: Int, place: Int) -> Bool {
+pub spec fn may_replace(agreed_work: [Item], revised_work: [Item], at: Int, place: Int) -> Bool {
   item = revised_work.get(at) else return false
   name = item.replaces.get(place) else return false
   item.treatment == :replacement

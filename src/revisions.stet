@@ -76,6 +76,15 @@ fn replay(restoration: Restoration) -> Past {
       == has_promised(restoration.promises_in(result.history.size), backer)
   }
 
+  // Each of those calls was made, so the laws may speak of it.
+  claim Budget.agreed(restoration.promises_in(0), restoration.agreed_work) returns _
+  claim every number in 1..restoration.last_number() {
+    restoration.revision(number) returns _
+      and result.budgets[number - 1].revised(restoration.revision(number)) returns _
+      and backers_of(result.budgets[number - 1].promises) returns _
+      and result.budgets[number].outcome() returns _
+  }
+
   proof lists_are_fundable(restoration, 0)
   var budget = Budget.agreed(restoration.promises_in(0), restoration.agreed_work)
   var history = List<Outcome>()
@@ -101,6 +110,13 @@ fn replay(restoration: Restoration) -> Past {
     invariant every done in 1..number {
       identical(budgets[done], budgets[done - 1].revised(restoration.revision(done)))
         and identical(history[done - 1], budgets[done].outcome())
+    }
+
+    invariant every done in 1..number {
+      restoration.revision(done) returns _
+        and budgets[done - 1].revised(restoration.revision(done)) returns _
+        and backers_of(budgets[done - 1].promises) returns _
+        and budgets[done].outcome() returns _
     }
 
     budget = budget.revised(restoration.revision(number))
@@ -129,6 +145,7 @@ fn Budget.agreed(promises: [Promise], work: [Item]) -> Budget {
 fn Budget.revised(self, revision: Revision) -> Budget {
   proved require revision.is_fundable()
 
+  claim backers_of(@promises) returns _
   claim follows(result, revision, self, backers_of(@promises))
 
   var agreements = agreements_in(revision, self)

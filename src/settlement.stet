@@ -1,5 +1,5 @@
 // `resettle` turns a Restoration into a Settlement.
-part revisions, guarantees, proofs/settlement
+part revisions, guarantees, laws, proofs/settlement, proofs/laws
 
 import json { Json }
 import ./consent {
@@ -16,7 +16,8 @@ import ./promises {
   is_excluded, is_narrower, is_used_up, places_of,
 }
 import ./restoration {
-  Restoration, Revision, backers_of, has_promised, lists_are_fundable, net_paid, replacements_in,
+  Restoration, Revision, backers_of, has_promised, lists_are_fundable, may_replace, net_paid,
+  replacements_in,
 }
 import ./withdrawals { Withdrawal, deducted, lost_lines, lost_shares }
 import ./work {
