@@ -155,11 +155,6 @@ pub fn request(
 
   var changed_work = List<Share>()
   for at, item in work {
-    invariant changed_work.is_empty()
-      == every done in 0..at { not unaccepted[done] or account.shares[done] == 0 }
-
-    invariant changed_work == changed_lines(work[..at], unaccepted[..at], account.shares[..at])
-
     amount = account.shares[at]
     if amount > 0 and unaccepted[at] { changed_work.push(Share { item: item.name, amount }) }
   }
@@ -191,15 +186,6 @@ pub fn held_to_agreed(
     }
 
     if unaccepted[at] { names.add(item.name) }
-  }
-
-  prove every at, item in work {
-    every name: Name {
-      if continues(item, name) {
-        held.covers.except_items.has(name)
-          == (promise.covers.except_items.has(name) or (unaccepted[at] and name == item.name))
-      }
-    }
   }
 
   held

@@ -8,13 +8,10 @@ pub proof fn history_is_final(a: Restoration, b: Restoration, count: Int) {
 
   claim resettle(a).history[..count] == resettle(b).history[..count]
 
-  prove resettle(a).history == replay(a).history and resettle(b).history == replay(b).history
   prove replay(a).history.size >= count and replay(b).history.size >= count
   prove every at in 0..count { replay(a).history[at] == replay(b).history[at] } by {
     budgets_agree(a, b, count, at + 1)
   }
-
-  prove replay(a).history[..count] == replay(b).history[..count]
 }
 
 // Whether they have the same agreed budget, and their first `count` revisions are the same.

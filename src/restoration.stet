@@ -190,7 +190,7 @@ pub spec fn Restoration.is_well_formed(self) -> Bool {
     and is_spelled_one_way(@listed_names())
 }
 
-pub spec fn Restoration.is_valid_revision(self, number: Int) -> Bool {
+spec fn Restoration.is_valid_revision(self, number: Int) -> Bool {
   if number < 1 { return false }
   work = @work_in(number)
   promises = @promises_in(number)
@@ -225,7 +225,7 @@ spec fn has_valid_replacements(agreed_work: [Item], revised_work: [Item]) -> Boo
 }
 
 // Whether the revised item at this position may have that entry in its `replaces`.
-pub spec fn may_replace(agreed_work: [Item], revised_work: [Item], at: Int, place: Int) -> Bool {
+spec fn may_replace(agreed_work: [Item], revised_work: [Item], at: Int, place: Int) -> Bool {
   item = revised_work.get(at) else return false
   name = item.replaces.get(place) else return false
   item.treatment == :replacement
@@ -429,7 +429,6 @@ fn check_replacements(agreed_work: [Item], revised_work: [Item]) {
   revised = Set.of(revised_work.map(item => item.name))
   var replaced = Set<Name>()
   prove every name: Name { agreed.has(name) == has_item(agreed_work, name) }
-  prove every name: Name { revised.has(name) == has_item(revised_work, name) }
   for at, item in revised_work {
     for place, name in item.replaces {
       invariant every other: Name {

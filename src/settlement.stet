@@ -16,8 +16,7 @@ import ./promises {
   is_excluded, is_narrower, is_used_up, places_of,
 }
 import ./restoration {
-  Restoration, Revision, backers_of, has_promised, lists_are_fundable, may_replace, net_paid,
-  replacements_in,
+  Restoration, Revision, backers_of, has_promised, lists_are_fundable, net_paid, replacements_in,
 }
 import ./withdrawals { Withdrawal, deducted, lost_lines, lost_shares }
 import ./work {
@@ -274,25 +273,9 @@ pub fn resettle(restoration: Restoration) -> Settlement {
   past = replay(restoration)
   today = restoration.today()
   replied = restoration.replied()
-  prove identical(past, replay(restoration)) and identical(today, revision)
-  prove identical(replied, restoration.replied())
-  prove identical(
-    restoration.earlier_revisions[..restoration.last_number() - 1],
-    restoration.earlier_revisions,
-  )
-  prove is_today(today, restoration)
-  proof replies_are_not_new(restoration, past.budget, replied)
   settlement = settle(restoration, today, past.budget, replied, paid, past.history)
 
   proof keeps_exclusions(settlement, today, restoration)
-  prove if is_first {
-    identical(today.promises, promises)
-      and is_agreed_budget(past.budget, agreed_promises, restoration.agreed_work)
-  }
-
-  prove if is_first {
-    identical(past.budget.ledger, fund(agreed_promises, restoration.agreed_work))
-  }
 
   proof first_is_as_agreed(settlement, restoration, today, past.budget, replied)
   settlement

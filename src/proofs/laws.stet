@@ -7,15 +7,7 @@ proof fn budgets_agree(a: Restoration, b: Restoration, count: Int, number: Int) 
 
   claim identical(replay(a).budgets[number], replay(b).budgets[number])
 
-  if number == 0 {
-    prove identical(a.earlier_revisions[0], b.earlier_revisions[0])
-    prove identical(a.promises_in(0), b.promises_in(0))
-  } else {
-    budgets_agree(a, b, count, number - 1)
-    prove identical(a.earlier_revisions[number - 1], b.earlier_revisions[number - 1])
-    prove identical(a.earlier_revisions[..number - 1], b.earlier_revisions[..number - 1])
-    prove identical(a.revision(number), b.revision(number))
-  }
+  if number > 0 { budgets_agree(a, b, count, number - 1) }
 }
 
 // Whether the backer is in the budget, and has accepted no more than this sum and the agreed work.
@@ -50,18 +42,6 @@ proof fn silence_is_kept(restoration: Restoration, backer: Name, number: Int, re
   claim if has_promised(restoration.promises_in(number - 1), backer) {
     has_promised(revision.promises, backer)
   }
-
-  prove restoration.is_valid_revision(number)
-  prove every at, promise in restoration.promises_in(number) {
-    revision.promises[at].backer == promise.backer
-      and revision.promises[at].allows_changed_work == promise.allows_changed_work
-  }
-
-  prove every at, item in revision.work {
-    if item.replaces.size > 0 {
-      may_replace(restoration.work_in(number - 1), revision.work, at, 0)
-    }
-  }
 }
 
 proof fn silence_carries(
@@ -90,8 +70,6 @@ proof fn silence_carries(
           and origin.treatment == item.treatment
       }
     }
-  } by {
-    if item.replaces.size > 0 { prove item.replaces.has(item.replaces[0]) }
   }
 }
 

@@ -218,19 +218,6 @@ proof fn unchanged_keeps_agreements(revision: Revision, before: Budget, agreemen
   }
 }
 
-proof fn replies_are_not_new(restoration: Restoration, before: Budget, replied: Set<Name>) {
-  require restoration.is_well_formed()
-  require every backer: Name { replied.has(backer) == has_replied(backer, restoration) }
-  require every backer: Name {
-    has_promised(before.promises, backer)
-      == has_promised(restoration.promises_in(restoration.earlier_revisions.size), backer)
-  }
-
-  claim every backer in replied { not is_newcomer(backer, before) }
-
-  prove restoration.is_valid_revision(restoration.last_number())
-}
-
 // Whether `today` is the restoration's last revision, with its exclusions brought up to date.
 spec fn is_today(today: Revision, restoration: Restoration) -> Bool {
   replacements = replacements_in(restoration.earlier_revisions)
@@ -263,7 +250,6 @@ proof fn keeps_exclusions(settlement: Settlement, today: Revision, restoration: 
     }
   }
 
-  prove every at, promise in promises { is_narrower(today.promises[at], promise) }
   matches_the_same(today.promises, promises)
 }
 
