@@ -29,15 +29,20 @@ promises += [
     for n in range(500)
 ]
 
+
+def resettle(restoration):
+    output = subprocess.run(
+        [os.environ["PROGRAM"], "--json"],
+        input=json.dumps(restoration).encode(),
+        stdout=subprocess.PIPE,
+        check=True,
+        timeout=60,
+    ).stdout
+    return json.loads(output, parse_float=Decimal)
+
+
 restoration = {"kinds": kinds, "promises": promises, "agreed_work": agreed, "revised_work": revised}
-output = subprocess.run(
-    [os.environ["PROGRAM"], "--json"],
-    input=json.dumps(restoration).encode(),
-    stdout=subprocess.PIPE,
-    check=True,
-    timeout=60,
-).stdout
-settlement = json.loads(output, parse_float=Decimal)
+settlement = resettle(restoration)
 backers = settlement["backers"]
 
 for at, item in enumerate(revised):
@@ -53,3 +58,13 @@ for promise, backer in zip(promises[500:], backers[500:]):
 grant_work = sum(i["cost"] for i in revised if i["treatment"] == "repair" and i["kind"] in kinds[:15])
 assert all(backer["contribution"] == 1200 for backer in backers[:500])
 assert settlement["gap"] == sum(item["cost"] for item in revised) - 500 * 1200 - grant_work
+
+# The same revision is made ten times, and nobody answers. So each time the owner is left the gap
+# without consent, no share is withdrawn again, and today's figures are as they were.
+repeated = resettle({**restoration, "earlier_revisions": [{"work": revised, "promises": promises}] * 10})
+history = repeated["history"]
+assert [each["gap"] for each in history] == [settlement["gap_without_consent"]] * 10
+assert [b["withdrawn"] for b in history[0]["backers"]] == [b["withdrawn"] for b in backers]
+assert not any(backer["withdrawn"] for each in history[1:] + [repeated] for backer in each["backers"])
+for again, backer in zip(repeated["backers"], backers):
+    assert (again["shares"], again.get("consent")) == (backer["shares"], backer.get("consent"))
