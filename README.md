@@ -3,7 +3,8 @@
 A library that resettles a restoration's funding when the work changes, with a small command that
 drives it. From the backers' promises, their payments so far, and the agreed and revised work lists,
 it recalculates each contribution in the agreed order. It shows top-ups, repayments, withdrawn shares,
-changes that need consent, and the gap left for the owner.
+changes that need consent, and the gap left for the owner. It records each backer's answer, and carries
+that into the next revision.
 
 ## The command
 
@@ -34,10 +35,12 @@ Amounts are in one currency, with up to two decimal places.
 |-|-|
 | `kinds` | Every kind of work that you name, so that a misspelled one is caught |
 | `promises` | Today's promises, one for each backer, in the agreed order |
-| `agreed_promises` | Optional. The promises, in order, as they stood when the work was agreed. Without it, today's stand for them |
+| `agreed_promises` | Optional. The promises, in order, as they stood when the work was agreed. Without it, the first revision's stand for them |
 | `agreed_work`, `revised_work` | Items, each with a `name`, a `kind`, a `cost` and a `treatment`: `repair`, `replacement` or `other`. A revised item may have `replaces`, as below |
 | `payments` | Optional. Each has a `backer` and an `amount`, which is negative for money already returned |
 | `declined` | Optional. The backers who have refused their consent |
+| `answers` | Optional. What backers have accepted of today's revision, as below |
+| `earlier_revisions` | Optional. The revisions between the agreed work and today's, oldest first, as below |
 
 A promise has a `backer` and one of these `terms`:
 
@@ -58,8 +61,8 @@ It pays less if earlier backers have left too little of that work. A promise may
 | `allows_changed_work` | Whether it will pay for new or changed work without being asked. The default is false |
 
 If an item continues but a promise no longer covers it, because it was replaced or reclassified,
-the backer's share of it is withdrawn and comes off what the backer has agreed to. So the most that it
-pays unasked is its agreed contribution, less those shares, plus its `allows_rise`. Anything above that
+the backer's share of it is withdrawn and comes off what the backer has agreed to. So its limit, the
+most that it pays unasked, is its agreed contribution, less those shares, plus its `allows_rise`. Anything above that
 is a rise that needs consent, even with `allows_changed_work`. A share of a dropped item is listed as
 withdrawn too, but isn't taken off.
 
@@ -80,8 +83,9 @@ contributions and shares come from those alone. Everything else comes from `prom
 covered now and what's allowed in advance.
 
 - A backer that's only in `promises` promised for the revised work. Its agreed contribution is 0, it's
-  never asked, it can't be in `declined`, and it still pays if nobody consents.
-- Any other backer's rise needs consent, even if it raised its own promise. It records that in `allows_rise`.
+  never asked, it can't answer or be in `declined`, and it still pays if nobody consents.
+- Any other backer's rise needs consent, even if it raised its own promise. It records that in `allows_rise`,
+  or in an answer.
 - A backer that has left stays in `promises` with a `cap` of 0, so that its repayment shows. One that's only
   in `agreed_promises` is refused.
 
@@ -94,6 +98,50 @@ order of those names, so a name can still decide a share, and what's withdrawn.
 The figures assume that everyone who is asked will consent, and `gap_without_consent` is the owner's
 gap if nobody does. A backer in `declined` is held to what it would pay unasked, and the rest falls to
 the others, or to the owner.
+
+## Answers
+
+"Yes, for the wheels, up to 12,000" is written:
+
+    "answers": [{"backer": "Town", "up_to": 12000, "items": ["Wheels"]}]
+
+`up_to` is the most that the backer will pay in all. If that's above its limit it becomes the limit, and
+otherwise it changes nothing. `items` has the new or changed items that it accepts. Both are optional, and an
+answer with neither is the same as declining.
+
+A backer that has answered isn't asked again in that revision. In both gaps, it's held to its limit and to
+agreed or accepted work, and its terms, cap and exclusions still bind. The statement ends its line with
+"has answered" or "has declined".
+
+These are refused: two answers from one backer in a revision, an answer from a newcomer or an unknown backer,
+today's answer from a backer in `declined`, and an accepted item that isn't in that revision's work.
+
+## When the work changes again
+
+Leave `agreed_work` as it is. Move the old `revised_work`, `promises` and `answers` to the end of
+`earlier_revisions`, and give today's in their place. Start `declined` afresh, and keep `replaces` only in
+the revision that made the replacement.
+
+    "earlier_revisions": [{"work": […], "promises": […], "answers": […]}]
+
+- Silence isn't consent. An earlier revision is settled as today's would be if everyone who hasn't answered
+  declined. Its newcomers pay.
+- Each revision starts from the one before. Wherever this page says "agreed" of a cost, a contribution, a
+  share or a list, it then means that one's. Anyone may be asked for more, whatever it answered before.
+- A limit runs through the whole restoration. It starts as the backer's contribution, in the agreed budget or
+  the revision that it joined, plus `allows_rise`. In each later revision it falls by the shares taken off,
+  and then rises to a higher `up_to`. A smaller bill doesn't lower it. If `allows_rise` changes, the limit
+  changes by the difference, but never goes below 0.
+- A new or changed item needs a backer's consent until the backer names it in an answer, or allows changed
+  work or joins while it's listed. If it changes again, it needs consent again.
+- Excluding an item by name excludes all its later replacements. `except_items` may name an item of any list.
+- `payments` stays one list, and is squared against today's contributions.
+
+The results then have a `history`. For each earlier revision it gives the `cost`, the `gap` and the `backers`,
+each with `backer`, `contribution` and `withdrawn`. The statement ends with the same figures.
+
+Each revision's lists are checked against the one before, and a refusal names an earlier revision by its
+number, from 1.
 
 ## The library
 
@@ -119,48 +167,62 @@ items, and 15 s for 5,000 and 500.
 Each move is spread over all the items, so it's slower if many later backers each move all the earlier
 ones. With 500 items, 250 grants that each took a whole item from 4,750 donors took about 45 s.
 
+Each earlier revision shares out the work once more. Ten of them took about 3 s with 80,000 backers and 30
+items, and 100 took about 2 s with 1,000 and 200. If a promise excludes an item by name, twice the revisions
+can take four times as long, which only shows with thousands of them: 20,000 small ones took 3 s.
+
 ## What's proved
 
 `resettle` always ends, and doesn't crash unless it runs out of memory or stack. It refuses a
-restoration just when that has a mistake in its names, its replacements, its payments or its totals, as
-this page and NOTES.md list them. These hold for every settlement that it returns.
+restoration just when that has a mistake in its names, its replacements, its answers, its payments or its
+totals, as this page and NOTES.md list them. These hold for every settlement that it returns.
 
 Contributions:
 
 - No backer pays beyond its cap, its fixed sum, its percentage of an item or its match.
-- No backer pays for work that it excludes, or for the replacement of an item that it excludes by name. A
-  repair grant pays nothing for a replaced part.
+- No backer pays for work that it excludes, or for any later replacement of an item that it excludes by name.
+  A repair grant pays nothing for a replaced part.
 - No backer gives too little. In the agreed order, each gives the most that it could under any way of
-  paying that keeps the promises, holds those who declined to their limits, and has the earlier backers
-  give the same.
-- The agreed contributions follow that rule too. They and the agreed shares come from the agreed promises
+  paying that keeps the promises, holds those who answered or declined to their limits and to accepted
+  work, and has the earlier backers give the same.
+- The contributions to the agreed work follow that rule too. They and its shares come from the agreed promises
   and the agreed work alone.
 - After its top-up or its repayment, and never both, each backer has paid exactly its contribution.
-- If the work and the promises are identical to those agreed, no contribution changes, nobody is asked and
-  nothing is withdrawn.
+- If there's no earlier revision, and the work and the promises are identical to those agreed, no
+  contribution changes, nobody is asked and nothing is withdrawn.
 
 The owner's gap:
 
 - Contributions and the gap add up exactly to the revised cost, for each item and in all.
-- No item has a gap while a backer who hasn't declined could pay a penny more toward it.
-- The gap without consent is what the same rules leave if every backer who agreed to the work declines.
-  If nobody is asked, it equals the gap.
+- No item has a gap while a backer who hasn't answered or declined could pay a penny more toward it.
+- The gap without consent is what the same rules leave if everyone but the newcomers is held to its limit
+  and to accepted work. If nobody is asked, it equals the gap.
 
 Consent and withdrawals:
 
-- A backer that's only in `promises` has an agreed contribution of 0, loses no share and isn't asked. The
-  rest of this list is about the others.
-- A backer who isn't asked, or who has declined, pays no more than its agreed contribution, and nothing
-  for new or changed work, beyond what it allowed in advance.
+- A newcomer has an agreed contribution of 0, loses no share and isn't asked. The rest of this list is about
+  the others.
+- A backer who isn't asked pays no more than its limit, and nothing toward new or changed work that it
+  hasn't accepted. Limits and acceptance are as this page describes them, through any number of revisions.
 - A backer's shares of items that continue, but are no longer covered, come off that limit. So they
-  pay for nothing else unless it's asked or allowed the rise. The rise to ask for is exactly what it
-  pays above the limit.
-- A request lists just the backer's shares of new or changed work, or none if it allowed such work.
-  Nobody is asked about nothing, or asked again after declining.
+  pay for nothing else unless it's asked, allowed the rise or answered with a higher sum. The rise to ask
+  for is exactly what it pays above the limit.
+- A request lists just the backer's shares of work that it hasn't accepted. Nobody is asked about nothing,
+  or asked again after answering or declining.
 - A backer's list of withdrawals has one line for each of its agreed shares whose item was dropped or is
   no longer covered, with that amount and its reason, and no other lines.
 - A repair grant's share of a replaced part is withdrawn and taken off, whether the part keeps its name or
   is named in `replaces`.
+
+Earlier revisions:
+
+- Each keeps its promises, and holds everyone but its newcomers to their limits and to accepted work. Within
+  that, each backer in turn gives the most that it could, and withdrawals are listed as they are today.
+- The history has those contributions and withdrawals, and they add up with its gap to its cost.
+- Nothing in a later revision changes an earlier one's figures.
+- A backer from the agreed budget who has never answered or allowed changed work, and isn't asked today, pays
+  at most its first contribution plus today's `allows_rise`. It pays only for items with the kind and
+  treatment of one that was first agreed, and under that name unless it's a replacement.
 
 Where the proofs stop:
 
@@ -168,8 +230,8 @@ Where the proofs stop:
   proved to keep the promises and to add up to the right contributions, and the steps that spread one
   contribution, and that move one backer straight over for another, are proved to follow their proportions
   to within a penny. Where the money ends up is only tested.
-- They know a part by its name or by `replaces`. Without `agreed_promises`, they take today's promises to be
-  those that were agreed.
+- They know a part by its name or by `replaces`. Without `agreed_promises`, they take the first revision's
+  promises to be those that were agreed.
 - They end at the `Settlement`, and say nothing of the JSON, the statement or the command.
 - They take Stet's own library as given, and don't limit how long a calculation takes.
 
@@ -177,10 +239,13 @@ Where the proofs stop:
 
 - Where each backer's money ends up: how it's spread, which item gets an odd penny, and whose money
   moves where for a later backer. A separate, slow model places the money itself, and every field of a
-  settlement is compared with it on random restorations of up to 7 backers and 6 items.
-- That renaming items moves only odd pennies, unless money moves through two backers or more.
-- That the order in which either work list gives its items changes no amount.
-- Which mistake a refusal names, and which differences in spelling make two names read alike.
+  settlement is compared with it on random restorations of up to 7 backers, about 6 items in a list and
+  4 earlier revisions.
+- That renaming items moves only odd pennies, unless money moves through two backers or more. That test has
+  no answers or earlier revisions.
+- That the order in which any work list gives its items changes no amount.
+- Who is marked as having answered or declined.
+- Which mistake and which revision a refusal names, and which differences in spelling make two names read alike.
 - Reading and writing JSON, the statement, and the command, with up to 1,000 backers and 200 items.
 - That the time grows in step with the backers and payments, up to 80,000 backers, while each finds room.
 - That another project can add the library and call it.
