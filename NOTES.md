@@ -50,9 +50,9 @@ None.
   equal claim to an odd penny, it goes to the first by name, comparing bytes. Results still list the
   items in the order that they were given. A backer's shares can have an odd penny from each spread and
   each move, and a match follows the odd penny of a share that's taken off.
-- Items are matched between one list and the next by their exact names, or by `replaces`. Work has changed if its
-  kind or treatment has, and not if only its cost has. So an item with `replaces` is changed work unless
-  every item that it replaces was already a replacement of its kind.
+- Items are matched between one list and the next by their exact names, or by `replaces`. Work has changed
+  if its kind or treatment has, and not if only its cost has. So an item with `replaces` is changed work
+  unless every item that it replaces was already a replacement of its kind.
 - A share is listed as withdrawn if its item was dropped, or is no longer covered by the promise. The
   reason is `replaced` if the item is now a replacement, and the promise would cover it under its old name
   and treatment.

@@ -62,9 +62,9 @@ It pays less if earlier backers have left too little of that work. A promise may
 
 If an item continues but a promise no longer covers it, because it was replaced or reclassified,
 the backer's share of it is withdrawn and comes off what the backer has agreed to. So its limit, the
-most that it pays unasked, is its agreed contribution, less those shares, plus its `allows_rise`. Anything above that
-is a rise that needs consent, even with `allows_changed_work`. A share of a dropped item is listed as
-withdrawn too, but isn't taken off.
+most that it pays unasked, is its agreed contribution, less those shares, plus its `allows_rise`. Anything
+above that is a rise that needs consent, even with `allows_changed_work`. A share of a dropped item is listed
+as withdrawn too, but isn't taken off.
 
 An item continues if it keeps its `name`, or if a new item names it in `replaces`:
 
