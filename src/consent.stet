@@ -9,11 +9,12 @@ pub data Answer {
   backer: Name,
   up_to: Money? = none,      // The most that it will pay in all. This never lowers its limit.
   items: Set<Name> = Set(),  // The new or changed items that it accepts.
+  yes: Bool? = none,         // In place of those two, whether it accepts its whole request.
 }
 
 pub type Reply = answered | declined
 
-// An answer that accepts nothing is the same as declining.
+// An answer that accepts nothing is the same as declining. A yes has to be spelled out first.
 pub fn Answer.reply(self) -> Reply {
   if @up_to is none and @items.is_empty() { :declined } else { :answered }
 }

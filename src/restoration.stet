@@ -1,6 +1,7 @@
 // Everything that's known about a restoration, and the mistakes that stop it from being resettled.
 import json { Json }
 import ./consent { Answer }
+import ./plain_yes
 import ./promises { Promise, follows_replacements }
 import ./work { Amount, Item, Money, Name, has_total_that_fits, is_unambiguous, key_of }
 
@@ -57,9 +58,11 @@ internal fn Restoration.answers_in(self, number: Int) -> [Answer] {
   if @earlier_revisions.get(number - 1) is some(revision) { revision.answers } else { @answers }
 }
 
-// Returns the revision as it's funded, with its exclusions brought up to date.
+// Returns the revision as it's funded, with its exclusions brought up to date and each yes spelled
+// out.
 internal fn Restoration.revision(self, number: Int) -> Revision {
   require 1 <= number <= @last_number()
+  proved require @is_well_formed()
 
   claim result.work == @work_in(number) and identical(result.answers, @answers_in(number))
   claim identical(
@@ -82,10 +85,15 @@ internal fn Restoration.revision(self, number: Int) -> Revision {
     lists_are_fundable(self, number)
   }
 
-  Revision { work: @work_in(number), promises, answers: @answers_in(number) }
+  answers = plain_yes.spelled_out(@answers_in(number), promises, @work_in(number))
+  Revision { work: @work_in(number), promises, answers }
 }
 
-internal fn Restoration.today(self) -> Revision { @revision(@last_number()) }
+internal fn Restoration.today(self) -> Revision {
+  proved require @is_well_formed()
+
+  @revision(@last_number())
+}
 
 // The items that replace others in these revisions, oldest first.
 pub spec fn replacements_in(revisions: [Revision]) -> [Item] {
@@ -127,6 +135,7 @@ pub type Problem =
   | repeated_answer(Name)
   | newcomer_answered(Name)
   | answered_and_declined(Name)
+  | mixed_answer(Name)
   | accepts_unlisted(backer: Name, item: Name)
   | unknown_item(Name)
   | unknown_kind(Name)
@@ -153,6 +162,7 @@ Problem is Shown {
       :repeated_answer(backer) => "\"{backer}\" has more than one answer"
       :newcomer_answered(backer) => "\"{backer}\" can't answer, since it joined in this revision"
       :answered_and_declined(backer) => "\"{backer}\" has both answered and declined"
+      :mixed_answer(backer) => "\"{backer}\" has an answer with yes, and also up_to or items"
       :accepts_unlisted(backer, item) =>
         "\"{backer}\" accepts \"{item}\", which isn't in this revision's work"
       :unknown_item(item) => "\"{item}\" is in no work list"
@@ -260,8 +270,14 @@ spec fn Restoration.is_valid_promise(self, promise: Promise, earlier: [Promise])
 // `agreed` has the promises of the budget before.
 spec fn are_valid_answers(answers: [Answer], work: [Item], agreed: [Promise]) -> Bool {
   answers.all_distinct(answer => answer.backer) and every answer in answers {
-    has_promised(agreed, answer.backer) and every name in answer.items { has_item(work, name) }
+    has_promised(agreed, answer.backer)
+      and has_one_form(answer)
+      and every name in answer.items { has_item(work, name) }
   }
+}
+
+spec fn has_one_form(answer: Answer) -> Bool {
+  answer.yes is none or (answer.up_to is none and answer.items.is_empty())
 }
 
 spec fn Restoration.lists(self, name: Name) -> Bool { @listed_names().has(name) }
@@ -508,6 +524,7 @@ fn check_answers(answers: [Answer], work: [Item], backers: Set<Name>, agreed_bac
     == (answers.all_distinct(answer => answer.backer) and every answer in answers {
       backers.has(answer.backer)
         and agreed_backers.has(answer.backer)
+        and has_one_form(answer)
         and every name in answer.items { has_item(work, name) }
     })
 
@@ -517,6 +534,10 @@ fn check_answers(answers: [Answer], work: [Item], backers: Set<Name>, agreed_bac
     if not backers.has(answer.backer) { fail Problem.unknown_backer(answer.backer) }
     if not agreed_backers.has(answer.backer) { fail Problem.newcomer_answered(answer.backer) }
     if not answered.add(answer.backer) { fail Problem.repeated_answer(answer.backer) }
+    if answer.yes is not none and (answer.up_to is not none or not answer.items.is_empty()) {
+      fail Problem.mixed_answer(answer.backer)
+    }
+
     for item in answer.items {
       if not items.has(item) { fail Problem.accepts_unlisted(answer.backer, item) }
     }

@@ -225,6 +225,7 @@ test "each refusal says what's wrong, and names it" {
     (Problem.repeated_answer("Ann"), `"Ann" has more than one answer`),
     (Problem.newcomer_answered("Ann"), `"Ann" can't answer, since it joined in this revision`),
     (Problem.answered_and_declined("Ann"), `"Ann" has both answered and declined`),
+    (Problem.mixed_answer("Ann"), `"Ann" has an answer with yes, and also up_to or items`),
     (
       Problem.accepts_unlisted("Ann", "Dail"),
       `"Ann" accepts "Dail", which isn't in this revision's work`,

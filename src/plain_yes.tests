@@ -1,0 +1,140 @@
+// Answers that say just yes or no.
+import ./consent { Reply, Request, Share }
+import ./restoration { Problem, Restoration, Revision }
+import ./samples { capped, dial, fixed, for_kind, remainder, replacement, shared_clock }
+import ./settlement { Settlement, resettle }
+import ./statement
+import ./withdrawals { Withdrawal }
+import ./work { Money }
+
+fn says_yes(backer: Name) -> Answer { Answer { backer, yes: true } }
+
+fn answered(answers: [Answer]) -> Restoration { Restoration { ..shared_clock(), answers } }
+
+fn both_say_yes() -> Restoration { answered([says_yes("Fund"), says_yes("Town")]) }
+
+// Today's revision becomes an earlier one, and the work stays as it is.
+fn moved_on(take clock: Restoration) -> Restoration {
+  clock.earlier_revisions.push(Revision {
+    work: clock.revised_work,
+    promises: clock.promises,
+    answers: clock.answers,
+  })
+
+  Restoration { ..clock, answers: [], declined: Set() }
+}
+
+fn lines(result: Settlement) -> List<(Money, Request?, Reply?)> {
+  result.backers.map(b => (b.contribution, b.consent, b.reply))
+}
+
+fn gaps(result: Settlement) -> (Money, Money) { (result.gap, result.gap_without_consent) }
+
+fn rise_of(rise: Money) -> Request { Request { rise, changed_work: [] } }
+
+test "a yes accepts both the rise and the changed work" {
+  result = resettle(both_say_yes())
+  expect lines(result) == [(7000, none, :answered), (10_500, none, :answered)]
+  expect result.backers[0].shares == [0, 7000]
+  expect result.backers[0].withdrawn
+    == [Withdrawal { item: "Wheels", amount: 3000, reason: :replaced }]
+  expect gaps(result) == (0, 0)
+  expect statement.write(result).count("has answered") == 2
+}
+
+test "a yes doesn't lift a cap, and a no is the same as declining" {
+  var clock = answered([says_yes("Town")])
+  clock.promises = [capped(clock.promises[1], 16_000)]
+  expect lines(resettle(clock)) == [(16_000, none, :answered)]
+  expect gaps(resettle(clock)) == (1500, 1500)
+
+  clock.answers[0].yes = false
+  result = resettle(clock)
+  expect lines(result) == [(8000, none, :declined)] and result.backers[0].shares == [0, 8000]
+  expect gaps(result) == (9500, 9500)
+  expect result == resettle(Restoration { ..clock, answers: [], declined: Set.of(["Town"]) })
+}
+
+// The Town pays for the wheels and says yes, and Ann pays for the dial.
+fn town_and_ann(dial_cost: Money) -> Restoration {
+  var clock = answered([says_yes("Town")])
+  clock.promises = [for_kind(clock.promises[1], "movement"), for_kind(remainder("Ann"), "dial")]
+  clock.revised_work[1].cost = dial_cost
+  clock
+}
+
+test "a yes counts in both gaps, and those who haven't replied are still asked" {
+  result = resettle(town_and_ann(8600))
+  expect lines(result) == [(9500, none, :answered), (8600, rise_of(600), none)]
+  expect gaps(result) == (0, 600)
+}
+
+test "a backer who was asked for nothing may say yes" {
+  var clock = town_and_ann(8000)
+  clock.answers.push(says_yes("Ann"))
+  expect lines(resettle(clock)) == [(9500, none, :answered), (8000, none, :answered)]
+  expect gaps(resettle(clock)) == (0, 0)
+}
+
+test "what a yes accepted carries into later revisions, and no more" {
+  var clock = moved_on(both_say_yes())
+  same = resettle(clock)
+  expect same.history.map(each => (each.backers.map(b => b.contribution), each.gap))
+    == [([7000, 10_500], 0)]
+  expect lines(same) == [(7000, none, none), (10_500, none, none)]
+
+  clock.revised_work[1].cost = 8400
+  dearer = resettle(clock)
+  expect lines(dearer) == [(7000, none, none), (10_900, rise_of(400), none)]
+  expect gaps(dearer) == (0, 400)
+}
+
+test "a yes isn't stretched to cover what another backer declines" {
+  clock = Restoration { ..answered([says_yes("Town")]), declined: Set.of(["Fund"]) }
+  expect lines(resettle(clock)) == [(4000, none, :declined), (10_500, none, :answered)]
+  expect gaps(resettle(clock)) == (3000, 3000)
+  expect resettle(answered([says_yes("Town")])).gap_without_consent == 3000
+  expect resettle(moved_on(clock)).history[0].gap == 3000
+}
+
+test "a yes doesn't accept changed work that wasn't in the request" {
+  var clock = moved_on(both_say_yes())
+  clock.promises[0] = fixed("Fund", 7000)
+  clock.revised_work = [replacement("Wheels", 9500)]
+  expect resettle(clock).backers[0].consent
+    == Request { rise: 0, changed_work: [Share { item: "Wheels", amount: 7000 }] }
+}
+
+test "a yes to a smaller bill doesn't lower the limit" {
+  var clock = answered([says_yes("Town")])
+  clock.revised_work = [dial("Dial", 8000)]
+  clock = moved_on(clock)
+  clock.revised_work = [dial("Dial", 14_500)]
+  expect lines(resettle(clock))[1] == (7500, none, none)
+}
+
+test "a yes or a no beside a sum or items is refused" {
+  answer = each(
+    Answer { backer: "Town", up_to: 12_000 },
+    Answer { backer: "Town", items: Set.of(["Wheels"]) },
+  )
+
+  clock = answered([says_yes("Fund"), Answer { ..answer, yes: each(true, false) }])
+  expect resettle(clock) fails :mixed_answer("Town")
+  expect resettle(moved_on(clock)) fails Problem.in_revision(1, :mixed_answer("Town"))
+}
+
+test "a yes or a no is refused where any other answer would be" {
+  yes = each(true, false)
+  var clock = answered([Answer { backer: "Town", yes }])
+  clock.declined.add("Town")
+  expect resettle(clock) fails :answered_and_declined("Town")
+  expect resettle(answered([says_yes("Town"), clock.answers[0]])) fails :repeated_answer("Town")
+
+  clock = answered([Answer { backer: "Bob", yes }])
+  expect resettle(clock) fails :unknown_backer("Bob")
+
+  clock.agreed_promises = clock.promises
+  clock.promises.push(fixed("Bob", 100))
+  expect resettle(clock) fails :newcomer_answered("Bob")
+}
