@@ -1,5 +1,6 @@
 // The changes that a backer has to be asked about. Throughout, `standing` is its limit less its
 // `allows_rise`, and `unaccepted` says of each item whether the backer pays for it only if asked.
+import json { Json }
 import ./ledger { Account }
 import ./promises { Promise, is_excluded, is_narrower }
 import ./work { Amount, Item, Money, Name, continues, is_unambiguous }
@@ -10,6 +11,34 @@ pub data Answer {
   up_to: Money? = none,      // The most that it will pay in all. This never lowers its limit.
   items: Set<Name> = Set(),  // The new or changed items that it accepts.
   yes: Bool? = none,         // In place of those two, whether it accepts its whole request.
+}
+
+// An answer as it's written in JSON. Read straight into an Answer, a null `yes` would be taken for
+// declining, and an empty `items` beside a `yes` would go unnoticed. Only `up_to` may be null.
+pub data WrittenAnswer {
+  backer: Name,
+  up_to: Money?? = none,
+  items: Set<Name>? = none,
+  yes: Bool? = none,
+}
+
+pub WrittenAnswer is Json { null_is_none = false }
+
+pub Answer is StandIn {
+  fn stand_in(self) -> WrittenAnswer {
+    var written = WrittenAnswer { backer: @backer, yes: @yes }
+    if @up_to is some(sum) { written.up_to = some(sum) }
+    if @yes is none or not @items.is_empty() { written.items = @items }
+    written
+  }
+
+  rejection = "can't have both yes and items"
+
+  fn from_stand_in(take written: WrittenAnswer) -> Answer? {
+    WrittenAnswer { backer, up_to, items, yes } = take written
+    if yes is not none and items is some(names) and names.is_empty() { return none }
+    Answer { backer, up_to: up_to else none, items: items else Set(), yes }
+  }
 }
 
 pub type Reply = answered | declined

@@ -111,6 +111,43 @@ test "answers are read from JSON" with scenarios {
   })
 }
 
+fn run_answered(fields: Str) -> CommandResult {
+  run_edited(`"payments"`, `"answers": [{"backer": "Town", ` + fields + `}], "payments"`)
+}
+
+test "a plain yes or no is read from JSON" with scenarios {
+  with_tool(() => {
+    expect run_answered(`"yes": true`) == run_answered(`"up_to": 10000, "items": ["Wheels"]`)
+    expect run_answered(`"yes": true`).stdout
+      .contains("4,500.00  10,000.00  2,500.00  7,500.00          -  has answered")
+    expect run_answered(each(`"yes": false`, `"up_to": null`, `"items": []`))
+      == run_edited(`"payments"`, `"declined": ["Town"], "payments"`)
+  })
+}
+
+test "a yes is refused if it isn't true or false, or doesn't stand alone" with scenarios {
+  with_tool(() => {
+    mixed = `"Town" has an answer with yes, and also up_to or items`
+    (fields, message) = each(
+      (`"yes": "please"`, `"answers[0].yes": must be true or false`),
+      (`"yes": 1`, `"answers[0].yes": must be true or false`),
+      (`"yes": null`, `"answers[0].yes": is null`),
+      (`"yes": true, "up_to": 12000`, mixed),
+      (`"yes": false, "up_to": 0`, mixed),
+      (`"yes": true, "items": ["Wheels"]`, mixed),
+      (`"yes": true, "items": []`, `"answers[0]": can't have both yes and items`),
+      (`"items": null`, `"answers[0].items": is null`),
+    )
+
+    expect run_answered(fields) == refusal(1, message)
+  })
+}
+
+test "any answer is read back as it was written" (answer: resettlement.Answer) {
+  restoration = Restoration { ..json.decode<Restoration>(clock), answers: [answer] }
+  expect json.decode_strict<Restoration>(json.encode(restoration)) == restoration
+}
+
 const revised_twice = `
   {
     "kinds": ["bells"],
@@ -151,6 +188,18 @@ test "a refusal names an earlier revision by its number, from 1" with scenarios 
     revision = `{"promises": [], "work": [{"name": "Dial", "treatment": "repair", ` + item + "}]}"
     expect run_edited(`"payments"`, `"earlier_revisions": [` + revision + `], "payments"`)
       == refusal(1, "in revision 1, {message}")
+  })
+}
+
+test "a mistaken yes in an earlier revision is refused with its number" with scenarios {
+  with_tool(() => {
+    (fields, message) = each(
+      (`"yes": true, "up_to": 70`, `"Ann" has an answer with yes, and also up_to or items`),
+      (`"yes": "please"`, `"earlier_revisions[0].answers[0].yes": must be true or false`),
+    )
+
+    input = revised_twice.replace(`"up_to": 70, "items": ["Rope"]`, fields)
+    expect run_command("", input) == refusal(1, "in revision 1, {message}")
   })
 }
 
