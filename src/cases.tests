@@ -182,6 +182,12 @@ fn random_answers(edit rng: random.Rng, backers: [Name], work: [Item]) -> List<A
     items: Set.of(some_of(edit rng, work.map(item => item.name), 2 * rng.below(4))),
   })
 
+  for edit answer in answers {
+    if rng.below(3) == 0 {
+      answer = Answer { backer: answer.backer, yes: rng.below(5) > 0 }
+    }
+  }
+
   rng.shuffle(edit answers)
   answers
 }

@@ -27,9 +27,27 @@ fn story_of(restoration: Restoration) -> Story {
   for number in 0..revisions.size {
     promises = story.held(number, story.lists[number].promises.map(promise => promise.backer))
     story.shares.push(shares(promises, story.lists[number].work))
+    story.copy_requests(number + 1)
   }
 
   story
+}
+
+// Works out what each backer is asked before anyone replies, and has each yes accept that.
+fn Story.copy_requests(edit self, number: Int) {
+  if not @lists[number].answers.any(answer => answer.yes == true) { return }
+  var answers = replace(edit @lists[number].answers, [])
+  asked = shares(@held(number, []), @lists[number].work)
+  for at, promise in @lists[number].promises {
+    request = @request(number, promise.backer, asked[at])
+    for edit answer in answers {
+      if answer.backer != promise.backer or answer.yes != true { continue }
+      answer.up_to = @ceiling(number, promise.backer) + request.rise
+      answer.items = Set.of(request.changed_work.map(share => share.item))
+    }
+  }
+
+  @lists[number].answers = answers
 }
 
 pub fn resettle(restoration: Restoration) -> Settlement {
@@ -110,17 +128,7 @@ fn position(restoration: Restoration, story: Story, backer: Name, revised: [Mone
   today = story.shares.size
   contribution = revised.sum()
   paid = restoration.payments.filter(each => each.backer == backer).sum(each => each.amount)
-  var request = Request { rise: 0, changed_work: [] }
-  if not story.joins(today, backer) {
-    request.rise = contribution - min(contribution, story.ceiling(today, backer))
-  }
-
-  for at, item in restoration.revised_work {
-    if revised[at] > 0 and story.has_to_ask(today, backer, item) {
-      request.changed_work.push(Share { item: item.name, amount: revised[at] })
-    }
-  }
-
+  request = story.request(today, backer, revised)
   Position {
     backer,
     agreed: story.shares_of(today - 1, backer).sum(),
@@ -135,7 +143,24 @@ fn position(restoration: Restoration, story: Story, backer: Name, revised: [Mone
   }
 }
 
+// `row` has the backer's share of each item in that revision.
+fn Story.request(self, number: Int, backer: Name, row: [Money]) -> Request {
+  var request = Request { rise: 0, changed_work: [] }
+  if not @joins(number, backer) {
+    request.rise = row.sum() - min(row.sum(), @ceiling(number, backer))
+  }
+
+  for at, item in @lists[number].work {
+    if row[at] > 0 and @has_to_ask(number, backer, item) {
+      request.changed_work.push(Share { item: item.name, amount: row[at] })
+    }
+  }
+
+  request
+}
+
 fn reply(restoration: Restoration, backer: Name) -> Reply? {
+  if restoration.answers.has(Answer { backer, yes: false }) { return :declined }
   if restoration.declined.has(backer) or restoration.answers.has(Answer { backer }) {
     return :declined
   }

@@ -1,4 +1,6 @@
 // Answers that say just yes or no.
+import random
+import ./cases
 import ./consent { Reply, Request, Share }
 import ./restoration { Problem, Restoration, Revision }
 import ./samples { capped, dial, fixed, for_kind, remainder, replacement, shared_clock }
@@ -21,7 +23,7 @@ fn moved_on(take clock: Restoration) -> Restoration {
     answers: clock.answers,
   })
 
-  Restoration { ..clock, answers: [], declined: Set() }
+  before_replies(clock)
 }
 
 fn lines(result: Settlement) -> List<(Money, Request?, Reply?)> {
@@ -137,4 +139,57 @@ test "a yes or a no is refused where any other answer would be" {
   clock.agreed_promises = clock.promises
   clock.promises.push(fixed("Bob", 100))
   expect resettle(clock) fails :newcomer_answered("Bob")
+}
+
+fn random_answered(edit rng: random.Rng) -> Restoration {
+  if rng.below(3) == 0 { return cases.random_history(edit rng) }
+  promises = if rng.below(2) == 0 {
+    cases.random_promises(edit rng)
+  } else {
+    cases.crowded_promises(edit rng)
+  }
+
+  cases.with_answers(edit rng, cases.random_revision(edit rng, promises))
+}
+
+fn before_replies(clock: Restoration) -> Restoration {
+  Restoration { ..clock, answers: [], declined: Set() }
+}
+
+fn yes_from_all_asked(asked: Settlement) -> List<Answer> {
+  asked.backers.filter(b => b.consent is not none).map(b => says_yes(b.backer))
+}
+
+test "if everyone who is asked says yes, the statement's contributions and gap stand" (seed: u64) {
+  var rng = random.new(seed)
+  for _ in 0..20 {
+    clock = before_replies(random_answered(edit rng))
+    asked = resettle(clock)
+    agreed = Restoration { ..clock, answers: yes_from_all_asked(asked) }
+    result = resettle(agreed)
+    expected = asked.backers.map(b => b.contribution)
+    expect result.backers.map(b => b.contribution) == expected
+    expect gaps(result) == (asked.gap, asked.gap)
+
+    var later = moved_on(agreed)
+    for edit item in later.revised_work { item.replaces = [] }
+    expect resettle(later).history.last()?.backers.map(b => b.contribution) == expected
+  }
+}
+
+test "a yes is the same as copying the statement, whatever the others reply" (seed: u64) {
+  var rng = random.new(seed)
+  for _ in 0..20 {
+    clock = random_answered(edit rng)
+    asked = resettle(before_replies(clock))
+    var copied = copy clock
+    for edit answer in copied.answers {
+      if answer.yes != true { continue }
+      line = asked.backers.first_where(b => b.backer == answer.backer) else panic("no backer")
+      items = line.consent?.changed_work.map(share => share.item) else []
+      answer = samples.yes(line.backer, line.contribution, items)
+    }
+
+    expect resettle(clock) == resettle(copied)
+  }
 }
