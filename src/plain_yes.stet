@@ -1,14 +1,65 @@
 // Turns a plain yes into the sum and the items that the owner would have copied from the statement.
 import ./consent { Answer }
 import ./funding { fund }
-import ./ledger { Account }
+import ./ledger { Account, Ledger }
 import ./promises { Promise, places_of }
 import ./work { Item, Name, has_total_that_fits }
+
+// Whether the answer accepts the account's total, and just the items that it has a share of. A sum
+// within a backer's limit changes nothing, and nor does an item that needs no consent. So that's to
+// accept just its request.
+pub spec fn accepts(answer: Answer, account: Account, work: [Item]) -> Bool {
+  answer.up_to == account.total and account.shares.size == work.size and every name: Name {
+    answer.items.has(name) == any at, item in work { item.name == name and account.shares[at] > 0 }
+  }
+}
+
+// Whether these are the `given` answers, with only each yes changed.
+pub spec fn keeps_others(answers: [Answer], given: [Answer]) -> Bool {
+  answers.size == given.size and every at, answer in given {
+    answers[at].backer == answer.backer and (answer.yes == true or identical(answers[at], answer))
+  }
+}
+
+// Whether each yes in `given` has become an answer that accepts its backer's account in `asked`.
+pub spec fn spells_out(
+  answers: [Answer],
+  given: [Answer],
+  asked: Ledger,
+  promises: [Promise],
+  work: [Item],
+) -> Bool {
+  answers.size == given.size
+    and asked.accounts.size == promises.size
+    and every at, answer in given {
+      every place, promise in promises {
+        if answer.yes == true and promise.backer == answer.backer {
+          accepts(answers[at], asked.accounts[place], work)
+        }
+      }
+    }
+}
+
+pub spec fn has_yes(answers: [Answer]) -> Bool {
+  any answer in answers { answer.yes == true }
+}
 
 // A yes is to the statement from before anyone replied, where nobody is held. If it took the other
 // replies into account, one backer's refusal could commit another to a sum that it never saw.
 pub fn spelled_out(answers: [Answer], promises: [Promise], work: [Item]) -> List<Answer> {
   proved require has_total_that_fits(work), promises.all_distinct(promise => promise.backer)
+  proved require every answer in answers {
+    any promise in promises { promise.backer == answer.backer }
+  }
+
+  claim never panics except ["deep recursion"]
+  claim keeps_others(result, answers)
+  claim if has_yes(answers) {
+    fund(promises, work) returns _
+      and spells_out(result, answers, fund(promises, work), promises, work)
+  } else {
+    identical(result, answers)
+  }
 
   if answers.all(answer => answer.yes != true) { return answers }
   asked = fund(promises, work)
@@ -20,11 +71,17 @@ pub fn spelled_out(answers: [Answer], promises: [Promise], work: [Item]) -> List
   })
 }
 
-// A sum within the backer's limit changes nothing, and nor does an item that needs no consent. So
-// this accepts just its request.
 fn accepting(backer: Name, account: Account, work: [Item]) -> Answer {
+  proved require account.shares.size == work.size
+
+  claim result.backer == backer and accepts(result, account, work)
+
   var items = Set<Name>()
   for at, item in work {
+    invariant every name: Name {
+      items.has(name) == any done in 0..at { work[done].name == name and account.shares[done] > 0 }
+    }
+
     if account.shares[at] > 0 { items.add(item.name) }
   }
 

@@ -1,7 +1,8 @@
 // Everything that's known about a restoration, and the mistakes that stop it from being resettled.
 import json { Json }
 import ./consent { Answer }
-import ./plain_yes
+import ./funding { fund }
+import ./plain_yes { has_yes, keeps_others, spells_out }
 import ./promises { Promise, follows_replacements }
 import ./work { Amount, Item, Money, Name, has_total_that_fits, is_unambiguous, key_of }
 
@@ -64,27 +65,35 @@ internal fn Restoration.revision(self, number: Int) -> Revision {
   require 1 <= number <= @last_number()
   proved require @is_well_formed()
 
-  claim result.work == @work_in(number) and identical(result.answers, @answers_in(number))
+  claim result.work == @work_in(number) and result.is_fundable()
   claim identical(
     result.promises,
     promises_after(@earlier_revisions[..number - 1], @promises_in(number)),
   )
-  claim if @is_well_formed() { result.is_fundable() }
+  claim keeps_others(result.answers, @answers_in(number))
+  claim if has_yes(@answers_in(number)) {
+    fund(result.promises, result.work) returns _
+      and spells_out(
+        result.answers,
+        @answers_in(number),
+        fund(result.promises, result.work),
+        result.promises,
+        result.work,
+      )
+  } else {
+    identical(result.answers, @answers_in(number))
+  }
 
   // The claims on `resettle` know an earlier revision by this call, so it has to be the one given.
   claim if @earlier_revisions.get(number - 1) is some(given) {
     result.work == given.work
-      and identical(result.answers, given.answers)
+      and identical(@answers_in(number), given.answers)
       and identical(@promises_in(number), given.promises)
   }
 
+  proof lists_are_fundable(self, number)
+  prove @is_valid_revision(number)
   promises = promises_after(@earlier_revisions[..number - 1], @promises_in(number))
-  prove if @is_well_formed() {
-    Revision { work: @work_in(number), promises, answers: @answers_in(number) }.is_fundable()
-  } by {
-    lists_are_fundable(self, number)
-  }
-
   answers = plain_yes.spelled_out(@answers_in(number), promises, @work_in(number))
   Revision { work: @work_in(number), promises, answers }
 }

@@ -11,6 +11,7 @@ import ./funding {
   matches_the_same,
 }
 import ./ledger { Account, Ledger }
+import ./plain_yes { keeps_others }
 import ./promises {
   Promise, descends_from, follows_replacements, allows_total, allows_share, is_at_limits,
   is_excluded, is_narrower, is_used_up, places_of,

@@ -222,7 +222,7 @@ proof fn unchanged_keeps_agreements(revision: Revision, before: Budget, agreemen
 spec fn is_today(today: Revision, restoration: Restoration) -> Bool {
   replacements = replacements_in(restoration.earlier_revisions)
   today.work == restoration.revised_work
-    and identical(today.answers, restoration.answers)
+    and keeps_others(today.answers, restoration.answers)
     and today.promises.size == restoration.promises.size
     and every at, promise in restoration.promises {
       follows_replacements(today.promises[at], promise, replacements)
