@@ -108,6 +108,14 @@ spec fn adds_up(settlement: Settlement, work: [Item]) -> Bool {
     }
 }
 
+// Whether the positions have the ledger's contributions and shares.
+spec fn are_reported(backers: [Position], ledger: Ledger) -> Bool {
+  backers.size == ledger.accounts.size and every at, position in backers {
+    position.contribution == ledger.accounts[at].total
+      and position.shares == ledger.accounts[at].shares
+  }
+}
+
 spec fn is_within_terms(settlement: Settlement, promises: [Promise], work: [Item]) -> Bool {
   totals = settlement.backers.map(position => position.contribution)
   totals.size == promises.size and every backer, promise in promises {

@@ -72,3 +72,92 @@ pub spec fn is_like_agreed(item: Item, agreed_work: [Item]) -> Bool {
       and (agreed.name == item.name or item.treatment == :replacement)
   }
 }
+
+// Whether `asked` is the restoration as it stood before anyone replied to today's revision.
+pub spec fn is_before_replies(asked: Restoration, replied: Restoration) -> Bool {
+  with_replies = Restoration { ..asked, answers: replied.answers, declined: replied.declined }
+  asked.answers.is_empty() and asked.declined.is_empty() and identical(replied, with_replies)
+}
+
+pub spec fn says_yes(backer: Name, restoration: Restoration) -> Bool {
+  any answer in restoration.answers { answer.backer == backer and answer.yes == true }
+}
+
+// A yes accepts just what the statement asked, whatever the others reply. The backer's limit rises
+// by the rise in its request, and it accepts the work that it had a share of.
+pub proof fn yes_accepts_the_request(asked: Restoration, replied: Restoration, at: Int) {
+  require asked.is_valid(), replied.is_valid(), is_before_replies(asked, replied)
+  require 0 <= at < replied.promises.size, says_yes(replied.promises[at].backer, replied)
+  require resettle(asked) returns _, replay(asked) returns _, asked.today() returns _
+  require resettle(replied) returns _, replay(replied) returns _, replied.today() returns _
+
+  spec shown = resettle(asked).backers[at]
+  spec before = replay(asked).budget
+  spec promise = asked.today().promises[at]
+
+  claim identical(replay(replied).budget, before)
+    and identical(replied.today().promises[at], promise)
+  claim limit_in(replied.today(), promise, before)
+    == limit_in(asked.today(), promise, before) + (shown.consent?.rise.units else 0)
+  claim every place, item in asked.revised_work {
+    needs_consent(item, replied.today(), promise, before)
+      == (needs_consent(item, asked.today(), promise, before) and shown.shares[place] == 0)
+  }
+
+  start_together(asked, replied)
+  yes_is_spelled_out(replied, at)
+  account = fund(asked.today().promises, asked.revised_work).accounts[at]
+  prove shown.contribution == account.total and shown.shares == account.shares
+  answer_adds(asked.today(), replied.today(), before, promise, account)
+}
+
+// So it never pays more than the statement showed, or for other work, unless it would have unasked.
+pub proof fn yes_pays_no_more_than_asked(asked: Restoration, replied: Restoration, at: Int) {
+  require asked.is_valid(), replied.is_valid(), is_before_replies(asked, replied)
+  require 0 <= at < replied.promises.size, says_yes(replied.promises[at].backer, replied)
+  require resettle(asked) returns _, replay(asked) returns _, asked.today() returns _
+  require resettle(replied) returns _, replay(replied) returns _, replied.today() returns _
+
+  spec shown = resettle(asked).backers[at]
+  spec position = resettle(replied).backers[at]
+  spec before = replay(asked).budget
+  spec promise = asked.today().promises[at]
+
+  claim position.contribution.units
+    <= max(shown.contribution.units, limit_in(asked.today(), promise, before))
+  claim every place, item in asked.revised_work {
+    position.shares[place] == 0
+      or shown.shares[place] > 0
+      or not needs_consent(item, asked.today(), promise, before)
+  }
+
+  yes_accepts_the_request(asked, replied, at)
+}
+
+// If nobody has replied, and then everyone who is asked says yes, no contribution changes, and both
+// gaps are the one that the statement showed. Those who weren't asked may reply as they like.
+pub proof fn yes_from_all_changes_nothing(asked: Restoration, replied: Restoration) {
+  require asked.is_valid(), replied.is_valid(), is_before_replies(asked, replied)
+  require resettle(asked) returns _, replay(asked) returns _, asked.today() returns _
+  require resettle(replied) returns _, replay(replied) returns _, replied.today() returns _
+  require replied.replied() returns _, backers_of(replay(replied).budget.promises) returns _
+  require every position in resettle(asked).backers {
+    position.consent is none or says_yes(position.backer, replied)
+  }
+
+  claim resettle(replied).backers.map(position => position.contribution)
+    == resettle(asked).backers.map(position => position.contribution)
+  claim resettle(replied).gap == resettle(asked).gap
+  claim resettle(replied).gap_without_consent == resettle(asked).gap
+
+  start_together(asked, replied)
+  before = replay(asked).budget
+  today = replied.today()
+  shown = fund(today.promises, today.work)
+  shown_is_accepted(asked, replied)
+  prove is_allowed(shown, today, before, backers_of(before.promises))
+  most_is_unique(shown, today, before, backers_of(before.promises))
+  prove resettle(replied).gap_without_consent == shown.gaps.sum()
+  reports_the_gap(resettle(asked), shown, today.promises, today.work)
+  reports_the_best(resettle(replied), shown, today, before, replied.replied())
+}

@@ -280,6 +280,10 @@ fn fund_revision(revision: Revision, agreements: [Agreement], held: Set<Name>) -
     held.has(promise.backer) or leaves_no_needless_gap(result, at, promises, revision.work)
   }
 
+  claim if held.is_empty() {
+    fund(promises, revision.work) returns _ and identical(result, fund(promises, revision.work))
+  }
+
   var binding = List<Promise>()
   for at, promise in revision.promises {
     invariant binding.size == at
@@ -295,6 +299,7 @@ fn fund_revision(revision: Revision, agreements: [Agreement], held: Set<Name>) -
     )
   }
 
+  prove if held.is_empty() { identical(binding, promises) }
   ledger = fund(binding, revision.work)
   proof keeps_wider_promises(ledger, binding, promises, revision.work)
   proof matches_the_same(binding, promises)

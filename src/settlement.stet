@@ -11,7 +11,7 @@ import ./funding {
   matches_the_same,
 }
 import ./ledger { Account, Ledger }
-import ./plain_yes { keeps_others }
+import ./plain_yes { accepts, has_yes, keeps_others, spells_out }
 import ./promises {
   Promise, descends_from, follows_replacements, allows_total, allows_share, is_at_limits,
   is_excluded, is_narrower, is_used_up, places_of,
@@ -125,6 +125,19 @@ pub fn resettle(restoration: Restoration) -> Settlement {
     before = replay(restoration).budget
     totals = result.backers.map(position => position.contribution)
     gives_most_allowed(totals, revision, before, restoration.replied())
+  }
+
+  // The contributions are those of a ledger that keeps the promises. Before anyone has replied,
+  // it's the one that a yes accepts.
+  claim if succeeds {
+    any ledger: Ledger {
+      keeps_promises(ledger, revision.promises, work) and are_reported(result.backers, ledger)
+    }
+  }
+
+  claim if succeeds and restoration.answers.is_empty() and restoration.declined.is_empty() {
+    fund(revision.promises, work) returns _
+      and are_reported(result.backers, fund(revision.promises, work))
   }
 
   // A backer who joined later isn't asked, and hasn't replied.
@@ -306,6 +319,14 @@ fn settle(
   claim result.agreed_cost == before.work.sum(item => item.cost)
   claim adds_up(result, work) and is_within_terms(result, promises, work)
   claim are_settled(result.backers, today, before, replied)
+  claim any ledger: Ledger {
+    keeps_promises(ledger, promises, work) and are_reported(result.backers, ledger)
+  }
+
+  claim if replied.is_empty() {
+    fund(promises, work) returns _ and are_reported(result.backers, fund(promises, work))
+  }
+
   claim every position in result.backers { is_squared(position, restoration) }
   claim gives_most_allowed(
     result.backers.map(position => position.contribution),
@@ -362,6 +383,7 @@ fn settle(
   }
 
   proof sums_agree(backers, revised)
+  prove keeps_promises(revised, promises, work) and are_reported(backers, revised)
   proof shows_agreements(today, before, agreements, replied)
   proof shows_agreements(today, before, agreements, everyone)
   prove is_allowed(without_consent, today, before, everyone)

@@ -102,3 +102,176 @@ proof fn silence_lasts(restoration: Restoration, backer: Name, was: Int, number:
     )
   }
 }
+
+proof fn replies_leave_the_past(asked: Restoration, replied: Restoration, number: Int) {
+  require asked.is_well_formed(), replied.is_well_formed(), is_before_replies(asked, replied)
+  require 0 <= number < asked.last_number()
+  require replay(asked) returns _, replay(replied) returns _
+
+  claim identical(replay(asked).budgets[number], replay(replied).budgets[number])
+
+  if number > 0 { replies_leave_the_past(asked, replied, number - 1) }
+}
+
+proof fn yes_is_spelled_out(restoration: Restoration, at: Int) {
+  require restoration.is_well_formed(), restoration.today() returns _
+  require 0 <= at < restoration.promises.size,
+    says_yes(restoration.promises[at].backer, restoration)
+
+  spec today = restoration.today()
+
+  claim answer_from(today.answers, today.promises[at].backer) is some(answer)
+    and accepts(answer, fund(today.promises, today.work).accounts[at], today.work)
+}
+
+// Today's revision differs only in its answers, and starts from the same budget.
+proof fn start_together(asked: Restoration, replied: Restoration) {
+  require asked.is_well_formed(), replied.is_well_formed(), is_before_replies(asked, replied)
+  require replay(asked) returns _,
+    replay(replied) returns _,
+    asked.today() returns _,
+    replied.today() returns _
+
+  claim identical(replay(asked).budget, replay(replied).budget)
+  claim identical(asked.today(), Revision { ..replied.today(), answers: [] })
+  claim every backer: Name {
+    if has_replied(backer, replied) { not is_newcomer(backer, replay(asked).budget) }
+  }
+
+  replies_leave_the_past(asked, replied, asked.earlier_revisions.size)
+}
+
+proof fn answer_adds(
+  silent: Revision,
+  answered: Revision,
+  before: Budget,
+  promise: Promise,
+  account: Account,
+) {
+  require identical(silent, Revision { ..answered, answers: [] }), is_unambiguous(answered.work)
+  require not is_newcomer(promise.backer, before)
+  require answer_from(answered.answers, promise.backer) is some(answer)
+    and accepts(answer, account, answered.work)
+
+  claim limit_in(answered, promise, before)
+    == max(limit_in(silent, promise, before), account.total.units)
+  claim every at, item in answered.work {
+    needs_consent(item, answered, promise, before)
+      == (needs_consent(item, silent, promise, before) and account.shares[at] == 0)
+  }
+}
+
+proof fn answer_takes_nothing_back(
+  silent: Revision,
+  answered: Revision,
+  before: Budget,
+  promise: Promise,
+  account: Account,
+) {
+  require identical(silent, Revision { ..answered, answers: [] })
+
+  claim if needs_no_consent(account.total, account.shares, silent, promise, before) {
+    needs_no_consent(account.total, account.shares, answered, promise, before)
+  }
+}
+
+// If all who were asked say yes, the statement's ledger needs no more consent.
+proof fn shown_is_accepted(asked: Restoration, replied: Restoration) {
+  require asked.is_valid(), replied.is_valid(), is_before_replies(asked, replied)
+  require resettle(asked) returns _
+  require replay(asked) returns _,
+    replay(replied) returns _,
+    asked.today() returns _,
+    replied.today() returns _
+  require every position in resettle(asked).backers {
+    position.consent is none or says_yes(position.backer, replied)
+  }
+
+  spec today = replied.today()
+  spec before = replay(asked).budget
+
+  claim every at, promise in today.promises {
+    account = fund(today.promises, today.work).accounts[at]
+    is_newcomer(promise.backer, before)
+      or needs_no_consent(account.total, account.shares, today, promise, before)
+  }
+
+  start_together(asked, replied)
+  shown = fund(today.promises, today.work)
+  prove are_reported(resettle(asked).backers, shown)
+  prove every at, promise in today.promises {
+    account = shown.accounts[at]
+    is_newcomer(promise.backer, before)
+      or needs_no_consent(account.total, account.shares, today, promise, before)
+  } by {
+    prove promise.backer == replied.promises[at].backer
+    if says_yes(promise.backer, replied) {
+      yes_is_spelled_out(replied, at)
+      answer_adds(asked.today(), today, before, promise, shown.accounts[at])
+    } else {
+      prove resettle(asked).backers[at].consent is none
+      answer_takes_nothing_back(asked.today(), today, before, promise, shown.accounts[at])
+    }
+  }
+}
+
+// If the best ledger is one that's allowed, then holding these backers changes no contribution.
+proof fn most_is_unique(best: Ledger, revision: Revision, before: Budget, held: Set<Name>) {
+  require is_allowed(best, revision, before, held),
+    gives_most(best.totals(), revision.promises, revision.work)
+
+  claim every ledger: Ledger {
+    if keeps_promises(ledger, revision.promises, revision.work)
+        and gives_most_allowed(ledger.totals(), revision, before, held) {
+      ledger.totals() == best.totals() and ledger.gaps.sum() == best.gaps.sum()
+    }
+  } by {
+    funding.neither_ahead_is_same(ledger.totals(), best.totals())
+  }
+}
+
+proof fn reports_the_gap(
+  settlement: Settlement,
+  ledger: Ledger,
+  promises: [Promise],
+  work: [Item],
+) {
+  require adds_up(settlement, work),
+    keeps_promises(ledger, promises, work),
+    are_reported(settlement.backers, ledger)
+
+  claim settlement.backers.map(position => position.contribution) == ledger.totals()
+  claim settlement.gap == ledger.gaps.sum()
+
+  sums_agree(settlement.backers, ledger)
+}
+
+proof fn reports_the_best(
+  settlement: Settlement,
+  best: Ledger,
+  revision: Revision,
+  before: Budget,
+  held: Set<Name>,
+) {
+  spec totals = settlement.backers.map(position => position.contribution)
+
+  require is_allowed(best, revision, before, held),
+    gives_most(best.totals(), revision.promises, revision.work)
+  require adds_up(settlement, revision.work), gives_most_allowed(totals, revision, before, held)
+  require any ledger: Ledger {
+    keeps_promises(ledger, revision.promises, revision.work)
+      and are_reported(settlement.backers, ledger)
+  }
+
+  claim totals == best.totals() and settlement.gap == best.gaps.sum()
+
+  most_is_unique(best, revision, before, held)
+  prove every ledger: Ledger {
+    if keeps_promises(ledger, revision.promises, revision.work)
+        and are_reported(settlement.backers, ledger) {
+      totals == best.totals() and settlement.gap == best.gaps.sum()
+    }
+  } by {
+    reports_the_gap(settlement, ledger, revision.promises, revision.work)
+  }
+}
