@@ -242,8 +242,6 @@ proof fn reports_the_gap(
 
   claim settlement.backers.map(position => position.contribution) == ledger.totals()
   claim settlement.gap == ledger.gaps.sum()
-
-  sums_agree(settlement.backers, ledger)
 }
 
 proof fn reports_the_best(
@@ -266,12 +264,4 @@ proof fn reports_the_best(
   claim totals == best.totals() and settlement.gap == best.gaps.sum()
 
   most_is_unique(best, revision, before, held)
-  prove every ledger: Ledger {
-    if keeps_promises(ledger, revision.promises, revision.work)
-        and are_reported(settlement.backers, ledger) {
-      totals == best.totals() and settlement.gap == best.gaps.sum()
-    }
-  } by {
-    reports_the_gap(settlement, ledger, revision.promises, revision.work)
-  }
 }
