@@ -39,6 +39,12 @@ def answered_twice(count):
     return {"promises": donors(count), "answers": answers, "earlier_revisions": [earlier]}
 
 
+def said_yes_twice(count):
+    answers = [{"backer": each["backer"], "yes": True} for each in donors(count)]
+    earlier = {"work": wheels(count), "promises": donors(count), "answers": answers[::-1]}
+    return {"promises": donors(count), "answers": answers, "earlier_revisions": [earlier]}
+
+
 def cpu_seconds(appeal, count):
     work = wheels(count)
     restoration = {
@@ -62,7 +68,7 @@ def cpu_seconds(appeal, count):
 # One large appeal is timed against twenty small ones, so the machine's speed doesn't matter. A search
 # of a whole list for each backer would take some twenty times as long.
 too_slow = []
-for appeal in [paid_in_parts, matched_by_employers, half_joined_later, answered_twice]:
+for appeal in [paid_in_parts, matched_by_employers, half_joined_later, answered_twice, said_yes_twice]:
     small = sum(cpu_seconds(appeal, 4_000) for _ in range(20))
     large = cpu_seconds(appeal, 80_000)
     print(f"{appeal.__name__}: {large:.2f} s for 80,000 backers, and {small:.2f} s for 20 x 4,000")

@@ -68,3 +68,10 @@ assert [b["withdrawn"] for b in history[0]["backers"]] == [b["withdrawn"] for b 
 assert not any(backer["withdrawn"] for each in history[1:] + [repeated] for backer in each["backers"])
 for again, backer in zip(repeated["backers"], backers):
     assert (again["shares"], again.get("consent")) == (backer["shares"], backer.get("consent"))
+
+# Everyone who is asked says yes, so the statement's contributions and its gap stand.
+answers = [{"backer": backer["backer"], "yes": True} for backer in backers if "consent" in backer]
+assert len(answers) >= 500
+agreed_to = resettle({**restoration, "answers": answers})
+assert [b["contribution"] for b in agreed_to["backers"]] == [b["contribution"] for b in backers]
+assert agreed_to["gap"] == agreed_to["gap_without_consent"] == settlement["gap"]
