@@ -43,9 +43,9 @@ pub Answer is StandIn {
 
 pub type Reply = answered | declined
 
-// An answer that accepts nothing is the same as declining. A yes has to be spelled out first.
+// An answer that accepts nothing is the same as declining.
 pub fn Answer.reply(self) -> Reply {
-  if @up_to is none and @items.is_empty() { :declined } else { :answered }
+  if @yes != true and @up_to is none and @items.is_empty() { :declined } else { :answered }
 }
 
 pub data Share { item: Name, amount: Money }

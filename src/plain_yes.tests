@@ -34,6 +34,11 @@ fn gaps(result: Settlement) -> (Money, Money) { (result.gap, result.gap_without_
 
 fn rise_of(rise: Money) -> Request { Request { rise, changed_work: [] } }
 
+test "a yes counts as answering, and a no as declining" {
+  expect says_yes("Town").reply() == :answered
+  expect Answer { backer: "Town", yes: false }.reply() == :declined
+}
+
 test "a yes accepts both the rise and the changed work" {
   result = resettle(both_say_yes())
   expect lines(result) == [(7000, none, :answered), (10_500, none, :answered)]
