@@ -2,11 +2,11 @@
 
 ## Open questions
 1. Which request does a plain yes accept, if other backers' replies have changed it? The input doesn't say
-   which statement a backer saw. For now it's the one from before anyone replied. Say that the
-   Town is asked to pay 10,500 and says yes, and the Fund declines, which would take the Town to 13,500. The
-   Town pays 10,500, and the owner's gap is 3,000. Taking the later request would charge a backer for a sum
-   that it may never have seen, against rule 6. But if the Town did say yes to a later statement, the owner
-   has to record that with `up_to` and `items`. Should a yes be able to name its statement?
+   which statement a backer saw. For now it's the one from before anyone replied. Say that the Town is
+   asked to pay 10,500 and says yes, and the Fund declines, which would take the Town to 13,500. The Town pays
+   10,500, and the owner's gap is 3,000. Taking the later request would charge a backer a sum that it may
+   never have seen, against rule 6. But if the Town did say yes to a later statement, the owner has to record
+   that with `up_to` and `items`. Should a yes be able to name its statement?
 
 ## Rules that must always hold
 1. No backer pays beyond its cap, or more than its terms call for.
@@ -53,8 +53,8 @@
   items, or an empty list of them, is marked as declining. The marks are in the statement, and not in the JSON.
 - A yes accepts only the new or changed items in its request. So the backer is still asked, in a later revision,
   about one that it had no share of. A yes from a backer who was asked for nothing accepts nothing more.
-- As with any answer, a backer who says yes is kept off the work that it hasn't accepted. That can move other
-  money between items, so a backer who hasn't replied may then be asked about changed work.
+- As with any answer, a backer who says yes is kept off the work that it hasn't accepted. So shares can lie
+  differently from the statement's, and rarely a backer who hasn't replied is then asked about changed work.
 - `"yes": null` is refused, and so is a `yes` beside `"items": []`. An `up_to` of null is the same as none.
   `"yes": false` is an answer, so its backer can't also be in `declined`.
 - Matching money matches the recalculated contributions of the backers that it names, whether or not

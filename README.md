@@ -101,20 +101,34 @@ the others, or to the owner.
 
 ## Answers
 
-"Yes, for the wheels, up to 12,000" is written:
+Most backers who are asked simply say yes:
+
+    "answers": [{"backer": "Town", "yes": true}]
+
+That consents to the backer's request, both the rise and the new or changed work, just as if you had copied
+its revised sum and those items from the statement. A backer who was asked for nothing may say yes too.
+`"yes": false` is the same as declining.
+
+A yes is to the statement from before anyone replied. So if another backer declines, it doesn't stretch to
+cover the difference. That statement is worked out afresh from the revision's work and promises, so if you
+change those after a yes, start a new revision, as below.
+
+To accept something else, or the request in a later statement, give the sum and the items in place of `yes`.
+"For the wheels, up to 12,000" is written:
 
     "answers": [{"backer": "Town", "up_to": 12000, "items": ["Wheels"]}]
 
 `up_to` is the most that the backer will pay in all. If that's above its limit it becomes the limit, and
 otherwise it changes nothing. `items` has the new or changed items that it accepts. Both are optional, and an
-answer with neither is the same as declining.
+answer with only a `backer` is the same as declining.
 
 A backer that has answered isn't asked again in that revision. In both gaps, it's held to its limit and to
 agreed or accepted work, and its terms, cap and exclusions still bind. The statement ends its line with
 "has answered" or "has declined".
 
 These are refused: two answers from one backer in a revision, an answer from a newcomer or an unknown backer,
-today's answer from a backer in `declined`, and an accepted item that isn't in that revision's work.
+today's answer from a backer in `declined`, an accepted item that isn't in that revision's work, a `yes` that's
+neither true nor false, and an answer with `yes` and also `up_to` or `items`.
 
 ## When the work changes again
 
@@ -132,8 +146,9 @@ the revision that made the replacement.
   the revision that it joined, plus `allows_rise`. In each later revision it falls by the shares taken off,
   and then rises to a higher `up_to`. A smaller bill doesn't lower it. If `allows_rise` changes, the limit
   changes by the difference, but never goes below 0.
-- A new or changed item needs a backer's consent until the backer names it in an answer, or allows changed
+- A new or changed item needs a backer's consent until the backer accepts it in an answer, or allows changed
   work or joins while it's listed. If it changes again, it needs consent again.
+- A yes in an earlier revision is to that revision's statement, and carries on as any other answer does.
 - Excluding an item by name excludes all its later replacements. `except_items` may name an item of any list.
 - `payments` stays one list, and is squared against today's contributions.
 
@@ -170,6 +185,8 @@ ones. With 500 items, 250 grants that each took a whole item from 4,750 donors t
 Each earlier revision shares out the work once more. Ten of them took about 3 s with 80,000 backers and 30
 items, and 100 took about 2 s with 1,000 and 200. If a promise excludes an item by name, twice the revisions
 can take four times as long, which only shows with thousands of them: 20,000 small ones took 3 s.
+
+A revision in which anyone says a plain yes shares out the work once more, however many say it.
 
 ## What's proved
 
@@ -214,6 +231,17 @@ Consent and withdrawals:
 - A repair grant's share of a replaced part is withdrawn and taken off, whether the part keeps its name or
   is named in `replaces`.
 
+A plain yes:
+
+- Today's yes raises the backer's limit by exactly the rise that it was asked for before anyone replied, and
+  accepts just the new or changed work that it then had a share of. So whatever the others reply, it pays no
+  more than that statement showed or its limit already allowed, and for no other new or changed work that it
+  hadn't already accepted.
+- If nobody has replied, and then everyone who is asked says yes, no contribution changes, and both gaps are
+  the owner's gap that the statement showed.
+- In any revision, a yes counts as an answer with the sum and the items that its backer would pay if everyone
+  consented. Every other answer counts just as it's written.
+
 Earlier revisions:
 
 - Each keeps its promises, and holds everyone but its newcomers to their limits and to accepted work. Within
@@ -244,7 +272,7 @@ Where the proofs stop:
 - That renaming items moves only odd pennies, unless money moves through two backers or more. That test has
   no answers or earlier revisions.
 - That the order in which any work list gives its items changes no amount.
-- Who is marked as having answered or declined.
+- Who is marked as having answered or declined, and that `"yes": false` gives the same settlement as declining.
 - Which mistake and which revision a refusal names, and which differences in spelling make two names read alike.
 - Reading and writing JSON, the statement, and the command, with up to 1,000 backers and 200 items.
 - That the time grows in step with the backers and payments, up to 80,000 backers, while each finds room.
@@ -254,4 +282,5 @@ Where the proofs stop:
 
 A value's own limits are checked as it's read or built: a name isn't blank, a cost, a cap or a sum isn't
 negative, and a percentage of the work isn't over 100. So are the JSON's fields, where an unknown or a
-repeated one is refused. Indexes and arithmetic in the statement and the command keep their guards.
+repeated one is refused, as is a `yes` that isn't true or false, or has an empty `items` beside it. Indexes
+and arithmetic in the statement and the command keep their guards.
