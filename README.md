@@ -221,9 +221,9 @@ Consent and withdrawals:
   the others.
 - A backer who isn't asked pays no more than its limit, and nothing toward new or changed work that it
   hasn't accepted. Limits and acceptance are as this page describes them, through any number of revisions.
-- A backer's shares of items that continue, but are no longer covered, come off that limit. So they
-  pay for nothing else unless it's asked, allowed the rise or answered with a higher sum. The rise to ask
-  for is exactly what it pays above the limit.
+- A backer's shares of items that continue, but are no longer covered, come off that limit. It may still pay
+  as much as before, unasked, if the limit has room: from `allows_rise`, an answer or an earlier, smaller bill.
+- The rise to ask for is exactly what it pays above the limit.
 - A request lists just the backer's shares of work that it hasn't accepted. Nobody is asked about nothing,
   or asked again after answering or declining.
 - A backer's list of withdrawals has one line for each of its agreed shares whose item was dropped or is
@@ -231,35 +231,37 @@ Consent and withdrawals:
 - A repair grant's share of a replaced part is withdrawn and taken off, whether the part keeps its name or
   is named in `replaces`.
 
-A plain yes:
+A plain yes, where "the first statement" is the revision's statement from before anyone replied:
 
-- Today's yes raises the backer's limit by exactly the rise that it was asked for before anyone replied, and
-  accepts just the new or changed work that it then had a share of. So whatever the others reply, it pays no
-  more than that statement showed or its limit already allowed, and for no other new or changed work that it
-  hadn't already accepted.
-- If nobody has replied, and then everyone who is asked says yes, no contribution changes, and both gaps are
-  the owner's gap that the statement showed.
-- In any revision, a yes counts as an answer with the sum and the items that its backer would pay if everyone
-  consented. Every other answer counts just as it's written.
+- In any revision, a yes counts as an answer with the sum and the items that its backer pays if everyone
+  consents. Every other answer counts just as it's written.
+- Today's yes raises the backer's limit by exactly the rise in the first statement, and accepts just the new
+  or changed items that it had a share of there.
+- So whatever the others reply, it pays no more than the first statement showed, or than its old limit if
+  that's higher. Within that, its share of an item that it accepted can grow.
+- If everyone who is asked in the first statement says yes, no contribution changes, and both gaps are the
+  owner's gap that it showed. Shares can still move between items.
 
 Earlier revisions:
 
 - Each keeps its promises, and holds everyone but its newcomers to their limits and to accepted work. Within
   that, each backer in turn gives the most that it could, and withdrawals are listed as they are today.
 - The history has those contributions and withdrawals, and they add up with its gap to its cost.
-- Nothing in a later revision changes an earlier one's figures.
+- Nothing in a later revision changes an earlier one's figures in the history.
 - A backer from the agreed budget who has never answered or allowed changed work, and isn't asked today, pays
   at most its first contribution plus today's `allows_rise`. It pays only for items with the kind and
   treatment of one that was first agreed, and under that name unless it's a replacement.
 
 Where the proofs stop:
 
-- Withdrawals are proved against the shares that the library itself places on the agreed work. Those are
-  proved to keep the promises and to add up to the right contributions, and the steps that spread one
-  contribution, and that move one backer straight over for another, are proved to follow their proportions
-  to within a penny. Where the money ends up is only tested.
-- They know a part by its name or by `replaces`. Without `agreed_promises`, they take the first revision's
-  promises to be those that were agreed.
+- The proofs know only the input, and not the statements that you sent. If you edit a revision's work or
+  promises after a yes, the yes covers the new figures, and nobody is warned. And an earlier revision is
+  settled afresh, so its shares can differ from its last statement's, even if nobody was left to ask.
+- A withdrawal is the share that the library itself placed, in the agreed budget or the revision before. Those
+  shares are proved to keep the promises and to add up to the right contributions. Each single spread or
+  straight move is proved to be in proportion, to within a penny. Where the money ends up is only tested.
+- The proofs know a part only by its name or by `replaces`. Without `agreed_promises`, they take the first
+  revision's promises to be those that were agreed.
 - They end at the `Settlement`, and say nothing of the JSON, the statement or the command.
 - They take Stet's own library as given, and don't limit how long a calculation takes.
 
@@ -270,7 +272,7 @@ Where the proofs stop:
   settlement is compared with it on random restorations of up to 7 backers, about 6 items in a list and
   4 earlier revisions.
 - That renaming items moves only odd pennies, unless money moves through two backers or more. That test has
-  no answers or earlier revisions.
+  no answers or earlier revisions, and with a plain yes the rule can fail, as REVIEWS.md shows.
 - That the order in which any work list gives its items changes no amount.
 - Who is marked as having answered or declined, and that `"yes": false` gives the same settlement as declining.
 - Which mistake and which revision a refusal names, and which differences in spelling make two names read alike.
