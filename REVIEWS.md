@@ -76,3 +76,71 @@ Wheels (6,000) and Dial (8,000), a Fund with a fixed 7,000 for repairs, and the 
 Two more named gaps were seen. Where money moves through two backers, which the owner has already accepted,
 renaming took one gap from 5,111.11 to 5,444.44. And in 2 of 50,000 cases, a yes from everyone who was asked led
 to a request to someone else.
+
+## 2027-01-09, a second review, at 1154691
+
+This one looked where the first didn't. It found no wrong figure, and one bug, which is slowness in a very
+large appeal. The first review's bug and questions still stand, since the code hasn't changed.
+
+### What was tried
+
+- 20,000 random restorations of up to four revisions, with answers, newcomers and changed promises. Each was
+  compared with forms that should settle the same: a revision that changes nothing, a repeated revision,
+  `replaces` against a kept name, a backer and an item of 0, and a yes against the request copied out. None
+  differed, and with every sum times 1,000 they differed only by rounding.
+- About 80 more odd inputs: numbers with exponents or in quotes, escaped and repeated fields, terms with
+  another type's fields, empty and null lists, and names with control characters or JSON in them.
+- Input through a link, a slow pipe and a file name that isn't UTF-8, and output to a full disk.
+- Writing a restoration as JSON and reading it back in another project, with each form of answer.
+- 80,000 backers with parts replaced, and their 105 MB statement. Also 50,000 items (under 1 s), and a chain
+  of 6,000 backers and items (17 s and 2.3 GB, with no crash).
+
+### Bug: replacing parts takes a plain appeal from under a second to over three minutes
+
+80,000 donors each give a fixed 30, for any work. That pays exactly for 30 repairs, and 15 of those then become
+replacements at the same cost. Nobody has replied.
+
+    python3 - > appeal.json <<'END'
+    import json
+    agreed = [{"name": f"Part {i}", "kind": "clock", "treatment": "repair", "cost": 80000} for i in range(30)]
+    revised = [dict(item, treatment="replacement") for item in agreed[:15]] + agreed[15:]
+    donors = [{"backer": f"Donor {i}", "terms": {"type": "fixed", "sum": 30}} for i in range(80000)]
+    print(json.dumps({"kinds": ["clock"], "promises": donors, "agreed_work": agreed, "revised_work": revised}))
+    END
+    time tmp/main --json appeal.json > /dev/null
+
+- **Right answer:** the same figures, in seconds. Every donor pays its full 30.00, and nobody's money has to
+  move. README.md says that while each backer finds room, the time grows in step with the backers, and that
+  "80,000 take well under a second".
+- **What it did:** it took 216 s. The figures were right: gaps of 0.00, and 1,200,000.00 if nobody consents.
+  The same appeal took 0.5 s with the work unchanged, and 0.8 s once every donor had said yes. With 20,000
+  donors and parts of 20,000 it took 3.5 s, or 38 s after ten unanswered earlier revisions of that work.
+
+The owner has accepted that it's slow when many backers find no room, as README.md says. But here they lack
+room only if nobody consents, and README.md doesn't say that this counts. It's also the usual state of an appeal
+just after parts are replaced. If the owner accepts this too, it's README.md that needs mending.
+
+### For the owner to decide
+
+These follow README.md and NOTES.md. They're numbered on from the first review's, and "the clock" is as there.
+
+9. **A repayment that hangs on another backer's consent looks final.** In the clock, both have paid 7,000, the
+   replacement costs 2,000, and the Town allows changed work. The Town's line shows a repayment of 4,000.00 with
+   no mark, and both gaps are 0.00. If the Fund then declines, the Town is due only 1,000.00, so an owner who has
+   repaid it must ask for 3,000.00 back. Should the statement mark every line that a refusal could change?
+10. **A part that's replaced by two items escapes an exclusion.** A Trust alone gives a fixed 12,000 for the
+    clock's work except the "Wheels", and allows changed work. The Wheels become a Great wheel (5,000) and an
+    Escape wheel (4,500). Only one may have `replaces`, so the Trust is charged 4,320.00 toward the other, and is
+    asked only about its rise. Splitting the agreed item, as README.md advises, does the same unless the new name
+    is added to `except_items`. Should two items be able to replace one?
+11. **A repair that stays listed at a cost of 0 withdraws nothing.** In the clock, list the Wheels as a repair
+    for 0, beside New wheels for 9,500. `replaces` isn't allowed there. The Fund declines and still pays
+    7,000.00, where it would pay 4,000.00 if that line were gone and `replaces` given. Should that be flagged?
+12. **A second replacement needs no consent, whatever it is.** In the clock both say yes. In the next revision an
+    "Electric drive" of the same kind and cost replaces the Wheels, and the Town pays 9,500.00 for it unasked.
+13. **An `up_to` below the limit is ignored, though the answer's items count.** In the clock, the Town answers
+    "for the Wheels, up to 1,000". It pays 7,500.00, with 6,785.71 toward the Wheels, and "has answered". The
+    ticket asked for this, but should the statement say that the sum was set aside?
+14. **An empty `kinds` in `covers` means no work, while leaving it out means all work.** With `"kinds": []`
+    beside the Fund's `treatments` and the work unchanged, the Fund is repaid all its 7,000.00, and the Town pays
+    14,000.00 unasked. A match with `"of": []` also pays nothing. Should these be refused?
