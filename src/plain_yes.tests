@@ -3,13 +3,11 @@ import random
 import ./cases
 import ./consent { Reply, Request, Share }
 import ./restoration { Problem, Restoration, Revision }
-import ./samples { capped, dial, fixed, for_kind, remainder, replacement, shared_clock }
+import ./samples { capped, dial, fixed, for_kind, remainder, replacement, says_yes, shared_clock }
 import ./settlement { Settlement, resettle }
 import ./statement
 import ./withdrawals { Withdrawal }
 import ./work { Money }
-
-fn says_yes(backer: Name) -> Answer { Answer { backer, yes: true } }
 
 fn answered(answers: [Answer]) -> Restoration { Restoration { ..shared_clock(), answers } }
 

@@ -72,6 +72,8 @@ pub fn yes(backer: Name, up_to: Money?, items: [Name] = []) -> Answer {
   Answer { backer, up_to, items: Set.of(items) }
 }
 
+pub fn says_yes(backer: Name) -> Answer { Answer { backer, yes: true } }
+
 pub fn towns_yes() -> Answer { yes("Town", 12_000, ["Wheels"]) }
 
 // The Trust excludes the wheels. They were replaced in an earlier revision, which Ann joined.

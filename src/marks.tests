@@ -1,0 +1,76 @@
+// What the owner is told about a figure that another answer could change.
+import ./consent { Answer }
+import ./restoration { Restoration }
+import ./samples {
+  capped, dial, fixed, remainder, repair, replacement, revision, says_yes, shared_clock, yes,
+}
+import ./settlement { Settlement, resettle }
+import ./statement
+import ./work { Item, Money, Name }
+
+// Each backer's contribution, and what follows the figures on its line of the statement.
+fn lines(result: Settlement) -> List<(Money, Text)> {
+  rows = statement.write(result).split_text("\n\n").get(1) else panic("no backers")
+  List.filled_by(result.backers.size, at => {
+    (result.backers[at].contribution, rows.lines()[at + 1].words().list()[6..].join(" "))
+  })
+}
+
+fn fund_declines(clock: Restoration, answer: Answer) -> Settlement {
+  resettle(Restoration { ..clock, answers: [answer], declined: Set.of(["Fund"]) })
+}
+
+test "a yes to a request that only another's refusal led to is marked" {
+  agreed = shared_clock().agreed_work
+  clock = revision([remainder("Fund"), remainder("Town")], agreed, agreed + [dial("Hands", 2000)])
+  result = fund_declines(clock, says_yes("Town"))
+  expect lines(result)
+    == [(14_000, "has declined"), (0, "has answered; 2,000.00 more needs a new answer")]
+  expect (result.gap, result.gap_without_consent) == (2000, 2000)
+
+  anew = fund_declines(clock, yes("Town", 2000, ["Hands"]))
+  expect lines(anew) == [(14_000, "has declined"), (2000, "has answered")]
+  expect (anew.gap, anew.gap_without_consent) == (0, 0)
+}
+
+test "what a yes falls short by stops at the backer's cap" {
+  (cap, mark) = each(
+    (none, "has answered; 3,000.00 more needs a new answer"),
+    (some(Money(12_000)), "has answered; 1,500.00 more needs a new answer"),
+    (some(Money(10_500)), "has answered"),
+  )
+
+  var clock = shared_clock()
+  clock.promises[1].cap = cap
+  result = fund_declines(clock, says_yes("Town"))
+  expect lines(result) == [(4000, "has declined"), (10_500, mark)] and result.gap == 3000
+}
+
+test "an answer with a sum isn't marked, and nor is a yes that leaves no gap" {
+  expect lines(fund_declines(shared_clock(), yes("Town", 10_500, ["Wheels"])))
+    == [(4000, "has declined"), (10_500, "has answered")]
+
+  both = Restoration { ..shared_clock(), answers: [says_yes("Fund"), says_yes("Town")] }
+  expect lines(resettle(both)) == [(7000, "has answered"), (10_500, "has answered")]
+}
+
+// The Town is asked for two pennies, which go to one item or to both.
+fn two_pennies_short(part: Name) -> Settlement {
+  var clock = revision(
+    [fixed("Trust", 7999.98), remainder("Town")],
+    [repair(part, 6000), dial("Dial", 10_000)],
+    [replacement(part, 6000), Item { ..dial("Dial", 2000), treatment: :replacement }],
+  )
+
+  clock.answers = [Answer { backer: "Trust", yes: false }, says_yes("Town")]
+  resettle(clock)
+}
+
+test "a yes is marked if an odd penny left an item out of its request" {
+  wheels = two_pennies_short("Wheels")
+  expect lines(wheels)[1] == (6000, "has answered; 2,000.00 more needs a new answer")
+  expect wheels.gap == 2000
+
+  arbors = two_pennies_short("Arbors")
+  expect lines(arbors)[1] == (8000, "has answered") and arbors.gap == 0
+}
