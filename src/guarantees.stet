@@ -15,6 +15,10 @@ spec fn has_replied(backer: Name, restoration: Restoration) -> Bool {
   restoration.declined.has(backer) or any answer in restoration.answers { answer.backer == backer }
 }
 
+pub spec fn says_yes(backer: Name, restoration: Restoration) -> Bool {
+  any answer in restoration.answers { answer.backer == backer and answer.yes == true }
+}
+
 // The limit that the backer at this position takes from the budget into the next revision.
 spec fn limit_at(budget: Budget, at: Int) -> Int {
   if not (0 <= at < budget.promises.size) { return 0 }
@@ -251,4 +255,15 @@ spec fn spares_the_owner(settlement: Settlement, at: Int, promises: [Promise]) -
         promises[at],
         settlement.work,
       ))
+}
+
+// Whether `more` is the most that the backer's promise lets it add toward the gaps, if nobody
+// else's money moves.
+spec fn could_add(settlement: Settlement, at: Int, promises: [Promise], more: Money) -> Bool {
+  totals = settlement.backers.map(position => position.contribution)
+  if not (0 <= at < min(totals.size, promises.size)) { return false }
+  room = room_in_gaps(settlement.backers[at].shares, settlement.gaps, promises[at], settlement.work)
+  more.units <= room
+    and allows_total(promises[at], totals[at] + more, promises, totals[..at])
+    and (more.units == room or is_used_up(promises[at], totals[at] + more, promises, totals[..at]))
 }

@@ -79,10 +79,6 @@ pub spec fn is_before_replies(asked: Restoration, replied: Restoration) -> Bool 
   asked.answers.is_empty() and asked.declined.is_empty() and identical(replied, with_replies)
 }
 
-pub spec fn says_yes(backer: Name, restoration: Restoration) -> Bool {
-  any answer in restoration.answers { answer.backer == backer and answer.yes == true }
-}
-
 // A yes accepts just what the statement asked, whatever the others reply. The backer's limit rises
 // by the rise in its request, and it accepts the work that it had a share of.
 pub proof fn yes_accepts_the_request(asked: Restoration, replied: Restoration, at: Int) {

@@ -1,5 +1,8 @@
 // What the owner is told about a figure that another answer could change.
+import random
+import ./cases
 import ./consent { Answer }
+import ./model
 import ./restoration { Restoration }
 import ./samples {
   capped, dial, fixed, remainder, repair, replacement, revision, says_yes, shared_clock, yes,
@@ -73,4 +76,27 @@ test "a yes is marked if an odd penny left an item out of its request" {
 
   arbors = two_pennies_short("Arbors")
   expect lines(arbors)[1] == (8000, "has answered") and arbors.gap == 0
+}
+
+// Every backer has either declined or said yes.
+fn yes_or_no(edit rng: random.Rng) -> Restoration {
+  var clock = cases.random_restoration(edit rng)
+  backers = clock.promises.map(promise => promise.backer)
+  clock.declined = Set.of(backers.filter(_ => rng.below(2) == 0))
+  clock.answers = backers.filter(name => not clock.declined.has(name)).map(name => says_yes(name))
+  clock
+}
+
+test "what each yes falls short by matches the model" (seed: u64) {
+  var rng = random.new(seed)
+  for _ in 0..20 {
+    clock = yes_or_no(edit rng)
+    expect resettle(clock) == model.resettle(clock)
+  }
+}
+
+test "the random restorations have yeses that fall short" {
+  var rng = random.new(1)
+  backers = List.filled_by(1000, _ => model.resettle(yes_or_no(edit rng))).flat_map(s => s.backers)
+  expect backers.count(b => b.beyond_yes is not none) >= 20
 }

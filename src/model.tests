@@ -57,7 +57,7 @@ pub fn resettle(restoration: Restoration) -> Settlement {
   revised = shares(story.held(today, replied(restoration)), work)
   everyone = restoration.promises.map(promise => promise.backer)
   cost = work.sum(item => item.cost)
-  Settlement {
+  var settlement = Settlement {
     agreed_cost: story.lists[today - 1].work.sum(item => item.cost),
     revised_cost: cost,
     gap: cost - revised.sum(row => row.sum()),
@@ -70,6 +70,27 @@ pub fn resettle(restoration: Restoration) -> Settlement {
     ),
     history: List.filled_by(today - 1, at => story.outcome(at + 1)),
   }
+
+  for at, backer in everyone {
+    if not restoration.answers.has(Answer { backer, yes: true }) { continue }
+    more = could_add(settlement, at, story.held(today, []))
+    if more > 0 { settlement.backers[at].beyond_yes = more }
+  }
+
+  settlement
+}
+
+// Has the backer fill each gap in turn, as far as its promise allows.
+fn could_add(settlement: Settlement, at: Int, promises: [Promise]) -> Money {
+  totals = settlement.backers.map(position => position.contribution.units)
+  left = due(promises[at], promises, totals[..at]) - totals[at]
+  var added = 0
+  for place, item in settlement.work {
+    unused = limit(promises[at], item) - settlement.backers[at].shares[place].units
+    added += min(left - added, min(unused, settlement.gaps[place].units))
+  }
+
+  Money(Amount.units(added))
 }
 
 fn replied(restoration: Restoration) -> List<Name> {

@@ -88,6 +88,12 @@ pub spec fn is_at_limits(shares: [Money], gaps: [Money], promise: Promise, work:
   }
 }
 
+// How much more of the gaps the promise allows the backer to pay, item by item, in units.
+pub spec fn room_in_gaps(shares: [Money], gaps: [Money], promise: Promise, work: [Item]) -> Int {
+  range_list(0, min(work.size, min(shares.size, gaps.size)))
+    .sum(at => min(largest_share(promise, work[at]) - shares[at].units, gaps[at].units))
+}
+
 // Whether a penny more would be above the promise's cap, its fixed sum or its match.
 pub spec fn is_used_up(
   promise: Promise,

@@ -14,7 +14,7 @@ import ./ledger { Account, Ledger }
 import ./plain_yes { accepts, has_yes, keeps_others, spells_out }
 import ./promises {
   Promise, descends_from, follows_replacements, allows_total, allows_share, is_at_limits,
-  is_excluded, is_narrower, is_used_up, places_of,
+  is_excluded, is_narrower, is_used_up, places_of, room_in_gaps,
 }
 import ./restoration {
   Restoration, Revision, backers_of, has_promised, lists_are_fundable, net_paid, replacements_in,
@@ -54,6 +54,8 @@ pub data Position {
   withdrawn: List<Withdrawal>,
   consent: Request?,  // What it still has to be asked. The figures assume that it will say yes.
   reply: Reply? = none,
+  // If it said a plain yes, how much more it could pay toward the gaps with a new answer.
+  beyond_yes: Money? = none,
 }
 
 // The reply is for the statement. Whoever reads the JSON already has it in the restoration.
@@ -154,6 +156,26 @@ pub fn resettle(restoration: Restoration) -> Settlement {
   claim if succeeds {
     every at, promise in promises {
       has_replied(promise.backer, restoration) or spares_the_owner(result, at, revision.promises)
+    }
+  }
+
+  // Nor one that a backer who said yes has promised, unless the owner is told.
+  claim if succeeds {
+    every at, position in result.backers {
+      if says_yes(position.backer, restoration) and position.beyond_yes is none {
+        spares_the_owner(result, at, revision.promises)
+      }
+    }
+  }
+
+  // It's told just how much more that backer could pay, and is told this of nobody else.
+  claim if succeeds {
+    every at, position in result.backers {
+      if position.beyond_yes is some(more) {
+        says_yes(position.backer, restoration)
+          and more > 0
+          and could_add(result, at, revision.promises, more)
+      }
     }
   }
 
