@@ -1,12 +1,7 @@
 # Notes
 
 ## Open questions
-1. Which request does a plain yes accept, if other backers' replies have changed it? The input doesn't say
-   which statement a backer saw. For now it's the one from before anyone replied. Say that the Town is
-   asked to pay 10,500 and says yes, and the Fund declines, which would take the Town to 13,500. The Town pays
-   10,500, and the owner's gap is 3,000. Taking the later request would charge a backer a sum that it may
-   never have seen, against rule 6. But if the Town did say yes to a later statement, the owner has to record
-   that with `up_to` and `items`. Should a yes be able to name its statement?
+None.
 
 ## Rules that must always hold
 1. No backer pays beyond its cap, or more than its terms call for.
@@ -22,13 +17,15 @@
    backer is asked, has raised its limit in an answer, or allowed that rise in advance.
 9. The order in which any work list gives its items changes no amount.
 10. With `agreed_promises` given, nothing in `promises` changes an agreed contribution or share.
-11. Unless money moves through two backers or more, renaming items moves only odd pennies.
+11. Unless money moves through two backers or more, renaming items moves only odd pennies. But an odd penny
+    can put an item in a request, so with a plain yes, a name can decide more.
 12. Nothing in a later revision changes an earlier one's figures.
 13. A backer that has answered or declined isn't asked again in that revision.
 14. If nobody has replied, and then everyone who is asked says yes, no contribution changes, and both gaps
     are the owner's gap that the statement showed.
 15. Only a revision's own `"yes": true` answers are filled in from its statement. Any other answer counts
     just as it's written, so a restoration without `yes` has the figures that it always had.
+16. The owner is always told when a backer who said a plain yes today could pay more straight toward a gap.
 
 ## Other rules
 - A backer's money is tied to items only by its terms. The agreed order fixes how much each backer
@@ -50,11 +47,13 @@
 - Excluding an item by name excludes all its later replacements, even if the exclusion was added after them,
   and even if a replacement is dropped and later listed again under the same name.
 - An answer may name an item that needs no consent, which changes nothing. One with no `yes`, no `up_to` and no
-  items, or an empty list of them, is marked as declining. The marks are in the statement, and not in the JSON.
+  items, or an empty list of them, is marked as declining. "Has answered" and "has declined" aren't in the JSON.
 - A yes accepts only the new or changed items in its request. So the backer is still asked, in a later revision,
   about one that it had no share of. A yes from a backer who was asked for nothing accepts nothing more.
 - As with any answer, a backer who says yes is kept off the work that it hasn't accepted. So shares can lie
   differently from the statement's, and rarely a backer who hasn't replied is then asked about changed work.
+- `beyond_yes` goes by the figures that are shown, in which everyone who is asked consents. It leaves out what a
+  new answer would add to a match of that backer, and any room that moving others' money would make.
 - `"yes": null` is refused, and so is a `yes` beside `"items": []`. An `up_to` of null is the same as none.
   `"yes": false` is an answer, so its backer can't also be in `declined`.
 - Matching money matches the recalculated contributions of the backers that it names, whether or not

@@ -109,9 +109,18 @@ That consents to the backer's request, both the rise and the new or changed work
 its revised sum and those items from the statement. A backer who was asked for nothing may say yes too.
 `"yes": false` is the same as declining.
 
-A yes is to the statement from before anyone replied. So if another backer declines, it doesn't stretch to
-cover the difference. That statement is worked out afresh from the revision's work and promises, so if you
-change those after a yes, start a new revision, as below.
+A yes is to the statement from before anyone replied, and can't name another. So if another backer declines, it
+doesn't stretch to cover the difference. That statement is worked out afresh from the revision's work and
+promises, so if you change those after a yes, start a new revision, as below.
+
+You're told when one of today's yeses falls short. If the backer's terms, cap and exclusions would let it pay
+more toward today's gaps, with nobody else's money moving, its result has that sum as `beyond_yes`, and its line
+ends "has answered; 2,000.00 more needs a new answer". Each backer's sum is found alone, so two may overlap.
+Ask the backer again, and record its new answer with `up_to` and `items`, in place of the yes. Give its whole
+sum and all the items that it accepts, and not just the extra ones.
+
+An odd penny can put an item in a request, and the items' names decide where odd pennies go. So with a yes, a
+name can decide more than pennies.
 
 To accept something else, or the request in a later statement, give the sum and the items in place of `yes`.
 "For the wheels, up to 12,000" is written:
@@ -239,6 +248,8 @@ A plain yes, where "the first statement" is the revision's statement from before
   or changed items that it had a share of there.
 - So whatever the others reply, it pays no more than the first statement showed, or than its old limit if
   that's higher. Within that, its share of an item that it accepted can grow.
+- A backer has `beyond_yes` just when it said yes today, and its promise would let it pay a penny more toward
+  an item with a gap. That's the most that it could add, if nobody else's money moved.
 - If everyone who is asked in the first statement says yes, no contribution changes, and both gaps are the
   owner's gap that it showed. Shares can still move between items.
 
@@ -272,7 +283,7 @@ Where the proofs stop:
   settlement is compared with it on random restorations of up to 7 backers, about 6 items in a list and
   4 earlier revisions.
 - That renaming items moves only odd pennies, unless money moves through two backers or more. That test has
-  no answers or earlier revisions, and with a plain yes the rule can fail, as REVIEWS.md shows.
+  no answers or earlier revisions, and with a plain yes a name can decide more, as above.
 - That the order in which any work list gives its items changes no amount.
 - Who is marked as having answered or declined, and that `"yes": false` gives the same settlement as declining.
 - Which mistake and which revision a refusal names, and which differences in spelling make two names read alike.

@@ -261,9 +261,6 @@ spec fn spares_the_owner(settlement: Settlement, at: Int, promises: [Promise]) -
 // else's money moves.
 spec fn could_add(settlement: Settlement, at: Int, promises: [Promise], more: Money) -> Bool {
   totals = settlement.backers.map(position => position.contribution)
-  if not (0 <= at < min(totals.size, promises.size)) { return false }
-  room = room_in_gaps(settlement.backers[at].shares, settlement.gaps, promises[at], settlement.work)
-  more.units <= room
-    and allows_total(promises[at], totals[at] + more, promises, totals[..at])
-    and (more.units == room or is_used_up(promises[at], totals[at] + more, promises, totals[..at]))
+  position = settlement.backers.get(at) else return false
+  is_most_to_add(more, at, promises, totals, position.shares, settlement.gaps, settlement.work)
 }

@@ -125,6 +125,27 @@ test "a plain yes or no is read from JSON" with scenarios {
   })
 }
 
+const new_hands = `
+  {
+    "kinds": ["dial"],
+    "promises": [
+      {"backer": "Fund", "terms": {"type": "remainder"}},
+      {"backer": "Town", "terms": {"type": "remainder"}}
+    ],
+    "agreed_work": [],
+    "revised_work": [{"name": "Hands", "kind": "dial", "treatment": "repair", "cost": 2000}],
+    "answers": [{"backer": "Fund", "yes": false}, {"backer": "Town", "yes": true}]
+  }
+  `
+
+test "what a yes falls short by is written to JSON, where it applies" with scenarios {
+  with_tool(() => {
+    output = run_command("--json", input: new_hands).stdout
+    expect output.count("beyond_yes") == 1
+    expect json.parse(output).at("backers").item(1).at("beyond_yes").json() == "2000.00"
+  })
+}
+
 test "a yes is refused if it isn't true or false, or doesn't stand alone" with scenarios {
   with_tool(() => {
     mixed = `"Town" has an answer with yes, and also up_to or items`

@@ -1,9 +1,10 @@
-// Turns a plain yes into the sum and the items that the owner would have copied from the statement.
+// Turns a plain yes into the sum and the items that the owner would have copied from the statement,
+// and finds how far it falls short.
 import ./consent { Answer }
-import ./funding { fund }
+import ./funding { fund, keeps_promises, leaves_no_needless_gap }
 import ./ledger { Account, Ledger }
-import ./promises { Promise, places_of }
-import ./work { Item, Name, has_total_that_fits }
+import ./promises { Promise, has_places_of, is_most_to_add, places_of }
+import ./work { Item, Money, Name, has_total_that_fits }
 
 // Whether the answer accepts the account's total, and just the items that it has a share of. A sum
 // within a backer's limit changes nothing, and nor does an item that needs no consent. So that's to
@@ -86,4 +87,31 @@ fn accepting(backer: Name, account: Account, work: [Item]) -> Answer {
   }
 
   Answer { backer, up_to: account.total, items }
+}
+
+// Returns how much more the promise at `at` could pay toward the gaps, if nobody else's money
+// moved. The ledger's own limits won't do, since they hold the backer to what it has accepted.
+pub fn shortfall(
+  ledger: Ledger,
+  at: Int,
+  promises: [Promise],
+  places: Map<Name, Int>,
+  totals: [Money],
+  work: [Item],
+) -> Money? {
+  proved require keeps_promises(ledger, promises, work), 0 <= at < promises.size
+  proved require has_places_of(places, promises), totals == ledger.totals()
+
+  claim never panics
+  claim if result is some(more) {
+    more > 0
+      and is_most_to_add(more, at, promises, totals, ledger.accounts[at].shares, ledger.gaps, work)
+  } else {
+    leaves_no_needless_gap(ledger, at, promises, work)
+  }
+
+  account = ledger.accounts[at]
+  room = promises[at].room_in(work, account.shares, ledger.gaps)
+  due = promises[at].amount_due(account.total + room, promises, places, totals[..at])
+  if due > account.total { Money(due - account.total) } else { none }
 }

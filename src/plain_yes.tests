@@ -193,6 +193,9 @@ test "a yes is the same as copying the statement, whatever the others reply" (se
       answer = samples.yes(line.backer, line.contribution, items)
     }
 
-    expect resettle(clock) == resettle(copied)
+    // Only a plain yes is marked when it falls short.
+    var result = resettle(clock)
+    for edit position in result.backers { position.beyond_yes = none }
+    expect result == resettle(copied)
   }
 }

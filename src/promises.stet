@@ -89,7 +89,7 @@ pub spec fn is_at_limits(shares: [Money], gaps: [Money], promise: Promise, work:
 }
 
 // How much more of the gaps the promise allows the backer to pay, item by item, in units.
-pub spec fn room_in_gaps(shares: [Money], gaps: [Money], promise: Promise, work: [Item]) -> Int {
+spec fn room_in_gaps(shares: [Money], gaps: [Money], promise: Promise, work: [Item]) -> Int {
   range_list(0, min(work.size, min(shares.size, gaps.size)))
     .sum(at => min(largest_share(promise, work[at]) - shares[at].units, gaps[at].units))
 }
@@ -106,6 +106,23 @@ pub spec fn is_used_up(
     or (promise.terms is :matching(terms)
       and (total.units + 1) * 1_000_000
         > given_by(terms.of, promises, earlier) * terms.percent.units)
+}
+
+// Whether `more` is the most that the backer at `at`, who has these shares, could add to them.
+pub spec fn is_most_to_add(
+  more: Money,
+  at: Int,
+  promises: [Promise],
+  totals: [Money],
+  shares: [Money],
+  gaps: [Money],
+  work: [Item],
+) -> Bool {
+  if not (0 <= at < min(totals.size, promises.size)) { return false }
+  room = room_in_gaps(shares, gaps, promises[at], work)
+  more.units <= room
+    and allows_total(promises[at], totals[at] + more, promises, totals[..at])
+    and (more.units == room or is_used_up(promises[at], totals[at] + more, promises, totals[..at]))
 }
 
 // Whether `narrow` is the same promise, with perhaps a lower cap and more items excluded.
@@ -180,6 +197,33 @@ internal fn Promise.limit_for(self, item: Item) -> Money {
   }
 }
 
+// Returns how much more of the gaps the backer would pay, beside these shares, if it had the money.
+internal fn Promise.room_in(self, work: [Item], shares: [Money], gaps: [Money]) -> Money {
+  proved require shares.size == work.size, gaps.size == work.size
+  proved require gaps.sum().units <= Int.max_value()
+  proved require every at, item in work { shares[at].units <= largest_share(self, item) }
+
+  claim never panics
+  claim result.units == room_in_gaps(shares, gaps, self, work) and result <= gaps.sum()
+  claim if result == 0 { is_at_limits(shares, gaps, self, work) }
+
+  var room: Money = 0
+  for at, item in work {
+    invariant room <= gaps[..at].sum()
+    invariant room.units == range_list(0, at).sum(done => {
+      min(largest_share(self, work[done]) - shares[done].units, gaps[done].units)
+    })
+
+    invariant room > 0 or every done in 0..at {
+      gaps[done] == 0 or shares[done].units == largest_share(self, work[done])
+    }
+
+    room += min(@limit_for(item) - shares[at], gaps[at])
+  }
+
+  room
+}
+
 // Whether `places` has the position of each backer's promise, and nothing else.
 pub spec fn has_places_of(places: Map<Name, Int>, promises: [Promise]) -> Bool {
   (every at, promise in promises { places.get(promise.backer) == at })
@@ -212,6 +256,7 @@ internal fn Promise.amount_due(
 
   claim never panics
   claim allows_total(self, result, promises, earlier)
+  claim result <= most
   claim result == most or is_used_up(self, result, promises, earlier)
 
   ceiling = min(most, @cap else most)

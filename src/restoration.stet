@@ -134,6 +134,15 @@ internal fn Restoration.replied(self) -> Set<Name> {
   @declined.union(Set.of(@answers.map(answer => answer.backer)))
 }
 
+// Returns the backers whose answer today is a plain yes.
+internal fn Restoration.said_yes(self) -> Set<Name> {
+  claim every backer: Name {
+    result.has(backer) == any answer in @answers { answer.backer == backer and answer.yes == true }
+  }
+
+  Set.of(@answers.filter(answer => answer.yes == true).map(answer => answer.backer))
+}
+
 pub type Problem =
   | repeated_backer(Name)
   | repeated_item(Name)

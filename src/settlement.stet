@@ -14,7 +14,7 @@ import ./ledger { Account, Ledger }
 import ./plain_yes { accepts, has_yes, keeps_others, spells_out }
 import ./promises {
   Promise, descends_from, follows_replacements, allows_total, allows_share, is_at_limits,
-  is_excluded, is_narrower, is_used_up, places_of, room_in_gaps,
+  is_excluded, is_most_to_add, is_narrower, is_used_up, places_of,
 }
 import ./restoration {
   Restoration, Revision, backers_of, has_promised, lists_are_fundable, net_paid, replacements_in,
@@ -360,6 +360,14 @@ fn settle(
     replied.has(promise.backer) or spares_the_owner(result, at, promises)
   }
 
+  claim every at, position in result.backers {
+    if position.beyond_yes is some(more) {
+      says_yes(position.backer, restoration) and more > 0 and could_add(result, at, promises, more)
+    } else {
+      not says_yes(position.backer, restoration) or spares_the_owner(result, at, promises)
+    }
+  }
+
   claim any ledger: Ledger {
     is_allowed(ledger, today, before, backers_of(before.promises))
       and gives_most_allowed(ledger.totals(), today, before, backers_of(before.promises))
@@ -382,6 +390,7 @@ fn settle(
   revised = fund_revision(today, agreements, replied)
   everyone = backers_of(before.promises)
   without_consent = fund_revision(today, agreements, everyone)
+  beyond_yes = shortfalls(restoration, today, revised)
 
   var backers = List<Position>()
   for at, promise in today.promises {
@@ -392,6 +401,7 @@ fn settle(
         and reports(position, revised.accounts[done])
         and position.agreed == agreements[done].total
         and position.withdrawn == agreements[done].withdrawn
+        and position.beyond_yes == beyond_yes[done]
         and asks_as_needed(
           position.consent,
           today.promises[done],
@@ -401,7 +411,9 @@ fn settle(
         )
     }
 
-    backers.push(position_of(restoration, promise, agreements[at], revised.accounts[at], paid[at]))
+    var position = position_of(restoration, promise, agreements[at], revised.accounts[at], paid[at])
+    position.beyond_yes = beyond_yes[at]
+    backers.push(position)
   }
 
   proof sums_agree(backers, revised)
@@ -458,6 +470,34 @@ fn settle(
     backers,
     history,
   }
+}
+
+// Returns, for each backer whose plain yes falls short, how much more it could pay.
+fn shortfalls(restoration: Restoration, today: Revision, ledger: Ledger) -> List<Money?> {
+  spec promises = today.promises
+
+  proved require today.is_fundable(), keeps_promises(ledger, promises, today.work)
+
+  claim never panics
+  claim result.size == promises.size and every at, promise in promises {
+    shares = ledger.accounts[at].shares
+    if result[at] is some(more) {
+      says_yes(promise.backer, restoration)
+        and more > 0
+        and is_most_to_add(more, at, promises, ledger.totals(), shares, ledger.gaps, today.work)
+    } else {
+      not says_yes(promise.backer, restoration)
+        or leaves_no_needless_gap(ledger, at, promises, today.work)
+    }
+  }
+
+  said_yes = restoration.said_yes()
+  places = places_of(today.promises)
+  totals = ledger.accounts.map(account => account.total)
+  List.filled_by(today.promises.size, at => {
+    if not said_yes.has(today.promises[at].backer) { return none }
+    plain_yes.shortfall(ledger, at, today.promises, places, totals, today.work)
+  })
 }
 
 fn position_of(

@@ -52,12 +52,20 @@ fn contributions(settlement: Settlement) -> Text {
       money_or_dash(position.repayment),
     ]
 
-    if position.consent is not none { row.push("if it consents") }
-    if position.reply is some(reply) { row.push("has {reply.name}") }
+    marks = marks_of(position)
+    if not marks.is_empty() { row.push(marks.join("; ")) }
     rows.push(row)
   }
 
   unicode.format_table(rows, [:left, :right, :right, :right, :right, :right])
+}
+
+fn marks_of(position: Position) -> List<Text> {
+  var marks = List<Text>()
+  if position.consent is not none { marks.push("if it consents") }
+  if position.reply is some(reply) { marks.push("has {reply.name}") }
+  if position.beyond_yes is some(more) { marks.push("{money(more)} more needs a new answer") }
+  marks
 }
 
 table explain(reason: Reason) -> Str {

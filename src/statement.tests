@@ -142,12 +142,13 @@ test "a statement has each backer's figures, withdrawals and requests" (seed: u6
     var rows = List<Text>(), withdrawn = List<Text>(), asked = List<Text>()
     for b in settlement.backers {
       figures = "{b.agreed} {b.contribution} {b.paid} {or_dash(b.top_up)} {or_dash(b.repayment)}"
-      mark = match b.reply {
+      var mark: Text = match b.reply {
         some(:answered) => " has answered"
         some(:declined) => " has declined"
         none => if b.consent is none { "" } else { " if it consents" }
       }
 
+      if b.beyond_yes is some(more) { mark.add("; {more} more needs a new answer") }
       rows.push("{b.backer} {figures}{mark}")
       for share in b.withdrawn { withdrawn.push("{b.backer} {share.amount} for {share.item}") }
       request = b.consent else continue
