@@ -3,9 +3,10 @@ import random
 import ./cases
 import ./consent { Answer }
 import ./model
-import ./restoration { Restoration }
+import ./restoration { Payment, Restoration }
 import ./samples {
-  capped, dial, fixed, remainder, repair, replacement, revision, says_yes, shared_clock, yes,
+  capped, dial, fixed, matching, remainder, repair, replacement, revision, says_yes, shared_clock,
+  yes,
 }
 import ./settlement { Settlement, resettle }
 import ./statement
@@ -76,6 +77,44 @@ test "a yes is marked if an odd penny left an item out of its request" {
 
   arbors = two_pennies_short("Arbors")
   expect lines(arbors)[1] == (8000, "has answered") and arbors.gap == 0
+}
+
+// Each backer has paid 7,000, and the wheels turn out to cost less to replace.
+fn cheap_wheels(answers: [Answer]) -> Settlement {
+  var clock = Restoration { ..shared_clock(), answers }
+  clock.revised_work[0].cost = 2000
+  clock.promises[1].allows_changed_work = true
+  clock.payments = clock.promises.map(promise => Payment { backer: promise.backer, amount: 7000 })
+  resettle(clock)
+}
+
+test "a repayment that hangs on another backer's consent is marked" {
+  result = cheap_wheels([])
+  expect lines(result) == [(7000, "if it consents"), (3000, "6,000.00 if nobody consents")]
+  expect result.backers[1].repayment == 4000
+}
+
+test "it's marked after the backer's own reply, and not after the other's" {
+  expect lines(cheap_wheels([says_yes("Town")]))[1]
+    == (3000, "has answered; 6,000.00 if nobody consents")
+  expect lines(cheap_wheels([Answer { backer: "Town", yes: false }]))[1]
+    == (3000, "has declined; 6,000.00 if nobody consents")
+  expect lines(cheap_wheels([says_yes("Fund")])) == [(7000, "has answered"), (3000, "")]
+  expect lines(cheap_wheels([Answer { backer: "Fund", yes: false }]))
+    == [(4000, "has declined"), (6000, "")]
+}
+
+test "a newcomer's contribution is marked too" {
+  clock = Restoration { ..shared_clock(), agreed_promises: [shared_clock().promises[0]] }
+  expect lines(resettle(clock))
+    == [(7000, "if it consents"), (10_500, "13,500.00 if nobody consents")]
+}
+
+test "a line may have both sums, and the one without consent may be 0" {
+  promises = [fixed("Fund", 1500), fixed("Ann", 1000), matching("Trust", 100, ["Ann"])]
+  result = fund_declines(revision(promises, [], [dial("Hands", 3000)]), says_yes("Trust"))
+  expect lines(result)[2]
+    == (500, "has answered; 500.00 more needs a new answer; 0.00 if nobody consents")
 }
 
 // Every backer has either declined or said yes.
