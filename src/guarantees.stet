@@ -120,6 +120,18 @@ spec fn are_reported(backers: [Position], ledger: Ledger) -> Bool {
   }
 }
 
+// Whether `without_consent` has the ledger's sum for each backer who isn't asked and gives another
+// sum there, and for nobody else.
+spec fn are_warned_of(backers: [Position], ledger: Ledger) -> Bool {
+  backers.size == ledger.accounts.size and every at, position in backers {
+    if position.without_consent is some(sum) {
+      position.consent is none and sum == ledger.accounts[at].total and sum != position.contribution
+    } else {
+      position.consent is not none or position.contribution == ledger.accounts[at].total
+    }
+  }
+}
+
 spec fn is_within_terms(settlement: Settlement, promises: [Promise], work: [Item]) -> Bool {
   totals = settlement.backers.map(position => position.contribution)
   totals.size == promises.size and every backer, promise in promises {

@@ -57,11 +57,12 @@ pub fn resettle(restoration: Restoration) -> Settlement {
   revised = shares(story.held(today, replied(restoration)), work)
   everyone = restoration.promises.map(promise => promise.backer)
   cost = work.sum(item => item.cost)
+  unasked = contributions(story.held(today, everyone), work)
   var settlement = Settlement {
     agreed_cost: story.lists[today - 1].work.sum(item => item.cost),
     revised_cost: cost,
     gap: cost - revised.sum(row => row.sum()),
-    gap_without_consent: cost - contributions(story.held(today, everyone), work).sum(),
+    gap_without_consent: cost - unasked.sum(),
     work,
     gaps: List.filled_by(work.size, at => Money(work[at].cost - revised.sum(row => row[at]))),
     backers: List.filled_by(
@@ -75,6 +76,12 @@ pub fn resettle(restoration: Restoration) -> Settlement {
     if not restoration.answers.has(Answer { backer, yes: true }) { continue }
     more = could_add(settlement, at, story.held(today, []))
     if more > 0 { settlement.backers[at].beyond_yes = more }
+  }
+
+  for at, edit line in settlement.backers {
+    if line.consent is none and line.contribution != unasked[at] {
+      line.without_consent = unasked[at]
+    }
   }
 
   settlement

@@ -56,6 +56,8 @@ pub data Position {
   reply: Reply? = none,
   // If it said a plain yes, how much more it could pay toward the gaps with a new answer.
   beyond_yes: Money? = none,
+  // If it isn't asked, its contribution if nobody consents, unless that's the same.
+  without_consent: Money? = none,
 }
 
 // The reply is for the statement. Whoever reads the JSON already has it in the restoration.
@@ -180,13 +182,15 @@ pub fn resettle(restoration: Restoration) -> Settlement {
   }
 
   // The gap without consent is what's left when each gives the most that it could, if all who
-  // agreed to the work and haven't answered declined.
+  // agreed to the work and haven't answered declined. The owner is told of each backer who isn't
+  // asked, and would then give another sum.
   claim if succeeds {
     before = replay(restoration).budget
     any ledger: Ledger {
       is_allowed(ledger, revision, before, backers_of(before.promises))
         and gives_most_allowed(ledger.totals(), revision, before, backers_of(before.promises))
         and result.gap_without_consent == ledger.gaps.sum()
+        and are_warned_of(result.backers, ledger)
     }
   }
 

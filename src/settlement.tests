@@ -60,6 +60,7 @@ test "the random restorations reach each kind of outcome" {
 
   backers = settlements.flat_map(s => s.backers)
   expect backers.count(b => b.top_up > 0) >= 20 and backers.count(b => b.repayment > 0) >= 20
+  expect backers.count(b => b.without_consent is not none) >= 10
   for reason in withdrawals.Reason.all {
     expect backers.count(b => b.withdrawn.any(share => share.reason == reason)) >= 10
   }
