@@ -26,6 +26,7 @@ None.
 15. Only a revision's own `"yes": true` answers are filled in from its statement. Any other answer counts
     just as it's written, so a restoration without `yes` has the figures that it always had.
 16. The owner is always told when a backer who said a plain yes today could pay more straight toward a gap.
+17. The owner is always told when an unasked backer's contribution would differ if nobody consents.
 
 ## Other rules
 - A backer's money is tied to items only by its terms. The agreed order fixes how much each backer
@@ -54,6 +55,7 @@ None.
   differently from the statement's, and rarely a backer who hasn't replied is then asked about changed work.
 - `beyond_yes` goes by the figures that are shown, in which everyone who is asked consents. It leaves out what a
   new answer would add to a match of that backer, and any room that moving others' money would make.
+- A line that has both sums gives `beyond_yes` first, and ends with the one for if nobody consents.
 - `"yes": null` is refused, and so is a `yes` beside `"items": []`. An `up_to` of null is the same as none.
   `"yes": false` is an answer, so its backer can't also be in `declined`.
 - Matching money matches the recalculated contributions of the backers that it names, whether or not

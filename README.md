@@ -99,6 +99,11 @@ The figures assume that everyone who is asked will consent, and `gap_without_con
 gap if nobody does. A backer in `declined` is held to what it would pay unasked, and the rest falls to
 the others, or to the owner.
 
+So a top-up or a repayment can hang on another backer's consent. If a backer isn't asked, and would contribute
+another sum if nobody consents, its result has that sum as `without_consent`. That goes for newcomers too, and
+for those who have answered or declined. Its line ends "6,000.00 if nobody consents", after a semicolon if it has
+another mark. This is no worst case, since only some may decline, and then even an unmarked line can change.
+
 ## Answers
 
 Most backers who are asked simply say yes:
@@ -162,7 +167,7 @@ the revision that made the replacement.
 - `payments` stays one list, and is squared against today's contributions.
 
 The results then have a `history`. For each earlier revision it gives the `cost`, the `gap` and the `backers`,
-each with `backer`, `contribution` and `withdrawn`. The statement ends with the same figures.
+each with just `backer`, `contribution` and `withdrawn`. The statement ends with the same figures.
 
 Each revision's lists are checked against the one before, and a refusal names an earlier revision by its
 number, from 1.
@@ -223,6 +228,7 @@ The owner's gap:
 - No item has a gap while a backer who hasn't answered or declined could pay a penny more toward it.
 - The gap without consent is what the same rules leave if everyone but the newcomers is held to its limit
   and to accepted work. If nobody is asked, it equals the gap.
+- A backer has `without_consent` just when it isn't asked and would contribute another sum then. It's that sum.
 
 Consent and withdrawals:
 

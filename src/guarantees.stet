@@ -120,15 +120,17 @@ spec fn are_reported(backers: [Position], ledger: Ledger) -> Bool {
   }
 }
 
-// Whether `without_consent` has the ledger's sum for each backer who isn't asked and gives another
-// sum there, and for nobody else.
-spec fn are_warned_of(backers: [Position], ledger: Ledger) -> Bool {
-  backers.size == ledger.accounts.size and every at, position in backers {
-    if position.without_consent is some(sum) {
-      position.consent is none and sum == ledger.accounts[at].total and sum != position.contribution
-    } else {
-      position.consent is not none or position.contribution == ledger.accounts[at].total
-    }
+spec fn are_warned_of(backers: [Position], without_consent: Ledger) -> Bool {
+  backers.size == without_consent.accounts.size
+    and every at, position in backers { is_warned_of(position, without_consent.accounts[at].total) }
+}
+
+// Whether the position shows this total, just when its backer isn't asked and gives another sum.
+spec fn is_warned_of(position: Position, total: Money) -> Bool {
+  if position.without_consent is some(sum) {
+    position.consent is none and sum == total and sum != position.contribution
+  } else {
+    position.consent is not none or position.contribution == total
   }
 }
 

@@ -146,6 +146,16 @@ test "what a yes falls short by is written to JSON, where it applies" with scena
   })
 }
 
+test "a contribution without consent is written to JSON, where it applies" with scenarios {
+  with_tool(() => {
+    fund = `{"backer": "Fund", "terms": {"type": "remainder"}}`
+    input = new_hands.cut_text(`"answers"`).0 + `"agreed_promises": [` + fund + "]}"
+    output = run_command("--json", input).stdout
+    expect output.count(`"without_consent"`) == 1
+    expect json.parse(output).at("backers").item(1).at("without_consent").json() == "2000.00"
+  })
+}
+
 test "a yes is refused if it isn't true or false, or doesn't stand alone" with scenarios {
   with_tool(() => {
     mixed = `"Town" has an answer with yes, and also up_to or items`

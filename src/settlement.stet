@@ -376,6 +376,7 @@ fn settle(
     is_allowed(ledger, today, before, backers_of(before.promises))
       and gives_most_allowed(ledger.totals(), today, before, backers_of(before.promises))
       and result.gap_without_consent == ledger.gaps.sum()
+      and are_warned_of(result.backers, ledger)
   }
 
   claim if result.backers.all(position => position.consent is none) {
@@ -406,6 +407,7 @@ fn settle(
         and position.agreed == agreements[done].total
         and position.withdrawn == agreements[done].withdrawn
         and position.beyond_yes == beyond_yes[done]
+        and is_warned_of(position, without_consent.accounts[done].total)
         and asks_as_needed(
           position.consent,
           today.promises[done],
@@ -417,6 +419,11 @@ fn settle(
 
     var position = position_of(restoration, promise, agreements[at], revised.accounts[at], paid[at])
     position.beyond_yes = beyond_yes[at]
+    otherwise = without_consent.accounts[at].total
+    if position.consent is none and otherwise != position.contribution {
+      position.without_consent = otherwise
+    }
+
     backers.push(position)
   }
 
@@ -523,6 +530,7 @@ fn position_of(
     and result.agreed == agreement.total
     and result.withdrawn == agreement.withdrawn
   claim asks_as_needed(result.consent, promise, agreement, revised, work)
+  claim result.without_consent is none
 
   Position {
     backer: promise.backer,

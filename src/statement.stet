@@ -65,6 +65,7 @@ fn marks_of(position: Position) -> List<Text> {
   if position.consent is not none { marks.push("if it consents") }
   if position.reply is some(reply) { marks.push("has {reply.name}") }
   if position.beyond_yes is some(more) { marks.push("{money(more)} more needs a new answer") }
+  if position.without_consent is some(sum) { marks.push("{money(sum)} if nobody consents") }
   marks
 }
 

@@ -149,6 +149,10 @@ test "a statement has each backer's figures, withdrawals and requests" (seed: u6
       }
 
       if b.beyond_yes is some(more) { mark.add("; {more} more needs a new answer") }
+      if b.without_consent is some(sum) {
+        mark.add("{if mark.is_empty() { "" } else { ";" }} {sum} if nobody consents")
+      }
+
       rows.push("{b.backer} {figures}{mark}")
       for share in b.withdrawn { withdrawn.push("{b.backer} {share.amount} for {share.item}") }
       request = b.consent else continue
