@@ -3,10 +3,11 @@ import random
 import ./cases
 import ./consent { Answer, Request, Share }
 import ./model
+import ./promises { Promise, Scope }
 import ./restoration { Payment, Restoration, Revision }
 import ./samples {
-  dial, late_wheels, remainder, repair, replacement, replacing, revision, shared_clock, towns_yes,
-  yes,
+  dial, fixed, for_repairs, late_wheels, remainder, repair, replacement, replacing, revision,
+  says_yes, shared_clock, towns_yes, yes,
 }
 import ./settlement { Contribution, Outcome, Settlement, resettle }
 import ./withdrawals { Withdrawal }
@@ -86,6 +87,40 @@ test "a later replacement withdraws the share as it lay in the revision before" 
   expect result.backers[1].consent
     == Request { rise: 5500, changed_work: [Share { item: "Dial", amount: 8000 }] }
   expect (result.gap, result.gap_without_consent) == (0, 8000)
+}
+
+// The wheels cost more, and the hands become part of the dial. The Fund isn't asked about the
+// hands, since its money moves off them for Ann.
+fn dearer_wheels() -> Restoration {
+  ann = Promise { ..remainder("Ann"), covers: Scope { kinds: Set.of(["dial", "case"]) } }
+  var clock = revision(
+    [for_repairs(fixed("Fund", 5000)), for_repairs(fixed("Trust", 6000)), ann],
+    [repair("Wheels", 1000), Item { ..repair("Hands", 5000), kind: "case" }, dial("Dial", 5000)],
+    [repair("Wheels", 8000), dial("Hands", 5000), dial("Dial", 5000)],
+  )
+
+  clock.kinds.add("case")
+  clock
+}
+
+fn Restoration.then_replace_dial(take self, answers: [Answer]) -> Restoration {
+  var work = copy @revised_work
+  work[2].treatment = :replacement
+  Restoration { ..@then(answers, work), declined: Set.of(["Trust"]) }
+}
+
+test "if nobody was left to ask, the share that's withdrawn is the one on the last statement" {
+  answers = [says_yes("Trust"), says_yes("Ann")]
+  last = resettle(Restoration { ..dearer_wheels(), answers })
+  expect last.backers.all(b => b.consent is none) and last.backers[1].shares[2] == 1500
+
+  result = resettle(dearer_wheels().then_replace_dial(answers))
+  expect result.backers[1].withdrawn
+    == [Withdrawal { item: "Dial", amount: 1500, reason: :replaced }]
+  expect result.backers.map(b => b.contribution) == [5000, 4500, 8500]
+  expect result.backers[2].consent
+    == Request { rise: 1500, changed_work: [Share { item: "Dial", amount: 5000 }] }
+  expect (result.gap, result.gap_without_consent) == (0, 5000)
 }
 
 // The Town alone pays for the dial, which was agreed at 8,000.
