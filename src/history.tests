@@ -283,6 +283,36 @@ test "an earlier revision is settled as today's is if all who haven't answered d
   }
 }
 
+// Those who are asked reply, until nobody is left to ask.
+fn fully_answered(edit rng: random.Rng, take clock: Restoration) -> Restoration {
+  while resettle(clock).backers.first_where(b => b.consent is not none) is some(asked) {
+    clock.answers.push(Answer { backer: asked.backer, yes: rng.below(4) > 0 })
+  }
+
+  clock
+}
+
+test "once nobody is left to ask, each withdrawal is a share on the last statement" (seed: u64) {
+  var rng = random.new(seed)
+  for round in 0..40 {
+    drawn = if round % 4 == 0 {
+      cases.random_history(edit rng)
+    } else {
+      cases.random_revision(edit rng, cases.crowded_promises(edit rng))
+    }
+
+    var clock = fully_answered(edit rng, drawn)
+    last = resettle(clock)
+    clock.answers += clock.declined.map(backer => Answer { backer, yes: false })
+    for at, position in resettle(cases.revised_again(edit rng, clock)).backers {
+      for line in position.withdrawn {
+        item = last.work.find_where(each => each.name == line.item) else panic("not listed")
+        expect line.amount == last.backers[at].shares[item]
+      }
+    }
+  }
+}
+
 test "the order of an earlier revision's work changes no amount" (seed: u64) {
   var rng = random.new(seed)
   for _ in 0..10 {

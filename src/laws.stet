@@ -22,6 +22,36 @@ pub spec fn start_alike(a: Restoration, b: Restoration, count: Int) -> Bool {
     and identical(a.earlier_revisions[..count], b.earlier_revisions[..count])
 }
 
+// If a revision's statement asks nobody, its shares are the ones that the next revision withdraws.
+pub proof fn last_statement_stands(last: Restoration, next: Restoration) {
+  require last.is_valid(), next.is_valid(), is_revised_as(last, next)
+  require resettle(last) returns _, replay(last) returns _, last.today() returns _
+  require resettle(next) returns _, replay(next) returns _, next.today() returns _
+  require every shown in resettle(last).backers { shown.consent is none }
+
+  claim every at, position in resettle(next).backers {
+    covers = next.today().promises[at].covers
+    every shown in resettle(last).backers {
+      if shown.backer == position.backer {
+        position.withdrawn == lost_lines(covers, last.revised_work, shown.shares, next.revised_work)
+      }
+    }
+  }
+}
+
+// Whether `next` has the same past as `last`, and then today's revision of it as an earlier one.
+// `declined` isn't carried over, so each refusal has to be an answer.
+pub spec fn is_revised_as(last: Restoration, next: Restoration) -> Bool {
+  count = last.earlier_revisions.size
+  today = Revision { work: last.revised_work, promises: last.promises, answers: last.answers }
+  last.declined.is_empty()
+    and identical(next.agreed_work, last.agreed_work)
+    and identical(next.agreed_promises, last.agreed_promises)
+    and next.earlier_revisions.size == count + 1
+    and identical(next.earlier_revisions[..count], last.earlier_revisions)
+    and identical(next.earlier_revisions[count], today)
+}
+
 // Small changes never add up to a large one. A backer who has said nothing since the agreed budget,
 // and isn't asked, pays at most its first contribution plus today's `allows_rise`, for agreed work.
 pub proof fn silence_binds_nobody(restoration: Restoration, backer: Name) {

@@ -25,12 +25,25 @@ fn story_of(restoration: Restoration) -> Story {
 
   var story = Story { lists: [agreed] + revisions }
   for number in 0..revisions.size {
-    promises = story.held(number, story.lists[number].promises.map(promise => promise.backer))
-    story.shares.push(shares(promises, story.lists[number].work))
+    story.shares.push(story.final_shares(number))
     story.copy_requests(number + 1)
   }
 
   story
+}
+
+// The shares on its statement if that asks nobody, and otherwise those if all the silent declined.
+fn Story.final_shares(self, number: Int) -> List<List<Money>> {
+  list = @lists[number]
+  everyone = list.promises.map(promise => promise.backer)
+  shown = shares(@held(number, list.answers.map(answer => answer.backer)), list.work)
+  for at, backer in everyone {
+    if @request(number, backer, shown[at]) != Request { rise: 0, changed_work: [] } {
+      return shares(@held(number, everyone), list.work)
+    }
+  }
+
+  shown
 }
 
 // Works out what each backer is asked before anyone replies, and has each yes accept that.
