@@ -147,13 +147,17 @@ neither true nor false, and an answer with `yes` and also `up_to` or `items`.
 ## When the work changes again
 
 Leave `agreed_work` as it is. Move the old `revised_work`, `promises` and `answers` to the end of
-`earlier_revisions`, and give today's in their place. Start `declined` afresh, and keep `replaces` only in
-the revision that made the replacement.
+`earlier_revisions`, and give today's in their place. Carry each refusal in `declined` over to that revision's
+answers, as `"yes": false`, and start `declined` afresh. Keep `replaces` only in the revision that made the
+replacement.
 
     "earlier_revisions": [{"work": […], "promises": […], "answers": […]}]
 
-- Silence isn't consent. An earlier revision is settled as today's would be if everyone who hasn't answered
-  declined. Its newcomers pay.
+- If an earlier revision's statement, with its answers, asks nobody, its shares stand. So a share that's
+  withdrawn next is the one on that statement.
+- Otherwise, silence isn't consent. The revision is settled as today's would be if everyone who hasn't answered
+  declined, and its newcomers pay. That can place the shares differently, even if all that was left to ask
+  about was an odd penny.
 - Each revision starts from the one before. Wherever this page says "agreed" of a cost, a contribution, a
   share or a list, it then means that one's. Anyone may be asked for more, whatever it answered before.
 - A limit runs through the whole restoration. It starts as the backer's contribution, in the agreed budget or
@@ -196,7 +200,7 @@ items, and 15 s for 5,000 and 500.
 Each move is spread over all the items, so it's slower if many later backers each move all the earlier
 ones. With 500 items, 250 grants that each took a whole item from 4,750 donors took about 45 s.
 
-Each earlier revision shares out the work once more. Ten of them took about 3 s with 80,000 backers and 30
+Each earlier revision shares out the work once more, or twice if anyone was left to ask. Ten of them took about 3 s with 80,000 backers and 30
 items, and 100 took about 2 s with 1,000 and 200. If a promise excludes an item by name, twice the revisions
 can take four times as long, which only shows with thousands of them: 20,000 small ones took 3 s.
 
@@ -264,6 +268,8 @@ Earlier revisions:
 - Each keeps its promises, and holds everyone but its newcomers to their limits and to accepted work. Within
   that, each backer in turn gives the most that it could, and withdrawals are listed as they are today.
 - The history has those contributions and withdrawals, and they add up with its gap to its cost.
+- If a statement asks nobody and has nobody in `declined`, and today's revision comes straight after it, today's
+  withdrawals are of the shares on that statement. Between two earlier revisions, that's only tested.
 - Nothing in a later revision changes an earlier one's figures in the history.
 - A backer from the agreed budget who has never answered or allowed changed work, and isn't asked today, pays
   at most its first contribution plus today's `allows_rise`. It pays only for items with the kind and
@@ -273,7 +279,7 @@ Where the proofs stop:
 
 - The proofs know only the input, and not the statements that you sent. If you edit a revision's work or
   promises after a yes, the yes covers the new figures, and nobody is warned. And an earlier revision is
-  settled afresh, so its shares can differ from its last statement's, even if nobody was left to ask.
+  settled afresh, so its shares can differ from its last statement's if you edit it, or leave out a refusal.
 - A withdrawal is the share that the library itself placed, in the agreed budget or the revision before. Those
   shares are proved to keep the promises and to add up to the right contributions. Each single spread or
   straight move is proved to be in proportion, to within a penny. Where the money ends up is only tested.
@@ -289,7 +295,7 @@ Where the proofs stop:
   settlement is compared with it on random restorations of up to 7 backers, about 6 items in a list and
   4 earlier revisions.
 - That renaming items moves only odd pennies, unless money moves through two backers or more. That test has
-  no answers or earlier revisions, and with a plain yes a name can decide more, as above.
+  no answers or earlier revisions, and with those an odd penny, and so a name, can decide more, as above.
 - That the order in which any work list gives its items changes no amount.
 - Who is marked as having answered or declined, and that `"yes": false` gives the same settlement as declining.
 - Which mistake and which revision a refusal names, and which differences in spelling make two names read alike.

@@ -59,6 +59,9 @@ pub spec fn answer_from(answers: [Answer], backer: Name) -> Answer? {
   answers.first_where(answer => answer.backer == backer)
 }
 
+// Returns the backers who gave these answers.
+pub fn answered(answers: [Answer]) -> Set<Name> { Set.of(answers.map(answer => answer.backer)) }
+
 pub fn by_backer(answers: [Answer]) -> Map<Name, Answer> {
   proved require answers.all_distinct(answer => answer.backer)
 

@@ -11,7 +11,7 @@ import ./samples {
 }
 import ./settlement { Contribution, Outcome, Settlement, resettle }
 import ./withdrawals { Withdrawal }
-import ./work { Amount, Item, Money }
+import ./work { Amount, Item, Money, Name }
 
 // Today's revision becomes an earlier one, with these answers, and the work changes again.
 fn Restoration.then(take self, answers: [Answer], work: [Item]) -> Restoration {
@@ -121,6 +121,23 @@ test "if nobody was left to ask, the share that's withdrawn is the one on the la
   expect result.backers[2].consent
     == Request { rise: 1500, changed_work: [Share { item: "Dial", amount: 5000 }] }
   expect (result.gap, result.gap_without_consent) == (0, 5000)
+}
+
+// Ann leaves the Fund a penny of the dial's work. It's asked if that penny is on the changed part.
+test "if anyone was left to ask, even for a penny, the shares are as if the silent declined" {
+  is_asked = each(true, false)
+  part: Name = if is_asked { "Hands" } else { "Arms" }
+  share: Money = if is_asked { 1269.85 } else { 1666.66 }
+  var clock = dearer_wheels()
+  clock.agreed_work[1].name = part
+  clock.revised_work[1].name = part
+  clock.promises[2].cap = 6666.66
+  answers = [yes("Trust", 9000, [part]), yes("Ann", 9000, [part])]
+  last = resettle(Restoration { ..clock, answers })
+  expect (last.backers[0].consent is not none) == is_asked
+  expect last.backers[1].shares[2] == if is_asked { Money(1666.67) } else { share }
+  expect resettle(clock.then_replace_dial(answers)).backers[1].withdrawn
+    == [Withdrawal { item: "Dial", amount: share, reason: :replaced }]
 }
 
 // The Town alone pays for the dial, which was agreed at 8,000.

@@ -27,6 +27,7 @@ pub proof fn last_statement_stands(last: Restoration, next: Restoration) {
   require last.is_valid(), next.is_valid(), is_revised_as(last, next)
   require resettle(last) returns _, replay(last) returns _, last.today() returns _
   require resettle(next) returns _, replay(next) returns _, next.today() returns _
+  require last.replied() returns _
   require every shown in resettle(last).backers { shown.consent is none }
 
   claim every at, position in resettle(next).backers {
@@ -37,6 +38,8 @@ pub proof fn last_statement_stands(last: Restoration, next: Restoration) {
       }
     }
   }
+
+  shown_ledger_stands(last, next)
 }
 
 // Whether `next` has the same past as `last`, and then today's revision of it as an earlier one.

@@ -1,6 +1,6 @@
 // Everything that's known about a restoration, and the mistakes that stop it from being resettled.
 import json { Json }
-import ./consent { Answer }
+import ./consent { Answer, answered }
 import ./funding { fund }
 import ./plain_yes { has_yes, keeps_others, spells_out }
 import ./promises { Promise, follows_replacements }
@@ -18,6 +18,11 @@ pub spec fn Revision.is_fundable(self) -> Bool {
     and is_unambiguous(@work)
     and @promises.all_distinct(promise => promise.backer)
     and @answers.all_distinct(answer => answer.backer)
+}
+
+// Whether each answer is from a backer who made one of these promises.
+pub spec fn Revision.is_answered_by(self, promises: [Promise]) -> Bool {
+  every answer in @answers { has_promised(promises, answer.backer) }
 }
 
 pub data Restoration {
@@ -71,6 +76,7 @@ internal fn Restoration.revision(self, number: Int) -> Revision {
     promises_after(@earlier_revisions[..number - 1], @promises_in(number)),
   )
   claim keeps_others(result.answers, @answers_in(number))
+  claim result.is_answered_by(@promises_in(number - 1))
   claim if has_yes(@answers_in(number)) {
     fund(result.promises, result.work) returns _
       and spells_out(
@@ -131,7 +137,9 @@ internal fn Restoration.replied(self) -> Set<Name> {
       == (@declined.has(backer) or any answer in @answers { answer.backer == backer })
   }
 
-  @declined.union(Set.of(@answers.map(answer => answer.backer)))
+  claim if @declined.is_empty() { identical(result, answered(@answers)) }
+
+  answered(@answers).union(@declined)
 }
 
 // Returns the backers whose answer today is a plain yes.

@@ -32,6 +32,20 @@ fn Agreement.of_newcomer(work: [Item]) -> Agreement {
   Agreement { total: 0, withdrawn: [], standing: 0, unaccepted, is_newcomer: true }
 }
 
+// Returns what to ask of the backer whose account this is, or none if there's no need.
+fn Agreement.request(self, promise: Promise, account: Account, work: [Item]) -> Request? {
+  proved require account.shares.size == work.size, @unaccepted.size == work.size
+  proved require @standing + promise.allows_rise >= 0
+
+  claim asks_as_needed(result, promise, self, account, work)
+
+  if @is_newcomer {
+    none
+  } else {
+    consent.request(promise, @standing, @unaccepted, account, work)
+  }
+}
+
 // The budget that today's revision starts from, and the earlier revisions that led to it.
 data Past {
   budget: Budget,
@@ -49,6 +63,10 @@ fn replay(restoration: Restoration) -> Past {
     result.budgets[0],
     Budget.agreed(restoration.promises_in(0), restoration.agreed_work),
   )
+  claim every number in 1..restoration.last_number() {
+    restoration.revision(number).is_answered_by(result.budgets[number - 1].promises)
+  }
+
   claim every number in 1..restoration.last_number() {
     identical(
       result.budgets[number],
@@ -102,6 +120,10 @@ fn replay(restoration: Restoration) -> Past {
     }
 
     invariant every done in 1..number {
+      restoration.revision(done).is_answered_by(budgets[done - 1].promises)
+    }
+
+    invariant every done in 1..number {
       before = budgets[done - 1]
       follows(budgets[done], restoration.revision(done), before, backers_of(before.promises))
         and shows(history[done - 1], budgets[done])
@@ -141,16 +163,28 @@ fn Budget.agreed(promises: [Promise], work: [Item]) -> Budget {
   Budget { promises, work, ledger, agreements }
 }
 
-// Settles an earlier revision. Silence isn't consent, so everyone but a newcomer is held.
+// Settles an earlier revision. If its statement asks nobody, that stands. Otherwise everyone but a
+// newcomer is held, since silence isn't consent.
 fn Budget.revised(self, revision: Revision) -> Budget {
-  proved require revision.is_fundable()
+  proved require revision.is_fundable(), revision.is_answered_by(@promises)
+
+  spec shown = fund_revision(revision, agreements_in(revision, self), answered(revision.answers))
 
   claim backers_of(@promises) returns _
   claim follows(result, revision, self, backers_of(@promises))
+  claim if is_allowed(shown, revision, self, backers_of(@promises)) {
+    identical(result.ledger, shown)
+  }
 
   var agreements = agreements_in(revision, self)
   everyone = backers_of(@promises)
-  ledger = fund_revision(revision, agreements, everyone)
+  replied = answered(revision.answers)
+  var ledger = fund_revision(revision, agreements, replied)
+  proof holding_more(ledger, revision, self, agreements, replied, everyone)
+  if asks_anyone(ledger, revision, agreements) {
+    ledger = fund_revision(revision, agreements, everyone)
+  }
+
   proof shows_agreements(revision, self, agreements, everyone)
   spec carried = agreements
   for at, account in ledger.accounts {
@@ -166,6 +200,21 @@ fn Budget.revised(self, revision: Revision) -> Budget {
   }
 
   Budget { promises: revision.promises, work: revision.work, ledger, agreements }
+}
+
+fn asks_anyone(ledger: Ledger, revision: Revision, agreements: [Agreement]) -> Bool {
+  proved require keeps_promises(ledger, revision.promises, revision.work)
+  proved require are_sound(agreements, revision)
+
+  claim never panics
+  claim result == needs_asking(ledger, revision, agreements)
+
+  for at, agreement in agreements {
+    request = agreement.request(revision.promises[at], ledger.accounts[at], revision.work)
+    if request is not none { return true }
+  }
+
+  false
 }
 
 fn Budget.outcome(self) -> Outcome {

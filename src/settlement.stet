@@ -3,8 +3,8 @@ part revisions, guarantees, laws, proofs/settlement, proofs/laws
 
 import json { Json }
 import ./consent {
-  Answer, Reply, Request, was_unaccepted, answer_from, is_authorized, is_held, is_request_for,
-  lists_changed_work, was_agreed,
+  Answer, Reply, Request, was_unaccepted, answer_from, answered, is_authorized, is_held,
+  is_request_for, lists_changed_work, was_agreed,
 }
 import ./funding {
   fund, gives_most, is_ahead, keeps_promises, keeps_wider_promises, leaves_no_needless_gap,
@@ -142,6 +142,15 @@ pub fn resettle(restoration: Restoration) -> Settlement {
   claim if succeeds and restoration.answers.is_empty() and restoration.declined.is_empty() {
     fund(revision.promises, work) returns _
       and are_reported(result.backers, fund(revision.promises, work))
+  }
+
+  // If nobody is asked, the next revision starts from the same ledger.
+  claim if succeeds {
+    before = replay(restoration).budget
+    agreements = agreements_in(revision, before)
+    agreements_in(revision, before) returns _
+      and fund_revision(revision, agreements, restoration.replied()) returns _
+      and are_reported(result.backers, fund_revision(revision, agreements, restoration.replied()))
   }
 
   // A backer who joined later isn't asked, and hasn't replied.
@@ -353,6 +362,10 @@ fn settle(
     fund(promises, work) returns _ and are_reported(result.backers, fund(promises, work))
   }
 
+  claim agreements_in(today, before) returns _
+    and fund_revision(today, agreements_in(today, before), replied) returns _
+    and are_reported(result.backers, fund_revision(today, agreements_in(today, before), replied))
+
   claim every position in result.backers { is_squared(position, restoration) }
   claim gives_most_allowed(
     result.backers.map(position => position.contribution),
@@ -541,13 +554,7 @@ fn position_of(
     top_up: if revised.total > paid { revised.total - paid } else { 0 },
     repayment: if paid > revised.total { paid - revised.total } else { 0 },
     withdrawn: agreement.withdrawn,
-    consent: if agreement.is_newcomer {
-      none
-    } else {
-      consent.request(
-        promise, agreement.standing, agreement.unaccepted, revised, restoration.revised_work,
-      )
-    },
+    consent: agreement.request(promise, revised, restoration.revised_work),
     reply: if restoration.declined.has(promise.backer) { :declined } else { agreement.reply },
   }
 }

@@ -265,3 +265,37 @@ proof fn reports_the_best(
 
   most_is_unique(best, revision, before, held)
 }
+
+proof fn same_past(last: Restoration, next: Restoration, number: Int) {
+  require last.is_well_formed(), next.is_well_formed(), is_revised_as(last, next)
+  require 0 <= number < last.last_number(), replay(last) returns _, replay(next) returns _
+
+  claim identical(replay(last).budgets[number], replay(next).budgets[number])
+
+  if number > 0 { same_past(last, next, number - 1) }
+}
+
+// The next revision starts from the ledger that the last statement showed.
+proof fn shown_ledger_stands(last: Restoration, next: Restoration) {
+  require last.is_valid(), next.is_valid(), is_revised_as(last, next)
+  require resettle(last) returns _, replay(last) returns _, last.today() returns _
+  require replay(next) returns _, last.replied() returns _
+  require every shown in resettle(last).backers { shown.consent is none }
+
+  spec budget = replay(next).budget
+
+  claim are_reported(resettle(last).backers, budget.ledger) and budget.work == last.revised_work
+  claim every at, shown in resettle(last).backers { place_in(budget.promises, shown.backer) == at }
+
+  today = last.today()
+  before = replay(last).budget
+  same_past(last, next, last.earlier_revisions.size)
+  prove identical(next.revision(last.last_number()), today)
+  prove identical(budget, before.revised(today))
+  prove today.answers.map(answer => answer.backer) == last.answers.map(answer => answer.backer)
+  prove identical(last.replied(), answered(today.answers))
+  ledger = fund_revision(today, agreements_in(today, before), last.replied())
+  prove are_reported(resettle(last).backers, ledger)
+  prove is_allowed(ledger, today, before, backers_of(before.promises))
+  prove identical(budget.ledger, ledger)
+}

@@ -140,6 +140,46 @@ proof fn shows_agreements(
   }
 }
 
+// Whether anyone but a newcomer pays what it hasn't agreed to.
+spec fn needs_asking(ledger: Ledger, revision: Revision, agreements: [Agreement]) -> Bool {
+  any at in 0..min(agreements.size, min(revision.promises.size, ledger.accounts.size)) {
+    agreement = agreements[at]
+    not agreement.is_newcomer
+      and not is_authorized(
+        revision.promises[at],
+        agreement.standing,
+        agreement.unaccepted,
+        ledger.accounts[at],
+      )
+  }
+}
+
+// A ledger asks nobody just when it would do if everyone were held, and that allows no new ledger.
+proof fn holding_more(
+  ledger: Ledger,
+  revision: Revision,
+  before: Budget,
+  agreements: [Agreement],
+  replied: Set<Name>,
+  everyone: Set<Name>,
+) {
+  require are_left_of(agreements, revision, before)
+  require keeps_promises(ledger, revision.promises, revision.work)
+  require every backer: Name {
+    everyone.has(backer) == has_promised(before.promises, backer)
+  }
+
+  require every backer in replied { everyone.has(backer) }
+
+  claim needs_asking(ledger, revision, agreements)
+    != is_within_agreements(ledger, revision, agreements, everyone)
+  claim every other: Ledger {
+    if is_within_agreements(other, revision, agreements, everyone) {
+      is_within_agreements(other, revision, agreements, replied)
+    }
+  }
+}
+
 // What the claims on `resettle` say of one backer's agreed sum, withdrawals and request.
 spec fn is_settled(
   position: Position,
