@@ -1,5 +1,6 @@
 #!/usr/bin/env python3
-"""Checks that an appeal's time grows in step with its backers, when nobody's money has to move."""
+"""Checks that an appeal's time grows in step with its backers, unless money moves along chains."""
+import itertools
 import json
 import os
 import resource
@@ -45,34 +46,68 @@ def said_yes_twice(count):
     return {"promises": donors(count), "answers": answers, "earlier_revisions": [earlier]}
 
 
+def plain(fields):
+    """The wheels are as agreed, and the backers leave a third of their cost."""
+
+    def appeal(count):
+        work = wheels(count)
+        restoration = {"kinds": ["movement"], "agreed_work": work, "revised_work": work, "payments": []}
+        return {**restoration, **fields(count)}, count * 10
+
+    return fields.__name__, appeal
+
+
+habits = ["is silent", "says yes", "says no", "funds repairs", "funds one part"]
+
+
+def replaced(first, second):
+    """Four parts of six are replaced. Each half of the backers has a habit, and many find no room."""
+
+    def appeal(count):
+        agreed = [{**wheels(count)[0], "name": f"Part {n}", "cost": count * 5} for n in range(6)]
+        revised = [{**item, "treatment": "replacement"} for item in agreed[:4]] + agreed[4:]
+        promises, answers = donors(count), []
+        for n, promise in enumerate(promises):
+            habit = first if n < count // 2 else second
+            if habit.startswith("says"):
+                answers.append({"backer": promise["backer"], "yes": habit == "says yes"})
+            elif habit == "funds repairs":
+                promise["covers"] = {"treatments": ["repair"]}
+            elif habit == "funds one part":
+                promise["covers"] = {"treatments": ["repair"], "except_items": [f"Part {4 + n % 2}"]}
+
+        earlier = [{"work": revised, "promises": promises, "answers": answers}]
+        restoration = {"kinds": ["movement"], "agreed_work": agreed, "revised_work": revised, "payments": []}
+        return {**restoration, "promises": promises, "answers": answers, "earlier_revisions": earlier}, None
+
+    return f"one half {first}, the other {second}", appeal
+
+
 def cpu_seconds(appeal, count):
-    work = wheels(count)
-    restoration = {
-        "kinds": ["movement"],
-        "agreed_work": work,
-        "revised_work": work,
-        "payments": [],
-        **appeal(count),
-    }
+    restoration, gap = appeal(count)
     text = json.dumps(restoration).encode()
     before = resource.getrusage(resource.RUSAGE_CHILDREN).ru_utime
     run = subprocess.run([os.environ["PROGRAM"], "--json"], input=text, capture_output=True, check=True)
     seconds = resource.getrusage(resource.RUSAGE_CHILDREN).ru_utime - before
 
     settlement = json.loads(run.stdout)
-    assert settlement["gap"] == count * 10
+    assert gap is None or settlement["gap"] == gap
     assert sum(backer["paid"] for backer in settlement["backers"]) == len(restoration["payments"]) * 5
     return seconds
 
 
+plain_fields = [paid_in_parts, matched_by_employers, half_joined_later, answered_twice, said_yes_twice]
+appeals = [(*plain(fields), 80_000) for fields in plain_fields]
+appeals += [(*replaced(*halves), 20_000) for halves in itertools.product(habits, habits)]
+
 # One large appeal is timed against twenty small ones, so the machine's speed doesn't matter. A search
 # of a whole list for each backer would take some twenty times as long.
 too_slow = []
-for appeal in [paid_in_parts, matched_by_employers, half_joined_later, answered_twice, said_yes_twice]:
-    small = sum(cpu_seconds(appeal, 4_000) for _ in range(20))
-    large = cpu_seconds(appeal, 80_000)
-    print(f"{appeal.__name__}: {large:.2f} s for 80,000 backers, and {small:.2f} s for 20 x 4,000")
+for name, appeal, count in appeals:
+    small = sum(cpu_seconds(appeal, count // 20) for _ in range(20))
+    large = cpu_seconds(appeal, count)
+    print(f"{name}: {large:.2f} s for {count:,} backers, and {small:.2f} s for 20 x {count // 20:,}")
     if large > 6 * small:
-        too_slow.append(appeal.__name__)
+        too_slow.append(name)
 
 assert not too_slow, too_slow
