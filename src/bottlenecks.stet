@@ -2,7 +2,7 @@
 // This is the cut of the max-flow min-cut theorem. Only proofs use this module.
 //
 // A group has a flag for each backer, from the first one on.
-import ./ledger { Ledger }
+import ./ledger { Account, Ledger, has_added, has_same_limits }
 import ./promises { Promise, is_at_limits, largest_share }
 import ./work { Item, Money }
 
@@ -39,6 +39,24 @@ pub proof fn is_stuck_at_limits(ledger: Ledger, backer: Int) {
   spec account = ledger.accounts[backer]
   prove every item in 0..ledger.costs.size { account.shares[item] == account.limits[item] }
   is_stuck_in(ledger, backer, range_list(0, ledger.accounts.size).map(at => at == backer))
+}
+
+// Whether the account is at its limit on every item but those that are marked.
+pub spec fn is_confined(account: Account, items: [Bool]) -> Bool {
+  account.shares.size == items.size
+    and account.limits.size == items.size
+    and every item, is_marked in items { is_marked or account.shares[item] == account.limits[item] }
+}
+
+// Whether the marked items are paid for, by backers whose money can go nowhere else.
+pub spec fn are_closed(ledger: Ledger, items: [Bool]) -> Bool {
+  items.size == ledger.costs.size and every item, is_marked in items {
+    if is_marked {
+      ledger.gaps[item] == 0 and every account in ledger.accounts {
+        account.shares[item] == 0 or is_confined(account, items)
+      }
+    }
+  }
 }
 
 // What the group's backers give in all.
@@ -128,6 +146,71 @@ proof fn adds_up_by_item(group: [Bool], ledger: Ledger) {
     backer => items.sum(item => member_share(group, ledger, backer, item)),
     item => placed(group, ledger, item),
   )
+}
+
+// Closed items stay closed, however money is added or moved. Their backers can't pay more for any
+// item, and give no less in all, so they pay the same for each.
+pub proof fn stay_closed(after: Ledger, before: Ledger, payer: Int, amount: Money, items: [Bool]) {
+  require are_closed(before, items), has_added(after, before, payer, amount)
+
+  claim are_closed(after, items)
+
+  group = before.accounts.map(account => is_confined(account, items))
+  all = range_list(0, items.size)
+  adds_up_by_item(group, before)
+  adds_up_by_item(group, after)
+  prove given(group, after.totals()) >= given(group, before.totals())
+  prove every item in all { placed(group, after, item) <= placed(group, before, item) } by {
+    cannot_gain(after, before, items, group, item)
+  }
+
+  prove every item in all { placed(group, after, item) == placed(group, before, item) }
+  prove every item in all { is_kept(after, items, group, item) } by {
+    cannot_gain(after, before, items, group, item)
+  }
+}
+
+// Whether the group pays for all of the item if it's marked, and is at its limits on it otherwise.
+spec fn is_kept(ledger: Ledger, items: [Bool], group: [Bool], item: Int) -> Bool {
+  group.size == ledger.accounts.size
+    and 0 <= item < min(items.size, ledger.costs.size)
+    and if items[item] {
+      ledger.gaps[item] == 0
+        and every backer, account in ledger.accounts { group[backer] or account.shares[item] == 0 }
+    } else {
+      every backer, account in ledger.accounts {
+        not group[backer] or account.shares[item] == account.limits[item]
+      }
+    }
+}
+
+proof fn cannot_gain(after: Ledger, before: Ledger, items: [Bool], group: [Bool], item: Int) {
+  require has_same_limits(after, before), is_kept(before, items, group, item)
+
+  claim placed(group, after, item) <= placed(group, before, item)
+  claim if placed(group, after, item) == placed(group, before, item) {
+    is_kept(after, items, group, item)
+  }
+
+  everyone = range_list(0, group.size)
+  if items[item] {
+    prove everyone.sum(backer => before.accounts[backer].shares[item].units)
+      == before.accounts.sum(account => account.shares[item]).units
+    prove everyone.sum(backer => after.accounts[backer].shares[item].units)
+      == after.accounts.sum(account => account.shares[item]).units
+    prove placed(group, before, item) == before.costs[item].units
+    sum_le(
+      everyone,
+      backer => member_share(group, after, backer, item),
+      backer => after.accounts[backer].shares[item].units,
+    )
+  } else {
+    sum_le(
+      everyone,
+      backer => member_share(group, after, backer, item),
+      backer => member_share(group, before, backer, item),
+    )
+  }
 }
 
 proof fn fits_in_room(group: [Bool], ledger: Ledger, promises: [Promise], work: [Item], at: Int) {

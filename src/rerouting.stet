@@ -7,7 +7,7 @@
 // ledger's proved steps.
 part proofs/rerouting
 
-import ./bottlenecks { is_stuck, is_stuck_in }
+import ./bottlenecks { are_closed, is_confined, is_stuck, is_stuck_in }
 import ./ledger { Ledger, has_added }
 import ./spreading { move_over }
 import ./work { Money }
@@ -22,22 +22,31 @@ type Search {
 }
 
 // Pays as much of `wanted` as any placing of the others' money allows, and returns that amount.
-pub fn pay_by_making_room(edit ledger: Ledger, backer: Int, wanted: Money) -> Money {
-  proved require 0 <= backer < ledger.accounts.size
+// `closed` marks the items on which an earlier search found that no room can ever be made.
+pub fn pay_by_making_room(
+  edit ledger: Ledger,
+  backer: Int,
+  wanted: Money,
+  edit closed: List<Bool>,
+) -> Money {
+  proved require 0 <= backer < ledger.accounts.size, are_closed(ledger, closed)
 
   claim never panics except ["deep recursion"]
   claim terminates
   claim result == wanted or is_stuck(ledger, backer)
   claim result <= wanted
   claim if wanted == 0 { ledger == old ledger }
-  claim has_added(ledger, old ledger, backer, result)
+  claim has_added(ledger, old ledger, backer, result) and are_closed(ledger, closed)
 
   var paid: Money = 0
   while paid < wanted {
     invariant paid <= wanted and has_added(ledger, old ledger, backer, paid)
+    invariant closed == old closed
     decreases wanted.units - paid.units
 
-    var search = find_nearest_gaps(ledger, backer) else break
+    proof bottlenecks.stay_closed(ledger, old ledger, backer, paid, closed)
+    if is_shut_out(ledger, backer, closed) { return paid }
+    var search = find_nearest_gaps(ledger, backer, edit closed) else return paid
     taken_over = move_over(edit ledger, backer, wanted - paid)
     paid += taken_over
     if taken_over > 0 { continue }
@@ -62,25 +71,47 @@ pub fn pay_by_making_room(edit ledger: Ledger, backer: Int, wanted: Money) -> Mo
     }
   }
 
+  proof bottlenecks.stay_closed(ledger, old ledger, backer, paid, closed)
   paid
 }
 
-// Works outward from the payer, a depth at a time. Returns none if no gap can be reached.
-fn find_nearest_gaps(ledger: Ledger, payer: Int) -> Search? {
-  proved require 0 <= payer < ledger.accounts.size
+// Whether it's plain, with no search, that no room can be made for the payer.
+fn is_shut_out(ledger: Ledger, payer: Int, closed: [Bool]) -> Bool {
+  proved require 0 <= payer < ledger.accounts.size, are_closed(ledger, closed)
 
   claim never panics
-  claim if result is none { is_stuck(ledger, payer) }
+  claim if result { is_stuck(ledger, payer) }
+
+  if ledger.gaps.all(gap => gap == 0) {
+    proof is_stuck_in(ledger, payer, ledger.accounts.map(_ => true))
+    return true
+  }
+
+  for item, is_closed in closed {
+    if not is_closed and ledger.headroom(payer, item) > 0 { return false }
+  }
+
+  proof is_stuck_in(ledger, payer, ledger.accounts.map(account => is_confined(account, closed)))
+  true
+}
+
+// Works outward from the payer, a depth at a time. If no gap can be reached, it closes the items
+// that it did reach, and returns none.
+fn find_nearest_gaps(ledger: Ledger, payer: Int, edit closed: List<Bool>) -> Search? {
+  proved require 0 <= payer < ledger.accounts.size, are_closed(ledger, closed)
+
+  claim never panics
+  claim if result is none {
+    is_stuck(ledger, payer) and are_closed(ledger, closed)
+  } else {
+    closed == old closed
+  }
+
   claim terminates
   claim if result is some(search) {
     search.has_missed_nothing(ledger)
       and search.hangs_from(ledger, payer)
       and search.has_reached_gap(ledger)
-  }
-
-  if ledger.gaps.all(gap => gap == 0) {
-    proof is_stuck_in(ledger, payer, ledger.accounts.map(_ => true))
-    return none
   }
 
   backer_count = ledger.accounts.size
@@ -132,6 +163,7 @@ fn find_nearest_gaps(ledger: Ledger, payer: Int) -> Search? {
   }
 
   proof is_stuck_in(ledger, payer, search.backer_depths.map(each => each is not none))
+  closed = List.filled_by(item_count, item => closed[item] or search.item_depths[item] is not none)
   none
 }
 
