@@ -192,17 +192,25 @@ into text. examples/library.stet is a whole program that uses it:
 
 ## How large an appeal can be
 
-While each backer finds room, the time grows in step with the backers: 80,000 take well under a second. A
-backer whose work is paid for, while other work isn't, searches all the earlier backers for room. If many
-do, twice the backers take four times as long. That was measured at about 5 s for 20,000 backers and 30
-items, and 15 s for 5,000 and 500.
+The time usually grows in step with the backers, whether or not they find room. With 30 items, 80,000 took under
+a second, or 1 to 1.5 s once half the parts were replaced, however many had replied. 5,000 backers and 500 items
+took under a second, though half found no room.
 
-Each move is spread over all the items, so it's slower if many later backers each move all the earlier
-ones. With 500 items, 250 grants that each took a whole item from 4,750 donors took about 45 s.
+These shapes are slower:
 
-Each earlier revision shares out the work once more, or twice if anyone was left to ask. Ten of them took about 3 s with 80,000 backers and 30
-items, and 100 took about 2 s with 1,000 and 200. If a promise excludes an item by name, twice the revisions
-can take four times as long, which only shows with thousands of them: 20,000 small ones took 3 s.
+- Where money has to move through two backers or more, the later backer searches all the earlier ones. If many
+  do, twice the backers take four times as long. With 30 items, and a third of the backers doing so, 10,000 took
+  about 15 s and 20,000 about a minute.
+- Each move is spread over all the items, so it's slow if many later backers each move all the earlier ones.
+  With 500 items, 250 grants that each took a whole item from 4,750 donors took about 50 s.
+- A search that finds no room is made at most once for each item, but that adds up. With 500 items, 499 grants
+  that each searched 4,500 percentages in vain took about 40 s.
+
+Each earlier revision shares out the work once more, or twice if anyone was left to ask. With 80,000 backers and
+30 items, ten of them took about 4 s, or 6 s with half the parts replaced and no answers. That took 1.5 s with
+20,000 backers. 100 took about a second with 1,000 backers and 200 items. If a promise excludes an item by name,
+twice the revisions can take four times as long, which only shows with thousands of them: 20,000 small ones
+took 2 s.
 
 A revision in which anyone says a plain yes shares out the work once more, however many say it.
 
@@ -300,7 +308,9 @@ Where the proofs stop:
 - Who is marked as having answered or declined, and that `"yes": false` gives the same settlement as declining.
 - Which mistake and which revision a refusal names, and which differences in spelling make two names read alike.
 - Reading and writing JSON, the statement, and the command, with up to 1,000 backers and 200 items.
-- That the time grows in step with the backers and payments, up to 80,000 backers, while each finds room.
+- That the time grows in step with the backers and payments: up to 80,000 backers while each finds room, and
+  up to 20,000 when parts are replaced and many find none, or move others over. 80,000 donors who haven't replied
+  to a replacement take under 10 s.
 - That another project can add the library and call it.
 
 ## What's checked at run time

@@ -1,7 +1,7 @@
 // Shares out the cost of one work list among the backers, in their agreed order.
 part proofs/funding
 
-import ./bottlenecks { are_closed, has_limits_of, has_no_room, is_placed_on, is_stuck }
+import ./bottlenecks { has_limits_of, has_no_room, is_placed_on, is_stuck }
 import ./ledger { Ledger }
 import ./promises {
   Promise, allows_share, allows_total, given_by, is_at_limits, is_narrower, is_used_up, places_of,
@@ -100,7 +100,7 @@ fn fund_in_order(promises: [Promise], work: [Item]) -> Ledger {
 
   places = places_of(promises)
   var ledger = Ledger.new(work.map(item => item.cost)), totals = List<Money>()
-  var closed = List.filled(work.size, false)
+  var found = rerouting.Findings.new(work.size)
   for backer, promise in promises {
     invariant ledger.costs == work.map(item => item.cost)
     invariant ledger.accounts.size == backer and totals.size == backer
@@ -117,7 +117,7 @@ fn fund_in_order(promises: [Promise], work: [Item]) -> Ledger {
       }
     }
 
-    invariant has_limits_of(ledger, promises, work) and are_closed(ledger, closed)
+    invariant has_limits_of(ledger, promises, work) and found.fit(ledger)
     invariant gives_all_due(totals, promises, work)
 
     limits = work.map(item => promise.limit_for(item))
@@ -128,8 +128,8 @@ fn fund_in_order(promises: [Promise], work: [Item]) -> Ledger {
     ledger.open_account(limits)
     spec opened = ledger
     direct = spread(edit ledger, backer, due)
-    proof bottlenecks.stay_closed(ledger, opened, backer, direct, closed)
-    rerouted = rerouting.pay_by_making_room(edit ledger, backer, due - direct, edit closed)
+    proof bottlenecks.stay_closed(ledger, opened, backer, direct, found.closed)
+    rerouted = rerouting.pay_by_making_room(edit ledger, backer, due - direct, edit found)
     spec earlier = totals
     totals.push(direct + rerouted)
     prove totals == ledger.totals()

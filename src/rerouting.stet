@@ -9,8 +9,22 @@ part proofs/rerouting
 
 import ./bottlenecks { are_closed, is_confined, is_stuck, is_stuck_in }
 import ./ledger { Ledger, has_added }
-import ./spreading { move_over }
+import ./spreading { are_places, move_over }
 import ./work { Money }
+
+// What earlier turns have found out about each item, so that each backer needn't search them all.
+pub data Findings {
+  closed: List<Bool>,       // Whether no room can ever be made on it.
+  first_movers: List<Int>,  // The first backer who may be able to move off it, straight to a gap.
+}
+
+pub fn Findings.new(item_count: Size) -> Findings {
+  Findings { closed: List.filled(item_count, false), first_movers: List.filled(item_count, 0) }
+}
+
+pub spec fn Findings.fit(self, ledger: Ledger) -> Bool {
+  are_closed(ledger, @closed) and are_places(@first_movers, ledger)
+}
 
 // One round of the search. The paying backer and the items that it could pay more for have depth 0.
 // The other backers of an item have the next depth, as do the items that they could pay more for.
@@ -22,35 +36,35 @@ type Search {
 }
 
 // Pays as much of `wanted` as any placing of the others' money allows, and returns that amount.
-// `closed` marks the items on which an earlier search found that no room can ever be made.
+// The backer has already filled what it can of the gaps.
 pub fn pay_by_making_room(
   edit ledger: Ledger,
   backer: Int,
   wanted: Money,
-  edit closed: List<Bool>,
+  edit found: Findings,
 ) -> Money {
-  proved require 0 <= backer < ledger.accounts.size, are_closed(ledger, closed)
+  proved require 0 <= backer < ledger.accounts.size, found.fit(ledger)
 
   claim never panics except ["deep recursion"]
   claim terminates
   claim result == wanted or is_stuck(ledger, backer)
   claim result <= wanted
   claim if wanted == 0 { ledger == old ledger }
-  claim has_added(ledger, old ledger, backer, result) and are_closed(ledger, closed)
+  claim has_added(ledger, old ledger, backer, result) and found.fit(ledger)
 
   var paid: Money = 0
   while paid < wanted {
     invariant paid <= wanted and has_added(ledger, old ledger, backer, paid)
-    invariant closed == old closed
+    invariant found.closed == old found.closed and are_places(found.first_movers, ledger)
     decreases wanted.units - paid.units
 
-    proof bottlenecks.stay_closed(ledger, old ledger, backer, paid, closed)
-    if is_shut_out(ledger, backer, closed) { return paid }
-    var search = find_nearest_gaps(ledger, backer, edit closed) else return paid
-    taken_over = move_over(edit ledger, backer, wanted - paid)
+    proof bottlenecks.stay_closed(ledger, old ledger, backer, paid, found.closed)
+    if is_shut_out(ledger, backer, found.closed) { return paid }
+    taken_over = move_over(edit ledger, backer, wanted - paid, edit found.first_movers)
     paid += taken_over
     if taken_over > 0 { continue }
 
+    var search = find_nearest_gaps(ledger, backer, edit found.closed) else return paid
     spec start = ledger
     spec paid_before = paid
     for item in 0..ledger.costs.size {
@@ -71,7 +85,7 @@ pub fn pay_by_making_room(
     }
   }
 
-  proof bottlenecks.stay_closed(ledger, old ledger, backer, paid, closed)
+  proof bottlenecks.stay_closed(ledger, old ledger, backer, paid, found.closed)
   paid
 }
 

@@ -71,22 +71,63 @@ pub fn spread(edit ledger: Ledger, backer: Int, due: Money) -> Money {
   paid
 }
 
+// Whether there's a place in the order of backers for each item.
+pub spec fn are_places(places: [Int], ledger: Ledger) -> Bool {
+  places.size == ledger.costs.size and every place in places { place >= 0 }
+}
+
 // Has the earlier backers in turn move straight to items with a gap, each as far as it can and is
 // needed. The payer takes over the shares that they leave, and this returns how much that was.
-pub fn move_over(edit ledger: Ledger, payer: Int, wanted: Money) -> Money {
-  proved require 0 <= payer < ledger.accounts.size
+// Nobody before `first_movers[item]` can move off that item.
+pub fn move_over(
+  edit ledger: Ledger,
+  payer: Int,
+  wanted: Money,
+  edit first_movers: List<Int>,
+) -> Money {
+  proved require 0 <= payer < ledger.accounts.size, are_places(first_movers, ledger)
 
   claim never panics
   claim result <= wanted and has_added(ledger, old ledger, payer, result)
   claim if result == 0 { ledger == old ledger }
+  claim are_places(first_movers, ledger)
 
-  var paid: Money = 0
-  for holder in 0..payer {
-    if paid == wanted { break }
+  var paid: Money = 0, tried = 0
+  while paid < wanted {
+    invariant 0 <= tried <= payer and are_places(first_movers, ledger)
+    decreases payer - tried
+
+    holder = next_mover(ledger, payer, tried, edit first_movers)
+    if holder == payer { break }
     paid += move_holder(edit ledger, payer, holder, wanted - paid)
+    tried = holder + 1
   }
 
   paid
+}
+
+// Returns the next backer with a share that the payer could take over, or else the payer.
+//
+// On each item that the payer still wants, the first `tried` backers have no share left, or no gap
+// to move to. Later payers can pass over them too: no gap ever grows, and a chain adds to a share
+// of an item that's paid for only if its backer has no gap to move to.
+fn next_mover(ledger: Ledger, payer: Int, tried: Int, edit first_movers: List<Int>) -> Int {
+  proved require 0 <= tried <= payer < ledger.accounts.size, are_places(first_movers, ledger)
+
+  claim never panics
+  claim terminates
+  claim tried <= result <= payer and are_places(first_movers, ledger)
+
+  var next = payer
+  for item in 0..ledger.costs.size {
+    if ledger.headroom(payer, item) == 0 { continue }
+    var holder = max(first_movers[item], tried)
+    while holder < payer and ledger.accounts[holder].shares[item] == 0 { holder += 1 }
+    first_movers[item] = holder
+    next = min(next, holder)
+  }
+
+  next
 }
 
 fn move_holder(edit ledger: Ledger, payer: Int, holder: Int, wanted: Money) -> Money {
