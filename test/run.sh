@@ -22,5 +22,21 @@ expect_exit 1 "$PROGRAM" empty.json
 expect_exit 2 "$PROGRAM" missing.json
 expect_exit 2 "$PROGRAM" --no-such-option
 
-# With its standard output closed, the statement is lost.
-expect_exit 3 sh -c '"$0" "$1" >&-' "$PROGRAM" "$examples/tower-clock.json"
+for option in --help -h; do
+  expect_exit 0 "$PROGRAM" "$option"
+  diff - out <<END
+usage: resettle [options] [FILE]
+Resettles a restoration's funding after its work has changed.
+  FILE    the restoration, as JSON (default: standard input)
+  --json  print JSON in place of a statement
+  -h, --help
+END
+done
+
+# Whatever it prints is lost if its standard output is closed, or on a full disk.
+for option in -- --json --help -h; do
+  for lost in '>&-' '> /dev/full'; do
+    expect_exit 3 sh -c '"$0" "$1" "$2" '"$lost" "$PROGRAM" "$option" "$examples/tower-clock.json"
+    grep -q '^resettle: the output is incomplete' err
+  done
+done
