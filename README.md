@@ -13,7 +13,8 @@ that into the next revision.
     tmp/main --json examples/tower-clock.json   # the same figures as JSON
 
 With no file, it reads standard input. It exits with 1 for a mistake in the restoration, with 2 for a
-bad option or a file that can't be read, and with 3 if its output was lost.
+bad option or a file that can't be read, and with 3 if its output was lost. If a pipe's reader stops early, as
+`head` does, it ends quietly by SIGPIPE, like other commands.
 
 In the example, a tower clock's wheels have to be replaced, so the heritage fund's repair grant no
 longer covers them. The statement has these lines:

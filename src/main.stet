@@ -36,8 +36,19 @@ fn complain(exit_code: u8, message: Str) -> u8 {
   io.report(exit_code, "resettle: {system.unquoted_line(message)}")
 }
 
+// Returns the exit code.
+fn print(output: Str) -> u8 {
+  io.with_stdout(add => add(output)) catch e { return complain(3, "the output is incomplete: {e}") }
+
+  0
+}
+
 fn main() -> u8 {
-  options = cli.read<Options>("resettle") catch e { return cli.report(e) }
+  options = cli.read<Options>("resettle", prints_help: false) catch e {
+    if e.reason is not :help { return cli.report(e) }
+    return print(e.help.map(line => "{line}\n").join(""))
+  }
+
   input = io.reader_or_stdin(options.file?.path()).read_all() catch e { return complain(2, "{e}") }
   output = respond(input, options.json) catch e {
     return match e {
@@ -46,7 +57,5 @@ fn main() -> u8 {
     }
   }
 
-  io.with_stdout(add => add(output)) catch e { return complain(3, "the output is incomplete: {e}") }
-
-  0
+  print(output)
 }
