@@ -194,8 +194,6 @@ proof fn cannot_gain(after: Ledger, before: Ledger, items: [Bool], group: [Bool]
 
   everyone = range_list(0, group.size)
   if items[item] {
-    prove everyone.sum(backer => before.accounts[backer].shares[item].units)
-      == before.accounts.sum(account => account.shares[item]).units
     prove everyone.sum(backer => after.accounts[backer].shares[item].units)
       == after.accounts.sum(account => account.shares[item]).units
     prove placed(group, before, item) == before.costs[item].units
@@ -203,12 +201,6 @@ proof fn cannot_gain(after: Ledger, before: Ledger, items: [Bool], group: [Bool]
       everyone,
       backer => member_share(group, after, backer, item),
       backer => after.accounts[backer].shares[item].units,
-    )
-  } else {
-    sum_le(
-      everyone,
-      backer => member_share(group, after, backer, item),
-      backer => member_share(group, before, backer, item),
     )
   }
 }

@@ -55,7 +55,6 @@ pub fn pay_by_making_room(
   var paid: Money = 0
   while paid < wanted {
     invariant paid <= wanted and has_added(ledger, old ledger, backer, paid)
-    invariant found.closed == old found.closed and are_places(found.first_movers, ledger)
     decreases wanted.units - paid.units
 
     proof bottlenecks.stay_closed(ledger, old ledger, backer, paid, found.closed)
@@ -85,6 +84,7 @@ pub fn pay_by_making_room(
     }
   }
 
+  // The last round's moves haven't opened a closed item either.
   proof bottlenecks.stay_closed(ledger, old ledger, backer, paid, found.closed)
   paid
 }

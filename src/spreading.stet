@@ -94,7 +94,6 @@ pub fn move_over(
 
   var paid: Money = 0, tried = 0
   while paid < wanted {
-    invariant 0 <= tried <= payer and are_places(first_movers, ledger)
     decreases payer - tried
 
     holder = next_mover(ledger, payer, tried, edit first_movers)

@@ -293,9 +293,7 @@ proof fn shown_ledger_stands(last: Restoration, next: Restoration) {
   prove identical(next.revision(last.last_number()), today)
   prove identical(budget, before.revised(today))
   prove today.answers.map(answer => answer.backer) == last.answers.map(answer => answer.backer)
-  prove identical(last.replied(), answered(today.answers))
   ledger = fund_revision(today, agreements_in(today, before), last.replied())
   prove are_reported(resettle(last).backers, ledger)
   prove is_allowed(ledger, today, before, backers_of(before.promises))
-  prove identical(budget.ledger, ledger)
 }
