@@ -5,7 +5,7 @@
    shares stand only if it asks nobody, and an odd penny on a changed item can decide whether it does. In one
    case in src/history.tests, a grant loses 1,269.85 with a part called Hands, and 1,666.66 with it called
    Arms. The owner has accepted this limit on rule 11 only for a yes. For now rule 18 comes first, since a
-   backer can check its withdrawal against its statement. Recording everyone's answer avoids it.
+   backer can check its withdrawal against its statement.
 
 ## Rules that must always hold
 1. No backer pays beyond its cap, or more than its terms call for.

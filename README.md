@@ -77,7 +77,8 @@ an item that's missing from the revised list is dropped. Where only some of an i
 agreed item in two, and replace one of them.
 
 Only an item that's new in the revised list, with the treatment `replacement`, may replace anything. Each
-name has to be in the agreed list, absent from the revised list, and replaced only once.
+name has to be in the agreed list, absent from the revised list, and replaced only once. So where several
+items replace one that a promise excludes by name, those without `replaces` have to be excluded by name too.
 
 If any promise was added or changed after the work was agreed, give `agreed_promises`. The agreed
 contributions and shares come from those alone. Everything else comes from `promises`, including what's

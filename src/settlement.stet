@@ -144,7 +144,7 @@ pub fn resettle(restoration: Restoration) -> Settlement {
       and are_reported(result.backers, fund(revision.promises, work))
   }
 
-  // If nobody is asked, the next revision starts from the same ledger.
+  // It's placed as `fund_revision` places it, so that the next revision can find the same shares.
   claim if succeeds {
     before = replay(restoration).budget
     agreements = agreements_in(revision, before)
