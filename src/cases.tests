@@ -134,7 +134,7 @@ pub fn random_revision(edit rng: random.Rng, promises: [Promise]) -> Restoration
 
   replace_missing_parts(edit rng, agreed, edit revised)
   listed = (agreed + revised).map(item => item.name)
-  var restoration = samples.revision(promises, agreed, revised)
+  var restoration = samples.restoration_of(promises, agreed, revised)
   for edit promise in restoration.promises {
     if rng.below(6) == 0 {
       promise.covers.except_items.add("New {parts[rng.below(parts.size)]}")

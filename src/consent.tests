@@ -1,10 +1,10 @@
 import ./samples {
-  capped, fixed, for_repairs, matching, percentage, remainder, repair, replacement, revision,
+  capped, fixed, for_repairs, matching, percentage, remainder, repair, replacement, restoration_of,
 }
 import ./settlement { resettle }
 
 fn asked(promise: Promise, revised_work: [Item]) -> Request? {
-  resettle(revision([promise], [repair("Wheels", 1000)], revised_work)).backers[0].consent
+  resettle(restoration_of([promise], [repair("Wheels", 1000)], revised_work)).backers[0].consent
 }
 
 test "a rise needs consent, and a fall doesn't" {
@@ -36,7 +36,7 @@ test "a backer isn't asked about work that it doesn't pay for" {
 
 test "what a backer declines falls to later backers, and then to the owner" {
   promises = [percentage("Fund", 50), capped(remainder("Town"), 900)]
-  var clock = revision(promises, [repair("Wheels", 1000)], [repair("Wheels", 1600)])
+  var clock = restoration_of(promises, [repair("Wheels", 1000)], [repair("Wheels", 1600)])
   hoped = resettle(clock)
   expect (hoped.gap, hoped.gap_without_consent) == (0, 600)
 
@@ -49,7 +49,7 @@ test "what a backer declines falls to later backers, and then to the owner" {
 test "a donor who declines new work pays only for the agreed work, and so loses some of a match" {
   promises = [fixed("Ann", 300), matching("Trust", 100, ["Ann"])]
   agreed = [repair("Dial", 100), repair("Wheels", 900)]
-  var clock = revision(promises, agreed, [repair("Dial", 100), replacement("Wheels", 900)])
+  var clock = restoration_of(promises, agreed, [repair("Dial", 100), replacement("Wheels", 900)])
   clock.declined.add("Ann")
   expect resettle(clock).backers.map(b => b.shares) == [[100, 0], [0, 100]]
 }
@@ -58,7 +58,7 @@ test "a backer who declines still pays what it allowed in advance" {
   most = Money(Amount.units(Int.max_value()))
   (allows_rise, expected) = each((Money(100), 600), (most, 800))
   town = Promise { ..percentage("Town", 50), allows_rise, allows_changed_work: true }
-  var clock = revision([town], [repair("Wheels", 1000)], [replacement("Wheels", 1600)])
+  var clock = restoration_of([town], [repair("Wheels", 1000)], [replacement("Wheels", 1600)])
   clock.declined.add("Town")
   expect resettle(clock).backers[0].contribution == Amount(expected)
 }

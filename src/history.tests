@@ -6,8 +6,8 @@ import ./model
 import ./promises { Promise, Scope }
 import ./restoration { Payment, Restoration, Revision }
 import ./samples {
-  dial, fixed, for_repairs, late_wheels, remainder, repair, replacement, replacing, revision,
-  says_yes, shared_clock, towns_yes, yes,
+  dial, fixed, for_repairs, late_wheels, remainder, repair, replacement, replacing, restoration_of,
+  says_yes, shared_clock, towns_answer, answer_of,
 }
 import ./settlement { Contribution, Outcome, Settlement, resettle }
 import ./withdrawals { Withdrawal }
@@ -31,7 +31,7 @@ fn rise_of(rise: Money) -> Request { Request { rise, changed_work: [] } }
 const new_wheels = replacement("Wheels", 9500)
 
 fn dearer_dial() -> Restoration {
-  var clock = shared_clock().then([towns_yes()], [new_wheels, dial("Dial", 9000)])
+  var clock = shared_clock().then([towns_answer()], [new_wheels, dial("Dial", 9000)])
   clock.payments = [
     Payment { backer: "Fund", amount: 7000 },
     Payment { backer: "Fund", amount: -3000 },
@@ -79,7 +79,7 @@ test "silence isn't consent, and the work still needs it later" {
 
 test "a later replacement withdraws the share as it lay in the revision before" {
   work = [new_wheels, Item { ..dial("Dial", 8000), treatment: :replacement }]
-  result = settled(shared_clock().then([towns_yes(), yes("Fund", 7000)], work))
+  result = settled(shared_clock().then([towns_answer(), answer_of("Fund", 7000)], work))
   expect result.history[0].backers.map(b => b.contribution) == [7000, 10_500]
   expect result.backers[0].withdrawn
     == [Withdrawal { item: "Dial", amount: 7000, reason: :replaced }]
@@ -93,7 +93,7 @@ test "a later replacement withdraws the share as it lay in the revision before" 
 // hands, since its money moves off them for Ann.
 fn dearer_wheels() -> Restoration {
   ann = Promise { ..remainder("Ann"), covers: Scope { kinds: Set.of(["dial", "case"]) } }
-  var clock = revision(
+  var clock = restoration_of(
     [for_repairs(fixed("Fund", 5000)), for_repairs(fixed("Trust", 6000)), ann],
     [repair("Wheels", 1000), Item { ..repair("Hands", 5000), kind: "case" }, dial("Dial", 5000)],
     [repair("Wheels", 8000), dial("Hands", 5000), dial("Dial", 5000)],
@@ -132,7 +132,7 @@ test "if anyone was left to ask, even for a penny, the shares are as if the sile
   clock.agreed_work[1].name = part
   clock.revised_work[1].name = part
   clock.promises[2].cap = 6666.66
-  answers = [yes("Trust", 9000, [part]), yes("Ann", 9000, [part])]
+  answers = [answer_of("Trust", 9000, [part]), answer_of("Ann", 9000, [part])]
   last = resettle(Restoration { ..clock, answers })
   expect (last.backers[0].consent is not none) == is_asked
   expect last.backers[1].shares[2] == if is_asked { Money(1666.67) } else { share }
@@ -143,7 +143,8 @@ test "if anyone was left to ask, even for a penny, the shares are as if the sile
 // The Town alone pays for the dial, which was agreed at 8,000.
 fn towns_dial(first: Money, answers: [Answer], today: Money) -> Restoration {
   town = shared_clock().promises[1]
-  revision([town], [dial("Dial", 8000)], [dial("Dial", first)]).then(answers, [dial("Dial", today)])
+  restoration_of([town], [dial("Dial", 8000)], [dial("Dial", first)])
+    .then(answers, [dial("Dial", today)])
 }
 
 test "allows_rise counts once, and a change in it moves the limit by the difference" {
@@ -181,7 +182,7 @@ test "the largest allows_rise can be taken back exactly" {
 
 // The Town pays for one repair, which becomes a replacement at the same cost.
 fn towns_wheels() -> Restoration {
-  revision([remainder("Town")], [repair("Wheels", 100)], [replacement("Wheels", 100)])
+  restoration_of([remainder("Town")], [repair("Wheels", 100)], [replacement("Wheels", 100)])
 }
 
 fn is_asked(clock: Restoration) -> Bool { settled(clock).backers[0].consent is not none }
@@ -189,7 +190,7 @@ fn is_asked(clock: Restoration) -> Bool { settled(clock).backers[0].consent is n
 test "a new name neither accepts work nor takes its acceptance back" {
   renamed = [replacing("New wheels", 100, ["Wheels"])]
   expect is_asked(towns_wheels().then([], renamed))
-  expect not is_asked(towns_wheels().then([yes("Town", none, ["Wheels"])], renamed))
+  expect not is_asked(towns_wheels().then([answer_of("Town", none, ["Wheels"])], renamed))
 }
 
 test "allowing changed work accepts what's listed at the time" {
@@ -199,7 +200,7 @@ test "allowing changed work accepts what's listed at the time" {
 }
 
 test "accepted work needs consent if it changes again, changes back, or is dropped and comes back" {
-  accepted = [yes("Town", none, ["Wheels"])]
+  accepted = [answer_of("Town", none, ["Wheels"])]
   expect is_asked(towns_wheels()
     .then(accepted, [Item { ..replacement("Wheels", 100), kind: "bells" }]))
   expect is_asked(towns_wheels().then(accepted, [repair("Wheels", 100)]))
@@ -235,7 +236,7 @@ test "new work under a replaced part's old name doesn't hold back the replacemen
   var clock = towns_wheels()
   clock.revised_work = [replacing("New wheels", 100, ["Wheels"])]
   clock = clock.then(
-    [yes("Town", none, ["New wheels"])],
+    [answer_of("Town", none, ["New wheels"])],
     [replacement("New wheels", 100), repair("Wheels", 50)],
   )
   clock.declined.add("Town")

@@ -5,7 +5,7 @@ import ./consent { Request }
 import ./model
 import ./promises { Promise, Scope }
 import ./restoration { Restoration }
-import ./samples { dial, fixed, for_kind, matching, replacement, revision, tower_clock }
+import ./samples { dial, fixed, for_kind, matching, replacement, restoration_of, tower_clock }
 import ./settlement { resettle }
 import ./withdrawals { Withdrawal }
 import ./work { Money }
@@ -40,7 +40,7 @@ test "a late donor isn't asked, and still pays if nobody consents" {
 fn raised_gift() -> Restoration {
   trust = matching("Trust", 100, ["Ann"])
   Restoration {
-    ..revision([fixed("Ann", 3000), trust], [dial("Dial", 8000)], [dial("Dial", 8000)]),
+    ..restoration_of([fixed("Ann", 3000), trust], [dial("Dial", 8000)], [dial("Dial", 8000)]),
     agreed_promises: [fixed("Ann", 1000), trust],
     declined: Set.of(["Trust"]),
   }

@@ -5,8 +5,8 @@ import ./consent { Answer }
 import ./model
 import ./restoration { Payment, Restoration }
 import ./samples {
-  capped, dial, fixed, matching, remainder, repair, replacement, revision, says_yes, shared_clock,
-  yes,
+  capped, dial, fixed, matching, remainder, repair, replacement, restoration_of, says_yes,
+  shared_clock, answer_of,
 }
 import ./settlement { Settlement, resettle }
 import ./statement
@@ -26,13 +26,14 @@ fn fund_declines(clock: Restoration, answer: Answer) -> Settlement {
 
 test "a yes to a request that only another's refusal led to is marked" {
   agreed = shared_clock().agreed_work
-  clock = revision([remainder("Fund"), remainder("Town")], agreed, agreed + [dial("Hands", 2000)])
+  clock =
+    restoration_of([remainder("Fund"), remainder("Town")], agreed, agreed + [dial("Hands", 2000)])
   result = fund_declines(clock, says_yes("Town"))
   expect lines(result)
     == [(14_000, "has declined"), (0, "has answered; 2,000.00 more needs a new answer")]
   expect (result.gap, result.gap_without_consent) == (2000, 2000)
 
-  anew = fund_declines(clock, yes("Town", 2000, ["Hands"]))
+  anew = fund_declines(clock, answer_of("Town", 2000, ["Hands"]))
   expect lines(anew) == [(14_000, "has declined"), (2000, "has answered")]
   expect (anew.gap, anew.gap_without_consent) == (0, 0)
 }
@@ -51,7 +52,7 @@ test "what a yes falls short by stops at the backer's cap" {
 }
 
 test "an answer with a sum isn't marked, and nor is a yes that leaves no gap" {
-  expect lines(fund_declines(shared_clock(), yes("Town", 10_500, ["Wheels"])))
+  expect lines(fund_declines(shared_clock(), answer_of("Town", 10_500, ["Wheels"])))
     == [(4000, "has declined"), (10_500, "has answered")]
 
   both = Restoration { ..shared_clock(), answers: [says_yes("Fund"), says_yes("Town")] }
@@ -60,7 +61,7 @@ test "an answer with a sum isn't marked, and nor is a yes that leaves no gap" {
 
 // The Town is asked for two pennies, which go to one item or to both.
 fn two_pennies_short(part: Name) -> Settlement {
-  var clock = revision(
+  var clock = restoration_of(
     [fixed("Trust", 7999.98), remainder("Town")],
     [repair(part, 6000), dial("Dial", 10_000)],
     [replacement(part, 6000), Item { ..dial("Dial", 2000), treatment: :replacement }],
@@ -112,7 +113,7 @@ test "a newcomer's contribution is marked too" {
 
 test "a line may have both sums, and the one without consent may be 0" {
   promises = [fixed("Fund", 1500), fixed("Ann", 1000), matching("Trust", 100, ["Ann"])]
-  result = fund_declines(revision(promises, [], [dial("Hands", 3000)]), says_yes("Trust"))
+  result = fund_declines(restoration_of(promises, [], [dial("Hands", 3000)]), says_yes("Trust"))
   expect lines(result)[2]
     == (500, "has answered; 500.00 more needs a new answer; 0.00 if nobody consents")
 }

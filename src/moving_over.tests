@@ -5,7 +5,7 @@ import ./funding { fund }
 import ./model
 import ./promises { Promise }
 import ./restoration { Restoration }
-import ./samples { dial, fixed, for_kind, for_repairs, remainder, repair, revision }
+import ./samples { dial, fixed, for_kind, for_repairs, remainder, repair, restoration_of }
 import ./settlement { Settlement, resettle }
 import ./withdrawals { Withdrawal }
 import ./work { Item, Money, Name }
@@ -18,7 +18,7 @@ fn with_replaced(part: Name, promises: [Promise], agreed: [Item]) -> Restoration
     item
   })
 
-  Restoration { ..revision(promises, agreed, revised), declined: Set.of(["Fund"]) }
+  Restoration { ..restoration_of(promises, agreed, revised), declined: Set.of(["Fund"]) }
 }
 
 // Ann pays for all of the dial, so the Fund's money moves to the pendulum and the part.

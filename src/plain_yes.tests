@@ -190,7 +190,7 @@ test "a yes is the same as copying the statement, whatever the others reply" (se
       if answer.yes != true { continue }
       line = asked.backers.first_where(b => b.backer == answer.backer) else panic("no backer")
       items = line.consent?.changed_work.map(share => share.item) else []
-      answer = samples.yes(line.backer, line.contribution, items)
+      answer = samples.answer_of(line.backer, line.contribution, items)
     }
 
     // Only a plain yes is marked when it falls short.

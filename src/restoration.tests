@@ -1,12 +1,12 @@
 import ./promises { Scope }
 import ./samples {
-  dial, fixed, for_repairs, matching, remainder, repair, replacement, replacing, revision,
-  late_wheels, tower_clock, yes,
+  dial, fixed, for_repairs, matching, remainder, repair, replacement, replacing, restoration_of,
+  late_wheels, tower_clock, answer_of,
 }
 
 fn clock() -> Restoration {
   promises = [fixed("Ann", 10), matching("Trust", 100, ["Ann"])]
-  revision(promises, [repair("Dial", 50)], [replacement("Wheels", 80)])
+  restoration_of(promises, [repair("Dial", 50)], [replacement("Wheels", 80)])
 }
 
 fn with_scope(covers: Scope) -> Restoration {
@@ -33,31 +33,33 @@ test "a misspelled name is refused" {
 
 test "a name that's used twice is refused" {
   twice = [repair("Dial", 1), replacement("Dial", 2)]
-  expect revision([], twice, []).check() fails :repeated_item("Dial")
-  expect revision([], [], twice).check() fails :repeated_item("Dial")
-  expect revision([fixed("Ann", 1), remainder("Ann")], [], []).check() fails :repeated_backer("Ann")
+  expect restoration_of([], twice, []).check() fails :repeated_item("Dial")
+  expect restoration_of([], [], twice).check() fails :repeated_item("Dial")
+  expect restoration_of([fixed("Ann", 1), remainder("Ann")], [], []).check() fails :repeated_backer(
+    "Ann"
+  )
 }
 
 test "a replaced part isn't taken for a dropped one when its name is retyped" {
   retyped: Name = each("Wheels ", "wheels")
   grant = for_repairs(fixed("Fund", 7000))
   agreed = [repair("Wheels", 6000), repair("Dial", 8000)]
-  expect revision([grant], agreed, [replacement(retyped, 9500), repair("Dial", 8000)])
+  expect restoration_of([grant], agreed, [replacement(retyped, 9500), repair("Dial", 8000)])
     .check() fails :spelled_two_ways("Wheels", _)
 }
 
 test "an exclusion isn't escaped by typing an accent another way" {
   ann = Promise { ..fixed("Ann", 50), covers: Scope { except_items: Set.of(["\u{c9}chappement"]) } }
-  expect revision([ann], [repair("\u{c9}chappement", 60)], [repair("E\u{301}chappement", 60)])
+  expect restoration_of([ann], [repair("\u{c9}chappement", 60)], [repair("E\u{301}chappement", 60)])
     .check() fails :spelled_two_ways(_, _)
 }
 
 fn with_names(role: Str, first: Name, second: Name) -> Restoration {
   match role {
-    "backers" => revision([remainder(first), remainder(second)], [], [])
-    "kinds" => Restoration { ..revision([], [], []), kinds: Set.of([first, second]) }
-    "one list" => revision([], [], [repair(first, 1), repair(second, 1)])
-    else => revision([], [repair(first, 1)], [repair(second, 1)])
+    "backers" => restoration_of([remainder(first), remainder(second)], [], [])
+    "kinds" => Restoration { ..restoration_of([], [], []), kinds: Set.of([first, second]) }
+    "one list" => restoration_of([], [], [repair(first, 1), repair(second, 1)])
+    else => restoration_of([], [repair(first, 1)], [repair(second, 1)])
   }
 }
 
@@ -78,7 +80,7 @@ test "only a replacement that's new in the revised list may replace anything" {
   repaired = Item { ..new_wheels(["Wheels"]), treatment: each(:repair, :other) }
   expect tower_clock([repaired]).check() fails :cannot_replace("New wheels")
   expect tower_clock([replacing("Dial", 8000, ["Wheels"])]).check() fails :cannot_replace("Dial")
-  expect revision([], [repair("Wheels", 6000), new_wheels(["Wheels"])], [])
+  expect restoration_of([], [repair("Wheels", 6000), new_wheels(["Wheels"])], [])
     .check() fails :cannot_replace("New wheels")
 }
 
@@ -103,7 +105,7 @@ test "an item is replaced only once" {
 test "a backer can't match itself, a later backer or a stranger" {
   matched: Name = each("Trust", "Ann", "Nobody")
   promises = [matching("Trust", 100, [matched]), fixed("Ann", 10)]
-  expect revision(promises, [], []).check() fails Problem.match_out_of_order("Trust", matched)
+  expect restoration_of(promises, [], []).check() fails Problem.match_out_of_order("Trust", matched)
 }
 
 // There are two earlier revisions, and the second has today's lists.
@@ -143,9 +145,9 @@ test "an earlier revision's mistake is refused, with its number" {
     :left_out_backer(_) => second.promises.truncate(1)
     :unknown_item(name) => _ = second.promises[1].covers.except_items.add(name)
     :match_out_of_order(backer, matched) => second.promises.push(matching(backer, 100, [matched]))
-    :repeated_answer(backer) => second.answers = [yes(backer, 1), yes(backer, 2)]
-    :unknown_backer(backer) => second.answers = [yes(backer, 1)]
-    :accepts_unlisted(backer, item) => second.answers = [yes(backer, 1, [item])]
+    :repeated_answer(backer) => second.answers = [answer_of(backer, 1), answer_of(backer, 2)]
+    :unknown_backer(backer) => second.answers = [answer_of(backer, 1)]
+    :accepts_unlisted(backer, item) => second.answers = [answer_of(backer, 1, [item])]
     else => panic("this mistake isn't made")
   }
 
@@ -154,10 +156,10 @@ test "an earlier revision's mistake is refused, with its number" {
 
 test "a backer may answer or decline in any revision after the one that it joined" {
   var clock = late_wheels()
-  Restoration { ..clock, answers: [yes("Ann", 7000)] }.check()
+  Restoration { ..clock, answers: [answer_of("Ann", 7000)] }.check()
   Restoration { ..clock, declined: Set.of(["Ann"]) }.check()
 
-  clock.earlier_revisions[0].answers = [yes("Ann", 7000)]
+  clock.earlier_revisions[0].answers = [answer_of("Ann", 7000)]
   expect clock.check() fails :in_revision(1, :newcomer_answered("Ann"))
 }
 
@@ -194,7 +196,8 @@ test "payments are added up, less what was returned" {
 
 test "totals that don't fit are refused" {
   most = Money(Amount.units(Int.max_value()))
-  expect revision([], [], [repair("Dial", most), repair("Hands", 0.01)]).check() fails :too_large
+  expect restoration_of([], [], [repair("Dial", most), repair("Hands", 0.01)])
+    .check() fails :too_large
   expect with_payments("Ann", [most, 0.01]).paid_so_far() fails :too_large
 }
 

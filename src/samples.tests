@@ -1,4 +1,4 @@
-// Short ways for the tests to write items and promises.
+// Short ways for the tests to write items, promises, answers and restorations.
 import ./consent { Answer }
 import ./promises { Fixed, Matching, Percent, Percentage, Promise, Scope }
 import ./restoration { Payment, Restoration, Revision }
@@ -42,7 +42,11 @@ pub fn for_kind(promise: Promise, kind: Name) -> Promise {
   Promise { ..promise, covers: Scope { kinds: Set.of([kind]) } }
 }
 
-pub fn revision(promises: [Promise], agreed_work: [Item], revised_work: [Item]) -> Restoration {
+pub fn restoration_of(
+  promises: [Promise],
+  agreed_work: [Item],
+  revised_work: [Item],
+) -> Restoration {
   Restoration {
     kinds: Set.of(["movement", "dial", "bells", "tower"]),
     promises,
@@ -54,27 +58,27 @@ pub fn revision(promises: [Promise], agreed_work: [Item], revised_work: [Item]) 
 // The Fund has paid 7,000 toward repairs of the wheels and the dial, and this is the revised work.
 pub fn tower_clock(revised_work: [Item]) -> Restoration {
   agreed = [repair("Wheels", 6000), dial("Dial", 8000)]
-  var clock = revision([for_repairs(fixed("Fund", 7000))], agreed, revised_work)
+  var clock = restoration_of([for_repairs(fixed("Fund", 7000))], agreed, revised_work)
   clock.payments = [Payment { backer: "Fund", amount: 7000 }]
   clock
 }
 
 // The Fund and the Town each agreed to 7,000, and the wheels now have to be replaced.
 pub fn shared_clock() -> Restoration {
-  revision(
+  restoration_of(
     [for_repairs(fixed("Fund", 7000)), Promise { ..remainder("Town"), allows_rise: 500 }],
     [repair("Wheels", 6000), dial("Dial", 8000)],
     [replacement("Wheels", 9500), dial("Dial", 8000)],
   )
 }
 
-pub fn yes(backer: Name, up_to: Money?, items: [Name] = []) -> Answer {
+pub fn answer_of(backer: Name, up_to: Money?, items: [Name] = []) -> Answer {
   Answer { backer, up_to, items: Set.of(items) }
 }
 
 pub fn says_yes(backer: Name) -> Answer { Answer { backer, yes: true } }
 
-pub fn towns_yes() -> Answer { yes("Town", 12_000, ["Wheels"]) }
+pub fn towns_answer() -> Answer { answer_of("Town", 12_000, ["Wheels"]) }
 
 // The Trust excludes the wheels. They were replaced in an earlier revision, which Ann joined.
 pub fn late_wheels() -> Restoration {

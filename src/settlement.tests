@@ -2,12 +2,14 @@ import random
 import ./cases
 import ./model
 import ./restoration { Payment }
-import ./samples { capped, fixed, for_repairs, matching, percentage, repair, replacement, revision }
+import ./samples {
+  capped, fixed, for_repairs, matching, percentage, repair, replacement, restoration_of,
+}
 import ./work { Amount }
 
 test "an overrun asks for top-ups, and leaves the rest to the owner" {
   promises = [capped(percentage("Fund", 50), 700), fixed("Ann", 200)]
-  var clock = revision(promises, [repair("Wheels", 1000)], [repair("Wheels", 1600)])
+  var clock = restoration_of(promises, [repair("Wheels", 1000)], [repair("Wheels", 1600)])
   clock.payments = [Payment { backer: "Fund", amount: 450 }, Payment { backer: "Ann", amount: 200 }]
 
   settlement = resettle(clock)
@@ -17,19 +19,21 @@ test "an overrun asks for top-ups, and leaves the rest to the owner" {
 }
 
 test "canceled work is repaid in full" {
-  var clock = revision([fixed("Ann", 200)], [repair("Wheels", 1000)], [])
+  var clock = restoration_of([fixed("Ann", 200)], [repair("Wheels", 1000)], [])
   clock.payments = [Payment { backer: "Ann", amount: 200 }]
   expect resettle(clock).backers.map(b => (b.top_up, b.repayment)) == [(0, 200)]
 }
 
 test "a restoration with a mistake isn't resettled" {
-  expect resettle(revision([fixed("Ann", 1), fixed("Ann", 2)], [], [])) fails :repeated_backer(_)
+  expect resettle(
+    restoration_of([fixed("Ann", 1), fixed("Ann", 2)], [], [])
+  ) fails :repeated_backer(_)
 }
 
 test "replacing a part withdraws the repair grant's share, which is repaid" {
   agreed = [repair("Dial", 400), repair("Wheels", 1000)]
   revised = [replacement("Wheels", 1500), repair("Dial", 400)]
-  var clock = revision([for_repairs(percentage("Fund", 50))], agreed, revised)
+  var clock = restoration_of([for_repairs(percentage("Fund", 50))], agreed, revised)
   clock.payments = [Payment { backer: "Fund", amount: 700 }]
 
   fund = resettle(clock).backers[0]
@@ -41,7 +45,7 @@ test "replacing a part withdraws the repair grant's share, which is repaid" {
 test "a fixed repair grant goes on to pay for the repairs that remain, if it consents" {
   agreed = [repair("Dial", 600), repair("Wheels", 600)]
   revised = [repair("Dial", 600), replacement("Wheels", 900)]
-  fund = resettle(revision([for_repairs(fixed("Fund", 1000))], agreed, revised)).backers[0]
+  fund = resettle(restoration_of([for_repairs(fixed("Fund", 1000))], agreed, revised)).backers[0]
   expect fund.withdrawn == [Withdrawal { item: "Wheels", amount: 500, reason: :replaced }]
   expect fund.shares == [600, 0]
   expect fund.consent == Request { rise: 100, changed_work: [] }
@@ -147,7 +151,7 @@ test "the largest cost that fits is resettled exactly" {
     repair("Dial", 40_000_000_000_000_000),
     replacement("Wheels", most - 40_000_000_000_000_000),
   ]
-  settlement = resettle(revision(promises, [repair("Dial", most)], work))
+  settlement = resettle(restoration_of(promises, [repair("Dial", most)], work))
   expect settlement.backers.map(b => b.contribution) == [
     1_000_000_000_000_000,
     1_000_000_000_000_000,

@@ -2,8 +2,8 @@ import random
 import ./cases
 import ./restoration { Payment, Revision }
 import ./samples {
-  capped, fixed, for_repairs, percentage, remainder, repair, replacement, revision, shared_clock,
-  towns_yes,
+  capped, fixed, for_repairs, percentage, remainder, repair, replacement, restoration_of,
+  shared_clock, towns_answer,
 }
 import ./settlement { resettle }
 import ./work { Item }
@@ -11,7 +11,7 @@ import ./work { Item }
 test "a statement shows every change" {
   promises = [for_repairs(percentage("Fund", 50)), capped(remainder("Town"), 1500)]
   agreed = [repair("Dial", 400), repair("Wheels", 1000), repair("Hands", 100)]
-  var clock = revision(promises, agreed, [repair("Dial", 400), replacement("Wheels", 1600)])
+  var clock = restoration_of(promises, agreed, [repair("Dial", 400), replacement("Wheels", 1600)])
   clock.payments = [Payment { backer: "Fund", amount: 700 }]
 
   expect write(resettle(clock)) == """
@@ -58,7 +58,7 @@ test "the line for a rise says what was taken off, which leaves out a dropped it
     replacement("Wheels", 3000),
   ]
 
-  text = write(resettle(revision([for_repairs(percentage("Fund", 50))], agreed, revised)))
+  text = write(resettle(restoration_of([for_repairs(percentage("Fund", 50))], agreed, revised)))
   expect text.contains("""
     Fund    4,300.00  4,500.00  0.00  4,500.00          -  if it consents
 
@@ -75,7 +75,7 @@ test "the line for a rise says what was taken off, which leaves out a dropped it
 
 test "a statement marks who has answered, and who has declined" {
   var clock = shared_clock()
-  clock.answers = [towns_yes()]
+  clock.answers = [towns_answer()]
   clock.declined.add("Fund")
   expect write(resettle(clock)).contains("""
     Backer    Agreed    Revised  Paid     Top-up  Repayment
@@ -87,7 +87,7 @@ test "a statement marks who has answered, and who has declined" {
 
 test "a statement ends with each earlier revision" {
   var clock = shared_clock()
-  first = Revision { work: clock.revised_work, promises: clock.promises, answers: [towns_yes()] }
+  first = Revision { work: clock.revised_work, promises: clock.promises, answers: [towns_answer()] }
   clock.earlier_revisions = [first, Revision { ..first, work: first.work[..1], answers: [] }]
   expect write(resettle(clock)).ends_with("""
 
@@ -110,13 +110,13 @@ test "a statement ends with each earlier revision" {
 }
 
 test "empty sections are left out" {
-  expect write(resettle(revision([], [], [])))
+  expect write(resettle(restoration_of([], [], [])))
     == "Agreed cost   0.00\nRevised cost  0.00\nOwner's gap   0.00\n"
 }
 
 test "a name can't forge a line or control the terminal" {
   name = "x\nforged\u{1b}[2J"
-  var clock = revision([fixed(name, 5)], [repair(name, 1)], [replacement(name, 9)])
+  var clock = restoration_of([fixed(name, 5)], [repair(name, 1)], [replacement(name, 9)])
   dropped = Revision { work: [], promises: clock.promises }
   if each(false, true) { clock.earlier_revisions.push(dropped) }
   text = write(resettle(clock))

@@ -1,7 +1,7 @@
 import ./consent { Request }
 import ./promises { Promise }
 import ./restoration { Payment, Restoration }
-import ./samples { fixed, for_repairs, matching, percentage, repair, replacement, revision }
+import ./samples { fixed, for_repairs, matching, percentage, repair, replacement, restoration_of }
 import ./settlement { resettle }
 import ./work { index_of }
 
@@ -31,7 +31,7 @@ test "nothing is withdrawn from a backer who still covers the item, or who had n
 fn worn_wheels(promise: Promise = fixed("Fund", 7000)) -> Restoration {
   agreed = [repair("Wheels", 6000), repair("Dial", 8000)]
   revised = [replacement("Wheels", 9500), repair("Dial", 8000)]
-  var clock = revision([for_repairs(promise)], agreed, revised)
+  var clock = restoration_of([for_repairs(promise)], agreed, revised)
   clock.payments = [Payment { backer: "Fund", amount: 7000 }]
   clock
 }
@@ -109,7 +109,7 @@ fn in_order(items: [Item], first: Int, step: Int) -> List<Item> {
 test "the odd penny of a withdrawn share doesn't depend on the order of either list" {
   agreed = [repair("Dial", 100), repair("Hands", 100), repair("Wheels", 100)]
   revised = [repair("Dial", 100), repair("Hands", 100), replacement("Wheels", 100)]
-  var clock = revision(
+  var clock = restoration_of(
     [for_repairs(fixed("Fund", 100))],
     in_order(agreed, each(0..3), each(1, 2)),
     in_order(revised, each(0..3), each(1, 2)),
@@ -125,7 +125,7 @@ test "the share that's withdrawn from a grant that moved over doesn't depend on 
   // Ann pays for all of the dial, so the Fund's 30 for it moves to the hands and the wheels.
   ann = Promise { ..fixed("Ann", 100), covers: Scope { except_items: Set.of(["Hands", "Wheels"]) } }
   agreed = [repair("Dial", 100), repair("Hands", 100), repair("Wheels", 100)]
-  var clock = revision(
+  var clock = restoration_of(
     [for_repairs(fixed("Fund", 90)), ann],
     in_order(agreed, each(0..3), each(1, 2)),
     [repair("Dial", 100), repair("Hands", 100), replacement("Wheels", 100)],
