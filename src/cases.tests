@@ -222,12 +222,7 @@ fn next_work(edit rng: random.Rng, before: [Item]) -> List<Item> {
 
 // Today's revision becomes an earlier one, and the work and some of the promises change again.
 pub fn revised_again(edit rng: random.Rng, take clock: Restoration) -> Restoration {
-  clock.earlier_revisions.push(Revision {
-    work: clock.revised_work,
-    promises: clock.promises,
-    answers: clock.answers,
-  })
-
+  clock = samples.moved_on(clock)
   clock.revised_work = next_work(edit rng, clock.revised_work)
   work =
     clock.agreed_work + clock.earlier_revisions.flat_map(each => each.work) + clock.revised_work

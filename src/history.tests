@@ -6,18 +6,16 @@ import ./model
 import ./promises { Promise, Scope }
 import ./restoration { Payment, Restoration, Revision }
 import ./samples {
-  dial, fixed, for_repairs, late_wheels, remainder, repair, replacement, replacing, restoration_of,
-  says_yes, shared_clock, towns_answer, answer_of,
+  answer_of, dial, fixed, for_repairs, late_wheels, moved_on, remainder, repair, replacement,
+  replacing, restoration_of, rise_of, says_yes, shared_clock, towns_answer,
 }
 import ./settlement { Contribution, Outcome, Settlement, resettle }
 import ./withdrawals { Withdrawal }
 import ./work { Amount, Item, Money, Name }
 
-// Today's revision becomes an earlier one, with these answers, and the work changes again.
-fn Restoration.then(take self, answers: [Answer], work: [Item]) -> Restoration {
-  @earlier_revisions.push(Revision { work: @revised_work, promises: @promises, answers })
-  @revised_work = work
-  self
+// Today's revision gets these answers, and then the work changes again.
+fn Restoration.then(self, answers: [Answer], work: [Item]) -> Restoration {
+  Restoration { ..moved_on(Restoration { ..self, answers }), revised_work: work }
 }
 
 fn settled(clock: Restoration) -> Settlement {
@@ -25,8 +23,6 @@ fn settled(clock: Restoration) -> Settlement {
   expect result == model.resettle(clock)
   result
 }
-
-fn rise_of(rise: Money) -> Request { Request { rise, changed_work: [] } }
 
 const new_wheels = replacement("Wheels", 9500)
 

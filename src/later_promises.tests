@@ -12,7 +12,7 @@ import ./work { Money }
 
 // After the overrun, Ann promises 6,000 for the wheels.
 fn late_donor() -> Restoration {
-  var clock = tower_clock([replacement("Wheels", 9500), dial("Dial", 8000)])
+  var clock = tower_clock()
   clock.agreed_promises = clock.promises
   clock.promises.push(for_kind(fixed("Ann", 6000), "movement"))
   clock

@@ -5,36 +5,32 @@ import ./consent { Answer }
 import ./model
 import ./restoration { Payment, Restoration }
 import ./samples {
-  capped, dial, fixed, matching, remainder, repair, replacement, restoration_of, says_yes,
-  shared_clock, answer_of,
+  answer_of, capped, dial, fixed, fund_declines, matching, remainder, repair, replacement,
+  restoration_of, says_yes, shared_clock,
 }
 import ./settlement { Settlement, resettle }
 import ./statement
 import ./work { Item, Money, Name }
 
 // Each backer's contribution, and what follows the figures on its line of the statement.
-fn lines(result: Settlement) -> List<(Money, Text)> {
+fn marks(result: Settlement) -> List<(Money, Text)> {
   rows = statement.write(result).split_text("\n\n").get(1) else panic("no backers")
   List.filled_by(result.backers.size, at => {
     (result.backers[at].contribution, rows.lines()[at + 1].words().list()[6..].join(" "))
   })
 }
 
-fn fund_declines(clock: Restoration, answer: Answer) -> Settlement {
-  resettle(Restoration { ..clock, answers: [answer], declined: Set.of(["Fund"]) })
-}
-
 test "a yes to a request that only another's refusal led to is marked" {
   agreed = shared_clock().agreed_work
   clock =
     restoration_of([remainder("Fund"), remainder("Town")], agreed, agreed + [dial("Hands", 2000)])
-  result = fund_declines(clock, says_yes("Town"))
-  expect lines(result)
+  result = resettle(fund_declines(clock, says_yes("Town")))
+  expect marks(result)
     == [(14_000, "has declined"), (0, "has answered; 2,000.00 more needs a new answer")]
   expect (result.gap, result.gap_without_consent) == (2000, 2000)
 
-  anew = fund_declines(clock, answer_of("Town", 2000, ["Hands"]))
-  expect lines(anew) == [(14_000, "has declined"), (2000, "has answered")]
+  anew = resettle(fund_declines(clock, answer_of("Town", 2000, ["Hands"])))
+  expect marks(anew) == [(14_000, "has declined"), (2000, "has answered")]
   expect (anew.gap, anew.gap_without_consent) == (0, 0)
 }
 
@@ -47,16 +43,16 @@ test "what a yes falls short by stops at the backer's cap" {
 
   var clock = shared_clock()
   clock.promises[1].cap = cap
-  result = fund_declines(clock, says_yes("Town"))
-  expect lines(result) == [(4000, "has declined"), (10_500, mark)] and result.gap == 3000
+  result = resettle(fund_declines(clock, says_yes("Town")))
+  expect marks(result) == [(4000, "has declined"), (10_500, mark)] and result.gap == 3000
 }
 
 test "an answer with a sum isn't marked, and nor is a yes that leaves no gap" {
-  expect lines(fund_declines(shared_clock(), answer_of("Town", 10_500, ["Wheels"])))
+  expect marks(resettle(fund_declines(shared_clock(), answer_of("Town", 10_500, ["Wheels"]))))
     == [(4000, "has declined"), (10_500, "has answered")]
 
-  both = Restoration { ..shared_clock(), answers: [says_yes("Fund"), says_yes("Town")] }
-  expect lines(resettle(both)) == [(7000, "has answered"), (10_500, "has answered")]
+  both = shared_clock([says_yes("Fund"), says_yes("Town")])
+  expect marks(resettle(both)) == [(7000, "has answered"), (10_500, "has answered")]
 }
 
 // The Town is asked for two pennies, which go to one item or to both.
@@ -73,16 +69,16 @@ fn two_pennies_short(part: Name) -> Settlement {
 
 test "a yes is marked if an odd penny left an item out of its request" {
   wheels = two_pennies_short("Wheels")
-  expect lines(wheels)[1] == (6000, "has answered; 2,000.00 more needs a new answer")
+  expect marks(wheels)[1] == (6000, "has answered; 2,000.00 more needs a new answer")
   expect wheels.gap == 2000
 
   arbors = two_pennies_short("Arbors")
-  expect lines(arbors)[1] == (8000, "has answered") and arbors.gap == 0
+  expect marks(arbors)[1] == (8000, "has answered") and arbors.gap == 0
 }
 
 // Each backer has paid 7,000, and the wheels turn out to cost less to replace.
 fn cheap_wheels(answers: [Answer]) -> Settlement {
-  var clock = Restoration { ..shared_clock(), answers }
+  var clock = shared_clock(answers)
   clock.revised_work[0].cost = 2000
   clock.promises[1].allows_changed_work = true
   clock.payments = clock.promises.map(promise => Payment { backer: promise.backer, amount: 7000 })
@@ -91,30 +87,31 @@ fn cheap_wheels(answers: [Answer]) -> Settlement {
 
 test "a repayment that hangs on another backer's consent is marked" {
   result = cheap_wheels([])
-  expect lines(result) == [(7000, "if it consents"), (3000, "6,000.00 if nobody consents")]
+  expect marks(result) == [(7000, "if it consents"), (3000, "6,000.00 if nobody consents")]
   expect result.backers[1].repayment == 4000
 }
 
 test "it's marked after the backer's own reply, and not after the other's" {
-  expect lines(cheap_wheels([says_yes("Town")]))[1]
+  expect marks(cheap_wheels([says_yes("Town")]))[1]
     == (3000, "has answered; 6,000.00 if nobody consents")
-  expect lines(cheap_wheels([Answer { backer: "Town", yes: false }]))[1]
+  expect marks(cheap_wheels([Answer { backer: "Town", yes: false }]))[1]
     == (3000, "has declined; 6,000.00 if nobody consents")
-  expect lines(cheap_wheels([says_yes("Fund")])) == [(7000, "has answered"), (3000, "")]
-  expect lines(cheap_wheels([Answer { backer: "Fund", yes: false }]))
+  expect marks(cheap_wheels([says_yes("Fund")])) == [(7000, "has answered"), (3000, "")]
+  expect marks(cheap_wheels([Answer { backer: "Fund", yes: false }]))
     == [(4000, "has declined"), (6000, "")]
 }
 
 test "a newcomer's contribution is marked too" {
   clock = Restoration { ..shared_clock(), agreed_promises: [shared_clock().promises[0]] }
-  expect lines(resettle(clock))
+  expect marks(resettle(clock))
     == [(7000, "if it consents"), (10_500, "13,500.00 if nobody consents")]
 }
 
 test "a line may have both sums, and the one without consent may be 0" {
   promises = [fixed("Fund", 1500), fixed("Ann", 1000), matching("Trust", 100, ["Ann"])]
-  result = fund_declines(restoration_of(promises, [], [dial("Hands", 3000)]), says_yes("Trust"))
-  expect lines(result)[2]
+  result =
+    resettle(fund_declines(restoration_of(promises, [], [dial("Hands", 3000)]), says_yes("Trust")))
+  expect marks(result)[2]
     == (500, "has answered; 500.00 more needs a new answer; 0.00 if nobody consents")
 }
 

@@ -3,34 +3,23 @@ import random
 import ./cases
 import ./consent { Reply, Request, Share }
 import ./restoration { Problem, Restoration, Revision }
-import ./samples { capped, dial, fixed, for_kind, remainder, replacement, says_yes, shared_clock }
+import ./samples {
+  capped, dial, fixed, for_kind, fund_declines, moved_on, remainder, replacement, rise_of, says_yes,
+  shared_clock,
+}
 import ./settlement { Settlement, resettle }
 import ./statement
 import ./withdrawals { Withdrawal }
 import ./work { Money }
 
-fn answered(answers: [Answer]) -> Restoration { Restoration { ..shared_clock(), answers } }
+fn both_say_yes() -> Restoration { shared_clock([says_yes("Fund"), says_yes("Town")]) }
 
-fn both_say_yes() -> Restoration { answered([says_yes("Fund"), says_yes("Town")]) }
-
-// Today's revision becomes an earlier one, and the work stays as it is.
-fn moved_on(take clock: Restoration) -> Restoration {
-  clock.earlier_revisions.push(Revision {
-    work: clock.revised_work,
-    promises: clock.promises,
-    answers: clock.answers,
-  })
-
-  before_replies(clock)
-}
-
-fn lines(result: Settlement) -> List<(Money, Request?, Reply?)> {
+// Each backer's contribution, what it's still asked, and how it has replied.
+fn consents(result: Settlement) -> List<(Money, Request?, Reply?)> {
   result.backers.map(b => (b.contribution, b.consent, b.reply))
 }
 
 fn gaps(result: Settlement) -> (Money, Money) { (result.gap, result.gap_without_consent) }
-
-fn rise_of(rise: Money) -> Request { Request { rise, changed_work: [] } }
 
 test "a yes counts as answering, and a no as declining" {
   expect says_yes("Town").reply() == :answered
@@ -39,7 +28,7 @@ test "a yes counts as answering, and a no as declining" {
 
 test "a yes accepts both the rise and the changed work" {
   result = resettle(both_say_yes())
-  expect lines(result) == [(7000, none, :answered), (10_500, none, :answered)]
+  expect consents(result) == [(7000, none, :answered), (10_500, none, :answered)]
   expect result.backers[0].shares == [0, 7000]
   expect result.backers[0].withdrawn
     == [Withdrawal { item: "Wheels", amount: 3000, reason: :replaced }]
@@ -48,21 +37,21 @@ test "a yes accepts both the rise and the changed work" {
 }
 
 test "a yes doesn't lift a cap, and a no is the same as declining" {
-  var clock = answered([says_yes("Town")])
+  var clock = shared_clock([says_yes("Town")])
   clock.promises = [capped(clock.promises[1], 16_000)]
-  expect lines(resettle(clock)) == [(16_000, none, :answered)]
+  expect consents(resettle(clock)) == [(16_000, none, :answered)]
   expect gaps(resettle(clock)) == (1500, 1500)
 
   clock.answers[0].yes = false
   result = resettle(clock)
-  expect lines(result) == [(8000, none, :declined)] and result.backers[0].shares == [0, 8000]
+  expect consents(result) == [(8000, none, :declined)] and result.backers[0].shares == [0, 8000]
   expect gaps(result) == (9500, 9500)
   expect result == resettle(Restoration { ..clock, answers: [], declined: Set.of(["Town"]) })
 }
 
 // The Town pays for the wheels and says yes, and Ann pays for the dial.
 fn town_and_ann(dial_cost: Money) -> Restoration {
-  var clock = answered([says_yes("Town")])
+  var clock = shared_clock([says_yes("Town")])
   clock.promises = [for_kind(clock.promises[1], "movement"), for_kind(remainder("Ann"), "dial")]
   clock.revised_work[1].cost = dial_cost
   clock
@@ -70,14 +59,14 @@ fn town_and_ann(dial_cost: Money) -> Restoration {
 
 test "a yes counts in both gaps, and those who haven't replied are still asked" {
   result = resettle(town_and_ann(8600))
-  expect lines(result) == [(9500, none, :answered), (8600, rise_of(600), none)]
+  expect consents(result) == [(9500, none, :answered), (8600, rise_of(600), none)]
   expect gaps(result) == (0, 600)
 }
 
 test "a backer who was asked for nothing may say yes" {
   var clock = town_and_ann(8000)
   clock.answers.push(says_yes("Ann"))
-  expect lines(resettle(clock)) == [(9500, none, :answered), (8000, none, :answered)]
+  expect consents(resettle(clock)) == [(9500, none, :answered), (8000, none, :answered)]
   expect gaps(resettle(clock)) == (0, 0)
 }
 
@@ -86,19 +75,19 @@ test "what a yes accepted carries into later revisions, and no more" {
   same = resettle(clock)
   expect same.history.map(each => (each.backers.map(b => b.contribution), each.gap))
     == [([7000, 10_500], 0)]
-  expect lines(same) == [(7000, none, none), (10_500, none, none)]
+  expect consents(same) == [(7000, none, none), (10_500, none, none)]
 
   clock.revised_work[1].cost = 8400
   dearer = resettle(clock)
-  expect lines(dearer) == [(7000, none, none), (10_900, rise_of(400), none)]
+  expect consents(dearer) == [(7000, none, none), (10_900, rise_of(400), none)]
   expect gaps(dearer) == (0, 400)
 }
 
 test "a yes isn't stretched to cover what another backer declines" {
-  clock = Restoration { ..answered([says_yes("Town")]), declined: Set.of(["Fund"]) }
-  expect lines(resettle(clock)) == [(4000, none, :declined), (10_500, none, :answered)]
+  clock = fund_declines(shared_clock(), says_yes("Town"))
+  expect consents(resettle(clock)) == [(4000, none, :declined), (10_500, none, :answered)]
   expect gaps(resettle(clock)) == (3000, 3000)
-  expect resettle(answered([says_yes("Town")])).gap_without_consent == 3000
+  expect resettle(shared_clock([says_yes("Town")])).gap_without_consent == 3000
   expect resettle(moved_on(clock)).history[0].gap == 3000
 }
 
@@ -111,11 +100,11 @@ test "a yes doesn't accept changed work that wasn't in the request" {
 }
 
 test "a yes to a smaller bill doesn't lower the limit" {
-  var clock = answered([says_yes("Town")])
+  var clock = shared_clock([says_yes("Town")])
   clock.revised_work = [dial("Dial", 8000)]
   clock = moved_on(clock)
   clock.revised_work = [dial("Dial", 14_500)]
-  expect lines(resettle(clock))[1] == (7500, none, none)
+  expect consents(resettle(clock))[1] == (7500, none, none)
 }
 
 test "a yes or a no beside a sum or items is refused" {
@@ -124,19 +113,19 @@ test "a yes or a no beside a sum or items is refused" {
     Answer { backer: "Town", items: Set.of(["Wheels"]) },
   )
 
-  clock = answered([says_yes("Fund"), Answer { ..answer, yes: each(true, false) }])
+  clock = shared_clock([says_yes("Fund"), Answer { ..answer, yes: each(true, false) }])
   expect resettle(clock) fails :mixed_answer("Town")
   expect resettle(moved_on(clock)) fails Problem.in_revision(1, :mixed_answer("Town"))
 }
 
 test "a yes or a no is refused where any other answer would be" {
   yes = each(true, false)
-  var clock = answered([Answer { backer: "Town", yes }])
+  var clock = shared_clock([Answer { backer: "Town", yes }])
   clock.declined.add("Town")
   expect resettle(clock) fails :answered_and_declined("Town")
-  expect resettle(answered([says_yes("Town"), clock.answers[0]])) fails :repeated_answer("Town")
+  expect resettle(shared_clock([says_yes("Town"), clock.answers[0]])) fails :repeated_answer("Town")
 
-  clock = answered([Answer { backer: "Bob", yes }])
+  clock = shared_clock([Answer { backer: "Bob", yes }])
   expect resettle(clock) fails :unknown_backer("Bob")
 
   clock.agreed_promises = clock.promises

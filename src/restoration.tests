@@ -1,7 +1,7 @@
 import ./promises { Scope }
 import ./samples {
-  dial, fixed, for_repairs, matching, remainder, repair, replacement, replacing, restoration_of,
-  late_wheels, tower_clock, answer_of,
+  answer_of, dial, fixed, for_repairs, late_wheels, matching, moved_on, remainder, repair,
+  replacement, replacing, restoration_of, tower_clock,
 }
 
 fn clock() -> Restoration {
@@ -108,15 +108,8 @@ test "a backer can't match itself, a later backer or a stranger" {
   expect restoration_of(promises, [], []).check() fails Problem.match_out_of_order("Trust", matched)
 }
 
-// There are two earlier revisions, and the second has today's lists.
-fn twice_revised() -> Restoration {
-  var clock = late_wheels()
-  clock.earlier_revisions.push(Revision { work: clock.revised_work, promises: clock.promises })
-  clock
-}
-
 test "an earlier revision's mistake is refused, with its number" {
-  var clock = twice_revised()
+  var clock = moved_on(late_wheels())
   edit second = clock.earlier_revisions[1]
   expected = each(
     Problem.repeated_item("Dial"),
@@ -181,7 +174,7 @@ test "a mistake in the promises that stand for the agreed ones is blamed on thei
 }
 
 test "an exclusion may name an item of any list" {
-  var clock = twice_revised()
+  var clock = moved_on(late_wheels())
   clock.earlier_revisions[1].work.push(repair("Hands", 100))
   clock.earlier_revisions[0].promises[0].covers.except_items.add("Hands")
   clock.promises[0].covers.except_items.add("Hands")

@@ -1,5 +1,5 @@
 // Short ways for the tests to write items, promises, answers and restorations.
-import ./consent { Answer }
+import ./consent { Answer, Request }
 import ./promises { Fixed, Matching, Percent, Percentage, Promise, Scope }
 import ./restoration { Payment, Restoration, Revision }
 import ./work { Item, Money, Name }
@@ -55,22 +55,42 @@ pub fn restoration_of(
   }
 }
 
+// The wheels now have to be replaced, and the dial is as agreed.
+const worn_work: List<Item> = [replacement("Wheels", 9500), dial("Dial", 8000)]
+
 // The Fund has paid 7,000 toward repairs of the wheels and the dial, and this is the revised work.
-pub fn tower_clock(revised_work: [Item]) -> Restoration {
+pub fn tower_clock(revised_work: [Item] = worn_work) -> Restoration {
   agreed = [repair("Wheels", 6000), dial("Dial", 8000)]
   var clock = restoration_of([for_repairs(fixed("Fund", 7000))], agreed, revised_work)
   clock.payments = [Payment { backer: "Fund", amount: 7000 }]
   clock
 }
 
-// The Fund and the Town each agreed to 7,000, and the wheels now have to be replaced.
-pub fn shared_clock() -> Restoration {
-  restoration_of(
-    [for_repairs(fixed("Fund", 7000)), Promise { ..remainder("Town"), allows_rise: 500 }],
-    [repair("Wheels", 6000), dial("Dial", 8000)],
-    [replacement("Wheels", 9500), dial("Dial", 8000)],
-  )
+// The Town shares that clock with the Fund. Each agreed to 7,000, and neither has paid.
+pub fn shared_clock(answers: [Answer] = []) -> Restoration {
+  var clock = Restoration { ..tower_clock(), payments: [], answers }
+  clock.promises.push(Promise { ..remainder("Town"), allows_rise: 500 })
+  clock
 }
+
+// The Fund declines today's revision, and this is the only answer.
+pub fn fund_declines(clock: Restoration, answer: Answer) -> Restoration {
+  Restoration { ..clock, answers: [answer], declined: Set.of(["Fund"]) }
+}
+
+// Today's revision and its answers become an earlier one. The work and the promises stay as they
+// are, and nobody has replied yet.
+pub fn moved_on(take clock: Restoration) -> Restoration {
+  clock.earlier_revisions.push(Revision {
+    work: clock.revised_work,
+    promises: clock.promises,
+    answers: clock.answers,
+  })
+
+  Restoration { ..clock, answers: [], declined: Set() }
+}
+
+pub fn rise_of(rise: Money) -> Request { Request { rise, changed_work: [] } }
 
 pub fn answer_of(backer: Name, up_to: Money?, items: [Name] = []) -> Answer {
   Answer { backer, up_to, items: Set.of(items) }

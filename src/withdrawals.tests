@@ -1,7 +1,9 @@
-import ./consent { Request }
 import ./promises { Promise }
 import ./restoration { Payment, Restoration }
-import ./samples { fixed, for_repairs, matching, percentage, repair, replacement, restoration_of }
+import ./samples {
+  dial, fixed, for_repairs, matching, percentage, repair, replacement, restoration_of, rise_of,
+  tower_clock,
+}
 import ./settlement { resettle }
 import ./work { index_of }
 
@@ -27,19 +29,8 @@ test "nothing is withdrawn from a backer who still covers the item, or who had n
   expect reasons(Scope { treatments: [:repair] }, 0, [replacement("Wheels", 100)]) == []
 }
 
-// The Fund has paid 7,000 toward two repairs, and the wheels now have to be replaced.
-fn worn_wheels(promise: Promise = fixed("Fund", 7000)) -> Restoration {
-  agreed = [repair("Wheels", 6000), repair("Dial", 8000)]
-  revised = [replacement("Wheels", 9500), repair("Dial", 8000)]
-  var clock = restoration_of([for_repairs(promise)], agreed, revised)
-  clock.payments = [Payment { backer: "Fund", amount: 7000 }]
-  clock
-}
-
-fn rise_of(rise: Money) -> Request { Request { rise, changed_work: [] } }
-
 test "a backer who declines is repaid its withdrawn share" {
-  var clock = worn_wheels()
+  var clock = tower_clock()
   clock.declined.add("Fund")
   result = resettle(clock)
   fund = result.backers[0]
@@ -50,7 +41,7 @@ test "a backer who declines is repaid its withdrawn share" {
 }
 
 test "spending a withdrawn share on other work is a rise, even if changed work is allowed" {
-  var clock = worn_wheels()
+  var clock = tower_clock()
   clock.promises[0].allows_changed_work = each(false, true)
   clock.revised_work[0].treatment = each(:replacement, :other)
   result = resettle(clock)
@@ -60,17 +51,20 @@ test "spending a withdrawn share on other work is a rise, even if changed work i
 }
 
 test "a rise that was allowed in advance may spend a withdrawn share" {
-  part = resettle(worn_wheels(Promise { ..fixed("Fund", 7000), allows_rise: 1000 }))
+  var clock = tower_clock()
+  clock.promises[0].allows_rise = 1000
+  part = resettle(clock)
   expect part.backers[0].consent == rise_of(2000)
   expect part.gap_without_consent == 12_500
 
-  whole = resettle(worn_wheels(Promise { ..fixed("Fund", 7000), allows_rise: 3000 }))
+  clock.promises[0].allows_rise = 3000
+  whole = resettle(clock)
   expect whole.backers[0].contribution == 7000 and whole.backers[0].consent is none
   expect (whole.gap, whole.gap_without_consent) == (10_500, 10_500)
 }
 
 test "a percentage grant is asked before a dearer repair takes up its withdrawn share" {
-  var clock = worn_wheels(percentage("Fund", 50))
+  var clock = Restoration { ..tower_clock(), promises: [for_repairs(percentage("Fund", 50))] }
   fund = resettle(clock).backers[0]
   expect (fund.contribution, fund.repayment) == (4000, 3000) and fund.consent is none
 
@@ -82,7 +76,7 @@ test "a percentage grant is asked before a dearer repair takes up its withdrawn 
 }
 
 test "a match falls with the share that's withdrawn from a backer who declines" {
-  var clock = worn_wheels()
+  var clock = tower_clock()
   clock.promises.push(Promise { ..matching("Trust", 100, ["Fund"]), allows_changed_work: true })
   clock.declined.add("Fund")
   result = resettle(clock)
@@ -92,9 +86,7 @@ test "a match falls with the share that's withdrawn from a backer who declines" 
 }
 
 test "a dropped item's share is listed, and may pay for other work unasked" {
-  var clock = worn_wheels()
-  clock.revised_work = [repair("Dial", 8000)]
-  result = resettle(clock)
+  result = resettle(tower_clock([dial("Dial", 8000)]))
   fund = result.backers[0]
   expect fund.withdrawn == [Withdrawal { item: "Wheels", amount: 3000, reason: :dropped }]
   expect fund.shares == [7000] and fund.consent is none
