@@ -1,10 +1,8 @@
 #!/usr/bin/env python3
 """Checks that an appeal's time grows in step with its backers, unless money moves along chains."""
 import itertools
-import json
-import os
-import resource
-import subprocess
+
+from command import resettle_timed
 
 
 def donors(count):
@@ -85,12 +83,7 @@ def replaced(first, second):
 
 def cpu_seconds(appeal, count):
     restoration, gap = appeal(count)
-    text = json.dumps(restoration).encode()
-    before = resource.getrusage(resource.RUSAGE_CHILDREN).ru_utime
-    run = subprocess.run([os.environ["PROGRAM"], "--json"], input=text, capture_output=True, check=True)
-    seconds = resource.getrusage(resource.RUSAGE_CHILDREN).ru_utime - before
-
-    settlement = json.loads(run.stdout)
+    settlement, seconds = resettle_timed(restoration)
     assert gap is None or settlement["gap"] == gap
     assert sum(backer["paid"] for backer in settlement["backers"]) == len(restoration["payments"]) * 5
     return seconds

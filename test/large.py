@@ -1,10 +1,8 @@
 #!/usr/bin/env python3
 """Resettles a public appeal of 1,000 backers and 200 items, and checks the rules on the output."""
-import json
-import os
 import random
-import subprocess
-from decimal import Decimal
+
+from command import resettle
 
 rng = random.Random(1)
 kinds = [f"kind {n}" for n in range(20)]
@@ -28,18 +26,6 @@ promises += [
     }
     for n in range(500)
 ]
-
-
-def resettle(restoration):
-    output = subprocess.run(
-        [os.environ["PROGRAM"], "--json"],
-        input=json.dumps(restoration).encode(),
-        stdout=subprocess.PIPE,
-        check=True,
-        timeout=60,
-    ).stdout
-    return json.loads(output, parse_float=Decimal)
-
 
 restoration = {"kinds": kinds, "promises": promises, "agreed_work": agreed, "revised_work": revised}
 settlement = resettle(restoration)

@@ -1,9 +1,6 @@
 #!/usr/bin/env python3
 """Checks that a large appeal takes seconds when half its parts are replaced, and nobody has replied."""
-import json
-import os
-import resource
-import subprocess
+from command import resettle_timed
 
 
 def check(count, earlier_count):
@@ -18,14 +15,10 @@ def check(count, earlier_count):
         "earlier_revisions": [{"work": revised, "promises": donors}] * earlier_count,
     }
 
-    text = json.dumps(restoration).encode()
-    before = resource.getrusage(resource.RUSAGE_CHILDREN).ru_utime
-    run = subprocess.run([os.environ["PROGRAM"], "--json"], input=text, capture_output=True, check=True, timeout=60)
-    seconds = resource.getrusage(resource.RUSAGE_CHILDREN).ru_utime - before
+    settlement, seconds = resettle_timed(restoration)
     print(f"{count:,} donors and {earlier_count} earlier revisions: {seconds:.2f} s")
     assert seconds < 10
 
-    settlement = json.loads(run.stdout)
     assert len(settlement["backers"]) == count
     assert all(backer["contribution"] == 30 and "consent" in backer for backer in settlement["backers"])
     assert (settlement["gap"], settlement["gap_without_consent"]) == (0, count * 15)
