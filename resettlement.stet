@@ -2,6 +2,7 @@
 pub module
 
 import ./src/consent
+import ./src/problems
 import ./src/promises
 import ./src/restoration as facts
 import ./src/settlement
@@ -38,7 +39,7 @@ pub type Reason = withdrawals.Reason
 pub type Request = consent.Request
 pub type Reply = consent.Reply
 pub type Share = consent.Share
-pub type Problem = facts.Problem
+pub type Problem = problems.Problem
 
 // Recalculates every contribution for the revised work.
 pub fn resettle(restoration: Restoration) -> Settlement fails Problem {

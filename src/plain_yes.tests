@@ -2,7 +2,8 @@
 import random
 import ./cases
 import ./consent { Reply, Request, Share }
-import ./restoration { Problem, Restoration, Revision }
+import ./problems { Problem }
+import ./restoration { Restoration, Revision }
 import ./samples {
   capped, dial, fixed, for_kind, fund_declines, moved_on, remainder, replacement, rise_of, says_yes,
   shared_clock,

@@ -224,6 +224,16 @@ internal fn Promise.room_in(self, work: [Item], shares: [Money], gaps: [Money]) 
   room
 }
 
+pub spec fn has_promised(promises: [Promise], backer: Name) -> Bool {
+  any promise in promises { promise.backer == backer }
+}
+
+pub fn backers_of(promises: [Promise]) -> Set<Name> {
+  claim every name: Name { result.has(name) == has_promised(promises, name) }
+
+  Set.of(promises.map(promise => promise.backer))
+}
+
 // Whether `places` has the position of each backer's promise, and nothing else.
 pub spec fn has_places_of(places: Map<Name, Int>, promises: [Promise]) -> Bool {
   (every at, promise in promises { places.get(promise.backer) == at })

@@ -13,12 +13,10 @@ import ./funding {
 import ./ledger { Account, Ledger }
 import ./plain_yes { accepts, has_yes, keeps_others, spells_out }
 import ./promises {
-  Promise, descends_from, follows_replacements, allows_total, allows_share, is_at_limits,
-  is_excluded, is_most_to_add, is_narrower, is_used_up, places_of,
+  Promise, allows_share, allows_total, backers_of, descends_from, follows_replacements,
+  has_promised, is_at_limits, is_excluded, is_most_to_add, is_narrower, is_used_up, places_of,
 }
-import ./restoration {
-  Restoration, Revision, backers_of, has_promised, lists_are_fundable, net_paid, replacements_in,
-}
+import ./restoration { Restoration, Revision, lists_are_fundable, net_paid, replacements_in }
 import ./withdrawals { Withdrawal, deducted, lost_lines, lost_shares }
 import ./work {
   Amount, Item, Money, Name, continues, has_total_that_fits, index_of, is_index_of, is_unambiguous,
