@@ -2,6 +2,7 @@
 pub module
 
 import ./src/consent
+import ./src/payments
 import ./src/problems
 import ./src/promises
 import ./src/restoration as facts
@@ -26,7 +27,7 @@ pub type Percentage = promises.Percentage
 pub type Fixed = promises.Fixed
 pub type Matching = promises.Matching
 pub type Scope = promises.Scope
-pub type Payment = facts.Payment
+pub type Payment = payments.Payment
 pub type Answer = consent.Answer
 
 // What it gets back.

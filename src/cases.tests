@@ -1,8 +1,9 @@
 // Random work lists, promises and restorations, all of them valid.
 import random
 import ./consent { Answer }
+import ./payments { Payment }
 import ./promises { Percent, Promise, Scope }
-import ./restoration { Payment, Restoration, Revision }
+import ./restoration { Restoration, Revision }
 import ./samples
 import ./work { Amount, Item, Money, Name, Treatment }
 

@@ -3,6 +3,7 @@ import ./samples {
   answer_of, dial, fixed, for_repairs, late_wheels, matching, moved_on, remainder, repair,
   replacement, replacing, restoration_of, tower_clock,
 }
+import ./work { Amount, Money }
 
 fn clock() -> Restoration {
   promises = [fixed("Ann", 10), matching("Trust", 100, ["Ann"])]
@@ -11,10 +12,6 @@ fn clock() -> Restoration {
 
 fn with_scope(covers: Scope) -> Restoration {
   Restoration { ..clock(), promises: [Promise { ..remainder("Town"), covers }] }
-}
-
-fn with_payments(backer: Name, amounts: [Amount]) -> Restoration {
-  Restoration { ..clock(), payments: amounts.map(amount => Payment { backer, amount }) }
 }
 
 test "an exclusion may name an item from either list" {
@@ -27,7 +24,11 @@ test "a misspelled name is refused" {
   expect with_scope(Scope { kinds: misspelled }).check() fails :unknown_kind("movment")
   expect with_scope(Scope { except_items: misspelled }).check() fails :unknown_item("movment")
   expect Restoration { ..clock(), kinds: misspelled }.check() fails :unknown_kind("movement")
-  expect with_payments("Anne", [5]).check() fails :unknown_backer("Anne")
+  expect Restoration {
+    ..clock(),
+    payments: [Payment { backer: "Anne", amount: 5 }],
+  }.check() fails :unknown_backer("Anne")
+
   expect Restoration { ..clock(), declined: Set.of(["Anne"]) }.check() fails :unknown_backer("Anne")
 }
 
@@ -181,22 +182,8 @@ test "an exclusion may name an item of any list" {
   clock.check()
 }
 
-test "payments are added up, less what was returned" {
-  expect with_payments("Ann", [-2.50, 7, 3]).paid_so_far() == [7.50, 0]
-  expect with_payments("Trust", [7]).paid_so_far() == [0, 7]
-  expect with_payments("Ann", [7, -7.01]).paid_so_far() fails :returned_too_much("Ann")
-}
-
-test "totals that don't fit are refused" {
+test "a work list whose total doesn't fit is refused" {
   most = Money(Amount.units(Int.max_value()))
   expect restoration_of([], [], [repair("Dial", most), repair("Hands", 0.01)])
     .check() fails :too_large
-  expect with_payments("Ann", [most, 0.01]).paid_so_far() fails :too_large
-}
-
-test "the order of a backer's payments doesn't decide whether they're refused" {
-  most = Amount.units(Int.max_value())
-  amounts = each([most, 5, -5], [-5, 5, most])
-  expect with_payments("Ann", amounts).paid_so_far() == [most, 0]
-  expect with_payments("Ann", [-most, -most, most]).paid_so_far() fails :returned_too_much("Ann")
 }

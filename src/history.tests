@@ -3,8 +3,9 @@ import random
 import ./cases
 import ./consent { Answer, Request, Share }
 import ./model
+import ./payments { Payment }
 import ./promises { Promise, Scope }
-import ./restoration { Payment, Restoration, Revision }
+import ./restoration { Restoration, Revision }
 import ./samples {
   answer_of, dial, fixed, for_repairs, late_wheels, moved_on, remainder, repair, replacement,
   replacing, restoration_of, rise_of, says_yes, shared_clock, towns_answer,

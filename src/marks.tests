@@ -3,7 +3,8 @@ import random
 import ./cases
 import ./consent { Answer }
 import ./model
-import ./restoration { Payment, Restoration }
+import ./payments { Payment }
+import ./restoration { Restoration }
 import ./samples {
   answer_of, capped, dial, fixed, fund_declines, matching, remainder, repair, replacement,
   restoration_of, says_yes, shared_clock,

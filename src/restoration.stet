@@ -4,13 +4,11 @@ part validity, checks
 import json { Json }
 import ./consent { Answer, answered }
 import ./funding { fund }
+import ./payments { Payment, is_payable }
 import ./plain_yes { has_yes, keeps_others, spells_out }
 import ./problems { Problem }
 import ./promises { Promise, backers_of, follows_replacements, has_promised }
-import ./work { Amount, Item, Money, Name, has_total_that_fits, is_unambiguous, key_of }
-
-// A negative amount is money that has already been returned to the backer.
-pub data Payment { backer: Name, amount: Amount }
+import ./work { Amount, Item, Name, has_total_that_fits, is_unambiguous, key_of }
 
 // A work list, the promises as they stood for it, and the backers' answers to it.
 pub data Revision { work: List<Item>, promises: List<Promise>, answers: List<Answer> = [] }
@@ -152,50 +150,4 @@ internal fn Restoration.said_yes(self) -> Set<Name> {
   }
 
   Set.of(@answers.filter(answer => answer.yes == true).map(answer => answer.backer))
-}
-
-pub spec fn net_paid(payments: [Payment], backer: Name) -> Int {
-  payments.sum(payment => if payment.backer == backer { payment.amount.units } else { 0 })
-}
-
-spec fn is_payable(payments: [Payment], backer: Name) -> Bool {
-  0 <= net_paid(payments, backer) <= Int.max_value()
-}
-
-// Returns what each backer in turn has paid so far, less what was returned.
-internal fn Restoration.paid_so_far(self) -> List<Money> {
-  claim succeeds == every promise in @promises { is_payable(@payments, promise.backer) }
-  claim if succeeds {
-    result.size == @promises.size
-      and every at, promise in @promises { result[at].units == net_paid(@payments, promise.backer) }
-  }
-
-  totals = net_totals(@payments)
-  var paid = List<Money>()
-  for promise in @promises {
-    total = totals.get(promise.backer) else 0
-    if total < 0 { fail Problem.returned_too_much(promise.backer) }
-    paid.push(Amount.units(Int.of(total) else fail Problem.too_large))
-  }
-
-  paid
-}
-
-// A sum may pass the largest Amount on its way, before the returns come off.
-fn net_totals(payments: [Payment]) -> Map<Name, i128> {
-  claim never panics
-  claim every backer: Name { (result.get(backer) else 0) == net_paid(payments, backer) }
-
-  var totals = Map<Name, i128>()
-  for at, payment in payments {
-    invariant every backer: Name {
-      (totals.get(backer) else 0) == net_paid(payments[..at], backer)
-    }
-
-    invariant every _, total in totals { at * Int.min_value() <= total <= at * Int.max_value() }
-
-    totals.get_or_insert(payment.backer, 0) += payment.amount.units
-  }
-
-  totals
 }

@@ -1,7 +1,8 @@
 // Short ways for the tests to write items, promises, answers and restorations.
 import ./consent { Answer, Request }
+import ./payments { Payment }
 import ./promises { Fixed, Matching, Percent, Percentage, Promise, Scope }
-import ./restoration { Payment, Restoration, Revision }
+import ./restoration { Restoration, Revision }
 import ./work { Item, Money, Name }
 
 pub fn repair(name: Name, cost: Money) -> Item {

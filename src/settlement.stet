@@ -11,12 +11,13 @@ import ./funding {
   matches_the_same,
 }
 import ./ledger { Account, Ledger }
+import ./payments { net_paid, paid_so_far }
 import ./plain_yes { accepts, has_yes, keeps_others, spells_out }
 import ./promises {
   Promise, allows_share, allows_total, backers_of, descends_from, follows_replacements,
   has_promised, is_at_limits, is_excluded, is_most_to_add, is_narrower, is_used_up, places_of,
 }
-import ./restoration { Restoration, Revision, lists_are_fundable, net_paid, replacements_in }
+import ./restoration { Restoration, Revision, lists_are_fundable, replacements_in }
 import ./withdrawals { Withdrawal, deducted, lost_lines, lost_shares }
 import ./work {
   Amount, Item, Money, Name, continues, has_total_that_fits, index_of, is_index_of, is_unambiguous,
@@ -316,7 +317,7 @@ pub fn resettle(restoration: Restoration) -> Settlement {
   }
 
   restoration.check()
-  paid = restoration.paid_so_far()
+  paid = paid_so_far(restoration.payments, restoration.promises)
   past = replay(restoration)
   today = restoration.today()
   replied = restoration.replied()

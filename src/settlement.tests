@@ -1,7 +1,7 @@
 import random
 import ./cases
 import ./model
-import ./restoration { Payment }
+import ./payments { Payment }
 import ./samples {
   capped, fixed, for_repairs, matching, percentage, repair, replacement, restoration_of,
 }

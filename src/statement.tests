@@ -1,6 +1,7 @@
 import random
 import ./cases
-import ./restoration { Payment, Revision }
+import ./payments { Payment }
+import ./restoration { Revision }
 import ./samples {
   capped, fixed, for_repairs, percentage, remainder, repair, replacement, restoration_of,
   shared_clock, towns_answer,

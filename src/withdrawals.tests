@@ -1,5 +1,5 @@
 import ./promises { Promise }
-import ./restoration { Payment, Restoration }
+import ./restoration { Restoration }
 import ./samples {
   dial, fixed, for_repairs, matching, percentage, repair, replacement, restoration_of, rise_of,
   tower_clock,
