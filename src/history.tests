@@ -4,6 +4,7 @@ import ./cases
 import ./consent { Answer, Request, Share }
 import ./model
 import ./payments { Payment }
+import ./preparing { prepare_today }
 import ./promises { Promise, Scope }
 import ./restoration { Restoration, Revision }
 import ./samples {
@@ -261,7 +262,7 @@ test "the random histories reach each kind of outcome" {
         spared += 1
       }
 
-      if clock.today().promises[at] != promise { inherited += 1 }
+      if prepare_today(clock).promises[at] != promise { inherited += 1 }
     }
   }
 

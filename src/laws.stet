@@ -25,13 +25,13 @@ pub spec fn start_alike(a: Restoration, b: Restoration, count: Int) -> Bool {
 // If a revision's statement asks nobody, its shares are the ones that the next revision withdraws.
 pub proof fn last_statement_stands(last: Restoration, next: Restoration) {
   require last.is_valid(), next.is_valid(), is_revised_as(last, next)
-  require resettle(last) returns _, replay(last) returns _, last.today() returns _
-  require resettle(next) returns _, replay(next) returns _, next.today() returns _
+  require resettle(last) returns _, replay(last) returns _, prepare_today(last) returns _
+  require resettle(next) returns _, replay(next) returns _, prepare_today(next) returns _
   require last.replied() returns _
   require every shown in resettle(last).backers { shown.consent is none }
 
   claim every at, position in resettle(next).backers {
-    covers = next.today().promises[at].covers
+    covers = prepare_today(next).promises[at].covers
     every shown in resettle(last).backers {
       if shown.backer == position.backer {
         position.withdrawn == lost_lines(covers, last.revised_work, shown.shares, next.revised_work)
@@ -63,7 +63,7 @@ pub proof fn silence_binds_nobody(restoration: Restoration, backer: Name) {
   require restoration.is_valid(),
     has_promised(agreed_promises, backer),
     is_silent(backer, restoration)
-  require replay(restoration) returns _, restoration.today() returns _
+  require replay(restoration) returns _, prepare_today(restoration) returns _
 
   claim every at, position in resettle(restoration).backers {
     if position.backer == backer
@@ -78,7 +78,7 @@ pub proof fn silence_binds_nobody(restoration: Restoration, backer: Name) {
   }
 
   past = replay(restoration)
-  today = restoration.today()
+  today = prepare_today(restoration)
   if place_in(agreed_promises, backer) is some(was) {
     first = past.budgets[0].ledger.accounts[was].total
     silence_lasts(restoration, backer, was, restoration.earlier_revisions.size)
@@ -117,47 +117,47 @@ pub spec fn is_before_replies(asked: Restoration, replied: Restoration) -> Bool 
 pub proof fn yes_accepts_the_request(asked: Restoration, replied: Restoration, at: Int) {
   require asked.is_valid(), replied.is_valid(), is_before_replies(asked, replied)
   require 0 <= at < replied.promises.size, says_yes(replied.promises[at].backer, replied)
-  require resettle(asked) returns _, replay(asked) returns _, asked.today() returns _
-  require resettle(replied) returns _, replay(replied) returns _, replied.today() returns _
+  require resettle(asked) returns _, replay(asked) returns _, prepare_today(asked) returns _
+  require resettle(replied) returns _, replay(replied) returns _, prepare_today(replied) returns _
 
   spec shown = resettle(asked).backers[at]
   spec before = replay(asked).budget
-  spec promise = asked.today().promises[at]
+  spec promise = prepare_today(asked).promises[at]
 
   claim identical(replay(replied).budget, before)
-    and identical(replied.today().promises[at], promise)
-  claim limit_in(replied.today(), promise, before)
-    == limit_in(asked.today(), promise, before) + (shown.consent?.rise.units else 0)
+    and identical(prepare_today(replied).promises[at], promise)
+  claim limit_in(prepare_today(replied), promise, before)
+    == limit_in(prepare_today(asked), promise, before) + (shown.consent?.rise.units else 0)
   claim every place, item in asked.revised_work {
-    needs_consent(item, replied.today(), promise, before)
-      == (needs_consent(item, asked.today(), promise, before) and shown.shares[place] == 0)
+    needs_consent(item, prepare_today(replied), promise, before)
+      == (needs_consent(item, prepare_today(asked), promise, before) and shown.shares[place] == 0)
   }
 
   start_together(asked, replied)
   yes_is_spelled_out(replied, at)
-  account = fund(asked.today().promises, asked.revised_work).accounts[at]
+  account = fund(prepare_today(asked).promises, asked.revised_work).accounts[at]
   prove shown.contribution == account.total and shown.shares == account.shares
-  answer_adds(asked.today(), replied.today(), before, promise, account)
+  answer_adds(prepare_today(asked), prepare_today(replied), before, promise, account)
 }
 
 // So it never pays more than the statement showed, or for other work, unless it would have unasked.
 pub proof fn yes_pays_no_more_than_asked(asked: Restoration, replied: Restoration, at: Int) {
   require asked.is_valid(), replied.is_valid(), is_before_replies(asked, replied)
   require 0 <= at < replied.promises.size, says_yes(replied.promises[at].backer, replied)
-  require resettle(asked) returns _, replay(asked) returns _, asked.today() returns _
-  require resettle(replied) returns _, replay(replied) returns _, replied.today() returns _
+  require resettle(asked) returns _, replay(asked) returns _, prepare_today(asked) returns _
+  require resettle(replied) returns _, replay(replied) returns _, prepare_today(replied) returns _
 
   spec shown = resettle(asked).backers[at]
   spec position = resettle(replied).backers[at]
   spec before = replay(asked).budget
-  spec promise = asked.today().promises[at]
+  spec promise = prepare_today(asked).promises[at]
 
   claim position.contribution.units
-    <= max(shown.contribution.units, limit_in(asked.today(), promise, before))
+    <= max(shown.contribution.units, limit_in(prepare_today(asked), promise, before))
   claim every place, item in asked.revised_work {
     position.shares[place] == 0
       or shown.shares[place] > 0
-      or not needs_consent(item, asked.today(), promise, before)
+      or not needs_consent(item, prepare_today(asked), promise, before)
   }
 
   yes_accepts_the_request(asked, replied, at)
@@ -167,8 +167,8 @@ pub proof fn yes_pays_no_more_than_asked(asked: Restoration, replied: Restoratio
 // gaps are the one that the statement showed. Those who weren't asked may reply as they like.
 pub proof fn yes_from_all_changes_nothing(asked: Restoration, replied: Restoration) {
   require asked.is_valid(), replied.is_valid(), is_before_replies(asked, replied)
-  require resettle(asked) returns _, replay(asked) returns _, asked.today() returns _
-  require resettle(replied) returns _, replay(replied) returns _, replied.today() returns _
+  require resettle(asked) returns _, replay(asked) returns _, prepare_today(asked) returns _
+  require resettle(replied) returns _, replay(replied) returns _, prepare_today(replied) returns _
   require replied.replied() returns _, backers_of(replay(replied).budget.promises) returns _
   require every position in resettle(asked).backers {
     position.consent is none or says_yes(position.backer, replied)
@@ -181,7 +181,7 @@ pub proof fn yes_from_all_changes_nothing(asked: Restoration, replied: Restorati
 
   start_together(asked, replied)
   before = replay(asked).budget
-  today = replied.today()
+  today = prepare_today(replied)
   shown = fund(today.promises, today.work)
   shown_is_accepted(asked, replied)
   prove is_allowed(shown, today, before, backers_of(before.promises))

@@ -3,11 +3,9 @@ part validity, checks
 
 import json { Json }
 import ./consent { Answer, answered }
-import ./funding { fund }
 import ./payments { Payment, is_payable }
-import ./plain_yes { has_yes, keeps_others, spells_out }
 import ./problems { Problem }
-import ./promises { Promise, backers_of, follows_replacements, has_promised }
+import ./promises { Promise, backers_of, has_promised }
 import ./work { Amount, Item, Name, has_total_that_fits, is_unambiguous, key_of }
 
 // A work list, the promises as they stood for it, and the backers' answers to it.
@@ -63,72 +61,6 @@ internal fn Restoration.promises_in(self, number: Int) -> [Promise] {
 internal fn Restoration.answers_in(self, number: Int) -> [Answer] {
   if number <= 0 { return [] }
   if @earlier_revisions.get(number - 1) is some(revision) { revision.answers } else { @answers }
-}
-
-// Returns the revision as it's funded, with its exclusions brought up to date and each yes spelled
-// out.
-internal fn Restoration.revision(self, number: Int) -> Revision {
-  require 1 <= number <= @last_number()
-  proved require @is_well_formed()
-
-  claim result.work == @work_in(number) and result.is_fundable()
-  claim identical(
-    result.promises,
-    promises_after(@earlier_revisions[..number - 1], @promises_in(number)),
-  )
-  claim keeps_others(result.answers, @answers_in(number))
-  claim result.is_answered_by(@promises_in(number - 1))
-  claim if has_yes(@answers_in(number)) {
-    fund(result.promises, result.work) returns _
-      and spells_out(
-        result.answers,
-        @answers_in(number),
-        fund(result.promises, result.work),
-        result.promises,
-        result.work,
-      )
-  } else {
-    identical(result.answers, @answers_in(number))
-  }
-
-  // The claims on `resettle` know an earlier revision by this call, so it has to be the one given.
-  claim if @earlier_revisions.get(number - 1) is some(given) {
-    result.work == given.work
-      and identical(@answers_in(number), given.answers)
-      and identical(@promises_in(number), given.promises)
-  }
-
-  proof lists_are_fundable(self, number)
-  prove @is_valid_revision(number)
-  promises = promises_after(@earlier_revisions[..number - 1], @promises_in(number))
-  answers = plain_yes.spelled_out(@answers_in(number), promises, @work_in(number))
-  Revision { work: @work_in(number), promises, answers }
-}
-
-internal fn Restoration.today(self) -> Revision {
-  proved require @is_well_formed()
-
-  @revision(@last_number())
-}
-
-// The items that replace others in these revisions, oldest first.
-pub spec fn replacements_in(revisions: [Revision]) -> [Item] {
-  revisions.flat_map(revision => revision.work.filter(item => not item.replaces.is_empty()))
-}
-
-// An item names only what it replaces in the list just before. So this has each promise also
-// exclude by name the earlier replacements of what it excludes.
-pub fn promises_after(earlier: [Revision], promises: [Promise]) -> List<Promise> {
-  claim result.size == promises.size and every at, promise in promises {
-    follows_replacements(result[at], promise, replacements_in(earlier))
-  }
-
-  claim if earlier.is_empty() { identical(result, promises) }
-
-  if promises.all(promise => promise.covers.except_items.is_empty()) { return promises }
-  replacements =
-    earlier.flat_map(revision => revision.work.filter(item => not item.replaces.is_empty()))
-  promises.map(promise => promise.excluding_replacements(replacements))
 }
 
 // Returns the backers who aren't asked again today.

@@ -64,13 +64,13 @@ fn replay(restoration: Restoration) -> Past {
     Budget.agreed(restoration.promises_in(0), restoration.agreed_work),
   )
   claim every number in 1..restoration.last_number() {
-    restoration.revision(number).is_answered_by(result.budgets[number - 1].promises)
+    prepare(restoration, number).is_answered_by(result.budgets[number - 1].promises)
   }
 
   claim every number in 1..restoration.last_number() {
     identical(
       result.budgets[number],
-      result.budgets[number - 1].revised(restoration.revision(number)),
+      result.budgets[number - 1].revised(prepare(restoration, number)),
     ) and identical(result.history[number - 1], result.budgets[number].outcome())
   }
 
@@ -83,7 +83,7 @@ fn replay(restoration: Restoration) -> Past {
     before = result.budgets[number - 1]
     follows(
       result.budgets[number],
-      restoration.revision(number),
+      prepare(restoration, number),
       before,
       backers_of(before.promises),
     ) and shows(result.history[number - 1], result.budgets[number])
@@ -97,8 +97,8 @@ fn replay(restoration: Restoration) -> Past {
   // Each of those calls was made, so the laws may speak of it.
   claim Budget.agreed(restoration.promises_in(0), restoration.agreed_work) returns _
   claim every number in 1..restoration.last_number() {
-    restoration.revision(number) returns _
-      and result.budgets[number - 1].revised(restoration.revision(number)) returns _
+    prepare(restoration, number) returns _
+      and result.budgets[number - 1].revised(prepare(restoration, number)) returns _
       and backers_of(result.budgets[number - 1].promises) returns _
       and result.budgets[number].outcome() returns _
   }
@@ -120,28 +120,28 @@ fn replay(restoration: Restoration) -> Past {
     }
 
     invariant every done in 1..number {
-      restoration.revision(done).is_answered_by(budgets[done - 1].promises)
+      prepare(restoration, done).is_answered_by(budgets[done - 1].promises)
     }
 
     invariant every done in 1..number {
       before = budgets[done - 1]
-      follows(budgets[done], restoration.revision(done), before, backers_of(before.promises))
+      follows(budgets[done], prepare(restoration, done), before, backers_of(before.promises))
         and shows(history[done - 1], budgets[done])
     }
 
     invariant every done in 1..number {
-      identical(budgets[done], budgets[done - 1].revised(restoration.revision(done)))
+      identical(budgets[done], budgets[done - 1].revised(prepare(restoration, done)))
         and identical(history[done - 1], budgets[done].outcome())
     }
 
     invariant every done in 1..number {
-      restoration.revision(done) returns _
-        and budgets[done - 1].revised(restoration.revision(done)) returns _
+      prepare(restoration, done) returns _
+        and budgets[done - 1].revised(prepare(restoration, done)) returns _
         and backers_of(budgets[done - 1].promises) returns _
         and budgets[done].outcome() returns _
     }
 
-    budget = budget.revised(restoration.revision(number))
+    budget = budget.revised(prepare(restoration, number))
     history.push(budget.outcome())
     spec budgets = budgets + [budget]
   }

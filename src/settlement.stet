@@ -13,11 +13,12 @@ import ./funding {
 import ./ledger { Account, Ledger }
 import ./payments { net_paid, paid_so_far }
 import ./plain_yes { accepts, has_yes, keeps_others, spells_out }
+import ./preparing { prepare, prepare_today, replacements_in }
 import ./promises {
   Promise, allows_share, allows_total, backers_of, descends_from, follows_replacements,
   has_promised, is_at_limits, is_excluded, is_most_to_add, is_narrower, is_used_up, places_of,
 }
-import ./restoration { Restoration, Revision, lists_are_fundable, replacements_in }
+import ./restoration { Restoration, Revision, lists_are_fundable }
 import ./withdrawals { Withdrawal, deducted, lost_lines, lost_shares }
 import ./work {
   Amount, Item, Money, Name, continues, has_total_that_fits, index_of, is_index_of, is_unambiguous,
@@ -67,7 +68,7 @@ pub fn resettle(restoration: Restoration) -> Settlement {
   spec promises = restoration.promises
   spec agreed_promises = restoration.agreed_promises else promises
   spec work = restoration.revised_work
-  spec revision = restoration.today()
+  spec revision = prepare_today(restoration)
   spec is_first = restoration.earlier_revisions.is_empty()
   spec is_unchanged =
     is_first and work == restoration.agreed_work and identical(promises, agreed_promises)
@@ -109,7 +110,7 @@ pub fn resettle(restoration: Restoration) -> Settlement {
       and is_agreed_budget(budgets[0], restoration.promises_in(0), restoration.agreed_work)
       and every number in 1..budgets.size {
         before = budgets[number - 1]
-        follows(budgets[number], restoration.revision(number), before, backers_of(before.promises))
+        follows(budgets[number], prepare(restoration, number), before, backers_of(before.promises))
           and shows(result.history[number - 1], budgets[number])
       }
   }
@@ -319,7 +320,7 @@ pub fn resettle(restoration: Restoration) -> Settlement {
   restoration.check()
   paid = paid_so_far(restoration.payments, restoration.promises)
   past = replay(restoration)
-  today = restoration.today()
+  today = prepare_today(restoration)
   replied = restoration.replied()
   settlement = settle(restoration, today, past.budget, replied, paid, past.history)
 

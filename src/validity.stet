@@ -18,7 +18,7 @@ pub spec fn Restoration.is_well_formed(self) -> Bool {
     and is_spelled_one_way(@listed_names())
 }
 
-spec fn Restoration.is_valid_revision(self, number: Int) -> Bool {
+internal spec fn Restoration.is_valid_revision(self, number: Int) -> Bool {
   if number < 1 { return false }
   work = @work_in(number)
   promises = @promises_in(number)

@@ -34,7 +34,7 @@ proof fn silence_is_kept(restoration: Restoration, backer: Name, number: Int, re
   require restoration.is_well_formed(),
     is_silent(backer, restoration),
     1 <= number <= restoration.last_number()
-  require identical(revision, restoration.revision(number))
+  require identical(revision, prepare(restoration, number))
 
   claim is_silent_in(revision, backer)
   claim has_promised(revision.promises, backer)
@@ -89,7 +89,7 @@ proof fn silence_lasts(restoration: Restoration, backer: Name, was: Int, number:
 
   budgets = replay(restoration).budgets
   if number > 0 {
-    revision = restoration.revision(number)
+    revision = prepare(restoration, number)
     first = budgets[0].ledger.accounts[was].total
     silence_lasts(restoration, backer, was, number - 1)
     silence_is_kept(restoration, backer, number, revision)
@@ -114,11 +114,11 @@ proof fn replies_leave_the_past(asked: Restoration, replied: Restoration, number
 }
 
 proof fn yes_is_spelled_out(restoration: Restoration, at: Int) {
-  require restoration.is_well_formed(), restoration.today() returns _
+  require restoration.is_well_formed(), prepare_today(restoration) returns _
   require 0 <= at < restoration.promises.size,
     says_yes(restoration.promises[at].backer, restoration)
 
-  spec today = restoration.today()
+  spec today = prepare_today(restoration)
 
   claim answer_from(today.answers, today.promises[at].backer) is some(answer)
     and accepts(answer, fund(today.promises, today.work).accounts[at], today.work)
@@ -129,11 +129,11 @@ proof fn start_together(asked: Restoration, replied: Restoration) {
   require asked.is_well_formed(), replied.is_well_formed(), is_before_replies(asked, replied)
   require replay(asked) returns _,
     replay(replied) returns _,
-    asked.today() returns _,
-    replied.today() returns _
+    prepare_today(asked) returns _,
+    prepare_today(replied) returns _
 
   claim identical(replay(asked).budget, replay(replied).budget)
-  claim identical(asked.today(), Revision { ..replied.today(), answers: [] })
+  claim identical(prepare_today(asked), Revision { ..prepare_today(replied), answers: [] })
   claim every backer: Name {
     if has_replied(backer, replied) { not is_newcomer(backer, replay(asked).budget) }
   }
@@ -181,13 +181,13 @@ proof fn shown_is_accepted(asked: Restoration, replied: Restoration) {
   require resettle(asked) returns _
   require replay(asked) returns _,
     replay(replied) returns _,
-    asked.today() returns _,
-    replied.today() returns _
+    prepare_today(asked) returns _,
+    prepare_today(replied) returns _
   require every position in resettle(asked).backers {
     position.consent is none or says_yes(position.backer, replied)
   }
 
-  spec today = replied.today()
+  spec today = prepare_today(replied)
   spec before = replay(asked).budget
 
   claim every at, promise in today.promises {
@@ -207,10 +207,10 @@ proof fn shown_is_accepted(asked: Restoration, replied: Restoration) {
     prove promise.backer == replied.promises[at].backer
     if says_yes(promise.backer, replied) {
       yes_is_spelled_out(replied, at)
-      answer_adds(asked.today(), today, before, promise, shown.accounts[at])
+      answer_adds(prepare_today(asked), today, before, promise, shown.accounts[at])
     } else {
       prove resettle(asked).backers[at].consent is none
-      answer_takes_nothing_back(asked.today(), today, before, promise, shown.accounts[at])
+      answer_takes_nothing_back(prepare_today(asked), today, before, promise, shown.accounts[at])
     }
   }
 }
@@ -278,7 +278,7 @@ proof fn same_past(last: Restoration, next: Restoration, number: Int) {
 // The next revision starts from the ledger that the last statement showed.
 proof fn shown_ledger_stands(last: Restoration, next: Restoration) {
   require last.is_valid(), next.is_valid(), is_revised_as(last, next)
-  require resettle(last) returns _, replay(last) returns _, last.today() returns _
+  require resettle(last) returns _, replay(last) returns _, prepare_today(last) returns _
   require replay(next) returns _, last.replied() returns _
   require every shown in resettle(last).backers { shown.consent is none }
 
@@ -287,10 +287,10 @@ proof fn shown_ledger_stands(last: Restoration, next: Restoration) {
   claim are_reported(resettle(last).backers, budget.ledger) and budget.work == last.revised_work
   claim every at, shown in resettle(last).backers { place_in(budget.promises, shown.backer) == at }
 
-  today = last.today()
+  today = prepare_today(last)
   before = replay(last).budget
   same_past(last, next, last.earlier_revisions.size)
-  prove identical(next.revision(last.last_number()), today)
+  prove identical(prepare(next, last.last_number()), today)
   prove identical(budget, before.revised(today))
   prove today.answers.map(answer => answer.backer) == last.answers.map(answer => answer.backer)
   ledger = fund_revision(today, agreements_in(today, before), last.replied())
