@@ -59,8 +59,20 @@ pub spec fn answer_from(answers: [Answer], backer: Name) -> Answer? {
   answers.first_where(answer => answer.backer == backer)
 }
 
+// Whether the backer has no answer, or one with no sum and no items.
+pub spec fn accepts_nothing(answers: [Answer], backer: Name) -> Bool {
+  answer = answer_from(answers, backer) else return true
+  answer.up_to is none and answer.items.is_empty()
+}
+
 // Returns the backers who gave these answers.
-pub fn answered(answers: [Answer]) -> Set<Name> { Set.of(answers.map(answer => answer.backer)) }
+pub fn answered(answers: [Answer]) -> Set<Name> {
+  claim every backer: Name {
+    result.has(backer) == any answer in answers { answer.backer == backer }
+  }
+
+  Set.of(answers.map(answer => answer.backer))
+}
 
 pub fn by_backer(answers: [Answer]) -> Map<Name, Answer> {
   proved require answers.all_distinct(answer => answer.backer)

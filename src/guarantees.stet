@@ -10,11 +10,6 @@ spec fn is_newcomer(backer: Name, before: Budget) -> Bool {
   place_in(before.promises, backer) is none
 }
 
-// Whether the backer has declined today's revision or answered it.
-spec fn has_replied(backer: Name, restoration: Restoration) -> Bool {
-  restoration.declined.has(backer) or any answer in restoration.answers { answer.backer == backer }
-}
-
 pub spec fn says_yes(backer: Name, restoration: Restoration) -> Bool {
   any answer in restoration.answers { answer.backer == backer and answer.yes == true }
 }

@@ -27,7 +27,6 @@ pub proof fn last_statement_stands(last: Restoration, next: Restoration) {
   require last.is_valid(), next.is_valid(), is_revised_as(last, next)
   require resettle(last) returns _, replay(last) returns _, prepare_today(last) returns _
   require resettle(next) returns _, replay(next) returns _, prepare_today(next) returns _
-  require last.replied() returns _
   require every shown in resettle(last).backers { shown.consent is none }
 
   claim every at, position in resettle(next).backers {
@@ -82,7 +81,7 @@ pub proof fn silence_binds_nobody(restoration: Restoration, backer: Name) {
   if place_in(agreed_promises, backer) is some(was) {
     first = past.budgets[0].ledger.accounts[was].total
     silence_lasts(restoration, backer, was, restoration.earlier_revisions.size)
-    silence_is_kept(restoration, backer, restoration.last_number(), today)
+    silence_is_kept(restoration, backer, restoration.last_number())
     silence_carries(today, past.budget, backer, first, restoration.agreed_work)
   }
 }
@@ -169,7 +168,7 @@ pub proof fn yes_from_all_changes_nothing(asked: Restoration, replied: Restorati
   require asked.is_valid(), replied.is_valid(), is_before_replies(asked, replied)
   require resettle(asked) returns _, replay(asked) returns _, prepare_today(asked) returns _
   require resettle(replied) returns _, replay(replied) returns _, prepare_today(replied) returns _
-  require replied.replied() returns _, backers_of(replay(replied).budget.promises) returns _
+  require backers_of(replay(replied).budget.promises) returns _
   require every position in resettle(asked).backers {
     position.consent is none or says_yes(position.backer, replied)
   }
@@ -188,5 +187,5 @@ pub proof fn yes_from_all_changes_nothing(asked: Restoration, replied: Restorati
   most_is_unique(shown, today, before, backers_of(before.promises))
   prove resettle(replied).gap_without_consent == shown.gaps.sum()
   reports_the_gap(resettle(asked), shown, today.promises, today.work)
-  reports_the_best(resettle(replied), shown, today, before, replied.replied())
+  reports_the_best(resettle(replied), shown, today, before, answered(today.answers))
 }

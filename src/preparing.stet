@@ -1,9 +1,10 @@
 // Turns what the caller gave for a revision into the Revision that's funded.
+import ./consent { Answer, answer_from }
 import ./funding { fund }
 import ./plain_yes { has_yes, keeps_others, spells_out }
 import ./promises { Promise, follows_replacements }
 import ./restoration { Restoration, Revision, lists_are_fundable }
-import ./work { Item }
+import ./work { Item, Name }
 
 // Returns the revision as it's funded, with its exclusions brought up to date and each yes spelled
 // out. If anyone said yes, that shares out all the work.
@@ -28,7 +29,7 @@ pub fn prepare(restoration: Restoration, number: Int) -> Revision {
 
   // The claims on `resettle` know an earlier revision by this call, so it has to be the one given.
   claim if restoration.earlier_revisions.get(number - 1) is some(revision) {
-    work == revision.work
+    result.work == revision.work
       and identical(given, revision.answers)
       and identical(restoration.promises_in(number), revision.promises)
   }
@@ -42,10 +43,43 @@ pub fn prepare(restoration: Restoration, number: Int) -> Revision {
   Revision { work: items, promises, answers }
 }
 
+// Prepares the last revision. Each name in `declined` becomes a plain no, so from here on a
+// backer's reply is always its answer.
 pub fn prepare_today(restoration: Restoration) -> Revision {
   proved require restoration.is_well_formed()
 
-  prepare(restoration, restoration.last_number())
+  spec given = prepare(restoration, restoration.last_number())
+
+  claim prepare(restoration, restoration.last_number()) returns _
+  claim result.work == given.work and identical(result.promises, given.promises)
+  claim result.is_fundable()
+  claim result.is_answered_by(restoration.promises_in(restoration.earlier_revisions.size))
+  claim every backer: Name {
+    (any answer in result.answers { answer.backer == backer }) == has_replied(backer, restoration)
+  }
+
+  claim every backer: Name {
+    if restoration.declined.has(backer) {
+      answer_from(result.answers, backer) is some(answer) and is_plain_no(answer)
+    } else {
+      identical(answer_from(result.answers, backer), answer_from(given.answers, backer))
+    }
+  }
+
+  claim if restoration.declined.is_empty() { identical(result, given) }
+
+  var today = prepare(restoration, restoration.last_number())
+  today.answers += restoration.declined.map(backer => Answer { backer, yes: false })
+  today
+}
+
+// Whether the backer has declined today's revision or answered it.
+pub spec fn has_replied(backer: Name, restoration: Restoration) -> Bool {
+  restoration.declined.has(backer) or any answer in restoration.answers { answer.backer == backer }
+}
+
+spec fn is_plain_no(answer: Answer) -> Bool {
+  answer.yes == false and answer.up_to is none and answer.items.is_empty()
 }
 
 // The items that replace others in these revisions, oldest first.

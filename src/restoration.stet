@@ -2,7 +2,7 @@
 part validity, checks
 
 import json { Json }
-import ./consent { Answer, answered }
+import ./consent { Answer }
 import ./payments { Payment, is_payable }
 import ./problems { Problem }
 import ./promises { Promise, backers_of, has_promised }
@@ -61,18 +61,6 @@ internal fn Restoration.promises_in(self, number: Int) -> [Promise] {
 internal fn Restoration.answers_in(self, number: Int) -> [Answer] {
   if number <= 0 { return [] }
   if @earlier_revisions.get(number - 1) is some(revision) { revision.answers } else { @answers }
-}
-
-// Returns the backers who aren't asked again today.
-internal fn Restoration.replied(self) -> Set<Name> {
-  claim every backer: Name {
-    result.has(backer)
-      == (@declined.has(backer) or any answer in @answers { answer.backer == backer })
-  }
-
-  claim if @declined.is_empty() { identical(result, answered(@answers)) }
-
-  answered(@answers).union(@declined)
 }
 
 // Returns the backers whose answer today is a plain yes.

@@ -3,8 +3,8 @@ part revisions, guarantees, laws, proofs/settlement, proofs/laws
 
 import json { Json }
 import ./consent {
-  Answer, Reply, Request, was_unaccepted, answer_from, answered, is_authorized, is_held,
-  is_request_for, lists_changed_work, was_agreed,
+  Answer, Reply, Request, accepts_nothing, answer_from, answered, is_authorized, is_held,
+  is_request_for, lists_changed_work, was_agreed, was_unaccepted,
 }
 import ./funding {
   fund, gives_most, is_ahead, keeps_promises, keeps_wider_promises, leaves_no_needless_gap,
@@ -13,7 +13,7 @@ import ./funding {
 import ./ledger { Account, Ledger }
 import ./payments { net_paid, paid_so_far }
 import ./plain_yes { accepts, has_yes, keeps_others, spells_out }
-import ./preparing { prepare, prepare_today, replacements_in }
+import ./preparing { has_replied, prepare, prepare_today, replacements_in }
 import ./promises {
   Promise, allows_share, allows_total, backers_of, descends_from, follows_replacements,
   has_promised, is_at_limits, is_excluded, is_most_to_add, is_narrower, is_used_up, places_of,
@@ -69,6 +69,7 @@ pub fn resettle(restoration: Restoration) -> Settlement {
   spec agreed_promises = restoration.agreed_promises else promises
   spec work = restoration.revised_work
   spec revision = prepare_today(restoration)
+  spec replied = answered(revision.answers)
   spec is_first = restoration.earlier_revisions.is_empty()
   spec is_unchanged =
     is_first and work == restoration.agreed_work and identical(promises, agreed_promises)
@@ -128,7 +129,7 @@ pub fn resettle(restoration: Restoration) -> Settlement {
   claim if succeeds {
     before = replay(restoration).budget
     totals = result.backers.map(position => position.contribution)
-    gives_most_allowed(totals, revision, before, restoration.replied())
+    gives_most_allowed(totals, revision, before, replied)
   }
 
   // The contributions are those of a ledger that keeps the promises. Before anyone has replied,
@@ -149,8 +150,9 @@ pub fn resettle(restoration: Restoration) -> Settlement {
     before = replay(restoration).budget
     agreements = agreements_in(revision, before)
     agreements_in(revision, before) returns _
-      and fund_revision(revision, agreements, restoration.replied()) returns _
-      and are_reported(result.backers, fund_revision(revision, agreements, restoration.replied()))
+      and answered(revision.answers) returns _
+      and fund_revision(revision, agreements, replied) returns _
+      and are_reported(result.backers, fund_revision(revision, agreements, replied))
   }
 
   // A backer who joined later isn't asked, and hasn't replied.
@@ -321,8 +323,7 @@ pub fn resettle(restoration: Restoration) -> Settlement {
   paid = paid_so_far(restoration.payments, restoration.promises)
   past = replay(restoration)
   today = prepare_today(restoration)
-  replied = restoration.replied()
-  settlement = settle(restoration, today, past.budget, replied, paid, past.history)
+  settlement = settle(restoration, today, past.budget, paid, past.history)
 
   proof keeps_exclusions(settlement, today, restoration)
 
@@ -335,17 +336,17 @@ fn settle(
   restoration: Restoration,
   today: Revision,
   before: Budget,
-  replied: Set<Name>,
   paid: [Money],
   history: [Outcome],
 ) -> Settlement {
   spec promises = today.promises
   spec work = today.work
+  spec replied = answered(today.answers)
   spec is_unchanged =
     is_agreed_budget(before, promises, work) and work.all(item => item.replaces.is_empty())
 
   proved require today.is_fundable(), work == restoration.revised_work
-  proved require every backer in replied { not is_newcomer(backer, before) }
+  proved require today.is_answered_by(before.promises)
   proved require paid.size == promises.size and every at, promise in promises {
     paid[at].units == net_paid(restoration.payments, promise.backer)
   }
@@ -363,6 +364,7 @@ fn settle(
   }
 
   claim agreements_in(today, before) returns _
+    and answered(today.answers) returns _
     and fund_revision(today, agreements_in(today, before), replied) returns _
     and are_reported(result.backers, fund_revision(today, agreements_in(today, before), replied))
 
@@ -405,7 +407,7 @@ fn settle(
   }
 
   agreements = agreements_in(today, before)
-  revised = fund_revision(today, agreements, replied)
+  revised = fund_revision(today, agreements, answered(today.answers))
   everyone = backers_of(before.promises)
   without_consent = fund_revision(today, agreements, everyone)
   beyond_yes = shortfalls(restoration, today, revised)
@@ -555,6 +557,6 @@ fn position_of(
     repayment: if paid > revised.total { paid - revised.total } else { 0 },
     withdrawn: agreement.withdrawn,
     consent: agreement.request(promise, revised, restoration.revised_work),
-    reply: if restoration.declined.has(promise.backer) { :declined } else { agreement.reply },
+    reply: agreement.reply,
   }
 }

@@ -23,18 +23,20 @@ spec fn is_still_at(budget: Budget, backer: Name, first: Money, agreed_work: [It
 
 // Whether the backer is in the revision and accepts nothing there, and only replacements replace.
 spec fn is_silent_in(revision: Revision, backer: Name) -> Bool {
-  answer_from(revision.answers, backer) is none
+  accepts_nothing(revision.answers, backer)
     and (every promise in revision.promises {
       promise.backer != backer or not promise.allows_changed_work
     })
     and every item in revision.work { item.replaces.is_empty() or item.treatment == :replacement }
 }
 
-proof fn silence_is_kept(restoration: Restoration, backer: Name, number: Int, revision: Revision) {
+proof fn silence_is_kept(restoration: Restoration, backer: Name, number: Int) {
   require restoration.is_well_formed(),
     is_silent(backer, restoration),
     1 <= number <= restoration.last_number()
-  require identical(revision, prepare(restoration, number))
+  require prepare(restoration, number) returns _
+
+  spec revision = prepare(restoration, number)
 
   claim is_silent_in(revision, backer)
   claim has_promised(revision.promises, backer)
@@ -92,7 +94,7 @@ proof fn silence_lasts(restoration: Restoration, backer: Name, was: Int, number:
     revision = prepare(restoration, number)
     first = budgets[0].ledger.accounts[was].total
     silence_lasts(restoration, backer, was, number - 1)
-    silence_is_kept(restoration, backer, number, revision)
+    silence_is_kept(restoration, backer, number)
     silence_carries(revision, budgets[number - 1], backer, first, restoration.agreed_work)
     prove follows(
       budgets[number],
@@ -279,7 +281,7 @@ proof fn same_past(last: Restoration, next: Restoration, number: Int) {
 proof fn shown_ledger_stands(last: Restoration, next: Restoration) {
   require last.is_valid(), next.is_valid(), is_revised_as(last, next)
   require resettle(last) returns _, replay(last) returns _, prepare_today(last) returns _
-  require replay(next) returns _, last.replied() returns _
+  require replay(next) returns _
   require every shown in resettle(last).backers { shown.consent is none }
 
   spec budget = replay(next).budget
@@ -292,8 +294,7 @@ proof fn shown_ledger_stands(last: Restoration, next: Restoration) {
   same_past(last, next, last.earlier_revisions.size)
   prove identical(prepare(next, last.last_number()), today)
   prove identical(budget, before.revised(today))
-  prove today.answers.map(answer => answer.backer) == last.answers.map(answer => answer.backer)
-  ledger = fund_revision(today, agreements_in(today, before), last.replied())
+  ledger = fund_revision(today, agreements_in(today, before), answered(today.answers))
   prove are_reported(resettle(last).backers, ledger)
   prove is_allowed(ledger, today, before, backers_of(before.promises))
 }

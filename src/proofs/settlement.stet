@@ -262,7 +262,6 @@ proof fn unchanged_keeps_agreements(revision: Revision, before: Budget, agreemen
 spec fn is_today(today: Revision, restoration: Restoration) -> Bool {
   replacements = replacements_in(restoration.earlier_revisions)
   today.work == restoration.revised_work
-    and keeps_others(today.answers, restoration.answers)
     and today.promises.size == restoration.promises.size
     and every at, promise in restoration.promises {
       follows_replacements(today.promises[at], promise, replacements)
@@ -303,6 +302,9 @@ proof fn first_is_as_agreed(
   spec agreed_promises = restoration.agreed_promises else restoration.promises
 
   require is_today(today, restoration), are_settled(settlement.backers, today, before, replied)
+  require every backer: Name {
+    answer_from(restoration.answers, backer) is not none or accepts_nothing(today.answers, backer)
+  }
 
   claim if is_agreed_budget(before, agreed_promises, restoration.agreed_work) {
     every at, position in settlement.backers {
