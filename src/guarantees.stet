@@ -10,10 +10,6 @@ spec fn is_newcomer(backer: Name, before: Budget) -> Bool {
   place_in(before.promises, backer) is none
 }
 
-pub spec fn says_yes(backer: Name, restoration: Restoration) -> Bool {
-  any answer in restoration.answers { answer.backer == backer and answer.yes == true }
-}
-
 // The limit that the backer at this position takes from the budget into the next revision.
 spec fn limit_at(budget: Budget, at: Int) -> Int {
   if not (0 <= at < budget.promises.size) { return 0 }
@@ -140,10 +136,17 @@ spec fn is_within_terms(settlement: Settlement, promises: [Promise], work: [Item
 }
 
 // After a top-up or a repayment, and never both, the backer has paid exactly its contribution.
-spec fn is_squared(position: Position, restoration: Restoration) -> Bool {
-  position.paid.units == net_paid(restoration.payments, position.backer)
-    and position.paid + position.top_up - position.repayment == position.contribution
+spec fn is_squared(position: Position) -> Bool {
+  position.paid + position.top_up - position.repayment == position.contribution
     and (position.top_up == 0 or position.repayment == 0)
+}
+
+spec fn are_unchanged(backers: [Position]) -> Bool {
+  every position in backers {
+    position.contribution == position.agreed
+      and position.consent is none
+      and position.withdrawn.is_empty()
+  }
 }
 
 // The backer pays no more than it agreed, and only for the agreed work, unless it allowed that.

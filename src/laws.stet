@@ -115,7 +115,8 @@ pub spec fn is_before_replies(asked: Restoration, replied: Restoration) -> Bool 
 // by the rise in its request, and it accepts the work that it had a share of.
 pub proof fn yes_accepts_the_request(asked: Restoration, replied: Restoration, at: Int) {
   require asked.is_valid(), replied.is_valid(), is_before_replies(asked, replied)
-  require 0 <= at < replied.promises.size, says_yes(replied.promises[at].backer, replied)
+  require 0 <= at < replied.promises.size,
+    has_said_yes(replied.promises[at].backer, replied.answers)
   require resettle(asked) returns _, replay(asked) returns _, prepare_today(asked) returns _
   require resettle(replied) returns _, replay(replied) returns _, prepare_today(replied) returns _
 
@@ -142,7 +143,8 @@ pub proof fn yes_accepts_the_request(asked: Restoration, replied: Restoration, a
 // So it never pays more than the statement showed, or for other work, unless it would have unasked.
 pub proof fn yes_pays_no_more_than_asked(asked: Restoration, replied: Restoration, at: Int) {
   require asked.is_valid(), replied.is_valid(), is_before_replies(asked, replied)
-  require 0 <= at < replied.promises.size, says_yes(replied.promises[at].backer, replied)
+  require 0 <= at < replied.promises.size,
+    has_said_yes(replied.promises[at].backer, replied.answers)
   require resettle(asked) returns _, replay(asked) returns _, prepare_today(asked) returns _
   require resettle(replied) returns _, replay(replied) returns _, prepare_today(replied) returns _
 
@@ -170,7 +172,7 @@ pub proof fn yes_from_all_changes_nothing(asked: Restoration, replied: Restorati
   require resettle(replied) returns _, replay(replied) returns _, prepare_today(replied) returns _
   require backers_of(replay(replied).budget.promises) returns _
   require every position in resettle(asked).backers {
-    position.consent is none or says_yes(position.backer, replied)
+    position.consent is none or has_said_yes(position.backer, replied.answers)
   }
 
   claim resettle(replied).backers.map(position => position.contribution)

@@ -41,6 +41,10 @@ pub spec fn spells_out(
     }
 }
 
+pub spec fn has_said_yes(backer: Name, answers: [Answer]) -> Bool {
+  any answer in answers { answer.backer == backer and answer.yes == true }
+}
+
 pub spec fn has_yes(answers: [Answer]) -> Bool {
   any answer in answers { answer.yes == true }
 }
@@ -89,9 +93,42 @@ fn accepting(backer: Name, account: Account, work: [Item]) -> Answer {
   Answer { backer, up_to: account.total, items }
 }
 
+// Returns, for each backer whose plain yes falls short, how much more it could pay.
+pub fn shortfalls(
+  answers: [Answer],
+  ledger: Ledger,
+  promises: [Promise],
+  work: [Item],
+) -> List<Money?> {
+  proved require promises.all_distinct(promise => promise.backer)
+  proved require keeps_promises(ledger, promises, work)
+
+  claim never panics
+  claim result.size == promises.size and every at, promise in promises {
+    shares = ledger.accounts[at].shares
+    if result[at] is some(more) {
+      has_said_yes(promise.backer, answers)
+        and more > 0
+        and is_most_to_add(more, at, promises, ledger.totals(), shares, ledger.gaps, work)
+    } else {
+      not has_said_yes(promise.backer, answers)
+        or leaves_no_needless_gap(ledger, at, promises, work)
+    }
+  }
+
+  said_yes = Set.of(answers.filter(answer => answer.yes == true).map(answer => answer.backer))
+  prove every backer: Name { said_yes.has(backer) == has_said_yes(backer, answers) }
+  places = places_of(promises)
+  totals = ledger.accounts.map(account => account.total)
+  List.filled_by(promises.size, at => {
+    if not said_yes.has(promises[at].backer) { return none }
+    shortfall(ledger, at, promises, places, totals, work)
+  })
+}
+
 // Returns how much more the promise at `at` could pay toward the gaps, if nobody else's money
 // moved. The ledger's own limits won't do, since they hold the backer to what it has accepted.
-pub fn shortfall(
+fn shortfall(
   ledger: Ledger,
   at: Int,
   promises: [Promise],

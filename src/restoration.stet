@@ -62,12 +62,3 @@ internal fn Restoration.answers_in(self, number: Int) -> [Answer] {
   if number <= 0 { return [] }
   if @earlier_revisions.get(number - 1) is some(revision) { revision.answers } else { @answers }
 }
-
-// Returns the backers whose answer today is a plain yes.
-internal fn Restoration.said_yes(self) -> Set<Name> {
-  claim every backer: Name {
-    result.has(backer) == any answer in @answers { answer.backer == backer and answer.yes == true }
-  }
-
-  Set.of(@answers.filter(answer => answer.yes == true).map(answer => answer.backer))
-}

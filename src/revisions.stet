@@ -318,13 +318,7 @@ fn fund_revision(revision: Revision, agreements: [Agreement], held: Set<Name>) -
 
   proved require revision.is_fundable(), are_sound(agreements, revision)
 
-  claim is_within_agreements(result, revision, agreements, held)
-  claim every other: Ledger {
-    if is_within_agreements(other, revision, agreements, held) {
-      not is_ahead(other.totals(), result.totals())
-    }
-  }
-
+  claim is_best_within(result, revision, agreements, held)
   claim every at, promise in promises {
     held.has(promise.backer) or leaves_no_needless_gap(result, at, promises, revision.work)
   }

@@ -1,5 +1,5 @@
 // `resettle` turns a Restoration into a Settlement.
-part revisions, guarantees, laws, proofs/settlement, proofs/laws
+part today, revisions, guarantees, laws, proofs/settlement, proofs/laws
 
 import json { Json }
 import ./consent {
@@ -12,7 +12,7 @@ import ./funding {
 }
 import ./ledger { Account, Ledger }
 import ./payments { net_paid, paid_so_far }
-import ./plain_yes { accepts, has_yes, keeps_others, spells_out }
+import ./plain_yes { accepts, has_yes, has_said_yes, spells_out }
 import ./preparing { has_replied, prepare, prepare_today, replacements_in }
 import ./promises {
   Promise, allows_share, allows_total, backers_of, descends_from, follows_replacements,
@@ -84,7 +84,9 @@ pub fn resettle(restoration: Restoration) -> Settlement {
   claim if succeeds { is_within_terms(result, promises, work) }
   claim if succeeds {
     every at, position in result.backers {
-      position.backer == promises[at].backer and is_squared(position, restoration)
+      position.backer == promises[at].backer
+        and position.paid.units == net_paid(restoration.payments, position.backer)
+        and is_squared(position)
     }
   }
 
@@ -175,7 +177,7 @@ pub fn resettle(restoration: Restoration) -> Settlement {
   // Nor one that a backer who said yes has promised, unless the owner is told.
   claim if succeeds {
     every at, position in result.backers {
-      if says_yes(position.backer, restoration) and position.beyond_yes is none {
+      if has_said_yes(position.backer, restoration.answers) and position.beyond_yes is none {
         spares_the_owner(result, at, revision.promises)
       }
     }
@@ -185,7 +187,7 @@ pub fn resettle(restoration: Restoration) -> Settlement {
   claim if succeeds {
     every at, position in result.backers {
       if position.beyond_yes is some(more) {
-        says_yes(position.backer, restoration)
+        has_said_yes(position.backer, restoration.answers)
           and more > 0
           and could_add(result, at, revision.promises, more)
       }
@@ -323,240 +325,10 @@ pub fn resettle(restoration: Restoration) -> Settlement {
   paid = paid_so_far(restoration.payments, restoration.promises)
   past = replay(restoration)
   today = prepare_today(restoration)
-  settlement = settle(restoration, today, past.budget, paid, past.history)
+  settlement = settle(today, past.budget, restoration.answers, paid, past.history)
 
   proof keeps_exclusions(settlement, today, restoration)
 
   proof first_is_as_agreed(settlement, restoration, today, past.budget, replied)
   settlement
-}
-
-// Settles today's revision. Those who have replied are held, and the others are asked.
-fn settle(
-  restoration: Restoration,
-  today: Revision,
-  before: Budget,
-  paid: [Money],
-  history: [Outcome],
-) -> Settlement {
-  spec promises = today.promises
-  spec work = today.work
-  spec replied = answered(today.answers)
-  spec is_unchanged =
-    is_agreed_budget(before, promises, work) and work.all(item => item.replaces.is_empty())
-
-  proved require today.is_fundable(), work == restoration.revised_work
-  proved require today.is_answered_by(before.promises)
-  proved require paid.size == promises.size and every at, promise in promises {
-    paid[at].units == net_paid(restoration.payments, promise.backer)
-  }
-
-  claim result.work == work and result.history == history
-  claim result.agreed_cost == before.work.sum(item => item.cost)
-  claim adds_up(result, work) and is_within_terms(result, promises, work)
-  claim are_settled(result.backers, today, before, replied)
-  claim any ledger: Ledger {
-    keeps_promises(ledger, promises, work) and are_reported(result.backers, ledger)
-  }
-
-  claim if replied.is_empty() {
-    fund(promises, work) returns _ and are_reported(result.backers, fund(promises, work))
-  }
-
-  claim agreements_in(today, before) returns _
-    and answered(today.answers) returns _
-    and fund_revision(today, agreements_in(today, before), replied) returns _
-    and are_reported(result.backers, fund_revision(today, agreements_in(today, before), replied))
-
-  claim every position in result.backers { is_squared(position, restoration) }
-  claim gives_most_allowed(
-    result.backers.map(position => position.contribution),
-    today,
-    before,
-    replied,
-  )
-  claim every at, promise in promises {
-    replied.has(promise.backer) or spares_the_owner(result, at, promises)
-  }
-
-  claim every at, position in result.backers {
-    if position.beyond_yes is some(more) {
-      says_yes(position.backer, restoration) and more > 0 and could_add(result, at, promises, more)
-    } else {
-      not says_yes(position.backer, restoration) or spares_the_owner(result, at, promises)
-    }
-  }
-
-  claim any ledger: Ledger {
-    is_allowed(ledger, today, before, backers_of(before.promises))
-      and gives_most_allowed(ledger.totals(), today, before, backers_of(before.promises))
-      and result.gap_without_consent == ledger.gaps.sum()
-      and are_warned_of(result.backers, ledger)
-  }
-
-  claim if result.backers.all(position => position.consent is none) {
-    result.gap_without_consent == result.gap
-  }
-
-  claim if is_unchanged {
-    every position in result.backers {
-      position.contribution == position.agreed
-        and position.consent is none
-        and position.withdrawn.is_empty()
-    }
-  }
-
-  agreements = agreements_in(today, before)
-  revised = fund_revision(today, agreements, answered(today.answers))
-  everyone = backers_of(before.promises)
-  without_consent = fund_revision(today, agreements, everyone)
-  beyond_yes = shortfalls(restoration, today, revised)
-
-  var backers = List<Position>()
-  for at, promise in today.promises {
-    invariant backers.size == at
-    invariant every done, position in backers {
-      position.backer == promises[done].backer
-        and is_squared(position, restoration)
-        and reports(position, revised.accounts[done])
-        and position.agreed == agreements[done].total
-        and position.withdrawn == agreements[done].withdrawn
-        and position.beyond_yes == beyond_yes[done]
-        and is_warned_of(position, without_consent.accounts[done].total)
-        and asks_as_needed(
-          position.consent,
-          today.promises[done],
-          agreements[done],
-          revised.accounts[done],
-          work,
-        )
-    }
-
-    var position = position_of(restoration, promise, agreements[at], revised.accounts[at], paid[at])
-    position.beyond_yes = beyond_yes[at]
-    otherwise = without_consent.accounts[at].total
-    if position.consent is none and otherwise != position.contribution {
-      position.without_consent = otherwise
-    }
-
-    backers.push(position)
-  }
-
-  proof sums_agree(backers, revised)
-  prove keeps_promises(revised, promises, work) and are_reported(backers, revised)
-  proof shows_agreements(today, before, agreements, replied)
-  proof shows_agreements(today, before, agreements, everyone)
-  prove is_allowed(without_consent, today, before, everyone)
-  prove gives_most_allowed(without_consent.totals(), today, before, everyone)
-  prove if backers.all(position => position.consent is none) {
-    without_consent.totals() == revised.totals()
-  } by {
-    prove is_within_agreements(revised, today, agreements, everyone)
-    prove is_within_agreements(without_consent, today, agreements, replied)
-    funding.neither_ahead_is_same(without_consent.totals(), revised.totals())
-  }
-
-  prove are_settled(backers, today, before, replied) by {
-    prove every at, position in backers {
-      is_settled(position, today, promises[at], before, replied)
-    } by {
-      shows_position(
-        position,
-        agreements[at],
-        revised.accounts[at],
-        today,
-        promises[at],
-        before,
-        replied,
-      )
-    }
-  }
-
-  prove if is_unchanged {
-    every position in backers {
-      position.contribution == position.agreed
-        and position.consent is none
-        and position.withdrawn.is_empty()
-    }
-  } by {
-    unchanged_keeps_agreements(today, before, agreements)
-    prove is_within_agreements(before.ledger, today, agreements, replied)
-    funding.neither_ahead_is_same(revised.totals(), before.ledger.totals())
-    prove every at, position in backers { position.agreed == before.ledger.totals()[at] }
-    prove every at, position in backers { position.contribution == revised.totals()[at] }
-  }
-
-  Settlement {
-    agreed_cost: before.ledger.costs.sum(),
-    revised_cost: revised.costs.sum(),
-    gap: revised.gaps.sum(),
-    gap_without_consent: without_consent.gaps.sum(),
-    work: today.work,
-    gaps: revised.gaps,
-    backers,
-    history,
-  }
-}
-
-// Returns, for each backer whose plain yes falls short, how much more it could pay.
-fn shortfalls(restoration: Restoration, today: Revision, ledger: Ledger) -> List<Money?> {
-  spec promises = today.promises
-
-  proved require today.is_fundable(), keeps_promises(ledger, promises, today.work)
-
-  claim never panics
-  claim result.size == promises.size and every at, promise in promises {
-    shares = ledger.accounts[at].shares
-    if result[at] is some(more) {
-      says_yes(promise.backer, restoration)
-        and more > 0
-        and is_most_to_add(more, at, promises, ledger.totals(), shares, ledger.gaps, today.work)
-    } else {
-      not says_yes(promise.backer, restoration)
-        or leaves_no_needless_gap(ledger, at, promises, today.work)
-    }
-  }
-
-  said_yes = restoration.said_yes()
-  places = places_of(today.promises)
-  totals = ledger.accounts.map(account => account.total)
-  List.filled_by(today.promises.size, at => {
-    if not said_yes.has(today.promises[at].backer) { return none }
-    plain_yes.shortfall(ledger, at, today.promises, places, totals, today.work)
-  })
-}
-
-fn position_of(
-  restoration: Restoration,
-  promise: Promise,
-  agreement: Agreement,
-  revised: Account,
-  paid: Money,
-) -> Position {
-  spec work = restoration.revised_work
-
-  proved require revised.shares.size == work.size, agreement.unaccepted.size == work.size
-  proved require agreement.standing + promise.allows_rise >= 0
-  proved require paid.units == net_paid(restoration.payments, promise.backer)
-
-  claim never panics
-  claim result.backer == promise.backer and is_squared(result, restoration)
-  claim reports(result, revised)
-    and result.agreed == agreement.total
-    and result.withdrawn == agreement.withdrawn
-  claim asks_as_needed(result.consent, promise, agreement, revised, work)
-  claim result.without_consent is none
-
-  Position {
-    backer: promise.backer,
-    agreed: agreement.total,
-    contribution: revised.total,
-    shares: revised.shares,
-    paid,
-    top_up: if revised.total > paid { revised.total - paid } else { 0 },
-    repayment: if paid > revised.total { paid - revised.total } else { 0 },
-    withdrawn: agreement.withdrawn,
-    consent: agreement.request(promise, revised, restoration.revised_work),
-    reply: agreement.reply,
-  }
 }

@@ -118,7 +118,7 @@ proof fn replies_leave_the_past(asked: Restoration, replied: Restoration, number
 proof fn yes_is_spelled_out(restoration: Restoration, at: Int) {
   require restoration.is_well_formed(), prepare_today(restoration) returns _
   require 0 <= at < restoration.promises.size,
-    says_yes(restoration.promises[at].backer, restoration)
+    has_said_yes(restoration.promises[at].backer, restoration.answers)
 
   spec today = prepare_today(restoration)
 
@@ -186,7 +186,7 @@ proof fn shown_is_accepted(asked: Restoration, replied: Restoration) {
     prepare_today(asked) returns _,
     prepare_today(replied) returns _
   require every position in resettle(asked).backers {
-    position.consent is none or says_yes(position.backer, replied)
+    position.consent is none or has_said_yes(position.backer, replied.answers)
   }
 
   spec today = prepare_today(replied)
@@ -207,7 +207,7 @@ proof fn shown_is_accepted(asked: Restoration, replied: Restoration) {
       or needs_no_consent(account.total, account.shares, today, promise, before)
   } by {
     prove promise.backer == replied.promises[at].backer
-    if says_yes(promise.backer, replied) {
+    if has_said_yes(promise.backer, replied.answers) {
       yes_is_spelled_out(replied, at)
       answer_adds(prepare_today(asked), today, before, promise, shown.accounts[at])
     } else {

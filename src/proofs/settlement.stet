@@ -84,6 +84,20 @@ spec fn is_within_agreements(
     }
 }
 
+// Whether, within that, each backer in turn gives the most that it could.
+spec fn is_best_within(
+  ledger: Ledger,
+  revision: Revision,
+  agreements: [Agreement],
+  held: Set<Name>,
+) -> Bool {
+  is_within_agreements(ledger, revision, agreements, held) and every other: Ledger {
+    if is_within_agreements(other, revision, agreements, held) {
+      not is_ahead(other.totals(), ledger.totals())
+    }
+  }
+}
+
 // Whether `binding` has what is left of each promise when these backers are held.
 spec fn binds(
   binding: [Promise],
@@ -211,6 +225,41 @@ spec fn are_settled(
   }
 }
 
+// Whether the position has this agreement's and this account's figures, and the right request.
+spec fn is_built_from(
+  position: Position,
+  promise: Promise,
+  agreement: Agreement,
+  account: Account,
+  work: [Item],
+) -> Bool {
+  position.backer == promise.backer
+    and reports(position, account)
+    and position.agreed == agreement.total
+    and position.withdrawn == agreement.withdrawn
+    and asks_as_needed(position.consent, promise, agreement, account, work)
+}
+
+spec fn are_built_from(
+  backers: [Position],
+  revision: Revision,
+  agreements: [Agreement],
+  ledger: Ledger,
+) -> Bool {
+  backers.size == revision.promises.size
+    and agreements.size == backers.size
+    and ledger.accounts.size == backers.size
+    and every at, position in backers {
+      is_built_from(
+        position,
+        revision.promises[at],
+        agreements[at],
+        ledger.accounts[at],
+        revision.work,
+      )
+    }
+}
+
 proof fn shows_position(
   position: Position,
   agreement: Agreement,
@@ -220,11 +269,8 @@ proof fn shows_position(
   before: Budget,
   replied: Set<Name>,
 ) {
-  require is_left_of(agreement, promise, revision, before), reports(position, account)
-  require position.backer == promise.backer,
-    position.agreed == agreement.total,
-    position.withdrawn == agreement.withdrawn
-  require asks_as_needed(position.consent, promise, agreement, account, revision.work)
+  require is_left_of(agreement, promise, revision, before)
+  require is_built_from(position, promise, agreement, account, revision.work)
   require if replied.has(promise.backer) {
     is_authorized(promise, agreement.standing, agreement.unaccepted, account)
   }
@@ -232,12 +278,95 @@ proof fn shows_position(
   claim is_settled(position, revision, promise, before, replied)
 }
 
+proof fn shows_positions(
+  backers: [Position],
+  revision: Revision,
+  before: Budget,
+  agreements: [Agreement],
+  ledger: Ledger,
+  replied: Set<Name>,
+) {
+  require are_left_of(agreements, revision, before)
+  require are_built_from(backers, revision, agreements, ledger)
+  require is_within_agreements(ledger, revision, agreements, replied)
+
+  claim are_settled(backers, revision, before, replied)
+
+  prove every at, position in backers {
+    is_settled(position, revision, revision.promises[at], before, replied)
+  } by {
+    shows_position(
+      position,
+      agreements[at],
+      ledger.accounts[at],
+      revision,
+      revision.promises[at],
+      before,
+      replied,
+    )
+  }
+}
+
+// If nobody is asked, holding everyone changes no contribution.
+proof fn holding_the_unasked(
+  backers: [Position],
+  revision: Revision,
+  before: Budget,
+  agreements: [Agreement],
+  shown: Ledger,
+  without_consent: Ledger,
+  replied: Set<Name>,
+  everyone: Set<Name>,
+) {
+  require are_left_of(agreements, revision, before)
+  require are_built_from(backers, revision, agreements, shown)
+  require is_best_within(shown, revision, agreements, replied)
+  require is_best_within(without_consent, revision, agreements, everyone)
+  require every backer in everyone { not is_newcomer(backer, before) }
+  require every backer in replied { everyone.has(backer) }
+
+  claim if backers.all(position => position.consent is none) {
+    without_consent.totals() == shown.totals()
+  } by {
+    prove is_within_agreements(shown, revision, agreements, everyone)
+    prove is_within_agreements(without_consent, revision, agreements, replied)
+    funding.neither_ahead_is_same(without_consent.totals(), shown.totals())
+  }
+}
+
+// Whether the revision has the agreed budget's own work and promises.
+spec fn is_as_before(revision: Revision, before: Budget) -> Bool {
+  is_agreed_budget(before, revision.promises, revision.work)
+    and revision.work.all(item => item.replaces.is_empty())
+}
+
+proof fn unchanged_stays(
+  backers: [Position],
+  revision: Revision,
+  before: Budget,
+  agreements: [Agreement],
+  ledger: Ledger,
+  replied: Set<Name>,
+) {
+  require is_unambiguous(revision.work), are_left_of(agreements, revision, before)
+  require are_built_from(backers, revision, agreements, ledger)
+  require is_best_within(ledger, revision, agreements, replied)
+
+  claim if is_as_before(revision, before) { are_unchanged(backers) } by {
+    unchanged_keeps_agreements(revision, before, agreements)
+    prove is_within_agreements(before.ledger, revision, agreements, replied)
+    funding.neither_ahead_is_same(ledger.totals(), before.ledger.totals())
+    prove every at, position in backers { position.agreed == before.ledger.totals()[at] }
+    prove every at, position in backers { position.contribution == ledger.totals()[at] }
+  }
+}
+
 // If the work and the promises are those agreed, each backer keeps all that it agreed to.
 proof fn unchanged_keeps_agreements(revision: Revision, before: Budget, agreements: [Agreement]) {
   spec work = revision.work
 
-  require is_agreed_budget(before, revision.promises, work), is_unambiguous(work)
-  require work.all(item => item.replaces.is_empty()), are_left_of(agreements, revision, before)
+  require is_as_before(revision, before), is_unambiguous(work)
+  require are_left_of(agreements, revision, before)
 
   claim every at, agreement in agreements {
     agreement.total == before.ledger.accounts[at].total
