@@ -2,15 +2,15 @@
 // This is the cut of the max-flow min-cut theorem. Only proofs use this module.
 //
 // A group has a flag for each backer, from the first one on.
-import ./ledger { Account, Ledger, has_added, has_same_limits }
-import ./promises { Promise, is_at_limits, largest_share }
+import ./ledger { Account, Ledger, has_added, has_same_ceilings }
+import ./promises { Promise, is_at_ceilings, largest_share }
 import ./work { Item, Money }
 
-// On each item, the group's backers are all at their limits, or pay for all of it between them.
+// On each item, the group's backers are all at their ceilings, or pay for all of it between them.
 pub spec fn is_boxed_in(ledger: Ledger, group: [Bool]) -> Bool {
   group.size == ledger.accounts.size and every item in 0..ledger.costs.size {
     (every backer, account in ledger.accounts {
-      if group[backer] { account.shares[item] == account.limits[item] }
+      if group[backer] { account.shares[item] == account.ceilings[item] }
     })
       or (ledger.gaps[item] == 0 and every backer, account in ledger.accounts {
         if not group[backer] { account.shares[item] == 0 }
@@ -29,23 +29,25 @@ pub proof fn is_stuck_in(ledger: Ledger, backer: Int, group: List<Bool>) {
   claim is_stuck(ledger, backer)
 }
 
-// A backer who pays the sum of its limits is a group by itself.
-pub proof fn is_stuck_at_limits(ledger: Ledger, backer: Int) {
+// A backer who pays the sum of its ceilings is a group by itself.
+pub proof fn is_stuck_at_ceilings(ledger: Ledger, backer: Int) {
   require 0 <= backer < ledger.accounts.size
-  require ledger.accounts[backer].total == ledger.accounts[backer].limits.sum()
+  require ledger.accounts[backer].total == ledger.accounts[backer].ceilings.sum()
 
   claim is_stuck(ledger, backer)
 
   spec account = ledger.accounts[backer]
-  prove every item in 0..ledger.costs.size { account.shares[item] == account.limits[item] }
+  prove every item in 0..ledger.costs.size { account.shares[item] == account.ceilings[item] }
   is_stuck_in(ledger, backer, range_list(0, ledger.accounts.size).map(at => at == backer))
 }
 
-// Whether the account is at its limit on every item but those that are marked.
+// Whether the account is at its ceiling on every item but those that are marked.
 pub spec fn is_confined(account: Account, items: [Bool]) -> Bool {
   account.shares.size == items.size
-    and account.limits.size == items.size
-    and every item, is_marked in items { is_marked or account.shares[item] == account.limits[item] }
+    and account.ceilings.size == items.size
+    and every item, is_marked in items {
+      is_marked or account.shares[item] == account.ceilings[item]
+    }
 }
 
 // Whether the marked items are paid for, by backers whose money can go nowhere else.
@@ -110,13 +112,13 @@ pub spec fn is_placed_on(ledger: Ledger, promises: [Promise], work: [Item]) -> B
     }
 }
 
-// Whether the ledger's limits are exactly those of the promises.
-pub spec fn has_limits_of(ledger: Ledger, promises: [Promise], work: [Item]) -> Bool {
+// Whether the ledger's ceilings are exactly those of the promises.
+pub spec fn has_ceilings_of(ledger: Ledger, promises: [Promise], work: [Item]) -> Bool {
   ledger.costs == work.map(item => item.cost)
     and ledger.accounts.size <= promises.size
     and every backer, account in ledger.accounts {
       every at, item in work {
-        account.limits[at].units == largest_share(promises[backer], item)
+        account.ceilings[at].units == largest_share(promises[backer], item)
       }
     }
 }
@@ -170,7 +172,8 @@ pub proof fn stay_closed(after: Ledger, before: Ledger, payer: Int, amount: Mone
   }
 }
 
-// Whether the group pays for all of the item if it's marked, and is at its limits on it otherwise.
+// Whether the group pays for all of the item if it's marked, and is at its ceilings on it
+// otherwise.
 spec fn is_kept(ledger: Ledger, items: [Bool], group: [Bool], item: Int) -> Bool {
   group.size == ledger.accounts.size
     and 0 <= item < min(items.size, ledger.costs.size)
@@ -179,13 +182,13 @@ spec fn is_kept(ledger: Ledger, items: [Bool], group: [Bool], item: Int) -> Bool
         and every backer, account in ledger.accounts { group[backer] or account.shares[item] == 0 }
     } else {
       every backer, account in ledger.accounts {
-        not group[backer] or account.shares[item] == account.limits[item]
+        not group[backer] or account.shares[item] == account.ceilings[item]
       }
     }
 }
 
 proof fn cannot_gain(after: Ledger, before: Ledger, items: [Bool], group: [Bool], item: Int) {
-  require has_same_limits(after, before), is_kept(before, items, group, item)
+  require has_same_ceilings(after, before), is_kept(before, items, group, item)
 
   claim placed(group, after, item) <= placed(group, before, item)
   claim if placed(group, after, item) == placed(group, before, item) {
@@ -242,7 +245,7 @@ proof fn boxed_in_fills_item(
   work: [Item],
   at: Int,
 ) {
-  require is_boxed_in(ledger, group), has_limits_of(ledger, promises, work), 0 <= at < work.size
+  require is_boxed_in(ledger, group), has_ceilings_of(ledger, promises, work), 0 <= at < work.size
 
   claim placed(group, ledger, at) == room(group, promises, work[at])
 
@@ -250,7 +253,7 @@ proof fn boxed_in_fills_item(
 }
 
 pub proof fn stuck_has_no_room(ledger: Ledger, promises: [Promise], work: [Item]) {
-  require has_limits_of(ledger, promises, work), is_stuck(ledger, ledger.accounts.size - 1)
+  require has_ceilings_of(ledger, promises, work), is_stuck(ledger, ledger.accounts.size - 1)
 
   claim has_no_room(ledger.totals(), promises, work)
 
@@ -285,16 +288,16 @@ pub proof fn no_room_is_most(totals: [Money], other: Ledger, promises: [Promise]
   }
 }
 
-// A backer who has no room is at its limit on every item that still has a gap.
+// A backer who has no room is at its ceiling on every item that still has a gap.
 pub proof fn no_room_leaves_no_gap(backer: Int, ledger: Ledger, promises: [Promise], work: [Item]) {
   require 0 <= backer < ledger.accounts.size, is_placed_on(ledger, promises, work)
   require has_no_room(ledger.totals()[..backer + 1], promises, work)
 
-  claim is_at_limits(ledger.accounts[backer].shares, ledger.gaps, promises[backer], work)
+  claim is_at_ceilings(ledger.accounts[backer].shares, ledger.gaps, promises[backer], work)
 
   prove every group: List<Bool> {
     if fills_room(group, ledger.totals()[..backer + 1], promises, work) {
-      is_at_limits(ledger.accounts[backer].shares, ledger.gaps, promises[backer], work)
+      is_at_ceilings(ledger.accounts[backer].shares, ledger.gaps, promises[backer], work)
     }
   } by {
     adds_up_by_item(group, ledger)

@@ -1,10 +1,10 @@
 // Shares out the cost of one work list among the backers, in their agreed order.
 part proofs/funding
 
-import ./bottlenecks { has_limits_of, has_no_room, is_placed_on, is_stuck }
+import ./bottlenecks { has_ceilings_of, has_no_room, is_placed_on, is_stuck }
 import ./ledger { Ledger }
 import ./promises {
-  Promise, allows_share, allows_total, given_by, is_at_limits, is_narrower, is_used_up, places_of,
+  Promise, allows_share, allows_total, given_by, is_at_ceilings, is_narrower, is_used_up, places_of,
 }
 import ./rerouting
 import ./spreading { spread }
@@ -46,7 +46,7 @@ pub spec fn leaves_no_needless_gap(
   totals = ledger.totals()
   0 <= backer < min(totals.size, promises.size)
     and (is_used_up(promises[backer], totals[backer], promises, totals[..backer])
-      or is_at_limits(ledger.accounts[backer].shares, ledger.gaps, promises[backer], work))
+      or is_at_ceilings(ledger.accounts[backer].shares, ledger.gaps, promises[backer], work))
 }
 
 // The ledger has an account for each promise.
@@ -113,19 +113,19 @@ fn fund_in_order(promises: [Promise], work: [Item]) -> Ledger {
 
     invariant every done in 0..backer {
       every at, item in work {
-        allows_share(promises[done], item, ledger.accounts[done].limits[at])
+        allows_share(promises[done], item, ledger.accounts[done].ceilings[at])
       }
     }
 
-    invariant has_limits_of(ledger, promises, work) and found.fit(ledger)
+    invariant has_ceilings_of(ledger, promises, work) and found.fit(ledger)
     invariant gives_all_due(totals, promises, work)
 
-    limits = work.map(item => promise.limit_for(item))
-    prove limits.sum() <= ledger.costs.sum()
+    ceilings = work.map(item => promise.ceiling_for(item))
+    prove ceilings.sum() <= ledger.costs.sum()
     prove totals == ledger.totals()
     prove totals.sum() <= ledger.costs.sum()
-    due = promise.amount_due(limits.sum(), promises, places, totals)
-    ledger.open_account(limits)
+    due = promise.amount_due(ceilings.sum(), promises, places, totals)
+    ledger.open_account(ceilings)
     spec opened = ledger
     direct = spread(edit ledger, backer, due)
     proof bottlenecks.stay_closed(ledger, opened, backer, direct, found.closed)
@@ -133,8 +133,8 @@ fn fund_in_order(promises: [Promise], work: [Item]) -> Ledger {
     spec earlier = totals
     totals.push(direct + rerouted)
     prove totals == ledger.totals()
-    prove has_limits_of(ledger, promises, work)
-    prove totals[backer] == ledger.accounts[backer].limits.sum()
+    prove has_ceilings_of(ledger, promises, work)
+    prove totals[backer] == ledger.accounts[backer].ceilings.sum()
       or is_stuck(ledger, backer)
       or is_used_up(promise, totals[backer], promises, earlier)
     proof turn_gives_all_due(ledger, earlier, promises, work)

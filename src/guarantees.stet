@@ -261,7 +261,7 @@ spec fn spares_the_owner(settlement: Settlement, at: Int, promises: [Promise]) -
   totals = settlement.backers.map(position => position.contribution)
   0 <= at < min(totals.size, promises.size)
     and (is_used_up(promises[at], totals[at], promises, totals[..at])
-      or is_at_limits(
+      or is_at_ceilings(
         settlement.backers[at].shares,
         settlement.gaps,
         promises[at],

@@ -2,8 +2,8 @@
 // it, so the books balance whatever the callers do. Backers and items are known by their positions.
 import ./work { Money }
 
-// One backer's money. `limits` and `shares` have an entry for each item.
-pub data Account { limits: List<Money>, shares: List<Money>, total: Money }
+// One backer's money. For each item, it has the most that it would pay, and the share that it does.
+pub data Account { ceilings: List<Money>, shares: List<Money>, total: Money }
 
 pub type Ledger {
   pub readonly costs: List<Money>,
@@ -18,24 +18,24 @@ pub type Ledger {
   claim @accounts.sum(account => account.total) + @gaps.sum() == @costs.sum()
 
 pub spec fn is_sound(account: Account, item_count: Int) -> Bool {
-  account.limits.size == item_count
+  account.ceilings.size == item_count
     and account.shares.size == item_count
     and account.total == account.shares.sum()
-    and every item in 0..item_count { account.shares[item] <= account.limits[item] }
+    and every item in 0..item_count { account.shares[item] <= account.ceilings[item] }
 }
 
 pub spec fn Ledger.totals(self) -> [Money] { @accounts.map(account => account.total) }
 
-// Whether the ledgers are for the same costs and limits.
-pub spec fn has_same_limits(a: Ledger, b: Ledger) -> Bool {
+// Whether the ledgers are for the same costs and ceilings.
+pub spec fn has_same_ceilings(a: Ledger, b: Ledger) -> Bool {
   a.costs == b.costs and a.accounts.size == b.accounts.size and every backer in 0..a.accounts.size {
-    a.accounts[backer].limits == b.accounts[backer].limits
+    a.accounts[backer].ceilings == b.accounts[backer].ceilings
   }
 }
 
 // Whether they differ only in how one backer's total has grown, and in where money is placed.
 pub spec fn has_added(after: Ledger, before: Ledger, payer: Int, amount: Money) -> Bool {
-  has_same_limits(after, before) and every backer in 0..after.accounts.size {
+  has_same_ceilings(after, before) and every backer in 0..after.accounts.size {
     after.accounts[backer].total
       == before.accounts[backer].total + if backer == payer { amount } else { 0 }
   }
@@ -58,21 +58,21 @@ pub fn Ledger.new(take costs: List<Money>) -> Ledger {
   Ledger { costs, gaps: costs, accounts: [] }
 }
 
-// Adds a backer who pays nothing yet, and will pay at most `limits[item]` for each item.
-pub fn Ledger.open_account(edit self, take limits: List<Money>) {
-  require limits.size == @costs.size
+// Adds a backer who pays nothing yet, and will pay at most `ceilings[item]` for each item.
+pub fn Ledger.open_account(edit self, take ceilings: List<Money>) {
+  require ceilings.size == @costs.size
 
   claim @costs == old @costs and @accounts.size == (old @accounts).size + 1
   claim @accounts[..@accounts.size - 1] == old @accounts
-  claim @accounts[@accounts.size - 1].limits == old limits
+  claim @accounts[@accounts.size - 1].ceilings == old ceilings
   claim @accounts[@accounts.size - 1].total == 0
 
-  @accounts.push(Account { shares: List.filled(limits.size, Money(0)), limits, total: 0 })
+  @accounts.push(Account { shares: List.filled(ceilings.size, Money(0)), ceilings, total: 0 })
 }
 
 // Returns how much more the backer would pay for the item, if there were a gap to fill.
 pub fn Ledger.headroom(self, backer: Int, item: Int) -> Money {
-  @accounts[backer].limits[item] - @accounts[backer].shares[item]
+  @accounts[backer].ceilings[item] - @accounts[backer].shares[item]
 }
 
 // Returns how much more the backer can pay for the item as things stand.
@@ -86,7 +86,7 @@ pub spec fn Ledger.room_in_units(self, backer: Int, item: Int) -> Int {
 
   if not (0 <= backer < @accounts.size and 0 <= item < @costs.size) { return 0 }
   account = @accounts[backer]
-  min(account.limits[item].units - account.shares[item].units, @gaps[item].units)
+  min(account.ceilings[item].units - account.shares[item].units, @gaps[item].units)
 }
 
 // Returns how much of the holder's share of the item the backer could pay in its place.
@@ -105,7 +105,10 @@ pub spec fn Ledger.takeable_in_units(self, backer: Int, holder: Int, item: Int) 
   }
 
   account = @accounts[backer]
-  min(account.limits[item].units - account.shares[item].units, @accounts[holder].shares[item].units)
+  min(
+    account.ceilings[item].units - account.shares[item].units,
+    @accounts[holder].shares[item].units,
+  )
 }
 
 // Pays as much of `up_to` toward the item as there's room for, and returns that amount.
@@ -154,7 +157,7 @@ pub fn Ledger.take_over(edit self, backer: Int, holder: Int, item: Int, amount: 
   proved require amount <= @takeable(backer, holder, item)
 
   claim never panics
-  claim has_same_limits(self, old self) and @gaps == old @gaps
+  claim has_same_ceilings(self, old self) and @gaps == old @gaps
   claim every other, account in old @accounts {
     other == backer or other == holder or @accounts[other] == account
   }
@@ -184,7 +187,7 @@ pub fn Ledger.reordered(self, from: [Int]) -> Ledger {
     costs: pick(@costs, from),
     gaps: pick(@gaps, from),
     accounts: @accounts.map(account => Account {
-      limits: pick(account.limits, from),
+      ceilings: pick(account.ceilings, from),
       shares: pick(account.shares, from),
       total: account.total,
     }),

@@ -5,7 +5,7 @@ fn two_backers() -> Ledger {
   ledger
 }
 
-test "a payment stops at the backer's limit, and at the item's cost" {
+test "a payment stops at the backer's ceiling, and at the item's cost" {
   var ledger = two_backers()
   expect ledger.pay(0, 0, 500) == 70
   expect ledger.pay(1, 0, 500) == 30
@@ -17,7 +17,7 @@ test "shifting money reopens a gap and keeps the backer's total" {
   var ledger = two_backers()
   _ = ledger.pay(0, 0, 60)
   expect ledger.shift(0, 0, 1, 500) == 40
-  expect ledger.accounts[0] == Account { limits: [70, 40], shares: [20, 40], total: 60 }
+  expect ledger.accounts[0] == Account { ceilings: [70, 40], shares: [20, 40], total: 60 }
   expect ledger.gaps == [80, 0]
 }
 

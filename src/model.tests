@@ -55,7 +55,7 @@ fn Story.copy_requests(edit self, number: Int) {
     request = @request(number, promise.backer, asked[at])
     for edit answer in answers {
       if answer.backer != promise.backer or answer.yes != true { continue }
-      answer.up_to = @ceiling(number, promise.backer) + request.rise
+      answer.up_to = @limit(number, promise.backer) + request.rise
       answer.items = Set.of(request.changed_work.map(share => share.item))
     }
   }
@@ -106,7 +106,7 @@ fn could_add(settlement: Settlement, at: Int, promises: [Promise]) -> Money {
   left = due(promises[at], promises, totals[..at]) - totals[at]
   var added = 0
   for place, item in settlement.work {
-    unused = limit(promises[at], item) - settlement.backers[at].shares[place].units
+    unused = ceiling(promises[at], item) - settlement.backers[at].shares[place].units
     added += min(left - added, min(unused, settlement.gaps[place].units))
   }
 
@@ -188,7 +188,7 @@ fn position(restoration: Restoration, story: Story, backer: Name, revised: [Mone
 fn Story.request(self, number: Int, backer: Name, row: [Money]) -> Request {
   var request = Request { rise: 0, changed_work: [] }
   if not @joins(number, backer) {
-    request.rise = row.sum() - min(row.sum(), @ceiling(number, backer))
+    request.rise = row.sum() - min(row.sum(), @limit(number, backer))
   }
 
   for at, item in @lists[number].work {
@@ -234,11 +234,11 @@ fn Story.withdrawn(self, number: Int, backer: Name) -> List<Withdrawal> {
 }
 
 // The most that a backer pays unasked.
-fn Story.ceiling(self, number: Int, backer: Name) -> Money {
+fn Story.limit(self, number: Int, backer: Name) -> Money {
   allowed = @promise_of(number, backer).allows_rise
   if @joins(number, backer) { return @shares_of(number, backer).sum() + allowed }
 
-  var most: Amount = @ceiling(number - 1, backer)
+  var most: Amount = @limit(number - 1, backer)
   for line in @withdrawn(number, backer) {
     if line.reason != :dropped { most -= line.amount }
   }
@@ -266,7 +266,7 @@ fn Story.held(self, number: Int, backers: [Name]) -> List<Promise> {
   var promises = @lists[number].promises.map(promise => @promise_of(number, promise.backer))
   for edit promise in promises {
     if not backers.has(promise.backer) or @joins(number, promise.backer) { continue }
-    most = @ceiling(number, promise.backer)
+    most = @limit(number, promise.backer)
     if (promise.cap else most) >= most { promise.cap = most }
     for item in @lists[number].work {
       if @has_to_ask(number, promise.backer, item) { promise.covers.except_items.add(item.name) }
@@ -286,7 +286,7 @@ pub fn contributions(promises: [Promise], work: [Item]) -> List<Money> {
     for group in 0..(1 << backer) {
       others = List.filled_by(backer, at => at).filter(at => ((group >> at) & 1) == 1)
       room = work.sum(item => {
-        offered = limit(promise, item) + others.sum(other => limit(promises[other], item))
+        offered = ceiling(promise, item) + others.sum(other => ceiling(promises[other], item))
         min(offered, item.cost.units)
       })
 
@@ -354,19 +354,19 @@ fn in_proportion(total: Int, rooms: [Int]) -> List<Int> {
 }
 
 // The items are in order of name.
-data Books { limits: List<List<Int>> = [], shares: List<List<Int>> = [], gaps: List<Int> }
+data Books { ceilings: List<List<Int>> = [], shares: List<List<Int>> = [], gaps: List<Int> }
 
 // Adds a backer, and spreads its total over the room that's left. Then each earlier backer in turn
 // moves straight to items with a gap, as far as it can and is needed. Returns what's left to place.
 fn Books.place_directly(edit self, promise: Promise, items: [Item], total: Int) -> Int {
   payer = @shares.size
-  @limits.push(items.map(item => limit(promise, item)))
+  @ceilings.push(items.map(item => ceiling(promise, item)))
   @shares.push(items.map(_ => 0))
   @fill(payer, min(total, @rooms(payer).sum()))
   for holder in 0..payer {
     takeable = List.filled_by(
       items.size,
-      at => min(@shares[holder][at], @limits[payer][at] - @shares[payer][at]),
+      at => min(@shares[holder][at], @ceilings[payer][at] - @shares[payer][at]),
     )
 
     amount = min(total - @shares[payer].sum(), min(takeable.sum(), @rooms(holder).sum()))
@@ -381,7 +381,7 @@ fn Books.place_directly(edit self, promise: Promise, items: [Item], total: Int) 
 }
 
 fn Books.rooms(self, backer: Int) -> List<Int> {
-  List.filled_by(@gaps.size, at => min(@limits[backer][at] - @shares[backer][at], @gaps[at]))
+  List.filled_by(@gaps.size, at => min(@ceilings[backer][at] - @shares[backer][at], @gaps[at]))
 }
 
 fn Books.fill(edit self, backer: Int, amount: Int) {
@@ -394,7 +394,7 @@ fn Books.fill(edit self, backer: Int, amount: Int) {
 // Puts a penny on the first item where that takes at most `moves` moves of other backers' pennies.
 fn Books.place_penny(edit self, backer: Int, moves: Int) -> Bool {
   for item in 0..@gaps.size {
-    if @shares[backer][item] == @limits[backer][item] { continue }
+    if @shares[backer][item] == @ceilings[backer][item] { continue }
     if @gaps[item] > 0 or (moves > 0 and @move_penny_off(item, moves)) {
       @shares[backer][item] += 1
       @gaps[item] -= 1
@@ -443,7 +443,7 @@ fn covers(promise: Promise, item: Item) -> Bool {
     and not scope.except_items.any(name => name == item.name or item.replaces.has(name))
 }
 
-fn limit(promise: Promise, item: Item) -> Int {
+fn ceiling(promise: Promise, item: Item) -> Int {
   if not covers(promise, item) { return 0 }
   :percentage(terms) = promise.terms else return item.cost.units
   item.cost.units * terms.percent.units / 1_000_000

@@ -127,7 +127,7 @@ pub fn shortfalls(
 }
 
 // Returns how much more the promise at `at` could pay toward the gaps, if nobody else's money
-// moved. The ledger's own limits won't do, since they hold the backer to what it has accepted.
+// moved. The ledger's own ceilings won't do, since they hold the backer to what it has accepted.
 fn shortfall(
   ledger: Ledger,
   at: Int,

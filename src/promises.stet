@@ -82,7 +82,7 @@ pub spec fn largest_share(promise: Promise, item: Item) -> Int {
 }
 
 // Whether the backer pays all that its promise allows toward each item that has a gap.
-pub spec fn is_at_limits(shares: [Money], gaps: [Money], promise: Promise, work: [Item]) -> Bool {
+pub spec fn is_at_ceilings(shares: [Money], gaps: [Money], promise: Promise, work: [Item]) -> Bool {
   shares.size == work.size and gaps.size == work.size and every at, item in work {
     gaps[at] == 0 or shares[at].units == largest_share(promise, item)
   }
@@ -185,7 +185,7 @@ internal fn Promise.excluding_replacements(self, replacements: [Item]) -> Promis
 }
 
 // Returns the most that the backer will put toward this item.
-internal fn Promise.limit_for(self, item: Item) -> Money {
+internal fn Promise.ceiling_for(self, item: Item) -> Money {
   claim result <= item.cost
   claim allows_share(self, item, result)
   claim result.units == largest_share(self, item)
@@ -205,7 +205,7 @@ internal fn Promise.room_in(self, work: [Item], shares: [Money], gaps: [Money]) 
 
   claim never panics
   claim result.units == room_in_gaps(shares, gaps, self, work) and result <= gaps.sum()
-  claim if result == 0 { is_at_limits(shares, gaps, self, work) }
+  claim if result == 0 { is_at_ceilings(shares, gaps, self, work) }
 
   var room: Money = 0
   for at, item in work {
@@ -218,7 +218,7 @@ internal fn Promise.room_in(self, work: [Item], shares: [Money], gaps: [Money]) 
       gaps[done] == 0 or shares[done].units == largest_share(self, work[done])
     }
 
-    room += min(@limit_for(item) - shares[at], gaps[at])
+    room += min(@ceiling_for(item) - shares[at], gaps[at])
   }
 
   room
@@ -252,8 +252,8 @@ pub fn places_of(promises: [Promise]) -> Map<Name, Int> {
 }
 
 // Returns what the terms call for in all, up to `most`. `earlier` has the contributions of the
-// promises before this one, and `places` finds them by name. A percentage is limited item by item,
-// in `limit_for`.
+// promises before this one, and `places` finds them by name. A percentage applies item by item,
+// in `ceiling_for`.
 internal fn Promise.amount_due(
   self,
   most: Money,
@@ -269,10 +269,10 @@ internal fn Promise.amount_due(
   claim result <= most
   claim result == most or is_used_up(self, result, promises, earlier)
 
-  ceiling = min(most, @cap else most)
+  most_due = min(most, @cap else most)
   match @terms {
-    :percentage(_) | :remainder => ceiling
-    :fixed(terms) => min(terms.sum, ceiling)
+    :percentage(_) | :remainder => most_due
+    :fixed(terms) => min(terms.sum, most_due)
     :matching(terms) => {
       var matched: Money = 0
       for name in terms.of {
@@ -287,7 +287,7 @@ internal fn Promise.amount_due(
         }
       }
 
-      percent_of(matched, terms.percent, up_to: ceiling)
+      percent_of(matched, terms.percent, up_to: most_due)
     }
   }
 }

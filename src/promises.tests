@@ -5,19 +5,19 @@ fn promise(terms: Terms, covers: Scope = Scope {}) -> Promise {
 }
 
 test "a percentage of an item is rounded down" {
-  expect promise(:percentage(Percentage { percent: 50 })).limit_for(wheels) == 50
-  expect promise(:percentage(Percentage { percent: 33.3333 })).limit_for(wheels) == 33.33
-  expect promise(:percentage(Percentage { percent: 100 })).limit_for(wheels) == 100.01
+  expect promise(:percentage(Percentage { percent: 50 })).ceiling_for(wheels) == 50
+  expect promise(:percentage(Percentage { percent: 33.3333 })).ceiling_for(wheels) == 33.33
+  expect promise(:percentage(Percentage { percent: 100 })).ceiling_for(wheels) == 100.01
 }
 
 test "other terms may pay for all of an item" {
-  expect promise(each(:remainder, :fixed(Fixed { sum: 5 }))).limit_for(wheels) == 100.01
+  expect promise(each(:remainder, :fixed(Fixed { sum: 5 }))).ceiling_for(wheels) == 100.01
 }
 
 test "a repair grant covers a part until it is replaced" {
   grant = promise(:remainder, Scope { treatments: [:repair] })
-  expect grant.limit_for(wheels) == 100.01
-  expect grant.limit_for(Item { ..wheels, treatment: each(:replacement, :other) }) == 0
+  expect grant.ceiling_for(wheels) == 100.01
+  expect grant.ceiling_for(Item { ..wheels, treatment: each(:replacement, :other) }) == 0
 }
 
 test "an exclusion wins over a kind that's covered" {

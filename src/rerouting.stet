@@ -161,11 +161,11 @@ fn find_nearest_gaps(ledger: Ledger, payer: Int, edit closed: List<Bool>) -> Sea
       }
     }
 
-    // A backer that has been followed is at its limit on all the other items.
+    // A backer that has been followed is at its ceiling on all the other items.
     invariant every backer, account in ledger.accounts {
       if search.backer_depths[backer] is not none and not backers.has(backer) {
         every item in 0..item_count {
-          account.shares[item] == account.limits[item] or search.item_depths[item] is not none
+          account.shares[item] == account.ceilings[item] or search.item_depths[item] is not none
         }
       }
     }
@@ -189,13 +189,13 @@ fn Search.reach_items(edit self, ledger: Ledger, backers: [Int], depth: Int) -> 
   claim has_marked(@item_depths, old @item_depths, result, depth)
   claim every item in result {
     any backer in backers {
-      ledger.accounts[backer].shares[item] < ledger.accounts[backer].limits[item]
+      ledger.accounts[backer].shares[item] < ledger.accounts[backer].ceilings[item]
     }
   }
 
   claim every item in 0..ledger.costs.size {
     @item_depths[item] is not none or every backer in backers {
-      ledger.accounts[backer].shares[item] == ledger.accounts[backer].limits[item]
+      ledger.accounts[backer].shares[item] == ledger.accounts[backer].ceilings[item]
     }
   }
 

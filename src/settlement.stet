@@ -16,7 +16,7 @@ import ./plain_yes { accepts, has_yes, has_said_yes, spells_out }
 import ./preparing { has_replied, prepare, prepare_today, replacements_in }
 import ./promises {
   Promise, allows_share, allows_total, backers_of, descends_from, follows_replacements,
-  has_promised, is_at_limits, is_excluded, is_most_to_add, is_narrower, is_used_up, places_of,
+  has_promised, is_at_ceilings, is_excluded, is_most_to_add, is_narrower, is_used_up, places_of,
 }
 import ./restoration { Restoration, Revision, lists_are_fundable }
 import ./withdrawals { Withdrawal, deducted, lost_lines, lost_shares }

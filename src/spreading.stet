@@ -1,5 +1,5 @@
 // Places money on the items in proportion, so that their order decides only the odd pennies.
-import ./ledger { Ledger, has_added, has_same_limits }
+import ./ledger { Ledger, has_added, has_same_ceilings }
 import ./work { Amount, Money }
 
 // Pays up to `due` into the backer's gaps, in proportion to their room, and returns what it paid.
@@ -178,7 +178,7 @@ fn move_holder(edit ledger: Ledger, payer: Int, holder: Int, wanted: Money) -> M
   prove every at, portion in portions { 0 <= portion.units <= takeable[at] }
   spec filled = ledger
   for item, portion in portions {
-    invariant has_same_limits(ledger, filled) and ledger.gaps == filled.gaps
+    invariant has_same_ceilings(ledger, filled) and ledger.gaps == filled.gaps
     invariant every other, account in filled.accounts {
       other == payer or other == holder or ledger.accounts[other] == account
     }

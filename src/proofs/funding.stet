@@ -13,15 +13,15 @@ proof fn turn_gives_all_due(ledger: Ledger, earlier: [Money], promises: [Promise
   spec last = earlier.size
 
   require ledger.accounts.size == last + 1, ledger.totals()[..last] == earlier
-  require has_limits_of(ledger, promises, work), gives_all_due(earlier, promises, work)
+  require has_ceilings_of(ledger, promises, work), gives_all_due(earlier, promises, work)
   require is_used_up(promises[last], ledger.accounts[last].total, promises, earlier)
-    or ledger.accounts[last].total == ledger.accounts[last].limits.sum()
+    or ledger.accounts[last].total == ledger.accounts[last].ceilings.sum()
     or is_stuck(ledger, last)
 
   claim gives_all_due(ledger.totals(), promises, work)
 
-  if ledger.accounts[last].total == ledger.accounts[last].limits.sum() {
-    bottlenecks.is_stuck_at_limits(ledger, last)
+  if ledger.accounts[last].total == ledger.accounts[last].ceilings.sum() {
+    bottlenecks.is_stuck_at_ceilings(ledger, last)
   }
 
   if is_stuck(ledger, last) { bottlenecks.stuck_has_no_room(ledger, promises, work) }

@@ -90,7 +90,7 @@ spec fn Search.holds(self, ledger: Ledger, backer: Int, item: Int) -> Bool {
 // Whether the backer could pay more for the item, and is at its depth.
 spec fn Search.could_pay(self, ledger: Ledger, backer: Int, item: Int) -> Bool {
   account = ledger.accounts.get(backer) else return false
-  (account.shares.get(item) else 0) < (account.limits.get(item) else 0)
+  (account.shares.get(item) else 0) < (account.ceilings.get(item) else 0)
     and @item_depths.get(item) is some(some(depth))
     and @backer_depths.get(backer) is some(some(same))
     and same == depth
