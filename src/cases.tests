@@ -93,8 +93,8 @@ fn revised_item(edit rng: random.Rng, take item: Item) -> Item {
 }
 
 // Some of the parts that are missing from the revised list are replaced, alone or together.
-fn replace_missing_parts(edit rng: random.Rng, agreed: [Item], edit revised: List<Item>) {
-  missing = agreed.filter(before => revised.all(now => now.name != before.name))
+fn replace_missing_parts(edit rng: random.Rng, previous: [Item], edit revised: List<Item>) {
+  missing = previous.filter(before => revised.all(now => now.name != before.name))
   for at, before in some_of(edit rng, missing, 3) {
     if at > 0 and rng.below(2) == 0 {
       revised[revised.size - 1].replaces.push(before.name)

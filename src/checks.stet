@@ -45,12 +45,12 @@ fn Restoration.check_revision(self, number: Int, items: Set<Name>) {
 
   promises = @promises_in(number)
   backers = @check_promises(promises, items)
-  agreed_backers = backers_of(@promises_in(number - 1))
-  for backer in agreed_backers {
+  previous_backers = backers_of(@promises_in(number - 1))
+  for backer in previous_backers {
     if not backers.has(backer) { fail Problem.left_out_backer(backer) }
   }
 
-  check_answers(@answers_in(number), work, backers, agreed_backers)
+  check_answers(@answers_in(number), work, backers, previous_backers)
   check_spelling(promises.map(promise => promise.backer))
 }
 
@@ -69,9 +69,9 @@ fn Restoration.check_declined(self) {
     == every backer in @declined { has_promised(@promises_in(@earlier_revisions.size), backer) }
 
   if @declined.is_empty() { return }
-  agreed_backers = backers_of(@promises_in(@earlier_revisions.size))
+  previous_backers = backers_of(@promises_in(@earlier_revisions.size))
   for backer in @declined {
-    if agreed_backers.has(backer) { continue }
+    if previous_backers.has(backer) { continue }
     is_newcomer = @promises.any(promise => promise.backer == backer)
     fail if is_newcomer {
       Problem.newcomer_declined(backer)
@@ -122,13 +122,13 @@ fn Restoration.check_work(self, work: [Item]) {
   }
 }
 
-fn check_replacements(agreed_work: [Item], revised_work: [Item]) {
-  claim succeeds == has_valid_replacements(agreed_work, revised_work)
+fn check_replacements(previous_work: [Item], revised_work: [Item]) {
+  claim succeeds == has_valid_replacements(previous_work, revised_work)
 
-  agreed = Set.of(agreed_work.map(item => item.name))
+  previous = Set.of(previous_work.map(item => item.name))
   revised = Set.of(revised_work.map(item => item.name))
   var replaced = Set<Name>()
-  prove every name: Name { agreed.has(name) == has_item(agreed_work, name) }
+  prove every name: Name { previous.has(name) == has_item(previous_work, name) }
   for at, item in revised_work {
     for place, name in item.replaces {
       invariant every other: Name {
@@ -136,19 +136,19 @@ fn check_replacements(agreed_work: [Item], revised_work: [Item]) {
           == (is_replaced_in(revised_work[..at], other) or item.replaces[..place].has(other))
       }
 
-      invariant every done in 0..place { may_replace(agreed_work, revised_work, at, done) }
+      invariant every done in 0..place { may_replace(previous_work, revised_work, at, done) }
 
-      prove may_replace(agreed_work, revised_work, at, place)
+      prove may_replace(previous_work, revised_work, at, place)
         == (item.treatment == :replacement
-          and not agreed.has(item.name)
-          and agreed.has(name)
+          and not previous.has(item.name)
+          and previous.has(name)
           and not revised.has(name)
           and not replaced.has(name))
-      if item.treatment != :replacement or agreed.has(item.name) {
+      if item.treatment != :replacement or previous.has(item.name) {
         fail Problem.cannot_replace(item.name)
       }
 
-      if not agreed.has(name) { fail Problem.replaces_unknown(item.name, name) }
+      if not previous.has(name) { fail Problem.replaces_unknown(item.name, name) }
       if revised.has(name) { fail Problem.replaces_listed(item.name, name) }
       if not replaced.add(name) { fail Problem.replaced_twice(item.name, name) }
     }
@@ -203,11 +203,11 @@ fn Restoration.check_promise(self, promise: Promise, items: Set<Name>, earlier: 
   }
 }
 
-fn check_answers(answers: [Answer], work: [Item], backers: Set<Name>, agreed_backers: Set<Name>) {
+fn check_answers(answers: [Answer], work: [Item], backers: Set<Name>, previous_backers: Set<Name>) {
   claim succeeds
     == (answers.all_distinct(answer => answer.backer) and every answer in answers {
       backers.has(answer.backer)
-        and agreed_backers.has(answer.backer)
+        and previous_backers.has(answer.backer)
         and has_one_form(answer)
         and every name in answer.items { has_item(work, name) }
     })
@@ -216,7 +216,7 @@ fn check_answers(answers: [Answer], work: [Item], backers: Set<Name>, agreed_bac
   var answered = Set<Name>()
   for answer in answers {
     if not backers.has(answer.backer) { fail Problem.unknown_backer(answer.backer) }
-    if not agreed_backers.has(answer.backer) { fail Problem.newcomer_answered(answer.backer) }
+    if not previous_backers.has(answer.backer) { fail Problem.newcomer_answered(answer.backer) }
 
     if not answered.add(answer.backer) { fail Problem.repeated_answer(answer.backer) }
     if answer.yes is not none and (answer.up_to is not none or not answer.items.is_empty()) {

@@ -83,13 +83,13 @@ pub fn by_backer(answers: [Answer]) -> Map<Name, Answer> {
 }
 
 // A new price alone doesn't make it different work, and nor does a name that replaces others.
-pub spec fn was_agreed(item: Item, agreed_work: [Item]) -> Bool {
-  if item.replaces.is_empty() { return was_agreed_as(item.name, item, agreed_work) }
-  every name in item.replaces { was_agreed_as(name, item, agreed_work) }
+pub spec fn is_same_work(item: Item, previous_work: [Item]) -> Bool {
+  if item.replaces.is_empty() { return was_listed_as(item.name, item, previous_work) }
+  every name in item.replaces { was_listed_as(name, item, previous_work) }
 }
 
-spec fn was_agreed_as(name: Name, item: Item, agreed_work: [Item]) -> Bool {
-  any before in agreed_work {
+spec fn was_listed_as(name: Name, item: Item, previous_work: [Item]) -> Bool {
+  any before in previous_work {
     before.name == name and before.kind == item.kind and before.treatment == item.treatment
   }
 }
@@ -115,34 +115,34 @@ pub spec fn lists_changed_work(
 }
 
 // Returns whether each revised item is new, or has another kind or treatment.
-pub fn changed_items(agreed_work: [Item], revised_work: [Item]) -> List<Bool> {
+pub fn changed_items(previous_work: [Item], revised_work: [Item]) -> List<Bool> {
   claim result.size == revised_work.size
-  claim every at, item in revised_work { result[at] == not was_agreed(item, agreed_work) }
+  claim every at, item in revised_work { result[at] == not is_same_work(item, previous_work) }
 
-  agreed = Set.of(agreed_work.map(item => (item.name, item.kind, item.treatment)))
+  previous = Set.of(previous_work.map(item => (item.name, item.kind, item.treatment)))
   prove every item: Item, name: Name {
-    agreed.has((name, item.kind, item.treatment)) == was_agreed_as(name, item, agreed_work)
+    previous.has((name, item.kind, item.treatment)) == was_listed_as(name, item, previous_work)
   }
 
   var changed = List<Bool>()
   for item in revised_work {
-    is_as_agreed = if item.replaces.is_empty() {
-      agreed.has((item.name, item.kind, item.treatment))
+    is_same = if item.replaces.is_empty() {
+      previous.has((item.name, item.kind, item.treatment))
     } else {
-      item.replaces.all(name => agreed.has((name, item.kind, item.treatment)))
+      item.replaces.all(name => previous.has((name, item.kind, item.treatment)))
     }
 
-    prove is_as_agreed == was_agreed(item, agreed_work)
-    changed.push(not is_as_agreed)
+    prove is_same == is_same_work(item, previous_work)
+    changed.push(not is_same)
   }
 
   changed
 }
 
-// Whether the item is what became of agreed work that the backer hadn't accepted.
-pub spec fn was_unaccepted(item: Item, agreed_work: [Item], unaccepted: [Bool]) -> Bool {
-  any was in 0..min(agreed_work.size, unaccepted.size) {
-    unaccepted[was] and continues(item, agreed_work[was].name)
+// Whether the item is what became of previous work that the backer hadn't accepted.
+pub spec fn was_unaccepted(item: Item, previous_work: [Item], unaccepted: [Bool]) -> Bool {
+  any was in 0..min(previous_work.size, unaccepted.size) {
+    unaccepted[was] and continues(item, previous_work[was].name)
   }
 }
 
@@ -209,7 +209,7 @@ pub fn request(
 
 // Returns what is left of a promise if its backer isn't to be asked: its limit, for the work that
 // it has accepted.
-pub fn held_to_agreed(
+pub fn held_to_accepted(
   promise: Promise,
   standing: Amount,
   unaccepted: [Bool],

@@ -34,7 +34,7 @@ spec fn needs_consent(item: Item, revision: Revision, promise: Promise, before: 
   was = place_in(before.promises, promise.backer) else return false
   not promise.allows_changed_work
     and not (answer_from(revision.answers, promise.backer)?.items.has(item.name) else false)
-    and (not was_agreed(item, before.work)
+    and (not is_same_work(item, before.work)
       or was_unaccepted(item, before.work, before.agreements[was].unaccepted))
 }
 
@@ -156,7 +156,7 @@ spec fn is_as_agreed(position: Position, promise: Promise, restoration: Restorat
     and every at, item in restoration.revised_work {
       position.shares[at] == 0
         or promise.allows_changed_work
-        or was_agreed(item, restoration.agreed_work)
+        or is_same_work(item, restoration.agreed_work)
     }
 }
 
@@ -180,14 +180,14 @@ spec fn starts_from(
     })
 }
 
-// Whether each of these agreed shares is taken off if its part is now a replacement, by any name.
+// Whether each of these previous shares is taken off if its part is now a replacement, by any name.
 spec fn withdraws_replaced_parts(
   withdrawn: [Withdrawal],
-  agreed_work: [Item],
+  previous_work: [Item],
   shares: [Money],
   revised_work: [Item],
 ) -> Bool {
-  shares.size == agreed_work.size and every at, before in agreed_work {
+  shares.size == previous_work.size and every at, before in previous_work {
     is_replaced = any now in revised_work {
       now.treatment == :replacement and (now.name == before.name or now.replaces.has(before.name))
     }

@@ -211,7 +211,7 @@ fn reply(restoration: Restoration, backer: Name) -> Reply? {
 
 fn Story.withdrawn(self, number: Int, backer: Name) -> List<Withdrawal> {
   promise = @promise_of(number, backer)
-  agreed = @shares_of(number - 1, backer)
+  previous = @shares_of(number - 1, backer)
   var lines = List<Withdrawal>()
   for at, before in @lists[number - 1].work {
     var reason = Reason.dropped
@@ -225,8 +225,8 @@ fn Story.withdrawn(self, number: Int, backer: Name) -> List<Withdrawal> {
       }
     }
 
-    if agreed[at] > 0 {
-      lines.push(Withdrawal { item: before.name, amount: agreed[at], reason })
+    if previous[at] > 0 {
+      lines.push(Withdrawal { item: before.name, amount: previous[at], reason })
     }
   }
 

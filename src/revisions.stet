@@ -23,7 +23,7 @@ data Agreement {
   standing: Amount,
   unaccepted: List<Bool>,  // For each item, whether it pays only if it's asked.
   reply: Reply? = none,    // What its answer comes to, if it gave one.
-  // Whether it promised for this work, and so isn't asked.
+  // Whether it joined in this revision, and so isn't asked.
   is_newcomer: Bool = false,
 }
 
@@ -155,9 +155,13 @@ fn Budget.agreed(promises: [Promise], work: [Item]) -> Budget {
   claim is_agreed_budget(result, promises, work) and identical(result.ledger, fund(promises, work))
 
   ledger = fund(promises, work)
+
+  // Each backer's limit starts from its contribution, and it has accepted all the work.
   agreements = ledger.accounts.map(account => Agreement {
-    ..Agreement.of_newcomer(work),
+    total: 0,
+    withdrawn: [],
     standing: account.total,
+    unaccepted: List.filled(work.size, false),
   })
 
   Budget { promises, work, ledger, agreements }
@@ -272,7 +276,7 @@ fn Budget.agreement_in(
   proved require place_in(@promises, promise.backer) == was
   proved require identical(answer, answer_from(revision.answers, promise.backer))
   proved require is_index_of(index, revision.work), changed.size == revision.work.size
-  proved require every at, item in revision.work { changed[at] == not was_agreed(item, @work) }
+  proved require every at, item in revision.work { changed[at] == not is_same_work(item, @work) }
 
   claim never panics
   claim is_left_of(result, promise, revision, self)
@@ -335,7 +339,7 @@ fn fund_revision(revision: Revision, agreements: [Agreement], held: Set<Name>) -
     agreement = agreements[at]
     binding.push(
       if held.has(promise.backer) {
-        consent.held_to_agreed(promise, agreement.standing, agreement.unaccepted, revision.work)
+        consent.held_to_accepted(promise, agreement.standing, agreement.unaccepted, revision.work)
       } else {
         promise
       }

@@ -4,7 +4,7 @@ part today, revisions, guarantees, laws, proofs/settlement, proofs/laws
 import json { Json }
 import ./consent {
   Answer, Reply, Request, accepts_nothing, answer_from, answered, is_authorized, is_held,
-  is_request_for, lists_changed_work, was_agreed, was_unaccepted,
+  is_request_for, lists_changed_work, is_same_work, was_unaccepted,
 }
 import ./funding {
   fund, gives_most, is_ahead, keeps_promises, keeps_wider_promises, leaves_no_needless_gap,

@@ -22,12 +22,12 @@ internal spec fn Restoration.is_valid_revision(self, number: Int) -> Bool {
   if number < 1 { return false }
   work = @work_in(number)
   promises = @promises_in(number)
-  agreed = @promises_in(number - 1)
+  previous = @promises_in(number - 1)
   @is_valid_work(work)
     and has_valid_replacements(@work_in(number - 1), work)
     and @has_valid_promises(promises)
-    and (every promise in agreed { has_promised(promises, promise.backer) })
-    and are_valid_answers(@answers_in(number), work, agreed)
+    and (every promise in previous { has_promised(promises, promise.backer) })
+    and are_valid_answers(@answers_in(number), work, previous)
     and is_spelled_one_way(promises.map(promise => promise.backer))
 }
 
@@ -46,19 +46,19 @@ spec fn Restoration.is_valid_work(self, work: [Item]) -> Bool {
     and every item in work { @kinds.has(item.kind) }
 }
 
-spec fn has_valid_replacements(agreed_work: [Item], revised_work: [Item]) -> Bool {
+spec fn has_valid_replacements(previous_work: [Item], revised_work: [Item]) -> Bool {
   every at, item in revised_work {
-    every place in 0..item.replaces.size { may_replace(agreed_work, revised_work, at, place) }
+    every place in 0..item.replaces.size { may_replace(previous_work, revised_work, at, place) }
   }
 }
 
 // Whether the revised item at this position may have that entry in its `replaces`.
-spec fn may_replace(agreed_work: [Item], revised_work: [Item], at: Int, place: Int) -> Bool {
+spec fn may_replace(previous_work: [Item], revised_work: [Item], at: Int, place: Int) -> Bool {
   item = revised_work.get(at) else return false
   name = item.replaces.get(place) else return false
   item.treatment == :replacement
-    and not has_item(agreed_work, item.name)
-    and has_item(agreed_work, name)
+    and not has_item(previous_work, item.name)
+    and has_item(previous_work, name)
     and not has_item(revised_work, name)
     and not is_replaced_in(revised_work[..at], name)
     and not item.replaces[..place].has(name)
@@ -85,10 +85,10 @@ spec fn Restoration.is_valid_promise(self, promise: Promise, earlier: [Promise])
     })
 }
 
-// `agreed` has the promises of the budget before.
-spec fn are_valid_answers(answers: [Answer], work: [Item], agreed: [Promise]) -> Bool {
+// `previous` has the promises of the budget before.
+spec fn are_valid_answers(answers: [Answer], work: [Item], previous: [Promise]) -> Bool {
   answers.all_distinct(answer => answer.backer) and every answer in answers {
-    has_promised(agreed, answer.backer)
+    has_promised(previous, answer.backer)
       and has_one_form(answer)
       and every name in answer.items { has_item(work, name) }
   }

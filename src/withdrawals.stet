@@ -1,4 +1,5 @@
-// The shares of the agreed work that a revision takes away.
+// The shares that a revision takes away. Throughout, `previous_work` is the list just before it,
+// which is the agreed work only for the first revision.
 import ./promises { Scope, is_excluded }
 import ./work { Item, Money, Name, continues, is_index_of, is_unambiguous }
 
@@ -7,42 +8,42 @@ pub type Reason =
   | reclassified  // The item changed in some other way, and the promise no longer covers it.
   | dropped       // The item isn't in the revised list, and nothing there replaces it.
 
-// `item` is the agreed item's name, and `amount` is the backer's share of it in the agreed budget.
+// `item` is the name in the previous list, and `amount` is the share that the backer had there.
 pub data Withdrawal { item: Name, amount: Money, reason: Reason }
 
-// Adds up a backer's shares of the agreed items that continue, but are no longer covered.
+// Adds up a backer's shares of the previous items that continue, but are no longer covered.
 pub spec fn lost_shares(
   scope: Scope,
-  agreed_work: [Item],
+  previous_work: [Item],
   shares: [Money],
   revised_work: [Item],
 ) -> Int {
   claim 0 <= result <= shares.sum().units
 
-  last = min(agreed_work.size, shares.size) - 1
+  last = min(previous_work.size, shares.size) - 1
   if last < 0 { return 0 }
   is_lost = any now in revised_work {
-    continues(now, agreed_work[last].name) and is_excluded(scope, now)
+    continues(now, previous_work[last].name) and is_excluded(scope, now)
   }
 
-  lost_shares(scope, agreed_work[..last], shares[..last], revised_work)
+  lost_shares(scope, previous_work[..last], shares[..last], revised_work)
     + if is_lost { shares[last].units } else { 0 }
 }
 
-// The lines that a backer is shown: one for each of its shares of an agreed item that was dropped,
-// or that it no longer covers, in the order of the agreed list.
+// The lines that a backer is shown: one for each of its shares of a previous item that was dropped,
+// or that it no longer covers, in the order of the previous list.
 pub spec fn lost_lines(
   scope: Scope,
-  agreed_work: [Item],
+  previous_work: [Item],
   shares: [Money],
   revised_work: [Item],
 ) -> [Withdrawal] {
-  last = min(agreed_work.size, shares.size) - 1
+  last = min(previous_work.size, shares.size) - 1
   if last < 0 { return [] }
-  earlier = lost_lines(scope, agreed_work[..last], shares[..last], revised_work)
-  reason = why_lost(scope, agreed_work[last], revised_work) else return earlier
+  earlier = lost_lines(scope, previous_work[..last], shares[..last], revised_work)
+  reason = why_lost(scope, previous_work[last], revised_work) else return earlier
   if shares[last] == 0 { return earlier }
-  earlier + [Withdrawal { item: agreed_work[last].name, amount: shares[last], reason }]
+  earlier + [Withdrawal { item: previous_work[last].name, amount: shares[last], reason }]
 }
 
 // A replacement is blamed only if the promise would have covered the item without it.
@@ -62,18 +63,19 @@ pub spec fn deducted(withdrawn: [Withdrawal]) -> Int {
   withdrawn.sum(share => if share.reason == :dropped { 0 } else { share.amount.units })
 }
 
-// `shares` has the backer's part of each agreed item, and `index` finds the revised items by name.
+// `shares` has the backer's part of each previous item, and `index` finds the revised items by
+// name.
 pub fn find(
   scope: Scope,
-  agreed_work: [Item],
+  previous_work: [Item],
   shares: [Money],
   revised_work: [Item],
   index: Map<Name, Int>,
 ) -> List<Withdrawal> {
-  require shares.size == agreed_work.size
+  require shares.size == previous_work.size
   proved require is_index_of(index, revised_work)
 
-  claim every at, item in agreed_work {
+  claim every at, item in previous_work {
     every now in revised_work {
       if shares[at] > 0 and continues(now, item.name) and is_excluded(scope, now) {
         any each in result {
@@ -89,15 +91,15 @@ pub fn find(
     }
   }
 
-  claim result == lost_lines(scope, agreed_work, shares, revised_work)
-  claim deducted(result) == lost_shares(scope, agreed_work, shares, revised_work)
+  claim result == lost_lines(scope, previous_work, shares, revised_work)
+  claim deducted(result) == lost_shares(scope, previous_work, shares, revised_work)
 
   // An item may replace many, so its exclusions are looked up just once.
   is_covered = revised_work.map(item => scope.includes(item))
   var found = List<Withdrawal>()
-  for at, item in agreed_work {
-    invariant found == lost_lines(scope, agreed_work[..at], shares[..at], revised_work)
-    invariant deducted(found) == lost_shares(scope, agreed_work[..at], shares[..at], revised_work)
+  for at, item in previous_work {
+    invariant found == lost_lines(scope, previous_work[..at], shares[..at], revised_work)
+    invariant deducted(found) == lost_shares(scope, previous_work[..at], shares[..at], revised_work)
 
     if shares[at] == 0 { continue }
     var reason = Reason.dropped
@@ -112,7 +114,7 @@ pub fn find(
   found
 }
 
-// Returns what comes off the backer's agreed contribution. A dropped item's share doesn't.
+// Returns what comes off the backer's limit. A dropped item's share doesn't.
 pub fn deduction(withdrawn: [Withdrawal]) -> Money {
   claim result.units == deducted(withdrawn)
 

@@ -30,7 +30,7 @@ pub spec fn has_total_that_fits(items: [Item]) -> Bool {
   items.sum(item => item.cost.units) <= Int.max_value()
 }
 
-// Whether this revised item is what became of the agreed item with that name.
+// Whether this revised item is what became of the previous item with that name.
 pub spec fn continues(item: Item, name: Name) -> Bool {
   item.name == name or item.replaces.has(name)
 }

@@ -65,7 +65,7 @@ proof fn silence_carries(
   }
 
   prove every item in revision.work {
-    if was_agreed(item, before.work) {
+    if is_same_work(item, before.work) {
       any origin in before.work {
         continues(item, origin.name)
           and origin.kind == item.kind

@@ -376,7 +376,7 @@ proof fn unchanged_keeps_agreements(revision: Revision, before: Budget, agreemen
   }
 
   prove every at, promise in revision.promises { place_in(before.promises, promise.backer) == at }
-  prove every item in work { was_agreed(item, work) }
+  prove every item in work { is_same_work(item, work) }
   prove every at, agreement in agreements { agreement.withdrawn.is_empty() } by {
     withdrawals.none_if_unchanged(
       revision.promises[at].covers,
