@@ -103,12 +103,14 @@ spec fn adds_up(settlement: Settlement, work: [Item]) -> Bool {
     }
 }
 
-// Whether the positions have the ledger's contributions and shares.
+// Whether the position has the account's contribution and shares.
+spec fn reports(position: Position, account: Account) -> Bool {
+  position.contribution == account.total and position.shares == account.shares
+}
+
 spec fn are_reported(backers: [Position], ledger: Ledger) -> Bool {
-  backers.size == ledger.accounts.size and every at, position in backers {
-    position.contribution == ledger.accounts[at].total
-      and position.shares == ledger.accounts[at].shares
-  }
+  backers.size == ledger.accounts.size
+    and every at, position in backers { reports(position, ledger.accounts[at]) }
 }
 
 spec fn are_warned_of(backers: [Position], without_consent: Ledger) -> Bool {

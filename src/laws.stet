@@ -10,7 +10,7 @@ pub proof fn history_is_final(a: Restoration, b: Restoration, count: Int) {
 
   prove replay(a).history.size >= count and replay(b).history.size >= count
   prove every at in 0..count { replay(a).history[at] == replay(b).history[at] } by {
-    budgets_agree(a, b, count, at + 1)
+    budgets_agree(a, b, at + 1)
   }
 }
 

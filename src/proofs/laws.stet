@@ -1,13 +1,22 @@
 // The inductions behind the rules in laws.stet.
 part of settlement
 
-proof fn budgets_agree(a: Restoration, b: Restoration, count: Int, number: Int) {
-  require a.is_well_formed(), b.is_well_formed(), start_alike(a, b, count), 0 <= number <= count
+// Whether they have the same agreed budget, and their first `count` earlier revisions are the same.
+spec fn have_same_past(a: Restoration, b: Restoration, count: Int) -> Bool {
+  0 <= count <= min(a.earlier_revisions.size, b.earlier_revisions.size)
+    and identical(a.agreed_work, b.agreed_work)
+    and identical(a.promises_in(0), b.promises_in(0))
+    and identical(a.earlier_revisions[..count], b.earlier_revisions[..count])
+}
+
+// The same past gives the same budgets.
+proof fn budgets_agree(a: Restoration, b: Restoration, count: Int) {
+  require a.is_well_formed(), b.is_well_formed(), have_same_past(a, b, count)
   require replay(a) returns _, replay(b) returns _
 
-  claim identical(replay(a).budgets[number], replay(b).budgets[number])
+  claim identical(replay(a).budgets[count], replay(b).budgets[count])
 
-  if number > 0 { budgets_agree(a, b, count, number - 1) }
+  if count > 0 { budgets_agree(a, b, count - 1) }
 }
 
 // Whether the backer is in the budget, and has accepted no more than this sum and the agreed work.
@@ -105,16 +114,6 @@ proof fn silence_lasts(restoration: Restoration, backer: Name, was: Int, number:
   }
 }
 
-proof fn replies_leave_the_past(asked: Restoration, replied: Restoration, number: Int) {
-  require asked.is_well_formed(), replied.is_well_formed(), is_before_replies(asked, replied)
-  require 0 <= number < asked.last_number()
-  require replay(asked) returns _, replay(replied) returns _
-
-  claim identical(replay(asked).budgets[number], replay(replied).budgets[number])
-
-  if number > 0 { replies_leave_the_past(asked, replied, number - 1) }
-}
-
 proof fn yes_is_spelled_out(restoration: Restoration, at: Int) {
   require restoration.is_well_formed(), prepare_today(restoration) returns _
   require 0 <= at < restoration.promises.size,
@@ -140,7 +139,7 @@ proof fn start_together(asked: Restoration, replied: Restoration) {
     if has_replied(backer, replied) { not is_newcomer(backer, replay(asked).budget) }
   }
 
-  replies_leave_the_past(asked, replied, asked.earlier_revisions.size)
+  budgets_agree(asked, replied, asked.earlier_revisions.size)
 }
 
 proof fn answer_adds(
@@ -268,15 +267,6 @@ proof fn reports_the_best(
   most_is_unique(best, revision, before, held)
 }
 
-proof fn same_past(last: Restoration, next: Restoration, number: Int) {
-  require last.is_well_formed(), next.is_well_formed(), is_revised_as(last, next)
-  require 0 <= number < last.last_number(), replay(last) returns _, replay(next) returns _
-
-  claim identical(replay(last).budgets[number], replay(next).budgets[number])
-
-  if number > 0 { same_past(last, next, number - 1) }
-}
-
 // The next revision starts from the ledger that the last statement showed.
 proof fn shown_ledger_stands(last: Restoration, next: Restoration) {
   require last.is_valid(), next.is_valid(), is_revised_as(last, next)
@@ -291,7 +281,7 @@ proof fn shown_ledger_stands(last: Restoration, next: Restoration) {
 
   today = prepare_today(last)
   before = replay(last).budget
-  same_past(last, next, last.earlier_revisions.size)
+  budgets_agree(last, next, last.earlier_revisions.size)
   prove identical(prepare(next, last.last_number()), today)
   prove identical(budget, before.revised(today))
   ledger = fund_revision(today, agreements_in(today, before), answered(today.answers))

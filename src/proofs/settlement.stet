@@ -43,14 +43,9 @@ spec fn asks_as_needed(
     and lists_changed_work(asked, work, agreement.unaccepted, account.shares)
 }
 
-spec fn reports(position: Position, account: Account) -> Bool {
-  position.contribution == account.total and position.shares == account.shares
-}
-
 // Positions that report a ledger's accounts have the same totals as it does.
 proof fn sums_agree(backers: [Position], ledger: Ledger) {
-  require backers.size == ledger.accounts.size
-  require every at, position in backers { reports(position, ledger.accounts[at]) }
+  require are_reported(backers, ledger)
 
   claim backers.map(position => position.contribution) == ledger.accounts.map(each => each.total)
   claim backers.sum(position => position.contribution) == ledger.accounts.sum(each => each.total)
