@@ -137,6 +137,21 @@ spec fn is_within_terms(settlement: Settlement, promises: [Promise], work: [Item
   }
 }
 
+// Whether nobody pays for what became of an item that it excludes by name, however many times that
+// was replaced, today or earlier.
+spec fn spares_replacements(backers: [Position], restoration: Restoration) -> Bool {
+  work = restoration.revised_work
+  replacements = replacements_in(restoration.earlier_revisions)
+  backers.size == restoration.promises.size and every at, position in backers {
+    excluded = restoration.promises[at].covers.except_items
+    position.shares.size == work.size and every item in 0..work.size, name: Name {
+      if continues(work[item], name) and descends_from(name, excluded, replacements) {
+        position.shares[item] == 0
+      }
+    }
+  }
+}
+
 // After a top-up or a repayment, and never both, the backer has paid exactly its contribution.
 spec fn is_squared(position: Position) -> Bool {
   position.paid + position.top_up - position.repayment == position.contribution
@@ -149,17 +164,6 @@ spec fn are_unchanged(backers: [Position]) -> Bool {
       and position.consent is none
       and position.withdrawn.is_empty()
   }
-}
-
-// The backer pays no more than it agreed, and only for the agreed work, unless it allowed that.
-spec fn is_as_agreed(position: Position, promise: Promise, restoration: Restoration) -> Bool {
-  position.contribution <= position.agreed + promise.allows_rise
-    and position.shares.size == restoration.revised_work.size
-    and every at, item in restoration.revised_work {
-      position.shares[at] == 0
-        or promise.allows_changed_work
-        or is_same_work(item, restoration.agreed_work)
-    }
 }
 
 // Whether `agreed` is the backer's contribution to the budget before, and `withdrawn` has each
@@ -180,6 +184,20 @@ spec fn starts_from(
     and (if promise.covers.treatments == [:repair] {
       withdraws_replaced_parts(withdrawn, before.work, shares, revision.work)
     })
+}
+
+// Whether the backer pays for no replacement, and loses any share that it had of a replaced part.
+spec fn loses_replaced_parts(position: Position, work: [Item], before: Budget) -> Bool {
+  position.shares.size == work.size
+    and (every at, item in work { item.treatment != :replacement or position.shares[at] == 0 })
+    and if place_in(before.promises, position.backer) is some(was) {
+      withdraws_replaced_parts(
+        position.withdrawn,
+        before.work,
+        before.ledger.accounts[was].shares,
+        work,
+      )
+    }
 }
 
 // Whether each of these previous shares is taken off if its part is now a replacement, by any name.
@@ -277,4 +295,17 @@ spec fn could_add(settlement: Settlement, at: Int, promises: [Promise], more: Mo
   totals = settlement.backers.map(position => position.contribution)
   position = settlement.backers.get(at) else return false
   is_most_to_add(more, at, promises, totals, position.shares, settlement.gaps, settlement.work)
+}
+
+// Whether just the backers who said yes and could pay more toward a gap are marked, with that sum.
+spec fn shows_shortfalls(settlement: Settlement, promises: [Promise], answers: [Answer]) -> Bool {
+  every at, position in settlement.backers {
+    if position.beyond_yes is some(more) {
+      has_said_yes(position.backer, answers)
+        and more > 0
+        and could_add(settlement, at, promises, more)
+    } else {
+      not has_said_yes(position.backer, answers) or spares_the_owner(settlement, at, promises)
+    }
+  }
 }

@@ -1,4 +1,4 @@
-// Rules that span a whole restoration, however many revisions it has.
+// Rules that span a whole restoration, or compare two settlements.
 part of settlement
 
 // Nothing in a later revision changes an earlier one's figures.
@@ -52,6 +52,41 @@ pub spec fn is_revised_as(last: Restoration, next: Restoration) -> Bool {
     and next.earlier_revisions.size == count + 1
     and identical(next.earlier_revisions[..count], last.earlier_revisions)
     and identical(next.earlier_revisions[count], today)
+}
+
+// This checks the limits against the agreed budget itself. In a first revision, a backer who agreed
+// to the work, hasn't answered, and isn't asked or has declined, pays only what it agreed or
+// allowed.
+pub proof fn first_revision_is_as_agreed(restoration: Restoration, at: Int) {
+  spec agreed_promises = restoration.agreed_promises else restoration.promises
+  spec promise = restoration.promises[at]
+  spec position = resettle(restoration).backers[at]
+
+  require restoration.is_valid(), restoration.earlier_revisions.is_empty()
+  require replay(restoration) returns _, prepare_today(restoration) returns _
+  require 0 <= at < restoration.promises.size, has_promised(agreed_promises, promise.backer)
+  require answer_from(restoration.answers, promise.backer) is none
+
+  claim if position.consent is none or restoration.declined.has(promise.backer) {
+    is_as_agreed(position, promise, restoration)
+  }
+
+  today = prepare_today(restoration)
+  before = replay(restoration).budget
+  prove identical(today.promises[at], promise)
+  prove is_agreed_budget(before, agreed_promises, restoration.agreed_work)
+  silence_accepts_no_change(today, promise, before)
+}
+
+// The backer pays no more than it agreed, and only for the agreed work, unless it allowed that.
+spec fn is_as_agreed(position: Position, promise: Promise, restoration: Restoration) -> Bool {
+  position.contribution <= position.agreed + promise.allows_rise
+    and position.shares.size == restoration.revised_work.size
+    and every at, item in restoration.revised_work {
+      position.shares[at] == 0
+        or promise.allows_changed_work
+        or is_same_work(item, restoration.agreed_work)
+    }
 }
 
 // Small changes never add up to a large one. A backer who has said nothing since the agreed budget,

@@ -63,145 +63,146 @@ pub data Position {
 // The reply is for the statement. Whoever reads the JSON already has it in the restoration.
 pub Position is Json { skip reply }
 
-// Recalculates every contribution for the revised work, or fails with a restoration.Problem.
+// Recalculates every contribution for the revised work, or fails with a Problem. The terms in these
+// claims are in guarantees.stet.
 pub fn resettle(restoration: Restoration) -> Settlement {
   spec promises = restoration.promises
-  spec agreed_promises = restoration.agreed_promises else promises
   spec work = restoration.revised_work
-  spec revision = prepare_today(restoration)
-  spec replied = answered(revision.answers)
-  spec is_first = restoration.earlier_revisions.is_empty()
-  spec is_unchanged =
-    is_first and work == restoration.agreed_work and identical(promises, agreed_promises)
+  spec earlier = restoration.earlier_revisions
+  spec agreed_promises = restoration.agreed_promises else (earlier.first()?.promises else promises)
+  spec today = prepare_today(restoration)
+  spec before = replay(restoration).budget  // The budget that today's revision starts from.
+  spec replied = answered(today.answers)
 
-  // A restoration is refused just when it has a mistake.
+  // Refusals. A restoration is refused just when it has a mistake.
   claim succeeds == restoration.is_valid()
   claim never panics except ["deep recursion"]
   claim terminates
 
-  claim if succeeds { result.backers.size == promises.size and result.work == work }
-  claim if succeeds { adds_up(result, work) }
-  claim if succeeds { is_within_terms(result, promises, work) }
+  // Results. There's a position for each promise, which its top-up or repayment squares.
+  claim if succeeds {
+    result.work == work
+      and result.backers.size == promises.size
+      and every at, position in result.backers {
+        position.backer == promises[at].backer
+          and position.paid.units == net_paid(restoration.payments, position.backer)
+          and is_squared(position)
+      }
+  }
+
+  // The brief's rules. No backer pays beyond its cap, or for work that it excludes.
   claim if succeeds {
     every at, position in result.backers {
-      position.backer == promises[at].backer
-        and position.paid.units == net_paid(restoration.payments, position.backer)
-        and is_squared(position)
+      (if promises[at].cap is some(cap) { position.shares.sum() <= cap })
+        and every item in 0..work.size {
+          if is_excluded(promises[at].covers, work[item]) { position.shares[item] == 0 }
+        }
     }
   }
 
-  // In a first revision, the agreed contributions are the most that each backer in turn could give
-  // to the agreed work, under the agreed promises. Today's promises have no part in that budget.
-  claim if succeeds and is_first {
-    budget = fund(agreed_promises, restoration.agreed_work)
-    result.agreed_cost == restoration.agreed_work.sum(item => item.cost)
-      and keeps_promises(budget, agreed_promises, restoration.agreed_work)
-      and gives_most(budget.totals(), agreed_promises, restoration.agreed_work)
-      and every position in result.backers {
-        if place_in(agreed_promises, position.backer) is some(was) {
-          position.agreed == budget.accounts[was].total
-        }
+  // Contributions and the owner's gap add up exactly to the revised cost.
+  claim if succeeds { adds_up(result, work) }
+
+  // A repair grant pays nothing for a part that's replaced, and its share of that is withdrawn.
+  claim if succeeds {
+    every at, position in result.backers {
+      if promises[at].covers.treatments == [:repair] {
+        loses_replaced_parts(position, work, before)
       }
+    }
   }
 
-  // The budgets start with the agreed one. Each earlier revision follows from the one before, with
-  // everyone but its newcomers held to their limits and to accepted work, and the history shows it.
-  claim if succeeds {
-    budgets = replay(restoration).budgets
-    budgets.size == restoration.last_number()
-      and result.history.size == budgets.size - 1
-      and is_agreed_budget(budgets[0], restoration.promises_in(0), restoration.agreed_work)
-      and every number in 1..budgets.size {
-        before = budgets[number - 1]
-        follows(budgets[number], prepare(restoration, number), before, backers_of(before.promises))
-          and shows(result.history[number - 1], budgets[number])
-      }
-  }
+  // Contributions. Each is within its promise's terms.
+  claim if succeeds { is_within_terms(result, promises, work) }
 
-  // Today's revision starts from the last of them.
-  claim if succeeds {
-    past = replay(restoration)
-    identical(past.budget, past.budgets[past.budgets.size - 1])
-      and result.agreed_cost == past.budget.work.sum(item => item.cost)
-      and result.history == past.history
-  }
+  // An exclusion by name reaches every later replacement of its item.
+  claim if succeeds { spares_replacements(result.backers, restoration) }
 
   // Each backer in turn gives the most that it could, short of what needs the consent of one who
   // has replied.
   claim if succeeds {
-    before = replay(restoration).budget
-    totals = result.backers.map(position => position.contribution)
-    gives_most_allowed(totals, revision, before, replied)
+    gives_most_allowed(
+      result.backers.map(position => position.contribution),
+      today,
+      before,
+      replied,
+    )
   }
 
-  // The contributions are those of a ledger that keeps the promises. Before anyone has replied,
-  // it's the one that a yes accepts.
+  // The shares lie as `fund_revision` places them, so the next revision can find the same ones.
+  // Before anyone has replied, they're the ones that a yes accepts.
   claim if succeeds {
-    any ledger: Ledger {
-      keeps_promises(ledger, revision.promises, work) and are_reported(result.backers, ledger)
-    }
+    agreements_in(today, before) returns _
+      and answered(today.answers) returns _
+      and fund_revision(today, agreements_in(today, before), replied) returns _
+      and keeps_promises(
+        fund_revision(today, agreements_in(today, before), replied),
+        today.promises,
+        work,
+      )
+      and are_reported(result.backers, fund_revision(today, agreements_in(today, before), replied))
   }
 
   claim if succeeds and restoration.answers.is_empty() and restoration.declined.is_empty() {
-    fund(revision.promises, work) returns _
-      and are_reported(result.backers, fund(revision.promises, work))
+    fund(today.promises, work) returns _
+      and are_reported(result.backers, fund(today.promises, work))
   }
 
-  // It's placed as `fund_revision` places it, so that the next revision can find the same shares.
+  // Withdrawals. Each backer starts from the budget before, and is shown each share that it lost.
   claim if succeeds {
-    before = replay(restoration).budget
-    agreements = agreements_in(revision, before)
-    agreements_in(revision, before) returns _
-      and answered(revision.answers) returns _
-      and fund_revision(revision, agreements, replied) returns _
-      and are_reported(result.backers, fund_revision(revision, agreements, replied))
+    every at, position in result.backers {
+      starts_from(position.agreed, position.withdrawn, today.promises[at], today, before)
+    }
   }
 
-  // A backer who joined later isn't asked, and hasn't replied.
+  // Consent. Those who have replied are those who answered or declined, and aren't asked again. A
+  // newcomer isn't asked, and can't reply.
   claim if succeeds {
-    before = replay(restoration).budget
     every position in result.backers {
-      if is_newcomer(position.backer, before) {
-        position.consent is none and not has_replied(position.backer, restoration)
+      backer = position.backer
+      replied.has(backer) == has_replied(backer, restoration)
+        and (if replied.has(backer) or is_newcomer(backer, before) { position.consent is none })
+        and not (replied.has(backer) and is_newcomer(backer, before))
+    }
+  }
+
+  // No other backer pays above its limit, or toward work that it hasn't accepted, without being
+  // asked. So a share that's withdrawn from an item that continues pays for no other work unasked.
+  claim if succeeds {
+    every at, position in result.backers {
+      if position.consent is none and not is_newcomer(position.backer, before) {
+        needs_no_consent(position.contribution, position.shares, today, today.promises[at], before)
       }
     }
   }
 
-  // The owner isn't left a penny that a backer has promised, unless that backer has replied.
+  // A request has the exact rise, and each share that needs consent, and nothing else.
+  claim if succeeds {
+    every at, position in result.backers {
+      is_newcomer(position.backer, before)
+        or asks_exactly(position, today, today.promises[at], before)
+    }
+  }
+
+  // The owner's gap. It has no penny that a backer has promised, unless that backer has replied.
   claim if succeeds {
     every at, promise in promises {
-      has_replied(promise.backer, restoration) or spares_the_owner(result, at, revision.promises)
+      has_replied(promise.backer, restoration) or spares_the_owner(result, at, today.promises)
     }
   }
 
-  // Nor one that a backer who said yes has promised, unless the owner is told.
+  // If the reply was a plain yes, the owner is told just how much more that backer could pay.
   claim if succeeds {
-    every at, position in result.backers {
-      if has_said_yes(position.backer, restoration.answers) and position.beyond_yes is none {
-        spares_the_owner(result, at, revision.promises)
-      }
-    }
+    shows_shortfalls(result, today.promises, restoration.answers)
   }
 
-  // It's told just how much more that backer could pay, and is told this of nobody else.
+  // The gap without consent is what's left when each gives the most that it could, if all but the
+  // newcomers are held. The owner is told of each backer who isn't asked, and would then give
+  // another sum.
   claim if succeeds {
-    every at, position in result.backers {
-      if position.beyond_yes is some(more) {
-        has_said_yes(position.backer, restoration.answers)
-          and more > 0
-          and could_add(result, at, revision.promises, more)
-      }
-    }
-  }
-
-  // The gap without consent is what's left when each gives the most that it could, if all who
-  // agreed to the work and haven't answered declined. The owner is told of each backer who isn't
-  // asked, and would then give another sum.
-  claim if succeeds {
-    before = replay(restoration).budget
     any ledger: Ledger {
-      is_allowed(ledger, revision, before, backers_of(before.promises))
-        and gives_most_allowed(ledger.totals(), revision, before, backers_of(before.promises))
+      is_allowed(ledger, today, before, backers_of(before.promises))
+        and gives_most_allowed(ledger.totals(), today, before, backers_of(before.promises))
         and result.gap_without_consent == ledger.gaps.sum()
         and are_warned_of(result.backers, ledger)
     }
@@ -212,123 +213,45 @@ pub fn resettle(restoration: Restoration) -> Settlement {
     result.gap_without_consent == result.gap
   }
 
-  // Nobody pays beyond its cap, or for work that it excludes.
+  // The past. The first budget comes from the agreed promises and work alone, and today's revision
+  // starts from the last.
   claim if succeeds {
-    every at, position in result.backers {
-      (if promises[at].cap is some(cap) { position.shares.sum() <= cap })
-        and every item in 0..work.size {
-          if is_excluded(promises[at].covers, work[item]) { position.shares[item] == 0 }
-        }
-    }
+    budgets = replay(restoration).budgets
+    budgets.size == earlier.size + 1
+      and is_agreed_budget(budgets[0], agreed_promises, restoration.agreed_work)
+      and identical(budgets[0].ledger, fund(agreed_promises, restoration.agreed_work))
+      and identical(budgets[earlier.size], before)
+      and result.agreed_cost == before.work.sum(item => item.cost)
   }
 
-  // A repair grant pays nothing for a part that's replaced.
+  // Each earlier revision follows from the budget before it, with all but its newcomers held to
+  // their limits and to accepted work, and the history shows it.
   claim if succeeds {
-    every at, position in result.backers {
-      every item in 0..work.size {
-        if promises[at].covers.treatments == [:repair] and work[item].treatment == :replacement {
-          position.shares[item] == 0
-        }
+    budgets = replay(restoration).budgets
+    result.history == replay(restoration).history
+      and result.history.size == earlier.size
+      and every number in 1..budgets.size {
+        last = budgets[number - 1]
+        follows(budgets[number], prepare(restoration, number), last, backers_of(last.promises))
+          and shows(result.history[number - 1], budgets[number])
       }
-    }
   }
 
-  // The list of withdrawals has each share that was lost. So a repair grant's share of that part is
-  // withdrawn, whether the part keeps its name or is named in `replaces`.
-  claim if succeeds {
-    before = replay(restoration).budget
-    every at, position in result.backers {
-      starts_from(position.agreed, position.withdrawn, revision.promises[at], revision, before)
-    }
-  }
-
-  // Nobody pays for the replacement of a part that it excludes by name.
-  claim if succeeds {
-    every at, position in result.backers {
-      every item in 0..work.size {
-        every name in work[item].replaces {
-          if promises[at].covers.except_items.has(name) { position.shares[item] == 0 }
-        }
-      }
-    }
-  }
-
-  // Nor for one that was replaced in earlier revisions, however many times.
-  claim if succeeds {
-    replacements = replacements_in(restoration.earlier_revisions)
-    every at, position in result.backers {
-      every item in 0..work.size, name: Name {
-        if continues(work[item], name)
-            and descends_from(name, promises[at].covers.except_items, replacements) {
-          position.shares[item] == 0
-        }
-      }
-    }
-  }
-
-  // In a first revision, a backer who agreed to the work, hasn't answered, and isn't asked or has
-  // declined, pays only what it agreed to or allowed.
-  claim if succeeds and is_first {
-    every at, position in result.backers {
-      is_unasked = position.consent is none or restoration.declined.has(position.backer)
-      is_silent = answer_from(restoration.answers, position.backer) is none
-      if is_unasked and is_silent and place_in(agreed_promises, position.backer) is not none {
-        is_as_agreed(position, promises[at], restoration)
-      }
-    }
-  }
-
-  // Nobody else pays above its limit, or toward work that it hasn't accepted, without being asked.
-  // So a share that's withdrawn from an item that continues pays for no other work unasked.
-  claim if succeeds {
-    before = replay(restoration).budget
-    every at, position in result.backers {
-      if position.consent is none and not is_newcomer(position.backer, before) {
-        needs_no_consent(
-          position.contribution,
-          position.shares,
-          revision,
-          revision.promises[at],
-          before,
-        )
-      }
-    }
-  }
-
-  // A request has the exact rise, and each share that needs consent, and nothing else.
-  claim if succeeds {
-    before = replay(restoration).budget
-    every at, position in result.backers {
-      is_newcomer(position.backer, before)
-        or asks_exactly(position, revision, revision.promises[at], before)
-    }
-  }
-
-  // Nobody is asked again after answering or declining.
-  claim if succeeds {
-    every position in result.backers {
-      if has_replied(position.backer, restoration) { position.consent is none }
-    }
-  }
-
-  // If the work and the promises are as they were, so are the contributions, and nobody is asked or
-  // loses a share.
-  claim if succeeds and is_unchanged {
-    every position in result.backers {
-      position.contribution == position.agreed
-        and position.consent is none
-        and position.withdrawn.is_empty()
-    }
+  // If the work and the promises have never changed, nor has any contribution, and nobody is asked
+  // or loses a share.
+  claim if succeeds
+      and earlier.is_empty()
+      and work == restoration.agreed_work
+      and identical(promises, agreed_promises) {
+    are_unchanged(result.backers)
   }
 
   restoration.check()
   paid = paid_so_far(restoration.payments, restoration.promises)
   past = replay(restoration)
-  today = prepare_today(restoration)
-  settlement = settle(today, past.budget, restoration.answers, paid, past.history)
+  revision = prepare_today(restoration)
+  settlement = settle(revision, past.budget, restoration.answers, paid, past.history)
 
-  proof keeps_exclusions(settlement, today, restoration)
-
-  proof first_is_as_agreed(settlement, restoration, today, past.budget, replied)
+  proof keeps_exclusions(settlement, revision, restoration)
   settlement
 }

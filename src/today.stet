@@ -22,10 +22,6 @@ fn settle(
   claim result.agreed_cost == before.work.sum(item => item.cost)
   claim adds_up(result, work) and is_within_terms(result, promises, work)
   claim are_settled(result.backers, today, before, replied)
-  claim any ledger: Ledger {
-    keeps_promises(ledger, promises, work) and are_reported(result.backers, ledger)
-  }
-
   claim if replied.is_empty() {
     fund(promises, work) returns _ and are_reported(result.backers, fund(promises, work))
   }
@@ -46,14 +42,7 @@ fn settle(
     replied.has(promise.backer) or spares_the_owner(result, at, promises)
   }
 
-  claim every at, position in result.backers {
-    if position.beyond_yes is some(more) {
-      has_said_yes(position.backer, given) and more > 0 and could_add(result, at, promises, more)
-    } else {
-      not has_said_yes(position.backer, given) or spares_the_owner(result, at, promises)
-    }
-  }
-
+  claim shows_shortfalls(result, promises, given)
   claim any ledger: Ledger {
     is_allowed(ledger, today, before, backers_of(before.promises))
       and gives_most_allowed(ledger.totals(), today, before, backers_of(before.promises))
@@ -94,7 +83,6 @@ fn settle(
     backers, today, before, agreements, revised, without_consent, replied, everyone,
   )
   proof unchanged_stays(backers, today, before, agreements, revised, replied)
-  prove keeps_promises(revised, promises, work) and are_reported(backers, revised)
   prove is_allowed(without_consent, today, before, everyone)
   prove gives_most_allowed(without_consent.totals(), today, before, everyone)
   prove are_warned_of(backers, without_consent)

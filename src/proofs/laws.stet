@@ -19,6 +19,17 @@ proof fn budgets_agree(a: Restoration, b: Restoration, count: Int) {
   if count > 0 { budgets_agree(a, b, count - 1) }
 }
 
+// A backer who accepts nothing has to be asked about any changed work, unless it allows that.
+proof fn silence_accepts_no_change(revision: Revision, promise: Promise, before: Budget) {
+  require not is_newcomer(promise.backer, before), accepts_nothing(revision.answers, promise.backer)
+
+  claim every item in revision.work {
+    needs_consent(item, revision, promise, before)
+      or promise.allows_changed_work
+      or is_same_work(item, before.work)
+  }
+}
+
 // Whether the backer is in the budget, and has accepted no more than this sum and the agreed work.
 spec fn is_still_at(budget: Budget, backer: Name, first: Money, agreed_work: [Item]) -> Bool {
   was = place_in(budget.promises, backer) else return false

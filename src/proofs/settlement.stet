@@ -400,44 +400,7 @@ proof fn keeps_exclusions(settlement: Settlement, today: Revision, restoration: 
   require is_today(today, restoration), is_within_terms(settlement, today.promises, work)
 
   claim is_within_terms(settlement, promises, work)
-  claim every at, position in settlement.backers {
-    every item in 0..work.size, name: Name {
-      if continues(work[item], name)
-          and descends_from(
-            name,
-            promises[at].covers.except_items,
-            replacements_in(restoration.earlier_revisions),
-          ) {
-        position.shares[item] == 0
-      }
-    }
-  }
+  claim spares_replacements(settlement.backers, restoration)
 
   matches_the_same(today.promises, promises)
-}
-
-proof fn first_is_as_agreed(
-  settlement: Settlement,
-  restoration: Restoration,
-  today: Revision,
-  before: Budget,
-  replied: Set<Name>,
-) {
-  spec agreed_promises = restoration.agreed_promises else restoration.promises
-
-  require is_today(today, restoration), are_settled(settlement.backers, today, before, replied)
-  require every backer: Name {
-    answer_from(restoration.answers, backer) is not none or accepts_nothing(today.answers, backer)
-  }
-
-  claim if is_agreed_budget(before, agreed_promises, restoration.agreed_work) {
-    every at, position in settlement.backers {
-      is_silent = answer_from(restoration.answers, position.backer) is none
-      if position.consent is none
-          and is_silent
-          and place_in(agreed_promises, position.backer) is not none {
-        is_as_agreed(position, restoration.promises[at], restoration)
-      }
-    }
-  }
 }
