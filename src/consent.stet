@@ -74,12 +74,23 @@ pub fn answered(answers: [Answer]) -> Set<Name> {
   Set.of(answers.map(answer => answer.backer))
 }
 
-pub fn by_backer(answers: [Answer]) -> Map<Name, Answer> {
+// Finds where each backer's answer comes, without copying the answers.
+pub fn places_of_answers(answers: [Answer]) -> Map<Name, Int> {
   proved require answers.all_distinct(answer => answer.backer)
 
-  claim every backer: Name { identical(result.get(backer), answer_from(answers, backer)) }
+  claim every backer: Name {
+    if result.get(backer) is some(at) {
+      0 <= at < answers.size and identical(answer_from(answers, backer), some(answers[at]))
+    } else {
+      answer_from(answers, backer) is none
+    }
+  }
 
-  Map.of(answers, answer => (answer.backer, answer))
+  var places = Map<Name, Int>()
+  places.reserve(answers.size)
+  for at, answer in answers { places[answer.backer] = at }
+
+  places
 }
 
 // A new price alone doesn't make it different work, and nor does a name that replaces others.

@@ -118,6 +118,7 @@ pub fn shortfalls(
 
   said_yes = Set.of(answers.filter(answer => answer.yes == true).map(answer => answer.backer))
   prove every backer: Name { said_yes.has(backer) == has_said_yes(backer, answers) }
+  if said_yes.is_empty() { return promises.map(_ => none) }
   places = places_of(promises)
   totals = ledger.accounts.map(account => account.total)
   List.filled_by(promises.size, at => {

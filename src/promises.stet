@@ -246,6 +246,7 @@ pub fn places_of(promises: [Promise]) -> Map<Name, Int> {
   claim has_places_of(result, promises)
 
   var places = Map<Name, Int>()
+  places.reserve(promises.size)
   for at, promise in promises { places[promise.backer] = at }
 
   places

@@ -243,7 +243,7 @@ fn agreements_in(revision: Revision, before: Budget) -> List<Agreement> {
   index = index_of(revision.work)
   places = places_of(before.promises)
   changed = consent.changed_items(before.work, revision.work)
-  answers = consent.by_backer(revision.answers)
+  answer_places = consent.places_of_answers(revision.answers)
   var agreements = List<Agreement>()
   for at, promise in revision.promises {
     invariant agreements.size == at
@@ -253,7 +253,13 @@ fn agreements_in(revision: Revision, before: Budget) -> List<Agreement> {
 
     agreements.push(
       if places.get(promise.backer) is some(was) {
-        before.agreement_in(revision, promise, was, answers.get(promise.backer), changed, index)
+        answer = if answer_places.get(promise.backer) is some(place) {
+          revision.answers.get(place)
+        } else {
+          none
+        }
+
+        before.agreement_in(revision, promise, was, answer, changed, index)
       } else {
         Agreement.of_newcomer(revision.work)
       }
