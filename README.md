@@ -1,36 +1,145 @@
 # Restoration Overrun Shared
 
-A library that resettles a restoration's funding when the work changes, with a small command that
-drives it. From the backers' promises, their payments so far, and the agreed and revised work lists,
-it recalculates each contribution in the agreed order. It shows top-ups, repayments, withdrawn shares,
-changes that need consent, and the gap left for the owner. It records each backer's answer, and carries
-that into the next revision.
+Several backers promise money for a restoration, each on its own terms. Then the work changes, and the agreed
+budget no longer holds. This library works out what each backer now pays, who owes a top-up or is due a
+repayment, who has to be asked first, and what gap is left for the owner. A small command runs it on a JSON file.
+
+## A first restoration
+
+A clock's wheels and dial were to be repaired for 14,000. A Fund promised 7,000 for repairs, and has paid it. The
+Town promised whatever is left, and will pay up to 500 more without being asked. Now the wheels have to be
+replaced, for 9,500. Save this as clock.json:
+
+```json
+{
+  "kinds": ["movement", "dial"],
+  "promises": [
+    {"backer": "Fund", "terms": {"type": "fixed", "sum": 7000}, "covers": {"treatments": ["repair"]}},
+    {"backer": "Town", "terms": {"type": "remainder"}, "allows_rise": 500}
+  ],
+  "agreed_work": [
+    {"name": "Wheels", "kind": "movement", "treatment": "repair", "cost": 6000},
+    {"name": "Dial", "kind": "dial", "treatment": "repair", "cost": 8000}
+  ],
+  "revised_work": [
+    {"name": "Wheels", "kind": "movement", "treatment": "replacement", "cost": 9500},
+    {"name": "Dial", "kind": "dial", "treatment": "repair", "cost": 8000}
+  ],
+  "payments": [{"backer": "Fund", "amount": 7000}],
+  "answers": []
+}
+```
+
+Build the command, and run it on that file:
+
+    stet build
+    tmp/main clock.json
+
+It prints this statement:
+
+```text
+Agreed cost             14,000.00
+Revised cost            17,500.00
+Owner's gap                  0.00
+Gap if nobody consents   9,500.00
+
+Backer    Agreed    Revised      Paid     Top-up  Repayment
+Fund    7,000.00   7,000.00  7,000.00          -          -  if it consents
+Town    7,000.00  10,500.00      0.00  10,500.00          -  if it consents
+
+Withdrawn shares
+  Fund  3,000.00  for Wheels, now to be replaced
+
+Consent needed
+  Fund  3,000.00  more than it agreed or allowed, after taking off 3,000.00 in withdrawn shares
+  Town  3,000.00  more than it agreed or allowed
+  Town  9,500.00  toward Wheels, which is new or changed
+
+Who pays for what
+  Wheels (movement, replacement)  9,500.00
+    Town                          9,500.00
+  Dial (dial, repair)             8,000.00
+    Fund                          7,000.00
+    Town                          1,000.00
+```
+
+The Fund pays only for repairs, so its 3,000 share of the wheels is withdrawn. The dial has room for that money,
+but the Fund has to be asked before it's spent there. The Town has to be asked too, both about a rise and about
+the changed work. The figures assume that both will consent. If neither does, the owner has to find 9,500.
+
+Suppose that the Fund says no and the Town says yes. Put their answers in the file, and run it again:
+
+```json
+"answers": [{"backer": "Fund", "yes": false}, {"backer": "Town", "yes": true}]
+```
+
+The statement now begins:
+
+```text
+Agreed cost   14,000.00
+Revised cost  17,500.00
+Owner's gap    3,000.00
+
+Backer    Agreed    Revised      Paid     Top-up  Repayment
+Fund    7,000.00   4,000.00  7,000.00          -   3,000.00  has declined
+Town    7,000.00  10,500.00      0.00  10,500.00          -  has answered; 3,000.00 more needs a new answer
+```
+
+The Fund gets its 3,000 back. The Town said yes to the 10,500 that it was shown, so the owner is left a gap, and
+is told that the Town's promise could cover it. If the Town then agrees to 13,500, write that in place of its yes:
+
+```json
+"answers": [{"backer": "Fund", "yes": false}, {"backer": "Town", "up_to": 13500, "items": ["Wheels"]}]
+```
+
+That closes the gap:
+
+```text
+Agreed cost   14,000.00
+Revised cost  17,500.00
+Owner's gap        0.00
+
+Backer    Agreed    Revised      Paid     Top-up  Repayment
+Fund    7,000.00   4,000.00  7,000.00          -   3,000.00  has declined
+Town    7,000.00  13,500.00      0.00  13,500.00          -  has answered
+```
+
+examples/tower-clock.json is a larger restoration, with a percentage, caps and matching money. Its statement is
+in examples/tower-clock.txt.
+
+## What can catch you out
+
+These all follow from the rules further down, but are easy to miss.
+
+- A yes covers later edits to its revision. If you raise a cost afterward, the backer pays more unasked. A written
+  answer, with `up_to` and `items`, fixes the sum.
+- Accepting an item accepts any share of it, up to the backer's limit, which is the most that it pays unasked. An
+  `up_to` below that limit changes nothing.
+- A newcomer is never asked in the revision that it joins, however its sum grows. And once a backer has accepted a
+  replacement, a second replacement of the same kind needs no consent, whatever it is.
+- A revision in between can shrink or cancel a withdrawal, since the share that's withdrawn is the one in the
+  revision just before. So can forgetting `agreed_promises` when a promise is added or changed.
+- A part that's listed under another name without `replaces` counts as dropped, even if the difference in the name
+  is invisible. Its shares may then pay for other work unasked. A repair that's left in the list at 0 withdraws
+  nothing.
+- Only one item may replace a part. If several take its place, an exclusion of the part by name reaches only the
+  one with `replaces`, so exclude the others by name too.
+- An empty `kinds` in `covers` means no work. To cover every kind, leave it out.
+- The gap if nobody consents is no worst case. If only some backers decline, the gap can be above both of those
+  that were shown, and a contribution that looked final can change.
 
 ## The command
 
-    stet build
-    tmp/main examples/tower-clock.json          # a statement, as in examples/tower-clock.txt
-    tmp/main --json examples/tower-clock.json   # the same figures as JSON
+`tmp/main FILE` prints a statement, and `tmp/main --json FILE` prints the same figures as JSON. With no file, the
+command reads standard input.
 
-With no file, it reads standard input. It exits with 1 for a mistake in the restoration, with 2 for a
-bad option or a file that can't be read, and with 3 if its output was lost. If a pipe's reader stops early, as
-`head` does, it ends quietly by SIGPIPE, like other commands.
+It exits with 1 for a mistake in the restoration, with 2 for a bad option or a file that can't be read, and with
+3 if its output was lost. If a pipe's reader stops early, as `head` does, it ends quietly by SIGPIPE, like other
+commands.
 
-In the example, a tower clock's wheels have to be replaced, so the heritage fund's repair grant no
-longer covers them. The statement has these lines:
+## Writing a restoration
 
-    Backer           Agreed    Revised      Paid    Top-up  Repayment
-    Heritage fund  5,500.00   2,500.00  4,000.00         -   1,500.00
-    Mrs Okafor     2,000.00   2,000.00  2,000.00         -          -
-    Clock trust    2,000.00   2,000.00      0.00  2,000.00          -
-    Town           4,500.00  10,000.00  2,500.00  7,500.00          -  if it consents
-
-    Withdrawn shares
-      Heritage fund  3,000.00  for Wheels, now to be replaced
-
-## A restoration
-
-Amounts are in one currency, with up to two decimal places.
+Amounts are in one currency, with up to two decimal places. A restoration has these fields:
 
 | Field | Holds |
 |-|-|
@@ -42,6 +151,8 @@ Amounts are in one currency, with up to two decimal places.
 | `declined` | Optional. The backers who have refused their consent |
 | `answers` | Optional. What backers have accepted of today's revision, as below |
 | `earlier_revisions` | Optional. The revisions between the agreed work and today's, oldest first, as below |
+
+### Promises
 
 A promise has a `backer` and one of these `terms`:
 
@@ -61,11 +172,17 @@ It pays less if earlier backers have left too little of that work. A promise may
 | `allows_rise` | How large a rise it will pay without being asked. The default is 0 |
 | `allows_changed_work` | Whether it will pay for new or changed work without being asked. The default is false |
 
-If an item continues but a promise no longer covers it, because it was replaced or reclassified,
-the backer's share of it is withdrawn and comes off what the backer has agreed to. So its limit, the
-most that it pays unasked, is its agreed contribution, less those shares, plus its `allows_rise`. Anything
-above that is a rise that needs consent, even with `allows_changed_work`. A share of a dropped item is listed
-as withdrawn too, but isn't taken off.
+Backers pay in the agreed order. Where a later backer needs room, earlier backers who can move straight to items
+with a gap do so in that order, each as far as it can and is needed. Each one's money leaves the items in
+proportion to what the later backer could take over from it, and fills the others in proportion to its room. Then
+the items' names decide only odd pennies. But where money has to move through two backers or more, it goes by the
+order of those names, so a name can still decide a share, and what's withdrawn.
+
+### Replaced parts
+
+If an item continues but a promise no longer covers it, because it was replaced or reclassified, the backer's
+share of it is withdrawn, and is taken off what the backer has agreed to. A share of a dropped item is listed as
+withdrawn too, but isn't taken off.
 
 An item continues if it keeps its `name`, or if a new item names it in `replaces`:
 
@@ -77,36 +194,37 @@ an item that's missing from the revised list is dropped. Where only some of an i
 agreed item in two, and replace one of them.
 
 Only an item that's new in the revised list, with the treatment `replacement`, may replace anything. Each
-name has to be in the agreed list, absent from the revised list, and replaced only once. So where several
-items replace one that a promise excludes by name, those without `replaces` have to be excluded by name too.
+name has to be in the agreed list, absent from the revised list, and replaced only once.
+
+### Promises that came later
 
 If any promise was added or changed after the work was agreed, give `agreed_promises`. The agreed
 contributions and shares come from those alone. Everything else comes from `promises`, including what's
 covered now and what's allowed in advance.
 
-- A backer that's only in `promises` promised for the revised work. Its agreed contribution is 0, it's
-  never asked, it can't answer or be in `declined`, and it still pays if nobody consents.
+- A backer that's only in `promises` is a newcomer, who promised for the revised work. Its agreed contribution
+  is 0, it's never asked, it can't answer or be in `declined`, and it still pays if nobody consents.
 - Any other backer's rise needs consent, even if it raised its own promise. It records that in `allows_rise`,
   or in an answer.
 - A backer that has left stays in `promises` with a `cap` of 0, so that its repayment shows. One that's only
   in `agreed_promises` is refused.
 
-Where a later backer needs room, earlier backers who can move straight to items with a gap do so in the
-agreed order, each as far as it can and is needed. Each one's money leaves the items in proportion to what
-the later backer could take over from it, and fills the others in proportion to its room. Then the items'
-names decide only odd pennies. But where money has to move through two backers or more, it goes by the
-order of those names, so a name can still decide a share, and what's withdrawn.
+## Consent
 
-The figures assume that everyone who is asked will consent, and `gap_without_consent` is the owner's
-gap if nobody does. A backer in `declined` is held to what it would pay unasked, and the rest falls to
-the others, or to the owner.
+A backer's limit is the most that it pays unasked. That's its agreed contribution, less the shares that were taken
+off, plus its `allows_rise`. Anything above the limit is a rise that needs consent, even within the cap, and even
+with `allows_changed_work`. Money toward new or changed work needs consent too, unless the promise allows that.
+
+The figures assume that everyone who is asked will consent, and `gap_without_consent` is the owner's gap if nobody
+does. A backer in `declined` refuses both the rise and the changed work. It's held to what it would pay unasked,
+and the rest falls to the others, or to the owner.
 
 So a top-up or a repayment can hang on another backer's consent. If a backer isn't asked, and would contribute
 another sum if nobody consents, its result has that sum as `without_consent`. That goes for newcomers too, and
 for those who have answered or declined. Its line ends "6,000.00 if nobody consents", after a semicolon if it has
-another mark. This is no worst case, since only some may decline, and then even an unmarked line can change.
+another mark.
 
-## Answers
+### A plain yes
 
 Most backers who are asked simply say yes:
 
@@ -129,14 +247,15 @@ sum and all the items that it accepts, and not just the extra ones.
 An odd penny can put an item in a request, and the items' names decide where odd pennies go. So with a yes, a
 name can decide more than pennies.
 
+### A written answer
+
 To accept something else, or the request in a later statement, give the sum and the items in place of `yes`.
 "For the wheels, up to 12,000" is written:
 
     "answers": [{"backer": "Town", "up_to": 12000, "items": ["Wheels"]}]
 
-`up_to` is the most that the backer will pay in all. If that's above its limit it becomes the limit, and
-otherwise it changes nothing. `items` has the new or changed items that it accepts. Both are optional, and an
-answer with only a `backer` is the same as declining.
+`up_to` is the most that the backer will pay in all, and becomes its limit if it's higher. `items` has the new or
+changed items that it accepts. Both are optional, and an answer with only a `backer` is the same as declining.
 
 A backer that has answered isn't asked again in that revision. In both gaps, it's held to its limit and to
 agreed or accepted work, and its terms, cap and exclusions still bind. The statement ends its line with
@@ -220,9 +339,9 @@ A revision in which anyone says a plain yes shares out the work once more, howev
 
 `resettle` always ends, and doesn't crash unless it runs out of memory or stack. It refuses a
 restoration just when that has a mistake in its names, its replacements, its answers, its payments or its
-totals, as this page and NOTES.md list them. These hold for every settlement that it returns.
+totals, as this page and NOTES.md list them. The rules below are proved for every settlement that it returns.
 
-Contributions:
+### Contributions
 
 - No backer pays beyond its cap, its fixed sum, its percentage of an item or its match.
 - No backer pays for work that it excludes, or for any later replacement of an item that it excludes by name.
@@ -236,7 +355,7 @@ Contributions:
 - If there's no earlier revision, and the work and the promises are identical to those agreed, no
   contribution changes, nobody is asked and nothing is withdrawn.
 
-The owner's gap:
+### The owner's gap
 
 - Contributions and the gap add up exactly to the revised cost, for each item and in all.
 - No item has a gap while a backer who hasn't answered or declined could pay a penny more toward it.
@@ -244,7 +363,7 @@ The owner's gap:
   and to accepted work. If nobody is asked, it equals the gap.
 - A backer has `without_consent` just when it isn't asked and would contribute another sum then. It's that sum.
 
-Consent and withdrawals:
+### Consent and withdrawals
 
 - A newcomer has an agreed contribution of 0, loses no share and isn't asked. The rest of this list is about
   the others.
@@ -260,7 +379,9 @@ Consent and withdrawals:
 - A repair grant's share of a replaced part is withdrawn and taken off, whether the part keeps its name or
   is named in `replaces`.
 
-A plain yes, where "the first statement" is the revision's statement from before anyone replied:
+### Saying yes
+
+Here "the first statement" is the revision's statement from before anyone replied.
 
 - In any revision, a yes counts as an answer with the sum and the items that its backer pays if everyone
   consents. Every other answer counts just as it's written.
@@ -273,7 +394,7 @@ A plain yes, where "the first statement" is the revision's statement from before
 - If everyone who is asked in the first statement says yes, no contribution changes, and both gaps are the
   owner's gap that it showed. Shares can still move between items.
 
-Earlier revisions:
+### Earlier revisions
 
 - Each keeps its promises, and holds everyone but its newcomers to their limits and to accepted work. Within
   that, each backer in turn gives the most that it could, and withdrawals are listed as they are today.
@@ -285,7 +406,7 @@ Earlier revisions:
   at most its first contribution plus today's `allows_rise`. It pays only for items with the kind and
   treatment of one that was first agreed, and under that name unless it's a replacement.
 
-Where the proofs stop:
+### Where the proofs stop
 
 - The proofs know only the input, and not the statements that you sent. If you edit a revision's work or
   promises after a yes, the yes covers the new figures, and nobody is warned. And an earlier revision is
@@ -300,20 +421,23 @@ Where the proofs stop:
 
 ## What's only tested
 
-- Where each backer's money ends up: how it's spread, which item gets an odd penny, and whose money
+- Where each backer's money ends up is only tested: how it's spread, which item gets an odd penny, and whose money
   moves where for a later backer. A separate, slow model places the money itself, and every field of a
   settlement is compared with it on random restorations of up to 7 backers, about 6 items in a list and
   4 earlier revisions.
-- That renaming items moves only odd pennies, unless money moves through two backers or more. That test has
+- Renaming items moves only odd pennies, unless money moves through two backers or more. That test has
   no answers or earlier revisions, and with those an odd penny, and so a name, can decide more, as above.
-- That the order in which any work list gives its items changes no amount.
-- Who is marked as having answered or declined, and that `"yes": false` gives the same settlement as declining.
-- Which mistake and which revision a refusal names, and which differences in spelling make two names read alike.
-- Reading and writing JSON, the statement, and the command, with up to 1,000 backers and 200 items.
-- That the time grows in step with the backers and payments: up to 80,000 backers while each finds room, and
-  up to 20,000 when parts are replaced and many find none, or move others over. 80,000 donors who haven't replied
-  to a replacement take under 10 s.
-- That another project can add the library and call it.
+- The order in which any work list gives its items changes no amount.
+- The right backers are marked as having answered or declined, and `"yes": false` gives the same settlement as
+  declining.
+- A refusal names the right mistake and the right revision, and names that differ only in case, spacing or how an
+  accent was typed are taken to read alike.
+- The JSON, the statement and the command are tested with up to 1,000 backers and 200 items, and on the example
+  at the top of this page.
+- The time grows in step with the backers and payments. That's tested with up to 80,000 backers while each finds
+  room, and up to 20,000 when parts are replaced and many find none, or move others over. 80,000 donors who haven't
+  replied to a replacement take under 10 s.
+- Another project can add the library and call it.
 
 ## What's checked at run time
 
