@@ -222,7 +222,6 @@ pub proof fn yes_from_all_changes_nothing(asked: Restoration, replied: Restorati
   shown_is_accepted(asked, replied)
   prove is_allowed(shown, today, before, backers_of(before.promises))
   most_is_unique(shown, today, before, backers_of(before.promises))
-  prove resettle(replied).gap_without_consent == shown.gaps.sum()
   reports_the_gap(resettle(asked), shown, today.promises, today.work)
   reports_the_best(resettle(replied), shown, today, before, answered(today.answers))
 }

@@ -255,24 +255,6 @@ spec fn are_built_from(
     }
 }
 
-proof fn shows_position(
-  position: Position,
-  agreement: Agreement,
-  account: Account,
-  revision: Revision,
-  promise: Promise,
-  before: Budget,
-  replied: Set<Name>,
-) {
-  require is_left_of(agreement, promise, revision, before)
-  require is_built_from(position, promise, agreement, account, revision.work)
-  require if replied.has(promise.backer) {
-    is_authorized(promise, agreement.standing, agreement.unaccepted, account)
-  }
-
-  claim is_settled(position, revision, promise, before, replied)
-}
-
 proof fn shows_positions(
   backers: [Position],
   revision: Revision,
@@ -286,20 +268,6 @@ proof fn shows_positions(
   require is_within_agreements(ledger, revision, agreements, replied)
 
   claim are_settled(backers, revision, before, replied)
-
-  prove every at, position in backers {
-    is_settled(position, revision, revision.promises[at], before, replied)
-  } by {
-    shows_position(
-      position,
-      agreements[at],
-      ledger.accounts[at],
-      revision,
-      revision.promises[at],
-      before,
-      replied,
-    )
-  }
 }
 
 // If nobody is asked, holding everyone changes no contribution.
@@ -323,6 +291,7 @@ proof fn holding_the_unasked(
   claim if backers.all(position => position.consent is none) {
     without_consent.totals() == shown.totals()
   } by {
+    // Each ledger would do in the other's place, so neither is ahead.
     prove is_within_agreements(shown, revision, agreements, everyone)
     prove is_within_agreements(without_consent, revision, agreements, replied)
     funding.neither_ahead_is_same(without_consent.totals(), shown.totals())
@@ -349,10 +318,10 @@ proof fn unchanged_stays(
 
   claim if is_as_before(revision, before) { are_unchanged(backers) } by {
     unchanged_keeps_agreements(revision, before, agreements)
+
+    // The agreed ledger would still do, and no ledger is ahead of it.
     prove is_within_agreements(before.ledger, revision, agreements, replied)
     funding.neither_ahead_is_same(ledger.totals(), before.ledger.totals())
-    prove every at, position in backers { position.agreed == before.ledger.totals()[at] }
-    prove every at, position in backers { position.contribution == ledger.totals()[at] }
   }
 }
 
