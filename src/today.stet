@@ -99,7 +99,8 @@ fn settle(
   }
 }
 
-// `beyond_yes` is what its yes falls short by, and `if_nobody_consents` is its contribution then.
+// `account` is the backer's in the figures that are shown, and `if_nobody_consents` is what it
+// would contribute if everyone but the newcomers were held.
 fn position_of(
   promise: Promise,
   agreement: Agreement,
